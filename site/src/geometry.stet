@@ -1,0 +1,82 @@
+// Points and paths in the plane. As on a canvas, y points down, so angles run clockwise.
+import math { pi, tau }
+import vectors { Vec2 }
+
+pub type Point = Vec2<F64>
+
+pub fn point(x: F64, y: F64) -> Point { Vec2 { x, y } }
+
+// A bearing is an angle in radians, clockwise from straight up.
+pub fn bearing(offset: Point) -> F64 { offset.x.atan2(-offset.y) }
+
+pub fn polar(angle: F64, length: F64) -> Point {
+  point(angle.sin() * length, -angle.cos() * length)
+}
+
+// The shortest turn from one bearing to another, which is negative if it's counterclockwise.
+pub fn turn_between(from: F64, to: F64) -> F64 { (to - from + pi).floor_mod(tau) - pi }
+
+pub fn distance(a: Point, b: Point) -> F64 { (a - b).length_squared().sqrt() }
+
+pub fn mix(from: F64, to: F64, share: F64) -> F64 { from + (to - from) * share }
+
+// Rises smoothly from 0 to 1 as `value` goes from `start` to `end`.
+pub fn ease(value: F64, start: F64, end: F64) -> F64 {
+  share = ((value - start) / (end - start)).clamp(0.0, 1.0)
+  share * share * (3.0 - 2.0 * share)
+}
+
+pub fn path_length(path: [Point]) -> F64 {
+  var length = 0.0
+  for i in 1..path.size { length += distance(path[i - 1], path[i]) }
+  length
+}
+
+// The same path, as `steps` steps of equal length.
+pub fn resample(path: [Point], steps: Size) -> List<Point> {
+  require path.size > 0, steps > 0
+
+  spacing = path_length(path) / F64(steps)
+  var points: List<Point> = [path[0]]
+  var walked = 0.0
+  for i in 1..path.size {
+    length = distance(path[i - 1], path[i])
+    while points.size < steps and F64(points.size) * spacing < walked + length {
+      points.push(path[i - 1].mix(path[i], (F64(points.size) * spacing - walked) / length))
+    }
+
+    walked += length
+  }
+
+  while points.size <= steps { points.push(path[path.size - 1]) }
+  points
+}
+
+// Rounds off a path's corners, and leaves its ends where they are.
+pub fn smooth(path: [Point]) -> List<Point> {
+  List.filled_by(path.size, i => {
+    if i == 0 or i == path.size - 1 { return path[i] }
+    (path[i - 1] + path[i] * 2.0 + path[i + 1]) / 4.0
+  })
+}
+
+// The position in `path` of the point that's closest to `target`.
+pub fn nearest(path: [Point], target: Point) -> Size {
+  require path.size > 0
+  claim result < path.size
+
+  var best: Size = 0, least = F64.infinity()
+  for i, here in path {
+    gap = (here - target).length_squared()
+    if gap < least {
+      best = i
+      least = gap
+    }
+  }
+
+  best
+}
+
+pub fn distance_to(path: [Point], target: Point) -> F64 {
+  distance(path[nearest(path, target)], target)
+}

@@ -1,0 +1,19 @@
+const corner = [point(0.0, 0.0), point(30.0, 0.0), point(30.0, 10.0)]
+
+expect bearing(point(0.0, -5.0)) == 0.0
+expect bearing(point(5.0, 0.0)).is_near(pi / 2.0, 1e-9)
+expect distance(polar(pi / 2.0, 3.0), point(3.0, 0.0)) < 1e-9
+expect turn_between(3.0, -3.0).is_near(tau - 6.0, 1e-9)
+expect [1.0, 3.0, 9.0].map(value => ease(value, 2.0, 4.0)) == [0.0, 0.5, 1.0]
+expect path_length(corner) == 40.0
+expect smooth(corner) == [corner[0], point(22.5, 2.5), corner[2]]
+expect distance_to(corner, point(33.0, -4.0)) == 5.0
+
+test "resampling spaces the points evenly, round corners too" {
+  expect resample(corner, 4).map(p => (p.x, p.y))
+    == [(0.0, 0.0), (10.0, 0.0), (20.0, 0.0), (30.0, 0.0), (30.0, 10.0)]
+}
+
+test "a path with no length is resampled on the spot" {
+  expect resample(corner[..1], 2) == [corner[0], corner[0], corner[0]]
+}
