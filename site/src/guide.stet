@@ -1,0 +1,93 @@
+// A guide is a drawn lock, tidied up so that the strands around it can follow it.
+import ./geometry {
+  Point, bearing, distance, ease, mix, path_length, point, polar, resample, smooth, turn_between,
+}
+import ./scalp { head_radius }
+import ./style { Dye, Lock }
+
+// How many segments a guide or a loose strand has.
+pub const steps = 32
+
+// How much of a lock decides which way it sweeps.
+const sweep_length = 55.0
+
+const chin = point(0.0, head_radius)
+
+// Hair sets off round the head to the left or the right, out from it, or forward over the face.
+pub type Sweep = left | right | out | forward
+
+pub data Guide { path: List<Point>, sweep: Sweep, dye: Dye }
+
+pub fn Guide.new(lock: Lock) -> Guide {
+  drawn = lock.spots.map(spot => spot.to_point())
+  path = resample(smooth(smooth(resample(drawn, steps * 2))), steps)
+  Guide { path, sweep: sweep_of(path), dye: lock.dye }
+}
+
+// "Out" is measured from the chin rather than the middle of the head, so that a straight fringe
+// sweeps forward all the way across.
+fn sweep_of(path: [Point]) -> Sweep {
+  start = path[0]
+  ahead = path.first_where(here => distance(here, start) >= sweep_length) else path[path.size - 1]
+  degrees = turn_between(bearing(start - chin), bearing(ahead - start)).to_degrees()
+  if degrees.abs() < 45.0 { return :out }
+  if degrees.abs() > 150.0 { return :forward }
+  if degrees < 0.0 { :left } else { :right }
+}
+
+// Where along the guide a strand from `root` joins it, and how far away that counts as being.
+// Joining further along counts as further away, and leaves the strand at least half of the guide.
+pub fn Guide.join_from(self, root: Point) -> (Int, F64) {
+  step_cost = distance(@path[0], @path[1]) * 0.3
+  var best = (0, distance(@path[0], root))
+  for i in 1..=steps / 2 {
+    cost = distance(@path[i], root) + F64(i) * step_cost
+    if cost < best.1 { best = (i, cost) }
+  }
+
+  best
+}
+
+// The path that a strand from `root` would take if this were the only guide.
+pub fn Guide.follow_from(self, root: Point) -> List<Point> {
+  rest = resample(@path[@join_from(root).0..], steps)
+  match @sweep {
+    :forward => hang_beside(rest, root)
+    :out => stand_beside(rest, root)
+    :left | :right => comb_into(rest, root)
+  }
+}
+
+fn progress(step: Int) -> F64 { F64(step) / F64(steps) }
+
+// A fringe hangs parallel to its guide, and ends nearly level with it.
+fn hang_beside(path: [Point], root: Point) -> List<Point> {
+  offset = root - path[0]
+  List.filled_by(path.size, i => path[i] + point(offset.x, offset.y * mix(1.0, 0.15, progress(i))))
+}
+
+// A spike is its guide turned round the head, leaning toward it to make a tuft.
+fn stand_beside(path: [Point], root: Point) -> List<Point> {
+  turn = turn_between(bearing(path[0]), bearing(root))
+  lean = (turn * 0.75).clamp(-0.2, 0.2)
+  rise = root.length() - path[0].length()
+  List.filled_by(path.size, i => {
+    orbit(path[i], turn - lean * progress(i), rise * mix(1.0, 0.3, progress(i)))
+  })
+}
+
+// Swept hair goes round the head until it meets its guide, which keeps it off the face.
+fn comb_into(path: [Point], root: Point) -> List<Point> {
+  turn = turn_between(bearing(path[0]), bearing(root))
+  rise = root.length() - path[0].length()
+
+  // Hair from the crown lies on top of hair from the hairline, which gives the lock its body.
+  layer = (root.length() - 82.0) * 0.9
+  List.filled_by(path.size, i => {
+    merged = ease(progress(i), 0.0, 0.6)
+    orbit(path[i], turn * mix(0.06, 1.0, (1.0 - progress(i)).powi(2)), mix(rise, layer, merged))
+  })
+}
+
+// Moves a point round the head by `turn`, and away from it by `rise`.
+fn orbit(at: Point, turn: F64, rise: F64) -> Point { polar(bearing(at) + turn, at.length() + rise) }

@@ -1,0 +1,50 @@
+// A hairstyle as its maker gave it: a few locks and ties. The strands are worked out from this.
+import ./geometry { Point, point }
+
+// These limits keep the hair quick enough to regrow while a lock is being drawn.
+pub const max_locks = 24
+pub const max_lock_spots = 120
+pub const max_ties = 8
+
+const max_coordinate = 2000
+
+// Each color is given as its hue, saturation and lightness.
+pub table Dye | label: Str | hue: Int | saturation: Int | lightness: Int {
+  brown       | "Brown"    | 22       | 52              | 32
+  black       | "Black"    | 255      | 14              | 17
+  ginger      | "Ginger"   | 20       | 88              | 50
+  blond       | "Blond"    | 43       | 88              | 60
+  pink        | "Pink"     | 332      | 86              | 64
+  purple      | "Purple"   | 270      | 62              | 55
+  blue        | "Blue"     | 214      | 84              | 50
+  green       | "Green"    | 158      | 70              | 38
+}
+
+pub type Coordinate = Int where -max_coordinate <= it <= max_coordinate
+
+// A place near the head. Whole numbers are short to save, and are never infinite or NaN.
+pub data Spot { x: Coordinate, y: Coordinate }
+
+pub fn Spot.near(at: Point) -> Spot {
+  Spot {
+    x: at.x.round().to_int_clamped(-max_coordinate, max_coordinate),
+    y: at.y.round().to_int_clamped(-max_coordinate, max_coordinate),
+  }
+}
+
+pub fn Spot.to_point(self) -> Point { point(F64(@x), F64(@y)) }
+
+// A stroke, from the scalp to the tip.
+pub data Lock { spots: List<Spot>, dye: Dye } where 2 <= spots.size <= max_lock_spots
+
+pub fn Lock.through(places: [(Coordinate, Coordinate)], dye: Dye = :brown) -> Lock {
+  require 2 <= places.size <= max_lock_spots
+
+  Lock { spots: places.map(((x, y)) => Spot { x, y }), dye }
+}
+
+pub type TieKind = ponytail | braid
+pub data Tie { at: Spot, kind: TieKind }
+
+pub data Style { locks: List<Lock> = [], ties: List<Tie> = [] }
+  where locks.size <= max_locks and ties.size <= max_ties
