@@ -1,0 +1,66 @@
+// Where the hair parts, and which guides a strand may blend. Guides are known here by number.
+//
+// Each root has a nearest guide, and the roots that share one make up its patch. Two guides are
+// neighbors if their patches touch, and a parting runs between neighbors that sweep opposite ways.
+import ./guide { Sweep }
+
+table are_opposite(a: Sweep, b: Sweep) -> Bool {
+  :left    | :right   => true
+  :right   | :left    => true
+  :out     | :forward => true
+  :forward | :out     => true
+  _        | _        => false
+}
+
+claim every a: Sweep { not are_opposite(a, a) }
+
+claim every a: Sweep {
+  every b: Sweep { are_opposite(a, b) == are_opposite(b, a) }
+}
+
+// `touching` has each pair of guides whose patches touch, in either order.
+pub data Patches { sweeps: List<Sweep>, touching: Set<(Int, Int)> }
+
+pub fn Patches.are_neighbors(self, a: Int, b: Int) -> Bool {
+  0 <= a < @sweeps.size
+    and 0 <= b < @sweeps.size
+    and (@touching.has((a, b)) or @touching.has((b, a)))
+}
+
+pub fn Patches.are_parted(self, a: Int, b: Int) -> Bool {
+  claim if @are_neighbors(a, b) and @sweeps[a] == :left and @sweeps[b] == :right { result }
+  claim if result { @are_neighbors(a, b) and @sweeps[a] != @sweeps[b] }
+
+  @are_neighbors(a, b) and are_opposite(@sweeps[a], @sweeps[b])
+}
+
+// Guides that aren't neighbors never mix, since there could be a parting somewhere between them.
+pub fn Patches.can_mix(self, a: Int, b: Int) -> Bool {
+  a == b or (@are_neighbors(a, b) and not @are_parted(a, b))
+}
+
+// Picks the guides that a strand blends. It stops at the first that can't mix with the nearer ones,
+// so a strand beside a parting doesn't reach over it for a friendlier guide beyond.
+pub fn Patches.choose_blend(self, nearest_first: [Int]) -> List<Int> {
+  claim every a in result {
+    every b in result { not @are_parted(a, b) }
+  }
+
+  claim every a in result {
+    every b in result { a == b or @are_neighbors(a, b) }
+  }
+
+  // It takes the nearest guides, and as many of them as it may.
+  claim result.size <= nearest_first.size and result == nearest_first[..result.size]
+  claim if nearest_first.get(result.size) is some(next) {
+    any a in result { not @can_mix(a, next) }
+  }
+
+  var chosen = List<Int>()
+  for next in nearest_first {
+    if not chosen.all(a => @can_mix(a, next)) { break }
+    chosen.push(next)
+  }
+
+  chosen
+}
