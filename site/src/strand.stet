@@ -1,0 +1,81 @@
+// One hair, which takes its shape and its color from the guides near its root.
+import ./geometry { Point, mix, point }
+import ./guide { Guide, steps }
+import ./parting { Patches }
+import ./scalp { Quirks, Root }
+import ./style { Dye }
+
+// `path` is how the strand lies at rest, from its root to its tip.
+pub data Strand { path: List<Point>, guides: List<Int>, dye: Dye, quirks: Quirks }
+
+// How far each guide is from one root.
+pub data Survey { distances: List<F64>, nearest_first: List<Int> }
+
+pub fn Survey.new(root: Point, guides: [Guide]) -> Survey {
+  distances = guides.map(guide => guide.join_from(root).1)
+  numbers = List.filled_by(guides.size, number => Int(number))
+  nearest_first = numbers.sorted_by(number => distances[number])
+  Survey { distances, nearest_first }
+}
+
+// A guide, and its share of a blend. The shares of a blend add up to 1.
+data Influence { guide: read Guide, share: F64 }
+
+pub fn Strand.grow(root: Root, survey: Survey, guides: [Guide], patches: Patches) -> Strand {
+  claim result.path.size > 0 and identical(result.path[0], root.at)
+  claim every a in result.guides {
+    every b in result.guides { patches.can_mix(a, b) }
+  }
+
+  chosen = patches.choose_blend(survey.nearest_first)
+  blend = weigh(chosen, survey, guides)
+  var path: List<Point> = [root.at]
+  path.extend(ruffle(blend_paths(blend, root.at), root.quirks)[1..])
+  Strand { path, guides: chosen, dye: pick_dye(blend, root.quirks.dye), quirks: root.quirks }
+}
+
+// A guide's weight fades to nothing at the distance of the first guide that was left out, so
+// there's no visible step between strands that blend different guides.
+fn weigh(chosen: [Int], survey: Survey, guides: [Guide]) -> List<Influence> {
+  cutoff =
+    survey.nearest_first.get(chosen.size).map(next => closeness(survey.distances[next])) else 0.0
+  weights = chosen.map(number => (closeness(survey.distances[number]) - cutoff).powi(3) + 1e-18)
+  total = weights.sum()
+  List.filled_by(chosen.size, i => Influence {
+    guide: guides[chosen[i]],
+    share: weights[i] / total,
+  })
+}
+
+fn closeness(distance: F64) -> F64 { 1.0 / (distance + 4.0) }
+
+fn blend_paths(blend: [Influence], root: Point) -> List<Point> {
+  var path = List.filled(steps + 1, point(0.0, 0.0))
+  for influence in blend {
+    for i, here in influence.guide.follow_from(root) { path[i] += here * influence.share }
+  }
+
+  path
+}
+
+// Mixing colors would make mud, so each strand takes one guide's, with the shares as the odds.
+fn pick_dye(blend: [Influence], luck: F64) -> Dye {
+  var left = luck
+  for influence in blend {
+    left -= influence.share
+    if left < 0.0 { return influence.guide.dye }
+  }
+
+  blend[0].guide.dye
+}
+
+// Trims a strand a little, and lets its tip stray, so that no two are quite alike.
+fn ruffle(path: [Point], quirks: Quirks) -> List<Point> {
+  kept = mix(0.86, 0.999, quirks.length)
+  stray = point(quirks.stray - 0.5, quirks.weight - 0.5) * 16.0
+  List.filled_by(path.size, i => {
+    along = F64(i) * kept
+    before = along.floor().to_int_clamped(0, steps - 1)
+    path[before].mix(path[before + 1], along - F64(before)) + stray * (F64(i) / F64(steps))
+  })
+}
