@@ -20,6 +20,14 @@ pub table Dye | label: Str | hue: Int | saturation: Int | lightness: Int {
   green       | "Green"    | 158      | 70              | 38
 }
 
+pub table Skin | label: Str | color: Literal | shadow: Literal {
+  fair         | "Fair"     | "#ffdfc8"      | "#f0bda0"
+  golden       | "Golden"   | "#f3c390"      | "#dda26c"
+  tan          | "Tan"      | "#dba070"      | "#c18252"
+  bronze       | "Bronze"   | "#b0744a"      | "#945b37"
+  deep         | "Deep"     | "#84533a"      | "#683d29"
+}
+
 pub type Coordinate = Int where -max_coordinate <= it <= max_coordinate
 
 // A place near the head. Whole numbers are short to save, and are never infinite or NaN.
@@ -46,5 +54,5 @@ pub fn Lock.through(places: [(Coordinate, Coordinate)], dye: Dye = :brown) -> Lo
 pub type TieKind = ponytail | braid
 pub data Tie { at: Spot, kind: TieKind }
 
-pub data Style { locks: List<Lock> = [], ties: List<Tie> = [] }
+pub data Style { locks: List<Lock> = [], ties: List<Tie> = [], skin: Skin = :tan }
   where locks.size <= max_locks and ties.size <= max_ties

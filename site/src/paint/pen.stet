@@ -1,0 +1,41 @@
+// The few shapes that the pictures are made of.
+import browser
+import math { tau }
+import ../geometry { Point }
+
+pub type Pen = CanvasRenderingContext2D
+
+pub const ink = "#3b2a45"
+
+pub fn oval(pen: Pen, x: F64, y: F64, radius_x: F64, radius_y: F64, color: Str) {
+  pen.fill_style = color
+  pen.begin_path()
+  pen.ellipse(x, y, radius_x, radius_y, 0, 0, tau)
+  pen.fill()
+}
+
+pub fn disc(pen: Pen, x: F64, y: F64, radius: F64, color: Str) {
+  oval(pen, x, y, radius, radius, color)
+}
+
+// Adds a line to the pen's current path.
+pub fn trace_line(pen: Pen, path: [Point]) {
+  for i, at in path {
+    if i == 0 { pen.move_to(at.x, at.y) } else { pen.line_to(at.x, at.y) }
+  }
+}
+
+// Strokes the pen's current path.
+pub fn outline(pen: Pen, width: F64, color: Str) {
+  pen.line_cap = :round
+  pen.line_join = :round
+  pen.line_width = width
+  pen.stroke_style = color
+  pen.stroke()
+}
+
+pub fn line(pen: Pen, path: [Point], width: F64, color: Str) {
+  pen.begin_path()
+  trace_line(pen, path)
+  outline(pen, width, color)
+}
