@@ -54,10 +54,15 @@ pub fn resample(path: [Point], steps: Size) -> List<Point> {
 
 // Rounds off a path's corners, and leaves its ends where they are.
 pub fn smooth(path: [Point]) -> List<Point> {
-  List.filled_by(path.size, i => {
-    if i == 0 or i == path.size - 1 { return path[i] }
-    (path[i - 1] + path[i] * 2.0 + path[i + 1]) / 4.0
-  })
+  require path.size > 0
+
+  var rounded: List<Point> = [path[0]]
+  for i in 1..path.size {
+    if i > 1 { rounded.push(path[i - 1].mix(path[i], 0.25)) }
+    rounded.push(if i == path.size - 1 { path[i] } else { path[i - 1].mix(path[i], 0.75) })
+  }
+
+  rounded
 }
 
 // The position in `path` of the point that's closest to `target`.

@@ -2,7 +2,7 @@
 import ./geometry {
   Point, bearing, distance, ease, mix, path_length, point, polar, resample, smooth, turn_between,
 }
-import ./scalp { head_radius }
+import ./scalp { face_clearance, hairline, head_radius }
 import ./style { Dye, Lock }
 
 // How many segments a guide or a loose strand has.
@@ -16,12 +16,14 @@ const chin = point(0.0, head_radius)
 // Hair sets off round the head to the left or the right, out from it, or forward over the face.
 pub type Sweep = left | right | out | forward
 
-pub data Guide { path: List<Point>, sweep: Sweep, dye: Dye }
+// `clearance` is 1 for a guide that stays off the face, and less the further it goes over it.
+pub data Guide { path: List<Point>, sweep: Sweep, clearance: F64, dye: Dye }
 
 pub fn Guide.new(lock: Lock) -> Guide {
   drawn = lock.spots.map(spot => spot.to_point())
-  path = resample(smooth(smooth(resample(drawn, steps * 2))), steps)
-  Guide { path, sweep: sweep_of(path), dye: lock.dye }
+  path = resample(smooth(smooth(smooth(drawn))), steps)
+  clearance = path.map(at => min(face_clearance(at), 1.0)).min() else 1.0
+  Guide { path, sweep: sweep_of(path), clearance, dye: lock.dye }
 }
 
 // "Out" is measured from the chin rather than the middle of the head, so that a straight fringe
@@ -82,10 +84,13 @@ fn comb_into(path: [Point], root: Point) -> List<Point> {
   rise = root.length() - path[0].length()
 
   // Hair from the crown lies on top of hair from the hairline, which gives the lock its body.
-  layer = (root.length() - 82.0) * 0.9
+  low = hairline(bearing(root))
+  layer = mix(-13.0, 17.0, (root.length() - low) / (head_radius - low))
+  flare = point((path[path.size - 1].x / head_radius).clamp(-1.0, 1.0) * layer * 1.3, 0.0)
   List.filled_by(path.size, i => {
     merged = ease(progress(i), 0.0, 0.6)
-    orbit(path[i], turn * mix(0.06, 1.0, (1.0 - progress(i)).powi(2)), mix(rise, layer, merged))
+    lag = turn * mix(0.06, 1.0, (1.0 - progress(i)).powi(2))
+    orbit(path[i], lag, mix(rise, layer, merged)) + flare * progress(i).powi(2)
   })
 }
 

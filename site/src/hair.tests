@@ -1,4 +1,4 @@
-import ./geometry { path_length }
+import ./geometry { distance_to, path_length, point }
 import ./samples { left_lock, right_lock, spike }
 import ./style { Lock }
 
@@ -33,5 +33,12 @@ test "the same lock drawn twice, and a lock with no length, still grow real stra
   dot = Lock.through([(0, -90), (0, -90)])
   for locks in [[spike, spike], [dot, dot], [dot, spike]] {
     expect Hair.grow(Style { locks }).strands.all(strand => strand.path.all(at => at.is_finite()))
+  }
+}
+
+test "strands between a fringe and a side lock stay out of the eyes" {
+  hair = Hair.grow(Style { locks: [left_lock, right_lock, Lock.through([(0, -75), (0, -25)])] })
+  for eye in [point(-35.0, 12.0), point(35.0, 12.0)] {
+    expect hair.strands.all(strand => distance_to(strand.path, eye) > 17.0)
   }
 }

@@ -2,7 +2,7 @@
 import ./geometry { Point, mix, point }
 import ./guide { Guide, steps }
 import ./parting { Patches }
-import ./scalp { Quirks, Root }
+import ./scalp { Quirks, Root, brush_off_face }
 import ./style { Dye }
 
 // `path` is how the strand lies at rest, from its root to its tip.
@@ -30,7 +30,7 @@ pub fn Strand.grow(root: Root, survey: Survey, guides: [Guide], patches: Patches
   chosen = patches.choose_blend(survey.nearest_first)
   blend = weigh(chosen, survey, guides)
   var path: List<Point> = [root.at]
-  path.extend(ruffle(blend_paths(blend, root.at), root.quirks)[1..])
+  path.extend(shape(blend, root)[1..])
   Strand { path, guides: chosen, dye: pick_dye(blend, root.quirks.dye), quirks: root.quirks }
 }
 
@@ -48,6 +48,13 @@ fn weigh(chosen: [Int], survey: Survey, guides: [Guide]) -> List<Influence> {
 }
 
 fn closeness(distance: F64) -> F64 { 1.0 / (distance + 4.0) }
+
+// A blend of a fringe and a side lock would hang in the eyes, so a strand goes no further over the
+// face than its guides do.
+fn shape(blend: [Influence], root: Root) -> List<Point> {
+  clearance = blend.sum(influence => influence.guide.clearance * influence.share)
+  ruffle(blend_paths(blend, root.at), root.quirks).map(at => brush_off_face(at, clearance))
+}
 
 fn blend_paths(blend: [Influence], root: Point) -> List<Point> {
   var path = List.filled(steps + 1, point(0.0, 0.0))

@@ -1,27 +1,27 @@
 // The hair, drawn with the middle of the head at the origin.
 import browser
+import ../geometry { mix }
 import ../hair { Hair }
 import ../style { Dye }
 import ./pen { Pen, outline, trace_line }
 
-// Strands are painted in layers, from wide and dark to fine and light, which gives the hair depth.
-table Layer | width: F64 | lighter: Int {
-  deep      | 6.0        | -11
-  low       | 4.0        | -5
-  middle    | 2.6        | 0
-  high      | 1.7        | 6
-  shine     | 1.0        | 14
-}
-
-fn layer_of(shade: F64) -> Layer { Layer.all[(shade * 5.0).floor().to_int_clamped(0, 4)] }
+// The darkest strands are painted first and widest, so that the scalp doesn't show through the
+// rest.
+const undercoat = 0.3
 
 pub fn paint_hair(pen: Pen, hair: Hair) {
-  for layer in Layer.all {
+  for is_under in [true, false] {
     for strand in hair.strands {
-      if layer_of(strand.quirks.shade) != layer { continue }
+      shade = strand.quirks.shade
+      if (shade < undercoat) != is_under { continue }
       pen.begin_path()
       trace_line(pen, strand.path)
-      outline(pen, layer.width, dye_color(strand.dye, lighter: layer.lighter))
+      lighter = if is_under { mix(-12.0, 2.0, shade) } else { mix(-20.0, 13.0, shade) }
+      outline(
+        pen,
+        if is_under { 5.5 } else { 1.8 },
+        dye_color(strand.dye, lighter: lighter.to_int_clamped(-20, 20)),
+      )
     }
   }
 }
