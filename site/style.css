@@ -4,6 +4,7 @@
 
 :root {
   --ink: #3b2a45;
+  --soft-ink: #6b5a73;
   --paper: #fff7e8;
   --sunshine: #ffd23f;
   --radius: 14px;
@@ -11,7 +12,7 @@
   --font-heading: var(--font-sans);
 }
 
-body { background: var(--paper); color: var(--ink) }
+body, main { background: var(--paper); color: var(--ink) }
 
 main {
   display: grid;
@@ -22,8 +23,28 @@ main {
   padding: 1rem 1.4rem;
 }
 
-main > header { grid-column: 1 / -1 }
+main > header { grid-column: 1 / -1; display: flex; flex-wrap: wrap; align-items: baseline; gap: 0 1rem }
+main > header p { color: var(--soft-ink) }
 h1 { font-size: 1.8rem; font-weight: 800 }
 
 .stage { position: relative; height: max(30rem, 100dvh - 6rem) }
-#stage { display: block; width: 100%; height: 100%; border-radius: 24px; background: #bfe6fa }
+#stage { display: block; width: 100%; height: 100%; border-radius: 24px; background: #bfe6fa; touch-action: none; cursor: crosshair }
+
+.tally { position: absolute; left: 0.8rem; bottom: 0.8rem; display: flex; gap: 0.3rem; margin: 0; padding: 0; list-style: none; pointer-events: none }
+.tally li { margin: 0; padding: 0.15rem 0.6rem; border-radius: 1rem; background: #fffd; font-size: 0.8rem }
+
+aside { display: grid; gap: 0.8rem; align-content: start }
+
+.step { display: grid; gap: 0.7rem; min-width: 0; margin: 0; padding: 0.85rem 1rem; border: 0; border-radius: 20px; background: white; box-shadow: 0 2px 0 #ecdfc6 }
+.step legend { float: left; display: flex; align-items: center; gap: 0.5rem; margin: 0; padding: 0; font-size: 1.05rem; font-weight: 800 }
+.step-number { display: grid; place-items: center; width: 1.6rem; height: 1.6rem; border-radius: 50%; background: var(--sunshine); font-size: 0.9rem }
+.step p { display: flex; justify-content: space-between; align-items: center; color: var(--soft-ink); font-size: 0.85rem }
+
+.choices { display: grid; gap: 0.4rem }
+.swatches { display: grid; grid-template-columns: repeat(8, 1fr); gap: 0.45rem }
+.skins p { grid-column: span 3 }
+.swatch { aspect-ratio: 1; min-height: 0; border-radius: 50%; forced-color-adjust: none }
+.swatch[aria-pressed="true"] { box-shadow: 0 0 0 2px white, 0 0 0 4.5px var(--ink) }
+.swatch:focus-visible { outline-offset: 5px }
+.ideas { display: grid; grid-template-columns: repeat(3, 1fr); gap: 0.35rem }
+.edits { display: flex; justify-content: space-between }

@@ -1,15 +1,30 @@
-import ./ideas { Idea }
+// The page: a stage, with the controls beside it.
+import widgets/toasts
+import ./panel { Styling }
 import ./salon
 import ./stage { Stage }
 
 view Page() {
   <main class="light">
-    <header><h1>"Hair After the Slide"</h1></header>
-    <div class="stage"><Stage/></div>
+    <header>
+      <h1>"Hair After the Slide"</h1>
+      <p>"Draw a few locks, go down the slide, and watch them stand up."</p>
+    </header>
+    <div class="stage">
+      <Stage/>
+      <Tally/>
+    </div>
     <aside>
-      for idea in Idea.all {
-        <button on.click={salon.try_idea(idea)}>{idea.label}</button>
-      }
+      <Styling/>
     </aside>
+    <toasts.ToastList/>
   </main>
+}
+
+view Tally() {
+  <ul class="tally" aria-label="The hair">
+    <li>{salon.grown.guides.size.with_noun("lock", "locks")}</li>
+    <li>{salon.grown.strands.size.with_noun("strand", "strands")}</li>
+    if not salon.grown.parting.is_empty() { <li>"parted"</li> }
+  </ul>
 }

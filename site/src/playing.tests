@@ -1,6 +1,8 @@
 // Steps and questions that the page tests share. Places are measured from the middle of the head.
 import test_tabs { BrowserTab, TestColor, css, open_tab, wait }
 
+pub const left_stroke = [(-4, -95), (-70, -85), (-112, -20), (-120, 180)]
+pub const right_stroke = [(4, -95), (70, -85), (112, -20), (120, 180)]
 pub const tan_skin = TestColor { r: 219, g: 160, b: 112, a: 255 }
 
 pub fn open_page() -> BrowserTab {
@@ -24,4 +26,23 @@ pub fn color_at(tab: BrowserTab, x: Int, y: Int) -> TestColor {
 
 pub fn is_ginger(color: TestColor) -> Bool {
   color.r > 170 and color.r - color.g > 80 and color.g > color.b
+}
+
+pub fn is_pink(color: TestColor) -> Bool { color.r > color.b > color.g + 30 }
+pub fn is_blue(color: TestColor) -> Bool { color.b > color.r + 110 }
+
+pub fn tally(tab: BrowserTab) -> List<Text> { tab.texts(css(".tally li")) }
+
+pub fn move_to(tab: BrowserTab, x: Int, y: Int) {
+  (left, top) = pixel(tab, x, y)
+  tab.point_at(css("#stage"), left, top)
+}
+
+pub fn draw(tab: BrowserTab, places: [(Int, Int)]) {
+  for i, place in places {
+    move_to(tab, place.0, place.1)
+    if i == 0 { tab.pointer_down() }
+  }
+
+  tab.pointer_up()
 }

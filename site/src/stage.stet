@@ -1,11 +1,10 @@
-// The canvas that shows the child, and the loop that keeps it painted.
+// The canvas that shows the child, its pointer, and the loop that keeps it painted.
 import browser
 import ./camera { close_up }
 import ./geometry { Point, point }
-import ./paint/child { paint_body, paint_head }
-import ./paint/pen { Pen }
-import ./paint/strands { paint_hair }
+import ./paint/frame { paint_frame }
 import ./salon
+import ./scene { Scene }
 
 pub view Stage() {
   <canvas
@@ -13,15 +12,30 @@ pub view Stage() {
     role="img"
     aria-label="A child in a playground"
     on.mount={await animate(element)}
+    on.pointerdown={if event.button == 0 { salon.press(event.id, place_of(event)) }}
+    on.pointermove={salon.drag(event.id, place_of(event))}
+    on.pointerup={salon.release(event.id)}
+    on.pointercancel={salon.cancel_gesture()}
   ></canvas>
+}
+
+fn place_of(event: PointerEvent) -> Point {
+  close_up.to_world(point(event.x, event.y), point(event.width, event.height))
 }
 
 fn animate(canvas: HTMLCanvasElement) {
   pen = canvas.get_context("2d") else return
+  var painted: Scene? = none
   loop {
-    paint(pen, fit_to_screen(canvas))
+    wanted = current_scene(fit_to_screen(canvas))
+    if painted != wanted { paint_frame(pen, wanted, salon.grown) }
+    painted = wanted
     _ = await Window.next_frame()
   }
+}
+
+fn current_scene(size: Point) -> Scene {
+  Scene { size, camera: close_up, style: salon.shown, stroke: salon.gesture?.stroke.path else [] }
 }
 
 // Gives the canvas a pixel for each of the screen's, up to a limit, and returns its size.
@@ -32,16 +46,4 @@ fn fit_to_screen(canvas: HTMLCanvasElement) -> Point {
   if F64(canvas.width) != size.x { canvas.width = size.x }
   if F64(canvas.height) != size.y { canvas.height = size.y }
   size
-}
-
-fn paint(pen: Pen, size: Point) {
-  pen.clear_rect(0, 0, size.x, size.y)
-  pen.save()
-  pen.translate(size.x / 2.0, size.y / 2.0)
-  pen.scale(close_up.scale(size), close_up.scale(size))
-  pen.translate(-close_up.center.x, -close_up.center.y)
-  paint_body(pen, salon.current.skin)
-  paint_head(pen, salon.current.skin)
-  paint_hair(pen, salon.grown)
-  pen.restore()
 }

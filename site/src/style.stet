@@ -56,3 +56,18 @@ pub data Tie { at: Spot, kind: TieKind }
 
 pub data Style { locks: List<Lock> = [], ties: List<Tie> = [], skin: Skin = :tan }
   where locks.size <= max_locks and ties.size <= max_ties
+
+pub table Mistake | advice: Str {
+  off_scalp       | "Hair grows from the top of the head. Start your line there."
+  too_short       | "Hold and drag to draw a longer lock."
+  too_many_locks  | "That's all the locks that fit. Snip one to draw another."
+}
+
+pub fn Style.with_lock(self, lock: Lock) -> Style {
+  if @locks.size == max_locks { fail Mistake.too_many_locks }
+  Style { ..self, locks: @locks + [lock] }
+}
+
+pub fn Style.dyed(self, dye: Dye) -> Style {
+  Style { ..self, locks: @locks.map(lock => Lock { ..lock, dye }) }
+}

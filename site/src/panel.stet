@@ -1,0 +1,87 @@
+// The controls beside the stage.
+import icons { Icon }
+import ./ideas { Idea }
+import ./salon
+import ./style { Dye, Skin }
+
+pub view Styling() {
+  live is_bald = salon.current.locks.is_empty()
+
+  <fieldset class="step">
+    <legend><span class="step-number">"1"</span>"Style the hair"</legend>
+    <Dyes/>
+    <Skins/>
+    <Ideas/>
+    <div class="edits">
+      <button
+        class="ghost small"
+        disabled={not salon.history.can_undo()}
+        on.click={salon.go_back()}
+      >
+        <Icon name={icons.undo_2}/>"Undo"
+      </button>
+      <button
+        class="ghost small"
+        disabled={not salon.history.can_redo()}
+        on.click={salon.go_forward()}
+      >
+        <Icon name={icons.redo_2}/>"Redo"
+      </button>
+      <button class="ghost small" disabled={@is_bald} on.click={salon.start_over()}>
+        <Icon name={icons.rotate_ccw}/>"Start over"
+      </button>
+    </div>
+  </fieldset>
+}
+
+view Dyes() {
+  <div class="choices" role="group" aria-label="Hair color">
+    <p>
+      "Color for the next lock"
+      <button
+        class="link"
+        disabled={salon.current.locks.all(lock => lock.dye == salon.dye)}
+        on.click={salon.dye_all()}
+      >
+        "Dye it all"
+      </button>
+    </p>
+    <div class="swatches">
+      for dye in Dye.all {
+        <button
+          class="plain swatch"
+          aria-label="{dye.label} hair"
+          aria-pressed={dye == salon.dye}
+          style.background-color="hsl({dye.hue} {dye.saturation}% {dye.lightness}%)"
+          on.click={salon.choose_dye(dye)}
+        ></button>
+      }
+    </div>
+  </div>
+}
+
+view Skins() {
+  <div class="swatches skins" role="group" aria-label="Skin">
+    <p>"Skin"</p>
+    for skin in Skin.all {
+      <button
+        class="plain swatch"
+        aria-label="{skin.label} skin"
+        aria-pressed={skin == salon.current.skin}
+        style.background-color={skin.color}
+        on.click={salon.choose_skin(skin)}
+      ></button>
+    }
+  </div>
+}
+
+view Ideas() {
+  <div class="choices" role="group" aria-label="Ideas">
+    <p>"Need an idea?"</p>
+    <div class="ideas">
+      for idea in Idea.all {
+        <button on.click={salon.try_idea(idea)}>{idea.label}</button>
+      }
+    </div>
+  </div>
+}

@@ -1,0 +1,62 @@
+import test_tabs { css }
+import ./playing {
+  color_at, draw, is_blue, is_pink, left_stroke, move_to, open_page, pixel, right_stroke, tally,
+}
+
+with test_tabs
+
+test "two locks make a full, parted head, with each side in its own color" {
+  tab = open_page()
+  expect tally(tab) == ["0 locks", "0 strands"]
+  tab.click("Pink hair")
+  draw(tab, left_stroke)
+  expect tally(tab) == ["1 lock", "600 strands"] and is_pink(color_at(tab, 40, -75))
+  tab.click("Blue hair")
+  draw(tab, right_stroke)
+  expect tally(tab) == ["2 locks", "600 strands", "parted"]
+  expect is_pink(color_at(tab, -40, -75)) and is_blue(color_at(tab, 40, -75))
+  tab.click("Dye it all")
+  expect is_blue(color_at(tab, -40, -75)) and tab.is_disabled("Dye it all")
+}
+
+test "the hair grows while the lock is still being drawn" {
+  tab = open_page()
+  move_to(tab, 0, -90)
+  tab.pointer_down()
+  move_to(tab, 0, -200)
+  expect tally(tab) == ["1 lock", "600 strands"] and tab.is_disabled("Undo")
+}
+
+test "a stroke that misses the head, or is only a tap, gets advice and changes nothing" {
+  tab = open_page()
+  draw(tab, [(-200, 0), (-200, 100)])
+  expect tab.is_visible("Hair grows from the top of the head. Start your line there.")
+  draw(tab, [(0, -90)])
+  expect tab.is_visible("Hold and drag to draw a longer lock.")
+  expect tally(tab) == ["0 locks", "0 strands"] and tab.is_disabled("Undo")
+}
+
+test "a second finger can't end a stroke, and an interrupted one leaves no lock" {
+  tab = open_page()
+  (x, y) = pixel(tab, 0, -90)
+  tab.finger_down(css("#stage"), x, y)
+  tab.finger_move(css("#stage"), x, y - 100.0)
+  tab.finger_down(css("#stage"), x + 40.0, y, finger: 2)
+  tab.finger_move(css("#stage"), x + 140.0, y, finger: 2)
+  tab.finger_up(finger: 2)
+  expect tally(tab) == ["1 lock", "600 strands"]
+  tab.cancel_touch()
+  expect tally(tab) == ["0 locks", "0 strands"]
+}
+
+test "starting over can be undone and redone, and keeps the skin" {
+  tab = open_page()
+  tab.click("Deep skin")
+  tab.click("Spikes")
+  tab.click("Start over")
+  expect tally(tab) == ["0 locks", "0 strands"] and color_at(tab, 0, -20).r == 0x84
+  tab.click("Undo")
+  expect tally(tab) == ["5 locks", "600 strands"]
+  tab.click("Redo")
+  expect tally(tab) == ["0 locks", "0 strands"] and tab.is_disabled("Redo")
+}

@@ -1,0 +1,6 @@
+// All that a frame shows. The stage is only repainted when this changes.
+import ./camera { Camera }
+import ./geometry { Point }
+import ./style { Style }
+
+pub data Scene { size: Point, camera: Camera, style: Style, stroke: List<Point> }
