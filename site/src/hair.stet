@@ -1,30 +1,38 @@
 // A full head of hair. The page's rules are claims on this type, so no Hair can break them.
+import ./bundle { Bundle, catches }
 import ./geometry { Point }
 import ./guide { Guide }
 import ./parting { Patches }
 import ./scalp { adjacent_roots, roots }
 import ./strand { Strand, Survey }
-import ./style { Style }
+import ./style { Style, Tie }
 
 pub type Hair {
   pub readonly guides: List<Guide>,
   pub readonly patches: Patches,
   pub readonly strands: List<Strand>,
+  pub readonly bundles: List<Bundle> = [],
 
   // Points on the scalp, all along each parting.
   pub readonly parting: List<Point>,
 }
   // Unless the head is bald, each root has exactly one strand, and each strand starts at its root.
   claim @strands.size == if @guides.is_empty() { 0 } else { roots.size }
-  claim every i, strand in @strands {
-    strand.path.size > 0 and identical(strand.path[0], roots[i].at)
-  }
+  claim every i, strand in @strands { identical(strand.path[0], roots[i].at) }
   // The guides that a strand blends are all neighbors, with no parting between any two.
   claim every strand in @strands {
     every a in strand.guides {
       every b in strand.guides {
         a == b or (@patches.are_neighbors(a, b) and not @patches.are_parted(a, b))
       }
+    }
+  }
+  // A tied strand passes through its bundle's bands, and is pinned as far as the last of them.
+  claim every strand in @strands {
+    if strand.bundle is some(number) {
+      number < @bundles.size
+        and @bundles[number].holds(strand.path)
+        and strand.pinned == @bundles[number].end.step
     }
   }
 
@@ -46,8 +54,25 @@ pub fn Hair.grow(style: Style) -> Hair {
   patches = find_patches(guides, nearest)
   strands = List.filled_by(roots.size, i => Strand.grow(roots[i], surveys[i], guides, patches))
   parting = trace_partings(patches, nearest)
-  Hair { guides, patches, strands, parting }
+  var hair = Hair { guides, patches, strands, parting }
+  for tie in style.ties { hair.gather(tie) }
+  hair
 }
+
+fn Hair.gather(edit self, tie: Tie) {
+  claim @strands.size == old @strands.size
+
+  planned = Bundle.plan(tie, @strands) else return
+  number = @bundles.size
+  @bundles.push(planned)
+  @strands = @strands.map(strand => if catches(tie, strand) {
+    planned.thread(strand, number)
+  } else {
+    strand
+  })
+}
+
+pub fn Hair.tied_count(self) -> Size { @strands.count(strand => strand.bundle is not none) }
 
 // `nearest` has the number of each root's nearest guide.
 fn find_patches(guides: [Guide], nearest: [Int]) -> Patches {

@@ -5,8 +5,16 @@ import ./parting { Patches }
 import ./scalp { Quirks, Root, brush_off_face }
 import ./style { Dye }
 
-// `path` is how the strand lies at rest, from its root to its tip.
-pub data Strand { path: List<Point>, guides: List<Int>, dye: Dye, quirks: Quirks }
+// `path` is how the strand lies at rest, from its root to its tip. Only the part after point
+// number `pinned` can move. That's the root of a loose strand, and the last band of a tied one.
+pub data Strand {
+  path: List<Point>,
+  guides: List<Int>,
+  dye: Dye,
+  quirks: Quirks,
+  pinned: Size = 0,
+  bundle: Size? = none,
+} where pinned < path.size
 
 // How far each guide is from one root.
 pub data Survey { distances: List<F64>, nearest_first: List<Int> }
@@ -22,7 +30,7 @@ pub fn Survey.new(root: Point, guides: [Guide]) -> Survey {
 data Influence { guide: read Guide, share: F64 }
 
 pub fn Strand.grow(root: Root, survey: Survey, guides: [Guide], patches: Patches) -> Strand {
-  claim result.path.size > 0 and identical(result.path[0], root.at)
+  claim identical(result.path[0], root.at) and result.bundle is none
   claim every a in result.guides {
     every b in result.guides { patches.can_mix(a, b) }
   }

@@ -1,0 +1,139 @@
+// Ties and braids, which gather loose strands and pass them through bands.
+import math { tau }
+import ./geometry { Point, distance, distance_to, ease, mix, nearest, path_length, point, resample }
+import ./strand { Strand }
+import ./style { Spot, Tie, TieKind }
+
+// A tie catches the loose strands that pass this close to it.
+pub const reach = 52.0
+
+// How many segments a tied strand has before its tie, after it, and in one turn of a braid.
+const lead_steps = 14
+const tail_steps = 20
+pub const turn_steps = 12
+
+const turn_length = 84.0
+const shortest_tail = 14.0
+const tuft_length = 44.0
+
+// A ring of elastic. Each strand in it has its point number `step` inside the ring.
+pub data Band { center: Spot, radius: u8, step: Size, direction: Point }
+
+pub fn Band.holds(self, at: Point) -> Bool {
+  (x, y) = (at.x - F64(@center.x), at.y - F64(@center.y))
+  x * x + y * y <= F64(@radius) * F64(@radius)
+}
+
+// The curves below aim each strand through its band. This is what makes that certain.
+fn Band.pull_in(self, at: Point) -> Point {
+  claim @holds(result)
+
+  if @holds(at) { at } else { @center.to_point() }
+}
+
+// `spine` is the middle of the hair from the top band onward. A braid is plaited from `top` to
+// `end`, and a ponytail has just one band, which is both.
+pub type Bundle {
+  pub readonly kind: TieKind,
+  pub readonly top: Band,
+  pub readonly end: Band,
+  pub readonly spine: List<Point>,
+}
+  claim 0 < @top.step and (@top.step < @end.step or identical(@top, @end))
+
+pub fn catches(tie: Tie, strand: Strand) -> Bool {
+  at = tie.at.to_point()
+  strand.bundle is none
+    and distance_to(strand.path, at) <= reach
+    and path_length(strand.path[nearest(strand.path, at)..]) >= shortest_tail
+}
+
+// Returns none if there's no loose hair for the tie to catch.
+pub fn Bundle.plan(tie: Tie, strands: [Strand]) -> Bundle? {
+  caught = strands.filter(strand => catches(tie, strand))
+  if caught.is_empty() { return none }
+  radius = u8((6.0 + F64(caught.size).sqrt() * 0.5).to_int_clamped(6, 20))
+  tail = average_tail(caught, tie.at.to_point())
+  (spine, plaited) = match tie.kind {
+    :ponytail => (tail, 0)
+    :braid => divide_braid(tail)
+  }
+
+  top = Band { center: tie.at, radius, step: lead_steps, direction: direction_at(spine, 0) }
+  if plaited <= 0 { return Bundle { kind: tie.kind, top, end: top, spine } }
+  end = Band {
+    center: Spot.near(spine[plaited]),
+    radius: radius - radius / 4,
+    step: lead_steps + plaited,
+    direction: direction_at(spine, plaited),
+  }
+
+  Bundle { kind: tie.kind, top, end, spine }
+}
+
+// The way that the strands go on after passing a tie, starting from the tie.
+fn average_tail(strands: [Strand], tie: Point) -> List<Point> {
+  var tail = List.filled(tail_steps + 1, tie)
+  for strand in strands {
+    rest = resample(strand.path[nearest(strand.path, tie)..], tail_steps)
+    for i, at in rest { tail[i] += (at - rest[0]) / F64(strands.size) }
+  }
+
+  tail
+}
+
+// Cuts a tail into steps that suit plaiting, and says how many come before the tuft at its end.
+fn divide_braid(tail: [Point]) -> (List<Point>, Int) {
+  length = path_length(tail)
+  count = (length / turn_length * F64(turn_steps)).to_int_clamped(6, 100)
+  tuft = (tuft_length / length * F64(count)).to_int_clamped(1, count / 2)
+  (resample(tail, count), count - tuft)
+}
+
+fn direction_at(path: [Point], i: Int) -> Point {
+  (path[min(i + 1, path.size - 1)] - path[max(i - 1, 0)]).normalize() else point(0.0, 1.0)
+}
+
+// Passes a strand through the bands of this bundle, which is the hair's bundle `number`.
+pub fn Bundle.thread(self, strand: Strand, number: Size) -> Strand {
+  claim identical(result.path[0], strand.path[0]) and result.guides == strand.guides
+  claim result.bundle == number and result.pinned == @end.step and @holds(result.path)
+
+  var path: List<Point> = [strand.path[0]]
+  path.extend(@route(strand)[1..])
+  path[@top.step] = @top.pull_in(path[@top.step])
+  path[@end.step] = @end.pull_in(path[@end.step])
+  Strand { ..strand, path, pinned: @end.step, bundle: number }
+}
+
+pub fn Bundle.holds(self, path: [Point]) -> Bool {
+  @end.step < path.size and @top.holds(path[@top.step]) and @end.holds(path[@end.step])
+}
+
+// A strand bends off its own course to meet the top band, and then runs beside the spine.
+fn Bundle.route(self, strand: Strand) -> List<Point> {
+  tail = List.filled_by(@spine.size, i => @beside_spine(strand, i))
+  lead = resample(strand.path[..=nearest(strand.path, @spine[0])], lead_steps)
+  pull = tail[0] - lead[lead_steps]
+  List.filled_by(lead_steps, i => lead[i] + pull * (F64(i) / F64(lead_steps)).powi(2)) + tail
+}
+
+fn Bundle.beside_spine(self, strand: Strand, i: Int) -> Point {
+  plaited = @end.step - @top.step
+  across = direction_at(@spine, i).perpendicular()
+  lane = (strand.quirks.stray * 2.0 - 1.0) * 0.8
+  if i < plaited {
+    weave = (tau * (F64(i) / F64(turn_steps) + F64(plait_of(strand)) / 3.0)).sin()
+    fullness = ease(F64(min(i, plaited - i)), 0.0, 3.0)
+    return @spine[i] + across * mix(lane, weave * 1.1 + lane * 0.75, fullness) * F64(@top.radius)
+  }
+
+  // Past the last band, the hair swells and then tapers to a ragged tip.
+  along = F64(i - plaited) / F64(@spine.size - 1 - plaited)
+  swell = 1.0 + 6.5 * along.sqrt() * (1.0 - along * 0.9) * min(along * 4.0, 1.0)
+  trim = (@spine[i] - @spine[plaited]) * strand.quirks.length * along * 0.2
+  @spine[i] + across * lane * swell * F64(@end.radius) - trim
+}
+
+// Which of a braid's three plaits a strand joins.
+pub fn plait_of(strand: Strand) -> Int { (strand.quirks.weight * 3.0).floor().to_int_clamped(0, 2) }
