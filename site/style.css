@@ -30,6 +30,8 @@ h1 { font-size: 1.8rem; font-weight: 800 }
 .stage { position: relative; height: max(30rem, 100dvh - 6rem) }
 #stage { display: block; width: 100%; height: 100%; border-radius: 24px; background: #bfe6fa; touch-action: none; cursor: crosshair }
 
+.hint { position: absolute; top: 0.8rem; inset-inline: 0.8rem; width: fit-content; margin: auto; padding: 0.35rem 1rem; border-radius: 1.2rem; background: #fffe; font-weight: 600; text-align: center; pointer-events: none }
+
 .tally { position: absolute; left: 0.8rem; bottom: 0.8rem; display: flex; gap: 0.3rem; margin: 0; padding: 0; list-style: none; pointer-events: none }
 .tally li { margin: 0; padding: 0.15rem 0.6rem; border-radius: 1rem; background: #fffd; font-size: 0.8rem }
 
@@ -39,6 +41,11 @@ aside { display: grid; gap: 0.8rem; align-content: start }
 .step legend { float: left; display: flex; align-items: center; gap: 0.5rem; margin: 0; padding: 0; font-size: 1.05rem; font-weight: 800 }
 .step-number { display: grid; place-items: center; width: 1.6rem; height: 1.6rem; border-radius: 50%; background: var(--sunshine); font-size: 0.9rem }
 .step p { display: flex; justify-content: space-between; align-items: center; color: var(--soft-ink); font-size: 0.85rem }
+
+.tools { display: grid; grid-template-columns: repeat(4, 1fr); gap: 0.35rem }
+.tools button { display: grid; justify-items: center; gap: 0.1rem; padding: 0.45rem 0; border: 2px solid transparent; border-radius: var(--radius); background: var(--paper); font-weight: 700 }
+.tools button[aria-pressed="true"] { border-color: var(--ink); background: var(--sunshine) }
+.tools svg { width: 1.4rem; height: 1.4rem }
 
 .choices { display: grid; gap: 0.4rem }
 .swatches { display: grid; grid-template-columns: repeat(8, 1fr); gap: 0.45rem }

@@ -12,6 +12,7 @@ view Page() {
     </header>
     <div class="stage">
       <Stage/>
+      <p class="hint" role="status">{salon.tool.hint}</p>
       <Tally/>
     </div>
     <aside>
@@ -25,6 +26,7 @@ view Tally() {
   <ul class="tally" aria-label="The hair">
     <li>{salon.grown.guides.size.with_noun("lock", "locks")}</li>
     <li>{salon.grown.strands.size.with_noun("strand", "strands")}</li>
+    if salon.grown.tied_count() > 0 { <li>"{salon.grown.tied_count()} tied"</li> }
     if not salon.grown.parting.is_empty() { <li>"parted"</li> }
   </ul>
 }

@@ -5,12 +5,15 @@ import ./strand { Strand }
 import ./style { Spot, Tie, TieKind }
 
 // A tie catches the loose strands that pass this close to it.
-pub const reach = 52.0
+const reach = 52.0
+
+// A tie would slip off a thinner wisp than this.
+const fewest_strands = 20
 
 // How many segments a tied strand has before its tie, after it, and in one turn of a braid.
 const lead_steps = 14
 const tail_steps = 20
-pub const turn_steps = 12
+const turn_steps = 12
 
 const turn_length = 84.0
 const shortest_tail = 14.0
@@ -48,10 +51,10 @@ pub fn catches(tie: Tie, strand: Strand) -> Bool {
     and path_length(strand.path[nearest(strand.path, at)..]) >= shortest_tail
 }
 
-// Returns none if there's no loose hair for the tie to catch.
+// Returns none if there's too little loose hair for the tie to catch.
 pub fn Bundle.plan(tie: Tie, strands: [Strand]) -> Bundle? {
   caught = strands.filter(strand => catches(tie, strand))
-  if caught.is_empty() { return none }
+  if caught.size < fewest_strands { return none }
   radius = u8((6.0 + F64(caught.size).sqrt() * 0.5).to_int_clamped(6, 20))
   tail = average_tail(caught, tie.at.to_point())
   (spine, plaited) = match tie.kind {
@@ -120,19 +123,44 @@ fn Bundle.route(self, strand: Strand) -> List<Point> {
 
 fn Bundle.beside_spine(self, strand: Strand, i: Int) -> Point {
   plaited = @end.step - @top.step
-  across = direction_at(@spine, i).perpendicular()
   lane = (strand.quirks.stray * 2.0 - 1.0) * 0.8
-  if i < plaited {
-    weave = (tau * (F64(i) / F64(turn_steps) + F64(plait_of(strand)) / 3.0)).sin()
-    fullness = ease(F64(min(i, plaited - i)), 0.0, 3.0)
-    return @spine[i] + across * mix(lane, weave * 1.1 + lane * 0.75, fullness) * F64(@top.radius)
-  }
+  if i < plaited { return @in_plait(plait_of(strand), lane, i) }
 
   // Past the last band, the hair swells and then tapers to a ragged tip.
   along = F64(i - plaited) / F64(@spine.size - 1 - plaited)
-  swell = 1.0 + 6.5 * along.sqrt() * (1.0 - along * 0.9) * min(along * 4.0, 1.0)
+  body = if plaited > 0 { 3.0 } else { 6.5 }
+  swell = 1.0 + body * along.sqrt() * (1.0 - along * 0.9) * min(along * 4.0, 1.0)
   trim = (@spine[i] - @spine[plaited]) * strand.quirks.length * along * 0.2
-  @spine[i] + across * lane * swell * F64(@end.radius) - trim
+  @spine[i] + direction_at(@spine, i).perpendicular() * lane * swell * F64(@end.radius) - trim
+}
+
+// The three plaits are the same wave, a third of a turn apart. `lane` is a place across one of
+// them.
+fn Bundle.in_plait(self, plait: Int, lane: F64, i: Int) -> Point {
+  wave = (tau * F64(phase_of(plait, i)) / F64(turn_steps)).sin()
+  fullness = ease(F64(min(i, @end.step - @top.step - i)), 0.0, 3.0)
+  offset = mix(lane, wave * 1.1 + lane * 0.75, fullness) * F64(@top.radius)
+  @spine[i] + direction_at(@spine, i).perpendicular() * offset
+}
+
+fn phase_of(plait: Int, i: Int) -> Int { i + plait * turn_steps / 3 }
+
+// A stretch where one plait lies over the others, between two of its strands' points.
+pub data Crossing { plait: Int, from: Int, to: Int, middle: List<Point> }
+
+// A plait is on top from each edge of the braid to its middle.
+pub fn Bundle.crossings(self) -> List<Crossing> {
+  quarter = turn_steps / 4
+  var found = List<Crossing>()
+  for i in 0..@end.step - @top.step - quarter {
+    for plait in 0..3 {
+      if phase_of(plait, i) % (quarter * 2) != quarter { continue }
+      middle = List.filled_by(quarter + 1, step => @in_plait(plait, 0.0, i + step))
+      found.push(Crossing { plait, from: @top.step + i - 1, to: @top.step + i + quarter, middle })
+    }
+  }
+
+  found
 }
 
 // Which of a braid's three plaits a strand joins.

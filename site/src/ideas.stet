@@ -1,10 +1,14 @@
 // Ready-made styles, to start from or to use without a pointer.
-import ./style { Lock, Skin, Spot, Style }
+import ./geometry { ease, point, polar, resample, smooth }
+import ./style { Coordinate, Lock, Skin, Spot, Style, Tie, TieKind }
 
 pub table Idea | label: Str {
   long         | "Long"
   bob          | "Bob"
   spikes       | "Spikes"
+  pigtails     | "Pigtails"
+  braids       | "Braids"
+  curls        | "Curls"
 }
 
 pub fn Idea.style(self, skin: Skin) -> Style {
@@ -12,6 +16,9 @@ pub fn Idea.style(self, skin: Skin) -> Style {
     :long => Style { locks: waves(), skin }
     :bob => Style { locks: bob(), skin }
     :spikes => Style { locks: spikes(), skin }
+    :pigtails => Style { locks: bunches(), ties: pair_of_ties(112, -50, :ponytail), skin }
+    :braids => Style { locks: straight(), ties: pair_of_ties(116, 36, :braid), skin }
+    :curls => Style { locks: ringlets(), skin }
   }
 }
 
@@ -39,6 +46,33 @@ fn spikes() -> List<Lock> {
     Lock.through([(48, -68), (90, -140), (102, -212)], dye: :green),
     Lock.through([(84, -36), (150, -80), (186, -140)], dye: :blue),
   ]
+}
+
+fn bunches() -> List<Lock> {
+  on_both_sides(
+    Lock.through([(4, -98), (60, -96), (112, -50), (166, -80), (206, -20), (190, 110)], dye: :pink)
+  )
+}
+
+fn straight() -> List<Lock> {
+  on_both_sides(
+    Lock.through([(4, -98), (72, -92), (114, -20), (122, 110), (146, 290)], dye: :blond)
+  ) + [Lock.through([(0, -62), (0, -22)], dye: :blond)]
+}
+
+// A line that loops round and round on its way down the side of the head.
+fn ringlets() -> List<Lock> {
+  course = [point(4.0, -100.0), point(84.0, -104.0), point(136.0, -20.0), point(146.0, 150.0)]
+  middle = resample(smooth(smooth(course)), 48)
+  spots = List.filled_by(middle.size, i => {
+    Spot.near(middle[i] + polar(F64(i) * 0.62, 21.0 * ease(F64(i), 2.0, 16.0)))
+  })
+
+  on_both_sides(Lock { spots, dye: :brown })
+}
+
+fn pair_of_ties(x: Coordinate, y: Coordinate, kind: TieKind) -> List<Tie> {
+  [Tie { at: Spot { x: -x, y }, kind }, Tie { at: Spot { x, y }, kind }]
 }
 
 fn on_both_sides(lock: Lock) -> List<Lock> {

@@ -3,12 +3,14 @@ import icons { Icon }
 import ./ideas { Idea }
 import ./salon
 import ./style { Dye, Skin }
+import ./tools { Tool }
 
 pub view Styling() {
   live is_bald = salon.current.locks.is_empty()
 
   <fieldset class="step">
     <legend><span class="step-number">"1"</span>"Style the hair"</legend>
+    <Tools/>
     <Dyes/>
     <Skins/>
     <Ideas/>
@@ -32,6 +34,22 @@ pub view Styling() {
       </button>
     </div>
   </fieldset>
+}
+
+view Tools() {
+  <div class="tools" role="group" aria-label="Tool">
+    for tool in Tool.all {
+      <button class="plain" aria-pressed={tool == salon.tool} on.click={salon.choose_tool(tool)}>
+        match tool {
+          :draw => <Icon name={icons.pencil}/>
+          :tie => <Icon name={icons.ribbon}/>
+          :braid => <Icon name={icons.wheat}/>
+          :snip => <Icon name={icons.scissors}/>
+        }
+        {tool.label}
+      </button>
+    }
+  </div>
 }
 
 view Dyes() {

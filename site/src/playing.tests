@@ -3,6 +3,7 @@ import test_tabs { BrowserTab, TestColor, css, open_tab, wait }
 
 pub const left_stroke = [(-4, -95), (-70, -85), (-112, -20), (-120, 180)]
 pub const right_stroke = [(4, -95), (70, -85), (112, -20), (120, 180)]
+pub const yellow_band = TestColor { r: 255, g: 210, b: 63, a: 255 }
 pub const tan_skin = TestColor { r: 219, g: 160, b: 112, a: 255 }
 
 pub fn open_page() -> BrowserTab {

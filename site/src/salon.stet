@@ -6,22 +6,26 @@ import ./hair { Hair }
 import ./ideas { Idea }
 import ./stroke { Stroke }
 import ./style { Dye, Mistake, Skin, Style }
+import ./tools { Tool, add_tie, snip, without_empty_ties }
 
 // A stroke that's under way, and the pointer that's drawing it. Other pointers are ignored.
-pub data Gesture { pointer: Int, stroke: Stroke }
+data Gesture { pointer: Int, stroke: Stroke }
 
 pub var current = Style {}
+pub var tool = Tool.draw
 pub var dye = Dye.brown
-pub var gesture: Gesture? = none
+var gesture: Gesture? = none
 pub var history = undo.History<Style>.new()
 
+pub live drawing: Stroke? = if @tool == :draw { @gesture?.stroke } else { none }
+
 // The style with the lock that's being drawn, so that the hair grows under the pointer.
-pub live shown = preview(@current, @gesture, @dye)
+pub live shown = preview(@current, @drawing, @dye)
 pub live grown = Hair.grow(@shown)
 
-fn preview(base: Style, under_way: Gesture?, color: Dye) -> Style {
-  drawing = under_way else return base
-  base.with_lock(drawing.stroke.to_lock(color)) catch _ { base }
+fn preview(base: Style, under_way: Stroke?, color: Dye) -> Style {
+  line = under_way else return base
+  base.with_lock(line.to_lock(color)) catch _ { base }
 }
 
 pub fn press(pointer: Int, at: Point) {
@@ -37,12 +41,30 @@ pub fn release(pointer: Int) {
   finished = @gesture else return
   if finished.pointer != pointer { return }
   cancel_gesture()
-  restyle(@current.with_lock(finished.stroke.to_lock(@dye))) catch mistake { explain(mistake) }
+  restyle(styled_by(finished.stroke)) catch mistake { explain(mistake) }
+}
+
+fn styled_by(line: Stroke) -> Style {
+  match @tool {
+    :draw => @current.with_lock(line.to_lock(@dye))
+    :tie => add_tie(@current, line.tip(), :ponytail)
+    :braid => add_tie(@current, line.tip(), :braid)
+    :snip => snip(@current, line.tip())
+  }
 }
 
 pub fn cancel_gesture() { @gesture = none }
 
-pub fn choose_dye(chosen: Dye) { @dye = chosen }
+pub fn choose_tool(chosen: Tool) {
+  cancel_gesture()
+  @tool = chosen
+}
+
+pub fn choose_dye(chosen: Dye) {
+  choose_tool(:draw)
+  @dye = chosen
+}
+
 pub fn dye_all() { restyle(@current.dyed(@dye)) }
 pub fn choose_skin(skin: Skin) { restyle(Style { ..@current, skin }) }
 pub fn try_idea(idea: Idea) { restyle(idea.style(@current.skin)) }
@@ -61,7 +83,7 @@ pub fn go_forward() {
 fn restyle(changed: Style) {
   if changed == @current { return }
   @history.record(@current)
-  @current = changed
+  @current = without_empty_ties(changed)
 }
 
 fn explain(mistake: Mistake) { toasts.show(mistake.advice, duration: 4s) }

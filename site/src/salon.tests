@@ -1,6 +1,7 @@
 import test_tabs { css }
 import ./playing {
   color_at, draw, is_blue, is_pink, left_stroke, move_to, open_page, pixel, right_stroke, tally,
+  yellow_band,
 }
 
 with test_tabs
@@ -59,4 +60,24 @@ test "starting over can be undone and redone, and keeps the skin" {
   expect tally(tab) == ["5 locks", "600 strands"]
   tab.click("Redo")
   expect tally(tab) == ["0 locks", "0 strands"] and tab.is_disabled("Redo")
+}
+
+test "a tie and a braid each gather a side, and the scissors let it loose again" {
+  tab = open_page()
+  draw(tab, left_stroke)
+  draw(tab, right_stroke)
+  tab.click("Tie")
+  draw(tab, [(-118, 30)])
+  expect tally(tab) == ["2 locks", "600 strands", "300 tied", "parted"]
+  expect color_at(tab, -118, 30) == yellow_band
+  draw(tab, [(-118, 30)])
+  expect tab.is_visible("There's no loose hair to gather there.")
+  tab.click("Braid")
+  draw(tab, [(118, 30)])
+  expect tally(tab) == ["2 locks", "600 strands", "600 tied", "parted"]
+  tab.click("Snip")
+  draw(tab, [(-118, 30)])
+  expect tally(tab) == ["2 locks", "600 strands", "300 tied", "parted"]
+  draw(tab, [(70, -80)])
+  expect tally(tab) == ["1 lock", "600 strands"]
 }

@@ -35,7 +35,7 @@ fn animate(canvas: HTMLCanvasElement) {
 }
 
 fn current_scene(size: Point) -> Scene {
-  Scene { size, camera: close_up, style: salon.shown, stroke: salon.gesture?.stroke.path else [] }
+  Scene { size, camera: close_up, style: salon.shown, stroke: salon.drawing?.path else [] }
 }
 
 // Gives the canvas a pixel for each of the screen's, up to a limit, and returns its size.

@@ -13,18 +13,18 @@ pub type Stroke { pub readonly path: List<Point> } where 1 <= path.size <= max_l
 
 pub fn Stroke.new(start: Point) -> Stroke { Stroke { path: [start] } }
 
+pub fn Stroke.tip(self) -> Point { @path[@path.size - 1] }
+
 pub fn Stroke.extend(edit self, to: Point) {
-  tip = @path[@path.size - 1]
-  step = min(distance(tip, to), longest_lock - path_length(@path))
-  if step >= least_move and @path.size < max_lock_spots {
-    @path.push(tip.mix(to, step / distance(tip, to)))
-  }
+  gap = distance(@tip(), to)
+  step = min(gap, longest_lock - path_length(@path))
+  if step >= least_move and @path.size < max_lock_spots { @path.push(@tip().mix(to, step / gap)) }
 }
 
 pub fn Stroke.to_lock(self, dye: Dye) -> Lock {
   var spots = @path.map(at => Spot.near(at))
   if not is_near_scalp(@path[0]) {
-    if not is_near_scalp(@path[@path.size - 1]) { fail Mistake.off_scalp }
+    if not is_near_scalp(@tip()) { fail Mistake.off_scalp }
     spots.reverse()
   }
 

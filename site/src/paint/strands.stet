@@ -1,31 +1,88 @@
-// The hair, drawn with the middle of the head at the origin.
+// The hair and its bands, drawn with the middle of the head at the origin.
 import browser
-import ../geometry { mix }
+import ../bundle { Band, plait_of }
+import ../geometry { Point, mix }
 import ../hair { Hair }
+import ../strand { Strand }
 import ../style { Dye }
-import ./pen { Pen, outline, trace_line }
+import ./pen { Pen, disc, ink, line, trace_line }
 
 // The darkest strands are painted first and widest, so that the scalp doesn't show through the
 // rest.
 const undercoat = 0.3
 
+const band_colors = ["#ffd23f", "#5ee0d0", "#ff7ab0", "#ffffff"]
+
 pub fn paint_hair(pen: Pen, hair: Hair) {
   for is_under in [true, false] {
     for strand in hair.strands {
-      shade = strand.quirks.shade
-      if (shade < undercoat) != is_under { continue }
-      pen.begin_path()
-      trace_line(pen, strand.path)
-      lighter = if is_under { mix(-12.0, 2.0, shade) } else { mix(-20.0, 13.0, shade) }
-      outline(
-        pen,
-        if is_under { 5.5 } else { 1.8 },
-        dye_color(strand.dye, lighter: lighter.to_int_clamped(-20, 20)),
-      )
+      if is_undercoat(strand) == is_under { paint_strand(pen, strand, strand.path) }
+    }
+  }
+
+  for number, bundle in hair.bundles {
+    paint_crossings(pen, hair, number)
+    color = band_colors[number % band_colors.size]
+    paint_band(pen, bundle.top, color)
+    paint_band(pen, bundle.end, color)
+  }
+}
+
+fn is_undercoat(strand: Strand) -> Bool { strand.quirks.shade < undercoat }
+
+fn paint_strand(pen: Pen, strand: Strand, path: [Point]) {
+  if is_undercoat(strand) {
+    line(pen, path, 5.5, dye_color(strand.dye, mix(-12.0, 2.0, strand.quirks.shade)))
+  } else {
+    line(pen, path, 1.8, dye_color(strand.dye, mix(-20.0, 13.0, strand.quirks.shade)))
+  }
+}
+
+// A whole strand can't be painted both over and under another. So wherever a plait is on top, some
+// of its strands are painted again, on a shadow.
+fn paint_crossings(pen: Pen, hair: Hair, number: Size) {
+  braid = hair.bundles[number]
+  for crossing in braid.crossings() {
+    var painted = 0
+    for strand in hair.strands {
+      if strand.bundle != number or plait_of(strand) != crossing.plait or is_undercoat(strand) {
+        continue
+      }
+
+      if painted == 0 {
+        paint_shadow(pen, crossing.middle, F64(braid.top.radius) * 1.5, strand.dye)
+      }
+
+      paint_strand(pen, strand, strand.path[crossing.from..=crossing.to])
+      painted += 1
+      if painted == 30 { break }
     }
   }
 }
 
-pub fn dye_color(dye: Dye, lighter: Int = 0) -> Text {
-  "hsl({dye.hue} {dye.saturation}% {dye.lightness + lighter}%)"
+fn paint_shadow(pen: Pen, path: [Point], width: F64, dye: Dye) {
+  pen.begin_path()
+  trace_line(pen, path)
+  pen.line_cap = :butt
+  pen.line_width = width
+  pen.stroke_style = dye_color(dye, -20.0)
+  pen.stroke()
+}
+
+// A band is seen from the side, lying across its hair, with a bead at each end.
+fn paint_band(pen: Pen, band: Band, color: Str) {
+  center = band.center.to_point()
+  across = band.direction.perpendicular() * (F64(band.radius) + 1.0)
+  ends = [center - across, center + across]
+  line(pen, ends, 14.0, ink)
+  line(pen, ends, 10.0, color)
+  for at in ends {
+    disc(pen, at.x, at.y, 9.0, ink)
+    disc(pen, at.x, at.y, 7.0, color)
+    disc(pen, at.x - 2.0, at.y - 2.5, 2.0, "white")
+  }
+}
+
+fn dye_color(dye: Dye, lighter: F64) -> Text {
+  "hsl({dye.hue} {dye.saturation}% {(F64(dye.lightness) + lighter).to_int_clamped(0, 100)}%)"
 }

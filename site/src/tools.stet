@@ -1,0 +1,51 @@
+// What each tool does to a style.
+import ./geometry { Point, distance_to }
+import ./guide { Guide }
+import ./hair { Hair }
+import ./style { Mistake, Spot, Style, Tie, TieKind, max_ties }
+
+const tie_snip_reach = 34.0
+const lock_snip_reach = 45.0
+
+pub table Tool | label: Str | hint: Str {
+  draw         | "Draw"     | "Drag from the top of the head to draw a lock."
+  tie          | "Tie"      | "Tap loose hair to put a tie round it."
+  braid        | "Braid"    | "Tap long hair where the braid should start."
+  snip         | "Snip"     | "Tap a tie or a dotted lock to take it out."
+}
+
+pub fn add_tie(style: Style, at: Point, kind: TieKind) -> Style {
+  if style.ties.size == max_ties { fail Mistake.too_many_ties }
+  tied = without_empty_ties(Style { ..style, ties: style.ties + [Tie { at: Spot.near(at), kind }] })
+  if tied.ties.size <= style.ties.size { fail Mistake.nothing_to_tie }
+  tied
+}
+
+// A tie falls out if the locks have changed so that it has too little hair.
+pub fn without_empty_ties(style: Style) -> Style {
+  if style.ties.is_empty() { return style }
+  ties = Hair.grow(style).bundles.map(bundle => Tie { at: bundle.top.center, kind: bundle.kind })
+  Style { ..style, ties }
+}
+
+// Takes out the nearest tie, by either of its bands, or else the nearest lock.
+pub fn snip(style: Style, at: Point) -> Style {
+  var snipped = without_empty_ties(style)
+  to_ties = Hair.grow(snipped).bundles.map(bundle => {
+    distance_to([bundle.top.center.to_point(), bundle.end.center.to_point()], at)
+  })
+
+  if closest(to_ties, tie_snip_reach) is some(i) {
+    _ = snipped.ties.remove(i)
+    return snipped
+  }
+
+  to_locks = style.locks.map(lock => distance_to(Guide(lock).path, at))
+  _ = snipped.locks.remove(closest(to_locks, lock_snip_reach) else fail Mistake.nothing_to_snip)
+  snipped
+}
+
+fn closest(distances: [F64], reach: F64) -> Size? {
+  least = try distances.min()
+  if least <= reach { distances.find(least) } else { none }
+}
