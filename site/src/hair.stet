@@ -1,5 +1,6 @@
 // A full head of hair. The page's rules are claims on this type, so no Hair can break them.
 import ./bundle { Bundle, catches }
+import ./charge { Forces, pose }
 import ./geometry { Point }
 import ./guide { Guide }
 import ./parting { Patches }
@@ -86,4 +87,23 @@ fn trace_partings(patches: Patches, nearest: [Int]) -> List<Point> {
   adjacent_roots
     .filter(((a, b)) => patches.are_parted(nearest[a], nearest[b]))
     .map(((a, b)) => (roots[a].at + roots[b].at) / 2.0)
+}
+
+// Where each strand is under these forces. The painter draws these paths.
+pub fn Hair.pose(self, forces: Forces) -> List<List<Point>> {
+  // No strand is lost, gained or uprooted.
+  claim result.size == @strands.size
+  claim every i, path in result { identical(path[0], roots[i].at) }
+
+  // Tied hair stays inside its tie, however charged it gets.
+  claim every i, strand in @strands {
+    if strand.bundle is some(number) { @bundles[number].holds(result[i]) }
+  }
+
+  // Once the static has gone, the style is just as it was made.
+  claim if forces.charge == 0.0 and forces.wind == 0.0 {
+    every i, strand in @strands { identical(result[i], strand.path) }
+  }
+
+  @strands.map(strand => pose(strand, forces))
 }
