@@ -1,21 +1,21 @@
 // Puts one frame of the stage together, from the back to the front.
 import browser
 import ../camera { Camera }
+import ../charge { Forces }
+import ../figure { Figure }
 import ../geometry { Point }
 import ../hair { Hair }
 import ../scene { Scene }
-import ./child { paint_body, paint_head }
+import ./child { paint_child }
 import ./marks { paint_marks }
 import ./pen { Pen }
-import ./strands { paint_hair }
+import ./scenery { paint_scenery }
 
 pub fn paint_frame(pen: Pen, scene: Scene, hair: Hair) {
-  pen.clear_rect(0, 0, scene.size.x, scene.size.y)
   pen.save()
   look_through(pen, scene.camera, scene.size)
-  paint_body(pen, scene.style.skin)
-  paint_head(pen, scene.style.skin)
-  paint_hair(pen, hair)
+  paint_scenery(pen)
+  paint_child(pen, Figure {}, :smiling, scene.style.skin, hair, hair.pose(Forces {}))
   paint_marks(pen, scene, hair)
   pen.restore()
 }

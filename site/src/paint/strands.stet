@@ -13,10 +13,10 @@ const undercoat = 0.3
 
 const band_colors = ["#ffd23f", "#5ee0d0", "#ff7ab0", "#ffffff"]
 
-pub fn paint_hair(pen: Pen, hair: Hair) {
+pub fn paint_hair(pen: Pen, hair: Hair, paths: [List<Point>]) {
   for is_under in [true, false] {
-    for strand in hair.strands {
-      if is_undercoat(strand) == is_under { paint_strand(pen, strand, strand.path) }
+    for i, strand in hair.strands {
+      if is_undercoat(strand) == is_under { paint_strand(pen, strand, paths[i]) }
     }
   }
 
