@@ -28,7 +28,8 @@ main > header p { color: var(--soft-ink) }
 h1 { font-size: 1.8rem; font-weight: 800 }
 
 .stage { position: relative; height: max(30rem, 100dvh - 6rem) }
-#stage { display: block; width: 100%; height: 100%; border-radius: 24px; background: #bfe6fa; touch-action: none; cursor: crosshair }
+#stage { display: block; width: 100%; height: 100%; border-radius: 24px; background: #bfe6fa; touch-action: none }
+#stage.styling { cursor: crosshair }
 
 .hint { position: absolute; top: 0.8rem; inset-inline: 0.8rem; width: fit-content; margin: auto; padding: 0.35rem 1rem; border-radius: 1.2rem; background: #fffe; font-weight: 600; text-align: center; pointer-events: none }
 
@@ -55,3 +56,15 @@ aside { display: grid; gap: 0.8rem; align-content: start }
 .swatch:focus-visible { outline-offset: 5px }
 .ideas { display: grid; grid-template-columns: repeat(3, 1fr); gap: 0.35rem }
 .edits { display: flex; justify-content: space-between }
+
+.step:disabled { opacity: 0.65 }
+
+.big { min-height: 2.9rem; font-size: 1.05rem; font-weight: 800 }
+.big:not(.primary) { background: #d5dfee; color: var(--ink) }
+
+.static { display: flex; align-items: center; gap: 0.2rem }
+.static output { margin-left: auto; font-weight: 700 }
+.bolt { display: flex; color: #cdc3b4 }
+.bolt svg { width: 1.5rem; height: 1.5rem }
+.bolt.lit { color: #b86e00 }
+.bolt.lit svg { fill: var(--sunshine) }

@@ -1,8 +1,27 @@
 // The page: a stage, with the controls beside it.
 import widgets/toasts
-import ./panel { Styling }
+import ./panel { Playing, Styling }
+import ./playground
 import ./salon
 import ./stage { Stage }
+
+live hint: Text = match playground.child.activity {
+  :running | :climbing | :sitting => "Off to the ladder…"
+  :sliding | :hopping | :landing => "Wheeee!"
+  :reaching => "Careful…"
+  :sparking | :settling => "Zap! The static runs away into the metal."
+  :standing => if playground.child.trips == 0 {
+    salon.tool.hint
+  } else {
+    remark(playground.child.trips)
+  }
+}
+
+table remark(trips: Int) -> Str {
+  1    => "Rubbing on the plastic made static. Go again!"
+  2    => "The hairs all have the same charge, so they push apart."
+  else => "What a look! Touch the railing to let it settle."
+}
 
 view Page() {
   <main class="light">
@@ -12,11 +31,12 @@ view Page() {
     </header>
     <div class="stage">
       <Stage/>
-      <p class="hint" role="status">{salon.tool.hint}</p>
+      <p class="hint" role="status">{@hint}</p>
       <Tally/>
     </div>
     <aside>
       <Styling/>
+      <Playing/>
     </aside>
     <toasts.ToastList/>
   </main>

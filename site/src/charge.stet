@@ -9,7 +9,7 @@ import ./strand { Strand }
 pub data Forces { charge: F64 = 0.0, wind: F64 = 0.0, seconds: F64 = 0.0 }
 
 // How much hair a charge lifts, from 0 to 1. Each trip adds a little less than the one before.
-pub fn lift(charge: F64) -> F64 { 1.0 - (1.0 + charge * 0.4).powi(-2) }
+pub fn lift(charge: F64) -> F64 { 1.0 - (-0.5 * charge).exp() }
 
 pub fn pose(strand: Strand, forces: Forces) -> List<Point> {
   claim result.size == strand.path.size
@@ -52,7 +52,7 @@ fn Bend.new(strand: Strand, forces: Forces) -> Bend {
 fn aim_of(strand: Strand) -> F64 {
   outward = bearing(strand.path[strand.pinned])
   stray = strand.quirks.stray - 0.5
-  if strand.bundle is none { outward * 1.3 + stray * 0.7 } else { outward + stray * 3.2 }
+  if strand.bundle is none { outward * 1.2 + stray } else { outward + stray * 3.2 }
 }
 
 // `along` runs from 0 where the strand is pinned to 1 at its tip. The segment keeps its length.

@@ -1,7 +1,7 @@
 // A full head of hair. The page's rules are claims on this type, so no Hair can break them.
 import ./bundle { Bundle, catches }
 import ./charge { Forces, pose }
-import ./geometry { Point }
+import ./geometry { Point, path_length }
 import ./guide { Guide }
 import ./parting { Patches }
 import ./scalp { adjacent_roots, roots }
@@ -87,6 +87,16 @@ fn trace_partings(patches: Patches, nearest: [Int]) -> List<Point> {
   adjacent_roots
     .filter(((a, b)) => patches.are_parted(nearest[a], nearest[b]))
     .map(((a, b)) => (roots[a].at + roots[b].at) / 2.0)
+}
+
+// How far from the middle of the head a tip could get.
+pub fn Hair.reach(self) -> F64 {
+  @strands
+      .map(
+        strand => strand.path[strand.pinned].length() + path_length(strand.path[strand.pinned..])
+      )
+      .max()
+    else 0.0
 }
 
 // Where each strand is under these forces. The painter draws these paths.

@@ -1,4 +1,4 @@
-import ./geometry { distance_to, path_length, point }
+import ./geometry { distance_to, point }
 import ./samples { left_lock, right_lock, spike }
 import ./style { Lock }
 

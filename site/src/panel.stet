@@ -1,6 +1,7 @@
 // The controls beside the stage.
 import icons { Icon }
 import ./ideas { Idea }
+import ./playground
 import ./salon
 import ./style { Dye, Skin }
 import ./tools { Tool }
@@ -8,7 +9,7 @@ import ./tools { Tool }
 pub view Styling() {
   live is_bald = salon.current.locks.is_empty()
 
-  <fieldset class="step">
+  <fieldset class="step" disabled={not playground.child.is_settled()}>
     <legend><span class="step-number">"1"</span>"Style the hair"</legend>
     <Tools/>
     <Dyes/>
@@ -102,4 +103,33 @@ view Ideas() {
       }
     </div>
   </div>
+}
+
+// These buttons stay enabled during a trip, so that they keep the keyboard's focus for another go.
+pub view Playing() {
+  live trips = playground.child.trips
+  live is_busy = not playground.child.is_standing()
+
+  <fieldset class="step playing">
+    <legend><span class="step-number">"2"</span>"Charge it up"</legend>
+    <button class="big primary" aria-disabled={@is_busy} on.click={playground.slide()}>
+      <Icon name={icons.wind}/>"Go down the slide"
+    </button>
+    <div class="static">
+      for bolt in 0..6 {
+        <span class="bolt" class.lit={bolt < @trips}><Icon name={icons.zap}/></span>
+      }
+      <output aria-label="Static">
+        if @trips == 0 { "No static" } else { {@trips.with_noun("slide", "slides")} }
+      </output>
+    </div>
+    <button
+      class="big"
+      disabled={@trips == 0}
+      aria-disabled={@is_busy}
+      on.click={playground.touch_railing()}
+    >
+      <Icon name={icons.hand}/>"Touch the railing"
+    </button>
+  </fieldset>
 }

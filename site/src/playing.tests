@@ -8,7 +8,7 @@ pub const tan_skin = TestColor { r: 219, g: 160, b: 112, a: 255 }
 
 pub fn open_page() -> BrowserTab {
   tab = open_tab("/")
-  tab.set_frame_rate(10)
+  tab.set_frame_rate(4)
   tab
 }
 
@@ -20,7 +20,7 @@ pub fn pixel(tab: BrowserTab, x: Int, y: Int) -> (F64, F64) {
 }
 
 pub fn color_at(tab: BrowserTab, x: Int, y: Int) -> TestColor {
-  wait(100ms)
+  wait(250ms)
   (left, top) = pixel(tab, x, y)
   tab.color_at(css("#stage"), left, top)
 }
@@ -46,4 +46,14 @@ pub fn draw(tab: BrowserTab, places: [(Int, Int)]) {
   }
 
   tab.pointer_up()
+}
+
+pub fn ride(tab: BrowserTab) {
+  tab.click("Go down the slide")
+  wait(5500ms)
+}
+
+pub fn touch_the_railing(tab: BrowserTab) {
+  tab.click("Touch the railing")
+  wait(3s)
 }

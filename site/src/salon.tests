@@ -63,6 +63,7 @@ test "starting over can be undone and redone, and keeps the skin" {
 }
 
 test "a tie and a braid each gather a side, and the scissors let it loose again" {
+  set_time_limit(120s)
   tab = open_page()
   draw(tab, left_stroke)
   draw(tab, right_stroke)

@@ -1,26 +1,50 @@
 // The canvas that shows the child, its pointer, and the loop that keeps it painted.
 import browser
-import ./camera { close_up }
+import widgets/toasts
+import ./camera { Camera }
 import ./geometry { Point, point }
 import ./paint/frame { paint_frame }
+import ./park { is_on_railing, is_on_slide }
+import ./playground
 import ./salon
 import ./scene { Scene }
+
+live hair_reach = salon.grown.reach()
+live viewpoint = Camera.following(playground.child, @hair_reach)
 
 pub view Stage() {
   <canvas
     id="stage"
+    class.styling={playground.child.is_settled()}
     role="img"
     aria-label="A child in a playground"
     on.mount={await animate(element)}
-    on.pointerdown={if event.button == 0 { salon.press(event.id, place_of(event)) }}
+    on.pointerdown={if event.button == 0 { press(event.id, place_of(event)) }}
     on.pointermove={salon.drag(event.id, place_of(event))}
     on.pointerup={salon.release(event.id)}
     on.pointercancel={salon.cancel_gesture()}
   ></canvas>
 }
 
+fn press(pointer: Int, at: Point) {
+  if not playground.child.is_standing() { return }
+
+  // Long hair can hang in front of the slide and the railing, and has to be in reach of the tools.
+  is_using_tool =
+    playground.child.is_settled() and (salon.tool != :draw or salon.drawing is not none)
+  if is_on_slide(at) and not is_using_tool {
+    playground.slide()
+  } else if is_on_railing(at) and not is_using_tool {
+    playground.touch_railing()
+  } else if playground.child.is_settled() {
+    salon.press(pointer, at)
+  } else {
+    toasts.show("Too much static to style! Touch the railing first.")
+  }
+}
+
 fn place_of(event: PointerEvent) -> Point {
-  close_up.to_world(point(event.x, event.y), point(event.width, event.height))
+  @viewpoint.to_world(point(event.x, event.y), point(event.width, event.height))
 }
 
 fn animate(canvas: HTMLCanvasElement) {
@@ -35,7 +59,14 @@ fn animate(canvas: HTMLCanvasElement) {
 }
 
 fn current_scene(size: Point) -> Scene {
-  Scene { size, camera: close_up, style: salon.shown, stroke: salon.drawing?.path else [] }
+  Scene {
+    size,
+    camera: @viewpoint,
+    style: salon.shown,
+    stroke: salon.drawing?.path else [],
+    outing: playground.child,
+    seconds: playground.seconds,
+  }
 }
 
 // Gives the canvas a pixel for each of the screen's, up to a limit, and returns its size.

@@ -2,21 +2,38 @@
 import browser
 import ../camera { Camera }
 import ../charge { Forces }
-import ../figure { Figure }
+import ../figure { figure_of, hips, mood_of }
 import ../geometry { Point }
 import ../hair { Hair }
+import ../park { ground }
 import ../scene { Scene }
 import ./child { paint_child }
 import ./marks { paint_marks }
-import ./pen { Pen }
+import ./pen { Pen, oval }
 import ./scenery { paint_scenery }
+import ./sparks { paint_glints, paint_zap }
 
 pub fn paint_frame(pen: Pen, scene: Scene, hair: Hair) {
   pen.save()
   look_through(pen, scene.camera, scene.size)
   paint_scenery(pen)
-  paint_child(pen, Figure {}, :smiling, scene.style.skin, hair, hair.pose(Forces {}))
-  paint_marks(pen, scene, hair)
+  paint_rider(pen, scene, hair)
+  if scene.outing.is_settled() { paint_marks(pen, scene, hair) }
+  if scene.outing.activity == :sparking { paint_zap(pen, scene.outing.progress()) }
+  pen.restore()
+}
+
+fn paint_rider(pen: Pen, scene: Scene, hair: Hair) {
+  body = figure_of(scene.outing)
+  forces = Forces { charge: scene.outing.charge(), wind: body.wind, seconds: scene.seconds }
+  paths = hair.pose(forces)
+  oval(pen, body.at.x, ground + 4.0, 104.0, 14.0, "rgb(120 80 20 / 0.16)")
+  pen.save()
+  pen.translate(body.at.x, body.at.y)
+  pen.rotate(body.tilt)
+  pen.translate(-hips.x, -hips.y)
+  paint_child(pen, body, mood_of(scene.outing), scene.style.skin, hair, paths)
+  paint_glints(pen, paths, forces)
   pen.restore()
 }
 

@@ -6,6 +6,7 @@ import ../geometry { Point }
 pub type Pen = CanvasRenderingContext2D
 
 pub const ink = "#3b2a45"
+pub const font_family = `ui-rounded, "Nunito", "Trebuchet MS", system-ui, sans-serif`
 
 pub fn oval(pen: Pen, x: F64, y: F64, radius_x: F64, radius_y: F64, color: Str) {
   pen.fill_style = color

@@ -32,7 +32,9 @@ fn is_undercoat(strand: Strand) -> Bool { strand.quirks.shade < undercoat }
 
 fn paint_strand(pen: Pen, strand: Strand, path: [Point]) {
   if is_undercoat(strand) {
-    line(pen, path, 5.5, dye_color(strand.dye, mix(-12.0, 2.0, strand.quirks.shade)))
+    color = dye_color(strand.dye, mix(-12.0, 2.0, strand.quirks.shade))
+    line(pen, path[..=path.size / 2], 5.0, color)
+    line(pen, path[path.size / 2..], 2.8, color)
   } else {
     line(pen, path, 1.8, dye_color(strand.dye, mix(-20.0, 13.0, strand.quirks.shade)))
   }

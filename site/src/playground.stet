@@ -1,0 +1,50 @@
+// The child's outing as it happens.
+import widgets/toasts
+import ./outing { Outing }
+import ./salon
+
+// A hidden tab gets no frames, so a longer gap than this between two is cut short.
+const longest_frame = 0.25
+
+// This is long enough to finish any trip or touch.
+const skip_seconds = 10.0
+
+pub var child = Outing()
+
+// This only runs while the hair is moving, so that a still picture isn't painted over and over.
+pub var seconds = 0.0
+
+pub fn slide() {
+  if salon.current.locks.is_empty() {
+    toasts.show("Draw some hair first, so there's something to stand up!")
+    return
+  }
+
+  salon.cancel_gesture()
+  @child.go_sliding()
+}
+
+pub fn touch_railing() {
+  if @child.is_settled() { toasts.show("No static yet. Go down the slide first!") }
+  @child.touch_railing()
+}
+
+task play {
+  run while not @child.is_settled()
+
+  var last_frame = await Window.next_frame()
+  loop {
+    now = await Window.next_frame()
+    pass_time(min((now - last_frame) / 1000.0, longest_frame))
+    last_frame = now
+  }
+}
+
+fn pass_time(elapsed: F64) {
+  if Window.matches_media("(prefers-reduced-motion: reduce)") {
+    @child.advance(skip_seconds)
+  } else {
+    @seconds += elapsed
+    @child.advance(elapsed)
+  }
+}
