@@ -68,3 +68,15 @@ aside { display: grid; gap: 0.8rem; align-content: start }
 .bolt svg { width: 1.5rem; height: 1.5rem }
 .bolt.lit { color: #b86e00 }
 .bolt.lit svg { fill: var(--sunshine) }
+
+.gallery { grid-column: 1 / -1; padding-block: 0.5rem 1rem }
+.gallery h2 { font-weight: 800 }
+.gallery p { color: var(--soft-ink) }
+.prints { display: grid; grid-template-columns: repeat(auto-fill, minmax(min(11.5rem, 45%), 1fr)); gap: 1rem; margin-top: 1rem }
+.prints button { padding: 0; overflow: hidden; border-radius: 8px; box-shadow: 0 3px 10px #3b2a4530; rotate: -1.5deg }
+.prints button:nth-child(even) { rotate: 1.5deg }
+.prints button:hover { rotate: 0deg }
+.prints canvas, .portrait canvas { display: block; width: 100%; height: auto }
+
+.portrait { width: min(60rem, 94vw, 125dvh); max-width: none; padding: 0.5rem 0.5rem 1.4rem; background: white }
+.portrait footer { display: flex; flex-wrap: wrap; justify-content: center; gap: 0.6rem; margin: 0 }

@@ -1,5 +1,6 @@
 // The page: a stage, with the controls beside it.
 import widgets/toasts
+import ./gallery { Gallery }
 import ./panel { Playing, Styling }
 import ./playground
 import ./salon
@@ -20,7 +21,7 @@ live hint: Text = match playground.child.activity {
 table remark(trips: Int) -> Str {
   1    => "Rubbing on the plastic made static. Go again!"
   2    => "The hairs all have the same charge, so they push apart."
-  else => "What a look! Touch the railing to let it settle."
+  else => "What a look! Touch the railing for a portrait."
 }
 
 view Page() {
@@ -38,6 +39,7 @@ view Page() {
       <Styling/>
       <Playing/>
     </aside>
+    <Gallery/>
     <toasts.ToastList/>
   </main>
 }

@@ -1,6 +1,8 @@
 // The child's outing as it happens.
 import widgets/toasts
+import ./gallery
 import ./outing { Outing }
+import ./portrait { Portrait }
 import ./salon
 
 // A hidden tab gets no frames, so a longer gap than this between two is cut short.
@@ -41,10 +43,13 @@ task play {
 }
 
 fn pass_time(elapsed: F64) {
+  trips = @child.trips
   if Window.matches_media("(prefers-reduced-motion: reduce)") {
     @child.advance(skip_seconds)
   } else {
     @seconds += elapsed
     @child.advance(elapsed)
   }
+
+  if @child.trips < trips { gallery.hang(Portrait { style: salon.current, trips }) }
 }

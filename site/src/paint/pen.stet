@@ -6,7 +6,7 @@ import ../geometry { Point }
 pub type Pen = CanvasRenderingContext2D
 
 pub const ink = "#3b2a45"
-pub const font_family = `ui-rounded, "Nunito", "Trebuchet MS", system-ui, sans-serif`
+const font_family = `ui-rounded, "Nunito", "Trebuchet MS", system-ui, sans-serif`
 
 pub fn oval(pen: Pen, x: F64, y: F64, radius_x: F64, radius_y: F64, color: Str) {
   pen.fill_style = color
@@ -39,4 +39,12 @@ pub fn line(pen: Pen, path: [Point], width: F64, color: Str) {
   pen.begin_path()
   trace_line(pen, path)
   outline(pen, width, color)
+}
+
+// Writes bold text, centered on a point of its baseline.
+pub fn write(pen: Pen, text: Str, at: Point, size: Int, color: Str) {
+  pen.font = "800 {size}px {font_family}"
+  pen.text_align = :center
+  pen.fill_style = color
+  pen.fill_text(text, at.x, at.y)
 }

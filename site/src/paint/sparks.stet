@@ -4,7 +4,7 @@ import math { pi, tau }
 import ../charge { Forces, lift }
 import ../geometry { Point, point, polar }
 import ../park { railing_corner }
-import ./pen { Pen, font_family, ink, outline, trace_line }
+import ./pen { Pen, ink, outline, trace_line, write }
 
 const most_glints = 14.0
 
@@ -22,10 +22,7 @@ pub fn paint_zap(pen: Pen, progress: F64) {
   paint_star(pen, railing_corner, 7, 30.0 + 30.0 * progress, 0.4)
   center = railing_corner + point(40.0, -130.0)
   paint_star(pen, center, 11, 92.0 + 16.0 * progress, 0.72)
-  pen.font = "800 44px {font_family}"
-  pen.text_align = :center
-  pen.fill_style = ink
-  pen.fill_text("ZAP!", center.x, center.y + 16.0)
+  write(pen, "ZAP!", center + point(0.0, 16.0), 44, ink)
 }
 
 // `waist` is how far out the notches between the points are, as a share of the radius.

@@ -1,0 +1,79 @@
+// The portraits that have been taken, and the dialog that shows one of them.
+import browser
+import icons { Icon }
+import widgets/dialog
+import widgets/toasts
+import ./paint/photo { paint_photo, photo_height, photo_width }
+import ./portrait { Album, Portrait, album_size }
+
+var album = Album {}
+var opened: Portrait? = none
+
+pub fn hang(taken: Portrait) {
+  @album.add(taken)
+  @opened = taken
+}
+
+pub view Gallery() {
+  <section class="gallery" aria-label="Portraits">
+    <h2>"Portraits"</h2>
+    if @album.portraits.is_empty() {
+      <p>"Touch the railing after a slide to get a before-and-after portrait."</p>
+    } else {
+      <p>"The newest {album_size} stay here. Open one to save it."</p>
+    }
+    <div class="prints">
+      for i, kept in @album.portraits key kept {
+        <button
+          class="plain"
+          aria-label="Portrait {i + 1}: {kept.caption()}"
+          on.click={@opened = kept}
+        >
+          <Photo sitting={kept} scale={0.3}/>
+        </button>
+      }
+    </div>
+  </section>
+  if @opened is some(opened) {
+    <PortraitDialog sitting={opened} on.close={@opened = none}/>
+  }
+}
+
+view PortraitDialog(sitting: Portrait, on.close) {
+  <dialog.Dialog class="portrait" aria-label="Your portrait" on.close={on.close()}>
+    <Photo id="portrait" sitting={sitting} scale={1.0}/>
+    <footer>
+      <button class="big" on.click={await save_picture()}>
+        <Icon name={icons.download}/>"Save picture"
+      </button>
+      <button class="big primary" autofocus on.click={on.close()}>"Keep playing"</button>
+    </footer>
+  </dialog.Dialog>
+}
+
+// A photo is painted once, when it appears.
+view Photo(sitting: Portrait, scale: F64, ...canvas) {
+  fn develop(surface: HTMLCanvasElement) {
+    surface.width = (photo_width * scale).round()
+    surface.height = (photo_height * scale).round()
+    pen = surface.get_context("2d") else return
+    pen.scale(scale, scale)
+    paint_photo(pen, sitting)
+  }
+
+  <canvas
+    role="img"
+    aria-label="Hair standing up after {sitting.caption()}, and settled again"
+    on.mount={develop(element)}
+    ...
+  ></canvas>
+}
+
+fn save_picture() {
+  surface = document.element("canvas#portrait")
+  if await surface.blob("image/png") is some(png) {
+    Files.download(File([png], "hair-after-the-slide.png"))
+  } else {
+    toasts.show("The picture couldn't be saved.", kind: :error)
+  }
+}

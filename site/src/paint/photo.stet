@@ -1,0 +1,82 @@
+// A portrait, as two prints side by side: before the railing, and after it.
+import browser
+import math { tau }
+import ../camera { Camera }
+import ../charge { Forces }
+import ../figure { Figure, Mood }
+import ../geometry { point, polar }
+import ../hair { Hair }
+import ../portrait { Portrait, frame_round }
+import ../style { Skin }
+import ./child { paint_child }
+import ./frame { look_through }
+import ./pen { Pen, ink, trace_line, write }
+import ./sparks { paint_glints }
+
+pub const photo_width = 1500.0
+pub const photo_height = 930.0
+
+const margin = 40.0
+const print_size = 690.0
+
+data Print { title: Text, caption: Text, forces: Forces, mood: Mood, backdrop: Text }
+
+pub fn paint_photo(pen: Pen, portrait: Portrait) {
+  hair = Hair.grow(portrait.style)
+  charged = Forces { charge: F64(portrait.trips) }
+  prints = [
+    Print {
+      title: "Before",
+      caption: portrait.caption(),
+      forces: charged,
+      mood: :amazed,
+      backdrop: "#e2d6fb",
+    },
+    Print {
+      title: "After",
+      caption: "1 touch of the railing",
+      forces: Forces {},
+      mood: :smiling,
+      backdrop: "#c6ecf3",
+    },
+  ]
+
+  // Both prints share a camera, so that the head is the same size in each.
+  camera = frame_round(hair.pose(charged) + hair.pose(Forces {}))
+  pen.fill_style = "white"
+  pen.fill_rect(0, 0, photo_width, photo_height)
+  for i, print in prints {
+    pen.save()
+    pen.translate(margin + F64(i) * (print_size + margin), margin)
+    write(pen, print.title, point(print_size / 2.0, print_size + 88.0), 68, ink)
+    write(pen, print.caption, point(print_size / 2.0, print_size + 148.0), 38, "#6b5a73")
+    paint_backdrop(pen, print.backdrop)
+    paint_sitter(pen, print, camera, hair, portrait.style.skin)
+    pen.restore()
+  }
+}
+
+// This also clips whatever is painted next to the print.
+fn paint_backdrop(pen: Pen, color: Str) {
+  pen.begin_path()
+  pen.round_rect(0, 0, print_size, print_size, 24)
+  pen.fill_style = color
+  pen.fill()
+  pen.clip()
+  center = point(print_size, print_size) / 2.0
+  pen.begin_path()
+  for ray in 0..14 {
+    (from, to) = (tau * F64(ray) / 14.0, tau * (F64(ray) + 0.5) / 14.0)
+    trace_line(pen, [center, center + polar(from, print_size), center + polar(to, print_size)])
+  }
+
+  pen.fill_style = "rgb(255 255 255 / 0.35)"
+  pen.fill()
+}
+
+fn paint_sitter(pen: Pen, print: Print, camera: Camera, hair: Hair, skin: Skin) {
+  paths = hair.pose(print.forces)
+  look_through(pen, camera, point(print_size, print_size))
+  paint_child(pen, Figure {}, print.mood, skin, hair, paths)
+  paint_glints(pen, paths, print.forces)
+}
