@@ -18,51 +18,51 @@ pub fn pose(strand: Strand, forces: Forces) -> List<Point> {
 
   var path = copy strand.path
   if forces.charge == 0.0 and forces.wind == 0.0 { return path }
-  var bend = Bend(strand, forces)
+  bend = Bend(strand, forces)
   free = F64(path.size - 1 - strand.pinned)
   for i in strand.pinned + 1..path.size {
     segment = strand.path[i] - strand.path[i - 1]
-    path[i] = path[i - 1] + bend.next(segment, F64(i - strand.pinned) / free)
+    path[i] = path[i - 1] + bend.apply(segment, F64(i - strand.pinned) / free)
   }
 
   path
 }
 
-// Turns a strand's segments, one after another, by the share `rise` of the way to the bearing
-// `aim`. `turn` is how far the last segment was from that.
-type Bend { aim: F64, rise: F64, wind: F64, quiver: F64, turn: F64 = 0.0 }
+// Turns each of a strand's segments by the share `rise` of the way to where the static pushes it.
+// `course` is the bearing of the whole strand at rest, and `swing` is how far that has to turn.
+type Bend { course: F64, swing: F64, rise: F64, wind: F64, quiver: F64, phase: F64 }
 
 fn Bend.new(strand: Strand, forces: Forces) -> Bend {
-  quirks = strand.quirks
+  (free, quirks) = (strand.path[strand.pinned..], strand.quirks)
+  course = bearing(free[free.size - 1] - free[0])
+
+  // It swings out by the side of the head that it hangs on, even if across the face would be
+  // shorter.
+  (side, outward) = (bearing(free[free.size / 2]), bearing(free[0]))
+  swing = turn_between(course, side) + turn_between(side, outward) + fan_of(strand, outward)
 
   // The lightest strands float up first.
-  rise = lift(forces.charge).pow(mix(0.3, 3.2, quirks.weight))
-  beat = (forces.seconds * mix(1.5, 3.5, quirks.length) + quirks.shade * tau).sin()
-  flutter = (forces.seconds * 19.0 + quirks.stray * tau).sin()
-  Bend {
-    aim: aim_of(strand),
-    rise,
-    wind: forces.wind,
-    quiver: beat * rise * 0.09 + flutter * forces.wind * 0.3,
-  }
+  rise = lift(forces.charge).pow(mix(0.3, 3.0, quirks.weight))
+  phase = quirks.shade * tau
+  beat = (forces.seconds * mix(1.5, 3.5, quirks.length) + phase).sin()
+  flutter = (forces.seconds * 19.0 + phase).sin()
+  quiver = beat * rise * 0.09 + flutter * forces.wind * 0.3
+  Bend { course, swing, rise, wind: forces.wind, quiver, phase }
 }
 
-// Like charges repel, so each strand makes for a direction of its own. Loose ones spread all round
-// the head, and tied ones fan out from their band.
-fn aim_of(strand: Strand) -> F64 {
-  outward = bearing(strand.path[strand.pinned])
+// Like charges repel, so each strand makes for a direction of its own, this far from straight out.
+// Loose ones spread all round the head, and tied ones fan out from their band.
+fn fan_of(strand: Strand, outward: F64) -> F64 {
   stray = strand.quirks.stray - 0.5
-  if strand.bundle is none { outward * 1.2 + stray } else { outward + stray * 3.2 }
+  if strand.bundle is none { outward * 0.2 + stray * 1.3 } else { stray * 3.2 }
 }
 
 // `along` runs from 0 where the strand is pinned to 1 at its tip. The segment keeps its length.
-fn Bend.next(edit self, segment: Point, along: F64) -> Point {
+fn Bend.apply(self, segment: Point, along: F64) -> Point {
   resting = bearing(segment)
-
-  // Carrying on from the last turn unwinds a curl, where the shortest turn would put a kink in it.
-  @turn += turn_between(resting + @turn, @aim)
   droop = 1.0 - (1.0 - @rise) * along * 0.5
-  lifted = resting + @turn * @rise * droop
+  lifted = resting + (turn_between(resting, @course) + @swing) * @rise * droop
+  frizz = (along * 26.0 + @phase).sin() * @rise * along * 0.45
   blown = @wind * lifted.cos() * min(along * 2.5, 1.0)
-  polar(lifted + blown + @quiver * along, segment.length_squared().sqrt())
+  polar(lifted + frizz + blown + @quiver * along, segment.length_squared().sqrt())
 }

@@ -1,4 +1,4 @@
-import ./geometry { distance, path_length, point }
+import ./geometry { distance, distance_to, path_length, point }
 import ./hair { Hair }
 import ./ideas { Idea }
 import ./samples { left_lock, left_tie, right_braid, right_lock }
@@ -44,4 +44,10 @@ test "a million trips don't pull a strand out of a tie, or unpick a braid" {
 test "the wind blows hanging hair its own way" {
   hair = Hair.grow(Style { locks: [left_lock, right_lock] })
   for i, path in hair.pose(Forces { wind: -1.0 }) { expect path[32].x < hair.strands[i].path[32].x }
+}
+
+test "charged curls rise away from the face, and don't tangle over it" {
+  hair = Hair.grow(Idea.curls.style(:tan))
+  paths = hair.pose(Forces { charge: each(1.0, 2.0, 4.0) })
+  expect paths.count(path => distance_to(path, point(0.0, 36.0)) < 45.0) == 0
 }
