@@ -1,5 +1,8 @@
-import test_tabs { TestColor }
-import ./playing { color_at, is_ginger, open_page, tan_skin }
+import test_tabs { TestColor, becomes_true }
+import ./playing {
+  color_at, draw, is_ginger, left_stroke, move_to, open_page, ride, tally, tan_skin,
+  touch_the_railing,
+}
 
 with test_tabs
 
@@ -17,4 +20,42 @@ test "the child stands between the slide and the railing" {
   tab = open_page()
   expect color_at(tab, -260, 280) == TestColor { r: 255, g: 210, b: 63, a: 255 }
   expect color_at(tab, 280, 165) == TestColor { r: 242, g: 246, b: 251, a: 255 }
+}
+
+test "the style and the portraits are still there after a reload" {
+  set_time_limit(120s)
+  tab = open_page()
+  tab.set_reduced_motion(true)
+  tab.click("Pigtails")
+  ride(tab)
+  touch_the_railing(tab)
+  tab.reload()
+  expect tally(tab) == ["2 locks", "600 strands", "600 tied", "parted"]
+  expect tab.is_visible("Portrait 1: 1 trip down the slide")
+}
+
+test "two tabs draw on the same head at once, and neither loses the other's lock" {
+  set_time_limit(120s)
+  (first, second) = (open_page(), open_page())
+  move_to(first, 4, -95)
+  first.pointer_down()
+  move_to(first, 120, -40)
+  draw(second, left_stroke)
+  first.pointer_up()
+  expect becomes_true(5s, () => tally(second) == ["2 locks", "600 strands", "parted"])
+  expect tally(first) == tally(second) and second.is_disabled("Undo")
+}
+
+test "a damaged save gives a bald head to start from" {
+  tab = open_page()
+  tab.store(:local, "style", `{"locks":[{"spots":[],"dye":"pink"}]}`)
+  tab.reload()
+  expect tally(tab) == ["0 locks", "0 strands"]
+}
+
+test "the hair can be styled even if it can't be saved" {
+  tab = open_page()
+  tab.set_storage_full(true)
+  tab.click("Spikes")
+  expect tally(tab) == ["5 locks", "600 strands"]
 }

@@ -1,29 +1,30 @@
 // The portraits that have been taken, and the dialog that shows one of them.
 import browser
 import icons { Icon }
+import storage
 import widgets/dialog
 import widgets/toasts
 import ./paint/photo { paint_photo, photo_height, photo_width }
 import ./portrait { Album, Portrait, album_size }
 
-var album = Album {}
+live album = storage.slot("portraits", Album {})
 var opened: Portrait? = none
 
 pub fn hang(taken: Portrait) {
-  @album.add(taken)
+  @album.change(it => it.add(taken))
   @opened = taken
 }
 
 pub view Gallery() {
   <section class="gallery" aria-label="Portraits">
     <h2>"Portraits"</h2>
-    if @album.portraits.is_empty() {
+    if @album.value.portraits.is_empty() {
       <p>"Touch the railing after a slide to get a before-and-after portrait."</p>
     } else {
       <p>"The newest {album_size} stay here. Open one to save it."</p>
     }
     <div class="prints">
-      for i, kept in @album.portraits key kept {
+      for i, kept in @album.value.portraits key kept {
         <button
           class="plain"
           aria-label="Portrait {i + 1}: {kept.caption()}"

@@ -1,4 +1,5 @@
 // A before-and-after portrait. It keeps the style rather than a picture, and is painted from that.
+import json { Json }
 import ./camera { Camera }
 import ./geometry { Point, point }
 import ./style { Style }
@@ -11,6 +12,9 @@ pub fn Portrait.caption(self) -> Text { "{@trips.with_noun("trip", "trips")} dow
 
 // The newest portraits, newest first.
 pub data Album { portraits: List<Portrait> = [] } where portraits.size <= album_size
+
+Portrait is Json
+Album is Json
 
 pub fn Album.add(edit self, newest: Portrait) {
   var kept = [newest] + @portraits.filter(other => other != newest)

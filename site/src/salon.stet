@@ -1,4 +1,5 @@
 // The hairstyle that's being worked on, and the tools that change it.
+import storage
 import extra/undo
 import widgets/toasts
 import ./geometry { Point }
@@ -11,7 +12,10 @@ import ./tools { Tool, add_tie, snip, without_empty_ties }
 // A stroke that's under way, and the pointer that's drawing it. Other pointers are ignored.
 data Gesture { pointer: Int, stroke: Stroke }
 
-pub var current = Style {}
+// Undo starts afresh when another tab changes the style, so that it can't erase that tab's work.
+live saved = storage.slot("style", Style {}, on.outside_change: @history.clear())
+pub live current = @saved.value
+
 pub var tool = Tool.draw
 pub var dye = Dye.brown
 var gesture: Gesture? = none
@@ -72,18 +76,20 @@ pub fn start_over() { restyle(Style { skin: @current.skin }) }
 
 pub fn go_back() {
   cancel_gesture()
-  @history.undo(edit @current)
+  var restored = copy @current
+  if @history.undo(edit restored) { @saved.set(restored) }
 }
 
 pub fn go_forward() {
   cancel_gesture()
-  @history.redo(edit @current)
+  var restored = copy @current
+  if @history.redo(edit restored) { @saved.set(restored) }
 }
 
 fn restyle(changed: Style) {
   if changed == @current { return }
   @history.record(@current)
-  @current = without_empty_ties(changed)
+  @saved.set(without_empty_ties(changed))
 }
 
 fn explain(mistake: Mistake) { toasts.show(mistake.advice, duration: 4s) }

@@ -1,4 +1,5 @@
 // A hairstyle as its maker gave it: a few locks and ties. The strands are worked out from this.
+import json { Json }
 import ./geometry { Point, point }
 
 // These limits keep the hair quick enough to regrow while a lock is being drawn.
@@ -56,6 +57,14 @@ pub data Tie { at: Spot, kind: TieKind }
 
 pub data Style { locks: List<Lock> = [], ties: List<Tie> = [], skin: Skin = :tan }
   where locks.size <= max_locks and ties.size <= max_ties
+
+Dye is Json
+Skin is Json
+Spot is Json
+Lock is Json
+TieKind is Json
+Tie is Json
+Style is Json
 
 pub table Mistake | advice: Str {
   off_scalp       | "Hair grows from the top of the head. Start your line there."
