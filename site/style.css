@@ -25,6 +25,7 @@ main {
 
 main > header { grid-column: 1 / -1; display: flex; flex-wrap: wrap; align-items: baseline; gap: 0 1rem }
 main > header p { color: var(--soft-ink) }
+.sound { margin-left: auto; align-self: center }
 h1 { font-size: 1.8rem; font-weight: 800 }
 
 .stage { position: relative; height: max(30rem, 100dvh - 6rem) }

@@ -4,6 +4,7 @@ import ./gallery { Gallery }
 import ./panel { Playing, Styling }
 import ./playground
 import ./salon
+import ./sound { SoundButton }
 import ./stage { Stage }
 
 live hint: Text = match playground.child.activity {
@@ -29,6 +30,7 @@ view Page() {
     <header>
       <h1>"Hair After the Slide"</h1>
       <p>"Draw a few locks, go down the slide, and watch them stand up."</p>
+      <SoundButton/>
     </header>
     <div class="stage">
       <Stage/>

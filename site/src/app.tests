@@ -59,3 +59,11 @@ test "the hair can be styled even if it can't be saved" {
   tab.click("Spikes")
   expect tally(tab) == ["5 locks", "600 strands"]
 }
+
+test "the sound stays off once it's turned off" {
+  tab = open_page()
+  expect tab.attribute("Sound", "aria-pressed") == "true"
+  tab.click("Sound")
+  tab.reload()
+  expect tab.attribute("Sound", "aria-pressed") == "false"
+}

@@ -4,6 +4,7 @@ import ./gallery
 import ./outing { Outing }
 import ./portrait { Portrait }
 import ./salon
+import ./sound
 
 // A hidden tab gets no frames, so a longer gap than this between two is cut short.
 const longest_frame = 0.25
@@ -22,6 +23,7 @@ pub fn slide() {
     return
   }
 
+  sound.wake()
   salon.cancel_gesture()
   @child.go_sliding()
 }
@@ -43,7 +45,7 @@ task play {
 }
 
 fn pass_time(elapsed: F64) {
-  trips = @child.trips
+  (trips, activity) = (@child.trips, @child.activity)
   if Window.matches_media("(prefers-reduced-motion: reduce)") {
     @child.advance(skip_seconds)
   } else {
@@ -51,5 +53,6 @@ fn pass_time(elapsed: F64) {
     @child.advance(elapsed)
   }
 
+  if @child.activity != activity { sound.announce(@child.activity) }
   if @child.trips < trips { gallery.hang(Portrait { style: salon.current, trips }) }
 }
