@@ -1,6 +1,7 @@
 // The page: a stage, with the controls beside it.
 import widgets/toasts
 import ./gallery { Gallery }
+import ./keys
 import ./panel { Playing, Styling }
 import ./playground
 import ./salon
@@ -26,7 +27,7 @@ table remark(trips: Int) -> Str {
 }
 
 view Page() {
-  <main class="light">
+  <main class="light" on.keydown={keys.press(event)}>
     <header>
       <h1>"Hair After the Slide"</h1>
       <p>"Draw a few locks, go down the slide, and watch them stand up."</p>

@@ -67,3 +67,20 @@ test "the sound stays off once it's turned off" {
   tab.reload()
   expect tab.attribute("Sound", "aria-pressed") == "false"
 }
+
+test "the keys undo, redo and drop a lock, but not during a trip" {
+  tab = open_page()
+  tab.click("Spikes")
+  tab.press("ctrl+z")
+  expect tally(tab) == ["0 locks", "0 strands"]
+  tab.press("ctrl+shift+z")
+  move_to(tab, 20, -90)
+  tab.pointer_down()
+  move_to(tab, 40, -200)
+  expect tally(tab) == ["6 locks", "600 strands"]
+  tab.press("escape")
+  tab.pointer_up()
+  tab.click("Go down the slide")
+  tab.press("ctrl+z")
+  expect tally(tab) == ["5 locks", "600 strands"]
+}
