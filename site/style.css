@@ -42,7 +42,7 @@ aside { display: grid; gap: 0.8rem; align-content: start }
 .step { display: grid; gap: 0.7rem; min-width: 0; margin: 0; padding: 0.85rem 1rem; border: 0; border-radius: 20px; background: white; box-shadow: 0 2px 0 #ecdfc6 }
 .step legend { float: left; display: flex; align-items: center; gap: 0.5rem; margin: 0; padding: 0; font-size: 1.05rem; font-weight: 800 }
 .step-number { display: grid; place-items: center; width: 1.6rem; height: 1.6rem; border-radius: 50%; background: var(--sunshine); font-size: 0.9rem }
-.step p { display: flex; justify-content: space-between; align-items: center; color: var(--soft-ink); font-size: 0.85rem }
+.step p { display: flex; justify-content: space-between; align-items: center; margin: 0; color: var(--soft-ink); font-size: 0.85rem }
 
 .tools { display: grid; grid-template-columns: repeat(4, 1fr); gap: 0.35rem }
 .tools button { display: grid; justify-items: center; gap: 0.1rem; padding: 0.45rem 0; border: 2px solid transparent; border-radius: var(--radius); background: var(--paper); font-weight: 700 }
@@ -51,7 +51,7 @@ aside { display: grid; gap: 0.8rem; align-content: start }
 
 .choices { display: grid; gap: 0.4rem }
 .swatches { display: grid; grid-template-columns: repeat(8, 1fr); gap: 0.45rem }
-.skins p { grid-column: span 3 }
+.skins p { grid-column: span 3; align-self: center }
 .swatch { aspect-ratio: 1; min-height: 0; border-radius: 50%; forced-color-adjust: none }
 .swatch[aria-pressed="true"] { box-shadow: 0 0 0 2px white, 0 0 0 4.5px var(--ink) }
 .swatch:focus-visible { outline-offset: 5px }
@@ -81,3 +81,25 @@ aside { display: grid; gap: 0.8rem; align-content: start }
 
 .portrait { width: min(60rem, 94vw, 125dvh); max-width: none; padding: 0.5rem 0.5rem 1.4rem; background: white }
 .portrait footer { display: flex; flex-wrap: wrap; justify-content: center; gap: 0.6rem; margin: 0 }
+
+/* On a short laptop screen, this keeps both big buttons in view. */
+@media (max-height: 45rem) {
+  .step { gap: 0.45rem; padding-block: 0.6rem }
+  .big { min-height: 2.4rem }
+}
+
+/* On a narrow screen the controls go under the stage, with the slide's first, so a trip is in view. */
+@media (max-width: 54rem) {
+  main { grid-template-columns: minmax(0, 1fr); gap: 0.6rem; padding: 0.6rem }
+  main > header p { display: none }
+  h1 { align-self: center; font-size: 1.35rem }
+  .stage { height: min(112vw, 62dvh) }
+  .hint { top: 0.5rem; font-size: 0.8rem }
+  .tally { left: 0.6rem; bottom: 0.4rem }
+  .tally li { font-size: 0.7rem }
+  .playing { order: -1; grid-template-columns: 1fr 1fr; gap: 0.5rem; padding: 0.6rem }
+  .playing legend, .step-number { display: none }
+  .playing .big { padding-inline: 0.4rem; font-size: 0.85rem; white-space: normal }
+  .static { order: 1; grid-column: 1 / -1 }
+  .swatches { max-width: 24rem }
+}

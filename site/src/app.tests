@@ -1,4 +1,4 @@
-import test_tabs { TestColor, becomes_true }
+import test_tabs { TestColor, becomes_true, css }
 import ./playing {
   color_at, draw, is_ginger, left_stroke, move_to, open_page, ride, tally, tan_skin,
   touch_the_railing,
@@ -83,4 +83,16 @@ test "the keys undo, redo and drop a lock, but not during a trip" {
   tab.click("Go down the slide")
   tab.press("ctrl+z")
   expect tally(tab) == ["5 locks", "600 strands"]
+}
+
+test "on a phone, the stage, the slide's button and the tools are all on the first screen" {
+  tab = open_page()
+  tab.resize(390, 800)
+  expect not tab.overflows_horizontally(css("html"))
+  for target in [css("#stage"), "Go down the slide", "Braid"] {
+    expect tab.bounding_box(target).y + tab.bounding_box(target).height <= 800.0
+  }
+
+  draw(tab, left_stroke)
+  expect tally(tab) == ["1 lock", "600 strands"]
 }
