@@ -68,13 +68,16 @@ fn hang_beside(path: [Point], root: Point) -> List<Point> {
   List.filled_by(path.size, i => path[i] + point(offset.x, offset.y * mix(1.0, 0.15, progress(i))))
 }
 
-// A spike is its guide turned round the head, leaning toward it to make a tuft.
+// A spike is its guide turned round the head, leaning toward it to make a tuft. A long one goes on
+// to meet its guide, or it would curl round under the chin.
 fn stand_beside(path: [Point], root: Point) -> List<Point> {
   turn = turn_between(bearing(path[0]), bearing(root))
   lean = (turn * 0.75).clamp(-0.2, 0.2)
   rise = root.length() - path[0].length()
+  length = path_length(path)
   List.filled_by(path.size, i => {
-    orbit(path[i], turn - lean * progress(i), rise * mix(1.0, 0.3, progress(i)))
+    apart = 1.0 - 0.9 * ease(length * progress(i), 60.0, 320.0)
+    orbit(path[i], (turn - lean * progress(i)) * apart, rise * mix(1.0, 0.3, progress(i)))
   })
 }
 

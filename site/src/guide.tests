@@ -26,3 +26,8 @@ test "hair that's combed over goes round the face and not across it" {
     expect over.follow_from(root.at).all(here => distance(here, point(0.0, 25.0)) > 60.0)
   }
 }
+
+test "hair that rises and then falls a long way ends near the tip of its guide" {
+  plume = guide([(0, -95), (20, -170), (90, -200), (170, -120), (190, 60)])
+  expect roots.all(root => distance(plume.follow_from(root.at)[steps], point(190.0, 60.0)) < 40.0)
+}

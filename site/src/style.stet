@@ -11,7 +11,7 @@ const max_coordinate = 2000
 
 // Each color is given as its hue, saturation and lightness.
 pub table Dye | label: Str | hue: Int | saturation: Int | lightness: Int {
-  brown       | "Brown"    | 22       | 52              | 32
+  brown       | "Brown"    | 20       | 55              | 24
   black       | "Black"    | 255      | 14              | 17
   ginger      | "Ginger"   | 20       | 88              | 50
   blond       | "Blond"    | 43       | 88              | 60
