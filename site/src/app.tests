@@ -96,3 +96,11 @@ test "on a phone, the stage, the slide's button and the tools are all on the fir
   draw(tab, left_stroke)
   expect tally(tab) == ["1 lock", "600 strands"]
 }
+
+test "clicking about at random breaks nothing" {
+  set_time_limit(120s)
+  tab = open_page()
+  tab.set_reduced_motion(true)
+  tab.click("Braids")
+  expect tab.run_random_steps(40) succeeds
+}

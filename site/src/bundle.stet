@@ -19,8 +19,11 @@ const turn_length = 84.0
 const shortest_tail = 14.0
 const tuft_length = 44.0
 
+// The widest band is a fifth as wide as the head.
+pub type Radius = u8 where it <= 20
+
 // A ring of elastic. Each strand in it has its point number `step` inside the ring.
-pub data Band { center: Spot, radius: u8, step: Size, direction: Point }
+pub data Band { center: Spot, radius: Radius, step: Size, direction: Point }
 
 pub fn Band.holds(self, at: Point) -> Bool {
   (x, y) = (at.x - F64(@center.x), at.y - F64(@center.y))

@@ -28,6 +28,14 @@ pub type Hair {
       }
     }
   }
+  // Wherever the partings were found, no strand is pulled both left and right.
+  claim every strand in @strands {
+    every a in strand.guides {
+      every b in strand.guides {
+        not (@guides.get(a)?.sweep == :left and @guides.get(b)?.sweep == :right)
+      }
+    }
+  }
   // A tied strand passes through its bundle's bands, and is pinned as far as the last of them.
   claim every strand in @strands {
     if strand.bundle is some(number) {
@@ -108,6 +116,13 @@ pub fn Hair.pose(self, forces: Forces) -> List<List<Point>> {
   // Tied hair stays inside its tie, however charged it gets.
   claim every i, strand in @strands {
     if strand.bundle is some(number) { @bundles[number].holds(result[i]) }
+  }
+
+  // Nor does anything above its last band move, so a braid can't come undone.
+  claim every i, strand in @strands {
+    if strand.bundle is some(number) {
+      every step in 0..=@bundles[number].end.step { identical(result[i][step], strand.path[step]) }
+    }
   }
 
   // Once the static has gone, the style is just as it was made.

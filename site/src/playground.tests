@@ -1,6 +1,6 @@
 import test_tabs { BrowserTab, css, wait }
 import ./playing {
-  color_at, draw, is_ginger, left_stroke, open_page, ride, tally, touch_the_railing,
+  color_at, draw, is_ginger, is_pink, left_stroke, open_page, ride, tally, touch_the_railing,
 }
 
 with test_tabs
@@ -64,4 +64,16 @@ test "with reduced motion, a trip is over at once" {
   tab.click("Go down the slide")
   wait(1s)
   expect static_of(tab) == ["1 slide"]
+}
+
+test "charged pigtails are still tied, and nothing rises from the top of the head" {
+  set_time_limit(120s)
+  tab = open_page()
+  tab.set_reduced_motion(true)
+  tab.click("Pigtails")
+  for _ in 0..8 { ride(tab) }
+  expect static_of(tab) == ["8 slides"] and tab.count(css(".bolt.lit")) == 6
+  expect tally(tab) == ["2 locks", "600 strands", "600 tied", "parted"]
+  expect [-10, -5, 0, 5, 10].all(x => not is_pink(color_at(tab, x, -70)))
+  expect [-10, -5, 0, 5, 10].any(x => is_pink(color_at(tab, 140 + x, 20)))
 }
