@@ -82,3 +82,17 @@ test "a tie and a braid each gather a side, and the scissors let it loose again"
   draw(tab, [(70, -80)])
   expect tally(tab) == ["1 lock", "600 strands"]
 }
+
+test "a braid has a second band near its tip, and doesn't come back once its hair has gone" {
+  set_time_limit(120s)
+  tab = open_page()
+  draw(tab, right_stroke)
+  tab.click("Braid")
+  draw(tab, [(118, 30)])
+  expect [110, 118, 126, 134].any(y => color_at(tab, 120, y) == yellow_band)
+  tab.click("Snip")
+  draw(tab, [(70, -80)])
+  tab.click("Draw")
+  draw(tab, right_stroke)
+  expect tally(tab) == ["1 lock", "600 strands"]
+}
