@@ -37,6 +37,9 @@ h1 { font-size: 1.8rem; font-weight: 800 }
 .tally { position: absolute; left: 0.8rem; bottom: 0.8rem; display: flex; gap: 0.3rem; margin: 0; padding: 0; list-style: none; pointer-events: none }
 .tally li { margin: 0; padding: 0.15rem 0.6rem; border-radius: 1rem; background: #fffd; font-size: 0.8rem }
 
+/* Advice goes over the stage, so that it doesn't cover the button that it names. */
+.toasts { --toasts-inset: auto auto 4rem 2rem }
+
 aside { display: grid; gap: 0.8rem; align-content: start }
 
 .step { display: grid; gap: 0.7rem; min-width: 0; margin: 0; padding: 0.85rem 1rem; border: 0; border-radius: 20px; background: white; box-shadow: 0 2px 0 #ecdfc6 }
@@ -102,4 +105,5 @@ aside { display: grid; gap: 0.8rem; align-content: start }
   .playing .big { padding-inline: 0.4rem; font-size: 0.85rem; white-space: normal }
   .static { order: 1; grid-column: 1 / -1 }
   .swatches { max-width: 24rem }
+  .toasts { --toasts-inset: auto 1rem 1rem auto }
 }

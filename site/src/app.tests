@@ -104,3 +104,10 @@ test "clicking about at random breaks nothing" {
   tab.click("Braids")
   expect tab.run_random_steps(40) succeeds
 }
+
+test "advice doesn't cover the railing's button on a short screen" {
+  tab = open_page()
+  tab.resize(1366, 650)
+  tab.click("Go down the slide")
+  expect not tab.bounding_box(css(".toast")).overlaps(tab.bounding_box("Touch the railing"))
+}
