@@ -1,6 +1,6 @@
 import random
-import ./geometry { distance_to, point, polar }
-import ./samples { left_lock, right_lock, spike }
+import ./geometry { distance, distance_to, point, polar }
+import ./samples { left_arch, left_lock, right_arch, right_lock, spike }
 import ./style { Dye, Lock, Spot, TieKind }
 
 test "one lock is enough for a full head, and none leaves it bald" {
@@ -85,4 +85,89 @@ test "redrawing the lock on one side of a parting doesn't move a strand on the o
   )
   on_the_left = List.filled_by(600, i => i).filter(i => roots[i].at.x < -20.0)
   expect on_the_left.size > 150 and on_the_left.all(i => first.strands[i] == second.strands[i])
+}
+
+fn distance_to_stretch(from: Point, to: Point, target: Point) -> F64 {
+  direction = (to - from).normalize() else return distance(from, target)
+  along = (target - from).dot(direction).clamp(0.0, distance(from, to))
+  distance(from + direction * along, target)
+}
+
+// The eyes, the nose, the mouth and the chin.
+const features = [
+  point(-35.0, 12.0), point(35.0, 12.0), point(0.0, 36.0), point(0.0, 65.0), point(0.0, 100.0),
+]
+
+fn has_clear_face(hair: Hair) -> Bool {
+  for strand in hair.strands {
+    for i in 1..strand.path.size {
+      (from, to) = (strand.path[i - 1], strand.path[i])
+      if features.any(feature => distance_to_stretch(from, to, feature) <= 14.0) { return false }
+    }
+  }
+
+  true
+}
+
+fn tip_of(strand: Strand) -> Point { strand.path[strand.path.size - 1] }
+
+test "two arches are parted, and each side follows its own" {
+  hair = Hair.grow(Style { locks: [left_arch, right_arch] })
+  expect hair.parting.size == 12 and hair.strands.size == 600 and has_clear_face(hair)
+  for strand in hair.strands {
+    is_left = strand.path[0].x < 0.0
+    expect strand.dye == if is_left { :pink } else { :blue }
+    expect (tip_of(strand).x < 0.0) == is_left
+  }
+
+  for dye in [Dye.pink, :blue] {
+    expect hair.strands.any(strand => strand.dye == dye and strand.path.any(at => at.y < -140.0))
+  }
+}
+
+test "a flat lock is parted from an arch" {
+  flat = Lock.through([(-5, -96), (-60, -100), (-105, -78), (-135, -30), (-140, 150)], dye: :pink)
+  arch = Lock.through([(10, -92), (45, -142), (120, -152), (155, -32), (160, 150)], dye: :blue)
+  hair = Hair.grow(Style { locks: [flat, arch] })
+  expect not hair.parting.is_empty() and has_clear_face(hair)
+  expect hair.strands.all(strand => strand.guides.size == 1)
+}
+
+test "a tie on each arch holds just that arch's hair, through three trips" {
+  ties = [Spot { x: -180, y: -60 }, Spot { x: 180, y: -60 }].map(at => Tie { at, kind: :ponytail })
+  hair = Hair.grow(Style { locks: [left_arch, right_arch], ties })
+  paths = hair.pose(Forces { charge: 3.0 })
+  expect hair.bundles.size == 2 and paths.size == 600
+  for i, strand in hair.strands {
+    number = strand.bundle else continue
+    expect strand.dye == [Dye.pink, :blue][number]
+    expect distance_to(paths[i], ties[number].at.to_point()) <= F64(hair.bundles[number].top.radius)
+  }
+}
+
+fn expect_blended(pink: Lock, blue: Lock) {
+  hair = Hair.grow(Style { locks: [pink, blue] })
+  between = hair.strands.filter(strand => strand.path[0].x.abs() < 30.0)
+  expect hair.parting.is_empty() and between.all(strand => strand.guides.size == 2)
+  expect between.any(strand => strand.dye == :pink) and between.any(strand => strand.dye == :blue)
+}
+
+test "arches that fall the same way blend" {
+  expect_blended(
+    Lock.through([(-40, -85), (-20, -150), (70, -180), (170, -100), (190, 80)], dye: :pink),
+    Lock.through([(30, -88), (60, -135), (115, -135), (150, -50), (150, 120)], dye: :blue),
+  )
+}
+
+test "straight spikes that fan out blend" {
+  expect_blended(
+    Lock.through([(-30, -85), (-60, -170)], dye: :pink),
+    Lock.through([(30, -85), (60, -170)], dye: :blue),
+  )
+}
+
+test "arches are parted from a fringe" {
+  hair = Hair.grow(Style { locks: [left_arch, right_arch, Lock.through([(0, -70), (0, -22)])] })
+  fringe = hair.strands.filter(strand => strand.guides.has(2))
+  expect fringe.size > 100 and fringe.all(strand => strand.guides == [2])
 }

@@ -20,6 +20,17 @@ test "two locks make a full, parted head, with each side in its own color" {
   expect is_blue(color_at(tab, -40, -75)) and tab.is_disabled("Dye it all")
 }
 
+test "two arches make a parted head, which stands above the crown on both sides" {
+  tab = open_page()
+  arch = [(8, -92), (45, -150), (120, -170), (180, -80), (190, 80)]
+  tab.click("Pink hair")
+  draw(tab, arch.map(((x, y)) => (-x, y)))
+  tab.click("Blue hair")
+  draw(tab, arch)
+  expect tally(tab) == ["2 locks", "600 strands", "parted"]
+  expect is_pink(color_at(tab, -95, -148)) and is_blue(color_at(tab, 95, -148))
+}
+
 test "the hair grows while the lock is still being drawn" {
   tab = open_page()
   move_to(tab, 0, -90)
