@@ -171,3 +171,51 @@ test "arches are parted from a fringe" {
   fringe = hair.strands.filter(strand => strand.guides.has(2))
   expect fringe.size > 100 and fringe.all(strand => strand.guides == [2])
 }
+
+// A lock that falls beside the head, whether it lies flat, arches, or first leans the other way.
+type Start = Int where 10 <= it <= 50
+type Lean = Int where -70 <= it <= 70
+type Rise = Int where 0 <= it <= 170
+type Width = Int where 115 <= it <= 230
+type Drop = Int where 0 <= it <= 250
+data Arch { start: Start, lean: Lean, rise: Rise, width: Width, drop: Drop }
+
+fn Arch.falling_right(self, from: Int) -> Lock {
+  peak = -88 - @rise
+  Lock.through(
+    [
+      (from, -88),
+      (from + @lean, peak),
+      (@width * 3 / 4, peak),
+      (@width, -50),
+      (@width, @drop - 50),
+    ],
+    dye: :blue,
+  )
+}
+
+fn mirrored(lock: Lock) -> Lock {
+  Lock { spots: lock.spots.map(spot => Spot { ..spot, x: -spot.x }), dye: :pink }
+}
+
+test "any locks that fall to opposite sides are parted, and leave the face clear" (
+  left: Arch,
+  right: Arch,
+) {
+  set_time_limit(120s)
+  locks = [mirrored(left.falling_right(left.start)), right.falling_right(right.start)]
+  hair = Hair.grow(Style { locks })
+  expect not hair.parting.is_empty()
+  for strand in hair.strands {
+    expect (strand.guides, strand.dye)
+      == if tip_of(strand).x < 0.0 { ([0], :pink) } else { ([1], :blue) }
+  }
+
+  expect has_clear_face(hair)
+}
+
+test "any locks that fall to the same side blend" (far: Arch, near: Arch) {
+  set_time_limit(120s)
+  hair = Hair.grow(Style { locks: [far.falling_right(-50), near.falling_right(near.start)] })
+  expect hair.parting.is_empty() and hair.strands.all(strand => strand.guides.size == 2)
+}
