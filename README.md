@@ -3,7 +3,7 @@
 Draw a few locks on a bald cartoon head, and the page fills in 600 strands. Then send their owner
 down a plastic slide, and watch them stand up.
 
-1. **Style the hair.** Drag from the top of the head to draw a lock. Locks that sweep opposite ways
+1. **Style the hair.** Drag from the top of the head to draw a lock. Locks that go opposite ways
    make a parting. Tap with Tie or Braid to gather hair, and with Snip to take out a tie or a lock.
    There are six ready-made styles too. Ctrl+Z undoes, and Escape drops a half-drawn lock.
 2. **Go down the slide,** as often as you like. Each trip adds static.
@@ -19,9 +19,14 @@ It's written in Stet, whose pages are experimental. It has only been tried in Ch
 
 - "Before and after" could mean the slide or the railing. Here it's the railing, so Before has the
   hair standing up, and After has it settled.
-- A lock sweeps left, right, out or forward, going by how it sets off. Left is opposite to right,
-  and out to forward, whether the two locks point apart or toward each other. Two locks are
-  neighbors if the patches of scalp nearest to them touch.
+- **A lock falls to a side once it has come down 30 from its peak, beside the head:** outside its
+  outline, and 50 or more from the middle. The head's radius is 100. If it falls on both sides, the
+  last one before it passes the chin counts. The limit is that a lock which droops less, or comes
+  down nearer the middle, still counts as a spike, while a spike with big loops counts as an arch.
+- A lock also sweeps left, right, out or forward, going by how it sets off. It goes left or right by
+  its fall, or by its sweep if it has no fall. Neighbors are parted if one goes left and the other
+  right, even toward each other, or if one sweeps out and the other forward. Two locks are neighbors
+  if the patches of scalp nearest to them touch.
 - A tie holds hair from the root to its last band. The tail beyond that is loose, and fans out.
 
 ## Rules that are proved
@@ -31,7 +36,7 @@ These hold for every style and every charge, in each call that returns. The clai
 
 | Proved | Only tested |
 |-|-|
-| **A strand never blends across a parting.** The guides chosen for a strand are all neighbors, with no parting between any two, and never include both a left and a right sweep. | Working out which way a lock sweeps and which patches touch, and making the strand's shape and color from the chosen guides. |
+| **A strand never blends across a parting.** The guides chosen for a strand are all neighbors, with no parting between any two, and never include both one that goes left and one that goes right. So locks that are found to fall to opposite sides never blend. | Working out which way a lock sweeps and falls and which patches touch, making the strand's shape and color from the chosen guides, and keeping the face clear. |
 | **Every strand has one root, and the count never changes.** With any lock drawn there are exactly 600 strands, one starting at each root, under any static or wind. | That the roots are all different, and on the scalp. |
 | **Tied hair stays inside its tie.** Each tied strand passes through each of its bands, and nothing between its root and its last band moves. | Which strands a tie catches, and the shape of a braid. |
 | **The style comes back.** With no static or wind, every strand lies exactly as it was styled. | That trips add up, that they lift the hair without stretching it, and that the railing drains them. |

@@ -11,19 +11,39 @@ pub const steps = 32
 // How much of a lock decides which way it sweeps.
 const sweep_length = 55.0
 
+// A lock has fallen once it's this far below its peak, and this far to one side of the middle.
+const least_drop = 30.0
+const least_width = 50.0
+
 const chin = point(0.0, head_radius)
 
 // Hair sets off round the head to the left or the right, out from it, or forward over the face.
 pub type Sweep = left | right | out | forward
 
+pub type Side = left | right
+
+// How a lock sets off, and the side of the head that it falls to. A spike or a fringe has no fall.
+pub data Course { sweep: Sweep, fall: Side? = none }
+
+// A lock goes to the side where it falls, however it sets off.
+pub fn Course.side(self) -> Side? {
+  match (@fall, @sweep) {
+    (some(side), _) => side
+    (none, :left) => Side.left
+    (none, :right) => Side.right
+    (none, :out | :forward) => none
+  }
+}
+
 // `clearance` is 1 for a guide that stays off the face, and less the further it goes over it.
-pub data Guide { path: List<Point>, sweep: Sweep, clearance: F64, dye: Dye }
+pub data Guide { path: List<Point>, course: Course, clearance: F64, dye: Dye }
 
 pub fn Guide.new(lock: Lock) -> Guide {
   drawn = lock.spots.map(spot => spot.to_point())
   path = resample(smooth(smooth(smooth(drawn))), steps)
   clearance = path.map(at => min(face_clearance(at), 1.0)).min() else 1.0
-  Guide { path, sweep: sweep_of(path), clearance, dye: lock.dye }
+  course = Course { sweep: sweep_of(path), fall: fall_of(path) }
+  Guide { path, course, clearance, dye: lock.dye }
 }
 
 // "Out" is measured from the chin rather than the middle of the head, so that a straight fringe
@@ -35,6 +55,24 @@ fn sweep_of(path: [Point]) -> Sweep {
   if degrees.abs() < 45.0 { return :out }
   if degrees.abs() > 150.0 { return :forward }
   if degrees < 0.0 { :left } else { :right }
+}
+
+// The last fall counts, since an arch may dip on its way over the head. Nothing counts after the
+// chin, since long hair may curl under it to the other side.
+fn fall_of(path: [Point]) -> Side? {
+  var peak = path[0].y, fall: Side? = none
+  for here in path {
+    peak = min(peak, here.y)
+    is_beside_head = here.length() > head_radius and here.x.abs() >= least_width
+    if is_beside_head and here.y - peak >= least_drop { fall = side_of(here.x) }
+    if here.y > chin.y { break }
+  }
+
+  fall
+}
+
+fn side_of(offset: F64) -> Side {
+  if offset < 0.0 { :left } else { :right }
 }
 
 // Where along the guide a strand from `root` joins it, and how far away that counts as being.
@@ -53,7 +91,7 @@ pub fn Guide.join_from(self, root: Point) -> (Int, F64) {
 // The path that a strand from `root` would take if this were the only guide.
 pub fn Guide.follow_from(self, root: Point) -> List<Point> {
   rest = resample(@path[@join_from(root).0..], steps)
-  match @sweep {
+  match @course.sweep {
     :forward => hang_beside(rest, root)
     :out => stand_beside(rest, root)
     :left | :right => comb_into(rest, root)

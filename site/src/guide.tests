@@ -3,14 +3,34 @@ import ./style { Coordinate }
 
 fn guide(places: [(Coordinate, Coordinate)]) -> Guide { Guide(Lock.through(places)) }
 
-expect guide([(0, -90), (-90, -60)]).sweep == :left
-expect guide([(0, -90), (60, -30)]).sweep == :right
-expect guide([(70, -70), (140, -140)]).sweep == :out
-expect guide([(-45, -70), (-45, -20)]).sweep == :forward
+expect guide([(0, -90), (-90, -60)]).course.sweep == :left
+expect guide([(0, -90), (60, -30)]).course.sweep == :right
+expect guide([(70, -70), (140, -140)]).course.sweep == :out
+expect guide([(-45, -70), (-45, -20)]).course.sweep == :forward
 
 test "hair that hangs down by an ear sweeps round that side of the head" {
-  expect guide([(-95, -20), (-95, 100)]).sweep == :left
-  expect guide([(95, -20), (95, 100)]).sweep == :right
+  expect guide([(-95, -20), (-95, 100)]).course.sweep == :left
+  expect guide([(95, -20), (95, 100)]).course.sweep == :right
+}
+
+test "an arch falls once it's 30 below its peak and 50 from the middle" {
+  // Each peak is level, so that smoothing doesn't lower it.
+  wide: List<(Coordinate, Coordinate)> = [(0, -90), (0, -200), (100, -200)]
+  expect guide(wide + [(150, -171)]).course.fall is none
+  expect guide(wide + [(150, -170)]).course == Course { sweep: :out, fall: :right }
+  narrow: List<(Coordinate, Coordinate)> = [(0, -90), (0, -200), (-30, -200)]
+  expect guide(narrow + [(-49, -120)]).course.fall is none
+  expect guide(narrow + [(-50, -120)]).course.fall == :left
+}
+
+test "a fringe falls to neither side" {
+  expect guide([(-60, -70), (-65, -10)]).course == Course { sweep: :forward }
+  expect guide([(20, -70), (20, 200)]).course == Course { sweep: :forward }
+}
+
+test "a lock falls where it comes down past the head, and not where it dips or curls under" {
+  expect guide([(80, -50), (130, -230), (40, -140), (-130, -130), (-150, 80)]).course.fall == :left
+  expect guide([(0, -90), (-60, -170), (-150, -60), (-120, 150), (90, 170)]).course.fall == :left
 }
 
 test "a strand sets off from its own root, whatever it follows" (lock: Lock, index: u16) {

@@ -32,7 +32,15 @@ pub type Hair {
   claim every strand in @strands {
     every a in strand.guides {
       every b in strand.guides {
-        not (@guides.get(a)?.sweep == :left and @guides.get(b)?.sweep == :right)
+        not (@guides.get(a)?.course.side() == :left and @guides.get(b)?.course.side() == :right)
+      }
+    }
+  }
+  // Nor does one blend locks that fall to opposite sides, however they set off.
+  claim every strand in @strands {
+    every a in strand.guides {
+      every b in strand.guides {
+        not (@guides.get(a)?.course.fall == :left and @guides.get(b)?.course.fall == :right)
       }
     }
   }
@@ -52,7 +60,7 @@ pub fn Hair.grow(style: Style) -> Hair {
   if guides.is_empty() {
     return Hair {
       guides,
-      patches: Patches { sweeps: [], touching: Set() },
+      patches: Patches { courses: [], touching: Set() },
       strands: [],
       parting: [],
     }
@@ -86,7 +94,7 @@ pub fn Hair.tied_count(self) -> Size { @strands.count(strand => strand.bundle is
 // `nearest` has the number of each root's nearest guide.
 fn find_patches(guides: [Guide], nearest: [Int]) -> Patches {
   Patches {
-    sweeps: guides.map(guide => guide.sweep),
+    courses: guides.map(guide => guide.course),
     touching: Set.of(adjacent_roots.map(((a, b)) => (nearest[a], nearest[b]))),
   }
 }

@@ -1,37 +1,37 @@
 // Where the hair parts, and which guides a strand may blend. Guides are known here by number.
 //
 // Each root has a nearest guide, and the roots that share one make up its patch. Two guides are
-// neighbors if their patches touch, and a parting runs between neighbors that sweep opposite ways.
-import ./guide { Sweep }
+// neighbors if their patches touch, and a parting runs between neighbors that go opposite ways.
+import ./guide { Course }
 
-table are_opposite(a: Sweep, b: Sweep) -> Bool {
-  :left    | :right   => true
-  :right   | :left    => true
-  :out     | :forward => true
-  :forward | :out     => true
-  _        | _        => false
+fn are_opposite(a: Course, b: Course) -> Bool {
+  (a.side(), b.side()) is (some(:left), some(:right)) | (some(:right), some(:left))
+    or (a.sweep, b.sweep) is (:out, :forward) | (:forward, :out)
 }
 
-claim every a: Sweep { not are_opposite(a, a) }
+claim every a: Course { not are_opposite(a, a) }
 
-claim every a: Sweep {
-  every b: Sweep { are_opposite(a, b) == are_opposite(b, a) }
+claim every a: Course {
+  every b: Course { are_opposite(a, b) == are_opposite(b, a) }
 }
 
 // `touching` has each pair of guides whose patches touch, in either order.
-pub data Patches { sweeps: List<Sweep>, touching: Set<(Int, Int)> }
+pub data Patches { courses: List<Course>, touching: Set<(Int, Int)> }
 
 pub fn Patches.are_neighbors(self, a: Int, b: Int) -> Bool {
-  0 <= a < @sweeps.size
-    and 0 <= b < @sweeps.size
+  0 <= a < @courses.size
+    and 0 <= b < @courses.size
     and (@touching.has((a, b)) or @touching.has((b, a)))
 }
 
 pub fn Patches.are_parted(self, a: Int, b: Int) -> Bool {
-  claim if @are_neighbors(a, b) and @sweeps[a] == :left and @sweeps[b] == :right { result }
-  claim if result { @are_neighbors(a, b) and @sweeps[a] != @sweeps[b] }
+  claim if @are_neighbors(a, b) and @courses[a].side() == :left and @courses[b].side() == :right {
+    result
+  }
 
-  @are_neighbors(a, b) and are_opposite(@sweeps[a], @sweeps[b])
+  claim if result { @are_neighbors(a, b) and @courses[a] != @courses[b] }
+
+  @are_neighbors(a, b) and are_opposite(@courses[a], @courses[b])
 }
 
 // Guides that aren't neighbors never mix, since there could be a parting somewhere between them.

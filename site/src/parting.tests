@@ -1,6 +1,9 @@
+import ./guide { Sweep }
+
 // Guides in a row, each touching the next.
 fn in_a_row(sweeps: [Sweep]) -> Patches {
-  Patches { sweeps, touching: Set.of(List.filled_by(sweeps.size - 1, i => (Int(i), i + 1))) }
+  courses = sweeps.map(sweep => Course { sweep })
+  Patches { courses, touching: Set.of(List.filled_by(sweeps.size - 1, i => (Int(i), i + 1))) }
 }
 
 test "only neighbors that sweep opposite ways are parted" {
@@ -23,10 +26,16 @@ test "guides that sweep the same way don't blend across two partings" {
 
 test "a fringe blends with one side of a parting or the other, but never both" {
   patches = Patches {
-    sweeps: [:left, :right, :forward],
+    courses: [Sweep.left, :right, :forward].map(sweep => Course { sweep }),
     touching: Set.of([(0, 1), (0, 2), (2, 1)]),
   }
 
   expect patches.choose_blend([2, 0, 1]) == [2, 0]
   expect patches.choose_blend([2, 1, 0]) == [2, 1]
+}
+
+test "an arch is opposite to a short lock that sweeps the other way, but not to a spike" {
+  arch = Course { sweep: :out, fall: :left }
+  opposites = Sweep.all.filter(sweep => are_opposite(arch, Course { sweep }))
+  expect opposites == [:right, :forward]
 }
