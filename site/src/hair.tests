@@ -125,6 +125,17 @@ test "two arches are parted, and each side follows its own" {
   }
 }
 
+test "two arches from the same spot each get their own side of the head" {
+  locks = [left_arch, right_arch].map(arch => Lock {
+    ..arch,
+    spots: [Spot { x: 0, y: -92 }] + arch.spots[1..],
+  })
+
+  hair = Hair.grow(Style { locks })
+  expect hair.strands.count(strand => (strand.dye == :pink) == (strand.path[0].x < 0.0)) == 600
+  expect hair.parting.size == 12 and has_clear_face(hair)
+}
+
 test "a flat lock is parted from an arch" {
   flat = Lock.through([(-5, -96), (-60, -100), (-105, -78), (-135, -30), (-140, 150)], dye: :pink)
   arch = Lock.through([(10, -92), (45, -142), (120, -152), (155, -32), (160, 150)], dye: :blue)
