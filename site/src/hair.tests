@@ -230,3 +230,26 @@ test "any locks that fall to the same side blend" (far: Arch, near: Arch) {
   hair = Hair.grow(Style { locks: [far.falling_right(-50), near.falling_right(near.start)] })
   expect hair.parting.is_empty() and hair.strands.all(strand => strand.guides.size == 2)
 }
+
+type CrownX = Int where -10 <= it <= 10
+type CrownY = Int where -104 <= it <= -80
+data Crown { x: CrownX, y: CrownY }
+
+fn Arch.falling_right_from(self, crown: Crown) -> Lock {
+  lock = @falling_right(crown.x)
+  Lock { ..lock, spots: [Spot { x: crown.x, y: crown.y }] + lock.spots[1..] }
+}
+
+test "each side of the head follows its own lock, wherever on the crown they start" (
+  left: Arch,
+  left_start: Crown,
+  right: Arch,
+  right_start: Crown,
+) {
+  set_time_limit(120s)
+  locks = [mirrored(left.falling_right_from(left_start)), right.falling_right_from(right_start)]
+  hair = Hair.grow(Style { locks })
+  sides = hair.strands.filter(strand => strand.path[0].x.abs() > 50.0)
+  expect sides.count(strand => (tip_of(strand).x < 0.0) != (strand.path[0].x < 0.0)) == 0
+  expect not hair.parting.is_empty() and has_clear_face(hair)
+}
