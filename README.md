@@ -27,6 +27,8 @@ It's written in Stet, whose pages are experimental. It has only been tried in Ch
   its fall, or by its sweep if it has no fall. Neighbors are parted if one goes left and the other
   right, even toward each other, or if one sweeps out and the other forward. Two locks are neighbors
   if the patches of scalp nearest to them touch.
+- When two locks fall to opposite sides, a root to the left of both their starts counts as nearer
+  to the one that falls left, and likewise on the right. So they can start from the same spot.
 - A tie holds hair from the root to its last band. The tail beyond that is loose, and fans out.
 
 ## Rules that are proved

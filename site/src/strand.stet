@@ -1,6 +1,6 @@
 // One hair, which takes its shape and its color from the guides near its root.
 import ./geometry { Point, mix, point }
-import ./guide { Guide, steps }
+import ./guide { Guide, Side, steps }
 import ./parting { Patches }
 import ./scalp { Quirks, Root, brush_off_face }
 import ./style { Dye }
@@ -16,12 +16,25 @@ pub data Strand {
   bundle: Size? = none,
 } where pinned < path.size
 
-// How far each guide is from one root.
+// How far each guide counts as being from one root.
 pub data Survey { distances: List<F64>, nearest_first: List<Int> }
 
 pub fn Survey.new(root: Point, guides: [Guide]) -> Survey {
-  distances = guides.map(guide => guide.join_from(root).1)
+  var distances = guides.map(guide => guide.join_from(root).1)
   numbers = List.filled_by(guides.size, number => Int(number))
+
+  // An arch leaves the scalp at once, so a lock that began beside it could be nearer to all of its
+  // roots. So a guide that falls away from the root comes after a rival that falls toward it.
+  for side in Side.all {
+    rivals = numbers.filter(i => guides[i].course.fall != side and guides[i].falls_toward(root))
+    to_rival = rivals.map(i => distances[i]).min() else continue
+    for i, guide in guides {
+      if guide.course.fall == side and not guide.falls_toward(root) {
+        distances[i] = max(distances[i], to_rival + 1e-6)
+      }
+    }
+  }
+
   nearest_first = numbers.sorted_by(number => distances[number])
   Survey { distances, nearest_first }
 }
