@@ -3,17 +3,18 @@ import ./playing { is_ginger, open_page, ride, touch_the_railing }
 
 with test_tabs
 
-// How many of 24 places in a row just above the head have ginger hair. The left print is 0.
-fn hair_across(tab: BrowserTab, photo: Str, print: Int) -> Size {
+// How many of 24 places in a row have ginger hair. The left print is 0. `down` is a share of the
+// photo's width, and the usual row is just above the head.
+fn hair_across(tab: BrowserTab, photo: Str, print: Int, down: F64 = 0.25) -> Size {
   width = tab.bounding_box(photo).width
   List
     .filled_by(24, i => {
-      tab.color_at(photo, width * (0.05 + F64(print) * 0.487 + F64(i) * 0.018), width * 0.25)
+      tab.color_at(photo, width * (0.05 + F64(print) * 0.487 + F64(i) * 0.018), width * down)
     })
     .count(color => is_ginger(color))
 }
 
-test "the railing takes a portrait of the hair standing and settled, which can be saved" {
+test "the railing takes a portrait of the hair settled and standing, which can be saved" {
   set_time_limit(120s)
   tab = open_page()
   tab.set_reduced_motion(true)
@@ -22,8 +23,8 @@ test "the railing takes a portrait of the hair standing and settled, which can b
   touch_the_railing(tab)
   photo = css("#portrait")
   expect tab.attribute(photo, "aria-label")
-    == "Hair standing up after 4 trips down the slide, and settled again"
-  expect hair_across(tab, photo, 0) >= 8 and hair_across(tab, photo, 1) == 0
+    == "Hair settled before the slide, and standing up after 4 trips down the slide"
+  expect hair_across(tab, photo, 0) == 0 and hair_across(tab, photo, 1) >= 8
   tab.click("Save picture")
   expect becomes_true(10s, () => tab.downloads().size == 1)
   expect tab.downloads()[0].name == "hair-after-the-slide.png"
@@ -42,9 +43,36 @@ test "the gallery lists portraits newest first, each with its own picture" {
     tab.click("Keep playing")
   }
 
-  expect hair_across(tab, css(".prints :first-child > canvas"), 0) > 0
-  expect hair_across(tab, css(".prints :last-child > canvas"), 0) == 0
+  expect hair_across(tab, css(".prints :first-child > canvas"), 1) > 0
+  expect hair_across(tab, css(".prints :last-child > canvas"), 1) == 0
   expect tab.is_visible("Portrait 1: 3 trips down the slide")
   tab.click("Portrait 2: 1 trip down the slide")
   expect tab.is_visible("Save picture")
+}
+
+test "after one trip, long hair lies down on the left and is lifted on the right" {
+  set_time_limit(120s)
+  tab = open_page()
+  tab.set_reduced_motion(true)
+  tab.click("Long")
+  ride(tab)
+  touch_the_railing(tab)
+  photo = css("#portrait")
+  expect hair_across(tab, photo, 0, down: 0.32) <= 6
+  expect hair_across(tab, photo, 1, down: 0.32) >= 12
+  expect tab.attribute(photo, "aria-label")
+    == "Hair settled before the slide, and standing up after 1 trip down the slide"
+}
+
+test "a portrait that was already kept has the hair standing up on the right" {
+  set_time_limit(120s)
+  tab = open_page()
+  spots = `[{"x":4,"y":-95},{"x":70,"y":-85},{"x":112,"y":-20},{"x":120,"y":180}]`
+  style = `{"locks":[{"spots":` + spots + `,"dye":"ginger"}],"ties":[],"skin":"tan"}`
+  tab.store(:local, "portraits", `{"portraits":[{"style":` + style + `,"trips":3}]}`)
+  tab.reload()
+  small = css(".prints canvas")
+  expect hair_across(tab, small, 0) == 0 and hair_across(tab, small, 1) > 0
+  tab.click("Portrait 1: 3 trips down the slide")
+  expect hair_across(tab, css("#portrait"), 0) == 0 and hair_across(tab, css("#portrait"), 1) > 0
 }
