@@ -1,6 +1,8 @@
 // A before-and-after portrait. It keeps the style rather than a picture, and is painted from that.
 import json { Json }
 import ./camera { Camera }
+import ./charge { Forces }
+import ./figure { Mood }
 import ./geometry { Point, point }
 import ./style { Style }
 
@@ -9,6 +11,40 @@ pub const album_size = 6
 pub data Portrait { style: Style, trips: Size }
 
 pub fn Portrait.caption(self) -> Text { "{@trips.with_noun("trip", "trips")} down the slide" }
+
+// One of a portrait's two pictures, with the words under it.
+pub data Print { title: Text, caption: Text, forces: Forces, mood: Mood, backdrop: Text }
+
+// The prints, from left to right.
+pub fn Portrait.prints(self) -> List<Print> {
+  claim result.size == 2 and result[0].title == "Before" and result[1].title == "After"
+
+  // Read aloud, the words under each print are true of the hair in it.
+  claim every print in result {
+    if print.title == "Before" {
+      print.caption == "the slide" and print.forces == Forces {}
+    } else {
+      print.caption == @caption() and identical(print.forces.charge, F64(@trips))
+    }
+  }
+
+  [
+    Print {
+      title: "Before",
+      caption: @caption(),
+      forces: Forces { charge: F64(@trips) },
+      mood: :amazed,
+      backdrop: "#e2d6fb",
+    },
+    Print {
+      title: "After",
+      caption: "1 touch of the railing",
+      forces: Forces {},
+      mood: :smiling,
+      backdrop: "#c6ecf3",
+    },
+  ]
+}
 
 // The newest portraits, newest first.
 pub data Album { portraits: List<Portrait> = [] } where portraits.size <= album_size

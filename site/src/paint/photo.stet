@@ -2,11 +2,10 @@
 import browser
 import math { tau }
 import ../camera { Camera }
-import ../charge { Forces }
-import ../figure { Figure, Mood }
+import ../figure { Figure }
 import ../geometry { point, polar }
 import ../hair { Hair }
-import ../portrait { Portrait, frame_round }
+import ../portrait { Portrait, Print, frame_round }
 import ../style { Skin }
 import ./child { paint_child }
 import ./frame { look_through }
@@ -19,30 +18,12 @@ pub const photo_height = 930.0
 const margin = 40.0
 const print_size = 690.0
 
-data Print { title: Text, caption: Text, forces: Forces, mood: Mood, backdrop: Text }
-
 pub fn paint_photo(pen: Pen, portrait: Portrait) {
   hair = Hair.grow(portrait.style)
-  charged = Forces { charge: F64(portrait.trips) }
-  prints = [
-    Print {
-      title: "Before",
-      caption: portrait.caption(),
-      forces: charged,
-      mood: :amazed,
-      backdrop: "#e2d6fb",
-    },
-    Print {
-      title: "After",
-      caption: "1 touch of the railing",
-      forces: Forces {},
-      mood: :smiling,
-      backdrop: "#c6ecf3",
-    },
-  ]
+  prints = portrait.prints()
 
   // Both prints share a camera, so that the head is the same size in each.
-  camera = frame_round(hair.pose(charged) + hair.pose(Forces {}))
+  camera = frame_round(prints.flat_map(print => hair.pose(print.forces)))
   pen.fill_style = "white"
   pen.fill_rect(0, 0, photo_width, photo_height)
   for i, print in prints {
