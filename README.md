@@ -17,8 +17,8 @@ It's written in Stet, whose pages are experimental. It has only been tried in Ch
 
 ## Where the brief was open
 
-- "Before and after" could mean the slide or the railing. Here it's the railing, so Before has the
-  hair standing up, and After has it settled.
+- "Before and after" means the slide. Before is on the left, with the hair settled, and After is on
+  the right, with it standing up.
 - **A lock falls to a side once it has come down 30 from its peak, beside the head:** outside its
   outline, and 50 or more from the middle. The head's radius is 100. If it falls on both sides, the
   last one before it passes the chin counts. The limit is that a lock which droops less, or comes
@@ -34,7 +34,7 @@ It's written in Stet, whose pages are experimental. It has only been tried in Ch
 ## Rules that are proved
 
 These hold for every style and every charge, in each call that returns. The claims are in
-[hair.stet](site/src/hair.stet).
+[hair.stet](site/src/hair.stet) and [portrait.stet](site/src/portrait.stet).
 
 | Proved | Only tested |
 |-|-|
@@ -42,9 +42,11 @@ These hold for every style and every charge, in each call that returns. The clai
 | **Every strand has one root, and the count never changes.** With any lock drawn there are exactly 600 strands, one starting at each root, under any static or wind. | That the roots are all different, and on the scalp. |
 | **Tied hair stays inside its tie.** Each tied strand passes through each of its bands, and nothing between its root and its last band moves. | Which strands a tie catches, and the shape of a braid. |
 | **The style comes back.** With no static or wind, every strand lies exactly as it was styled. | That trips add up, that they lift the hair without stretching it, and that the railing drains them. |
+| **A portrait reads in order.** Its first print says "Before" and "the slide", and has no static. Its second says "After", and has the static of all the trips. | The wording of the number of trips, that the first print is painted on the left, and the description for screen readers. |
 
 Nothing about the painting, the controls or saving is proved. Page tests drive those in Chromium,
-and read back the counts and some of the pixels. No test listens to the sounds.
+and read back the counts and some of the pixels. No test reads painted words or listens to the
+sounds.
 
 ## Other rules
 

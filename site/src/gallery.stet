@@ -64,7 +64,7 @@ view Photo(sitting: Portrait, scale: F64, ...canvas) {
 
   <canvas
     role="img"
-    aria-label="Hair standing up after {sitting.caption()}, and settled again"
+    aria-label="Hair settled before the slide, and standing up after {sitting.caption()}"
     on.mount={develop(element)}
     ...
   ></canvas>

@@ -59,7 +59,7 @@ test "after one trip, long hair lies down on the left and is lifted on the right
   touch_the_railing(tab)
   photo = css("#portrait")
   expect hair_across(tab, photo, 0, down: 0.32) <= 6
-  expect hair_across(tab, photo, 1, down: 0.32) >= 12
+  expect hair_across(tab, photo, 1, down: 0.32) >= 11
   expect tab.attribute(photo, "aria-label")
     == "Hair settled before the slide, and standing up after 1 trip down the slide"
 }

@@ -31,17 +31,17 @@ pub fn Portrait.prints(self) -> List<Print> {
   [
     Print {
       title: "Before",
+      caption: "the slide",
+      forces: Forces {},
+      mood: :smiling,
+      backdrop: "#c6ecf3",
+    },
+    Print {
+      title: "After",
       caption: @caption(),
       forces: Forces { charge: F64(@trips) },
       mood: :amazed,
       backdrop: "#e2d6fb",
-    },
-    Print {
-      title: "After",
-      caption: "1 touch of the railing",
-      forces: Forces {},
-      mood: :smiling,
-      backdrop: "#c6ecf3",
     },
   ]
 }

@@ -1,4 +1,4 @@
-// A portrait, as two prints side by side: before the railing, and after it.
+// A portrait, as two prints side by side: before the slide, and after it.
 import browser
 import math { tau }
 import ../camera { Camera }
