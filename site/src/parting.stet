@@ -31,6 +31,14 @@ pub fn Patches.are_parted(self, a: Int, b: Int) -> Bool {
 
   claim if result { @are_neighbors(a, b) and @courses[a] != @courses[b] }
 
+  // Unless one sets off over the face, neighbors that both fall are parted just if the sides
+  // differ.
+  claim if @are_neighbors(a, b)
+      and @courses[a].fall is some(one)
+      and @courses[b].fall is some(other) {
+    if @courses[a].sweep != :forward and @courses[b].sweep != :forward { result == (one != other) }
+  }
+
   @are_neighbors(a, b) and are_opposite(@courses[a], @courses[b])
 }
 
