@@ -75,9 +75,9 @@ fn side_of(offset: F64) -> Side {
   if offset < 0.0 { :left } else { :right }
 }
 
-// Whether the guide falls to the side of its start that `root` is on.
-pub fn Guide.falls_toward(self, root: Point) -> Bool {
-  @course.fall is some(side) and side == side_of(bearing(root) - bearing(@path[0]))
+// Whether the guide falls to the side of its start that a root is on.
+pub fn Guide.falls_toward(self, root_bearing: F64) -> Bool {
+  @course.fall is some(side) and side == side_of(root_bearing - bearing(@path[0]))
 }
 
 // Where along the guide a strand from `root` joins it, and how far away that counts as being.

@@ -1,5 +1,5 @@
 // One hair, which takes its shape and its color from the guides near its root.
-import ./geometry { Point, mix, point }
+import ./geometry { Point, bearing, mix, point }
 import ./guide { Guide, Side, steps }
 import ./parting { Patches }
 import ./scalp { Quirks, Root, brush_off_face }
@@ -20,23 +20,34 @@ pub data Strand {
 pub data Survey { distances: List<F64>, nearest_first: List<Int> }
 
 pub fn Survey.new(root: Point, guides: [Guide]) -> Survey {
-  var distances = guides.map(guide => guide.join_from(root).1)
+  distances = distances_from(root, guides)
   numbers = List.filled_by(guides.size, number => Int(number))
+  nearest_first = numbers.sorted_by(number => distances[number])
+  Survey { distances, nearest_first }
+}
 
-  // An arch leaves the scalp at once, so a lock that began beside it could be nearer to all of its
-  // roots. So a guide that falls away from the root comes after a rival that falls toward it.
+// An arch leaves the scalp at once, so a lock that began beside it could be nearer to all of its
+// roots. A guide that falls away from a root therefore counts as just further off than a rival that
+// falls toward it.
+fn distances_from(root: Point, guides: [Guide]) -> List<F64> {
+  var distances = guides.map(guide => guide.join_from(root).1)
+  root_bearing = bearing(root)
+  is_toward = guides.map(guide => guide.falls_toward(root_bearing))
   for side in Side.all {
-    rivals = numbers.filter(i => guides[i].course.fall != side and guides[i].falls_toward(root))
-    to_rival = rivals.map(i => distances[i]).min() else continue
+    var to_rivals = List<F64>()
     for i, guide in guides {
-      if guide.course.fall == side and not guide.falls_toward(root) {
+      if guide.course.fall != side and is_toward[i] { to_rivals.push(distances[i]) }
+    }
+
+    to_rival = to_rivals.min() else continue
+    for i, guide in guides {
+      if guide.course.fall == side and not is_toward[i] {
         distances[i] = max(distances[i], to_rival + 1e-6)
       }
     }
   }
 
-  nearest_first = numbers.sorted_by(number => distances[number])
-  Survey { distances, nearest_first }
+  distances
 }
 
 // A guide, and its share of a blend. The shares of a blend add up to 1.
