@@ -27,6 +27,8 @@ pub data Course { sweep: Sweep, fall: Side? = none }
 
 // A lock goes to the side where it falls, however it sets off.
 pub fn Course.side(self) -> Side? {
+  claim if @fall is not none { result == @fall }
+
   match (@fall, @sweep) {
     (some(side), _) => side
     (none, :left) => Side.left
