@@ -44,6 +44,14 @@ pub type Hair {
       }
     }
   }
+  // Nor a lock that stands out from the head with one that hangs over the face.
+  claim every strand in @strands {
+    every a in strand.guides {
+      every b in strand.guides {
+        not (@guides.get(a)?.course.sweep == :out and @guides.get(b)?.course.sweep == :forward)
+      }
+    }
+  }
   // A tied strand passes through its bundle's bands, and is pinned as far as the last of them.
   claim every strand in @strands {
     if strand.bundle is some(number) {

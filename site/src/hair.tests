@@ -177,6 +177,13 @@ test "straight spikes that fan out blend" {
   )
 }
 
+test "a spike is parted from a fringe, whichever was drawn first" {
+  fringe = Lock.through([(0, -70), (0, -22)])
+  hair = Hair.grow(Style { locks: each([spike, fringe], [fringe, spike]) })
+  expect not hair.parting.is_empty() and hair.strands.all(strand => strand.guides.size == 1)
+  expect hair.strands.any(it => it.dye == :green) and hair.strands.any(it => it.dye == :brown)
+}
+
 test "arches are parted from a fringe" {
   hair = Hair.grow(Style { locks: [left_arch, right_arch, Lock.through([(0, -70), (0, -22)])] })
   fringe = hair.strands.filter(strand => strand.guides.has(2))

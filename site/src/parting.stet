@@ -15,6 +15,13 @@ claim every a: Course {
   every b: Course { are_opposite(a, b) == are_opposite(b, a) }
 }
 
+// The same rule in README.md's words, for the claims. It shares no helper with the code.
+spec fn pull_apart(a: Course, b: Course) -> Bool {
+  a_goes_left = a.fall == :left or (a.fall is none and a.sweep == :left)
+  b_goes_right = b.fall == :right or (b.fall is none and b.sweep == :right)
+  (a_goes_left and b_goes_right) or (a.sweep == :out and b.sweep == :forward)
+}
+
 // `touching` has each pair of guides whose patches touch, in either order.
 pub data Patches { courses: List<Course>, touching: Set<(Int, Int)> }
 
@@ -29,6 +36,12 @@ pub fn Patches.are_parted(self, a: Int, b: Int) -> Bool {
     result
   }
 
+  claim if @are_neighbors(a, b) and @courses[a].sweep == :out and @courses[b].sweep == :forward {
+    result
+  }
+
+  // Nothing else makes a parting, and it's the same from either side.
+  claim result == (@are_neighbors(a, b) and (pull_apart(@courses[a], @courses[b]) or pull_apart(@courses[b], @courses[a])))
   claim if result { @are_neighbors(a, b) and @courses[a] != @courses[b] }
 
   // Unless one sets off over the face, neighbors that both fall are parted just if the sides
