@@ -41,6 +41,9 @@ pub fn Course.side(self) -> Side? {
 pub data Guide { path: List<Point>, course: Course, clearance: F64, dye: Dye }
 
 pub fn Guide.new(lock: Lock) -> Guide {
+  claim result.dye == lock.dye
+  claim result.course == Course { sweep: sweep_of(result.path), fall: fall_of(result.path) }
+
   drawn = lock.spots.map(spot => spot.to_point())
   path = resample(smooth(smooth(smooth(drawn))), steps)
   clearance = path.map(at => min(face_clearance(at), 1.0)).min() else 1.0
@@ -51,6 +54,18 @@ pub fn Guide.new(lock: Lock) -> Guide {
 // "Out" is measured from the chin rather than the middle of the head, so that a straight fringe
 // sweeps forward all the way across.
 fn sweep_of(path: [Point]) -> Sweep {
+  require path.size > 0
+
+  // It goes by the first point that's 55 from the start, or else by the tip.
+  claim every i in 0..path.size {
+    if is_set_off(path, i) and every j in 0..i { not is_set_off(path, j) } {
+      sweeps(
+        result,
+        turn_between(bearing(path[0] - point(0.0, 100.0)), bearing(path[i] - path[0])).to_degrees(),
+      )
+    }
+  }
+
   start = path[0]
   ahead = path.first_where(here => distance(here, start) >= sweep_length) else path[path.size - 1]
   degrees = turn_between(bearing(start - chin), bearing(ahead - start)).to_degrees()
@@ -59,11 +74,35 @@ fn sweep_of(path: [Point]) -> Sweep {
   if degrees < 0.0 { :left } else { :right }
 }
 
+spec fn is_set_off(path: [Point], i: Int) -> Bool {
+  require 0 <= i < path.size
+
+  distance(path[i], path[0]) >= 55.0 or i == path.size - 1
+}
+
+// Whether a sweep is right for a lock that sets off at this angle, clockwise from straight out.
+spec fn sweeps(sweep: Sweep, degrees: F64) -> Bool {
+  degrees.is_nan() or match sweep {
+    :out => -45.0 < degrees < 45.0
+    :left => -150.0 <= degrees <= -45.0
+    :right => 45.0 <= degrees <= 150.0
+    :forward => degrees < -150.0 or degrees > 150.0
+  }
+}
+
 // The last fall counts, since an arch may dip on its way over the head. Nothing counts after the
 // chin, since long hair may curl under it to the other side.
 fn fall_of(path: [Point]) -> Side? {
+  require path.size > 0
+
+  claim is_last_fall(result, path, path.size)
+
   var peak = path[0].y, fall: Side? = none
-  for here in path {
+  for i, here in path {
+    invariant identical(peak, peak_before(path, i))
+    invariant every j in 0..i { not (path[j].y > 100.0) }
+    invariant is_last_fall(fall, path, i)
+
     peak = min(peak, here.y)
     is_beside_head = here.length() > head_radius and here.x.abs() >= least_width
     if is_beside_head and here.y - peak >= least_drop { fall = side_of(here.x) }
@@ -71,6 +110,33 @@ fn fall_of(path: [Point]) -> Side? {
   }
 
   fall
+}
+
+// Whether `fall` is the side of the last point before number `end` that has fallen, if any has.
+spec fn is_last_fall(fall: Side?, path: [Point], end: Int) -> Bool {
+  require 0 <= end <= path.size
+
+  (fall is none) == every i in 0..end { not has_fallen(path, i) } and every i in 0..end {
+    if has_fallen(path, i) and every later in i + 1..end { not has_fallen(path, later) } {
+      fall == if path[i].x <= -50.0 { Side.left } else { Side.right }
+    }
+  }
+}
+
+// README.md's rule: down 30 from the peak so far, beside the head, and not yet past the chin.
+spec fn has_fallen(path: [Point], i: Int) -> Bool {
+  require 0 <= i < path.size
+
+  path[i].y - peak_before(path, i + 1) >= 30.0
+    and path[i].length() > 100.0
+    and (path[i].x <= -50.0 or path[i].x >= 50.0)
+    and every j in 0..i { not (path[j].y > 100.0) }
+}
+
+spec fn peak_before(path: [Point], end: Int) -> F64 {
+  require path.size > 0, 0 <= end <= path.size
+
+  if end == 0 { path[0].y } else { min(peak_before(path, end - 1), path[end - 1].y) }
 }
 
 fn side_of(offset: F64) -> Side {
