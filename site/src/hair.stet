@@ -20,6 +20,11 @@ pub type Hair {
   // Unless the head is bald, each root has exactly one strand, and each strand starts at its root.
   claim @strands.size == if @guides.is_empty() { 0 } else { roots.size }
   claim every i, strand in @strands { identical(strand.path[0], roots[i].at) }
+  // A strand's first guide is its nearest, so its root is in that guide's patch.
+  claim every strand in @strands { strand.guides.size > 0 }
+  // The partings go by the guides' own courses, and by the patches that really touch.
+  claim @patches.courses == @guides.map(guide => guide.course)
+  claim @guides.is_empty() or touch_as_listed(@patches, nearest_guides(@strands))
   // The guides that a strand blends are all neighbors, with no parting between any two.
   claim every strand in @strands {
     every a in strand.guides {
@@ -63,8 +68,22 @@ pub type Hair {
 
 pub fn Hair.grow(style: Style) -> Hair {
   claim result.strands.size == if style.locks.is_empty() { 0 } else { 600 }
+  claim identical(result.guides, style.locks.map(lock => Guide(lock)))
+  claim every i, strand in result.strands {
+    strand.guides[0] == Survey(roots[i].at, result.guides).nearest_first[0]
+  }
 
-  guides = style.locks.map(lock => Guide(lock))
+  var hair = Hair.grow_loose(style.locks.map(lock => Guide(lock)))
+  for tie in style.ties { hair.gather(tie) }
+  hair
+}
+
+fn Hair.grow_loose(take guides: List<Guide>) -> Hair {
+  claim identical(result.guides, guides)
+  claim every i, strand in result.strands {
+    strand.guides[0] == Survey(roots[i].at, guides).nearest_first[0]
+  }
+
   if guides.is_empty() {
     return Hair {
       guides,
@@ -78,14 +97,14 @@ pub fn Hair.grow(style: Style) -> Hair {
   nearest = surveys.map(survey => survey.nearest_first[0])
   patches = find_patches(guides, nearest)
   strands = List.filled_by(roots.size, i => Strand.grow(roots[i], surveys[i], guides, patches))
+  prove nearest_guides(strands) == nearest
   parting = trace_partings(patches, nearest)
-  var hair = Hair { guides, patches, strands, parting }
-  for tie in style.ties { hair.gather(tie) }
-  hair
+  Hair { guides, patches, strands, parting }
 }
 
 fn Hair.gather(edit self, tie: Tie) {
-  claim @strands.size == old @strands.size
+  claim @strands.size == old @strands.size and identical(@guides, old @guides)
+  claim every i, strand in @strands { strand.guides == (old @strands)[i].guides }
 
   planned = Bundle.plan(tie, @strands) else return
   number = @bundles.size
@@ -95,15 +114,36 @@ fn Hair.gather(edit self, tie: Tie) {
   } else {
     strand
   })
+
+  prove nearest_guides(@strands) == nearest_guides(old @strands)
 }
 
 pub fn Hair.tied_count(self) -> Size { @strands.count(strand => strand.bundle is not none) }
 
 // `nearest` has the number of each root's nearest guide.
 fn find_patches(guides: [Guide], nearest: [Int]) -> Patches {
+  claim result.courses == guides.map(guide => guide.course) and touch_as_listed(result, nearest)
+
   Patches {
     courses: guides.map(guide => guide.course),
     touching: Set.of(adjacent_roots.map(((a, b)) => (nearest[a], nearest[b]))),
+  }
+}
+
+spec fn nearest_guides(strands: [Strand]) -> [Int] {
+  strands.map(strand => strand.guides.first() else -1)
+}
+
+// Two patches are listed as touching just if they have roots side by side.
+spec fn touch_as_listed(patches: Patches, nearest: [Int]) -> Bool {
+  opaque
+
+  every one: Int {
+    every other: Int {
+      patches.touching.has((one, other)) == any pair in adjacent_roots {
+        nearest.get(pair.0) == one and nearest.get(pair.1) == other
+      }
+    }
   }
 }
 

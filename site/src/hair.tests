@@ -1,5 +1,5 @@
 import random
-import ./geometry { distance, distance_to, point, polar }
+import ./geometry { bearing, distance, distance_to, point, polar }
 import ./samples { left_arch, left_lock, right_arch, right_lock, spike }
 import ./style { Dye, Lock, Spot, TieKind }
 
@@ -28,6 +28,25 @@ test "strands between a short spike and a long one blend their lengths and color
   expect hair.parting.is_empty()
   expect between.all(strand => strand.guides.size == 2 and 80.0 < path_length(strand.path) < 210.0)
   expect between.any(strand => strand.dye == :pink) and between.any(strand => strand.dye == :blue)
+}
+
+test "spikes in a row are neighbors only of the ones beside them" {
+  locks = [-80, -40, 0, 40, 80].map(x => {
+    start = polar(F64(x).to_radians(), 90.0)
+    Lock { spots: [Spot.near(start), Spot.near(start * 2.0)], dye: :brown }
+  })
+
+  hair = Hair.grow(Style { locks })
+  for a in 0..5 {
+    for b in 0..5 {
+      expect hair.patches.are_neighbors(a, b) == ((a - b).abs() <= 1)
+    }
+  }
+
+  // Each root is in the patch of the spike that's nearest round the head.
+  for strand in hair.strands {
+    expect (bearing(strand.path[0]).to_degrees() - F64(strand.guides[0] * 40 - 80)).abs() < 20.5
+  }
 }
 
 test "the same lock drawn twice, and a lock with no length, still grow real strands" {

@@ -26,6 +26,8 @@ spec fn pull_apart(a: Course, b: Course) -> Bool {
 pub data Patches { courses: List<Course>, touching: Set<(Int, Int)> }
 
 pub fn Patches.are_neighbors(self, a: Int, b: Int) -> Bool {
+  claim result == (0 <= min(a, b) and max(a, b) < @courses.size and any pair in @touching { pair == (a, b) or pair == (b, a) })
+
   0 <= a < @courses.size
     and 0 <= b < @courses.size
     and (@touching.has((a, b)) or @touching.has((b, a)))
@@ -41,7 +43,9 @@ pub fn Patches.are_parted(self, a: Int, b: Int) -> Bool {
   }
 
   // Nothing else makes a parting, and it's the same from either side.
-  claim result == (@are_neighbors(a, b) and (pull_apart(@courses[a], @courses[b]) or pull_apart(@courses[b], @courses[a])))
+  claim result
+    == (@are_neighbors(a, b)
+      and (pull_apart(@courses[a], @courses[b]) or pull_apart(@courses[b], @courses[a])))
   claim if result { @are_neighbors(a, b) and @courses[a] != @courses[b] }
 
   // Unless one sets off over the face, neighbors that both fall are parted just if the sides

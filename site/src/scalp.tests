@@ -11,6 +11,16 @@ test "adjacent roots are close together" {
   expect adjacent_roots.all(((a, b)) => (roots[a].at - roots[b].at).length() < 20.0)
 }
 
+test "no two roots that are next to each other are left out of the adjacent ones" {
+  listed = Set.of(adjacent_roots)
+  for a in 0..600 {
+    for b in a + 1..600 {
+      apart = (a / 12 - b / 12).abs() + (a % 12 - b % 12).abs()
+      expect listed.has((a, b)) == (apart == 1)
+    }
+  }
+}
+
 test "a stroke may begin just off the scalp, but not on the face or in the sky" {
   expect is_near_scalp(point(0.0, -80.0)) and is_near_scalp(point(0.0, -115.0))
   expect not is_near_scalp(point(0.0, 0.0)) and not is_near_scalp(point(0.0, 90.0))

@@ -20,6 +20,16 @@ pub data Strand {
 pub data Survey { distances: List<F64>, nearest_first: List<Int> }
 
 pub fn Survey.new(root: Point, guides: [Guide]) -> Survey {
+  // Every guide is listed, and none comes after one that's further off.
+  claim result.distances.size == guides.size
+  claim is_permutation(result.nearest_first, range_list(0, guides.size))
+  claim every later in 0..guides.size {
+    every earlier in 0..later {
+      not (result.distances[result.nearest_first[later]]
+        < result.distances[result.nearest_first[earlier]])
+    }
+  }
+
   distances = distances_from(root, guides)
   numbers = List.filled_by(guides.size, number => Int(number))
   nearest_first = numbers.sorted_by(number => distances[number])
@@ -55,6 +65,7 @@ data Influence { guide: read Guide, share: F64 }
 
 pub fn Strand.grow(root: Root, survey: Survey, guides: [Guide], patches: Patches) -> Strand {
   claim identical(result.path[0], root.at) and result.bundle is none
+  claim result.guides.first() == survey.nearest_first.first()
   claim every a in result.guides {
     every b in result.guides { patches.can_mix(a, b) }
   }
