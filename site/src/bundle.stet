@@ -103,6 +103,7 @@ fn direction_at(path: [Point], i: Int) -> Point {
 // Passes a strand through the bands of this bundle, which is the hair's bundle `number`.
 pub fn Bundle.thread(self, strand: Strand, number: Size) -> Strand {
   claim identical(result.path[0], strand.path[0]) and result.guides == strand.guides
+  claim result.dye == strand.dye
   claim result.bundle == number and result.pinned == @end.step and @holds(result.path)
 
   var path: List<Point> = [strand.path[0]]

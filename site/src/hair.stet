@@ -22,6 +22,16 @@ pub type Hair {
   claim every i, strand in @strands { identical(strand.path[0], roots[i].at) }
   // A strand's first guide is its nearest, so its root is in that guide's patch.
   claim every strand in @strands { strand.guides.size > 0 }
+  // A strand has the color of a guide that it blends, whether it's tied or not.
+  claim every strand in @strands {
+    any number in strand.guides { @guides.get(number)?.dye == strand.dye }
+  }
+  // A loose strand is just as it grew, so `other_guides_are_ignored` is true of it.
+  claim every i, strand in @strands {
+    if strand.bundle is none {
+      identical(strand, Strand.grow(roots[i], Survey(roots[i].at, @guides), @guides, @patches))
+    }
+  }
   // The partings go by the guides' own courses, and by the patches that really touch.
   claim @patches.courses == @guides.map(guide => guide.course)
   claim @guides.is_empty() or touch_as_listed(@patches, nearest_guides(@strands))

@@ -1,7 +1,6 @@
-import random
 import ./geometry { bearing, distance, distance_to, point, polar }
-import ./samples { left_arch, left_lock, right_arch, right_lock, spike }
-import ./style { Dye, Lock, Spot, TieKind }
+import ./samples { left_arch, left_lock, right_arch, right_lock, scribbles, spike }
+import ./style { Dye, Lock, Spot }
 
 test "one lock is enough for a full head, and none leaves it bald" {
   expect Hair.grow(Style {}).strands.is_empty()
@@ -61,29 +60,6 @@ test "strands between a fringe and a side lock stay out of the eyes" {
   for eye in [point(-35.0, 12.0), point(35.0, 12.0)] {
     expect hair.strands.all(strand => distance_to(strand.path, eye) > 17.0)
   }
-}
-
-// A child's scribbles: a few crooked locks from anywhere on the scalp, with ties dotted along them.
-fn scribbles(seed: u16) -> Style {
-  var rng = random.new(seed), scribbled = Style {}
-  for _ in 0..rng.between(1, 6) {
-    var path: List<Point> = [roots[rng.below(600)].at]
-    for i in 0..rng.between(1, 4) {
-      path.push(path[i] + polar(rng.float() * 6.3, rng.float() * 150.0))
-    }
-
-    scribbled.locks.push(Lock {
-      spots: path.map(at => Spot.near(at)),
-      dye: Dye.all[scribbled.locks.size],
-    })
-
-    if rng.chance(0.5) {
-      kind = if rng.chance(0.5) { TieKind.braid } else { TieKind.ponytail }
-      scribbled.ties.push(Tie { at: Spot.near(path[1]), kind })
-    }
-  }
-
-  scribbled
 }
 
 test "any scribbles grow real strands, each colored by a guide that it blends" {

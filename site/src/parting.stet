@@ -26,7 +26,10 @@ spec fn pull_apart(a: Course, b: Course) -> Bool {
 pub data Patches { courses: List<Course>, touching: Set<(Int, Int)> }
 
 pub fn Patches.are_neighbors(self, a: Int, b: Int) -> Bool {
-  claim result == (0 <= min(a, b) and max(a, b) < @courses.size and any pair in @touching { pair == (a, b) or pair == (b, a) })
+  claim result
+    == (0 <= min(a, b)
+      and max(a, b) < @courses.size
+      and any pair in @touching { pair == (a, b) or pair == (b, a) })
 
   0 <= a < @courses.size
     and 0 <= b < @courses.size

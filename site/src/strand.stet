@@ -70,6 +70,8 @@ pub fn Strand.grow(root: Root, survey: Survey, guides: [Guide], patches: Patches
     every b in result.guides { patches.can_mix(a, b) }
   }
 
+  claim any number in result.guides { guides.get(number)?.dye == result.dye }
+
   chosen = patches.choose_blend(survey.nearest_first)
   blend = weigh(chosen, survey, guides)
   var path: List<Point> = [root.at]
@@ -77,17 +79,54 @@ pub fn Strand.grow(root: Root, survey: Survey, guides: [Guide], patches: Patches
   Strand { path, guides: chosen, dye: pick_dye(blend, root.quirks.dye), quirks: root.quirks }
 }
 
+// A strand takes nothing from a guide that isn't in its list. Such a guide could have any other
+// shape or color, and the strand would be just the same, so long as the survey and the partings
+// were.
+pub proof fn other_guides_are_ignored(
+  root: Root,
+  survey: Survey,
+  guides: [Guide],
+  redrawn: [Guide],
+  patches: Patches,
+) {
+  claim if Strand.grow(root, survey, guides, patches) returns first
+      and Strand.grow(root, survey, redrawn, patches) returns second
+      and every number in first.guides { identical(redrawn.get(number), guides.get(number)) } {
+    identical(first, second)
+  }
+
+  if patches.choose_blend(survey.nearest_first) returns chosen
+      and weigh(chosen, survey, guides) returns one
+      and weigh(chosen, survey, redrawn) returns other
+      and every number in chosen { identical(redrawn.get(number), guides.get(number)) } {
+    prove every i in 0..chosen.size { identical(one[i], other[i]) }
+    prove identical(one, other)
+  }
+}
+
+fn weigh(chosen: [Int], survey: Survey, guides: [Guide]) -> List<Influence> {
+  claim result.size == chosen.size
+  claim every i, number in chosen {
+    0 <= number < guides.size and identical(result[i], Influence {
+      guide: guides[number],
+      share: shares_of(chosen, survey)[i],
+    })
+  }
+
+  shares = shares_of(chosen, survey)
+  List.filled_by(chosen.size, i => Influence { guide: guides[chosen[i]], share: shares[i] })
+}
+
 // A guide's weight fades to nothing at the distance of the first guide that was left out, so
 // there's no visible step between strands that blend different guides.
-fn weigh(chosen: [Int], survey: Survey, guides: [Guide]) -> List<Influence> {
+fn shares_of(chosen: [Int], survey: Survey) -> List<F64> {
+  claim result.size == chosen.size
+
   cutoff =
     survey.nearest_first.get(chosen.size).map(next => closeness(survey.distances[next])) else 0.0
   weights = chosen.map(number => (closeness(survey.distances[number]) - cutoff).powi(3) + 1e-18)
   total = weights.sum()
-  List.filled_by(chosen.size, i => Influence {
-    guide: guides[chosen[i]],
-    share: weights[i] / total,
-  })
+  weights.map(weight => weight / total)
 }
 
 fn closeness(distance: F64) -> F64 { 1.0 / (distance + 4.0) }
@@ -110,6 +149,8 @@ fn blend_paths(blend: [Influence], root: Point) -> List<Point> {
 
 // Mixing colors would make mud, so each strand takes one guide's, with the shares as the odds.
 fn pick_dye(blend: [Influence], luck: F64) -> Dye {
+  claim any influence in blend { influence.guide.dye == result }
+
   var left = luck
   for influence in blend {
     left -= influence.share
