@@ -47,7 +47,27 @@ pub type Bundle {
 }
   claim 0 < @top.step and (@top.step < @end.step or identical(@top, @end))
 
+// The tie that this bundle was made for.
+pub fn Bundle.tie(self) -> Tie { Tie { at: @top.center, kind: @kind } }
+
 pub fn catches(tie: Tie, strand: Strand) -> Bool {
+  // It only catches loose hair that comes within 52 of it.
+  claim if result {
+    strand.bundle is none and any here in strand.path { distance(here, tie.at.to_point()) <= 52.0 }
+  }
+
+  // It catches all such hair, unless that comes within reach too near its tip to be held.
+  claim if strand.bundle is none
+      and any here in strand.path { (here - tie.at.to_point()).length_squared() <= 52.0 * 52.0 } {
+    result or any i, here in strand.path {
+      distance(here, tie.at.to_point()) <= 52.0 and not (path_length(strand.path[i..]) >= 14.0)
+    }
+  } by {
+    closest = strand.path[nearest(strand.path, tie.at.to_point())]
+    prove (closest - tie.at.to_point()).length_squared() <= 52.0 * 52.0
+    prove distance(closest, tie.at.to_point()) <= 52.0
+  }
+
   at = tie.at.to_point()
   strand.bundle is none
     and distance_to(strand.path, at) <= reach
@@ -56,6 +76,9 @@ pub fn catches(tie: Tie, strand: Strand) -> Bool {
 
 // Returns none if there's too little loose hair for the tie to catch.
 pub fn Bundle.plan(tie: Tie, strands: [Strand]) -> Bundle? {
+  claim (result is none) == (strands.count(strand => catches(tie, strand)) < 20)
+  claim if result is some(bundle) { bundle.tie() == tie }
+
   caught = strands.filter(strand => catches(tie, strand))
   if caught.size < fewest_strands { return none }
   radius = u8((6.0 + F64(caught.size).sqrt() * 0.5).to_int_clamped(6, 20))

@@ -1,5 +1,6 @@
 import ./hair { Hair }
 import ./samples { left_lock, left_tie, right_braid, right_lock }
+import ./scalp { roots }
 import ./style { Style }
 
 fn tied(ties: [Tie]) -> Hair { Hair.grow(Style { locks: [left_lock, right_lock], ties }) }
@@ -19,6 +20,25 @@ test "a tie gathers the hair on its own side, and leaves the rest as it was" {
 test "a tie in the air, or on hair that's already tied, makes no bundle" {
   expect tied([Tie { at: Spot { x: 300, y: 0 }, kind: :braid }]).bundles.is_empty()
   expect tied([left_tie, left_tie]).bundles.size == 1
+}
+
+// A loose strand that hangs straight down from (x, 0), with a point at each whole number.
+fn hanging(x: F64, length: Size) -> Strand {
+  path = List.filled_by(length + 1, y => point(x, F64(y)))
+  Strand { path, guides: [0], dye: :brown, quirks: roots[0].quirks }
+}
+
+const tie_at_100 = Tie { at: Spot { x: 0, y: 100 }, kind: :ponytail }
+
+test "a tie catches hair that passes within 52 of it, and goes on for 14 more" {
+  expect catches(tie_at_100, hanging(52.0, 200)) and not catches(tie_at_100, hanging(52.1, 200))
+  expect catches(tie_at_100, hanging(0.0, 114)) and not catches(tie_at_100, hanging(0.0, 113))
+}
+
+test "a tie needs 20 strands, not counting those out of its reach" {
+  far = List.filled(30, hanging(60.0, 200))
+  expect Bundle.plan(tie_at_100, far + List.filled(19, hanging(0.0, 200))) is none
+  expect Bundle.plan(tie_at_100, far + List.filled(20, hanging(0.0, 200))) is not none
 }
 
 test "a braid has three plaits that cross its middle, and a second band near its tip" {

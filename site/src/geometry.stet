@@ -69,6 +69,10 @@ pub fn smooth(path: [Point]) -> List<Point> {
 pub fn nearest(path: [Point], target: Point) -> Size {
   require path.size > 0
   claim result < path.size
+  claim every here in path {
+    gap = (here - target).length_squared()
+    if gap.is_finite() { (path[result] - target).length_squared() <= gap }
+  }
 
   var best: Size = 0, least = F64.infinity()
   for i, here in path {

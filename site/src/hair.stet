@@ -26,12 +26,22 @@ pub type Hair {
   claim every strand in @strands {
     any number in strand.guides { @guides.get(number)?.dye == strand.dye }
   }
-  // A loose strand is just as it grew, so `other_guides_are_ignored` is true of it.
+  // A strand is just as it grew, so `other_guides_are_ignored` is true of it, unless a tie has
+  // caught it. A tie leaves no hair loose that it could have caught.
   claim every i, strand in @strands {
-    if strand.bundle is none {
-      identical(strand, Strand.grow(roots[i], Survey(roots[i].at, @guides), @guides, @patches))
+    grown = Strand.grow(roots[i], Survey(roots[i].at, @guides), @guides, @patches)
+    match strand.bundle {
+      none => identical(strand, grown)
+      some(number) => number < @bundles.size
+        and catches(@bundles[number].tie(), grown)
+        and identical(strand, @bundles[number].thread(grown, number))
     }
   }
+  claim every bundle in @bundles {
+    every strand in @strands { not catches(bundle.tie(), strand) }
+  }
+  // Each tie has at least 20 strands in it.
+  claim every number in 0..@bundles.size { @strands.count(strand => strand.bundle == number) >= 20 }
   // The partings go by the guides' own courses, and by the patches that really touch.
   claim @patches.courses == @guides.map(guide => guide.course)
   claim @guides.is_empty() or touch_as_listed(@patches, nearest_guides(@strands))
@@ -83,13 +93,22 @@ pub fn Hair.grow(style: Style) -> Hair {
     strand.guides[0] == Survey(roots[i].at, result.guides).nearest_first[0]
   }
 
+  // Each bundle is for one of the style's ties, and a tie only goes without for want of hair.
+  claim every bundle in result.bundles { style.ties.has(bundle.tie()) }
+  claim every tie in style.ties { result.strands.count(strand => catches(tie, strand)) < 20 }
+
   var hair = Hair.grow_loose(style.locks.map(lock => Guide(lock)))
-  for tie in style.ties { hair.gather(tie) }
+  for i, tie in style.ties {
+    invariant every done in style.ties[..i] { hair.strands.count(it => catches(done, it)) < 20 }
+
+    hair.gather(tie)
+  }
+
   hair
 }
 
 fn Hair.grow_loose(take guides: List<Guide>) -> Hair {
-  claim identical(result.guides, guides)
+  claim identical(result.guides, guides) and result.bundles.is_empty()
   claim every i, strand in result.strands {
     strand.guides[0] == Survey(roots[i].at, guides).nearest_first[0]
   }
@@ -115,6 +134,16 @@ fn Hair.grow_loose(take guides: List<Guide>) -> Hair {
 fn Hair.gather(edit self, tie: Tie) {
   claim @strands.size == old @strands.size and identical(@guides, old @guides)
   claim every i, strand in @strands { strand.guides == (old @strands)[i].guides }
+  claim every other: Tie {
+    @strands.count(it => catches(other, it)) <= (old @strands).count(it => catches(other, it))
+  } by {
+    count_grows(@strands, old @strands, it => catches(other, it), it => catches(other, it))
+  }
+
+  claim @strands.count(strand => catches(tie, strand)) < 20
+  claim every bundle in @bundles {
+    bundle.tie() == tie or any earlier in old @bundles { earlier.tie() == bundle.tie() }
+  }
 
   planned = Bundle.plan(tie, @strands) else return
   number = @bundles.size
@@ -126,6 +155,26 @@ fn Hair.gather(edit self, tie: Tie) {
   })
 
   prove nearest_guides(@strands) == nearest_guides(old @strands)
+  proof count_grows(old @strands, @strands, it => catches(tie, it), it => it.bundle == number)
+  prove every earlier in 0..number { @strands.count(it => it.bundle == earlier) >= 20 } by {
+    count_grows(old @strands, @strands, it => it.bundle == earlier, it => it.bundle == earlier)
+  }
+}
+
+proof fn count_grows(
+  before: [Strand],
+  after: [Strand],
+  was: fn(Strand) -> Bool,
+  is_now: fn(Strand) -> Bool,
+) {
+  require before.size == after.size
+  require every i, strand in before {
+    if was(strand) { is_now(after[i]) }
+  }
+
+  claim before.count(was) <= after.count(is_now)
+
+  if before.size > 0 { count_grows(before[1..], after[1..], was, is_now) }
 }
 
 pub fn Hair.tied_count(self) -> Size { @strands.count(strand => strand.bundle is not none) }

@@ -24,7 +24,7 @@ pub fn add_tie(style: Style, at: Point, kind: TieKind) -> Style {
 // A tie falls out if the locks have changed so that it has too little hair.
 pub fn without_empty_ties(style: Style) -> Style {
   if style.ties.is_empty() { return style }
-  ties = Hair.grow(style).bundles.map(bundle => Tie { at: bundle.top.center, kind: bundle.kind })
+  ties = Hair.grow(style).bundles.map(bundle => bundle.tie())
   Style { ..style, ties }
 }
 
