@@ -1,6 +1,9 @@
 // Ties and braids, which gather loose strands and pass them through bands.
 import math { tau }
-import ./geometry { Point, distance, distance_to, ease, mix, nearest, path_length, point, resample }
+import ./geometry {
+  Point, direction_of, distance, distance_to, ease, is_unit, mix, nearest, path_length, point,
+  resample,
+}
 import ./strand { Strand }
 import ./style { Spot, Tie, TieKind }
 
@@ -19,8 +22,14 @@ const turn_length = 84.0
 const shortest_tail = 14.0
 const tuft_length = 44.0
 
+// One turn of a braid's wave. It's a table because a proof can't follow `sin`.
+type Wave = F64 where -1.0 <= it <= 1.0
+
+const plait_wave: List<Wave> =
+  List.filled_by(turn_steps, i => (tau * F64(i) / F64(turn_steps)).sin())
+
 // The widest band is a fifth as wide as the head.
-pub type Radius = u8 where it <= 20
+pub type Radius = u8 where 5 <= it <= 20
 
 // A ring of elastic. Each strand in it has its point number `step` inside the ring.
 pub data Band { center: Spot, radius: Radius, step: Size, direction: Point }
@@ -28,13 +37,6 @@ pub data Band { center: Spot, radius: Radius, step: Size, direction: Point }
 pub fn Band.holds(self, at: Point) -> Bool {
   (x, y) = (at.x - F64(@center.x), at.y - F64(@center.y))
   x * x + y * y <= F64(@radius) * F64(@radius)
-}
-
-// The curves below aim each strand through its band. This is what makes that certain.
-fn Band.pull_in(self, at: Point) -> Point {
-  claim @holds(result)
-
-  if @holds(at) { at } else { @center.to_point() }
 }
 
 // `spine` is the middle of the hair from the top band onward. A braid is plaited from `top` to
@@ -45,7 +47,12 @@ pub type Bundle {
   pub readonly end: Band,
   pub readonly spine: List<Point>,
 }
-  claim 0 < @top.step and (@top.step < @end.step or identical(@top, @end))
+  claim @top.step == lead_steps and (@top.step < @end.step or identical(@top, @end))
+  // The spine goes through the middle of both bands, and on past the last.
+  claim @end.step - @top.step < @spine.size - 1
+    and @spine.size <= 101
+    and identical(@spine[0], @top.center.to_point())
+    and identical(@spine[@end.step - @top.step], @end.center.to_point())
 
 // The tie that this bundle was made for.
 pub fn Bundle.tie(self) -> Tie { Tie { at: @top.center, kind: @kind } }
@@ -83,15 +90,19 @@ pub fn Bundle.plan(tie: Tie, strands: [Strand]) -> Bundle? {
   if caught.size < fewest_strands { return none }
   radius = u8((6.0 + F64(caught.size).sqrt() * 0.5).to_int_clamped(6, 20))
   tail = average_tail(caught, tie.at.to_point())
-  (spine, plaited) = match tie.kind {
+  var (spine, plaited) = match tie.kind {
     :ponytail => (tail, 0)
     :braid => divide_braid(tail)
   }
 
+  // A band is at a whole number, so the spine moves a little to go through the middle of it.
+  end_center = Spot.near(spine[plaited])
+  spine[plaited] = end_center.to_point()
+  spine[0] = tie.at.to_point()
   top = Band { center: tie.at, radius, step: lead_steps, direction: direction_at(spine, 0) }
   if plaited <= 0 { return Bundle { kind: tie.kind, top, end: top, spine } }
   end = Band {
-    center: Spot.near(spine[plaited]),
+    center: end_center,
     radius: radius - radius / 4,
     step: lead_steps + plaited,
     direction: direction_at(spine, plaited),
@@ -120,7 +131,9 @@ fn divide_braid(tail: [Point]) -> (List<Point>, Int) {
 }
 
 fn direction_at(path: [Point], i: Int) -> Point {
-  (path[min(i + 1, path.size - 1)] - path[max(i - 1, 0)]).normalize() else point(0.0, 1.0)
+  claim is_unit(result)
+
+  direction_of(path[min(i + 1, path.size - 1)] - path[max(i - 1, 0)]) else point(0.0, 1.0)
 }
 
 // Passes a strand through the bands of this bundle, which is the hair's bundle `number`.
@@ -129,10 +142,11 @@ pub fn Bundle.thread(self, strand: Strand, number: Size) -> Strand {
   claim result.dye == strand.dye
   claim result.bundle == number and result.pinned == @end.step and @holds(result.path)
 
+  // It gets there by its own curve, and no point is moved into a band afterward.
+  claim identical(result.path[1..], @route(strand)[1..])
+
   var path: List<Point> = [strand.path[0]]
   path.extend(@route(strand)[1..])
-  path[@top.step] = @top.pull_in(path[@top.step])
-  path[@end.step] = @end.pull_in(path[@end.step])
   Strand { ..strand, path, pinned: @end.step, bundle: number }
 }
 
@@ -142,6 +156,8 @@ pub fn Bundle.holds(self, path: [Point]) -> Bool {
 
 // A strand bends off its own course to meet the top band, and then runs beside the spine.
 fn Bundle.route(self, strand: Strand) -> List<Point> {
+  claim @holds(result)
+
   tail = List.filled_by(@spine.size, i => @beside_spine(strand, i))
   lead = resample(strand.path[..=nearest(strand.path, @spine[0])], lead_steps)
   pull = tail[0] - lead[lead_steps]
@@ -149,6 +165,9 @@ fn Bundle.route(self, strand: Strand) -> List<Point> {
 }
 
 fn Bundle.beside_spine(self, strand: Strand, i: Int) -> Point {
+  claim if i == 0 { @top.holds(result) }
+  claim if i == @end.step - @top.step { @end.holds(result) }
+
   plaited = @end.step - @top.step
   lane = (strand.quirks.stray * 2.0 - 1.0) * 0.8
   if i < plaited { return @in_plait(plait_of(strand), lane, i) }
@@ -158,16 +177,35 @@ fn Bundle.beside_spine(self, strand: Strand, i: Int) -> Point {
   body = if plaited > 0 { 3.0 } else { 6.5 }
   swell = 1.0 + body * along.sqrt() * (1.0 - along * 0.9) * min(along * 4.0, 1.0)
   trim = (@spine[i] - @spine[plaited]) * strand.quirks.length * along * 0.2
-  @spine[i] + direction_at(@spine, i).perpendicular() * lane * swell * F64(@end.radius) - trim
+  prove if i == plaited { along == 0.0 }
+  prove if i == plaited { swell == 1.0 }
+  prove if i == plaited { trim.x == 0.0 and trim.y == 0.0 }
+  offset = lane * swell * F64(@end.radius)
+  prove if i == plaited { offset.abs() <= 0.9 * F64(@end.radius) }
+  @off_spine(i, offset) - trim
+}
+
+// The point that's this far to one side of the spine's point number `i`.
+fn Bundle.off_spine(self, i: Int, offset: F64) -> Point {
+  claim if i == 0 and offset.abs() <= 0.9 * F64(@top.radius) { @top.holds(result) }
+  claim if i == @end.step - @top.step and offset.abs() <= 0.9 * F64(@end.radius) {
+    @end.holds(result)
+  }
+
+  @spine[i] + direction_at(@spine, i).perpendicular() * offset
 }
 
 // The three plaits are the same wave, a third of a turn apart. `lane` is a place across one of
 // them.
 fn Bundle.in_plait(self, plait: Int, lane: F64, i: Int) -> Point {
-  wave = (tau * F64(phase_of(plait, i)) / F64(turn_steps)).sin()
+  claim if i == 0 and lane.abs() <= 0.8 { @top.holds(result) }
+
+  wave = plait_wave[phase_of(plait, i) % turn_steps]
   fullness = ease(F64(min(i, @end.step - @top.step - i)), 0.0, 3.0)
   offset = mix(lane, wave * 1.1 + lane * 0.75, fullness) * F64(@top.radius)
-  @spine[i] + direction_at(@spine, i).perpendicular() * offset
+  prove if i == 0 { fullness == 0.0 }
+  prove if i == 0 and lane.abs() <= 0.8 { offset.abs() <= 0.9 * F64(@top.radius) }
+  @off_spine(i, offset)
 }
 
 fn phase_of(plait: Int, i: Int) -> Int { i + plait * turn_steps / 3 }

@@ -1,5 +1,6 @@
 import ./hair { Hair }
-import ./samples { left_lock, left_tie, right_braid, right_lock }
+import ./ideas { Idea }
+import ./samples { left_lock, left_tie, right_braid, right_lock, scribbles }
 import ./scalp { roots }
 import ./style { Style }
 
@@ -62,6 +63,51 @@ test "the curves pass through the bands by themselves, so no strand has a kink" 
     planned = Bundle.plan(tie, loose.strands) else panic("nothing was caught")
     expect loose.strands.all(strand => planned.holds(planned.route(strand)))
   }
+}
+
+// How far a path's point is from where the two before it were heading.
+fn swerve(path: [Point], i: Int) -> F64 { distance(path[i], path[i - 1] * 2.0 - path[i - 2]) }
+
+// Looks for a kink where each tied strand meets its bands, and returns how many it looked at.
+fn expect_no_kinks(style: Style) -> Size {
+  (loose, hair) = (Hair.grow(Style { ..style, ties: [] }), Hair.grow(style))
+  for i, strand in hair.strands {
+    bundle = hair.bundles[strand.bundle else continue]
+
+    // On its way in, it swerves hardly more than it did when it was loose.
+    own = loose.strands[i].path
+    lead = resample(own[..=nearest(own, bundle.top.center.to_point())], 14)
+    for step in 2..=14 { expect swerve(strand.path, step) <= swerve(lead, step) + 1.0 }
+
+    // It keeps to its own lane in both bands. A step away, it's still within a band's width of the
+    // spine, which a braid's short tuft comes close to.
+    lane = (strand.quirks.stray - 0.5) * 1.6
+    for band in [bundle.top, bundle.end] {
+      across = band.direction.perpendicular() * lane * F64(band.radius)
+      expect distance(strand.path[band.step], band.center.to_point() + across) < 1e-6
+      for step in [band.step - 1, band.step + 1].filter(it => it >= 14) {
+        expect distance(strand.path[step], bundle.spine[step - 14]) <= 2.0 * F64(band.radius)
+      }
+    }
+  }
+
+  hair.tied_count()
+}
+
+test "no strand of a ready-made style has a kink at a band" {
+  expect expect_no_kinks(each(Idea.pigtails, Idea.braids).style(:tan)) > 400
+}
+
+test "no strand has a kink at a band, wherever a tie or a braid is put" (
+  seed: u16,
+  place: u8,
+  kind: TieKind,
+) {
+  set_time_limit(120s)
+  style = scribbles(seed)
+  path = Hair.grow(Style { ..style, ties: [] }).strands[300].path
+  tie = Tie { at: Spot.near(path[place % 33]), kind }
+  _ = expect_no_kinks(Style { ..style, ties: [tie] + style.ties })
 }
 
 test "a band holds what's within its radius" {

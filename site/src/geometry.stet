@@ -18,6 +18,22 @@ pub fn turn_between(from: F64, to: F64) -> F64 { (to - from + pi).floor_mod(tau)
 
 pub fn distance(a: Point, b: Point) -> F64 { (a - b).length_squared().sqrt() }
 
+// An offset scaled to a length of 1, or none if it's too short or too long to scale well.
+pub fn direction_of(offset: Point) -> Point? {
+  claim if result is some(unit) { is_unit(unit) }
+
+  if not (offset.x.abs() <= 1e6 and offset.y.abs() <= 1e6) { return none }
+  length = offset.length_squared().sqrt()
+  if length < 1e-6 { return none }
+  point(offset.x / length, offset.y / length)
+}
+
+pub spec fn is_unit(offset: Point) -> Bool {
+  offset.x.abs() <= 1.001
+    and offset.y.abs() <= 1.001
+    and 0.999 <= offset.x * offset.x + offset.y * offset.y <= 1.001
+}
+
 pub fn mix(from: F64, to: F64, share: F64) -> F64 { from + (to - from) * share }
 
 // Rises smoothly from 0 to 1 as `value` goes from `start` to `end`.

@@ -5,6 +5,7 @@ expect bearing(point(5.0, 0.0)).is_near(pi / 2.0, 1e-9)
 expect distance(polar(pi / 2.0, 3.0), point(3.0, 0.0)) < 1e-9
 expect turn_between(3.0, -3.0).is_near(tau - 6.0, 1e-9)
 expect [1.0, 3.0, 9.0].map(value => ease(value, 2.0, 4.0)) == [0.0, 0.5, 1.0]
+expect direction_of(point(-3.0, 4.0)) == point(-0.6, 0.8) and direction_of(corner[0]) is none
 expect path_length(corner) == 40.0
 expect smooth(corner) == [corner[0], point(22.5, 0.0), point(30.0, 2.5), corner[2]]
 expect distance_to(corner, point(33.0, -4.0)) == 5.0

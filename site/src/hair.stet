@@ -21,7 +21,9 @@ pub type Hair {
   claim @strands.size == if @guides.is_empty() { 0 } else { roots.size }
   claim every i, strand in @strands { identical(strand.path[0], roots[i].at) }
   // A strand's first guide is its nearest, so its root is in that guide's patch.
-  claim every strand in @strands { strand.guides.size > 0 }
+  claim every i, strand in @strands {
+    strand.guides.first() == Survey(roots[i].at, @guides).nearest_first.first()
+  }
   // A strand has the color of a guide that it blends, whether it's tied or not.
   claim every strand in @strands {
     any number in strand.guides { @guides.get(number)?.dye == strand.dye }
@@ -89,9 +91,6 @@ pub type Hair {
 pub fn Hair.grow(style: Style) -> Hair {
   claim result.strands.size == if style.locks.is_empty() { 0 } else { 600 }
   claim identical(result.guides, style.locks.map(lock => Guide(lock)))
-  claim every i, strand in result.strands {
-    strand.guides[0] == Survey(roots[i].at, result.guides).nearest_first[0]
-  }
 
   // Each bundle is for one of the style's ties, and a tie only goes without for want of hair.
   claim every bundle in result.bundles { style.ties.has(bundle.tie()) }
@@ -108,10 +107,8 @@ pub fn Hair.grow(style: Style) -> Hair {
 }
 
 fn Hair.grow_loose(take guides: List<Guide>) -> Hair {
+  claim result.strands.size == if guides.is_empty() { 0 } else { 600 }
   claim identical(result.guides, guides) and result.bundles.is_empty()
-  claim every i, strand in result.strands {
-    strand.guides[0] == Survey(roots[i].at, guides).nearest_first[0]
-  }
 
   if guides.is_empty() {
     return Hair {
@@ -126,6 +123,7 @@ fn Hair.grow_loose(take guides: List<Guide>) -> Hair {
   nearest = surveys.map(survey => survey.nearest_first[0])
   patches = find_patches(guides, nearest)
   strands = List.filled_by(roots.size, i => Strand.grow(roots[i], surveys[i], guides, patches))
+  prove every i in 0..roots.size { strands[i].guides.first() == nearest[i] }
   prove nearest_guides(strands) == nearest
   parting = trace_partings(patches, nearest)
   Hair { guides, patches, strands, parting }
@@ -133,7 +131,6 @@ fn Hair.grow_loose(take guides: List<Guide>) -> Hair {
 
 fn Hair.gather(edit self, tie: Tie) {
   claim @strands.size == old @strands.size and identical(@guides, old @guides)
-  claim every i, strand in @strands { strand.guides == (old @strands)[i].guides }
   claim every other: Tie {
     @strands.count(it => catches(other, it)) <= (old @strands).count(it => catches(other, it))
   } by {

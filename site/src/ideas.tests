@@ -15,6 +15,6 @@ test measure {
   :bob      => (5, 569, 0, "61181")
   :spikes   => (0, 600, 0, "87091")
   :pigtails => (12, 0, 600, "167448")
-  :braids   => (5, 507, 441, "167307")
+  :braids   => (5, 507, 441, "167286")
   :curls    => (12, 0, 0, "238137")
 }

@@ -18,8 +18,10 @@ const face_radii = point(84.0, 70.0)
 // Small hands miss, so a stroke may begin this far from the scalp.
 const slack = 24.0
 
-// What sets a strand apart from its neighbors. Each is a number from 0 to 1.
-pub data Quirks { length: F64, stray: F64, weight: F64, dye: F64, shade: F64 }
+pub type Share = F64 where 0.0 <= it <= 1.0
+
+// What sets a strand apart from its neighbors.
+pub data Quirks { length: Share, stray: Share, weight: Share, dye: Share, shade: Share }
 
 pub data Root { at: Point, quirks: Quirks }
 
