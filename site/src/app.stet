@@ -8,6 +8,10 @@ import ./salon
 import ./sound { SoundButton }
 import ./stage { Stage }
 
+// Every change to the style goes through `salon.save`, whose callers have to prove that it's
+// allowed.
+claim never uses Storage.set except [salon.save, gallery.hang, SoundButton]
+
 live hint: Text = match playground.child.activity {
   :running | :climbing | :sitting => "Off to the ladder…"
   :sliding | :hopping | :landing => "Wheeee!"

@@ -6,11 +6,14 @@ import widgets/dialog
 import widgets/toasts
 import ./paint/photo { paint_photo, photo_height, photo_width }
 import ./portrait { Album, Portrait, album_size }
+import ./salon
 
 live album = storage.slot("portraits", Album {})
 var opened: Portrait? = none
 
 pub fn hang(taken: Portrait) {
+  claim never uses salon.save
+
   @album.change(it => it.add(taken))
   @opened = taken
 }

@@ -107,6 +107,8 @@ view Ideas() {
 
 // These buttons stay enabled during a trip, so that they keep the keyboard's focus for another go.
 pub view Playing() {
+  claim never uses Storage.set
+
   live trips = playground.child.trips
   live is_busy = not playground.child.is_standing()
 

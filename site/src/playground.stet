@@ -1,4 +1,5 @@
-// The child's outing as it happens.
+// The child's outing as it happens. The style can only be changed by saving it, so the claims here
+// say that a trip or a touch leaves it as it was.
 import widgets/toasts
 import ./gallery
 import ./outing { Outing }
@@ -18,6 +19,8 @@ pub var child = Outing()
 pub var seconds = 0.0
 
 pub fn slide() {
+  claim never uses Storage.set
+
   if salon.current.locks.is_empty() {
     toasts.show("Draw some hair first, so there's something to stand up!")
     return
@@ -29,12 +32,16 @@ pub fn slide() {
 }
 
 pub fn touch_railing() {
+  claim never uses Storage.set
+
   if @child.is_settled() { toasts.show("No static yet. Go down the slide first!") }
   @child.touch_railing()
 }
 
 task play {
   run while not @child.is_settled()
+
+  claim never uses Storage.set except [gallery.hang]
 
   var last_frame = await Window.next_frame()
   loop {

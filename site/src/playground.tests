@@ -1,6 +1,7 @@
 import test_tabs { BrowserTab, css, wait }
 import ./playing {
-  color_at, draw, is_ginger, is_pink, left_stroke, open_page, ride, tally, touch_the_railing,
+  color_at, draw, is_ginger, is_pink, left_stroke, move_to, open_page, ride, tally,
+  touch_the_railing,
 }
 
 with test_tabs
@@ -76,4 +77,53 @@ test "charged pigtails are still tied, and nothing rises from the top of the hea
   expect tally(tab) == ["2 locks", "600 strands", "600 tied", "parted"]
   expect [-10, -5, 0, 5, 10].all(x => not is_pink(color_at(tab, x, -70)))
   expect [-10, -5, 0, 5, 10].any(x => is_pink(color_at(tab, 140 + x, 20)))
+}
+
+test "trips and the railing leave the saved style, and Undo, as they were" {
+  set_time_limit(120s)
+  tab = open_page()
+  tab.set_reduced_motion(true)
+  tab.click("Spikes")
+  tab.click("Braids")
+  (saved, counts) = (tab.stored(:local, "style"), tally(tab))
+  expect saved is some(text) and text.contains("braid")
+  for _ in 0..2 {
+    ride(tab)
+    expect tab.stored(:local, "style") == saved and tally(tab) == counts
+  }
+
+  touch_the_railing(tab)
+  tab.click("Keep playing")
+  expect tab.stored(:local, "style") == saved and tally(tab) == counts
+  tab.click("Undo")
+  expect tally(tab) == ["5 locks", "600 strands"]
+}
+
+test "a lock that's half drawn when a trip begins is dropped" {
+  tab = open_page()
+  tab.click("Spikes")
+  saved = tab.stored(:local, "style")
+  move_to(tab, 20, -90)
+  tab.pointer_down()
+  move_to(tab, 40, -200)
+  expect tally(tab) == ["6 locks", "600 strands"]
+  tab.press_in("Go down the slide", "enter")
+  expect tally(tab) == ["5 locks", "600 strands"]
+  tab.pointer_up()
+  expect tab.texts(css(".hint")) == ["Off to the ladder…"] and tab.stored(:local, "style") == saved
+}
+
+test "a style from another tab shows during a trip, and the trip's end doesn't undo it" {
+  set_time_limit(120s)
+  (rider, stylist) = (open_page(), open_page())
+  rider.click("Spikes")
+  rider.click("Go down the slide")
+  stylist.click("Pigtails")
+  saved = stylist.stored(:local, "style")
+  wait(1s)
+  expect static_of(rider) == ["No static"] and tally(rider).has("600 tied")
+  wait(5s)
+  expect static_of(rider) == ["1 slide"] and static_of(stylist) == ["No static"]
+  touch_the_railing(rider)
+  expect rider.stored(:local, "style") == saved and tally(rider) == tally(stylist)
 }

@@ -5,6 +5,7 @@ import widgets/toasts
 import ./geometry { Point }
 import ./hair { Hair }
 import ./ideas { Idea }
+import ./playground
 import ./stroke { Stroke }
 import ./style { Dye, Mistake, Skin, Style }
 import ./tools { Tool, add_tie, snip, without_empty_ties }
@@ -75,21 +76,32 @@ pub fn try_idea(idea: Idea) { restyle(idea.style(@current.skin)) }
 pub fn start_over() { restyle(Style { skin: @current.skin }) }
 
 pub fn go_back() {
+  if is_locked() { return }
   cancel_gesture()
   var restored = copy @current
-  if @history.undo(edit restored) { @saved.set(restored) }
+  if @history.undo(edit restored) { save(restored) }
 }
 
 pub fn go_forward() {
+  if is_locked() { return }
   cancel_gesture()
   var restored = copy @current
-  if @history.redo(edit restored) { @saved.set(restored) }
+  if @history.redo(edit restored) { save(restored) }
 }
 
 fn restyle(changed: Style) {
-  if changed == @current { return }
+  if is_locked() or changed == @current { return }
   @history.record(@current)
-  @saved.set(without_empty_ties(changed))
+  save(without_empty_ties(changed))
+}
+
+fn is_locked() -> Bool { not playground.child.is_settled() }
+
+fn save(changed: Style) {
+  // No handler can change the style during a trip, or while the hair has static.
+  proved require playground.child.activity == :standing and playground.child.trips == 0
+
+  @saved.set(changed)
 }
 
 fn explain(mistake: Mistake) { toasts.show(mistake.advice, duration: 4s) }

@@ -27,6 +27,8 @@ pub view Stage() {
 }
 
 fn press(pointer: Int, at: Point) {
+  claim never uses Storage.set
+
   if not playground.child.is_standing() { return }
 
   // Long hair can hang in front of the slide and the railing, and has to be in reach of the tools.
