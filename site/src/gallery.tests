@@ -76,3 +76,43 @@ test "a portrait that was already kept has the hair standing up on the right" {
   tab.click("Portrait 1: 3 trips down the slide")
   expect hair_across(tab, css("#portrait"), 0) == 0 and hair_across(tab, css("#portrait"), 1) > 0
 }
+
+// Where the ink begins and ends along a row under a print, from that print's middle. All of these
+// are in the saved picture's pixels.
+fn ink_along(tab: BrowserTab, print: Int, row: F64) -> (Int, Int)? {
+  photo = css("#portrait")
+  (scale, middle) = (tab.bounding_box(photo).width / 1500.0, [385, 1115][print])
+  inked = List.filled_by(230, i => i * 3 - 345).filter(x => {
+    tab.color_at(photo, F64(middle + x) * scale, row * scale).g < 170
+  })
+
+  (try inked.first(), try inked.last())
+}
+
+// This goes by the shapes that the words have in any font.
+test "the words painted under each print are its own" {
+  set_time_limit(120s)
+  tab = open_page()
+  tab.set_reduced_motion(true)
+  tab.click("Long")
+  for _ in 0..3 { ride(tab) }
+  touch_the_railing(tab)
+  expect hair_across(tab, css("#portrait"), 0) == 0 and hair_across(tab, css("#portrait"), 1) > 0
+  (title_top, title_foot, caption, under_caption) = (778.0, 812.0, 868.0, 882.5)
+  span = (ink_along(tab, 0, title_foot), ink_along(tab, 1, title_foot))
+  (some(before), some(after)) = span else panic("a title is missing")
+
+  // "Before" is the longer title. Its B has an upright stem, where the A of "After" leans.
+  expect (before.0 + before.1).abs() < 20 and (after.0 + after.1).abs() < 30
+  expect before.1 - before.0 > after.1 - after.0 + 20
+  expect ink_along(tab, 0, title_top) is some((start, _)) and (start - before.0).abs() <= 3
+  expect ink_along(tab, 1, title_top) is some((start, _)) and start - after.0 >= 9
+
+  // "3 trips down the slide" is over twice as long as "the slide", and only its p has a tail.
+  spans = (ink_along(tab, 0, caption), ink_along(tab, 1, caption))
+  (some(short), some(long)) = spans else panic("a caption is missing")
+  expect (short.0 + short.1).abs() < 20 and (long.0 + long.1).abs() < 20
+  expect long.1 - long.0 > 2 * (short.1 - short.0)
+  expect ink_along(tab, 0, under_caption) is none
+  expect ink_along(tab, 1, under_caption) is some((from, to)) and to - from < 12 and to < 0
+}

@@ -19,6 +19,15 @@ const margin = 40.0
 const print_size = 690.0
 
 pub fn paint_photo(pen: Pen, portrait: Portrait) {
+  // The first print goes on the left and the second on the right, with no words but their own.
+  claim before paint_print(_, print, left, _, hair, _) {
+    identical(hair, Hair.grow(portrait.style))
+      and ((left == 40.0 and identical(print, portrait.prints()[0]))
+        or (left == 770.0 and identical(print, portrait.prints()[1])))
+  }
+
+  claim never uses write except [paint_print]
+
   hair = Hair.grow(portrait.style)
   prints = portrait.prints()
 
@@ -27,14 +36,30 @@ pub fn paint_photo(pen: Pen, portrait: Portrait) {
   pen.fill_style = "white"
   pen.fill_rect(0, 0, photo_width, photo_height)
   for i, print in prints {
-    pen.save()
-    pen.translate(margin + F64(i) * (print_size + margin), margin)
-    write(pen, print.title, point(print_size / 2.0, print_size + 88.0), 68, ink)
-    write(pen, print.caption, point(print_size / 2.0, print_size + 148.0), 38, "#6b5a73")
-    paint_backdrop(pen, print.backdrop)
-    paint_sitter(pen, print, camera, hair, portrait.style.skin)
-    pen.restore()
+    paint_print(
+      pen,
+      print,
+      margin + F64(i) * (print_size + margin),
+      camera,
+      hair,
+      portrait.style.skin,
+    )
   }
+}
+
+fn paint_print(pen: Pen, print: Print, left: F64, camera: Camera, hair: Hair, skin: Skin) {
+  // The words are this print's title and caption, and the hair has this print's static.
+  claim before write(_, words, _, _, _) { words == print.title or words == print.caption }
+  claim write(text: print.title) called and write(text: print.caption) called
+  claim before paint_child(_, _, _, _, _, paths) { identical(paths, hair.pose(print.forces)) }
+
+  pen.save()
+  pen.translate(left, margin)
+  write(pen, print.title, point(print_size / 2.0, print_size + 88.0), 68, ink)
+  write(pen, print.caption, point(print_size / 2.0, print_size + 148.0), 38, "#6b5a73")
+  paint_backdrop(pen, print.backdrop)
+  paint_sitter(pen, print, camera, hair, skin)
+  pen.restore()
 }
 
 // This also clips whatever is painted next to the print.
