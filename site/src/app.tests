@@ -1,4 +1,4 @@
-import test_tabs { TestColor, becomes_true, css }
+import test_tabs { TestColor, becomes_true, css, wait }
 import ./playing {
   color_at, draw, is_ginger, left_stroke, move_to, open_page, ride, tally, tan_skin,
   touch_the_railing,
@@ -110,4 +110,24 @@ test "advice doesn't cover the railing's button on a short screen" {
   tab.resize(1366, 650)
   tab.click("Go down the slide")
   expect not tab.bounding_box(css(".toast")).overlaps(tab.bounding_box("Touch the railing"))
+}
+
+test "a style, a trip and a portrait need only the keyboard" {
+  set_time_limit(120s)
+  tab = open_page()
+  tab.set_reduced_motion(true)
+  for control in ["Pigtails", "Go down the slide", "Touch the railing"] {
+    for _ in 0..40 {
+      if tab.is_focused(control) { break }
+      tab.press("tab")
+    }
+
+    expect tab.is_focused(control)
+    tab.press("enter")
+    wait(1s)
+  }
+
+  expect tab.is_focused("Keep playing")
+  tab.press("enter")
+  expect tab.is_visible("Portrait 1: 1 trip down the slide")
 }

@@ -33,14 +33,32 @@ pub fn Outing.progress(self) -> F64 {
 }
 
 pub fn Outing.go_sliding(edit self) {
+  claim @trips == old @trips
+    and @activity == if old @is_standing() { :running } else { old @activity }
+
   if @is_standing() { @activity = :running }
 }
 
 pub fn Outing.touch_railing(edit self) {
+  claim @trips == old @trips
+  claim @activity == if old @is_standing() and @trips > 0 { :reaching } else { old @activity }
+
   if @is_standing() and @trips > 0 { @activity = :reaching }
 }
 
+// What `trips` will be once the child is standing again.
+spec fn trips_at_end(activity: Activity, trips: Int) -> Int {
+  match activity {
+    :running | :climbing | :sitting | :sliding => trips + 1
+    :reaching | :sparking | :settling => 0
+    :hopping | :landing | :standing => trips
+  }
+}
+
 pub fn Outing.advance(edit self, seconds: F64) {
+  // However the time is cut into frames, a trip adds exactly one, and a touch leaves none.
+  claim trips_at_end(@activity, @trips) == trips_at_end(old @activity, old @trips)
+
   @elapsed += seconds
   while not @is_standing() and @elapsed >= @activity.seconds {
     @elapsed -= @activity.seconds
@@ -77,6 +95,7 @@ table next_after(activity: Activity) -> Activity {
 // The static in the hair, which builds on the way down the slide and drains at the railing.
 pub fn Outing.charge(self) -> F64 {
   claim if @is_settled() { result == 0.0 }
+  claim if @is_standing() { identical(result, F64(@trips)) }
 
   match @activity {
     :sliding => F64(@trips) + @progress().powi(2)

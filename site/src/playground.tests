@@ -127,3 +127,14 @@ test "a style from another tab shows during a trip, and the trip's end doesn't u
   touch_the_railing(rider)
   expect rider.stored(:local, "style") == saved and tally(rider) == tally(stylist)
 }
+
+test "charged hair quivers, unless the device asks for reduced motion" {
+  set_time_limit(120s)
+  is_reduced = each(false, true)
+  tab = open_page()
+  tab.set_reduced_motion(is_reduced)
+  tab.click("Long")
+  ride(tab)
+  colors = List.filled_by(8, _ => color_at(tab, 160, 60))
+  expect colors.all(color => color == colors[0]) == is_reduced
+}

@@ -53,6 +53,10 @@ Portrait is Json
 Album is Json
 
 pub fn Album.add(edit self, newest: Portrait) {
+  // It comes first, and only once. The others keep their order, and only the oldest is dropped.
+  spec others = (old @portraits).filter(other => other != newest)
+  claim @portraits == [newest] + others[..min(others.size, 5)]
+
   var kept = [newest] + @portraits.filter(other => other != newest)
   kept.truncate(album_size)
   @portraits = kept

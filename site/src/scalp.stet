@@ -27,6 +27,16 @@ pub data Root { at: Point, quirks: Quirks }
 
 pub const roots: List<Root> = List.filled_by(root_count, index => make_root(index))
 
+// The build works this out, since a proof can't follow the `sin` that places the roots.
+const has_sound_roots: Bool = Set.of(roots.map(root => (root.at.x.bits(), root.at.y.bits()))).size
+    == 600
+  and roots.all(
+    root => hairline(bearing(root.at)) <= root.at.length() <= head_radius and root.at.y < 0.0
+  )
+
+// No two strands share a root, and every root is on the scalp.
+claim has_sound_roots
+
 // Each pair of roots that are side by side in the grid.
 pub const adjacent_roots: List<(Int, Int)> = find_adjacent_roots()
 

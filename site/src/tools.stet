@@ -15,6 +15,8 @@ pub table Tool | label: Str | hint: Str {
 }
 
 pub fn add_tie(style: Style, at: Point, kind: TieKind) -> Style {
+  claim if succeeds { result.locks == style.locks and result.skin == style.skin }
+
   if style.ties.size == max_ties { fail Mistake.too_many_ties }
   tied = without_empty_ties(Style { ..style, ties: style.ties + [Tie { at: Spot.near(at), kind }] })
   if tied.ties.size <= style.ties.size { fail Mistake.nothing_to_tie }
@@ -23,6 +25,9 @@ pub fn add_tie(style: Style, at: Point, kind: TieKind) -> Style {
 
 // A tie falls out if the locks have changed so that it has too little hair.
 pub fn without_empty_ties(style: Style) -> Style {
+  claim result.locks == style.locks and result.skin == style.skin
+  claim every tie in result.ties { style.ties.has(tie) }
+
   if style.ties.is_empty() { return style }
   ties = Hair.grow(style).bundles.map(bundle => bundle.tie())
   Style { ..style, ties }

@@ -1,6 +1,6 @@
 import ./geometry { point }
 import ./ideas { Idea }
-import ./samples { left_lock, left_tie, right_braid, right_lock }
+import ./samples { left_lock, left_tie, right_braid, right_lock, scribbles }
 
 const both = Style { locks: [left_lock, right_lock], ties: [left_tie, right_braid] }
 
@@ -28,5 +28,35 @@ test "a tie falls out when its hair has gone" {
 test "every tie of a ready-made style has hair in it" {
   for idea in Idea.all {
     expect without_empty_ties(idea.style(:tan)) == idea.style(:tan)
+  }
+}
+
+// A tap on a strand of the hair, with one of the tools.
+data Tap { tool: Tool, strand: u16, step: u8 }
+type Taps = List<Tap> where it.size <= 4
+
+test "a tap changes just one thing, and every tie that's left has hair in it" (
+  seed: u16,
+  taps: Taps,
+) {
+  set_time_limit(120s)
+  var style = without_empty_ties(scribbles(seed))
+  for tap in taps {
+    strand = Hair.grow(style).strands.get(tap.strand % 600) else break
+    at = strand.path[Int(tap.step) % strand.path.size]
+    if tap.tool == :snip {
+      snipped = snip(style, at) catch _ { continue }
+      expect snipped.locks.size + snipped.ties.size == style.locks.size + style.ties.size - 1
+      expect snipped.locks.all(it => style.locks.has(it))
+        and snipped.ties.all(it => style.ties.has(it))
+      style = without_empty_ties(snipped)
+    } else {
+      tie = Tie { at: Spot.near(at), kind: if tap.tool == :braid { :braid } else { :ponytail } }
+      tied = add_tie(style, at, tie.kind) catch _ { continue }
+      expect tied == Style { ..style, ties: style.ties + [tie] }
+      style = tied
+    }
+
+    expect Hair.grow(style).bundles.map(bundle => bundle.tie()) == style.ties
   }
 }
