@@ -100,7 +100,6 @@ pub proof fn other_guides_are_ignored(
       and weigh(chosen, survey, redrawn) returns other
       and every number in chosen { identical(redrawn.get(number), guides.get(number)) } {
     prove every i in 0..chosen.size { identical(one[i], other[i]) }
-    prove identical(one, other)
   }
 }
 
