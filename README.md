@@ -23,30 +23,43 @@ It's written in Stet, whose pages are experimental. It has only been tried in Ch
   outline, and 50 or more from the middle. The head's radius is 100. If it falls on both sides, the
   last one before it passes the chin counts. The limit is that a lock which droops less, or comes
   down nearer the middle, still counts as a spike, while a spike with big loops counts as an arch.
-- A lock also sweeps left, right, out or forward, going by how it sets off. It goes left or right by
-  its fall, or by its sweep if it has no fall. Neighbors are parted if one goes left and the other
-  right, even toward each other, or if one sweeps out and the other forward. Two locks are neighbors
-  if the patches of scalp nearest to them touch.
+- A lock also sweeps left, right, out or forward, going by its first 55. It sweeps out if that's less
+  than 45° from straight away from the chin, forward if it's more than 150°, and otherwise to a side.
+- A lock goes left or right by its fall, or by its sweep if it has no fall. Neighbors are parted if
+  one goes left and the other right, even toward each other, or if one sweeps out and the other
+  forward. Two locks are neighbors if the patches of scalp nearest to them touch.
 - When two locks fall to opposite sides, a root to the left of both their starts counts as nearer
   to the one that falls left, and likewise on the right. So they can start from the same spot.
 - A tie holds hair from the root to its last band. The tail beyond that is loose, and fans out.
+- A tie may gather hair from both sides of a parting. That isn't blending, so each strand keeps its
+  guides and its color, but past the tie they all go the average way of what it caught.
 
 ## Rules that are proved
 
-These hold for every style and every charge, in each call that returns. The claims are in
-[hair.stet](site/src/hair.stet) and [portrait.stet](site/src/portrait.stet).
+These hold for every style and every charge, in each call that returns. Nothing proves that a call
+can't panic. Most of the claims are gathered in [hair.stet](site/src/hair.stet), and the rest are
+beside the code that they're about.
 
-| Proved | Only tested |
+| Proved | Where the proof stops, and tests take over |
 |-|-|
-| **A strand never blends across a parting.** The guides chosen for a strand are all neighbors, with no parting between any two, and never include both one that goes left and one that goes right. So locks that are found to fall to opposite sides never blend. | Working out which way a lock sweeps and falls and which patches touch, making the strand's shape and color from the chosen guides, and keeping the face clear. |
-| **Every strand has one root, and the count never changes.** With any lock drawn there are exactly 600 strands, one starting at each root, under any static or wind. | That the roots are all different, and on the scalp. |
-| **Tied hair stays inside its tie.** Each tied strand passes through each of its bands, and nothing between its root and its last band moves. | Which strands a tie catches, and the shape of a braid. |
-| **The style comes back.** With no static or wind, every strand lies exactly as it was styled. | That trips add up, that they lift the hair without stretching it, and that the railing drains them. |
-| **A portrait reads in order.** Its first print says "Before" and "the slide", and has no static. Its second says "After", and has the static of all the trips. | The wording of the number of trips, that the first print is painted on the left, and the description for screen readers. |
+| **A strand never blends across a parting.** Its guides are all neighbors, with no parting between any two. They never include both one that goes left and one that goes right, or both one that sweeps out and one that sweeps forward. | Keeping the face clear, and where the parting's line is drawn. |
+| **A strand takes nothing from other guides.** Its color is that of one of its own. If the others had any other shape or color, it would grow just the same, given the same distances and partings. | That it does follow its own guides, and that their shares add up to 1. How far off the other guides are can shift those shares. |
+| **Partings are just where the rules above put them.** Each lock's sweep and fall keep to the limits given there. Each root is in the patch of the guide that counts as nearest, two patches touch just if they have roots side by side, and neighbors are parted just if they go opposite ways. | Smoothing a drawn lock, measuring angles, how far a guide counts as being from a root, and which roots are side by side. |
+| **Every strand has one root, and the count never changes.** With any lock drawn there are exactly 600 strands, one starting at each root, under any static or wind. The build checks that the roots are all different, and on the scalp. | That every strand is painted. |
+| **A tie catches the hair that's near it.** It takes each loose strand that has a point within 52, unless the strand has such a point less than 14 from its tip, and it takes none from further off. Each bundle has at least 20 strands, and a tie only goes without one if it finds fewer. | Measuring along a strand, what a tap of each tool does, and that an emptied tie is dropped from the style. |
+| **Tied hair stays inside its tie.** Each tied strand's own curve passes through each of its bands, with no point moved there afterward. Nothing between its root and its last band moves. | That the curve has no kink on its way in or out, and the shape of a braid. |
+| **A trip or a touch leaves the style as it was.** Neither saves a style, and no handler can while the child is moving or has static. With no static or wind, every strand lies exactly as it was styled. | That portraits and the sound setting are saved apart from the style. Another tab can still change the style at any time. |
+| **Trips add up.** Each adds exactly one, and the railing leaves none, however the time is cut into frames. | That a trip ends, and that static lifts the hair without stretching it. |
+| **A portrait reads in order.** Its first print says "Before" and "the slide", and has no static. Its second says "After", and has the static of the portrait's trips. The painter is given the first for the left and the second for the right, and uses each one's own words and static. | What lands on the canvas, that a portrait gets the right style and number of trips, the wording of that number, and the description for screen readers. |
+| **The album keeps the six newest.** A new portrait comes first, and only once, and the rest keep their order. | Saving and showing them. |
 
-Nothing about the painting, the controls or saving is proved. Page tests drive those in Chromium,
-and read back the counts and some of the pixels. No test reads painted words or listens to the
-sounds.
+The claims about handlers and painting rest on Stet's model of a page, which is experimental. Page
+tests drive the controls in Chromium, and read back the counts, what's saved and some of the pixels.
+They tell a portrait's painted words apart by their widths and a few letters' shapes, and don't read
+its digits. No test looks inside the saved picture or listens to the sounds.
+
+The limits of 24 locks, 8 ties and 6 portraits are part of their types, and are checked at run time
+when a save is read.
 
 ## Other rules
 
