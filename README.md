@@ -23,8 +23,9 @@ It's written in Stet, whose pages are experimental. It has only been tried in Ch
   outline, and 50 or more from the middle. The head's radius is 100. If it falls on both sides, the
   last one before it passes the chin counts. The limit is that a lock which droops less, or comes
   down nearer the middle, still counts as a spike, while a spike with big loops counts as an arch.
-- A lock also sweeps left, right, out or forward, going by its first 55. It sweeps out if that's less
-  than 45° from straight away from the chin, forward if it's more than 150°, and otherwise to a side.
+- A lock also sweeps left, right, out or forward, going by where it is once it's 55 from its start.
+  It sweeps out if that's less than 45° from straight away from the chin, forward if it's more than
+  150°, and otherwise to a side.
 - A lock goes left or right by its fall, or by its sweep if it has no fall. Neighbors are parted if
   one goes left and the other right, even toward each other, or if one sweeps out and the other
   forward. Two locks are neighbors if the patches of scalp nearest to them touch.
@@ -46,7 +47,7 @@ beside the code that they're about.
 | **A strand takes nothing from other guides.** Its color is that of one of its own. If the others had any other shape or color, it would grow just the same, given the same distances and partings. | That it does follow its own guides, and that their shares add up to 1. How far off the other guides are can shift those shares. |
 | **Partings are just where the rules above put them.** Each lock's sweep and fall keep to the limits given there. Each root is in the patch of the guide that counts as nearest, two patches touch just if they have roots side by side, and neighbors are parted just if they go opposite ways. | Smoothing a drawn lock, measuring angles, how far a guide counts as being from a root, and which roots are side by side. |
 | **Every strand has one root, and the count never changes.** With any lock drawn there are exactly 600 strands, one starting at each root, under any static or wind. The build checks that the roots are all different, and on the scalp. | That every strand is painted. |
-| **A tie catches the hair that's near it.** It takes each loose strand that has a point within 52, unless the strand has such a point less than 14 from its tip, and it takes none from further off. Each bundle has at least 20 strands, and a tie only goes without one if it finds fewer. | Measuring along a strand, what a tap of each tool does, and that an emptied tie is dropped from the style. |
+| **A tie catches the hair that's near it.** It takes each loose strand that has a point within 52, unless the strand has such a point less than 14 from its tip, and it takes none from further off. Each bundle has at least 20 strands, and no tie is left with 20 loose ones that it could catch. | Measuring along a strand, that earlier ties choose first, what a tap of each tool does, and that an emptied tie is dropped from the style. |
 | **Tied hair stays inside its tie.** Each tied strand's own curve passes through each of its bands, with no point moved there afterward. Nothing between its root and its last band moves. | That the curve has no kink on its way in or out, and the shape of a braid. |
 | **A trip or a touch leaves the style as it was.** Neither saves a style, and no handler can while the child is moving or has static. With no static or wind, every strand lies exactly as it was styled. | That portraits and the sound setting are saved apart from the style. Another tab can still change the style at any time. |
 | **Trips add up.** Each adds exactly one, and the railing leaves none, however the time is cut into frames. | That a trip ends, and that static lifts the hair without stretching it. |

@@ -23,6 +23,12 @@ test "a tie in the air, or on hair that's already tied, makes no bundle" {
   expect tied([left_tie, left_tie]).bundles.size == 1
 }
 
+test "of two ties on the same hair, the earlier one gets it" {
+  lower = Tie { at: Spot { x: -118, y: 60 }, kind: :braid }
+  expect tied([left_tie, lower]).bundles.map(it => it.tie()) == [left_tie]
+  expect tied([lower, left_tie]).bundles.map(it => it.tie()) == [lower]
+}
+
 // A loose strand that hangs straight down from (x, 0), with a point at each whole number.
 fn hanging(x: F64, length: Size) -> Strand {
   path = List.filled_by(length + 1, y => point(x, F64(y)))
