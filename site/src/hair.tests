@@ -1,6 +1,7 @@
 import ./geometry { bearing, distance, distance_to, point, polar }
+import ./ideas { Idea }
 import ./samples { left_arch, left_lock, right_arch, right_lock, scribbles, spike }
-import ./style { Dye, Lock, Spot }
+import ./style { Dye, Lock, Spot, TieKind }
 
 test "one lock is enough for a full head, and none leaves it bald" {
   expect Hair.grow(Style {}).strands.is_empty()
@@ -254,4 +255,19 @@ test "each side of the head follows its own lock, wherever on the crown they sta
   sides = hair.strands.filter(strand => strand.path[0].x.abs() > 50.0)
   expect sides.count(strand => (tip_of(strand).x < 0.0) != (strand.path[0].x < 0.0)) == 0
   expect not hair.parting.is_empty() and has_clear_face(hair)
+}
+
+test "a tie on the parting sends its tail down one side, and not over the face" {
+  tie = Tie { at: Spot { x: 0, y: -100 }, kind: each(TieKind.ponytail, TieKind.braid) }
+  hair = Hair.grow(Style { ..Idea.long.style(:tan), ties: [tie] })
+  expect hair.strands.any(it => it.bundle == 0 and it.guides == [0])
+  expect hair.strands.any(it => it.bundle == 0 and it.guides == [1])
+  expect has_clear_face(hair)
+}
+
+test "a tie between locks that stick out both ways doesn't shrink them to a stub" {
+  right = Lock.through([(4, -95), (100, -110), (280, -110)])
+  tie = Tie { at: Spot { x: 0, y: -100 }, kind: :ponytail }
+  hair = Hair.grow(Style { locks: [mirrored(right), right], ties: [tie] })
+  expect path_length(hair.bundles[0].spine) > 200.0
 }
