@@ -4,6 +4,7 @@ import ./geometry {
   Point, direction_of, distance, distance_to, ease, is_unit, mix, nearest, path_length, point,
   resample,
 }
+import ./parting { Patches }
 import ./strand { Strand }
 import ./style { Spot, Tie, TieKind }
 
@@ -82,9 +83,12 @@ pub fn catches(tie: Tie, strand: Strand) -> Bool {
 }
 
 // Returns none if there's too little loose hair for the tie to catch.
-pub fn Bundle.plan(tie: Tie, strands: [Strand]) -> Bundle? {
+pub fn Bundle.plan(tie: Tie, strands: [Strand], patches: Patches) -> Bundle? {
   claim (result is none) == (strands.count(strand => catches(tie, strand)) < 20)
   claim if result is some(bundle) { bundle.tie() == tie }
+
+  // The tail is never an average of hair from both sides of a parting.
+  claim before average_tail(followed, _) { go_one_way(followed, patches) }
 
   caught = strands.filter(strand => catches(tie, strand))
   if caught.size < fewest_strands { return none }
@@ -109,6 +113,16 @@ pub fn Bundle.plan(tie: Tie, strands: [Strand]) -> Bundle? {
   }
 
   Bundle { kind: tie.kind, top, end, spine }
+}
+
+spec fn go_one_way(strands: [Strand], patches: Patches) -> Bool {
+  every one in strands {
+    every other in strands {
+      every a in one.guides {
+        every b in other.guides { not patches.are_opposed(a, b) }
+      }
+    }
+  }
 }
 
 // The way that the strands go on after passing a tie, starting from the tie.

@@ -44,8 +44,9 @@ test "a tie catches hair that passes within 52 of it, and goes on for 14 more" {
 
 test "a tie needs 20 strands, not counting those out of its reach" {
   far = List.filled(30, hanging(60.0, 200))
-  expect Bundle.plan(tie_at_100, far + List.filled(19, hanging(0.0, 200))) is none
-  expect Bundle.plan(tie_at_100, far + List.filled(20, hanging(0.0, 200))) is not none
+  patches = tied([]).patches
+  expect Bundle.plan(tie_at_100, far + List.filled(19, hanging(0.0, 200)), patches) is none
+  expect Bundle.plan(tie_at_100, far + List.filled(20, hanging(0.0, 200)), patches) is not none
 }
 
 test "a braid has three plaits that cross its middle, and a second band near its tip" {
@@ -66,7 +67,7 @@ test "a braid has three plaits that cross its middle, and a second band near its
 test "the curves pass through the bands by themselves, so no strand has a kink" {
   loose = tied([])
   for tie in [left_tie, right_braid] {
-    planned = Bundle.plan(tie, loose.strands) else panic("nothing was caught")
+    planned = Bundle.plan(tie, loose.strands, loose.patches) else panic("nothing was caught")
     expect loose.strands.all(strand => planned.holds(planned.route(strand)))
   }
 }

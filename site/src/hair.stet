@@ -142,7 +142,7 @@ fn Hair.gather(edit self, tie: Tie) {
     bundle.tie() == tie or any earlier in old @bundles { earlier.tie() == bundle.tie() }
   }
 
-  planned = Bundle.plan(tie, @strands) else return
+  planned = Bundle.plan(tie, @strands, @patches) else return
   number = @bundles.size
   @bundles.push(planned)
   @strands = @strands.map(strand => if catches(tie, strand) {

@@ -271,3 +271,18 @@ test "a tie between locks that stick out both ways doesn't shrink them to a stub
   hair = Hair.grow(Style { locks: [mirrored(right), right], ties: [tie] })
   expect path_length(hair.bundles[0].spine) > 200.0
 }
+
+test "a tie on any parting has a tail that falls to a side, about as long as the hair there" (
+  left: Arch,
+  right: Arch,
+  at: Crown,
+  kind: TieKind,
+) {
+  set_time_limit(120s)
+  locks = [mirrored(left.falling_right(left.start)), right.falling_right(right.start)]
+  tie = Tie { at: Spot { x: at.x, y: at.y }, kind }
+  spine = Hair.grow(Style { locks, ties: [tie] }).bundles[0].spine
+  expect spine[spine.size - 1].x.abs() > 80.0
+  shortest = min(path_length(Guide(locks[0]).path), path_length(Guide(locks[1]).path))
+  expect path_length(spine) > 0.6 * shortest
+}

@@ -62,6 +62,17 @@ pub fn Patches.are_parted(self, a: Int, b: Int) -> Bool {
   @are_neighbors(a, b) and are_opposite(@courses[a], @courses[b])
 }
 
+// Whether two guides go opposite ways, neighbors or not. A tie can gather hair from far apart.
+pub fn Patches.are_opposed(self, a: Int, b: Int) -> Bool {
+  claim result
+    == (@courses.get(a) is some(one)
+      and @courses.get(b) is some(other)
+      and (pull_apart(one, other) or pull_apart(other, one)))
+  claim if @are_parted(a, b) { result }
+
+  @courses.get(a) is some(one) and @courses.get(b) is some(other) and are_opposite(one, other)
+}
+
 // Guides that aren't neighbors never mix, since there could be a parting somewhere between them.
 pub fn Patches.can_mix(self, a: Int, b: Int) -> Bool {
   a == b or (@are_neighbors(a, b) and not @are_parted(a, b))
