@@ -32,8 +32,9 @@ It's written in Stet, whose pages are experimental. It has only been tried in Ch
 - When two locks fall to opposite sides, a root to the left of both their starts counts as nearer
   to the one that falls left, and likewise on the right. So they can start from the same spot.
 - A tie holds hair from the root to its last band. The tail beyond that is loose, and fans out.
-- A tie may gather hair from both sides of a parting. That isn't blending, so each strand keeps its
-  guides and its color, but past the tie they all go the average way of what it caught.
+- A tie may gather hair from both sides of a parting. Each strand keeps its color, and its own way
+  to the tie. The tail follows the patch with the most hair in the tie, averaged with any hair that
+  doesn't go the opposite way.
 
 ## Rules that are proved
 

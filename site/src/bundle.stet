@@ -93,7 +93,7 @@ pub fn Bundle.plan(tie: Tie, strands: [Strand], patches: Patches) -> Bundle? {
   caught = strands.filter(strand => catches(tie, strand))
   if caught.size < fewest_strands { return none }
   radius = u8((6.0 + F64(caught.size).sqrt() * 0.5).to_int_clamped(6, 20))
-  tail = average_tail(caught, tie.at.to_point())
+  tail = average_tail(choose_leaders(caught, patches), tie.at.to_point())
   var (spine, plaited) = match tie.kind {
     :ponytail => (tail, 0)
     :braid => divide_braid(tail)
@@ -113,6 +113,34 @@ pub fn Bundle.plan(tie: Tie, strands: [Strand], patches: Patches) -> Bundle? {
   }
 
   Bundle { kind: tie.kind, top, end, spine }
+}
+
+// The strands that a tail follows. Hair from both sides of a parting would average out to a stub,
+// or hang over the face. So the patch with the most hair in the tie leads, with all that agrees.
+fn choose_leaders(caught: [Strand], patches: Patches) -> List<Strand> {
+  claim go_one_way(result, patches)
+
+  var counts = Map<Int, Int>()
+  for strand in caught { counts.get_or_insert(strand.guides[0], 0) += 1 }
+
+  var leaders = List<Strand>(), followed = Set<Int>()
+  for strand in caught.sorted_by(it => -counts[it.guides[0]]) {
+    invariant every leader in leaders {
+      every a in leader.guides { followed.has(a) }
+    }
+
+    invariant every a in followed {
+      every b in followed { not patches.are_opposed(a, b) }
+    }
+
+    var widened = copy followed
+    for number in strand.guides { widened.add(number) }
+    if widened.any(a => widened.any(b => patches.are_opposed(a, b))) { continue }
+    followed = widened
+    leaders.push(strand)
+  }
+
+  leaders
 }
 
 spec fn go_one_way(strands: [Strand], patches: Patches) -> Bool {

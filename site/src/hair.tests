@@ -1,4 +1,4 @@
-import ./geometry { bearing, distance, distance_to, point, polar }
+import ./geometry { bearing, distance, distance_to, nearest, point, polar }
 import ./ideas { Idea }
 import ./samples { left_arch, left_lock, right_arch, right_lock, scribbles, spike }
 import ./style { Dye, Lock, Spot, TieKind }
@@ -272,7 +272,7 @@ test "a tie between locks that stick out both ways doesn't shrink them to a stub
   expect path_length(hair.bundles[0].spine) > 200.0
 }
 
-test "a tie on any parting has a tail that falls to a side, about as long as the hair there" (
+test "a tie on any parting has a tail that falls to a side, no shorter than all that it caught" (
   left: Arch,
   right: Arch,
   at: Crown,
@@ -283,6 +283,16 @@ test "a tie on any parting has a tail that falls to a side, about as long as the
   tie = Tie { at: Spot { x: at.x, y: at.y }, kind }
   spine = Hair.grow(Style { locks, ties: [tie] }).bundles[0].spine
   expect spine[spine.size - 1].x.abs() > 80.0
-  shortest = min(path_length(Guide(locks[0]).path), path_length(Guide(locks[1]).path))
-  expect path_length(spine) > 0.6 * shortest
+  caught = Hair.grow(Style { locks }).strands.filter(strand => catches(tie, strand))
+  tails = caught.map(it => path_length(it.path[nearest(it.path, tie.at.to_point())..]))
+  expect tails.any(tail => tail <= path_length(spine))
+}
+
+test "a tie that catches both sides of a parting goes the way of the side that it has more of" {
+  x = each(-25, 25)
+  tie = Tie { at: Spot { x, y: -100 }, kind: :ponytail }
+  hair = Hair.grow(Style { locks: [left_lock, right_lock], ties: [tie] })
+  tied = hair.strands.filter(strand => strand.bundle == 0)
+  expect tied.any(it => it.dye == :pink) and tied.any(it => it.dye == :blue)
+  expect tied.all(strand => (tip_of(strand).x < 0.0) == (x < 0))
 }
