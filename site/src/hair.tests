@@ -296,3 +296,8 @@ test "a tie that catches both sides of a parting goes the way of the side that i
   expect tied.any(it => it.dye == :pink) and tied.any(it => it.dye == :blue)
   expect tied.all(strand => (tip_of(strand).x < 0.0) == (x < 0))
 }
+
+test "locks drawn straight down from the temples leave the face clear" {
+  right = Lock.through([(80, -50), (80, each(58, 200))])
+  expect has_clear_face(Hair.grow(Style { locks: [mirrored(right), right] }))
+}
