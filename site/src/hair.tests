@@ -301,3 +301,28 @@ test "locks drawn straight down from the temples leave the face clear" {
   right = Lock.through([(80, -50), (80, each(58, 200))])
   expect has_clear_face(Hair.grow(Style { locks: [mirrored(right), right] }))
 }
+
+// A lock that's drawn down from the scalp, and may bend at the height of the eyes.
+type Beside = Int where 72 <= it <= 130
+type Tip = Int where 30 <= it <= 280
+data Hanging { root: u16, bend: Beside, end: Beside, tip: Tip, is_left: Bool }
+type Hangings = List<Hanging> where 1 <= it.size <= 3
+
+fn Hanging.lock(self) -> Lock {
+  // The last 100 roots are the ones beside the right temple.
+  start = Spot.near(roots[599 - Int(@root % 100)].at)
+  lock = Lock.through([(start.x, start.y), (@bend, 10), (@end, @tip)])
+  if @is_left { mirrored(lock) } else { lock }
+}
+
+test "any locks that hang beside the face leave it clear" (drawn: Hangings) {
+  set_time_limit(120s)
+  expect has_clear_face(Hair.grow(Style { locks: drawn.map(it => it.lock()) }))
+}
+
+test "scribbles that stay off the face grow no hair across it" {
+  set_time_limit(120s)
+  styles = List.filled_by(500, seed => Style { locks: scribbles(u16(seed)).locks })
+  clear = styles.filter(style => style.locks.all(lock => Guide(lock).clearance >= 0.9))
+  expect clear.size > 100 and clear.all(style => has_clear_face(Hair.grow(style)))
+}
