@@ -19,10 +19,11 @@ It's written in Stet, whose pages are experimental. It has only been tried in Ch
 
 - "Before and after" means the slide. Before is on the left, with the hair settled, and After is on
   the right, with it standing up.
-- **A lock falls to a side once it has come down 30 from its peak, beside the head:** outside its
-  outline, and 50 or more from the middle. The head's radius is 100. If it falls on both sides, the
-  last one before it passes the chin counts. The limit is that a lock which droops less, or comes
-  down nearer the middle, still counts as a spike, while a spike with big loops counts as an arch.
+- **A lock falls to a side once it has come down beside the face,** 50 or more from the middle. It
+  has to be either below the eyes, or outside the head's outline and 30 below its peak. The head's
+  radius is 100. If it falls on both sides, the last one before it passes the chin counts. The limit
+  is that a lock which droops less, or comes down nearer the middle, still counts as a spike or a
+  fringe, while a spike with big loops counts as an arch.
 - A lock also sweeps left, right, out or forward, going by where it is once it's 55 from its start.
   It sweeps out if that's less than 45° from straight away from the chin, forward if it's more than
   150°, and otherwise to a side.

@@ -11,10 +11,12 @@ pub const steps = 32
 // How much of a lock decides which way it sweeps.
 const sweep_length = 55.0
 
-// A lock has fallen once it's this far below its peak, and this far to one side of the middle.
+// A lock has fallen once it's this far below its peak, or below the eyes, and this far to one side
+// of the middle.
 const least_drop = 30.0
 const least_width = 50.0
 
+const eye_level = 12.0
 const chin = point(0.0, head_radius)
 
 // Hair sets off round the head to the left or the right, out from it, or forward over the face.
@@ -104,8 +106,9 @@ fn fall_of(path: [Point]) -> Side? {
     invariant is_last_fall(fall, path, i)
 
     peak = min(peak, here.y)
-    is_beside_head = here.length() > head_radius and here.x.abs() >= least_width
-    if is_beside_head and here.y - peak >= least_drop { fall = side_of(here.x) }
+    has_drooped = here.length() > head_radius and here.y - peak >= least_drop
+    is_down_past_eyes = here.y > eye_level and here.y > peak
+    if here.x.abs() >= least_width and (has_drooped or is_down_past_eyes) { fall = side_of(here.x) }
     if here.y > chin.y { break }
   }
 
@@ -123,12 +126,14 @@ spec fn is_last_fall(fall: Side?, path: [Point], end: Int) -> Bool {
   }
 }
 
-// README.md's rule: down 30 from the peak so far, beside the head, and not yet past the chin.
+// README.md's rule: to one side, and not yet past the chin, it has come down either 30 from the
+// peak so far, outside the head, or below the eyes.
 spec fn has_fallen(path: [Point], i: Int) -> Bool {
   require 0 <= i < path.size
 
-  path[i].y - peak_before(path, i + 1) >= 30.0
-    and path[i].length() > 100.0
+  peak = peak_before(path, i + 1)
+  ((path[i].y - peak >= 30.0 and path[i].length() > 100.0)
+      or (path[i].y > 12.0 and path[i].y > peak))
     and (path[i].x <= -50.0 or path[i].x >= 50.0)
     and every j in 0..i { not (path[j].y > 100.0) }
 }
@@ -165,15 +170,16 @@ pub fn Guide.join_from(self, root: Point) -> (Int, F64) {
 pub fn Guide.follow_from(self, root: Point) -> List<Point> {
   rest = resample(@path[@join_from(root).0..], steps)
   match @course.sweep {
-    :forward => hang_beside(rest, root)
+    :forward if @course.fall is none => hang_beside(rest, root)
     :out => stand_beside(rest, root)
-    :left | :right => comb_into(rest, root)
+    :forward | :left | :right => comb_into(rest, root)
   }
 }
 
 fn progress(step: Int) -> F64 { F64(step) / F64(steps) }
 
-// A fringe hangs parallel to its guide, and ends nearly level with it.
+// A fringe hangs parallel to its guide, and ends nearly level with it. A lock that falls can't be
+// followed this way, since the hair from the middle would hang through the face.
 fn hang_beside(path: [Point], root: Point) -> List<Point> {
   offset = root - path[0]
   List.filled_by(path.size, i => path[i] + point(offset.x, offset.y * mix(1.0, 0.15, progress(i))))
@@ -182,7 +188,7 @@ fn hang_beside(path: [Point], root: Point) -> List<Point> {
 // A spike is its guide turned round the head, leaning toward it to make a tuft. A long one goes on
 // to meet its guide, or it would curl round under the chin.
 fn stand_beside(path: [Point], root: Point) -> List<Point> {
-  turn = turn_between(bearing(path[0]), bearing(root))
+  turn = turn_over_crown(path[0], root)
   lean = (turn * 0.75).clamp(-0.2, 0.2)
   rise = root.length() - path[0].length()
   length = path_length(path)
@@ -194,7 +200,7 @@ fn stand_beside(path: [Point], root: Point) -> List<Point> {
 
 // Swept hair goes round the head until it meets its guide, which keeps it off the face.
 fn comb_into(path: [Point], root: Point) -> List<Point> {
-  turn = turn_between(bearing(path[0]), bearing(root))
+  turn = turn_over_crown(path[0], root)
   rise = root.length() - path[0].length()
 
   // Hair from the crown lies on top of hair from the hairline, which gives the lock its body.
@@ -207,6 +213,10 @@ fn comb_into(path: [Point], root: Point) -> List<Point> {
     orbit(path[i], lag, mix(rise, layer, merged)) + flare * progress(i).powi(2)
   })
 }
+
+// How far round the head one point is from another. From ear to ear, the shortest turn could go
+// under the chin.
+fn turn_over_crown(from: Point, to: Point) -> F64 { bearing(to) - bearing(from) }
 
 // Moves a point round the head by `turn`, and away from it by `rise`.
 fn orbit(at: Point, turn: F64, rise: F64) -> Point { polar(bearing(at) + turn, at.length() + rise) }

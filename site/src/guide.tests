@@ -60,6 +60,13 @@ test "a fall counts just outside the head, and up to the first point past the ch
   expect fall_of([point(0.0, -95.0), point(-90.0, 100.1), point(90.0, 150.0)]) == :left
 }
 
+test "a lock that comes down past the eyes falls, even inside the head's outline" {
+  expect guide([(50, -60), (50, 12)]).course == Course { sweep: :forward }
+  expect guide([(50, -60), (50, 13)]).course == Course { sweep: :forward, fall: :right }
+  expect guide([(49, -60), (49, 13)]).course == Course { sweep: :forward }
+  expect guide([(100, 20), (180, -60)]).course == Course { sweep: :out }
+}
+
 test "a fringe falls to neither side" {
   expect guide([(-60, -70), (-65, -10)]).course == Course { sweep: :forward }
   expect guide([(20, -70), (20, 200)]).course == Course { sweep: :forward }

@@ -320,9 +320,25 @@ test "any locks that hang beside the face leave it clear" (drawn: Hangings) {
   expect has_clear_face(Hair.grow(Style { locks: drawn.map(it => it.lock()) }))
 }
 
+test "hair that's combed to one ear goes over the crown, and not under the chin" {
+  lock = Lock.through([(99, 15), each((130, 200), (200, 15))])
+  hair = Hair.grow(Style { locks: [lock] })
+  expect has_clear_face(hair)
+    and hair.strands.all(it => it.path.all(at => at.x > 0.0 or at.y < 60.0))
+}
+
+test "a short lock from an ear to the cheek leaves the face clear" {
+  right = Lock.through(each([(102, 15), (92, 39)], [(116, 22), (71, 49)]))
+  expect has_clear_face(Hair.grow(Style { locks: each([right], [mirrored(right), right]) }))
+}
+
+fn stays_off_face(lock: Lock) -> Bool {
+  Guide(lock).clearance >= 0.9 and distance_to(Guide(lock).path, point(0.0, 100.0)) >= 40.0
+}
+
 test "scribbles that stay off the face grow no hair across it" {
   set_time_limit(120s)
   styles = List.filled_by(500, seed => Style { locks: scribbles(u16(seed)).locks })
-  clear = styles.filter(style => style.locks.all(lock => Guide(lock).clearance >= 0.9))
+  clear = styles.filter(style => style.locks.all(lock => stays_off_face(lock)))
   expect clear.size > 100 and clear.all(style => has_clear_face(Hair.grow(style)))
 }
