@@ -1,4 +1,4 @@
-import test_tabs { BrowserTab, becomes_true, css }
+import test_tabs { BrowserTab, becomes_true, css, wait }
 import ./playing { is_ginger, open_page, ride, touch_the_railing }
 
 with test_tabs
@@ -75,6 +75,24 @@ test "a portrait that was already kept has the hair standing up on the right" {
   expect hair_across(tab, small, 0) == 0 and hair_across(tab, small, 1) > 0
   tab.click("Portrait 1: 3 trips down the slide")
   expect hair_across(tab, css("#portrait"), 0) == 0 and hair_across(tab, css("#portrait"), 1) > 0
+}
+
+test "a new portrait takes the place of one that was opened while the hair settled" {
+  set_time_limit(120s)
+  tab = open_page()
+  tab.click("Bob")
+  ride(tab)
+  touch_the_railing(tab)
+  tab.click("Keep playing")
+  tab.click("Long")
+  for _ in 0..2 { ride(tab) }
+  tab.click("Touch the railing")
+  tab.click("Portrait 1: 1 trip down the slide")
+  expect hair_across(tab, css("#portrait"), 1) == 0
+  wait(3s)
+  expect tab.attribute(css("#portrait"), "aria-label")
+    == "Hair settled before the slide, and standing up after 2 trips down the slide"
+  expect hair_across(tab, css("#portrait"), 1) > 0
 }
 
 // Where the ink begins and ends along a row under a print, from that print's middle. All of these
