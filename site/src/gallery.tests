@@ -95,6 +95,39 @@ test "a new portrait takes the place of one that was opened while the hair settl
   expect hair_across(tab, css("#portrait"), 1) > 0
 }
 
+// Here only portraits of two trips are ginger, so a picture can be checked against its description.
+fn expect_pictures_as_described(tab: BrowserTab) {
+  var photos = List.filled_by(
+    tab.count(css(".prints button")),
+    i => css(".prints > :nth-child({i + 1}) > canvas"),
+  )
+  if tab.count(css("#portrait")) > 0 { photos.push(css("#portrait")) }
+  for photo in photos {
+    expect (hair_across(tab, photo, 1) > 0) == tab.name_of(photo).contains("after 2 trips")
+  }
+}
+
+test "every picture is the one that it's described as, whatever arrives while one is open" {
+  set_time_limit(120s)
+  (tab, other) = (open_page(), open_page())
+  tab.click("Bob")
+  ride(tab)
+  touch_the_railing(tab)
+  tab.click("Keep playing")
+
+  // The newcomer is taken in this tab or another, and is new or the same again.
+  taker = if each(true, false) { tab } else { other }
+  (idea, trips) = each(("Long", 2), ("Bob", 1))
+  taker.click(idea)
+  for _ in 0..trips { ride(taker) }
+  taker.click("Touch the railing")
+  tab.click("Portrait 1: 1 trip down the slide")
+  expect_pictures_as_described(tab)
+  wait(3s)
+  expect tab.count(css(".prints button")) == trips
+  expect_pictures_as_described(tab)
+}
+
 // Where the ink begins and ends along a row under a print, from that print's middle. All of these
 // are in the saved picture's pixels.
 fn ink_along(tab: BrowserTab, print: Int, row: F64) -> (Int, Int)? {
