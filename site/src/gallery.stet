@@ -55,7 +55,7 @@ view PortraitDialog(sitting: Portrait, on.close) {
   </dialog.Dialog>
 }
 
-// A photo is painted once, when it appears.
+// A canvas is painted once, when it appears, so each sitting gets a new one.
 view Photo(sitting: Portrait, scale: F64, ...canvas) {
   fn develop(surface: HTMLCanvasElement) {
     surface.width = (photo_width * scale).round()
@@ -66,6 +66,7 @@ view Photo(sitting: Portrait, scale: F64, ...canvas) {
   }
 
   <canvas
+    key={sitting}
     role="img"
     aria-label="Hair settled before the slide, and standing up after {sitting.caption()}"
     on.mount={develop(element)}
