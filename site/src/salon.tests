@@ -61,6 +61,18 @@ test "a second finger can't end a stroke, and an interrupted one leaves no lock"
   expect tally(tab) == ["0 locks", "0 strands"]
 }
 
+test "a resting hand that the browser takes back doesn't drop the lock that's being drawn" {
+  tab = open_page()
+  move_to(tab, 0, -90)
+  tab.pointer_down()
+  move_to(tab, 0, -200)
+  (x, y) = pixel(tab, 200, 0)
+  tab.finger_down(css("#stage"), x, y)
+  tab.cancel_touch()
+  tab.pointer_up()
+  expect tally(tab) == ["1 lock", "600 strands"]
+}
+
 test "starting over can be undone and redone, and keeps the skin" {
   tab = open_page()
   tab.click("Deep skin")
