@@ -73,6 +73,33 @@ test "a resting hand that the browser takes back doesn't drop the lock that's be
   expect tally(tab) == ["1 lock", "600 strands"]
 }
 
+test "a tool ends up just the same, whatever another pointer does meanwhile" {
+  set_time_limit(120s)
+  (label, from, to) = each(("Draw", (0, -90), (0, -200)), ("Braid", (118, 0), (118, 30)))
+  is_canceled = each(false, true)
+  tab = open_page()
+  tab.click("Long")
+  tab.click(label)
+  draw(tab, [from, to])
+  undisturbed = tab.stored(:local, "style")
+  tab.click("Undo")
+  expect tab.stored(:local, "style") != undisturbed
+  move_to(tab, from.0, from.1)
+  tab.pointer_down()
+
+  // The other one comes down on the scalp, the slide, the railing and the sky.
+  for (x, y) in [(-40, -80), (-280, 260), (320, 260), (200, -100)] {
+    (left, top) = pixel(tab, x, y)
+    tab.finger_down(css("#stage"), left, top)
+    tab.finger_move(css("#stage"), left - 20.0, top - 60.0)
+    if is_canceled { tab.cancel_touch() } else { tab.finger_up() }
+  }
+
+  move_to(tab, to.0, to.1)
+  tab.pointer_up()
+  expect tab.stored(:local, "style") == undisturbed and tab.count(css(".toast")) == 0
+}
+
 test "starting over can be undone and redone, and keeps the skin" {
   tab = open_page()
   tab.click("Deep skin")
