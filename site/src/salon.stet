@@ -43,10 +43,16 @@ pub fn drag(pointer: Int, to: Point) {
 }
 
 pub fn release(pointer: Int) {
-  finished = @gesture else return
-  if finished.pointer != pointer { return }
-  cancel_gesture()
-  restyle(styled_by(finished.stroke)) catch mistake { explain(mistake) }
+  line = end_gesture(pointer) else return
+  restyle(styled_by(line)) catch mistake { explain(mistake) }
+}
+
+// The browser has taken a pointer back, as it does a palm that rests on the screen.
+pub fn interrupt(pointer: Int) { _ = end_gesture(pointer) }
+
+fn end_gesture(pointer: Int) -> Stroke? {
+  if @gesture?.pointer != pointer { return none }
+  @gesture.take()?.stroke
 }
 
 fn styled_by(line: Stroke) -> Style {

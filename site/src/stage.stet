@@ -22,7 +22,7 @@ pub view Stage() {
     on.pointerdown={if event.button == 0 { press(event.id, place_of(event)) }}
     on.pointermove={salon.drag(event.id, place_of(event))}
     on.pointerup={salon.release(event.id)}
-    on.pointercancel={salon.cancel_gesture()}
+    on.pointercancel={salon.interrupt(event.id)}
   ></canvas>
 }
 
