@@ -58,6 +58,13 @@ test "tapping the slide twice makes one trip, and charged hair can't be restyled
   expect static_of(tab) == ["No static"]
 }
 
+test "a lock can be drawn from a tip that's in front of the slide" {
+  tab = open_page()
+  tab.click("Spikes")
+  draw(tab, [(-250, 230), (-150, 0), (-60, -85)])
+  expect tally(tab)[0] == "6 locks" and not tab.is_disabled("Undo")
+}
+
 test "with reduced motion, a trip is over at once" {
   tab = open_page()
   tab.set_reduced_motion(true)
