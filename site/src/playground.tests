@@ -65,6 +65,21 @@ test "a lock can be drawn from a tip that's in front of the slide" {
   expect tally(tab)[0] == "6 locks" and not tab.is_disabled("Undo")
 }
 
+test "a lock is the same from either end, wherever on the stage its tip is" {
+  set_time_limit(120s)
+  tab = open_page()
+  for x in [-300, -150, 150, 300] {
+    for y in [-200, 50, 250] {
+      draw(tab, [(0, -90), (x, y)])
+      from_root = tab.stored(:local, "style")
+      tab.click("Undo")
+      draw(tab, [(x, y), (0, -90)])
+      expect tab.stored(:local, "style") == from_root and tab.count(css(".toast")) == 0
+      tab.click("Undo")
+    }
+  }
+}
+
 test "with reduced motion, a trip is over at once" {
   tab = open_page()
   tab.set_reduced_motion(true)
