@@ -2,7 +2,9 @@
 // say that a trip or a touch leaves it as it was.
 import widgets/toasts
 import ./gallery
+import ./geometry { Point }
 import ./outing { Outing }
+import ./park { is_on_railing, is_on_slide }
 import ./portrait { Portrait }
 import ./salon
 import ./sound
@@ -36,6 +38,15 @@ pub fn touch_railing() {
 
   if @child.is_settled() { toasts.show("No static yet. Go down the slide first!") }
   @child.touch_railing()
+}
+
+// Returns false if neither the slide nor the railing is at this place.
+pub fn play_with(at: Point) -> Bool {
+  claim never uses Storage.set
+
+  if is_on_slide(at) { slide() } else if is_on_railing(at) { touch_railing() } else { return false }
+
+  true
 }
 
 task play {

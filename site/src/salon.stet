@@ -44,7 +44,12 @@ pub fn drag(pointer: Int, to: Point) {
 
 pub fn release(pointer: Int) {
   line = end_gesture(pointer) else return
-  restyle(styled_by(line)) catch mistake { explain(mistake) }
+  restyle(styled_by(line)) catch mistake {
+    // Long hair can hang in front of the slide and the railing, so they only get a line that
+    // turns out not to be a lock.
+    if mistake == :off_scalp and playground.play_with(line.path[0]) { return }
+    explain(mistake)
+  }
 }
 
 // The browser has taken a pointer back, as it does a palm that rests on the screen.

@@ -4,7 +4,6 @@ import widgets/toasts
 import ./camera { Camera }
 import ./geometry { Point, point }
 import ./paint/frame { paint_frame }
-import ./park { is_on_railing, is_on_slide }
 import ./playground
 import ./salon
 import ./scene { Scene }
@@ -29,18 +28,9 @@ pub view Stage() {
 fn press(pointer: Int, at: Point) {
   claim never uses Storage.set
 
-  if not playground.child.is_standing() { return }
-
-  // Long hair can hang in front of the slide and the railing, and has to be in reach of the tools.
-  is_using_tool =
-    playground.child.is_settled() and (salon.tool != :draw or salon.drawing is not none)
-  if is_on_slide(at) and not is_using_tool {
-    playground.slide()
-  } else if is_on_railing(at) and not is_using_tool {
-    playground.touch_railing()
-  } else if playground.child.is_settled() {
+  if playground.child.is_settled() {
     salon.press(pointer, at)
-  } else {
+  } else if playground.child.is_standing() and not playground.play_with(at) {
     toasts.show("Too much static to style! Touch the railing first.")
   }
 }
