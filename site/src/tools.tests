@@ -25,6 +25,12 @@ test "a tie falls out when its hair has gone" {
   expect without_empty_ties(Style { ..both, locks: [right_lock] }).ties == [right_braid]
 }
 
+test "a tie can be added to a style that was saved with one that now has no hair" {
+  emptied = Tie { at: Spot { x: 0, y: 150 }, kind: :ponytail }
+  saved = Style { ..both, ties: [emptied] }
+  expect add_tie(saved, left_tie.at.to_point(), :ponytail).ties == [left_tie]
+}
+
 test "every tie of a ready-made style has hair in it" {
   for idea in Idea.all {
     expect without_empty_ties(idea.style(:tan)) == idea.style(:tan)
