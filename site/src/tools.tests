@@ -66,3 +66,28 @@ test "a tap changes just one thing, and every tie that's left has hair in it" (
     expect Hair.grow(style).bundles.map(bundle => bundle.tie()) == style.ties
   }
 }
+
+fn after_tap(style: Style, tool: Tool, at: Point) -> (Style?, Mistake?) {
+  changed = {
+    if tool == :snip {
+      snip(style, at)
+    } else {
+      add_tie(style, at, if tool == :braid { :braid } else { :ponytail })
+    }
+  } catch mistake {
+    return (none, mistake)
+  }
+
+  (changed, none)
+}
+
+test "ties with no hair in them make no difference to any tap" (seed: u16, tap: Tap, extra: u8) {
+  set_time_limit(120s)
+  style = without_empty_ties(scribbles(seed))
+  far_off = Tie { at: Spot { x: 0, y: 1900 }, kind: :ponytail }
+  empties = List.filled(Int(extra) % (9 - style.ties.size), far_off)
+  path = Hair.grow(style).strands[tap.strand % 600].path
+  at = path[Int(tap.step) % path.size]
+  expect after_tap(Style { ..style, ties: empties + style.ties }, tap.tool, at)
+    == after_tap(style, tap.tool, at)
+}
