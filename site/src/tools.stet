@@ -17,9 +17,11 @@ pub table Tool | label: Str | hint: Str {
 pub fn add_tie(style: Style, at: Point, kind: TieKind) -> Style {
   claim if succeeds { result.locks == style.locks and result.skin == style.skin }
 
-  if style.ties.size == max_ties { fail Mistake.too_many_ties }
-  tied = without_empty_ties(Style { ..style, ties: style.ties + [Tie { at: Spot.near(at), kind }] })
-  if tied.ties.size <= style.ties.size { fail Mistake.nothing_to_tie }
+  // A style that an earlier version saved may have ties that catch nothing now.
+  ties = without_empty_ties(style).ties
+  if ties.size == max_ties { fail Mistake.too_many_ties }
+  tied = without_empty_ties(Style { ..style, ties: ties + [Tie { at: Spot.near(at), kind }] })
+  if tied.ties.size <= ties.size { fail Mistake.nothing_to_tie }
   tied
 }
 

@@ -1,19 +1,28 @@
-import ./geometry { point }
+import ./geometry { point, polar }
 import ./ideas { Idea }
 import ./samples { left_lock, left_tie, right_braid, right_lock, scribbles }
+import ./style { Lock }
 
 const both = Style { locks: [left_lock, right_lock], ties: [left_tie, right_braid] }
 
 expect add_tie(Style {}, point(0.0, -100.0), :braid) fails Mistake.nothing_to_tie
 expect add_tie(both, point(-118.0, 90.0), :ponytail) fails Mistake.nothing_to_tie
 
-expect add_tie(
-  Style { ties: List.filled(8, left_tie) },
-  point(0.0, 0.0),
-  :braid,
-) fails Mistake.too_many_ties
-
 expect snip(both, point(0.0, 60.0)) fails Mistake.nothing_to_snip
+
+test "a head takes eight ties, and no ninth" {
+  bearings = List.filled_by(9, i => F64(i) * 0.33 - 1.32)
+  locks = bearings.map(angle => Lock {
+    spots: [Spot.near(polar(angle, 90.0)), Spot.near(polar(angle, 500.0))],
+    dye: :brown,
+  })
+
+  var style = Style { locks }
+  for angle in bearings[..8] { style = add_tie(style, polar(angle, 400.0), :ponytail) }
+  last = polar(bearings[8], 400.0)
+  expect add_tie(style, last, :braid) fails Mistake.too_many_ties
+  expect add_tie(Style { ..style, ties: style.ties[1..] }, last, :braid).ties.size == 8
+}
 
 test "the scissors take a tie before the lock under it" {
   expect snip(both, point(-115.0, 35.0)) == Style { ..both, ties: [right_braid] }
