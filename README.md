@@ -15,6 +15,19 @@ It's written in Stet, whose pages are experimental. It has only been tried in Ch
     stet test           # needs Node 22.15 or later, and Chromium
     stet prove
 
+## Questions for the owner
+
+- **Should every lock grow some hair?** Today one grows none if other locks are nearer to every
+  root, and nothing says so. A spike from the very top of Long is an example. Such a lock also stops
+  the strands near it from blending. The page could refuse it with advice, or give each lock a share
+  of the scalp, which would change how saved styles and portraits look.
+- **May one tie hold both sides of a parting?** Today it may, and its tail goes down one side. It
+  could catch just one side, but then parted hair couldn't make a single ponytail.
+- **Should a tail be kept off the face?** Today a tie on the forehead, or one that gathers a fringe
+  with long hair, can leave its tail over an eye. It could be brushed aside, as loose hair is.
+- **Should the four tools work from the keyboard?** Today they need a pointer, so a child who has
+  only a keyboard can recolor the ready-made styles, but can't draw, tie or snip.
+
 ## Where the brief was open
 
 - "Before and after" means the slide. Before is on the left, with the hair settled, and After is on
@@ -32,7 +45,8 @@ It's written in Stet, whose pages are experimental. It has only been tried in Ch
   forward. Two locks are neighbors if the patches of scalp nearest to them touch.
 - When two locks fall to opposite sides, a root to the left of both their starts counts as nearer
   to the one that falls left, and likewise on the right. So they can start from the same spot.
-- A tie holds hair from the root to its last band. The tail beyond that is loose, and fans out.
+- A tie holds hair from the root to its last band. The tail beyond that fans out with static, but
+  can't take another tie.
 - A tie may gather hair from both sides of a parting. Each strand keeps its color, and its own way
   to the tie. The tail follows the patch with the most hair in the tie, averaged with any hair that
   doesn't go the opposite way.
@@ -46,14 +60,15 @@ beside the code that they're about.
 | Proved | Where the proof stops, and tests take over |
 |-|-|
 | **A strand never blends across a parting.** Its guides are all neighbors, with no parting between any two. They never include both one that goes left and one that goes right, or both one that sweeps out and one that sweeps forward. | Keeping the face clear, and where the parting's line is drawn. |
-| **A strand takes nothing from other guides.** Its color is that of one of its own. If the others had any other shape or color, it would grow just the same, given the same distances and partings. | That it does follow its own guides, and that their shares add up to 1. How far off the other guides are can shift those shares. |
+| **An untied strand takes nothing from other guides.** If they had any other shape or color, it would grow just the same, given the same distances and partings. Tied or not, a strand has the color of one of its own guides. | That it does follow its own guides, and that their shares add up to 1. How far off the other guides are can shift those shares. |
+| **A tie's tail is never an average of opposite ways.** No two of the strands that are averaged for it have guides that go left and right, or that sweep out and forward. The other strands in the tie do go along with them. | That some strand leads, that it's from the patch with the most hair, and that the tail follows their average. |
 | **Partings are just where the rules above put them.** Each lock's sweep and fall keep to the limits given there. Each root is in the patch of the guide that counts as nearest, two patches touch just if they have roots side by side, and neighbors are parted just if they go opposite ways. | Smoothing a drawn lock, measuring angles, how far a guide counts as being from a root, and which roots are side by side. |
 | **Every strand has one root, and the count never changes.** With any lock drawn there are exactly 600 strands, one starting at each root, under any static or wind. The build checks that the roots are all different, and on the scalp. | That every strand is painted. |
 | **A tie catches the hair that's near it.** It takes each loose strand that has a point within 52, unless the strand has such a point less than 14 from its tip, and it takes none from further off. Each bundle has at least 20 strands, and no tie is left with 20 loose ones that it could catch. | Measuring along a strand, that earlier ties choose first, what a tap of each tool does, and that an emptied tie is dropped from the style. |
 | **Tied hair stays inside its tie.** Each tied strand's own curve passes through each of its bands, with no point moved there afterward. Nothing between its root and its last band moves. | That the curve has no kink on its way in or out, and the shape of a braid. |
 | **A trip or a touch leaves the style as it was.** Neither saves a style, and no handler can while the child is moving or has static. With no static or wind, every strand lies exactly as it was styled. | That portraits and the sound setting are saved apart from the style. Another tab can still change the style at any time. |
 | **Trips add up.** Each adds exactly one, and the railing leaves none, however the time is cut into frames. | That a trip ends, and that static lifts the hair without stretching it. |
-| **A portrait reads in order.** Its first print says "Before" and "the slide", and has no static. Its second says "After", and has the static of the portrait's trips. The painter is given the first for the left and the second for the right, and uses each one's own words and static. | What lands on the canvas, that a portrait gets the right style and number of trips, the wording of that number, and the description for screen readers. |
+| **A portrait reads in order.** Its first print says "Before" and "the slide", and has no static. Its second says "After", and has the static of the portrait's trips. The painter is given the first for the left and the second for the right, and uses each one's own words and static. | What lands on the canvas, that it's painted afresh for each portrait, that a portrait gets the right style and number of trips, the wording of that number, and the description for screen readers. |
 | **The album keeps the six newest.** A new portrait comes first, and only once, and the rest keep their order. | Saving and showing them. |
 
 The claims about handlers and painting rest on Stet's model of a page, which is experimental. Page
@@ -72,8 +87,9 @@ when a save is read.
 - A tie needs 20 loose strands, and falls out if a change leaves it fewer.
 - The browser keeps the style and the six newest different portraits, but not the static.
 - Tabs share one style. A change in one shows in the others, even during a trip, and clears their Undo.
-- If the device asks for reduced motion, a trip is over at once, and the hair doesn't quiver.
-- Drawing and placing ties need a pointer. Everything else also works from the keyboard.
+- If the device asks for reduced motion, a trip is over at once and makes no sound, and the hair
+  doesn't quiver.
+- Draw, Tie, Braid and Snip need a pointer. Everything else also works from the keyboard.
 
 ## The code
 
