@@ -44,9 +44,8 @@ pub fn touch_railing() {
 pub fn play_with(at: Point) -> Bool {
   claim never uses Storage.set
 
-  if is_on_slide(at) { slide() } else if is_on_railing(at) { touch_railing() } else { return false }
-
-  true
+  if is_on_slide(at) { slide() } else if is_on_railing(at) { touch_railing() }
+  is_on_slide(at) or is_on_railing(at)
 }
 
 task play {
