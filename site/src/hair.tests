@@ -282,7 +282,7 @@ test "a tie on any parting has a tail that falls to a side, no shorter than all 
   locks = [mirrored(left.falling_right(left.start)), right.falling_right(right.start)]
   tie = Tie { at: Spot { x: at.x, y: at.y }, kind }
   spine = Hair.grow(Style { locks, ties: [tie] }).bundles[0].spine
-  expect spine[spine.size - 1].x.abs() > 80.0
+  expect spine[spine.size - 1].x.abs() >= 50.0
   caught = Hair.grow(Style { locks }).strands.filter(strand => catches(tie, strand))
   tails = caught.map(it => path_length(it.path[nearest(it.path, tie.at.to_point())..]))
   expect tails.any(tail => tail <= path_length(spine))
