@@ -1,6 +1,8 @@
 import ./geometry { bearing, distance, distance_to, nearest, point, polar }
 import ./ideas { Idea }
-import ./samples { left_arch, left_lock, right_arch, right_lock, scribbles, spike }
+import ./samples {
+  has_clear_face, left_arch, left_lock, right_arch, right_lock, scribbles, spike, tip_of,
+}
 import ./style { Dye, Lock, Spot, TieKind }
 
 test "one lock is enough for a full head, and none leaves it bald" {
@@ -82,30 +84,6 @@ test "redrawing the lock on one side of a parting doesn't move a strand on the o
   on_the_left = List.filled_by(600, i => i).filter(i => roots[i].at.x < -20.0)
   expect on_the_left.size > 150 and on_the_left.all(i => first.strands[i] == second.strands[i])
 }
-
-fn distance_to_stretch(from: Point, to: Point, target: Point) -> F64 {
-  direction = (to - from).normalize() else return distance(from, target)
-  along = (target - from).dot(direction).clamp(0.0, distance(from, to))
-  distance(from + direction * along, target)
-}
-
-// The eyes, the nose, the mouth and the chin.
-const features = [
-  point(-35.0, 12.0), point(35.0, 12.0), point(0.0, 36.0), point(0.0, 65.0), point(0.0, 100.0),
-]
-
-fn has_clear_face(hair: Hair) -> Bool {
-  for strand in hair.strands {
-    for i in 1..strand.path.size {
-      (from, to) = (strand.path[i - 1], strand.path[i])
-      if features.any(feature => distance_to_stretch(from, to, feature) <= 14.0) { return false }
-    }
-  }
-
-  true
-}
-
-fn tip_of(strand: Strand) -> Point { strand.path[strand.path.size - 1] }
 
 test "two arches are parted, and each side follows its own" {
   hair = Hair.grow(Style { locks: [left_arch, right_arch] })

@@ -1,5 +1,6 @@
 import ./geometry { path_length }
 import ./hair { Hair }
+import ./samples { fingerprint }
 
 // These figures were read from styles that looked right. If one changes, look at that style again.
 // They're the points on its partings, its blended strands, its tied strands and its total length.
@@ -17,4 +18,16 @@ test measure {
   :pigtails => (12, 0, 600, "167448")
   :braids   => (5, 507, 441, "167286")
   :curls    => (12, 0, 0, "238137")
+}
+
+fn fingerprint_of(idea: Idea) -> u32 { fingerprint(idea.style(:tan)) }
+
+// Every strand keeps its path, its color and its tie.
+test fingerprint_of {
+  :long     => 3416557604
+  :bob      => 3876385582
+  :spikes   => 2033306322
+  :pigtails => 132598908
+  :braids   => 2220579585
+  :curls    => 404172662
 }

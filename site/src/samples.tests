@@ -1,8 +1,10 @@
-// Locks and ties that the tests share. The first two locks mirror each other, and part down the
-// middle.
+// Locks, ties and measures that the tests share. The first two locks mirror each other, and part
+// down the middle.
 import random
-import ./geometry { Point, polar }
+import ./geometry { Point, distance, point, polar }
+import ./hair { Hair }
 import ./scalp { roots }
+import ./strand { Strand }
 import ./style { Dye, Lock, Spot, Style, Tie, TieKind }
 
 pub const left_lock = Lock.through([(-4, -95), (-70, -85), (-112, -20), (-120, 180)], dye: :pink)
@@ -40,3 +42,40 @@ pub fn scribbles(seed: u16) -> Style {
 
   scribbled
 }
+
+// A number that changes if any strand moves by a hundredth, or has another color or tie.
+pub fn fingerprint(style: Style) -> u32 {
+  var hash: u32 = 0
+  for strand in Hair.grow(style).strands {
+    places = strand.path.flat_map(at => [at.x, at.y]).map(it => (it * 100.0).round())
+    numbers = places.map(it => it.to_int() else panic("a strand is nowhere"))
+    for number in numbers + [Int(strand.dye), strand.bundle else -1] {
+      hash = hash *% 16777619 +% u32.wrap(number)
+    }
+  }
+
+  hash
+}
+
+pub fn tip_of(strand: Strand) -> Point { strand.path[strand.path.size - 1] }
+
+fn distance_to_stretch(from: Point, to: Point, target: Point) -> F64 {
+  direction = (to - from).normalize() else return distance(from, target)
+  along = (target - from).dot(direction).clamp(0.0, distance(from, to))
+  distance(from + direction * along, target)
+}
+
+// The eyes, the nose, the mouth and the chin.
+pub const features = [
+  point(-35.0, 12.0), point(35.0, 12.0), point(0.0, 36.0), point(0.0, 65.0), point(0.0, 100.0),
+]
+
+pub fn is_over_face(path: [Point]) -> Bool {
+  for i in 1..path.size {
+    if features.any(it => distance_to_stretch(path[i - 1], path[i], it) <= 14.0) { return true }
+  }
+
+  false
+}
+
+pub fn has_clear_face(hair: Hair) -> Bool { not hair.strands.any(it => is_over_face(it.path)) }
