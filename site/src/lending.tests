@@ -1,0 +1,55 @@
+import ./geometry { distance_to, point }
+import ./hair { Hair }
+import ./ideas { Idea }
+import ./samples { has_clear_face, tip_of }
+import ./scalp { roots }
+import ./strand { Survey }
+import ./style { Dye, Lock, Style }
+import ./tools { snip }
+
+const long = Idea.long.style(:tan)
+const top_spike = Lock.through([(0, -100), (0, -200)], dye: :blue)
+
+// The locks whose own this strand is: it has their color, and blends none that's nearer.
+fn owners_of(hair: Hair, i: Int) -> List<Int> {
+  (strand, distances) = (hair.strands[i], Survey(roots[i].at, hair.guides).distances)
+  strand.guides.filter(number => {
+    hair.guides[number].dye == strand.dye
+      and strand.guides.all(other => distances[number] <= distances[other])
+  })
+}
+
+fn own_counts(hair: Hair) -> List<Int> {
+  var counts = List.filled(hair.guides.size, 0)
+  for i in 0..hair.strands.size {
+    for number in owners_of(hair, i) { counts[number] += 1 }
+  }
+
+  counts
+}
+
+test "a spike from the very top of Long grows hair, and snipping it gives back Long" {
+  style = long.with_lock(top_spike)
+  hair = Hair.grow(style)
+  (blue, ginger) =
+    (hair.strands.filter(it => it.dye == :blue), hair.strands.filter(it => it.dye == :ginger))
+  expect blue.size == 12 and ginger.size == 588
+  expect blue.all(it => tip_of(it).y < -175.0 and it.path.all(at => at.x.abs() < 20.0))
+  expect ginger.all(it => tip_of(it).y > 150.0 and tip_of(it).x * it.path[0].x > 0.0)
+  expect snip(style, point(0.0, -180.0)) == long
+}
+
+test "a lock just outside Long's hair grows hair, which follows it down the side" {
+  lock = Lock.through([(20, -112), (90, -100), (140, -40), (165, 120)], dye: :blue)
+  hair = Hair.grow(long.with_lock(lock))
+  blue = hair.strands.filter(it => it.dye == :blue)
+  expect blue.size == 12 and has_clear_face(hair)
+  expect blue.all(it => tip_of(it).y > 70.0 and distance_to(hair.guides[2].path, tip_of(it)) < 45.0)
+}
+
+test "the same line drawn 24 times grows hair for each" {
+  locks = List.filled_by(24, i => Lock.through([(0, -90), (0, -200)], dye: Dye.all[i / 3]))
+  hair = Hair.grow(Style { locks })
+  expect hair.strands.size == 600 and own_counts(hair) == [324] + List.filled(23, 12)
+  expect Dye.all.all(dye => hair.strands.count(it => it.dye == dye) >= 36)
+}
