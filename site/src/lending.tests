@@ -1,10 +1,10 @@
-import ./geometry { distance_to, point }
+import ./geometry { distance_to, point, polar }
 import ./hair { Hair }
 import ./ideas { Idea }
 import ./samples { has_clear_face, tip_of }
 import ./scalp { roots }
 import ./strand { Survey }
-import ./style { Dye, Lock, Style }
+import ./style { Dye, Lock, Spot, Style }
 import ./tools { snip }
 
 const long = Idea.long.style(:tan)
@@ -52,4 +52,30 @@ test "the same line drawn 24 times grows hair for each" {
   hair = Hair.grow(Style { locks })
   expect hair.strands.size == 600 and own_counts(hair) == [324] + List.filled(23, 12)
   expect Dye.all.all(dye => hair.strands.count(it => it.dye == dye) >= 36)
+}
+
+// A straight lock from the scalp or the slack round it. There are few, so they're often the same.
+type Place = Int where -3 <= it <= 3
+type Height = Int where 0 <= it <= 2
+data Line { around: Place, height: Height, lean: Place, dye: Dye }
+type Lines = List<Line> where 1 <= it.size <= 24
+
+fn Line.lock(self) -> Lock {
+  angle = F64(@around) * 0.5
+  start = polar(angle, 78.0 + F64(@height) * 22.0)
+  Lock { spots: [Spot.near(start), Spot.near(start + polar(angle + F64(@lean), 120.0))], dye: @dye }
+}
+
+fn crowded(lines: [Line], count: Size) -> Hair {
+  Hair.grow(Style { locks: List.filled_by(count, i => lines[i % lines.size].lock()) })
+}
+
+test "every lock has 12 strands of its own, however they crowd each other" (
+  lines: Lines,
+  is_full: Bool,
+) {
+  set_time_limit(120s)
+  hair = crowded(lines, if is_full { 24 } else { lines.size })
+  expect own_counts(hair).all(count => count >= 12)
+  expect hair.strands.map(strand => strand.path[0]) == roots.map(root => root.at)
 }
