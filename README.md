@@ -17,10 +17,6 @@ It's written in Stet, whose pages are experimental. It has only been tried in Ch
 
 ## Questions for the owner
 
-- **Should every lock grow some hair?** Today one grows none if other locks are nearer to every
-  root, and nothing says so. A spike from the very top of Long is an example. Such a lock also stops
-  the strands near it from blending. The page could refuse it with advice, or give each lock a share
-  of the scalp, which would change how saved styles and portraits look.
 - **May one tie hold both sides of a parting?** Today it may, and its tail goes down one side. It
   could catch just one side, but then parted hair couldn't make a single ponytail.
 - **Should a tail be kept off the face?** Today a tie on the forehead, or one that gathers a fringe
@@ -45,6 +41,10 @@ It's written in Stet, whose pages are experimental. It has only been tried in Ch
   forward. Two locks are neighbors if the patches of scalp nearest to them touch.
 - When two locks fall to opposite sides, a root to the left of both their starts counts as nearer
   to the one that falls left, and likewise on the right. So they can start from the same spot.
+- **Every lock has at least 12 strands of its own,** which have its color and follow it at least as
+  much as any other lock. One that would be short is lent the roots nearest to its start that the
+  others can spare, and older locks choose first. A lent strand follows just that lock. It stays in
+  the patch that it was in, so no other strand changes, but a parting's line goes round it.
 - A tie holds hair from the root to its last band. The tail beyond that fans out with static, but
   can't take another tie.
 - A tie may gather hair from both sides of a parting. Each strand keeps its color, and its own way

@@ -3,6 +3,7 @@ import ./bundle { Bundle, catches }
 import ./charge { Forces, pose }
 import ./geometry { Point, path_length }
 import ./guide { Guide }
+import ./lending { lend_roots, own_count }
 import ./parting { Patches }
 import ./scalp { adjacent_roots, roots }
 import ./strand { Strand, Survey }
@@ -20,9 +21,21 @@ pub type Hair {
   // Unless the head is bald, each root has exactly one strand, and each strand starts at its root.
   claim @strands.size == if @guides.is_empty() { 0 } else { roots.size }
   claim every i, strand in @strands { identical(strand.path[0], roots[i].at) }
-  // A strand's first guide is its nearest, so its root is in that guide's patch.
+  // Every lock has at least 12 strands of its own, and is lent no more roots than that takes.
+  claim every number in 0..@guides.size { own_count(@strands, number) >= 12 }
+  claim every strand in @strands {
+    if strand.is_lent {
+      strand.guides.size == 1 and own_count(@strands, strand.guides[0]) == 12
+    }
+  }
+  claim every strand in @strands {
+    every number in strand.owners {
+      strand.guides.has(number) and @guides.get(number)?.dye == strand.dye
+    }
+  }
+  // Unless its root is lent, a strand's first guide is its nearest, whose patch the root is in.
   claim every i, strand in @strands {
-    strand.guides.first() == Survey(roots[i].at, @guides).nearest_first.first()
+    strand.is_lent or strand.guides.first() == Survey(roots[i].at, @guides).nearest_first.first()
   }
   // A strand has the color of a guide that it blends, whether it's tied or not.
   claim every strand in @strands {
@@ -31,7 +44,12 @@ pub type Hair {
   // A strand is just as it grew, so `other_guides_are_ignored` is true of it, unless a tie has
   // caught it. A tie leaves no hair loose that it could have caught.
   claim every i, strand in @strands {
-    grown = Strand.grow(roots[i], Survey(roots[i].at, @guides), @guides, @patches)
+    grown = if strand.is_lent {
+      Strand.lend(roots[i], strand.guides[0], @guides, @patches)
+    } else {
+      Strand.grow(roots[i], Survey(roots[i].at, @guides), @guides, @patches)
+    }
+
     match strand.bundle {
       none => identical(strand, grown)
       some(number) => number < @bundles.size
@@ -46,7 +64,7 @@ pub type Hair {
   claim every number in 0..@bundles.size { @strands.count(strand => strand.bundle == number) >= 20 }
   // The partings go by the guides' own courses, and by the patches that really touch.
   claim @patches.courses == @guides.map(guide => guide.course)
-  claim @guides.is_empty() or touch_as_listed(@patches, nearest_guides(@strands))
+  claim @guides.is_empty() or touch_as_listed(@patches, nearest_guides(@guides))
   // The guides that a strand blends are all neighbors, with no parting between any two.
   claim every strand in @strands {
     every a in strand.guides {
@@ -122,10 +140,10 @@ fn Hair.grow_loose(take guides: List<Guide>) -> Hair {
   surveys = roots.map(root => Survey(root.at, guides))
   nearest = surveys.map(survey => survey.nearest_first[0])
   patches = find_patches(guides, nearest)
-  strands = List.filled_by(roots.size, i => Strand.grow(roots[i], surveys[i], guides, patches))
-  prove every i in 0..roots.size { strands[i].guides.first() == nearest[i] }
-  prove nearest_guides(strands) == nearest
-  parting = trace_partings(patches, nearest)
+  grown = List.filled_by(roots.size, i => Strand.grow(roots[i], surveys[i], guides, patches))
+  strands = lend_roots(grown, guides, patches)
+  prove nearest_guides(guides) == nearest
+  parting = trace_partings(patches, strands)
   Hair { guides, patches, strands, parting }
 }
 
@@ -151,7 +169,6 @@ fn Hair.gather(edit self, tie: Tie) {
     strand
   })
 
-  prove nearest_guides(@strands) == nearest_guides(old @strands)
   proof count_grows(old @strands, @strands, it => catches(tie, it), it => it.bundle == number)
   prove every earlier in 0..number { @strands.count(it => it.bundle == earlier) >= 20 } by {
     count_grows(old @strands, @strands, it => it.bundle == earlier, it => it.bundle == earlier)
@@ -186,8 +203,8 @@ fn find_patches(guides: [Guide], nearest: [Int]) -> Patches {
   }
 }
 
-spec fn nearest_guides(strands: [Strand]) -> [Int] {
-  strands.map(strand => strand.guides.first() else -1)
+spec fn nearest_guides(guides: [Guide]) -> [Int] {
+  roots.map(root => Survey(root.at, guides).nearest_first.first() else -1)
 }
 
 // Two patches are listed as touching just if they have roots side by side.
@@ -203,9 +220,10 @@ spec fn touch_as_listed(patches: Patches, nearest: [Int]) -> Bool {
   }
 }
 
-fn trace_partings(patches: Patches, nearest: [Int]) -> List<Point> {
+// The line goes by the strands and not the patches, so that it goes round lent roots.
+fn trace_partings(patches: Patches, strands: [Strand]) -> List<Point> {
   adjacent_roots
-    .filter(((a, b)) => patches.are_parted(nearest[a], nearest[b]))
+    .filter(((a, b)) => patches.are_opposed(strands[a].guides[0], strands[b].guides[0]))
     .map(((a, b)) => (roots[a].at + roots[b].at) / 2.0)
 }
 

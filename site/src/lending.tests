@@ -1,8 +1,7 @@
 import ./geometry { distance_to, point, polar }
 import ./hair { Hair }
 import ./ideas { Idea }
-import ./samples { has_clear_face, tip_of }
-import ./scalp { roots }
+import ./samples { fingerprint, has_clear_face, left_lock, right_lock, tip_of }
 import ./strand { Survey }
 import ./style { Dye, Lock, Spot, Style }
 import ./tools { snip }
@@ -78,4 +77,36 @@ test "every lock has 12 strands of its own, however they crowd each other" (
   hair = crowded(lines, if is_full { 24 } else { lines.size })
   expect own_counts(hair).all(count => count >= 12)
   expect hair.strands.map(strand => strand.path[0]) == roots.map(root => root.at)
+}
+
+test "only a short lock is lent roots, and they're the nearest that can be spared" (lines: Lines) {
+  set_time_limit(120s)
+  hair = crowded(lines, lines.size)
+  (counts, owners) = (own_counts(hair), List.filled_by(600, i => owners_of(hair, i)))
+  spare = List.filled_by(600, i => i).filter(i => owners[i].all(number => counts[number] > 12))
+  for i, strand in hair.strands {
+    expect strand.owners == owners[i]
+    if not strand.is_lent { continue }
+    start = hair.guides[strand.guides[0]].path[0]
+    expect counts[strand.guides[0]] == 12
+    expect spare.all(other => distance(roots[other].at, start) >= distance(roots[i].at, start))
+  }
+}
+
+test "the strands that aren't lent stay as they were" {
+  (before, after) = (Hair.grow(long).strands, Hair.grow(long.with_lock(top_spike)).strands)
+  expect List.filled_by(600, i => i).count(i => before[i] == after[i]) == 588
+}
+
+// The second is the nearest lock to just 10 roots, but has an equal share in most of the others.
+test "two spikes from one spot share their hair, and need no roots lent" {
+  pink = Lock.through([(0, -92), (0, -200)], dye: :pink)
+  blue = Lock.through([(0, -92), (30, -200)], dye: :blue)
+  expect fingerprint(Style { locks: [pink, blue] }) == 1994719636
+}
+
+test "a parting's line doesn't run through a spike that stands on it" {
+  locks = [left_lock, right_lock, Lock.through([(0, -110), (0, -200)])]
+  expect Hair.grow(Style { locks: locks[..2] }).parting.any(at => at.y < -96.0)
+  expect Hair.grow(Style { locks }).parting.map(at => at.y).min() is some(top) and top > -96.0
 }

@@ -7,11 +7,14 @@ import ./style { Dye }
 
 // `path` is how the strand lies at rest, from its root to its tip. Only the part after point
 // number `pinned` can move. That's the root of a loose strand, and the last band of a tied one.
+// `owners` has the guides of its own color that it follows at least as much as any other.
 pub data Strand {
   path: List<Point>,
   guides: List<Int>,
   dye: Dye,
   quirks: Quirks,
+  owners: List<Int> = [],
+  is_lent: Bool = false,
   pinned: Size = 0,
   bundle: Size? = none,
 } where pinned < path.size
@@ -76,7 +79,16 @@ pub fn Strand.grow(root: Root, survey: Survey, guides: [Guide], patches: Patches
   blend = weigh(chosen, survey, guides)
   var path: List<Point> = [root.at]
   path.extend(shape(blend, root)[1..])
-  Strand { path, guides: chosen, dye: pick_dye(blend, root.quirks.dye), quirks: root.quirks }
+  dye = pick_dye(blend, root.quirks.dye)
+  Strand { path, guides: chosen, dye, quirks: root.quirks, owners: find_owners(chosen, blend, dye) }
+}
+
+// The strand of a root that's lent to one guide, which grows as if there were no others.
+pub fn Strand.lend(root: Root, number: Int, guides: [Guide], patches: Patches) -> Strand {
+  claim result.guides == [number] and result.owners == [number] and result.is_lent
+
+  alone = Survey { distances: List.filled(guides.size, 0.0), nearest_first: [number] }
+  Strand { ..Strand.grow(root, alone, guides, patches), is_lent: true }
 }
 
 // A strand takes nothing from a guide that isn't in its list. Such a guide could have any other
@@ -157,6 +169,18 @@ fn pick_dye(blend: [Influence], luck: F64) -> Dye {
   }
 
   blend[0].guide.dye
+}
+
+// Two locks from the same spot can have equal shares, so a strand may have several owners.
+fn find_owners(chosen: [Int], blend: [Influence], dye: Dye) -> List<Int> {
+  var owners = List<Int>()
+  for i, mine in blend {
+    if mine.guide.dye == dye and not blend.any(other => other.share > mine.share) {
+      owners.push(chosen[i])
+    }
+  }
+
+  owners
 }
 
 // Trims a strand a little, and lets its tip stray, so that no two are quite alike.
