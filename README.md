@@ -19,8 +19,6 @@ It's written in Stet, whose pages are experimental. It has only been tried in Ch
 
 - **May one tie hold both sides of a parting?** Today it may, and its tail goes down one side. It
   could catch just one side, but then parted hair couldn't make a single ponytail.
-- **Should a tail be kept off the face?** Today a tie on the forehead, or one that gathers a fringe
-  with long hair, can leave its tail over an eye. It could be brushed aside, as loose hair is.
 - **Should the four tools work from the keyboard?** Today they need a pointer, so a child who has
   only a keyboard can recolor the ready-made styles, but can't draw, tie or snip.
 
@@ -50,6 +48,17 @@ It's written in Stet, whose pages are experimental. It has only been tried in Ch
 - A tie may gather hair from both sides of a parting. Each strand keeps its color, and its own way
   to the tie. The tail follows the patch with the most hair in the tie, averaged with any hair that
   doesn't go the opposite way.
+- **Ties leave a clear face clear,** while there's no static. It's clear if no strand comes within 14
+  of the eyes (±35, 12), nose (0, 36), mouth (0, 65) or chin (0, 100). Places are measured from the
+  middle of the head, with y going down.
+  - A tail or a braid that would cover the face is brushed to the nearer side, in one curve that ends
+    up hanging straight down. That's the tie's side, but on the forehead within 24 of the middle, it
+    also goes by where the tail would pass the nose. The tie keeps its place and its strands.
+  - It keeps its length to within a tenth, measured down its middle. It loses any curls, and single
+    strands may gain or lose more than that.
+  - Hair that would be pulled over the face on its way to a tie goes round it.
+  - A tail stays as it lies if it's clear already, if its tie is less than 60 from any of the five
+    places, or if any of the hair in it covered the face when it was loose.
 
 ## Rules that are proved
 

@@ -1,10 +1,11 @@
 import random
-import ./bundle { catches }
 import ./charge { Forces }
-import ./geometry { distance, point, polar }
+import ./geometry { bearing, distance, distance_to, path_length, polar, turn_between }
 import ./hair { Hair }
 import ./ideas { Idea }
-import ./samples { features, fingerprint, has_clear_face, is_over_face, scribbles, tip_of }
+import ./samples {
+  features, fingerprint, has_clear_face, is_over_face, left_lock, scribbles, tip_of,
+}
 import ./style { Coordinate, Lock, Spot, Style, Tie, TieKind }
 
 const long = Idea.long.style(:tan)
@@ -42,11 +43,25 @@ test "a tail that's clear, a tie near an eye, and hair drawn over the face are l
   expect fingerprint(tied(over_face, 20, -70)) == 1489662128
 }
 
-// A ready-made style, a fringed one or a scribble, with no ties.
+// A style with no ties: ready-made, scribbled, or with a lock that skirts an eye and the chin.
 fn untied(seed: u16) -> Style {
-  if seed % 2 == 1 { return Style { locks: scribbles(seed).locks } }
   choices = Idea.all.map(idea => Style { locks: idea.style(:tan).locks }) + [fringed]
-  choices[Int(seed / 2) % choices.size]
+  match seed % 3 {
+    0 => choices[Int(seed / 3) % choices.size]
+    1 => Style { locks: scribbles(seed).locks }
+    else => Style { locks: [left_lock, skirting(seed)] }
+  }
+}
+
+fn skirting(seed: u16) -> Lock {
+  var rng = random.new(seed)
+  Lock.through([
+    (rng.between(30, 80), -55),
+    (rng.between(75, 110), 0),
+    (rng.between(45, 100), rng.between(60, 170)),
+    (rng.between(-120, 80), rng.between(150, 220)),
+    (rng.between(-140, 140), rng.between(60, 300)),
+  ])
 }
 
 // A tap somewhere all round the face, from 60 to 120 away from the nearest feature.
@@ -65,4 +80,63 @@ test "a clear face stays clear, whatever ties are tapped 60 or more from its fea
   if not has_clear_face(Hair.grow(style)) { return }
   for _ in 0..rng.between(1, 8) { style.ties.push(tap_round_face(edit rng)) }
   expect count_over_face(style) == 0
+}
+
+fn sharpest_turn(path: [Point]) -> F64 {
+  var sharpest = 0.0
+  for i in 2..path.size {
+    turn = turn_between(bearing(path[i - 1] - path[i - 2]), bearing(path[i] - path[i - 1]))
+    sharpest = max(sharpest, turn.abs().to_degrees())
+  }
+
+  sharpest
+}
+
+fn mean_tail_length(style: Style) -> F64 {
+  held = Hair.grow(style).strands.filter(strand => strand.bundle == 0)
+  held.sum(strand => path_length(strand.path[14..])) / F64(held.size)
+}
+
+// The lengths are those of the same tails when they lay over the face.
+test "a brushed tail's strands are about as long as they were" {
+  (style, before) = each(
+    (tied(fringed, 25, -65), 116.7),
+    (tied(Idea.bob.style(:tan), 25, -70, kind: :braid), 90.6),
+    (tied(long, 0, -55), 333.9),
+  )
+  expect mean_tail_length(style).is_near(before, before / 10.0)
+}
+
+test "a brushed tail hangs on its tie's side, in one smooth piece that stays out from the chin" {
+  set_time_limit(120s)
+  (base, y) = (each(long, fringed, Idea.bob.style(:tan)), each(-50, -65, -80))
+  for x in [-50, -25, 0, 25, 50] {
+    hair = Hair.grow(tied(base, x, y))
+    bundle = hair.bundles[0]
+    if bundle.lie != :brushed { continue }
+    side = bundle.spine[20].x.sign()
+    expect F64(x) * side >= 0.0 and sharpest_turn(bundle.spine) < 15.0
+    for strand in hair.strands.filter(it => it.bundle == 0) {
+      tail = strand.path[14..]
+      expect sharpest_turn(tail) < 45.0 and tail.all(at => at.y < 12.0 or at.x * side > 50.0)
+      expect tail.all(at => distance_to(bundle.spine, at) < 3.5 * F64(bundle.top.radius))
+    }
+  }
+}
+
+test "a tail is brushed even if other hair was drawn over the face" {
+  over_eye = Lock.through([(-75, -45), (-30, 20)])
+  hair = Hair.grow(tied(Style { ..fringed, locks: fringed.locks + [over_eye] }, 45, -60))
+  expect not has_clear_face(hair) and hair.bundles[0].lie == :brushed
+  expect not hair.strands.any(strand => strand.bundle == 0 and is_over_face(strand.path))
+}
+
+test "hair that a tie would pull across the face on its way there goes smoothly round it" {
+  (seed, x, y) = each((134, -78, 110), (962, -64, 128), (2669, -61, 89))
+  style = untied(u16(seed))
+  (loose, hair) = (Hair.grow(style), Hair.grow(tied(style, x, y)))
+  expect has_clear_face(loose) and has_clear_face(hair) and hair.bundles[0].lie == :clear
+  expect hair.strands.all(
+    strand => strand.bundle is none or sharpest_turn(strand.path[..=14]) < 90.0
+  )
 }

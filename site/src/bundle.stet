@@ -1,5 +1,7 @@
 // Ties and braids, which gather loose strands and pass them through bands.
 import math { tau }
+import ./brushing { brush, brushing_angles, has_room, steer }
+import ./face { covers_face, is_away_from_face }
 import ./geometry {
   Point, direction_of, distance, distance_to, ease, is_unit, mix, nearest, path_length, point,
   resample,
@@ -40,6 +42,10 @@ pub fn Band.holds(self, at: Point) -> Bool {
   x * x + y * y <= F64(@radius) * F64(@radius)
 }
 
+// A tail is clear of the face by itself, or is brushed off it, unless its tie or some of its hair
+// was put there on purpose.
+pub type Lie = clear | brushed | on_purpose
+
 // `spine` is the middle of the hair from the top band onward. A braid is plaited from `top` to
 // `end`, and a ponytail has just one band, which is both.
 pub type Bundle {
@@ -47,6 +53,7 @@ pub type Bundle {
   pub readonly top: Band,
   pub readonly end: Band,
   pub readonly spine: List<Point>,
+  pub readonly lie: Lie,
 }
   claim @top.step == lead_steps and (@top.step < @end.step or identical(@top, @end))
   // The spine goes through the middle of both bands, and on past the last.
@@ -94,6 +101,45 @@ pub fn Bundle.plan(tie: Tie, strands: [Strand], patches: Patches) -> Bundle? {
   if caught.size < fewest_strands { return none }
   radius = u8((6.0 + F64(caught.size).sqrt() * 0.5).to_int_clamped(6, 20))
   tail = average_tail(choose_leaders(caught, patches), tie.at.to_point())
+  if not is_away_from_face(tie.at.to_point()) or caught.any(strand => covers_face(strand.path)) {
+    return Bundle.along(tail, tie, radius, :on_purpose)
+  }
+
+  Bundle.off_face(tail, tie, radius, caught)
+}
+
+fn Bundle.off_face(tail: [Point], tie: Tie, radius: Radius, caught: [Strand]) -> Bundle {
+  claim result.tie() == tie
+
+  unbrushed = Bundle.along(tail, tie, radius, :clear)
+  if not caught.any(strand => covers_face(unbrushed.tail_of(strand))) { return unbrushed }
+  angles = brushing_angles(tail, F64(radius) * widest(tie.kind))
+
+  // Strands are shorter in a sleek tail than in a wide or a curly one, so it hangs a little lower.
+  length = path_length(unbrushed.spine)
+  trial = Bundle.along(brush(tail, angles[0], length), tie, radius, :brushed)
+  stretch = (unbrushed.hair_length(caught) / trial.hair_length(caught)).clamp(1.0, 1.08)
+  for angle in angles {
+    brushed = Bundle.along(brush(tail, angle, length * stretch), tie, radius, :brushed)
+    if caught.all(strand => has_room(brushed.tail_of(strand))) { return brushed }
+  }
+
+  panic("a tail that sets off away from the face has room")
+}
+
+fn Bundle.hair_length(self, strands: [Strand]) -> F64 {
+  strands.sum(strand => path_length(@tail_of(strand)))
+}
+
+// About how far a tail reaches to either side of its spine, in radii of its band.
+table widest(kind: TieKind) -> F64 {
+  :ponytail => 2.9
+  :braid    => 1.7
+}
+
+fn Bundle.along(tail: [Point], tie: Tie, radius: Radius, lie: Lie) -> Bundle {
+  claim result.tie() == tie and result.lie == lie
+
   var (spine, plaited) = match tie.kind {
     :ponytail => (tail, 0)
     :braid => divide_braid(tail)
@@ -104,7 +150,7 @@ pub fn Bundle.plan(tie: Tie, strands: [Strand], patches: Patches) -> Bundle? {
   spine[plaited] = end_center.to_point()
   spine[0] = tie.at.to_point()
   top = Band { center: tie.at, radius, step: lead_steps, direction: direction_at(spine, 0) }
-  if plaited <= 0 { return Bundle { kind: tie.kind, top, end: top, spine } }
+  if plaited <= 0 { return Bundle { kind: tie.kind, top, end: top, spine, lie } }
   end = Band {
     center: end_center,
     radius: radius - radius / 4,
@@ -112,7 +158,7 @@ pub fn Bundle.plan(tie: Tie, strands: [Strand], patches: Patches) -> Bundle? {
     direction: direction_at(spine, plaited),
   }
 
-  Bundle { kind: tie.kind, top, end, spine }
+  Bundle { kind: tie.kind, top, end, spine, lie }
 }
 
 // The strands that a tail follows. Hair from both sides of a parting would average out to a stub,
@@ -200,10 +246,17 @@ pub fn Bundle.holds(self, path: [Point]) -> Bool {
 fn Bundle.route(self, strand: Strand) -> List<Point> {
   claim @holds(result)
 
-  tail = List.filled_by(@spine.size, i => @beside_spine(strand, i))
-  lead = resample(strand.path[..=nearest(strand.path, @spine[0])], lead_steps)
-  pull = tail[0] - lead[lead_steps]
-  List.filled_by(lead_steps, i => lead[i] + pull * (F64(i) / F64(lead_steps)).powi(2)) + tail
+  tail = @tail_of(strand)
+  own = resample(strand.path[..=nearest(strand.path, @spine[0])], lead_steps)
+  pull = tail[0] - own[lead_steps]
+  var lead = List.filled_by(lead_steps + 1, i => own[i] + pull * (F64(i) / F64(lead_steps)).powi(2))
+  if @lie != :on_purpose and covers_face(lead) { lead = steer(own, lead) }
+  lead[..lead_steps] + tail
+}
+
+// A strand from the top band to its tip.
+fn Bundle.tail_of(self, strand: Strand) -> List<Point> {
+  List.filled_by(@spine.size, i => @beside_spine(strand, i))
 }
 
 fn Bundle.beside_spine(self, strand: Strand, i: Int) -> Point {
@@ -217,7 +270,8 @@ fn Bundle.beside_spine(self, strand: Strand, i: Int) -> Point {
   // Past the last band, the hair swells and then tapers to a ragged tip.
   along = F64(i - plaited) / F64(@spine.size - 1 - plaited)
   body = if plaited > 0 { 3.0 } else { 6.5 }
-  swell = 1.0 + body * along.sqrt() * (1.0 - along * 0.9) * min(along * 4.0, 1.0)
+  opening = if @lie == :brushed { @sleek_opening(along, body) } else { min(along * 4.0, 1.0) }
+  swell = 1.0 + body * along.sqrt() * (1.0 - along * 0.9) * opening
   trim = (@spine[i] - @spine[plaited]) * strand.quirks.length * along * 0.2
   prove if i == plaited { along == 0.0 }
   prove if i == plaited { swell == 1.0 }
@@ -225,6 +279,14 @@ fn Bundle.beside_spine(self, strand: Strand, i: Int) -> Point {
   offset = lane * swell * F64(@end.radius)
   prove if i == plaited { offset.abs() <= 0.9 * F64(@end.radius) }
   @off_spine(i, offset) - trim
+}
+
+// On a bend, a sudden swell would make a corner. So a brushed tail opens gently, and less if it's
+// short.
+fn Bundle.sleek_opening(self, along: F64, body: F64) -> F64 {
+  free = distance(@spine[@end.step - @top.step], @spine[@spine.size - 1])
+  room = free / (body * F64(@end.radius) * 1.2)
+  ease(along, -0.1, 0.45) * if 0.0 <= room < 1.0 { room } else { 1.0 }
 }
 
 // The point that's this far to one side of the spine's point number `i`.

@@ -1,7 +1,9 @@
+import ./geometry { polar }
+import ./guide { Guide }
 import ./hair { Hair }
 import ./ideas { Idea }
-import ./samples { left_lock, left_tie, right_braid, right_lock, scribbles }
-import ./scalp { roots }
+import ./samples { features, is_over_face, left_lock, left_tie, right_braid, right_lock, scribbles }
+import ./scalp { Quirks, roots }
 import ./style { Style }
 
 fn tied(ties: [Tie]) -> Hair { Hair.grow(Style { locks: [left_lock, right_lock], ties }) }
@@ -120,4 +122,46 @@ test "no strand has a kink at a band, wherever a tie or a braid is put" (
 test "a band holds what's within its radius" {
   band = Band { center: Spot { x: 10, y: 20 }, radius: 5, step: 1, direction: point(0.0, 1.0) }
   expect band.holds(point(13.0, 24.0)) and not band.holds(point(13.0, 24.1))
+}
+
+// Strands from both edges and the middle of a tail and of each plait, trimmed most and least.
+fn extremes() -> List<Strand> {
+  List.filled_by(18, i => {
+    (stray, weight) = ([0.0, 0.5, 1.0][i % 3], [0.0, 0.5, 1.0][i / 3 % 3])
+    quirks = Quirks { ..roots[0].quirks, stray, weight, length: [0.0, 1.0][i / 9] }
+    Strand { ..hanging(0.0, 1), quirks }
+  })
+}
+
+// These are the hardest tails to brush: the thickest, from the nearest ties, aimed at the nose.
+test "a tail of any length can be brushed off the face, from all round it" {
+  set_time_limit(120s)
+  (kind, strands) = (each(TieKind.ponytail, TieKind.braid), extremes())
+  for degrees in 0..360 by 3 {
+    outward = List.filled_by(
+      140,
+      far => Spot.near(point(0.0, 36.0) + polar(F64(degrees).to_radians(), F64(far))),
+    )
+    at = outward.first_where(spot => features.all(it => distance(it, spot.to_point()) >= 60.0))
+      else panic("no place for a tie")
+    for length in [1.0, 14.0, 30.0, 60.0, 100.0, 150.0, 220.0, 400.0, 620.0] {
+      aim = direction_of(point(0.0, 36.0) - at.to_point()) else panic("a tie on the nose")
+      tail = List.filled_by(21, i => at.to_point() + aim * (length * F64(i) / 20.0))
+      bundle = Bundle.off_face(tail, Tie { at, kind }, 18, strands)
+      expect not strands.any(strand => is_over_face(bundle.tail_of(strand)))
+    }
+  }
+}
+
+test "any tail that's brushed starts at its tie, and keeps its length to within a tenth" (
+  seed: u16,
+  kind: TieKind,
+) {
+  drawn = resample(Guide(scribbles(seed).locks[0]).path, 20)
+  tie = Tie { at: Spot { x: Int(seed % 81) - 40, y: -50 }, kind }
+  tail = drawn.map(at => at - drawn[0] + tie.at.to_point())
+  bundle = Bundle.off_face(tail, tie, 14, extremes())
+  if bundle.lie != :brushed { return }
+  before = path_length(Bundle.along(tail, tie, 14, :clear).spine)
+  expect bundle.spine[0] == tail[0] and path_length(bundle.spine).is_near(before, before / 10.0)
 }
