@@ -1,0 +1,77 @@
+import json
+import test_tabs { BrowserTab, TestColor, css, wait }
+import ./geometry { Point, point }
+import ./hair { Hair }
+import ./playing { is_blue, is_pink, open_page, pixel }
+import ./portrait { Portrait, frame_round }
+import ./style { Dye, Lock, Spot, Style, Tie, TieKind }
+
+fn parted(tie: Tie) -> Style {
+  locks = [
+    Lock.through([(-4, -95), (-70, -85), (-112, -20), (-120, 220)], dye: :pink),
+    Lock.through([(4, -95), (70, -85), (112, -20), (120, 220)], dye: :blue),
+  ]
+
+  Style { locks, ties: [tie] }
+}
+
+fn on_crown(kind: TieKind) -> Tie { Tie { at: Spot { x: 0, y: -100 }, kind } }
+
+// Opens the page with this style on the stage, and a portrait of it in the gallery.
+fn open_with(style: Style) -> BrowserTab {
+  tab = open_page()
+  tab.store(:local, "style", json.encode(style))
+  tab.store(
+    :local,
+    "portraits",
+    `{"portraits":[` + json.encode(Portrait { style, trips: 1 }) + "]}",
+  )
+  tab.reload()
+  wait(250ms)
+  tab
+}
+
+// Sixty places all over the first tie's tail or tuft, and as many on its plait if it has one.
+fn parts_of(hair: Hair) -> List<List<Point>> {
+  (bundle, held) = (hair.bundles[0], hair.strands.filter(strand => strand.bundle == 0))
+  (top, end, tip) = (bundle.top.step, bundle.end.step, held[0].path.size - 1)
+  spans = if top == end { [(end + 3, tip)][..] } else { [(end + 3, tip), (top + 3, end - 2)][..] }
+  spans.map(((from, to)) => {
+    List.filled_by(60, i => held[i * held.size / 60].path[from + i % (to - from)])
+  })
+}
+
+fn on_stage(tab: BrowserTab, places: [Point]) -> List<TestColor> {
+  (origin, unit) = (pixel(tab, 0, 0), pixel(tab, 1, 0).0 - pixel(tab, 0, 0).0)
+  places.map(at => tab.color_at(css("#stage"), origin.0 + at.x * unit, origin.1 + at.y * unit))
+}
+
+fn in_before_print(tab: BrowserTab, style: Style, places: [Point]) -> List<TestColor> {
+  hair = Hair.grow(style)
+  camera = frame_round(Portrait { style, trips: 1 }.prints().flat_map(it => hair.pose(it.forces)))
+  scale = tab.bounding_box(css("#portrait")).width / 1500.0
+  places.map(at => {
+    place = (point(385.0, 385.0) + (at - camera.center) * (690.0 / camera.span)) * scale
+    tab.color_at(css("#portrait"), place.x, place.y)
+  })
+}
+
+// A color shows plainly if it's at a sixth of the places.
+fn shows(colors: [TestColor], dye: Dye) -> Bool {
+  colors.count(color => if dye == :pink { is_pink(color) } else { is_blue(color) }) * 6
+    >= colors.size
+}
+
+test "a braid or a tie on a pink and blue parting shows both, on the stage and in a portrait"
+    with test_tabs {
+  set_time_limit(120s)
+  style = parted(on_crown(each(TieKind.braid, TieKind.ponytail)))
+  hair = Hair.grow(style)
+  expect [Dye.pink, :blue].map(dye => hair.strands.count(it => it.bundle == 0 and it.dye == dye))
+    == [147, 149]
+  tab = open_with(style)
+  staged = parts_of(hair).map(places => on_stage(tab, places))
+  tab.click("Portrait 1: 1 trip down the slide")
+  printed = parts_of(hair).map(places => in_before_print(tab, style, places))
+  for colors in staged + printed { expect shows(colors, :pink) and shows(colors, :blue) }
+}
