@@ -58,8 +58,16 @@ fn in_before_print(tab: BrowserTab, style: Style, places: [Point]) -> List<TestC
 
 // A color shows plainly if it's at a sixth of the places.
 fn shows(colors: [TestColor], dye: Dye) -> Bool {
-  colors.count(color => if dye == :pink { is_pink(color) } else { is_blue(color) }) * 6
-    >= colors.size
+  colors.count(color => looks_like(color, dye)) * 6 >= colors.size
+}
+
+fn looks_like(color: TestColor, dye: Dye) -> Bool {
+  match dye {
+    :pink => is_pink(color)
+    :blue => is_blue(color)
+    :green => color.g > color.r + 50 and color.g > color.b + 15
+    else => panic("these tests have no {dye.name} hair")
+  }
 }
 
 test "a braid or a tie on a pink and blue parting shows both, on the stage and in a portrait"
@@ -74,4 +82,35 @@ test "a braid or a tie on a pink and blue parting shows both, on the stage and i
   tab.click("Portrait 1: 1 trip down the slide")
   printed = parts_of(hair).map(places => in_before_print(tab, style, places))
   for colors in staged + printed { expect shows(colors, :pink) and shows(colors, :blue) }
+}
+
+// Locks in pink, blue and green that are parted, fringed, blended, and lying one under the other.
+fn mixtures() -> List<List<Lock>> {
+  sides = parted(on_crown(:braid)).locks
+  combed = Lock.through([(-60, -75), (20, -110), (115, -40), (125, 200)], dye: :green)
+  [
+    sides,
+    sides + [Lock.through([(0, -72), (0, -20)], dye: :green)],
+    [combed, Lock.through([(20, -85), (115, -40), (125, 200)], dye: :pink)],
+    [Lock { ..combed, dye: :pink }, Lock.through([(80, -45), (125, 0), (125, 200)], dye: :blue)],
+  ]
+}
+
+test "any color that's a third of a tie's hair shows in its plait and its tail" with test_tabs {
+  set_time_limit(120s)
+  (locks, kind) = (mixtures()[each(0..4)], each(TieKind.braid, TieKind.ponytail))
+  for (x, y) in [(-12, -100), (14, -100), (-30, -125), (30, -62), (112, -20)] {
+    style = Style { locks, ties: [Tie { at: Spot { x, y }, kind }] }
+    hair = Hair.grow(style)
+    held = hair.strands.filter(strand => strand.bundle == 0)
+    tab = open_with(style)
+    for places in parts_of(hair) {
+      colors = on_stage(tab, places)
+      for dye in Dye.all.filter(dye => held.count(it => it.dye == dye) * 3 >= held.size) {
+        expect shows(colors, dye)
+      }
+    }
+
+    tab.close()
+  }
 }
