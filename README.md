@@ -59,6 +59,10 @@ It's written in Stet, whose pages are experimental. It has only been tried in Ch
   - Hair that would be pulled over the face on its way to a tie goes round it.
   - A tail stays as it lies if it's clear already, if its tie is less than 60 from any of the five
     places, or if any of the hair in it covered the face when it was loose.
+- **A color that's a third or more of a tie's hair shows in its plait and its tail.** Each color lies
+  on top in a stripe as wide as its share, so one with a third fills a plait. Lent strands lie over
+  other loose hair, and over a tie's stripes while they're at most a tenth of it. Tied hair lies over
+  loose hair. Where two tails cross, the thinner one is in front, and can hide part of the other.
 
 ## Rules that are proved
 

@@ -2,8 +2,10 @@ import json
 import test_tabs { BrowserTab, TestColor, css, wait }
 import ./geometry { Point, point }
 import ./hair { Hair }
+import ./ideas { Idea }
 import ./playing { is_blue, is_pink, open_page, pixel }
 import ./portrait { Portrait, frame_round }
+import ./samples { scribbles }
 import ./style { Dye, Lock, Spot, Style, Tie, TieKind }
 
 fn parted(tie: Tie) -> Style {
@@ -113,4 +115,29 @@ test "any color that's a third of a tie's hair shows in its plait and its tail" 
 
     tab.close()
   }
+}
+
+test "a color that's a third of a braid has a plait of its own" (seed: u16) {
+  set_time_limit(120s)
+  hair = Hair.grow(Style { locks: scribbles(seed).locks, ties: [on_crown(:braid)] })
+  if hair.bundles.is_empty() { return }
+  held = hair.strands.filter(strand => strand.bundle == 0)
+  for dye in Dye.all.filter(dye => held.count(it => it.dye == dye) * 3 >= held.size) {
+    expect plaits_of(hair, 0).any(plait => plait.shadow == dye)
+  }
+}
+
+test "a lock's lent hair can be seen, beside other hair, on top of it or in its tie"
+    with test_tabs {
+  set_time_limit(120s)
+  (long, pigtails) = (Idea.long.style(:tan), Idea.pigtails.style(:tan))
+  (base, lock) = each(
+    (long, Lock.through([(20, -112), (90, -100), (140, -40), (165, 120)])),
+    (long, long.locks[1]),
+    (pigtails, pigtails.locks[1]),
+  )
+  style = base.with_lock(Lock { ..lock, dye: :blue })
+  blue = Hair.grow(style).strands.filter(strand => strand.dye == :blue)
+  places = blue.flat_map(strand => [strand.path[8], strand.path[16], strand.path[24]])
+  expect blue.size == 12 and on_stage(open_with(style), places).count(is_blue) >= 18
 }

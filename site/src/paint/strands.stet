@@ -1,25 +1,17 @@
 // The hair and its bands, drawn with the middle of the head at the origin.
 import browser
-import ../bundle { Band, plait_of }
+import ../bundle { Band }
 import ../geometry { Point, mix }
 import ../hair { Hair }
+import ../layers { is_undercoat, painting_order, plaits_of }
 import ../strand { Strand }
 import ../style { Dye }
 import ./pen { Pen, disc, ink, line, trace_line }
 
-// The darkest strands are painted first and widest, so that the scalp doesn't show through the
-// rest.
-const undercoat = 0.3
-
 const band_colors = ["#ffd23f", "#5ee0d0", "#ff7ab0", "#ffffff"]
 
 pub fn paint_hair(pen: Pen, hair: Hair, paths: [List<Point>]) {
-  for is_under in [true, false] {
-    for i, strand in hair.strands {
-      if is_undercoat(strand) == is_under { paint_strand(pen, strand, paths[i]) }
-    }
-  }
-
+  for i in painting_order(hair) { paint_strand(pen, hair.strands[i], paths[i]) }
   for number, bundle in hair.bundles {
     paint_crossings(pen, hair, number)
     color = band_colors[number % band_colors.size]
@@ -27,8 +19,6 @@ pub fn paint_hair(pen: Pen, hair: Hair, paths: [List<Point>]) {
     paint_band(pen, bundle.end, color)
   }
 }
-
-fn is_undercoat(strand: Strand) -> Bool { strand.quirks.shade < undercoat }
 
 fn paint_strand(pen: Pen, strand: Strand, path: [Point]) {
   if is_undercoat(strand) {
@@ -44,20 +34,13 @@ fn paint_strand(pen: Pen, strand: Strand, path: [Point]) {
 // of its strands are painted again, on a shadow.
 fn paint_crossings(pen: Pen, hair: Hair, number: Size) {
   braid = hair.bundles[number]
+  if braid.kind != :braid { return }
+  plaits = plaits_of(hair, number)
   for crossing in braid.crossings() {
-    var painted = 0
-    for strand in hair.strands {
-      if strand.bundle != number or plait_of(strand) != crossing.plait or is_undercoat(strand) {
-        continue
-      }
-
-      if painted == 0 {
-        paint_shadow(pen, crossing.middle, F64(braid.top.radius) * 1.5, strand.dye)
-      }
-
-      paint_strand(pen, strand, strand.path[crossing.from..=crossing.to])
-      painted += 1
-      if painted == 30 { break }
+    plait = plaits[crossing.plait]
+    paint_shadow(pen, crossing.middle, F64(braid.top.radius) * 1.5, plait.shadow)
+    for i in plait.strands {
+      paint_strand(pen, hair.strands[i], hair.strands[i].path[crossing.from..=crossing.to])
     }
   }
 }
