@@ -3,7 +3,7 @@ import test_tabs { BrowserTab, TestColor, css, wait }
 import ./geometry { Point, point }
 import ./hair { Hair }
 import ./ideas { Idea }
-import ./playing { is_blue, is_pink, open_page, pixel }
+import ./playing { is_blue, is_pink, open_page, pixel, tan_skin, yellow_band }
 import ./portrait { Portrait, frame_round }
 import ./samples { scribbles }
 import ./style { Dye, Lock, Spot, Style, Tie, TieKind }
@@ -140,4 +140,11 @@ test "a lock's lent hair can be seen, beside other hair, on top of it or in its 
   blue = Hair.grow(style).strands.filter(strand => strand.dye == :blue)
   places = blue.flat_map(strand => [strand.path[8], strand.path[16], strand.path[24]])
   expect blue.size == 12 and on_stage(open_with(style), places).count(is_blue) >= 18
+}
+
+test "no stripe of scalp crosses a band on Long's parting" with test_tabs {
+  tie = Tie { at: Spot { x: 0, y: -55 }, kind: :ponytail }
+  tab = open_with(Style { ..Idea.long.style(:tan), ties: [tie] })
+  colors = on_stage(tab, [-55.0, -58.0, -61.0, -64.0].map(y => point(0.0, y)))
+  expect colors.all(color => color == yellow_band)
 }
