@@ -148,3 +148,23 @@ test "no stripe of scalp crosses a band on Long's parting" with test_tabs {
   colors = on_stage(tab, [-55.0, -58.0, -61.0, -64.0].map(y => point(0.0, y)))
   expect colors.all(color => color == yellow_band)
 }
+
+test "every band is on top of the partings and of other ties' hair" with test_tabs {
+  set_time_limit(120s)
+  (locks, kind) = (mixtures()[each(0, 1)], each(TieKind.braid, TieKind.ponytail))
+  for (x, y) in [(0, -60), (0, -100), (6, -80), (-40, -75), (112, -20)] {
+    style = Style { locks, ties: [Tie { at: Spot { x, y }, kind }, on_crown(:braid)] }
+    hair = Hair.grow(style)
+    tab = open_with(style)
+    for band in hair.bundles.flat_map(bundle => [bundle.top, bundle.end]) {
+      across = band.direction.perpendicular() * F64(band.radius)
+      places = List.filled_by(5, i => band.center.to_point() + across * (F64(i) / 2.0 - 1.0))
+      for color in on_stage(tab, places) {
+        // The second band is a pale turquoise, which mustn't be taken for blue hair.
+        expect color != tan_skin and not is_pink(color) and not (is_blue(color) and color.g < 200)
+      }
+    }
+
+    tab.close()
+  }
+}
