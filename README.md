@@ -63,6 +63,7 @@ It's written in Stet, whose pages are experimental. It has only been tried in Ch
   on top in a stripe as wide as its share, so one with a third fills a plait. Lent strands lie over
   other loose hair, and over a tie's stripes while they're at most a tenth of it. Tied hair lies over
   loose hair. Where two tails cross, the thinner one is in front, and can hide part of the other.
+  Bands lie over all hair, and over a parting's line.
 
 ## Rules that are proved
 

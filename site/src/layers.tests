@@ -145,7 +145,7 @@ test "a lock's lent hair can be seen, beside other hair, on top of it or in its 
 test "no stripe of scalp crosses a band on Long's parting" with test_tabs {
   tie = Tie { at: Spot { x: 0, y: -55 }, kind: :ponytail }
   tab = open_with(Style { ..Idea.long.style(:tan), ties: [tie] })
-  colors = on_stage(tab, [-55.0, -58.0, -61.0, -64.0].map(y => point(0.0, y)))
+  colors = on_stage(tab, [-55.0, -58.0, -60.0, -69.0].map(y => point(0.0, y)))
   expect colors.all(color => color == yellow_band)
 }
 

@@ -12,8 +12,12 @@ const band_colors = ["#ffd23f", "#5ee0d0", "#ff7ab0", "#ffffff"]
 
 pub fn paint_hair(pen: Pen, hair: Hair, paths: [List<Point>]) {
   for i in painting_order(hair) { paint_strand(pen, hair.strands[i], paths[i]) }
+  for number in 0..hair.bundles.size { paint_crossings(pen, hair, number) }
+  paint_bands(pen, hair)
+}
+
+pub fn paint_bands(pen: Pen, hair: Hair) {
   for number, bundle in hair.bundles {
-    paint_crossings(pen, hair, number)
     color = band_colors[number % band_colors.size]
     paint_band(pen, bundle.top, color)
     paint_band(pen, bundle.end, color)
