@@ -15,13 +15,6 @@ It's written in Stet, whose pages are experimental. It has only been tried in Ch
     stet test           # needs Node 22.15 or later, and Chromium
     stet prove
 
-## Questions for the owner
-
-- **May one tie hold both sides of a parting?** Today it may, and its tail goes down one side. It
-  could catch just one side, but then parted hair couldn't make a single ponytail.
-- **Should the four tools work from the keyboard?** Today they need a pointer, so a child who has
-  only a keyboard can recolor the ready-made styles, but can't draw, tie or snip.
-
 ## Where the brief was open
 
 - "Before and after" means the slide. Before is on the left, with the hair settled, and After is on
@@ -45,9 +38,9 @@ It's written in Stet, whose pages are experimental. It has only been tried in Ch
   the patch that it was in, so no other strand changes, but a parting's line goes round it.
 - A tie holds hair from the root to its last band. The tail beyond that fans out with static, but
   can't take another tie.
-- A tie may gather hair from both sides of a parting. Each strand keeps its color, and its own way
-  to the tie. The tail follows the patch with the most hair in the tie, averaged with any hair that
-  doesn't go the opposite way.
+- One tie may hold both sides of a parting, since a single ponytail needs that. Each strand keeps its
+  color, and its own way to the tie. The tail follows the lock with the most hair in the tie, averaged
+  with any hair that doesn't go the opposite way.
 - **Ties leave a clear face clear,** while there's no static. It's clear if no strand comes within 14
   of the eyes (±35, 12), nose (0, 36), mouth (0, 65) or chin (0, 100). Places are measured from the
   middle of the head, with y going down.
@@ -75,7 +68,7 @@ beside the code that they're about.
 |-|-|
 | **A strand never blends across a parting.** Its guides are all neighbors, with no parting between any two. They never include both one that goes left and one that goes right, or both one that sweeps out and one that sweeps forward. | Keeping the face clear, and where the parting's line is drawn. |
 | **An untied strand takes nothing from other guides.** If they had any other shape or color, it would grow just the same, given the same distances and partings. Tied or not, a strand has the color of one of its own guides. | That it does follow its own guides, and that their shares add up to 1. How far off the other guides are can shift those shares. |
-| **A tie's tail is never an average of opposite ways.** No two of the strands that are averaged for it have guides that go left and right, or that sweep out and forward. The other strands in the tie do go along with them. | That some strand leads, that it's from the patch with the most hair, and that the tail follows their average. |
+| **A tie's tail is never an average of opposite ways.** No two of the strands that are averaged for it have guides that go left and right, or that sweep out and forward. The other strands in the tie do go along with them. | That some strand leads, that it's from the lock with the most hair, and that the tail follows their average. |
 | **Partings are just where the rules above put them.** Each lock's sweep and fall keep to the limits given there. Each root is in the patch of the guide that counts as nearest, two patches touch just if they have roots side by side, and neighbors are parted just if they go opposite ways. | Smoothing a drawn lock, measuring angles, how far a guide counts as being from a root, and which roots are side by side. |
 | **Every strand has one root, and the count never changes.** With any lock drawn there are exactly 600 strands, one starting at each root, under any static or wind. The build checks that the roots are all different, and on the scalp. | That every strand is painted. |
 | **A tie catches the hair that's near it.** It takes each loose strand that has a point within 52, unless the strand has such a point less than 14 from its tip, and it takes none from further off. Each bundle has at least 20 strands, and no tie is left with 20 loose ones that it could catch. | Measuring along a strand, that earlier ties choose first, what a tap of each tool does, and that an emptied tie is dropped from the style. |

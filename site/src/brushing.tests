@@ -1,8 +1,13 @@
 import random
+import test_tabs
 import ./charge { Forces }
 import ./geometry { bearing, distance, distance_to, path_length, polar, turn_between }
 import ./hair { Hair }
 import ./ideas { Idea }
+import ./playing {
+  color_at, draw, in_before_print, open_page, ride, tally, tan_skin, touch_the_railing, yellow_band,
+}
+import ./portrait { Portrait }
 import ./samples {
   features, fingerprint, has_clear_face, is_over_face, left_lock, scribbles, tip_of,
 }
@@ -139,4 +144,25 @@ test "hair that a tie would pull across the face on its way there goes smoothly 
   expect hair.strands.all(
     strand => strand.bundle is none or sharpest_turn(strand.path[..=14]) < 90.0
   )
+}
+
+test "a tie above a fringe leaves the face clear on the stage and in the portrait" with test_tabs {
+  set_time_limit(120s)
+  tab = open_page()
+  tab.set_reduced_motion(true)
+  tab.click("Long")
+  draw(tab, [(0, -78), (0, -22)])
+  tab.click("Tie")
+  draw(tab, [(25, -65)])
+  expect tally(tab) == ["3 locks", "600 strands", "331 tied", "parted"]
+
+  // These are bare skin: between the eyes, beside the nose, and under the right eye.
+  bare = [(0, 12), (18, 36), (32, 38)]
+  expect color_at(tab, 25, -65) == yellow_band
+  expect bare.all(((x, y)) => color_at(tab, x, y) == tan_skin)
+  for _ in 0..3 { ride(tab) }
+  touch_the_railing(tab)
+  shown = Portrait { style: tied(fringed, 25, -65), trips: 3 }
+  places = bare.map(((x, y)) => point(F64(x), F64(y)))
+  expect in_before_print(tab, shown, places).all(color => color == tan_skin)
 }

@@ -3,8 +3,8 @@ import test_tabs { BrowserTab, TestColor, css, wait }
 import ./geometry { Point, point }
 import ./hair { Hair }
 import ./ideas { Idea }
-import ./playing { is_blue, is_pink, open_page, pixel, tan_skin, yellow_band }
-import ./portrait { Portrait, frame_round }
+import ./playing { in_before_print, is_blue, is_pink, open_page, pixel, tan_skin, yellow_band }
+import ./portrait { Portrait }
 import ./samples { scribbles }
 import ./style { Dye, Lock, Spot, Style, Tie, TieKind }
 
@@ -48,16 +48,6 @@ fn on_stage(tab: BrowserTab, places: [Point]) -> List<TestColor> {
   places.map(at => tab.color_at(css("#stage"), origin.0 + at.x * unit, origin.1 + at.y * unit))
 }
 
-fn in_before_print(tab: BrowserTab, style: Style, places: [Point]) -> List<TestColor> {
-  hair = Hair.grow(style)
-  camera = frame_round(Portrait { style, trips: 1 }.prints().flat_map(it => hair.pose(it.forces)))
-  scale = tab.bounding_box(css("#portrait")).width / 1500.0
-  places.map(at => {
-    place = (point(385.0, 385.0) + (at - camera.center) * (690.0 / camera.span)) * scale
-    tab.color_at(css("#portrait"), place.x, place.y)
-  })
-}
-
 // A color shows plainly if it's at a sixth of the places.
 fn shows(colors: [TestColor], dye: Dye) -> Bool {
   colors.count(color => looks_like(color, dye)) * 6 >= colors.size
@@ -82,7 +72,7 @@ test "a braid or a tie on a pink and blue parting shows both, on the stage and i
   tab = open_with(style)
   staged = parts_of(hair).map(places => on_stage(tab, places))
   tab.click("Portrait 1: 1 trip down the slide")
-  printed = parts_of(hair).map(places => in_before_print(tab, style, places))
+  printed = parts_of(hair).map(places => in_before_print(tab, Portrait { style, trips: 1 }, places))
   for colors in staged + printed { expect shows(colors, :pink) and shows(colors, :blue) }
 }
 

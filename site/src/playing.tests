@@ -1,5 +1,8 @@
 // Steps and questions that the page tests share. Places are measured from the middle of the head.
 import test_tabs { BrowserTab, TestColor, css, open_tab, wait }
+import ./geometry { Point, point }
+import ./hair { Hair }
+import ./portrait { Portrait, frame_round }
 
 pub const left_stroke = [(-4, -95), (-70, -85), (-112, -20), (-120, 180)]
 pub const right_stroke = [(4, -95), (70, -85), (112, -20), (120, 180)]
@@ -23,6 +26,17 @@ pub fn color_at(tab: BrowserTab, x: Int, y: Int) -> TestColor {
   wait(250ms)
   (left, top) = pixel(tab, x, y)
   tab.color_at(css("#stage"), left, top)
+}
+
+// The colors at these places in the left print of the portrait that's open.
+pub fn in_before_print(tab: BrowserTab, shown: Portrait, places: [Point]) -> List<TestColor> {
+  hair = Hair.grow(shown.style)
+  camera = frame_round(shown.prints().flat_map(it => hair.pose(it.forces)))
+  scale = tab.bounding_box(css("#portrait")).width / 1500.0
+  places.map(at => {
+    place = (point(385.0, 385.0) + (at - camera.center) * (690.0 / camera.span)) * scale
+    tab.color_at(css("#portrait"), place.x, place.y)
+  })
 }
 
 pub fn is_ginger(color: TestColor) -> Bool {
