@@ -1,6 +1,6 @@
 // The curves that keep a tie's hair off the face.
 import math { pi }
-import ./face { covering, find_pass, nose }
+import ./face { closest_pass, covering, nose }
 import ./geometry { Point, direction_of, nearest, point }
 
 // A tail turns more gently than it's wide, so its inner edge has no corner.
@@ -8,9 +8,6 @@ const bend_radius = 90.0
 
 // How far from the middle the inner edge of a brushed tail should hang.
 const cheek = 72.0
-
-// A brushed tail leaves a little more room than it has to, since the eyes are drawn larger.
-pub fn has_room(path: [Point]) -> Bool { find_pass(path, covering + 6.0) is none }
 
 // The ways that a tail could be brushed, best first. Each is the angle that it sets off at, from
 // straight down, and is negative for the left.
@@ -44,7 +41,8 @@ pub fn steer(own: [Point], pulled: [Point]) -> List<Point> {
   for _ in 0..12 {
     for i in 0..path.size { path[i] += (pulled[i] - own[i]) / 12.0 }
     for _ in 0..40 {
-      pass = find_pass(path, covering + 1.0) else break
+      pass = closest_pass(path) else break
+      if pass.gap > covering + 1.0 { break }
       away = direction_of(pass.offset) else point(1.0, 0.0)
       for i in 1..path.size - 1 {
         nearness = (-((F64(i) - pass.along) / 3.0).powi(2)).exp()

@@ -1,7 +1,7 @@
 // Ties and braids, which gather loose strands and pass them through bands.
 import math { tau }
-import ./brushing { brush, brushing_angles, has_room, steer }
-import ./face { covers_face, is_away_from_face }
+import ./brushing { brush, brushing_angles, steer }
+import ./face { covers_face, is_away_from_face, leaves_room }
 import ./geometry {
   Point, direction_of, distance, distance_to, ease, is_unit, mix, nearest, path_length, point,
   resample,
@@ -97,6 +97,19 @@ pub fn Bundle.plan(tie: Tie, strands: [Strand], patches: Patches) -> Bundle? {
   // The tail is never an average of hair from both sides of a parting.
   claim before average_tail(followed, _) { go_one_way(followed, patches) }
 
+  // No tail covers the face, unless its tie is near the face or its hair covered it already.
+  claim if result is some(bundle) {
+    (bundle.lie == :on_purpose)
+      == (not is_away_from_face(tie.at.to_point())
+        or any strand in strands { catches(tie, strand) and covers_face(strand.path) })
+  }
+
+  claim if result is some(bundle) and bundle.lie != :on_purpose {
+    every strand in strands {
+      not (catches(tie, strand) and covers_face(bundle.tail_of(strand)))
+    }
+  }
+
   caught = strands.filter(strand => catches(tie, strand))
   if caught.size < fewest_strands { return none }
   radius = u8((6.0 + F64(caught.size).sqrt() * 0.5).to_int_clamped(6, 20))
@@ -109,7 +122,16 @@ pub fn Bundle.plan(tie: Tie, strands: [Strand], patches: Patches) -> Bundle? {
 }
 
 fn Bundle.off_face(tail: [Point], tie: Tie, radius: Radius, caught: [Strand]) -> Bundle {
-  claim result.tie() == tie
+  require tail.size == tail_steps + 1
+
+  claim result.tie() == tie and result.lie != :on_purpose
+  claim every strand in caught { not covers_face(result.tail_of(strand)) }
+
+  // A tail that's clear already stays as it is.
+  claim if Bundle.along(tail, tie, radius, :clear) returns plain
+      and every strand in caught { not covers_face(plain.tail_of(strand)) } {
+    identical(result, plain)
+  }
 
   unbrushed = Bundle.along(tail, tie, radius, :clear)
   if not caught.any(strand => covers_face(unbrushed.tail_of(strand))) { return unbrushed }
@@ -121,7 +143,7 @@ fn Bundle.off_face(tail: [Point], tie: Tie, radius: Radius, caught: [Strand]) ->
   stretch = (unbrushed.hair_length(caught) / trial.hair_length(caught)).clamp(1.0, 1.08)
   for angle in angles {
     brushed = Bundle.along(brush(tail, angle, length * stretch), tie, radius, :brushed)
-    if caught.all(strand => has_room(brushed.tail_of(strand))) { return brushed }
+    if caught.all(strand => leaves_room(brushed.tail_of(strand))) { return brushed }
   }
 
   panic("a tail that sets off away from the face has room")
@@ -138,6 +160,8 @@ table widest(kind: TieKind) -> F64 {
 }
 
 fn Bundle.along(tail: [Point], tie: Tie, radius: Radius, lie: Lie) -> Bundle {
+  require tail.size == tail_steps + 1
+
   claim result.tie() == tie and result.lie == lie
 
   var (spine, plaited) = match tie.kind {
@@ -227,7 +251,8 @@ fn direction_at(path: [Point], i: Int) -> Point {
 // Passes a strand through the bands of this bundle, which is the hair's bundle `number`.
 pub fn Bundle.thread(self, strand: Strand, number: Size) -> Strand {
   claim identical(result.path[0], strand.path[0]) and result.guides == strand.guides
-  claim result.dye == strand.dye
+  claim result.dye == strand.dye and result.owners == strand.owners
+  claim result.is_lent == strand.is_lent
   claim result.bundle == number and result.pinned == @end.step and @holds(result.path)
 
   // It gets there by its own curve, and no point is moved into a band afterward.

@@ -1,13 +1,17 @@
 // The parts of the face that a tie's hair has to stay off.
 import ./geometry { Point, distance, point }
 
+const eye = point(35.0, 12.0)
 pub const nose = point(0.0, 36.0)
 
 // The eyes, the nose, the mouth and the chin.
-const features = [point(-35.0, 12.0), point(35.0, 12.0), nose, point(0.0, 65.0), point(0.0, 100.0)]
+const features = [point(-eye.x, eye.y), eye, nose, point(0.0, 65.0), point(0.0, 100.0)]
 
 // Hair covers a feature if it comes this close.
 pub const covering = 14.0
+
+// The eyes are drawn larger than that, so hair looks better this far off.
+const room = 20.0
 
 // A tie that's any nearer than this was put on the face on purpose.
 const least_tie_distance = 60.0
@@ -18,29 +22,35 @@ pub fn is_away_from_face(tie: Point) -> Bool {
 
 // Where a path passes a feature. `along` is counted in its points, and `offset` is from the
 // feature.
-pub data Pass { along: F64, offset: Point }
+pub data Pass { along: F64, offset: Point, gap: F64 }
 
-// The first place where a path comes within `room` of a feature.
-pub fn find_pass(path: [Point], room: F64) -> Pass? {
+// Where a path comes closest to a feature, unless it leaves them all room.
+pub fn closest_pass(path: [Point]) -> Pass? {
+  var closest: Pass? = none
   for i in 1..path.size {
     (from, to) = (path[i - 1], path[i])
 
-    // Most hair is well beside the face or above it.
-    if min(from.x, to.x) > 35.0 + room or max(from.x, to.x) < -35.0 - room { continue }
-    if max(from.y, to.y) < 12.0 - room { continue }
+    // Most hair is well beside the eyes or above them.
+    if min(from.x, to.x) > eye.x + room or max(from.x, to.x) < -eye.x - room { continue }
+    if max(from.y, to.y) < eye.y - room { continue }
     for feature in features {
       share = share_nearest(from, to, feature)
-      offset = from.mix(to, share) - feature
-      if offset.length_squared() <= room * room {
-        return Pass { along: F64(i - 1) + share, offset }
+      at = from.mix(to, share)
+      gap = distance(at, feature)
+      if gap < (closest?.gap else room) {
+        closest = Pass { along: F64(i - 1) + share, offset: at - feature, gap }
       }
     }
   }
 
-  none
+  closest
 }
 
-pub fn covers_face(path: [Point]) -> Bool { find_pass(path, covering) is not none }
+pub fn covers_face(path: [Point]) -> Bool {
+  closest_pass(path) is some(pass) and pass.gap <= covering
+}
+
+pub fn leaves_room(path: [Point]) -> Bool { closest_pass(path) is none }
 
 // How far along a stretch it's nearest to `target`, from 0 to 1.
 fn share_nearest(from: Point, to: Point, target: Point) -> F64 {

@@ -44,17 +44,25 @@ pub type Hair {
   // A strand is just as it grew, so `other_guides_are_ignored` is true of it, unless a tie has
   // caught it. A tie leaves no hair loose that it could have caught.
   claim every i, strand in @strands {
-    grown = if strand.is_lent {
-      Strand.lend(roots[i], strand.guides[0], @guides, @patches)
-    } else {
-      Strand.grow(roots[i], Survey(roots[i].at, @guides), @guides, @patches)
+    if not strand.is_lent {
+      grown = Strand.grow(roots[i], Survey(roots[i].at, @guides), @guides, @patches)
+      match strand.bundle {
+        none => identical(strand, grown)
+        some(number) => number < @bundles.size
+          and catches(@bundles[number].tie(), grown)
+          and identical(strand, @bundles[number].thread(grown, number))
+      }
     }
-
-    match strand.bundle {
-      none => identical(strand, grown)
-      some(number) => number < @bundles.size
-        and catches(@bundles[number].tie(), grown)
-        and identical(strand, @bundles[number].thread(grown, number))
+  }
+  claim every i, strand in @strands {
+    if strand.is_lent {
+      lent = Strand.lend(roots[i], strand.guides[0], @guides, @patches)
+      match strand.bundle {
+        none => identical(strand, lent)
+        some(number) => number < @bundles.size
+          and catches(@bundles[number].tie(), lent)
+          and identical(strand, @bundles[number].thread(lent, number))
+      }
     }
   }
   claim every bundle in @bundles {
@@ -143,6 +151,20 @@ fn Hair.grow_loose(take guides: List<Guide>) -> Hair {
   grown = List.filled_by(roots.size, i => Strand.grow(roots[i], surveys[i], guides, patches))
   strands = lend_roots(grown, guides, patches)
   prove nearest_guides(guides) == nearest
+  prove every strand in strands {
+    every a in strand.guides {
+      every b in strand.guides { patches.can_mix(a, b) }
+    }
+  }
+
+  prove every a: Int {
+    every b: Int {
+      if patches.can_mix(a, b) {
+        not (guides.get(a)?.course.side() == :left and guides.get(b)?.course.side() == :right)
+      }
+    }
+  }
+
   parting = trace_partings(patches, strands)
   Hair { guides, patches, strands, parting }
 }
@@ -168,6 +190,16 @@ fn Hair.gather(edit self, tie: Tie) {
   } else {
     strand
   })
+
+  prove every i, strand in @strands {
+    strand.is_lent == (old @strands)[i].is_lent
+      and identical(strand.guides, (old @strands)[i].guides)
+  }
+
+  prove every owner: Int { own_count(@strands, owner) == own_count(old @strands, owner) } by {
+    count_grows(old @strands, @strands, it => it.owners.has(owner), it => it.owners.has(owner))
+    count_grows(@strands, old @strands, it => it.owners.has(owner), it => it.owners.has(owner))
+  }
 
   proof count_grows(old @strands, @strands, it => catches(tie, it), it => it.bundle == number)
   prove every earlier in 0..number { @strands.count(it => it.bundle == earlier) >= 20 } by {

@@ -74,6 +74,17 @@ pub fn Strand.grow(root: Root, survey: Survey, guides: [Guide], patches: Patches
   }
 
   claim any number in result.guides { guides.get(number)?.dye == result.dye }
+  claim not result.is_lent
+
+  // It's owned by just the guides that have its color, and that no other has a larger share than.
+  spec shares = shares_of(result.guides, survey)
+  claim every number: Int {
+    result.owners.has(number) == any i, it in result.guides {
+      it == number
+        and guides.get(it)?.dye == result.dye
+        and every other in shares { not (other > shares[i]) }
+    }
+  }
 
   chosen = patches.choose_blend(survey.nearest_first)
   blend = weigh(chosen, survey, guides)
@@ -86,6 +97,8 @@ pub fn Strand.grow(root: Root, survey: Survey, guides: [Guide], patches: Patches
 // The strand of a root that's lent to one guide, which grows as if there were no others.
 pub fn Strand.lend(root: Root, number: Int, guides: [Guide], patches: Patches) -> Strand {
   claim result.guides == [number] and result.owners == [number] and result.is_lent
+  claim identical(result.path[0], root.at) and result.bundle is none
+  claim guides.get(number)?.dye == result.dye
 
   alone = Survey { distances: List.filled(guides.size, 0.0), nearest_first: [number] }
   Strand { ..Strand.grow(root, alone, guides, patches), is_lent: true }
@@ -173,14 +186,10 @@ fn pick_dye(blend: [Influence], luck: F64) -> Dye {
 
 // Two locks from the same spot can have equal shares, so a strand may have several owners.
 fn find_owners(chosen: [Int], blend: [Influence], dye: Dye) -> List<Int> {
-  var owners = List<Int>()
-  for i, mine in blend {
-    if mine.guide.dye == dye and not blend.any(other => other.share > mine.share) {
-      owners.push(chosen[i])
-    }
-  }
-
-  owners
+  List
+    .filled_by(blend.size, i => Int(i))
+    .filter(i => blend[i].guide.dye == dye and not blend.any(it => it.share > blend[i].share))
+    .map(i => chosen[i])
 }
 
 // Trims a strand a little, and lets its tip stray, so that no two are quite alike.
