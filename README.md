@@ -68,10 +68,12 @@ beside the code that they're about.
 |-|-|
 | **A strand never blends across a parting.** Its guides are all neighbors, with no parting between any two. They never include both one that goes left and one that goes right, or both one that sweeps out and one that sweeps forward. | Keeping the face clear, and where the parting's line is drawn. |
 | **An untied strand takes nothing from other guides.** If they had any other shape or color, it would grow just the same, given the same distances and partings. Tied or not, a strand has the color of one of its own guides. | That it does follow its own guides, and that their shares add up to 1. How far off the other guides are can shift those shares. |
-| **A tie's tail is never an average of opposite ways.** No two of the strands that are averaged for it have guides that go left and right, or that sweep out and forward. The other strands in the tie do go along with them. | That some strand leads, that it's from the lock with the most hair, and that the tail follows their average. |
+| **A tie's tail is never an average of opposite ways.** No two of the strands that are averaged for it have guides that go left and right, or that sweep out and forward. The other strands in the tie do go along with them. | That some strand leads, that it's from the lock with the most hair, and that the tail follows their average unless it's brushed. |
 | **Partings are just where the rules above put them.** Each lock's sweep and fall keep to the limits given there. Each root is in the patch of the guide that counts as nearest, two patches touch just if they have roots side by side, and neighbors are parted just if they go opposite ways. | Smoothing a drawn lock, measuring angles, how far a guide counts as being from a root, and which roots are side by side. |
-| **Every strand has one root, and the count never changes.** With any lock drawn there are exactly 600 strands, one starting at each root, under any static or wind. The build checks that the roots are all different, and on the scalp. | That every strand is painted. |
+| **Every strand has one root, and the count never changes.** With any lock drawn there are exactly 600 strands, one starting at each root, under any static or wind. The build checks that the roots are all different, and on the scalp. | That every strand is painted, and which colors and bands show on top. |
+| **Every lock has at least 12 strands of its own,** tied or not. They have its color, and no other guide has a larger share in them. There's always a root to spare for this. A root is only lent to a lock that was short, which ends up with just 12, and every other strand grows as it would have. | That the lent roots are the nearest that can be spared, and that their hair can be seen. |
 | **A tie catches the hair that's near it.** It takes each loose strand that has a point within 52, unless the strand has such a point less than 14 from its tip, and it takes none from further off. Each bundle has at least 20 strands, and no tie is left with 20 loose ones that it could catch. | Measuring along a strand, that earlier ties choose first, what a tap of each tool does, and that an emptied tie is dropped from the style. |
+| **No tail covers the face at rest,** from its top band to its tip, unless its tie is nearer than 60 or some of its hair covered the face when loose. This is checked on every call: the page tries ways to brush a tail until one is clear. A tail that's clear already isn't brushed. | That some way is clear, since the page would panic otherwise. Measuring how near hair or a tie is to the face, the hair on its way to a tie, a brushed tail's side, shape and length, and that those two exceptions lie as they did. |
 | **Tied hair stays inside its tie.** Each tied strand's own curve passes through each of its bands, with no point moved there afterward. Nothing between its root and its last band moves. | That the curve has no kink on its way in or out, and the shape of a braid. |
 | **A trip or a touch leaves the style as it was.** Neither saves a style, and no handler can while the child is moving or has static. With no static or wind, every strand lies exactly as it was styled. | That portraits and the sound setting are saved apart from the style. Another tab can still change the style at any time. |
 | **Trips add up.** Each adds exactly one, and the railing leaves none, however the time is cut into frames. | That a trip ends, and that static lifts the hair without stretching it. |
@@ -105,9 +107,10 @@ It's all in site/src.
 | Files | What they do |
 |-|-|
 | style, stroke, tools, ideas | What someone has drawn, and the changes to it |
-| scalp, guide, parting, strand, bundle, charge, hair | Growing strands from a style, and moving them |
+| scalp, guide, parting, strand, lending, bundle, charge, hair | Growing strands from a style, and moving them |
+| face, brushing | Keeping tied hair off the face |
 | outing, park, figure, camera, scene, portrait | The trip, and what's in view |
-| paint/ | Drawing on a canvas |
+| layers, paint/ | What lies over what, and drawing it on a canvas |
 | salon, playground, gallery, sound, keys, stage, panel, app | The state and the views |
 
 It uses Stet's look, icons, dialog, toasts, shortcuts and extra/undo. It leaves out tooltips, since

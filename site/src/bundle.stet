@@ -269,7 +269,7 @@ pub fn Bundle.holds(self, path: [Point]) -> Bool {
 
 // A strand bends off its own course to meet the top band, and then runs beside the spine.
 fn Bundle.route(self, strand: Strand) -> List<Point> {
-  claim @holds(result)
+  claim @holds(result) and identical(result[lead_steps..], @tail_of(strand))
 
   tail = @tail_of(strand)
   own = resample(strand.path[..=nearest(strand.path, @spine[0])], lead_steps)

@@ -5,6 +5,7 @@ import ./guide { Guide }
 import ./parting { Patches }
 import ./scalp { roots }
 import ./strand { Strand }
+import ./style { max_locks }
 
 const fewest_own = 12
 
@@ -14,7 +15,7 @@ pub fn own_count(strands: [Strand], number: Int) -> Size {
 
 // `grown` has the strand that grows at each root by itself. Older locks choose first.
 pub fn lend_roots(grown: [Strand], guides: [Guide], patches: Patches) -> List<Strand> {
-  require grown.size == roots.size
+  require grown.size == roots.size, guides.size <= max_locks
 
   claim result.size == roots.size
   claim every number in 0..guides.size { own_count(result, number) >= 12 }
@@ -56,8 +57,10 @@ pub fn lend_roots(grown: [Strand], guides: [Guide], patches: Patches) -> List<St
             and (strand.guides[0] == number or counts[strand.guides[0]] == 12))
       }
 
-      spare = nearest_first.first_where(i => strands[i].owners.all(it => counts[it] > fewest_own))
-        else panic("24 locks can't need all 600 roots")
+      proof some_root_is_spare(strands, counts)
+      found = nearest_first.first_where(i => can_spare(strands[i], counts))
+      prove found is not none
+      spare = found else panic("24 locks can't need all 600 roots")
       counts = List.filled_by(counts.size, it => counts[it] - Int(strands[spare].owners.has(it)))
       strands[spare] = Strand.lend(roots[spare], number, guides, patches)
       counts[number] += 1
@@ -65,6 +68,11 @@ pub fn lend_roots(grown: [Strand], guides: [Guide], patches: Patches) -> List<St
   }
 
   strands
+}
+
+// `counts` has how many strands each lock owns.
+fn can_spare(strand: Strand, counts: [Int]) -> Bool {
+  not strand.owners.any(owner => counts.get(owner) is some(count) and count <= fewest_own)
 }
 
 spec fn is_lent_to_short(
@@ -84,6 +92,48 @@ spec fn is_lent_to_short(
 }
 
 fn roots_by_distance(from: Point) -> List<Int> {
+  claim is_permutation(result, range_list(0, roots.size))
+
   distances = roots.map(root => distance(root.at, from))
   List.filled_by(roots.size, i => Int(i)).sorted_by(i => distances[i])
+}
+
+// The locks need at most 24 times 12 strands between them, so no lock has to be refused.
+proof fn some_root_is_spare(strands: [Strand], counts: [Int]) {
+  require strands.size == 600, counts.size <= 24
+  require every it in 0..counts.size { counts[it] == own_count(strands, it) }
+
+  claim any strand in strands { can_spare(strand, counts) }
+
+  few_are_needed(strands, counts, counts.size)
+  prove any strand in strands { not is_needed(strand, counts, counts.size) }
+}
+
+// Whether one of the locks before number `end` would be short without this strand.
+spec fn is_needed(strand: Strand, counts: [Int], end: Int) -> Bool {
+  require 0 <= end <= counts.size
+
+  any it in 0..end { strand.owners.has(it) and counts[it] <= 12 }
+}
+
+proof fn few_are_needed(strands: [Strand], counts: [Int], end: Int) {
+  require 0 <= end <= counts.size
+  require every it in 0..counts.size { counts[it] == own_count(strands, it) }
+
+  claim strands.count(strand => is_needed(strand, counts, end)) <= 12 * end
+
+  if end > 0 {
+    few_are_needed(strands, counts, end - 1)
+    one_more_lock(strands, counts, end)
+  }
+}
+
+proof fn one_more_lock(strands: [Strand], counts: [Int], end: Int) {
+  require 0 < end <= counts.size
+
+  claim strands.count(strand => is_needed(strand, counts, end))
+    <= strands.count(strand => is_needed(strand, counts, end - 1))
+      + if counts[end - 1] <= 12 { own_count(strands, end - 1) } else { 0 }
+
+  if strands.size > 0 { one_more_lock(strands[1..], counts, end) }
 }
