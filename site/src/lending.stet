@@ -59,7 +59,7 @@ pub fn lend_roots(grown: [Strand], guides: [Guide], patches: Patches) -> List<St
 
       proof some_root_is_spare(strands, counts)
       found = nearest_first.first_where(i => can_spare(strands[i], counts))
-      prove found is not none
+      prove found is not none  // So no style can reach this panic.
       spare = found else panic("24 locks can't need all 600 roots")
       counts = List.filled_by(counts.size, it => counts[it] - Int(strands[spare].owners.has(it)))
       strands[spare] = Strand.lend(roots[spare], number, guides, patches)
@@ -106,7 +106,6 @@ proof fn some_root_is_spare(strands: [Strand], counts: [Int]) {
   claim any strand in strands { can_spare(strand, counts) }
 
   few_are_needed(strands, counts, counts.size)
-  prove any strand in strands { not is_needed(strand, counts, counts.size) }
 }
 
 // Whether one of the locks before number `end` would be short without this strand.
