@@ -14,7 +14,7 @@ pub fn own_count(strands: [Strand], number: Int) -> Size {
 }
 
 // `grown` has the strand that grows at each root by itself. Older locks choose first.
-pub fn lend_roots(grown: [Strand], guides: [Guide], patches: Patches) -> List<Strand> {
+pub fn lend_roots(take grown: List<Strand>, guides: [Guide], patches: Patches) -> List<Strand> {
   require grown.size == roots.size, guides.size <= max_locks
 
   claim result.size == roots.size
@@ -27,18 +27,19 @@ pub fn lend_roots(grown: [Strand], guides: [Guide], patches: Patches) -> List<St
         and own_count(result, strand.guides[0]) == 12)
   }
 
-  var strands: List<Strand> = grown
+  spec before = grown
+  var strands = grown
   var counts = List.filled_by(guides.size, number => Int(own_count(strands, number)))
   for number, guide in guides {
     invariant strands.size == roots.size and counts.size == guides.size
     invariant every it in 0..guides.size {
-      counts[it] == own_count(strands, it) and counts[it] >= min(own_count(grown, it), 12)
+      counts[it] == own_count(strands, it) and counts[it] >= min(own_count(before, it), 12)
     }
 
     invariant every it in 0..number { counts[it] >= 12 }
     invariant every i, strand in strands {
-      identical(strand, grown[i])
-        or (is_lent_to_short(strand, i, grown, guides, patches) and counts[strand.guides[0]] == 12)
+      identical(strand, before[i])
+        or (is_lent_to_short(strand, i, before, guides, patches) and counts[strand.guides[0]] == 12)
     }
 
     if counts[number] >= fewest_own { continue }
@@ -46,14 +47,14 @@ pub fn lend_roots(grown: [Strand], guides: [Guide], patches: Patches) -> List<St
     while counts[number] < fewest_own {
       invariant strands.size == roots.size and counts.size == guides.size
       invariant every it in 0..guides.size {
-        counts[it] == own_count(strands, it) and counts[it] >= min(own_count(grown, it), 12)
+        counts[it] == own_count(strands, it) and counts[it] >= min(own_count(before, it), 12)
       }
 
       invariant every it in 0..number { counts[it] >= 12 }
-      invariant counts[number] <= 12 and own_count(grown, number) < 12
+      invariant counts[number] <= 12 and own_count(before, number) < 12
       invariant every i, strand in strands {
-        identical(strand, grown[i])
-          or (is_lent_to_short(strand, i, grown, guides, patches)
+        identical(strand, before[i])
+          or (is_lent_to_short(strand, i, before, guides, patches)
             and (strand.guides[0] == number or counts[strand.guides[0]] == 12))
       }
 
