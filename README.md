@@ -38,25 +38,26 @@ It's written in Stet, whose pages are experimental. It has only been tried in Ch
   the patch that it was in, so no other strand changes, but a parting's line goes round it.
 - A tie holds hair from the root to its last band. The tail beyond that fans out with static, but
   can't take another tie.
-- One tie may hold both sides of a parting, since a single ponytail needs that. Each strand keeps its
-  color, and its own way to the tie. The tail follows the lock with the most hair in the tie, averaged
-  with any hair that doesn't go the opposite way.
-- **Ties leave a clear face clear,** while there's no static. It's clear if no strand comes within 14
-  of the eyes (±35, 12), nose (0, 36), mouth (0, 65) or chin (0, 100). Places are measured from the
-  middle of the head, with y going down.
-  - A tail or a braid that would cover the face is brushed to the nearer side, in one curve that ends
-    up hanging straight down. That's the tie's side, but on the forehead within 24 of the middle, it
-    also goes by where the tail would pass the nose. The tie keeps its place and its strands.
+- One tie may hold both sides of a parting, since a single ponytail needs that. Each strand keeps
+  its color, and its own way to the tie. The tail follows the lock with the most hair in the tie,
+  averaged with any hair that doesn't go the opposite way.
+- **Ties leave a clear face clear,** while there's no static. It's clear if no strand comes within
+  14 of the eyes (±35, 12), nose (0, 36), mouth (0, 65) or chin (0, 100). Places are measured from
+  the middle of the head, with y going down.
+  - A tail or a braid that would cover the face is brushed to the nearer side, in one curve that
+    hangs straight down if it's long enough. That's the tie's side, but on the forehead within 24 of
+    the middle, it also goes by where the tail would pass the nose. The tie keeps its place and its
+    strands.
   - It keeps its length to within a tenth, measured down its middle. It loses any curls, and single
     strands may gain or lose more than that.
   - Hair that would be pulled over the face on its way to a tie goes round it.
   - A tail stays as it lies if it's clear already, if its tie is less than 60 from any of the five
     places, or if any of the hair in it covered the face when it was loose.
-- **A color that's a third or more of a tie's hair shows in its plait and its tail.** Each color lies
-  on top in a stripe as wide as its share, so one with a third fills a plait. Lent strands lie over
-  other loose hair, and over a tie's stripes while they're at most a tenth of it. Tied hair lies over
-  loose hair. Where two tails cross, the thinner one is in front, and can hide part of the other.
-  Bands lie over all hair, and over a parting's line.
+- **A color that's a third or more of a tie's hair shows in its plait and its tail.** Each color
+  lies on top in a stripe as wide as its share, so one with a third fills a plait. Lent strands lie
+  over other loose hair, and over a tie's stripes while they're at most a tenth of it. Tied hair
+  lies over loose hair. Where two tails cross, the thinner one is in front, and can hide part of the
+  other. Bands lie over all hair, and over a parting's line.
 
 ## Rules that are proved
 
