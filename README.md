@@ -4,8 +4,9 @@ Draw a few locks on a bald cartoon head, and the page fills in 600 strands. Then
 down a plastic slide, and watch them stand up.
 
 1. **Style the hair.** Drag from the top of the head to draw a lock. Locks that go opposite ways
-   make a parting. Tap with Tie or Braid to gather hair, and with Snip to take out a tie or a lock.
-   There are six ready-made styles too. Ctrl+Z undoes, and Escape drops a half-drawn lock.
+   make a parting. Drag across the hair with Cut to shorten it. Tap with Tie or Braid to gather
+   hair, and with Remove to take out a tie or a lock. There are six ready-made styles too. Ctrl+Z
+   undoes, and Escape drops a half-drawn line.
 2. **Go down the slide,** as often as you like. Each trip adds static.
 3. **Touch the railing.** The hair settles, and you get a before-and-after portrait to save.
 
@@ -57,7 +58,31 @@ It's written in Stet, whose pages are experimental. It has only been tried in Ch
   lies on top in a stripe as wide as its share, so one with a third fills a plait. Lent strands lie
   over other loose hair, and over a tie's stripes while they're at most a tenth of it. Tied hair
   lies over loose hair. Where two tails cross, the thinner one is in front, and can hide part of the
-  other. Bands lie over all hair, and over a parting's line.
+  other. Tails and plaits lie over a parting's line, and bands lie over everything.
+
+## Haircuts
+
+- **A cut ends each strand at the crossing nearest its root,** but leaves at least 12 of stubble.
+  What's left of a loose strand lies where it did. A dotted lock is shortened in the same way, and
+  Remove goes by what's left of it. If nothing would be shortened, the page says why. There's no
+  limit on cuts, or on the length of the line.
+- **Cut hair stays cut.** A cut strand is never longer, from root to tip, than the cut left it.
+  Lengths are kept to a hundredth.
+- A cut doesn't apply to a strand while it follows a lock drawn after the cut at least as much as
+  any other lock. That includes a strand that's lent to such a lock.
+- **A tie only holds a cut strand that reaches 14 past its last band.** So a cut further down a tail
+  just trims it, and a strand that's cut any nearer, or above the top band, drops out and lies
+  loose.
+- **A cut across a plait moves the last band up,** just far enough to keep every strand. It goes no
+  nearer to the top band than a quarter of a turn, which is about 21. So a cut 60 or more below the
+  top band keeps all the strands. A nearer one keeps those that reach 14 past that shortest plait,
+  and one within about 35 lets them drop out, which undoes the braid if it leaves fewer than 20.
+- A braid of hair that's already cut is made short enough to leave a tuft on three quarters of the
+  strands that it could hold at all. Any that don't reach stay loose.
+- **A tie goes by its hair as it was cut when it was tied.** That decides the way that its tail
+  goes, and whether it's brushed off the face. So a tail that was left over the face doesn't swing
+  aside when it's trimmed. Nor does a tie pick up hair that a later cut found outside it.
+- The cut ends drop and are gone within two seconds. They're only on the stage, and aren't counted.
 
 ## Rules that are proved
 
@@ -91,15 +116,15 @@ when a save is read.
 
 ## Other rules
 
-- Tapping the slide or the railing works like its button, unless Tie, Braid or Snip is in use.
+- Tapping the slide or the railing works like its button, while Draw is in use.
 - The tools are locked while the hair has static, since it isn't lying where it was drawn.
 - A head takes 24 locks and 8 ties. A lock may be drawn from either end, up to about three heads long.
 - A tie needs 20 loose strands, and falls out if a change leaves it fewer.
-- The browser keeps the style and the six newest different portraits, but not the static.
+- The browser keeps the style with its haircut, and the six newest different portraits, but not the static.
 - Tabs share one style. A change in one shows in the others, even during a trip, and clears their Undo.
-- If the device asks for reduced motion, a trip is over at once and makes no sound, and the hair
-  doesn't quiver.
-- Draw, Tie, Braid and Snip need a pointer. Everything else also works from the keyboard.
+- If the device asks for reduced motion, a trip is over at once and makes no sound, the hair
+  doesn't quiver, and cut ends are gone at once.
+- Draw, Cut, Tie, Braid and Remove need a pointer. Everything else also works from the keyboard.
 
 ## The code
 
