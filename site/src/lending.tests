@@ -4,7 +4,7 @@ import ./ideas { Idea }
 import ./samples { fingerprint, has_clear_face, left_lock, right_lock, tip_of }
 import ./strand { Survey }
 import ./style { Dye, Lock, Spot, Style }
-import ./tools { snip }
+import ./tools { remove_at }
 
 const long = Idea.long.style(:tan)
 const top_spike = Lock.through([(0, -100), (0, -200)], dye: :blue)
@@ -27,7 +27,7 @@ fn own_counts(hair: Hair) -> List<Int> {
   counts
 }
 
-test "a spike from the very top of Long grows hair, and snipping it gives back Long" {
+test "a spike from the very top of Long grows hair, and removing it gives back Long" {
   style = long.with_lock(top_spike)
   hair = Hair.grow(style)
   (blue, ginger) =
@@ -35,7 +35,7 @@ test "a spike from the very top of Long grows hair, and snipping it gives back L
   expect blue.size == 12 and ginger.size == 588
   expect blue.all(it => tip_of(it).y < -175.0 and it.path.all(at => at.x.abs() < 20.0))
   expect ginger.all(it => tip_of(it).y > 150.0 and tip_of(it).x * it.path[0].x > 0.0)
-  expect snip(style, point(0.0, -180.0)) == long
+  expect remove_at(style, point(0.0, -180.0)) == long
 }
 
 test "a lock just outside Long's hair grows hair, which follows it down the side" {

@@ -45,7 +45,7 @@ view Tools() {
           :draw => <Icon name={icons.pencil}/>
           :tie => <Icon name={icons.ribbon}/>
           :braid => <Icon name={icons.wheat}/>
-          :snip => <Icon name={icons.scissors}/>
+          :remove => <Icon name={icons.eraser}/>
         }
         {tool.label}
       </button>

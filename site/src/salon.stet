@@ -8,7 +8,7 @@ import ./ideas { Idea }
 import ./playground
 import ./stroke { Stroke }
 import ./style { Dye, Mistake, Skin, Style }
-import ./tools { Tool, add_tie, snip, without_empty_ties }
+import ./tools { Tool, add_tie, remove_at, without_empty_ties }
 
 // A stroke that's under way, and the pointer that's drawing it. Other pointers are ignored.
 data Gesture { pointer: Int, stroke: Stroke }
@@ -65,7 +65,7 @@ fn styled_by(line: Stroke) -> Style {
     :draw => @current.with_lock(line.to_lock(@dye))
     :tie => add_tie(@current, line.tip(), :ponytail)
     :braid => add_tie(@current, line.tip(), :braid)
-    :snip => snip(@current, line.tip())
+    :remove => remove_at(@current, line.tip())
   }
 }
 

@@ -112,7 +112,7 @@ test "starting over can be undone and redone, and keeps the skin" {
   expect tally(tab) == ["0 locks", "0 strands"] and tab.is_disabled("Redo")
 }
 
-test "a tie and a braid each gather a side, and the scissors let it loose again" {
+test "a tie and a braid each gather a side, and Remove lets it loose again" {
   set_time_limit(120s)
   tab = open_page()
   draw(tab, left_stroke)
@@ -126,7 +126,7 @@ test "a tie and a braid each gather a side, and the scissors let it loose again"
   tab.click("Braid")
   draw(tab, [(118, 30)])
   expect tally(tab) == ["2 locks", "600 strands", "600 tied", "parted"]
-  tab.click("Snip")
+  tab.click("Remove")
   draw(tab, [(-118, 30)])
   expect tally(tab) == ["2 locks", "600 strands", "300 tied", "parted"]
   draw(tab, [(70, -80)])
@@ -140,7 +140,7 @@ test "a braid has a second band near its tip, and doesn't come back once its hai
   tab.click("Braid")
   draw(tab, [(118, 30)])
   expect [110, 118, 126, 134].any(y => color_at(tab, 120, y) == yellow_band)
-  tab.click("Snip")
+  tab.click("Remove")
   draw(tab, [(70, -80)])
   tab.click("Draw")
   draw(tab, right_stroke)

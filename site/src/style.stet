@@ -69,10 +69,10 @@ Style is Json
 pub table Mistake | advice: Str {
   off_scalp       | "Hair grows from the top of the head. Start your line there."
   too_short       | "Hold and drag to draw a longer lock."
-  too_many_locks  | "That's all the locks that fit. Snip one to draw another."
-  too_many_ties   | "That's all the ties there are. Snip one to use it again."
+  too_many_locks  | "That's all the locks that fit. Remove one to draw another."
+  too_many_ties   | "That's all the ties there are. Remove one to use it again."
   nothing_to_tie  | "There's no loose hair to gather there."
-  nothing_to_snip | "There's no tie or dotted lock there."
+  nothing_to_remove | "There's no tie or dotted lock there."
 }
 
 pub fn Style.with_lock(self, lock: Lock) -> Style {

@@ -4,14 +4,14 @@ import ./guide { Guide }
 import ./hair { Hair }
 import ./style { Mistake, Spot, Style, Tie, TieKind, max_ties }
 
-const tie_snip_reach = 34.0
-const lock_snip_reach = 45.0
+const tie_reach = 34.0
+const lock_reach = 45.0
 
 pub table Tool | label: Str | hint: Str {
   draw         | "Draw"     | "Drag from the top of the head to draw a lock."
   tie          | "Tie"      | "Tap loose hair to put a tie round it."
   braid        | "Braid"    | "Tap long hair where the braid should start."
-  snip         | "Snip"     | "Tap a tie or a dotted lock to take it out."
+  remove       | "Remove"   | "Tap a tie or a dotted lock to take it out."
 }
 
 pub fn add_tie(style: Style, at: Point, kind: TieKind) -> Style {
@@ -36,20 +36,20 @@ pub fn without_empty_ties(style: Style) -> Style {
 }
 
 // Takes out the nearest tie, by either of its bands, or else the nearest lock.
-pub fn snip(style: Style, at: Point) -> Style {
-  var snipped = without_empty_ties(style)
-  to_ties = Hair.grow(snipped).bundles.map(bundle => {
+pub fn remove_at(style: Style, at: Point) -> Style {
+  var remaining = without_empty_ties(style)
+  to_ties = Hair.grow(remaining).bundles.map(bundle => {
     distance_to([bundle.top.center.to_point(), bundle.end.center.to_point()], at)
   })
 
-  if closest(to_ties, tie_snip_reach) is some(i) {
-    _ = snipped.ties.remove(i)
-    return snipped
+  if closest(to_ties, tie_reach) is some(i) {
+    _ = remaining.ties.remove(i)
+    return remaining
   }
 
   to_locks = style.locks.map(lock => distance_to(Guide(lock).path, at))
-  _ = snipped.locks.remove(closest(to_locks, lock_snip_reach) else fail Mistake.nothing_to_snip)
-  snipped
+  _ = remaining.locks.remove(closest(to_locks, lock_reach) else fail Mistake.nothing_to_remove)
+  remaining
 }
 
 fn closest(distances: [F64], reach: F64) -> Size? {

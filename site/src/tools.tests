@@ -8,7 +8,7 @@ const both = Style { locks: [left_lock, right_lock], ties: [left_tie, right_brai
 expect add_tie(Style {}, point(0.0, -100.0), :braid) fails Mistake.nothing_to_tie
 expect add_tie(both, point(-118.0, 90.0), :ponytail) fails Mistake.nothing_to_tie
 
-expect snip(both, point(0.0, 60.0)) fails Mistake.nothing_to_snip
+expect remove_at(both, point(0.0, 60.0)) fails Mistake.nothing_to_remove
 
 test "a head takes eight ties, and no ninth" {
   bearings = List.filled_by(9, i => F64(i) * 0.33 - 1.32)
@@ -24,10 +24,10 @@ test "a head takes eight ties, and no ninth" {
   expect add_tie(Style { ..style, ties: style.ties[1..] }, last, :braid).ties.size == 8
 }
 
-test "the scissors take a tie before the lock under it" {
-  expect snip(both, point(-115.0, 35.0)) == Style { ..both, ties: [right_braid] }
-  expect snip(both, point(118.0, 135.0)) == Style { ..both, ties: [left_tie] }
-  expect snip(both, point(70.0, -80.0)) == Style { ..both, locks: [left_lock] }
+test "Remove takes a tie before the lock under it" {
+  expect remove_at(both, point(-115.0, 35.0)) == Style { ..both, ties: [right_braid] }
+  expect remove_at(both, point(118.0, 135.0)) == Style { ..both, ties: [left_tie] }
+  expect remove_at(both, point(70.0, -80.0)) == Style { ..both, locks: [left_lock] }
 }
 
 test "a tie falls out when its hair has gone" {
@@ -59,12 +59,12 @@ test "a tap changes just one thing, and every tie that's left has hair in it" (
   for tap in taps {
     strand = Hair.grow(style).strands.get(tap.strand % 600) else break
     at = strand.path[Int(tap.step) % strand.path.size]
-    if tap.tool == :snip {
-      snipped = snip(style, at) catch _ { continue }
-      expect snipped.locks.size + snipped.ties.size == style.locks.size + style.ties.size - 1
-      expect snipped.locks.all(it => style.locks.has(it))
-        and snipped.ties.all(it => style.ties.has(it))
-      style = without_empty_ties(snipped)
+    if tap.tool == :remove {
+      remaining = remove_at(style, at) catch _ { continue }
+      expect remaining.locks.size + remaining.ties.size == style.locks.size + style.ties.size - 1
+      expect remaining.locks.all(it => style.locks.has(it))
+        and remaining.ties.all(it => style.ties.has(it))
+      style = without_empty_ties(remaining)
     } else {
       tie = Tie { at: Spot.near(at), kind: if tap.tool == :braid { :braid } else { :ponytail } }
       tied = add_tie(style, at, tie.kind) catch _ { continue }
@@ -78,8 +78,8 @@ test "a tap changes just one thing, and every tie that's left has hair in it" (
 
 fn after_tap(style: Style, tool: Tool, at: Point) -> (Style?, Mistake?) {
   changed = {
-    if tool == :snip {
-      snip(style, at)
+    if tool == :remove {
+      remove_at(style, at)
     } else {
       add_tie(style, at, if tool == :braid { :braid } else { :ponytail })
     }
