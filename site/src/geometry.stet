@@ -105,3 +105,27 @@ pub fn nearest(path: [Point], target: Point) -> Size {
 pub fn distance_to(path: [Point], target: Point) -> F64 {
   distance(path[nearest(path, target)], target)
 }
+
+// The smallest upright box round some points. If there are none, it overlaps nothing.
+pub data Bounds { low: Point, high: Point }
+
+pub fn Bounds.new(points: [Point]) -> Bounds {
+  var low = point(F64.infinity(), F64.infinity()), high = -low
+  for at in points {
+    low = low.min(at)
+    high = high.max(at)
+  }
+
+  Bounds { low, high }
+}
+
+pub fn Bounds.widened(self, margin: F64) -> Bounds {
+  Bounds { low: @low - point(margin, margin), high: @high + point(margin, margin) }
+}
+
+pub fn Bounds.overlaps(self, other: Bounds) -> Bool {
+  @low.x <= other.high.x
+    and other.low.x <= @high.x
+    and @low.y <= other.high.y
+    and other.low.y <= @high.y
+}

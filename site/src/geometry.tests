@@ -18,3 +18,9 @@ test "resampling spaces the points evenly, round corners too" {
 test "a path with no length is resampled on the spot" {
   expect resample(corner[..1], 2) == [corner[0], corner[0], corner[0]]
 }
+
+test "boxes overlap if they touch, and one round nothing never does" {
+  beside = Bounds([point(32.0, 5.0), point(40.0, 50.0)])
+  expect not Bounds(corner).overlaps(beside) and Bounds(corner).widened(2.0).overlaps(beside)
+  expect not Bounds(corner[..0]).widened(99.0).overlaps(Bounds(corner))
+}

@@ -1,11 +1,11 @@
 import json
 import test_tabs { BrowserTab, TestColor, css, wait }
-import ./geometry { Point, point }
+import ./geometry { Point, distance_to, point, resample }
 import ./hair { Hair }
 import ./ideas { Idea }
 import ./playing { in_before_print, is_blue, is_pink, open_page, pixel, tan_skin, yellow_band }
 import ./portrait { Portrait }
-import ./samples { scribbles }
+import ./samples { scribbles, spike }
 import ./style { Dye, Lock, Spot, Style, Tie, TieKind }
 
 fn parted(tie: Tie) -> Style {
@@ -157,4 +157,25 @@ test "every band is on top of the partings and of other ties' hair" with test_ta
 
     tab.close()
   }
+}
+
+// The places on a parting's line that have at least this many strands of a tail or a plait on them.
+fn parting_under_tail(hair: Hair, fewest: Int) -> List<Point> {
+  tails = hair.strands.filter(it => it.bundle is not none).map(it => resample(it.path[14..], 400))
+  hair.parting.filter(at => tails.count(tail => distance_to(tail, at) < 1.5) >= fewest)
+}
+
+test "a parting's line goes under a tail or a plait, and still shows beside it" with test_tabs {
+  set_time_limit(120s)
+  tie = Tie { at: Spot { x: 0, y: -100 }, kind: each(TieKind.ponytail, TieKind.braid) }
+  style = Style { locks: [spike, Lock.through([(0, -70), (0, 60)], dye: :pink)], ties: [tie] }
+  hair = Hair.grow(style)
+  covered = parting_under_tail(hair, 4)
+  touched = parting_under_tail(hair, 1)
+  bands = [hair.bundles[0].top, hair.bundles[0].end].map(band => band.center.to_point())
+  bare = hair.parting.filter(at => not touched.has(at) and distance_to(bands, at) > 30.0)
+  tab = open_with(style)
+  expect covered.count(at => distance_to(bands, at) > 25.0) >= 2 and bare.size >= 2
+  expect on_stage(tab, covered).all(color => color != tan_skin)
+  expect on_stage(tab, bare).any(color => color == tan_skin)
 }

@@ -5,13 +5,14 @@ import ../hair { Hair }
 import ../scalp { ear_bearing, hairline, head_radius }
 import ../scene { Scene }
 import ./pen { Pen, disc, ink, line, trace_line }
-import ./strands { paint_bands }
+import ./strands { paint_bands, repaint_tails }
 
 pub fn paint_marks(pen: Pen, scene: Scene, hair: Hair) {
   if hair.guides.is_empty() { paint_invitation(pen) }
   for at in hair.parting { disc(pen, at.x, at.y, 2.8, scene.style.skin.color) }
 
-  // A band may sit on a parting, and belongs on top of it.
+  // A tail, a plait or a band may lie across a parting, and belongs on top of it.
+  repaint_tails(pen, hair, hair.parting, 5.0)
   paint_bands(pen, hair)
   for guide in hair.guides { paint_guide(pen, guide.path, 1.6, "rgb(255 255 255 / 0.7)") }
   line(pen, scene.stroke, 7.0, ink)

@@ -1,7 +1,8 @@
 // The hair and its bands, drawn with the middle of the head at the origin.
 import browser
+import math { tau }
 import ../bundle { Band }
-import ../geometry { Point, mix }
+import ../geometry { Bounds, Point, mix }
 import ../hair { Hair }
 import ../layers { is_undercoat, painting_order, plaits_of }
 import ../strand { Strand }
@@ -16,6 +17,34 @@ pub fn paint_hair(pen: Pen, hair: Hair, paths: [List<Point>]) {
   paint_bands(pen, hair)
 }
 
+// Paints the tails and plaits again as they lie at rest, but only within `radius` of these places.
+pub fn repaint_tails(pen: Pen, hair: Hair, places: [Point], radius: F64) {
+  area = Bounds(places).widened(radius * 2.0)
+  is_near = hair.strands.map(strand => {
+    strand.bundle is some(number)
+      and Bounds(strand.path[hair.bundles[number].top.step..]).overlaps(area)
+  })
+
+  if not is_near.has(true) { return }
+  pen.save()
+  pen.begin_path()
+  for at in places {
+    pen.move_to(at.x + radius, at.y)
+    pen.arc(at.x, at.y, radius, 0, tau)
+  }
+
+  pen.clip()
+  for i in painting_order(hair) {
+    strand = hair.strands[i]
+    if is_near[i] and strand.bundle is some(number) {
+      paint_strand(pen, strand, strand.path, from: hair.bundles[number].top.step)
+    }
+  }
+
+  for number in 0..hair.bundles.size { paint_crossings(pen, hair, number) }
+  pen.restore()
+}
+
 pub fn paint_bands(pen: Pen, hair: Hair) {
   for number, bundle in hair.bundles {
     color = band_colors[number % band_colors.size]
@@ -24,13 +53,15 @@ pub fn paint_bands(pen: Pen, hair: Hair) {
   }
 }
 
-fn paint_strand(pen: Pen, strand: Strand, path: [Point]) {
+// It's painted from its point number `from` to its tip.
+fn paint_strand(pen: Pen, strand: Strand, path: [Point], from: Size = 0) {
   if is_undercoat(strand) {
     color = dye_color(strand.dye, mix(-12.0, 2.0, strand.quirks.shade))
-    line(pen, path[..=path.size / 2], 5.0, color)
-    line(pen, path[path.size / 2..], 2.8, color)
+    middle = max(path.size / 2, from)
+    line(pen, path[from..=middle], 5.0, color)
+    line(pen, path[middle..], 2.8, color)
   } else {
-    line(pen, path, 1.8, dye_color(strand.dye, mix(-20.0, 13.0, strand.quirks.shade)))
+    line(pen, path[from..], 1.8, dye_color(strand.dye, mix(-20.0, 13.0, strand.quirks.shade)))
   }
 }
 
