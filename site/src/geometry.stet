@@ -68,6 +68,59 @@ pub fn resample(path: [Point], steps: Size) -> List<Point> {
   points
 }
 
+// As much of a path as fits in `length`, from its start.
+pub fn shorten(path: [Point], length: F64) -> List<Point> {
+  require path.size > 0, length >= 0.0
+
+  var kept: List<Point> = [path[0]]
+  var walked = 0.0
+  for i in 1..path.size {
+    step = distance(path[i - 1], path[i])
+    if walked + step <= length {
+      kept.push(path[i])
+      walked += step
+    } else {
+      // It stops a whisker early, so that rounding can't make it too long.
+      kept.push(path[i - 1].mix(path[i], (length - walked - 1e-9) / step))
+      if not (path_length(kept) <= length) { kept.truncate(i) }
+      break
+    }
+  }
+
+  kept
+}
+
+// How far along `path` it's first crossed by `line`.
+pub fn first_crossing(path: [Point], line: [Point]) -> F64? {
+  var walked = 0.0
+  for i in 1..path.size {
+    (from, to) = (path[i - 1], path[i])
+    var first: F64? = none
+    for j in 1..line.size {
+      share = share_at_crossing(from, to, line[j - 1], line[j]) else continue
+      first = min(share, first else 1.0)
+    }
+
+    if first is some(share) { return walked + share * distance(from, to) }
+    walked += distance(from, to)
+  }
+
+  none
+}
+
+// How far along the stretch `from` `to` the one from `start` to `end` meets it, from 0 to 1.
+fn share_at_crossing(from: Point, to: Point, start: Point, end: Point) -> F64? {
+  (before, after) = (offside(start, end, from), offside(start, end, to))
+  if before * after > 0.0 or before == after { return none }
+  if offside(from, to, start) * offside(from, to, end) > 0.0 { return none }
+  before / (before - after)
+}
+
+// This is 0 on the line through `from` and `to`, and grows with a different sign on each side.
+fn offside(from: Point, to: Point, at: Point) -> F64 {
+  (to.x - from.x) * (at.y - from.y) - (to.y - from.y) * (at.x - from.x)
+}
+
 // Rounds off a path's corners, and leaves its ends where they are.
 pub fn smooth(path: [Point]) -> List<Point> {
   require path.size > 0
