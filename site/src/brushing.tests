@@ -9,7 +9,8 @@ import ./playing {
 }
 import ./portrait { Portrait }
 import ./samples {
-  features, fingerprint, has_clear_face, is_over_face, left_lock, scribbles, tip_of,
+  count_over_face, features, fingerprint, has_clear_face, is_over_face, left_lock, scribbles,
+  tip_of,
 }
 import ./style { Coordinate, Lock, Spot, Style, Tie, TieKind }
 
@@ -18,10 +19,6 @@ const fringed = Style { ..long, locks: long.locks + [Lock.through([(0, -78), (0,
 
 fn tied(style: Style, x: Coordinate, y: Coordinate, kind: TieKind = :ponytail) -> Style {
   Style { ..style, ties: style.ties + [Tie { at: Spot { x, y }, kind }] }
-}
-
-fn count_over_face(style: Style) -> Size {
-  Hair.grow(style).strands.count(strand => is_over_face(strand.path))
 }
 
 test "a tie above a fringe leaves the face clear, and holds its hair through three trips" {

@@ -1,9 +1,10 @@
 // A guide is a drawn lock, tidied up so that the strands around it can follow it.
 import ./geometry {
-  Point, bearing, distance, ease, mix, path_length, point, polar, resample, smooth, turn_between,
+  Point, bearing, distance, ease, mix, path_length, point, polar, resample, shorten, smooth,
+  turn_between,
 }
 import ./scalp { face_clearance, hairline, head_radius }
-import ./style { Dye, Lock }
+import ./style { Dye, Lock, in_units }
 
 // How many segments a guide or a loose strand has.
 pub const steps = 32
@@ -51,6 +52,12 @@ pub fn Guide.new(lock: Lock) -> Guide {
   clearance = path.map(at => min(face_clearance(at), 1.0)).min() else 1.0
   course = Course { sweep: sweep_of(path), fall: fall_of(path) }
   Guide { path, course, clearance, dye: lock.dye }
+}
+
+// What's left of a lock's dotted line. Strands still follow all of it, so a cut moves none of them.
+pub fn dotted_line(lock: Lock) -> List<Point> {
+  path = Guide(lock).path
+  if lock.dotted is some(length) { shorten(path, in_units(length)) } else { path }
 }
 
 // "Out" is measured from the chin rather than the middle of the head, so that a straight fringe

@@ -7,7 +7,7 @@ import ./lending { lend_roots, own_count }
 import ./parting { Patches }
 import ./scalp { adjacent_roots, roots }
 import ./strand { Strand, Survey }
-import ./style { Style, Tie }
+import ./style { Lock, Style, Tie }
 
 pub type Hair {
   pub readonly guides: List<Guide>,
@@ -123,6 +123,7 @@ pub fn Hair.grow(style: Style) -> Hair {
   claim every tie in style.ties { result.strands.count(strand => catches(tie, strand)) < 20 }
 
   var hair = Hair.grow_loose(style.locks.map(lock => Guide(lock)))
+  hair.cut(style.locks)
   for i, tie in style.ties {
     invariant every done in style.ties[..i] { hair.strands.count(it => catches(done, it)) < 20 }
 
@@ -167,6 +168,14 @@ fn Hair.grow_loose(take guides: List<Guide>) -> Hair {
 
   parting = trace_partings(patches, strands)
   Hair { guides, patches, strands, parting }
+}
+
+// A lock only has the cuts that were made after it was drawn, so a new one grows as it was drawn.
+fn Hair.cut(edit self, locks: [Lock]) {
+  if locks.all(lock => lock.haircut.is_empty()) { return }
+  @strands = List.filled_by(@strands.size, i => {
+    @strands[i].cut_to(locks[@strands[i].newest].length_at(i))
+  })
 }
 
 fn Hair.gather(edit self, tie: Tie) {

@@ -76,5 +76,5 @@ fn pair_of_ties(x: Coordinate, y: Coordinate, kind: TieKind) -> List<Tie> {
 }
 
 fn on_both_sides(lock: Lock) -> List<Lock> {
-  [Lock { spots: lock.spots.map(spot => Spot { x: -spot.x, y: spot.y }), dye: lock.dye }, lock]
+  [Lock { ..lock, spots: lock.spots.map(spot => Spot { x: -spot.x, y: spot.y }) }, lock]
 }

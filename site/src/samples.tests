@@ -1,8 +1,9 @@
 // Locks, ties and measures that the tests share. The first two locks mirror each other, and part
 // down the middle.
 import random
-import ./geometry { Point, distance, point, polar }
+import ./geometry { Point, distance, path_length, point, polar }
 import ./hair { Hair }
+import ./haircut { cut_along }
 import ./scalp { roots }
 import ./strand { Strand }
 import ./style { Dye, Lock, Spot, Style, Tie, TieKind }
@@ -59,6 +60,24 @@ pub fn fingerprint(style: Style) -> u32 {
 
 pub fn tip_of(strand: Strand) -> Point { strand.path[strand.path.size - 1] }
 
+pub fn line_of(places: [(Int, Int)]) -> List<Point> {
+  places.map(((x, y)) => point(F64(x), F64(y)))
+}
+
+pub fn cut(style: Style, places: [(Int, Int)]) -> Style { cut_along(style, line_of(places)) }
+
+pub fn lengths_of(style: Style) -> List<F64> {
+  Hair.grow(style).strands.map(strand => path_length(strand.path))
+}
+
+// Whether a path lies along the start of another, and ends on it.
+pub fn is_start_of(part: [Point], whole: [Point]) -> Bool {
+  last = part.size - 1
+  0 < last < whole.size
+    and part[..last] == whole[..last]
+    and distance_to_stretch(whole[last - 1], whole[last], part[last]) < 1e-6
+}
+
 fn distance_to_stretch(from: Point, to: Point, target: Point) -> F64 {
   direction = (to - from).normalize() else return distance(from, target)
   along = (target - from).dot(direction).clamp(0.0, distance(from, to))
@@ -76,6 +95,10 @@ pub fn is_over_face(path: [Point]) -> Bool {
   }
 
   false
+}
+
+pub fn count_over_face(style: Style) -> Size {
+  Hair.grow(style).strands.count(strand => is_over_face(strand.path))
 }
 
 pub fn has_clear_face(hair: Hair) -> Bool { not hair.strands.any(it => is_over_face(it.path)) }

@@ -1,23 +1,37 @@
 // One hair, which takes its shape and its color from the guides near its root.
-import ./geometry { Point, bearing, mix, point }
+import ./geometry { Point, bearing, mix, point, shorten }
 import ./guide { Guide, Side, steps }
 import ./parting { Patches }
 import ./scalp { Quirks, Root, brush_off_face }
-import ./style { Dye }
+import ./style { Dye, Length, in_units }
 
 // `path` is how the strand lies at rest, from its root to its tip. Only the part after point
 // number `pinned` can move. That's the root of a loose strand, and the last band of a tied one.
-// `owners` has the guides of its own color that it follows at least as much as any other.
+// `owners` has the guides of its own color that it follows at least as much as any other, and
+// `newest` is the last to be drawn of those that it follows that much, whatever their color.
 pub data Strand {
   path: List<Point>,
   guides: List<Int>,
   dye: Dye,
   quirks: Quirks,
   owners: List<Int> = [],
+  newest: Int = 0,
   is_lent: Bool = false,
+  cut: Cut? = none,
   pinned: Size = 0,
   bundle: Size? = none,
 } where pinned < path.size
+
+// What a cut left of a strand.
+pub data Cut { length: Length }
+
+// The same loose strand, ended at `length` if it's any longer.
+pub fn Strand.cut_to(take self, length: Length?) -> Strand {
+  require @pinned == 0
+
+  left = length else return self
+  Strand { ..self, path: shorten(@path, in_units(left)), cut: Cut { length: left } }
+}
 
 // How far each guide counts as being from one root.
 pub data Survey { distances: List<F64>, nearest_first: List<Int> }
@@ -91,7 +105,14 @@ pub fn Strand.grow(root: Root, survey: Survey, guides: [Guide], patches: Patches
   var path: List<Point> = [root.at]
   path.extend(shape(blend, root)[1..])
   dye = pick_dye(blend, root.quirks.dye)
-  Strand { path, guides: chosen, dye, quirks: root.quirks, owners: find_owners(chosen, blend, dye) }
+  Strand {
+    path,
+    guides: chosen,
+    dye,
+    quirks: root.quirks,
+    owners: find_owners(chosen, blend, dye),
+    newest: find_newest(chosen, blend),
+  }
 }
 
 // The strand of a root that's lent to one guide, which grows as if there were no others.
@@ -190,6 +211,15 @@ fn find_owners(chosen: [Int], blend: [Influence], dye: Dye) -> List<Int> {
     .filled_by(blend.size, i => Int(i))
     .filter(i => blend[i].guide.dye == dye and not blend.any(it => it.share > blend[i].share))
     .map(i => chosen[i])
+}
+
+fn find_newest(chosen: [Int], blend: [Influence]) -> Int {
+  var newest = chosen[0]
+  for i, influence in blend {
+    if not blend.any(it => it.share > influence.share) { newest = max(newest, chosen[i]) }
+  }
+
+  newest
 }
 
 // Trims a strand a little, and lets its tip stray, so that no two are quite alike.

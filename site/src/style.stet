@@ -43,8 +43,26 @@ pub fn Spot.near(at: Point) -> Spot {
 
 pub fn Spot.to_point(self) -> Point { point(F64(@x), F64(@y)) }
 
-// A stroke, from the scalp to the tip.
-pub data Lock { spots: List<Spot>, dye: Dye } where 2 <= spots.size <= max_lock_spots
+// No cut leaves less than this.
+pub const stubble = 12.0
+
+// What a cut left of a strand or a dotted lock, in hundredths, which are whole like a Spot.
+pub type Length = Int where it >= 1200
+
+// It rounds up, so that the same cut again finds nothing more to take.
+pub fn length_left(crossing: F64) -> Length {
+  (max(crossing, stubble) * 100.0).ceil().to_int() else panic("a strand has no end")
+}
+
+pub fn in_units(length: Length) -> F64 { F64(length) / 100.0 }
+
+// A stroke, from the scalp to the tip. It also has the haircut since it was drawn: `dotted` is
+// what's left of its dotted line, and `haircut` has what's left of each cut strand, by its root's
+// number. That includes the strands of other locks, which may come to follow this one.
+pub data Lock { spots: List<Spot>, dye: Dye, dotted: Length? = none, haircut: List<Length?> = [] }
+  where 2 <= spots.size <= max_lock_spots
+
+pub fn Lock.length_at(self, root: Int) -> Length? { try @haircut.get(root) }
 
 pub fn Lock.through(places: [(Coordinate, Coordinate)], dye: Dye = :brown) -> Lock {
   require 2 <= places.size <= max_lock_spots
@@ -66,12 +84,14 @@ TieKind is Json
 Tie is Json
 Style is Json
 
-pub table Mistake | advice: Str {
-  off_scalp       | "Hair grows from the top of the head. Start your line there."
-  too_short       | "Hold and drag to draw a longer lock."
-  too_many_locks  | "That's all the locks that fit. Remove one to draw another."
-  too_many_ties   | "That's all the ties there are. Remove one to use it again."
-  nothing_to_tie  | "There's no loose hair to gather there."
+pub table Mistake   | advice: Str {
+  off_scalp         | "Hair grows from the top of the head. Start your line there."
+  too_short         | "Hold and drag to draw a longer lock."
+  too_many_locks    | "That's all the locks that fit. Remove one to draw another."
+  too_many_ties     | "That's all the ties there are. Remove one to use it again."
+  nothing_to_tie    | "There's no loose hair to gather there."
+  nothing_to_cut    | "There's nothing to cut off there. Drag a line right across the hair."
+  only_stubble      | "That hair is already as short as it can be."
   nothing_to_remove | "There's no tie or dotted lock there."
 }
 

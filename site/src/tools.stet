@@ -1,6 +1,6 @@
 // What each tool does to a style.
 import ./geometry { Point, distance_to }
-import ./guide { Guide }
+import ./guide { dotted_line }
 import ./hair { Hair }
 import ./style { Mistake, Spot, Style, Tie, TieKind, max_ties }
 
@@ -47,7 +47,7 @@ pub fn remove_at(style: Style, at: Point) -> Style {
     return remaining
   }
 
-  to_locks = style.locks.map(lock => distance_to(Guide(lock).path, at))
+  to_locks = style.locks.map(lock => distance_to(dotted_line(lock), at))
   _ = remaining.locks.remove(closest(to_locks, lock_reach) else fail Mistake.nothing_to_remove)
   remaining
 }

@@ -1,6 +1,7 @@
 // The marks that help with styling: where to draw, the guides so far, and the partings.
 import browser
 import ../geometry { Point, point, polar, smooth }
+import ../guide { dotted_line }
 import ../hair { Hair }
 import ../scalp { ear_bearing, hairline, head_radius }
 import ../scene { Scene }
@@ -14,7 +15,10 @@ pub fn paint_marks(pen: Pen, scene: Scene, hair: Hair) {
   // A tail, a plait or a band may lie across a parting, and belongs on top of it.
   repaint_tails(pen, hair, hair.parting, 5.0)
   paint_bands(pen, hair)
-  for guide in hair.guides { paint_guide(pen, guide.path, 1.6, "rgb(255 255 255 / 0.7)") }
+  for lock in scene.style.locks {
+    paint_guide(pen, dotted_line(lock), 1.6, "rgb(255 255 255 / 0.7)")
+  }
+
   line(pen, scene.stroke, 7.0, ink)
   line(pen, scene.stroke, 4.0, "white")
 }

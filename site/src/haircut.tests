@@ -1,0 +1,126 @@
+import json
+import ./charge { Forces }
+import ./geometry { point }
+import ./ideas { Idea }
+import ./samples { count_over_face, cut, is_start_of, lengths_of, line_of, spike, tip_of }
+import ./tools { remove_at }
+
+const long = Idea.long.style(:tan)
+const blue_lock = Lock.through([(30, -95), (90, -75), (125, -10), (135, 200)], dye: :blue)
+
+fn count_shortened(before: Style, after: Style) -> Size {
+  (was, now) = (lengths_of(before), lengths_of(after))
+  List.filled_by(600, i => now[i] < was[i]).count(it => it)
+}
+
+test "a cut across one side of Long ends that side on the line, and static keeps its lengths" {
+  (before, hair) = (Hair.grow(long), Hair.grow(cut(long, [(40, 100), (200, 100)])))
+  expect hair.strands.size == 600 and hair.parting == before.parting
+  for i, strand in hair.strands {
+    if strand.path[0].x < 0.0 {
+      expect strand == before.strands[i]
+    } else {
+      expect tip_of(strand).y.is_near(100.0, 0.01) and strand.dye == :ginger
+      expect is_start_of(strand.path, before.strands[i].path)
+    }
+  }
+
+  right = hair.strands.filter(it => it.path[0].x > 0.0).map(it => path_length(it.path).round())
+  expect (right.size, right.min(), right.max()) == (300, 109.0, 280.0)
+  for i, path in hair.pose(Forces { charge: 3.0 }) {
+    expect path_length(path).is_near(path_length(hair.strands[i].path), 1e-6)
+  }
+}
+
+test "a cut near the roots leaves 12 of stubble" {
+  style = cut(long, [(20, -130), (20, -40)])
+  lengths = lengths_of(style)
+  expect lengths.size == 600 and count_shortened(long, style) == 84
+  expect lengths.count(it => it.is_near(12.0, 1e-6)) == 51 and lengths.all(it => it > 11.999)
+}
+
+test "a cut that would shorten nothing says why" {
+  expect cut(long, [(200, -150), (260, -50)]) fails Mistake.nothing_to_cut
+  expect cut(long, [(120, 0)]) fails Mistake.nothing_to_cut
+  expect cut(Style {}, [(-200, -80), (200, -80)]) fails Mistake.nothing_to_cut
+  (low, high) = ([(40, 100), (200, 100)], [(20, -130), (20, -40)])
+  expect cut(cut(long, low), low) fails Mistake.nothing_to_cut
+  expect cut(cut(long, high), high) fails Mistake.only_stubble
+}
+
+test "a line that crosses the hair twice cuts it at the upper crossing" {
+  hook = [(40, 200), (220, 200), (220, 100), (40, 100)]
+  expect cut(long, hook) == cut(long, hook[2..]) and cut(long, hook.reversed()) == cut(long, hook)
+}
+
+test "a lock over the face can be cut to a fringe" {
+  shaggy = long.with_lock(Lock.through([(0, -78), (0, 70)]))
+  style = cut(shaggy, [(-60, -15), (60, -15)])
+  expect count_over_face(shaggy) == 132 and count_over_face(style) == 0
+  expect count_shortened(shaggy, style) == 175
+}
+
+test "a new lock grows as it was drawn, and the cut applies again once it's removed" {
+  bobbed = cut(long, [(-200, 100), (200, 100)])
+  style = bobbed.with_lock(blue_lock)
+  (left, hair) = (lengths_of(bobbed), Hair.grow(style))
+  expect hair.strands.count(strand => tip_of(strand).y > 150.0) == 226
+  for i, strand in hair.strands {
+    expect if strand.guides[0] == 2 {
+      tip_of(strand).y > 150.0
+    } else {
+      path_length(strand.path) <= left[i] + 1e-6
+    }
+  }
+
+  expect lengths_of(style.dyed(:green)) == lengths_of(style)
+  expect remove_at(style, point(125.0, 190.0)) == bobbed
+}
+
+test "a later cut shortens a new lock, and each cut holds once that lock is removed" {
+  bobbed = cut(long, [(-200, 100), (200, 100)])
+  y = each(50, 140)
+  style = cut(bobbed.with_lock(blue_lock), [(40, y), (200, y)])
+  expect Hair.grow(style).strands.all(it => it.guides[0] != 2 or tip_of(it).y < F64(y) + 0.01)
+  (first, second) = (lengths_of(bobbed), lengths_of(style))
+  for i, length in lengths_of(Style { ..style, locks: style.locks[..2] }) {
+    expect length <= first[i] + 1e-6
+    if y == 50 and i >= 300 { expect length <= second[i] + 1e-6 }
+  }
+}
+
+test "a strand that follows a new lock just as much as an old one, or is lent to it, isn't cut" {
+  old_lock = Lock.through([(0, -70), (-60, -200)], dye: :green)
+  new_lock = each(old_lock, Lock.through([(0, -70), (60, -200)], dye: :green))
+  stump = cut(Style { locks: [old_lock] }, [(-300, -120), (300, -120)])
+  uncut = Hair.grow(Style { locks: [old_lock, new_lock] })
+  expect uncut.strands.count(it => it.is_lent or it.owners.size == 2) >= 12
+  for i, strand in Hair.grow(stump.with_lock(new_lock)).strands {
+    expect strand.cut?.length
+      == if strand.owners.has(1) { none } else { stump.locks[0].length_at(i) }
+    if strand.owners.has(1) { expect strand == uncut.strands[i] }
+  }
+}
+
+test "hair stays cut when its own lock is removed, and it comes to follow an older one" {
+  style = cut(long, [(40, 100), (200, 100)])
+  left = lengths_of(style)
+  for i, length in lengths_of(remove_at(style, point(128.0, 30.0)))[300..] {
+    expect length <= left[300 + i] + 1e-6
+  }
+}
+
+test "a dotted lock stops at the cut, and Remove goes by what's left" {
+  style = cut(long, [(40, 100), (200, 100)])
+  expect dotted_line(style.locks[0]) == dotted_line(long.locks[0])
+  expect dotted_line(style.locks[1]).last() is some(tip) and tip.y.is_near(100.0, 0.01)
+  expect remove_at(long, point(125.0, 190.0)).locks.size == 1
+  expect remove_at(style, point(125.0, 190.0)) fails Mistake.nothing_to_remove
+}
+
+test "a haircut reads back, and a style from before there were any is uncut" {
+  style = cut(long, [(40, 100), (200, 100)])
+  expect json.decode<Style>(json.encode(style)) == style
+  saved = `{"locks":[{"spots":[{"x":0,"y":-90},{"x":0,"y":-200}],"dye":"green"}],"ties":[]}`
+  expect json.decode<Style>(saved) == Style { locks: [spike] }
+}
