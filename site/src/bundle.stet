@@ -4,17 +4,17 @@ import ./brushing { brush, brushing_angles, steer }
 import ./face { covers_face, is_away_from_face, leaves_room }
 import ./geometry {
   Point, direction_of, distance, distance_to, ease, is_unit, mix, nearest, path_length, point,
-  resample,
+  resample, shorten,
 }
 import ./parting { Patches }
 import ./strand { Strand }
-import ./style { Spot, Tie, TieKind }
+import ./style { Length, Spot, Tie, TieKind, in_units }
 
 // A tie catches the loose strands that pass this close to it.
 const reach = 52.0
 
 // A tie would slip off a thinner wisp than this.
-const fewest_strands = 20
+pub const fewest_strands = 20
 
 // How many segments a tied strand has before its tie, after it, and in one turn of a braid.
 const lead_steps = 14
@@ -24,6 +24,12 @@ const turn_steps = 12
 const turn_length = 84.0
 const shortest_tail = 14.0
 const tuft_length = 44.0
+
+// A braid of cut hair leaves this much of most strands past its last band.
+const cut_tuft_length = 28.0
+
+// A braid's bands would overlap if they were fewer segments apart than this.
+const shortest_plait = 3
 
 // One turn of a braid's wave. It's a table because a proof can't follow `sin`.
 type Wave = F64 where -1.0 <= it <= 1.0
@@ -106,7 +112,7 @@ pub fn Bundle.plan(tie: Tie, strands: [Strand], patches: Patches) -> Bundle? {
 
   claim if result is some(bundle) and bundle.lie != :on_purpose {
     every strand in strands {
-      not (catches(tie, strand) and covers_face(bundle.tail_of(strand)))
+      not (catches(tie, strand) and covers_face(bundle.held_tail(strand)))
     }
   }
 
@@ -115,7 +121,7 @@ pub fn Bundle.plan(tie: Tie, strands: [Strand], patches: Patches) -> Bundle? {
   radius = u8((6.0 + F64(caught.size).sqrt() * 0.5).to_int_clamped(6, 20))
   tail = average_tail(choose_leaders(caught, patches), tie.at.to_point())
   if not is_away_from_face(tie.at.to_point()) or caught.any(strand => covers_face(strand.path)) {
-    return Bundle.along(tail, tie, radius, :on_purpose)
+    return Bundle.along(tail, tie, radius, :on_purpose).fit_to(caught)
   }
 
   Bundle.off_face(tail, tie, radius, caught)
@@ -125,16 +131,17 @@ fn Bundle.off_face(tail: [Point], tie: Tie, radius: Radius, caught: [Strand]) ->
   require tail.size == tail_steps + 1
 
   claim result.tie() == tie and result.lie != :on_purpose
-  claim every strand in caught { not covers_face(result.tail_of(strand)) }
+  claim every strand in caught { not covers_face(result.held_tail(strand)) }
 
   // A tail that's clear already stays as it is.
-  claim if Bundle.along(tail, tie, radius, :clear) returns plain
-      and every strand in caught { not covers_face(plain.tail_of(strand)) } {
+  claim if Bundle.along(tail, tie, radius, :clear).fit_to(caught) returns plain
+      and every strand in caught { not covers_face(plain.held_tail(strand)) } {
     identical(result, plain)
   }
 
   unbrushed = Bundle.along(tail, tie, radius, :clear)
-  if not caught.any(strand => covers_face(unbrushed.tail_of(strand))) { return unbrushed }
+  fitted = unbrushed.fit_to(caught)
+  if not caught.any(strand => covers_face(fitted.held_tail(strand))) { return fitted }
   angles = brushing_angles(tail, F64(radius) * widest(tie.kind))
 
   // Strands are shorter in a sleek tail than in a wide or a curly one, so it hangs a little lower.
@@ -142,8 +149,9 @@ fn Bundle.off_face(tail: [Point], tie: Tie, radius: Radius, caught: [Strand]) ->
   trial = Bundle.along(brush(tail, angles[0], length), tie, radius, :brushed)
   stretch = (unbrushed.hair_length(caught) / trial.hair_length(caught)).clamp(1.0, 1.08)
   for angle in angles {
-    brushed = Bundle.along(brush(tail, angle, length * stretch), tie, radius, :brushed)
-    if caught.all(strand => leaves_room(brushed.tail_of(strand))) { return brushed }
+    brushed =
+      Bundle.along(brush(tail, angle, length * stretch), tie, radius, :brushed).fit_to(caught)
+    if caught.all(strand => leaves_room(brushed.held_tail(strand))) { return brushed }
   }
 
   panic("a tail that sets off away from the face has room")
@@ -164,10 +172,25 @@ fn Bundle.along(tail: [Point], tie: Tie, radius: Radius, lie: Lie) -> Bundle {
 
   claim result.tie() == tie and result.lie == lie
 
-  var (spine, plaited) = match tie.kind {
+  (spine, plaited) = match tie.kind {
     :ponytail => (tail, 0)
     :braid => divide_braid(tail)
   }
+
+  Bundle.banded(spine, plaited, tie, radius, lie)
+}
+
+// `plaited` is how many of the spine's segments are between the bands.
+fn Bundle.banded(
+  take spine: List<Point>,
+  plaited: Int,
+  tie: Tie,
+  radius: Radius,
+  lie: Lie,
+) -> Bundle {
+  require 0 <= plaited < spine.size - 1, spine.size <= 101
+
+  claim result.tie() == tie and result.lie == lie
 
   // A band is at a whole number, so the spine moves a little to go through the middle of it.
   end_center = Spot.near(spine[plaited])
@@ -183,6 +206,32 @@ fn Bundle.along(tail: [Point], tie: Tie, radius: Radius, lie: Lie) -> Bundle {
   }
 
   Bundle { kind: tie.kind, top, end, spine, lie }
+}
+
+fn Bundle.plaited(self) -> Int { @end.step - @top.step }
+
+// The same braid, with its last band moved up.
+fn Bundle.with_plait(self, plaited: Int) -> Bundle {
+  require 0 <= plaited <= @plaited()
+
+  Bundle.banded(@spine, plaited, @tie(), @top.radius, @lie)
+}
+
+// Plaiting uses up length, which cut hair can't be given. So a braid stops where three quarters of
+// the strands that it could hold at all still have a tuft.
+fn Bundle.fit_to(self, caught: [Strand]) -> Bundle {
+  if @plaited() <= shortest_plait { return self }
+  plaits = caught.filter_map(strand => @longest_plait(strand)).sorted()
+  enough = plaits.get(plaits.size / 4) else return self
+  if enough < @plaited() { @with_plait(max(enough, shortest_plait)) } else { self }
+}
+
+// How many segments of a strand can be plaited, or none if it's too short for any braid.
+fn Bundle.longest_plait(self, strand: Strand) -> Int? {
+  length = in_units(strand.cut?.length else return @plaited())
+  path = @route(strand)
+  if path_length(path[..=lead_steps + shortest_plait]) + shortest_tail > length { return none }
+  Int(shorten(path, max(length - cut_tuft_length, 0.0)).size) - 2 - lead_steps
 }
 
 // The strands that a tail follows. Hair from both sides of a parting would average out to a stub,
@@ -248,19 +297,41 @@ fn direction_at(path: [Point], i: Int) -> Point {
   direction_of(path[min(i + 1, path.size - 1)] - path[max(i - 1, 0)]) else point(0.0, 1.0)
 }
 
-// Passes a strand through the bands of this bundle, which is the hair's bundle `number`.
-pub fn Bundle.thread(self, strand: Strand, number: Size) -> Strand {
-  claim identical(result.path[0], strand.path[0]) and result.guides == strand.guides
-  claim result.dye == strand.dye and result.owners == strand.owners
-  claim result.is_lent == strand.is_lent
-  claim result.bundle == number and result.pinned == @end.step and @holds(result.path)
+// Passes a strand through the bands of this bundle, which is the hair's bundle `number`. Returns
+// none if it's been cut too short to be held.
+pub fn Bundle.thread(self, strand: Strand, number: Size) -> Strand? {
+  claim if strand.cut is none { result is not none }
+  claim if result is some(tied) {
+    identical(tied.path[0], strand.path[0])
+      and tied.guides == strand.guides
+      and tied.dye == strand.dye
+      and tied.owners == strand.owners
+      and tied.is_lent == strand.is_lent
+      and tied.bundle == number
+      and tied.pinned == @end.step
+      and @holds(tied.path)
+  }
 
   // It gets there by its own curve, and no point is moved into a band afterward.
-  claim identical(result.path[1..], @route(strand)[1..])
+  claim if result is some(tied) {
+    if strand.cut is none {
+      identical(tied.path[1..], @route(strand)[1..])
+    } else {
+      every i in 1..tied.path.size - 1 { identical(tied.path[i], @route(strand)[i]) }
+    }
+  }
 
   var path: List<Point> = [strand.path[0]]
   path.extend(@route(strand)[1..])
+  if strand.cut is some(cut) { path = try @cut_short(path, cut.length) }
   Strand { ..strand, path, pinned: @end.step, bundle: number }
+}
+
+// A tied strand's path, ended at `length`, or none if it wouldn't reach 14 past the last band.
+fn Bundle.cut_short(self, path: [Point], length: Length) -> List<Point>? {
+  kept = shorten(path, in_units(length))
+  if kept.size <= @end.step + 1 { return none }
+  if path_length(kept[@end.step..]) >= shortest_tail { kept } else { none }
 }
 
 pub fn Bundle.holds(self, path: [Point]) -> Bool {
@@ -279,7 +350,13 @@ fn Bundle.route(self, strand: Strand) -> List<Point> {
   lead[..lead_steps] + tail
 }
 
-// A strand from the top band to its tip.
+// As much of a strand's tail as is left by its cut, which is nothing if it's too short to be held.
+fn Bundle.held_tail(self, strand: Strand) -> List<Point> {
+  length = strand.cut?.length else return @tail_of(strand)
+  if @cut_short(@route(strand), length) is some(kept) { kept[lead_steps..] } else { [] }
+}
+
+// A strand from the top band to its tip, as if it were uncut.
 fn Bundle.tail_of(self, strand: Strand) -> List<Point> {
   List.filled_by(@spine.size, i => @beside_spine(strand, i))
 }

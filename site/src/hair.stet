@@ -1,5 +1,5 @@
 // A full head of hair. The page's rules are claims on this type, so no Hair can break them.
-import ./bundle { Bundle, catches }
+import ./bundle { Bundle, catches, fewest_strands }
 import ./charge { Forces, pose }
 import ./geometry { Point, path_length }
 import ./guide { Guide }
@@ -193,12 +193,15 @@ fn Hair.gather(edit self, tie: Tie) {
 
   planned = Bundle.plan(tie, @strands, @patches) else return
   number = @bundles.size
-  @bundles.push(planned)
-  @strands = @strands.map(strand => if catches(tie, strand) {
-    planned.thread(strand, number)
+  gathered = @strands.map(strand => if catches(tie, strand) {
+    planned.thread(strand, number) else strand
   } else {
     strand
   })
+
+  if gathered.count(strand => strand.bundle == number) < fewest_strands { return }
+  @bundles.push(planned)
+  @strands = gathered
 
   prove every i, strand in @strands {
     strand.is_lent == (old @strands)[i].is_lent

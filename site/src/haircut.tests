@@ -2,8 +2,10 @@ import json
 import ./charge { Forces }
 import ./geometry { point }
 import ./ideas { Idea }
-import ./samples { count_over_face, cut, is_start_of, lengths_of, line_of, spike, tip_of }
-import ./tools { remove_at }
+import ./samples {
+  count_over_face, cut, is_start_of, lengths_of, line_of, scribbles, spike, tip_of,
+}
+import ./tools { add_tie, remove_at }
 
 const long = Idea.long.style(:tan)
 const blue_lock = Lock.through([(30, -95), (90, -75), (125, -10), (135, 200)], dye: :blue)
@@ -123,4 +125,43 @@ test "a haircut reads back, and a style from before there were any is uncut" {
   expect json.decode<Style>(json.encode(style)) == style
   saved = `{"locks":[{"spots":[{"x":0,"y":-90},{"x":0,"y":-200}],"dye":"green"}],"ties":[]}`
   expect json.decode<Style>(saved) == Style { locks: [spike] }
+}
+
+fn expect_no_growth(before: Style, after: Style) {
+  (was, hair) = (lengths_of(before), Hair.grow(after))
+  for i, strand in hair.strands {
+    if strand.cut is not none { expect path_length(strand.path) <= was[i] + 1e-6 }
+  }
+}
+
+test "a tie on a fringe that was cut out of the eyes leaves the face clear" {
+  fringed = cut(long.with_lock(Lock.through([(0, -78), (0, 70)])), [(-60, -15), (60, -15)])
+  style = add_tie(fringed, point(25.0, -65.0), :ponytail)
+  expect count_over_face(style) == 0
+  expect count_over_face(add_tie(fringed, point(25.0, -65.0), :braid)) == 0
+  expect Hair.grow(style).strands.any(it => it.bundle == 0 and it.cut is not none)
+  expect_no_growth(fringed, style)
+}
+
+test "a braid of cut hair is short enough for it, and comes out to leave the same haircut" {
+  bobbed = cut(long, [(-200, 150), (200, 150)])
+  style = add_tie(bobbed, point(122.0, 0.0), :braid)
+  hair = Hair.grow(style)
+  expect 280 <= hair.tied_count() <= 300 and 70 < hair.bundles[0].end.center.y < 136
+  expect_no_growth(bobbed, style)
+  expect remove_at(style, point(122.0, 0.0)) == bobbed
+}
+
+test "a tie leaves loose the hair that's too short for it, and isn't made if too little is left" {
+  slanted = cut(long, [(105, -10), (150, 60)])
+  (loose, hair) = (Hair.grow(slanted), Hair.grow(add_tie(slanted, point(122.0, 0.0), :ponytail)))
+  expect 20 < hair.tied_count() < 280
+  for i, strand in hair.strands {
+    if strand.bundle is none { expect strand == loose.strands[i] }
+    if strand.bundle == 0 { expect path_length(strand.path[14..]) >= 14.0 }
+  }
+
+  cropped = cut(long, [(40, 25), (200, 25)])
+  expect add_tie(cropped, point(122.0, 0.0), :ponytail).ties.size == 1
+  expect add_tie(cropped, point(122.0, 0.0), :braid) fails Mistake.nothing_to_tie
 }
