@@ -8,7 +8,7 @@ import ./geometry {
 }
 import ./parting { Patches }
 import ./strand { Strand }
-import ./style { Length, Spot, Tie, TieKind, in_units }
+import ./style { Found, Length, Spot, Tie, TieKind, in_units }
 
 // A tie catches the loose strands that pass this close to it.
 const reach = 52.0
@@ -60,6 +60,7 @@ pub type Bundle {
   pub readonly end: Band,
   pub readonly spine: List<Point>,
   pub readonly lie: Lie,
+  found: List<Found?>,
 }
   claim @top.step == lead_steps and (@top.step < @end.step or identical(@top, @end))
   // The spine goes through the middle of both bands, and on past the last.
@@ -69,7 +70,7 @@ pub type Bundle {
     and identical(@spine[@end.step - @top.step], @end.center.to_point())
 
 // The tie that this bundle was made for.
-pub fn Bundle.tie(self) -> Tie { Tie { at: @top.center, kind: @kind } }
+pub fn Bundle.tie(self) -> Tie { Tie { at: @top.center, kind: @kind, found: @found } }
 
 pub fn catches(tie: Tie, strand: Strand) -> Bool {
   // It only catches loose hair that comes within 52 of it.
@@ -197,7 +198,10 @@ fn Bundle.banded(
   spine[plaited] = end_center.to_point()
   spine[0] = tie.at.to_point()
   top = Band { center: tie.at, radius, step: lead_steps, direction: direction_at(spine, 0) }
-  if plaited <= 0 { return Bundle { kind: tie.kind, top, end: top, spine, lie } }
+  if plaited <= 0 {
+    return Bundle { kind: tie.kind, top, end: top, spine, lie, found: tie.found }
+  }
+
   end = Band {
     center: end_center,
     radius: radius - radius / 4,
@@ -205,7 +209,7 @@ fn Bundle.banded(
     direction: direction_at(spine, plaited),
   }
 
-  Bundle { kind: tie.kind, top, end, spine, lie }
+  Bundle { kind: tie.kind, top, end, spine, lie, found: tie.found }
 }
 
 fn Bundle.plaited(self) -> Int { @end.step - @top.step }
@@ -228,7 +232,7 @@ fn Bundle.fit_to(self, caught: [Strand]) -> Bundle {
 
 // How many segments of a strand can be plaited, or none if it's too short for any braid.
 fn Bundle.longest_plait(self, strand: Strand) -> Int? {
-  length = in_units(strand.cut?.length else return @plaited())
+  length = in_units(strand.cut?.when_tied else return @plaited())
   path = @route(strand)
   if path_length(path[..=lead_steps + shortest_plait]) + shortest_tail > length { return none }
   Int(shorten(path, max(length - cut_tuft_length, 0.0)).size) - 2 - lead_steps
@@ -350,9 +354,9 @@ fn Bundle.route(self, strand: Strand) -> List<Point> {
   lead[..lead_steps] + tail
 }
 
-// As much of a strand's tail as is left by its cut, which is nothing if it's too short to be held.
+// A strand's tail at the length that it was tied at, which is nothing if that's too short to hold.
 fn Bundle.held_tail(self, strand: Strand) -> List<Point> {
-  length = strand.cut?.length else return @tail_of(strand)
+  length = strand.cut?.when_tied else return @tail_of(strand)
   if @cut_short(@route(strand), length) is some(kept) { kept[lead_steps..] } else { [] }
 }
 

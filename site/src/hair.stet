@@ -174,7 +174,7 @@ fn Hair.grow_loose(take guides: List<Guide>) -> Hair {
 fn Hair.cut(edit self, locks: [Lock]) {
   if locks.all(lock => lock.haircut.is_empty()) { return }
   @strands = List.filled_by(@strands.size, i => {
-    @strands[i].cut_to(locks[@strands[i].newest].length_at(i))
+    @strands[i].cut_to(i, locks[@strands[i].newest].length_at(i))
   })
 }
 
@@ -191,12 +191,13 @@ fn Hair.gather(edit self, tie: Tie) {
     bundle.tie() == tie or any earlier in old @bundles { earlier.tie() == bundle.tie() }
   }
 
-  planned = Bundle.plan(tie, @strands, @patches) else return
+  found = @strands.map(strand => strand.as_found_by(tie))
+  planned = Bundle.plan(tie, found, @patches) else return
   number = @bundles.size
-  gathered = @strands.map(strand => if catches(tie, strand) {
-    planned.thread(strand, number) else strand
+  gathered = List.filled_by(found.size, i => if catches(tie, found[i]) {
+    planned.thread(found[i], number) else @strands[i]
   } else {
-    strand
+    @strands[i]
   })
 
   if gathered.count(strand => strand.bundle == number) < fewest_strands { return }

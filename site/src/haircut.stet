@@ -1,16 +1,31 @@
 // Cutting along a line. A style keeps the lengths that were left and not the line, so hair stays
 // cut wherever it's moved to, and any number of cuts take no more room than one.
+import ./bundle { catches }
 import ./geometry { Point, first_crossing, path_length }
 import ./guide { dotted_line }
 import ./hair { Hair }
-import ./style { Length, Lock, Mistake, Style, in_units, length_left, stubble }
+import ./strand { Strand }
+import ./style { Found, Length, Lock, Mistake, Style, Tie, in_units, length_left, stubble }
 
 pub fn cut_along(style: Style, line: [Point]) -> Style {
   hair = Hair.grow(style)
   lengths = hair.strands.map(strand => left_by(line, strand.path))
   locks = style.locks.map(lock => cut_lock(lock, line, lengths))
   if locks == style.locks { fail why_not(hair, line) }
-  Style { ..style, locks }
+  if hair.bundles.is_empty() { return Style { ..style, locks, ties: [] } }
+
+  // A strand that drops out of its tie may lie shorter than it was cut, and has to stay that short.
+  loose = Hair.grow(Style { locks: style.locks })
+  fallen = Hair.grow(Style { locks, ties: ties_after(lengths, hair, loose) })
+  left = List.filled_by(lengths.size, root => {
+    shorter(try lengths[root], length_left(path_length(fallen.strands[root].path)))
+  })
+
+  Style {
+    ..style,
+    locks: style.locks.map(lock => cut_lock(lock, line, left)),
+    ties: ties_after(left, hair, loose),
+  }
 }
 
 // What a cut leaves of a path, or none if it takes nothing off.
@@ -31,6 +46,31 @@ fn cut_lock(lock: Lock, line: [Point], lengths: [Length?]) -> Lock {
 
 fn shorter(one: Length?, other: Length?) -> Length? {
   if (one, other) is (some(a), some(b)) { min(a, b) } else if one is none { other } else { one }
+}
+
+// Each tie notes how it found the strands that are about to be cut, so that it takes the same ones
+// and the same shape afterward. `loose` is the same hair with no ties.
+fn ties_after(lengths: [Length?], hair: Hair, loose: Hair) -> List<Tie> {
+  List.filled_by(hair.bundles.size, number => {
+    tie = hair.bundles[number].tie()
+    found = List.filled_by(lengths.size, root => {
+      length = lengths[root] else return tie.found_at(root)
+      is_taken = hair.strands[root].bundle is some(other) and other < number
+      how_found(tie, loose.strands[root], is_taken, loose.strands[root].cut_to(root, length))
+    })
+
+    if found.all(it => it is none) { Tie { ..tie, found: [] } } else { Tie { ..tie, found } }
+  })
+}
+
+// `is_taken` says that an earlier tie has the strand.
+fn how_found(tie: Tie, before: Strand, is_taken: Bool, after: Strand) -> Found? {
+  found = before.as_found_by(tie)
+  if not is_taken and catches(tie, found) {
+    return if found.cut?.when_tied is some(length) { Found.cut(length) } else { Found.uncut }
+  }
+
+  if catches(tie, after) { Found.elsewhere } else { none }
 }
 
 fn why_not(hair: Hair, line: [Point]) -> Mistake {

@@ -5,9 +5,10 @@ import ./ideas { Idea }
 import ./samples {
   count_over_face, cut, is_start_of, lengths_of, line_of, scribbles, spike, tip_of,
 }
-import ./tools { add_tie, remove_at }
+import ./tools { add_tie, remove_at, without_empty_ties }
 
 const long = Idea.long.style(:tan)
+const pigtails = Idea.pigtails.style(:tan)
 const blue_lock = Lock.through([(30, -95), (90, -75), (125, -10), (135, 200)], dye: :blue)
 
 fn count_shortened(before: Style, after: Style) -> Size {
@@ -164,4 +165,66 @@ test "a tie leaves loose the hair that's too short for it, and isn't made if too
   cropped = cut(long, [(40, 25), (200, 25)])
   expect add_tie(cropped, point(122.0, 0.0), :ponytail).ties.size == 1
   expect add_tie(cropped, point(122.0, 0.0), :braid) fails Mistake.nothing_to_tie
+}
+
+// Checks that a cut moved no band, and that every strand is still where it was, as far as it goes.
+fn expect_just_trimmed(before: Style, after: Style) {
+  (was, hair) = (Hair.grow(before), Hair.grow(after))
+  expect hair.bundles.map(it => (it.top, it.end)) == was.bundles.map(it => (it.top, it.end))
+  for i, strand in hair.strands {
+    expect strand.bundle == was.strands[i].bundle and is_start_of(strand.path, was.strands[i].path)
+  }
+}
+
+test "a cut across a pigtail just trims it, and it's no longer once it's untied" {
+  style = cut(pigtails, [(130, 20), (280, 20)])
+  expect_just_trimmed(pigtails, style)
+  right = Hair.grow(style).strands.filter(strand => strand.bundle == 1)
+  expect right.size == 300 and right.all(strand => tip_of(strand).y.is_near(20.0, 0.01))
+  untied = remove_at(style, point(112.0, -50.0))
+  expect Hair.grow(untied).strands[300..].all(it => it.bundle is none and it.cut is not none)
+  expect_no_growth(style, untied)
+}
+
+test "a cut between the head and a band lets that tie fall out" {
+  style = without_empty_ties(cut(pigtails, [(100, -130), (100, 20)]))
+  (was, hair) = (Hair.grow(pigtails), Hair.grow(style))
+  expect style.ties == pigtails.ties[..1] and hair.strands[..300] == was.strands[..300]
+  expect hair.strands[300..].all(it => it.bundle is none and path_length(it.path).round() <= 112.0)
+}
+
+test "a tie holds the strands that are cut 14 or more past it, and lets the others drop" {
+  (was, line) = (Hair.grow(pigtails), line_of([(123, -110), (123, -10)]))
+  hair = Hair.grow(cut_along(pigtails, line))
+  expect 320 < hair.tied_count() < 580 and hair.bundles[1].top == was.bundles[1].top
+  for i in 300..600 {
+    past = first_crossing(was.strands[i].path[14..], line) else panic("a strand was missed")
+    expect (hair.strands[i].bundle == 1) == (past >= 13.99)
+  }
+}
+
+test "a tail stays put however often it's trimmed, if it's brushed or was left over the face" {
+  base = long.with_lock(Lock.through([(0, -78), (0, each(-22, 70))]))
+  var style = add_tie(base, point(25.0, -65.0), :ponytail)
+  for y in [20, 0, -25] {
+    trimmed = cut(style, [(-90, y), (200, y)])
+    expect_just_trimmed(style, trimmed)
+    style = trimmed
+  }
+}
+
+test "a tie on cut hair stays put when it's cut again" {
+  tied = add_tie(cut(long, [(-200, 150), (200, 150)]), point(122.0, 0.0), :ponytail)
+  expect_just_trimmed(tied, cut(tied, [(-200, 40), (200, 40)]))
+}
+
+test "hair that's cut out of one tie doesn't jump into another" {
+  tied = add_tie(add_tie(long, point(122.0, 0.0), :ponytail), point(-10.0, -100.0), :ponytail)
+  style = without_empty_ties(cut(tied, [(70, -15), (200, -15)]))
+  (was, hair) = (Hair.grow(tied), Hair.grow(style))
+  expect style.ties.size == 1 and hair.strands[300..].all(strand => strand.bundle is none)
+  expect hair.strands[..300].map(it => it.path) == was.strands[..300].map(it => it.path)
+
+  // It can still be tied again.
+  expect Hair.grow(add_tie(style, point(45.0, -90.0), :ponytail)).tied_count() > hair.tied_count()
 }

@@ -3,7 +3,7 @@ import ./geometry { Point, bearing, mix, point, shorten }
 import ./guide { Guide, Side, steps }
 import ./parting { Patches }
 import ./scalp { Quirks, Root, brush_off_face }
-import ./style { Dye, Length, in_units }
+import ./style { Dye, Length, Tie, in_units }
 
 // `path` is how the strand lies at rest, from its root to its tip. Only the part after point
 // number `pinned` can move. That's the root of a loose strand, and the last band of a tied one.
@@ -22,15 +22,37 @@ pub data Strand {
   bundle: Size? = none,
 } where pinned < path.size
 
-// What a cut left of a strand.
-pub data Cut { length: Length }
+// What's been cut off the strand at root number `root`, which would lie along `whole` if it were
+// loose and uncut. `when_tied` is the length that its tie found it at, or none if it was still
+// uncut.
+pub data Cut { root: Int, whole: List<Point>, length: Length, when_tied: Length? }
 
 // The same loose strand, ended at `length` if it's any longer.
-pub fn Strand.cut_to(take self, length: Length?) -> Strand {
+pub fn Strand.cut_to(take self, root: Int, length: Length?) -> Strand {
   require @pinned == 0
 
   left = length else return self
-  Strand { ..self, path: shorten(@path, in_units(left)), cut: Cut { length: left } }
+  cut = Cut { root, whole: @cut?.whole else @path, length: left, when_tied: left }
+  Strand { ..self, path: shorten(cut.whole, in_units(left)), cut }
+}
+
+// A loose strand as it lay before the cuts that came after this tie.
+pub fn Strand.as_found_by(take self, tie: Tie) -> Strand {
+  cut = @cut else return self
+  if @bundle is not none { return self }
+  match tie.found_at(cut.root) else return self {
+    :uncut => Strand { ..self, path: cut.whole, cut: Cut { ..cut, when_tied: none } }
+    :cut(length) => {
+      // Removing a lock can lift a cut, and leave it longer than the tie found it.
+      when_tied = max(length, cut.length)
+      Strand {
+        ..self,
+        path: shorten(cut.whole, in_units(when_tied)),
+        cut: Cut { ..cut, when_tied },
+      }
+    }
+    :elsewhere => Strand { ..self, path: [@path[0]] }  // No tie can catch a bare root.
+  }
 }
 
 // How far each guide counts as being from one root.

@@ -71,7 +71,15 @@ pub fn Lock.through(places: [(Coordinate, Coordinate)], dye: Dye = :brown) -> Lo
 }
 
 pub type TieKind = ponytail | braid
-pub data Tie { at: Spot, kind: TieKind }
+
+// How a tie found a strand that has been cut since. One that it didn't catch was `elsewhere`.
+pub type Found = uncut | cut(Length) | elsewhere
+
+// A tail is shaped by the hair as it was when it was tied, so that trimming it moves nothing.
+// `found` has that for each root, wherever a later cut would make a difference.
+pub data Tie { at: Spot, kind: TieKind, found: List<Found?> = [] }
+
+pub fn Tie.found_at(self, root: Int) -> Found? { try @found.get(root) }
 
 pub data Style { locks: List<Lock> = [], ties: List<Tie> = [], skin: Skin = :tan }
   where locks.size <= max_locks and ties.size <= max_ties
@@ -81,6 +89,7 @@ Skin is Json
 Spot is Json
 Lock is Json
 TieKind is Json
+Found is Json
 Tie is Json
 Style is Json
 
