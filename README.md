@@ -76,7 +76,8 @@ It's written in Stet, whose pages are experimental. It has only been tried in Ch
 - **A cut across a plait moves the last band up,** just far enough to keep every strand. It goes no
   nearer to the top band than a quarter of a turn, which is about 21. So a cut 60 or more below the
   top band keeps all the strands. A nearer one keeps those that reach 14 past that shortest plait,
-  and one within about 35 lets them drop out, which undoes the braid if it leaves fewer than 20.
+  and one within about 25 undoes the braid. Hair hangs lower once it's unplaited, so the new tuft
+  can end a little past the line.
 - A braid of hair that's already cut is made short enough to leave a tuft on three quarters of the
   strands that it could hold at all. Any that don't reach stay loose.
 - **A tie goes by its hair as it was cut when it was tied.** That decides the way that its tail

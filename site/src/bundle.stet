@@ -61,6 +61,10 @@ pub type Bundle {
   pub readonly spine: List<Point>,
   pub readonly lie: Lie,
   found: List<Found?>,
+
+  // The roots of strands that were too short when it was tied. They stay loose if its band moves
+  // up.
+  left_out: Set<Int> = Set(),
 }
   claim @top.step == lead_steps and (@top.step < @end.step or identical(@top, @end))
   // The spine goes through the middle of both bands, and on past the last.
@@ -122,7 +126,7 @@ pub fn Bundle.plan(tie: Tie, strands: [Strand], patches: Patches) -> Bundle? {
   radius = u8((6.0 + F64(caught.size).sqrt() * 0.5).to_int_clamped(6, 20))
   tail = average_tail(choose_leaders(caught, patches), tie.at.to_point())
   if not is_away_from_face(tie.at.to_point()) or caught.any(strand => covers_face(strand.path)) {
-    return Bundle.along(tail, tie, radius, :on_purpose).fit_to(caught)
+    return Bundle.along(tail, tie, radius, :on_purpose).fit_to(caught).after_cuts(caught)
   }
 
   Bundle.off_face(tail, tie, radius, caught)
@@ -136,13 +140,15 @@ fn Bundle.off_face(tail: [Point], tie: Tie, radius: Radius, caught: [Strand]) ->
 
   // A tail that's clear already stays as it is.
   claim if Bundle.along(tail, tie, radius, :clear).fit_to(caught) returns plain
-      and every strand in caught { not covers_face(plain.held_tail(strand)) } {
-    identical(result, plain)
+      and plain.after_cuts(caught) returns cut
+      and every strand in caught {
+        not covers_face(plain.held_tail(strand)) and not covers_face(cut.held_tail(strand))
+      } {
+    identical(result, cut)
   }
 
   unbrushed = Bundle.along(tail, tie, radius, :clear)
-  fitted = unbrushed.fit_to(caught)
-  if not caught.any(strand => covers_face(fitted.held_tail(strand))) { return fitted }
+  if unbrushed.fit_if(caught, path => not covers_face(path)) is some(fitted) { return fitted }
   angles = brushing_angles(tail, F64(radius) * widest(tie.kind))
 
   // Strands are shorter in a sleek tail than in a wide or a curly one, so it hangs a little lower.
@@ -150,12 +156,21 @@ fn Bundle.off_face(tail: [Point], tie: Tie, radius: Radius, caught: [Strand]) ->
   trial = Bundle.along(brush(tail, angles[0], length), tie, radius, :brushed)
   stretch = (unbrushed.hair_length(caught) / trial.hair_length(caught)).clamp(1.0, 1.08)
   for angle in angles {
-    brushed =
-      Bundle.along(brush(tail, angle, length * stretch), tie, radius, :brushed).fit_to(caught)
-    if caught.all(strand => leaves_room(brushed.held_tail(strand))) { return brushed }
+    brushed = Bundle.along(brush(tail, angle, length * stretch), tie, radius, :brushed)
+    if brushed.fit_if(caught, path => leaves_room(path)) is some(fitted) { return fitted }
   }
 
   panic("a tail that sets off away from the face has room")
+}
+
+// This bundle, fitted to its hair, if every tail was clear when it was tied and still is. A cut
+// across a plait makes a new tuft, which could come nearer to the face.
+fn Bundle.fit_if(self, caught: [Strand], is_clear: fn([Point]) -> Bool) -> Bundle? {
+  tied = @fit_to(caught)
+  if not caught.all(strand => is_clear(tied.held_tail(strand))) { return none }
+  cut = tied.after_cuts(caught)
+  if cut.end.step == tied.end.step { return tied }
+  if caught.all(strand => is_clear(cut.held_tail(strand))) { cut } else { none }
 }
 
 fn Bundle.hair_length(self, strands: [Strand]) -> F64 {
@@ -236,6 +251,31 @@ fn Bundle.longest_plait(self, strand: Strand) -> Int? {
   path = @route(strand)
   if path_length(path[..=lead_steps + shortest_plait]) + shortest_tail > length { return none }
   Int(shorten(path, max(length - cut_tuft_length, 0.0)).size) - 2 - lead_steps
+}
+
+// If its plait has been cut since it was tied, a braid's last band moves up just far enough to keep
+// each strand that the shortest braid could. So trimming the new tuft doesn't move it again.
+fn Bundle.after_cuts(self, caught: [Strand]) -> Bundle {
+  if @plaited() <= shortest_plait or caught.all(it => it.cut?.when_tied == it.cut?.length) {
+    return self
+  }
+
+  shortest = @with_plait(shortest_plait)
+  var braid = copy self, left_out = Set<Int>()
+  for strand in caught {
+    cut = strand.cut else continue
+    if cut.when_tied is some(length) and not @can_hold(strand, length) {
+      left_out.add(cut.root)
+    } else if shortest.can_hold(strand, cut.length) {
+      while not braid.can_hold(strand, cut.length) { braid = @with_plait(braid.plaited() - 1) }
+    }
+  }
+
+  if braid.end.step == @end.step { self } else { Bundle { ..braid, left_out } }
+}
+
+fn Bundle.can_hold(self, strand: Strand, length: Length) -> Bool {
+  @cut_short(@route(strand), length) is not none
 }
 
 // The strands that a tail follows. Hair from both sides of a parting would average out to a stub,
@@ -327,7 +367,11 @@ pub fn Bundle.thread(self, strand: Strand, number: Size) -> Strand? {
 
   var path: List<Point> = [strand.path[0]]
   path.extend(@route(strand)[1..])
-  if strand.cut is some(cut) { path = try @cut_short(path, cut.length) }
+  if strand.cut is some(cut) {
+    if @left_out.has(cut.root) { return none }
+    path = try @cut_short(path, cut.length)
+  }
+
   Strand { ..strand, path, pinned: @end.step, bundle: number }
 }
 

@@ -4,7 +4,8 @@ import ./hair { Hair }
 import ./ideas { Idea }
 import ./samples { features, is_over_face, left_lock, left_tie, right_braid, right_lock, scribbles }
 import ./scalp { Quirks, roots }
-import ./style { Style }
+import ./strand { Cut }
+import ./style { Style, length_left }
 
 fn tied(ties: [Tie]) -> Hair { Hair.grow(Style { locks: [left_lock, right_lock], ties }) }
 
@@ -133,21 +134,47 @@ fn extremes() -> List<Strand> {
   })
 }
 
+// The nearest place that's 60 from all of the face, in this direction from the nose.
+fn nearest_tie(degrees: Int) -> Spot {
+  outward = List.filled_by(
+    140,
+    far => Spot.near(point(0.0, 36.0) + polar(F64(degrees).to_radians(), F64(far))),
+  )
+  outward.first_where(spot => features.all(it => distance(it, spot.to_point()) >= 60.0))
+    else panic("no place for a tie")
+}
+
+fn aimed_at_nose(at: Spot, length: F64) -> List<Point> {
+  aim = direction_of(point(0.0, 36.0) - at.to_point()) else panic("a tie on the nose")
+  List.filled_by(21, i => at.to_point() + aim * (length * F64(i) / 20.0))
+}
+
 // These are the hardest tails to brush: the thickest, from the nearest ties, aimed at the nose.
 test "a tail of any length can be brushed off the face, from all round it" {
   set_time_limit(120s)
   (kind, strands) = (each(TieKind.ponytail, TieKind.braid), extremes())
   for degrees in 0..360 by 3 {
-    outward = List.filled_by(
-      140,
-      far => Spot.near(point(0.0, 36.0) + polar(F64(degrees).to_radians(), F64(far))),
-    )
-    at = outward.first_where(spot => features.all(it => distance(it, spot.to_point()) >= 60.0))
-      else panic("no place for a tie")
+    at = nearest_tie(degrees)
     for length in [1.0, 14.0, 30.0, 60.0, 100.0, 150.0, 220.0, 400.0, 620.0] {
-      aim = direction_of(point(0.0, 36.0) - at.to_point()) else panic("a tie on the nose")
-      tail = List.filled_by(21, i => at.to_point() + aim * (length * F64(i) / 20.0))
-      bundle = Bundle.off_face(tail, Tie { at, kind }, 18, strands)
+      bundle = Bundle.off_face(aimed_at_nose(at, length), Tie { at, kind }, 18, strands)
+      expect not strands.any(strand => is_over_face(bundle.tail_of(strand)))
+    }
+  }
+}
+
+test "a braid can be kept off the face wherever its plait is cut, from all round it" {
+  set_time_limit(120s)
+  for degrees in 0..360 by 6 {
+    at = nearest_tie(degrees)
+    for (length, left) in [
+      (100.0, 60.0), (220.0, 60.0), (220.0, 120.0), (620.0, 60.0), (620.0, 300.0),
+    ] {
+      // Only one strand is cut, so the others make the longest tuft that there can be.
+      var strands = extremes()
+      strands[0].path = [at.to_point(), at.to_point()]
+      strands[0].cut = Cut { root: 0, whole: [], length: length_left(left), when_tied: none }
+      bundle = Bundle.off_face(aimed_at_nose(at, length), Tie { at, kind: :braid }, 18, strands)
+      expect F64(bundle.plaited()) * 7.0 < left
       expect not strands.any(strand => is_over_face(bundle.tail_of(strand)))
     }
   }

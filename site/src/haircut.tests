@@ -1,6 +1,6 @@
 import json
 import ./charge { Forces }
-import ./geometry { point }
+import ./geometry { distance, point }
 import ./ideas { Idea }
 import ./samples {
   count_over_face, cut, is_start_of, lengths_of, line_of, scribbles, spike, tip_of,
@@ -9,6 +9,7 @@ import ./tools { add_tie, remove_at, without_empty_ties }
 
 const long = Idea.long.style(:tan)
 const pigtails = Idea.pigtails.style(:tan)
+const braids = Idea.braids.style(:tan)
 const blue_lock = Lock.through([(30, -95), (90, -75), (125, -10), (135, 200)], dye: :blue)
 
 fn count_shortened(before: Style, after: Style) -> Size {
@@ -227,4 +228,55 @@ test "hair that's cut out of one tie doesn't jump into another" {
 
   // It can still be tied again.
   expect Hair.grow(add_tie(style, point(45.0, -90.0), :ponytail)).tied_count() > hair.tied_count()
+}
+
+test "a cut across a plait moves its last band up, and leaves a tuft" {
+  (was, hair) = (Hair.grow(braids), Hair.grow(cut(braids, [(70, 150), (190, 150)])))
+  braid = hair.bundles[1]
+  expect was.bundles[1].end.center.to_point() == point(141.0, 198.0) and braid.end.center.y < 140
+  expect braid.top == was.bundles[1].top and braid.top.center.to_point() == point(116.0, 36.0)
+  expect hair.strands.count(strand => strand.bundle == 1) == 221
+  for i, path in hair.pose(Forces { charge: 3.0 }) {
+    strand = hair.strands[i]
+    if strand.bundle != 1 { continue }
+    expect 125.0 <= tip_of(strand).y <= 160.0
+    for band in [braid.top, braid.end] {
+      expect distance(path[band.step], band.center.to_point()) <= F64(band.radius)
+    }
+  }
+}
+
+fn count_in_right_braid(places: [(Int, Int)]) -> Size {
+  Hair.grow(cut(braids, places)).strands.count(strand => strand.bundle == 1)
+}
+
+test "a braid keeps all its strands if it's cut 60 or more below its top band, even part way" {
+  set_time_limit(120s)
+  for y in 96..=226 by 10 {
+    expect count_in_right_braid([(70, y), (190, y)]) == 221
+    expect count_in_right_braid([(125 + y / 20, y), (190, y)]) == 221
+  }
+}
+
+test "a braid that's cut nearer keeps the strands that it can, and comes undone within 25" {
+  expect count_in_right_braid([(70, 76), (190, 76)]) == 221
+  expect 20 < count_in_right_braid([(70, 66), (190, 66)]) < 221
+  expect count_in_right_braid([(70, 60), (190, 60)]) == 0
+  nicked = Hair.grow(cut(braids, [(122, 60), (190, 60)]))
+  expect 20 < nicked.strands.count(strand => strand.bundle == 1) < 221
+  expect nicked.bundles[1].end == Hair.grow(braids).bundles[1].end
+}
+
+test "trimming a braid's tuft moves nothing, even if it's a tuft that a cut made" {
+  expect_just_trimmed(braids, cut(braids, [(70, 222), (190, 222)]))
+  shortened = cut(braids, [(70, 150), (190, 150)])
+  y = Hair.grow(shortened).bundles[1].end.center.y + 16
+  expect_just_trimmed(shortened, cut(shortened, [(70, y), (190, y)]))
+}
+
+test "hair that was too short for a braid stays loose when the braid is shortened" {
+  tied = add_tie(cut(long, [(128, 70), (200, 70)]), point(122.0, 0.0), :braid)
+  (was, hair) = (Hair.grow(tied), Hair.grow(cut(tied, [(60, 75), (200, 75)])))
+  expect was.tied_count() < 300 and hair.bundles[0].end.center.y < 60
+  expect hair.strands.map(it => it.bundle) == was.strands.map(it => it.bundle)
 }
