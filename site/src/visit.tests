@@ -1,0 +1,111 @@
+// A visit to the salon, where the tools are used at random and a plain model checks the haircut.
+import random
+import ./charge { Forces }
+import ./geometry { Point, first_crossing, path_length, polar }
+import ./hair { Hair }
+import ./haircut { cut_along }
+import ./ideas { Idea }
+import ./samples { is_over_face, is_start_of, scribbles }
+import ./strand { Survey }
+import ./style { Mistake, Style }
+import ./tools { add_tie, remove_at, without_empty_ties }
+
+// Locks are numbered as they're drawn. `drawn` has the numbers of those that are left.
+data PastCut { next_lock: Int, left: List<F64?> }
+data Visit { style: Style, drawn: List<Int>, next_lock: Int, cuts: List<PastCut> = [] }
+
+// The locks that a strand follows at least as much as any other, which are those nearest its root.
+fn followed_most(hair: Hair, root: Int) -> List<Int> {
+  (strand, survey) = (hair.strands[root], Survey(hair.strands[root].path[0], hair.guides))
+  strand.guides.filter(it => survey.distances[it] <= survey.distances[strand.guides[0]])
+}
+
+fn Visit.expect_rules_kept(self) {
+  hair = Hair.grow(@style)
+  expect hair.strands.size == 600 and hair.bundles.map(it => it.tie()) == @style.ties
+  for root, path in hair.pose(Forces { charge: 3.0, wind: 0.5 }) {
+    strand = hair.strands[root]
+    for past in @cuts {
+      left = past.left[root] else continue
+      if followed_most(hair, root).any(it => @drawn[it] >= past.next_lock) { continue }
+      expect path_length(path) <= left + 0.011
+    }
+
+    bundle = hair.bundles[strand.bundle else continue]
+    expect bundle.holds(path)
+    if strand.cut is not none { expect path_length(path[bundle.end.step..]) >= 13.999 }
+    if bundle.lie != :on_purpose { expect not is_over_face(strand.path[14..]) }
+  }
+}
+
+// Checks what a cut did to each strand, and notes the lengths that it left.
+fn Visit.cut(edit self, line: [Point]) {
+  was = Hair.grow(@style)
+  @style = without_empty_ties(cut_along(@style, line))
+  hair = Hair.grow(@style)
+  has_lost_tie = hair.bundles.size < was.bundles.size
+  left = List.filled_by(600, root => {
+    (before, after) = (was.strands[root], hair.strands[root])
+    crossing = first_crossing(before.path, line).map(it => max(it, 12.0))
+    if before.bundle is none and (crossing is not none or not has_lost_tie) {
+      expect after.bundle is none and is_start_of(after.path, before.path)
+      expect path_length(after.path)
+        .is_near(min(crossing else 1e9, path_length(before.path)), 0.011)
+    }
+
+    if try crossing > path_length(before.path) - 0.01 { return none }
+    expect path_length(after.path) <= try crossing + 0.011
+    if before.bundle is some(number) and try crossing < path_length(before.path[..=14]) {
+      expect after.bundle is none
+    }
+
+    max(path_length(after.path), 12.0)
+  })
+
+  @cuts.push(PastCut { next_lock: @next_lock, left })
+}
+
+// Uses a tool at random, somewhere on the hair.
+fn Visit.try_tool(edit self, edit rng: random.Rng) {
+  path = Hair.grow(@style).strands[rng.below(600)].path
+  at = path[rng.below(path.size)]
+  match rng.below(8) {
+    0..=2 => {
+      reach = polar(rng.float() * 6.3, rng.float() * 200.0)
+      @cut([at - reach, at + polar(rng.float() * 6.3, 5.0), at + reach])
+    }
+    3 => @style = add_tie(@style, at, :ponytail)
+    4 => @style = add_tie(@style, at, :braid)
+    5 => {
+      @style = @style.with_lock(scribbles(u16(rng.below(999))).locks[0])
+      @drawn.push(@next_lock)
+      @next_lock += 1
+    }
+    6 => if @style.locks.size > 1 or not @style.ties.is_empty() {
+      remaining = remove_at(@style, at)
+      if remaining.locks.is_empty() { return }
+      gone = List
+        .filled_by(remaining.locks.size, i => i)
+        .first_where(i => remaining.locks[i] != @style.locks[i])
+      if remaining.locks.size < @style.locks.size {
+        _ = @drawn.remove(gone else remaining.locks.size)
+      }
+
+      @style = remaining
+    }
+    else => @style = @style.dyed(:pink)
+  }
+}
+
+test "cut hair stays cut and tied hair stays tied, whatever is done to it" (seed: u16) {
+  set_time_limit(120s)
+  base = if seed % 2 == 0 { Idea.all[Int(seed) / 2 % 6].style(:tan) } else { scribbles(seed) }
+  drawn = List.filled_by(base.locks.size, i => Int(i))
+  var visit = Visit { style: without_empty_ties(base), drawn, next_lock: drawn.size }
+  var rng = random.new(seed)
+  for _ in 0..10 {
+    visit.try_tool(edit rng) catch Mistake(_) { continue }
+    visit.style = without_empty_ties(visit.style)
+    visit.expect_rules_kept()
+  }
+}
