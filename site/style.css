@@ -47,8 +47,8 @@ aside { display: grid; gap: 0.8rem; align-content: start }
 .step-number { display: grid; place-items: center; width: 1.6rem; height: 1.6rem; border-radius: 50%; background: var(--sunshine); font-size: 0.9rem }
 .step p { display: flex; justify-content: space-between; align-items: center; margin: 0; color: var(--soft-ink); font-size: 0.85rem }
 
-.tools { display: grid; grid-template-columns: repeat(4, 1fr); gap: 0.35rem }
-.tools button { display: grid; justify-items: center; gap: 0.1rem; padding: 0.45rem 0; border: 2px solid transparent; border-radius: var(--radius); background: var(--paper); font-weight: 700 }
+.tools { display: grid; grid-template-columns: repeat(5, 1fr); gap: 0.25rem }
+.tools button { display: grid; justify-items: center; gap: 0.1rem; padding: 0.45rem 0.1rem; border: 2px solid transparent; border-radius: var(--radius); background: var(--paper); font-size: 0.8rem; font-weight: 700 }
 .tools button[aria-pressed="true"] { border-color: var(--ink); background: var(--sunshine) }
 .tools svg { width: 1.4rem; height: 1.4rem }
 

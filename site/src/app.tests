@@ -89,12 +89,23 @@ test "on a phone, the stage, the slide's button and the tools are all on the fir
   tab = open_page()
   tab.resize(390, 800)
   expect not tab.overflows_horizontally(css("html"))
-  for target in [css("#stage"), "Go down the slide", "Braid"] {
+  for target in [css("#stage"), "Go down the slide", "Draw", "Cut", "Tie", "Braid", "Remove"] {
     expect tab.bounding_box(target).y + tab.bounding_box(target).height <= 800.0
   }
 
   draw(tab, left_stroke)
   expect tally(tab) == ["1 lock", "600 strands"]
+}
+
+test "the five tools fit in one row, and are big enough for a finger, on any screen" {
+  tab = open_page()
+  tab.resize(each(320, 390, 1280), 800)
+  expect not tab.overflows_horizontally(css("html"))
+  for tool in ["Draw", "Cut", "Tie", "Braid", "Remove"] {
+    box = tab.bounding_box(tool)
+    expect box.y == tab.bounding_box("Draw").y and min(box.width, box.height) >= 44.0
+    expect not tab.overflows_horizontally(tool)
+  }
 }
 
 test "clicking about at random breaks nothing" {

@@ -1,7 +1,8 @@
 // Cutting along a line. A style keeps the lengths that were left and not the line, so hair stays
 // cut wherever it's moved to, and any number of cuts take no more room than one.
 import ./bundle { catches }
-import ./geometry { Point, first_crossing, path_length }
+import ./clipping { Clipping }
+import ./geometry { Point, first_crossing, path_length, shorten }
 import ./guide { dotted_line }
 import ./hair { Hair }
 import ./strand { Strand }
@@ -26,6 +27,15 @@ pub fn cut_along(style: Style, line: [Point]) -> Style {
     locks: style.locks.map(lock => cut_lock(lock, line, left)),
     ties: ties_after(left, hair, loose),
   }
+}
+
+// The ends that a cut takes off this hair.
+pub fn clippings_of(hair: Hair, line: [Point]) -> List<Clipping> {
+  hair.strands.filter_map(strand => {
+    kept = shorten(strand.path, in_units(try left_by(line, strand.path)))
+    tip = kept.size - 1
+    Clipping { path: [kept[tip]] + strand.path[tip..], dye: strand.dye, quirks: strand.quirks }
+  })
 }
 
 // What a cut leaves of a path, or none if it takes nothing off.

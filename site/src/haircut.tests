@@ -280,3 +280,14 @@ test "hair that was too short for a braid stays loose when the braid is shortene
   expect was.tied_count() < 300 and hair.bundles[0].end.center.y < 60
   expect hair.strands.map(it => it.bundle) == was.strands.map(it => it.bundle)
 }
+
+test "the cut ends are just what was taken off" {
+  line = line_of([(40, 100), (200, 100)])
+  ends = clippings_of(Hair.grow(long), line)
+  (before, after) = (lengths_of(long), lengths_of(cut_along(long, line)))
+  expect ends.size == 300
+  for i, end in ends {
+    expect end.path[0].y.is_near(100.0, 0.01) and end.fallen() == end.path
+    expect path_length(end.path).is_near(before[300 + i] - after[300 + i], 1e-6)
+  }
+}

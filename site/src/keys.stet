@@ -8,7 +8,7 @@ type Shortcut = undo | redo | cancel
 const commands = [
   Command { id: Shortcut.undo, label: "Undo", keys: "mod+z" },
   Command { id: Shortcut.redo, label: "Redo", keys: "mod+shift+z" },
-  Command { id: Shortcut.cancel, label: "Drop this lock", keys: "escape" },
+  Command { id: Shortcut.cancel, label: "Drop this line", keys: "escape" },
 ]
 
 var listener = shortcuts.Listener()

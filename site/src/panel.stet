@@ -43,6 +43,7 @@ view Tools() {
       <button class="plain" aria-pressed={tool == salon.tool} on.click={salon.choose_tool(tool)}>
         match tool {
           :draw => <Icon name={icons.pencil}/>
+          :cut => <Icon name={icons.scissors}/>
           :tie => <Icon name={icons.ribbon}/>
           :braid => <Icon name={icons.wheat}/>
           :remove => <Icon name={icons.eraser}/>

@@ -30,11 +30,16 @@ pub fn color_at(tab: BrowserTab, x: Int, y: Int) -> TestColor {
 
 // The colors at these places in the left print of the portrait that's open.
 pub fn in_before_print(tab: BrowserTab, shown: Portrait, places: [Point]) -> List<TestColor> {
+  in_print(tab, shown, 0, places)
+}
+
+pub fn in_print(tab: BrowserTab, shown: Portrait, print: Int, places: [Point]) -> List<TestColor> {
+  middle = point(385.0 + F64(print) * 730.0, 385.0)
   hair = Hair.grow(shown.style)
   camera = frame_round(shown.prints().flat_map(it => hair.pose(it.forces)))
   scale = tab.bounding_box(css("#portrait")).width / 1500.0
   places.map(at => {
-    place = (point(385.0, 385.0) + (at - camera.center) * (690.0 / camera.span)) * scale
+    place = (middle + (at - camera.center) * (690.0 / camera.span)) * scale
     tab.color_at(css("#portrait"), place.x, place.y)
   })
 }

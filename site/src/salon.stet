@@ -2,16 +2,20 @@
 import storage
 import extra/undo
 import widgets/toasts
+import ./floor
 import ./geometry { Point }
 import ./hair { Hair }
+import ./haircut { clippings_of, cut_along }
 import ./ideas { Idea }
 import ./playground
 import ./stroke { Stroke }
 import ./style { Dye, Mistake, Skin, Style }
 import ./tools { Tool, add_tie, remove_at, without_empty_ties }
 
-// A stroke that's under way, and the pointer that's drawing it. Other pointers are ignored.
-data Gesture { pointer: Int, stroke: Stroke }
+// A stroke that's under way, and the pointer that's drawing it. Other pointers are ignored. A cut
+// goes by `trail`, which has every place that the pointer has been, and has no limit as a lock
+// does.
+data Gesture { pointer: Int, stroke: Stroke, trail: List<Point> }
 
 // Undo starts afresh when another tab changes the style, so that it can't erase that tab's work.
 live saved = storage.slot("style", Style {}, on.outside_change: @history.clear())
@@ -22,7 +26,13 @@ pub var dye = Dye.brown
 var gesture: Gesture? = none
 pub var history = undo.History<Style>.new()
 
-pub live drawing: Stroke? = if @tool == :draw { @gesture?.stroke } else { none }
+live drawing: Stroke? = if @tool == :draw { @gesture?.stroke } else { none }
+
+pub live line_under_way: List<Point> = match @tool {
+  :draw => @drawing?.path else []
+  :cut => @gesture?.trail else []
+  :tie | :braid | :remove => []
+}
 
 // The style with the lock that's being drawn, so that the hair grows under the pointer.
 pub live shown = preview(@current, @drawing, @dye)
@@ -35,19 +45,22 @@ fn preview(base: Style, under_way: Stroke?, color: Dye) -> Style {
 
 pub fn press(pointer: Int, at: Point) {
   if @gesture is some(gesture) and gesture.pointer != pointer { return }
-  @gesture = Gesture { pointer, stroke: Stroke(at) }
+  @gesture = Gesture { pointer, stroke: Stroke(at), trail: [at] }
 }
 
 pub fn drag(pointer: Int, to: Point) {
-  if edit @gesture is some(gesture) and gesture.pointer == pointer { gesture.stroke.extend(to) }
+  if edit @gesture is some(gesture) and gesture.pointer == pointer {
+    gesture.stroke.extend(to)
+    gesture.trail.push(to)
+  }
 }
 
 pub fn release(pointer: Int) {
-  line = end_gesture(pointer) else return
-  restyle(styled_by(line)) catch mistake {
+  ended = end_gesture(pointer) else return
+  restyle(styled_by(ended)) catch mistake {
     // Long hair can hang in front of the slide and the railing, so they only get a line that
     // turns out not to be a lock.
-    if mistake == :off_scalp and playground.play_with(line.path[0]) { return }
+    if mistake == :off_scalp and playground.play_with(ended.stroke.path[0]) { return }
     explain(mistake)
   }
 }
@@ -55,14 +68,20 @@ pub fn release(pointer: Int) {
 // The browser has taken a pointer back, as it does a palm that rests on the screen.
 pub fn interrupt(pointer: Int) { _ = end_gesture(pointer) }
 
-fn end_gesture(pointer: Int) -> Stroke? {
+fn end_gesture(pointer: Int) -> Gesture? {
   if @gesture?.pointer != pointer { return none }
-  @gesture.take()?.stroke
+  @gesture.take()
 }
 
-fn styled_by(line: Stroke) -> Style {
+fn styled_by(ended: Gesture) -> Style {
+  line = ended.stroke
   match @tool {
     :draw => @current.with_lock(line.to_lock(@dye))
+    :cut => {
+      cut = cut_along(@current, ended.trail)
+      floor.scatter(clippings_of(@grown, ended.trail))
+      cut
+    }
     :tie => add_tie(@current, line.tip(), :ponytail)
     :braid => add_tie(@current, line.tip(), :braid)
     :remove => remove_at(@current, line.tip())

@@ -11,4 +11,7 @@ pub data Scene {
   stroke: List<Point>,
   outing: Outing,
   seconds: F64,
+
+  // This stands for the cut ends, which are too many to compare in each frame.
+  falling_seconds: F64,
 }

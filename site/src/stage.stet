@@ -2,6 +2,7 @@
 import browser
 import widgets/toasts
 import ./camera { Camera }
+import ./floor
 import ./geometry { Point, point }
 import ./paint/frame { paint_frame }
 import ./playground
@@ -44,7 +45,7 @@ fn animate(canvas: HTMLCanvasElement) {
   var painted: Scene? = none
   loop {
     wanted = current_scene(fit_to_screen(canvas))
-    if painted != wanted { paint_frame(pen, wanted, salon.grown) }
+    if painted != wanted { paint_frame(pen, wanted, salon.grown, floor.clippings) }
     painted = wanted
     _ = await Window.next_frame()
   }
@@ -55,9 +56,10 @@ fn current_scene(size: Point) -> Scene {
     size,
     camera: @viewpoint,
     style: salon.shown,
-    stroke: salon.drawing?.path else [],
+    stroke: salon.line_under_way,
     outing: playground.child,
     seconds: playground.seconds,
+    falling_seconds: floor.seconds,
   }
 }
 

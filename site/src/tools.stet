@@ -9,6 +9,7 @@ const lock_reach = 45.0
 
 pub table Tool | label: Str | hint: Str {
   draw         | "Draw"     | "Drag from the top of the head to draw a lock."
+  cut          | "Cut"      | "Drag a line across the hair to cut it there."
   tie          | "Tie"      | "Tap loose hair to put a tie round it."
   braid        | "Braid"    | "Tap long hair where the braid should start."
   remove       | "Remove"   | "Tap a tie or a dotted lock to take it out."

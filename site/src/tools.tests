@@ -46,7 +46,7 @@ test "every tie of a ready-made style has hair in it" {
   }
 }
 
-// A tap on a strand of the hair, with one of the tools.
+// A tap on a strand of the hair, with one of the tools. Those that draw a line stand for Tie here.
 data Tap { tool: Tool, strand: u16, step: u8 }
 type Taps = List<Tap> where it.size <= 4
 

@@ -2,6 +2,7 @@
 import browser
 import ../camera { Camera }
 import ../charge { Forces }
+import ../clipping { Clipping }
 import ../figure { figure_of, hips, mood_of }
 import ../geometry { Point }
 import ../hair { Hair }
@@ -12,12 +13,14 @@ import ./marks { paint_marks }
 import ./pen { Pen, oval }
 import ./scenery { paint_scenery }
 import ./sparks { paint_glints, paint_zap }
+import ./strands { paint_clippings }
 
-pub fn paint_frame(pen: Pen, scene: Scene, hair: Hair) {
+pub fn paint_frame(pen: Pen, scene: Scene, hair: Hair, clippings: [Clipping]) {
   pen.save()
   look_through(pen, scene.camera, scene.size)
   paint_scenery(pen)
   paint_rider(pen, scene, hair)
+  paint_clippings(pen, clippings)
   if scene.outing.is_settled() { paint_marks(pen, scene, hair) }
   if scene.outing.activity == :sparking { paint_zap(pen, scene.outing.progress()) }
   pen.restore()

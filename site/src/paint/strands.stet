@@ -2,6 +2,7 @@
 import browser
 import math { tau }
 import ../bundle { Band }
+import ../clipping { Clipping }
 import ../geometry { Bounds, Point, mix }
 import ../hair { Hair }
 import ../layers { is_undercoat, painting_order, plaits_of }
@@ -51,6 +52,21 @@ pub fn paint_bands(pen: Pen, hair: Hair) {
     paint_band(pen, bundle.top, color)
     paint_band(pen, bundle.end, color)
   }
+}
+
+pub fn paint_clippings(pen: Pen, clippings: [Clipping]) {
+  pen.save()
+  for clipping in clippings {
+    pen.global_alpha = clipping.opacity()
+    line(
+      pen,
+      clipping.fallen(),
+      1.8,
+      dye_color(clipping.dye, mix(-20.0, 13.0, clipping.quirks.shade)),
+    )
+  }
+
+  pen.restore()
 }
 
 // It's painted from its point number `from` to its tip.
