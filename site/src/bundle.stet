@@ -117,7 +117,7 @@ pub fn Bundle.plan(tie: Tie, strands: [Strand], patches: Patches) -> Bundle? {
 
   claim if result is some(bundle) and bundle.lie != :on_purpose {
     every strand in strands {
-      not (catches(tie, strand) and covers_face(bundle.held_tail(strand)))
+      not (catches(tie, strand) and covers_face(bundle.tail_at(strand, strand.cut?.length)))
     }
   }
 
@@ -136,15 +136,16 @@ fn Bundle.off_face(tail: [Point], tie: Tie, radius: Radius, caught: [Strand]) ->
   require tail.size == tail_steps + 1
 
   claim result.tie() == tie and result.lie != :on_purpose
-  claim every strand in caught { not covers_face(result.held_tail(strand)) }
+  claim every strand in caught { not covers_face(result.tail_at(strand, strand.cut?.length)) }
 
   // A tail that's clear already stays as it is.
-  claim if Bundle.along(tail, tie, radius, :clear).fit_to(caught) returns plain
-      and plain.after_cuts(caught) returns cut
+  claim if Bundle.along(tail, tie, radius, :clear).fit_to(caught) returns tied
+      and tied.after_cuts(caught) returns plain
       and every strand in caught {
-        not covers_face(plain.held_tail(strand)) and not covers_face(cut.held_tail(strand))
+        not covers_face(tied.tail_at(strand, strand.cut?.when_tied))
+          and not covers_face(plain.tail_at(strand, strand.cut?.length))
       } {
-    identical(result, cut)
+    identical(result, plain)
   }
 
   unbrushed = Bundle.along(tail, tie, radius, :clear)
@@ -167,11 +168,14 @@ fn Bundle.off_face(tail: [Point], tie: Tie, radius: Radius, caught: [Strand]) ->
 // across a plait makes a new tuft, which could come nearer to the face.
 fn Bundle.fit_if(self, caught: [Strand], is_clear: fn([Point]) -> Bool) -> Bundle? {
   tied = @fit_to(caught)
-  if not caught.all(strand => is_clear(tied.held_tail(strand))) { return none }
+  if not caught.all(it => is_clear(tied.tail_at(it, it.cut?.when_tied))) { return none }
+  if is_as_tied(caught) { return tied }
   cut = tied.after_cuts(caught)
-  if cut.end.step == tied.end.step { return tied }
-  if caught.all(strand => is_clear(cut.held_tail(strand))) { cut } else { none }
+  if caught.all(it => is_clear(cut.tail_at(it, it.cut?.length))) { cut } else { none }
 }
+
+// Whether none of this hair has been cut since it was tied.
+fn is_as_tied(caught: [Strand]) -> Bool { caught.all(it => it.cut?.when_tied == it.cut?.length) }
 
 fn Bundle.hair_length(self, strands: [Strand]) -> F64 {
   strands.sum(strand => path_length(@tail_of(strand)))
@@ -256,10 +260,7 @@ fn Bundle.longest_plait(self, strand: Strand) -> Int? {
 // If its plait has been cut since it was tied, a braid's last band moves up just far enough to keep
 // each strand that the shortest braid could. So trimming the new tuft doesn't move it again.
 fn Bundle.after_cuts(self, caught: [Strand]) -> Bundle {
-  if @plaited() <= shortest_plait or caught.all(it => it.cut?.when_tied == it.cut?.length) {
-    return self
-  }
-
+  if @plaited() <= shortest_plait or is_as_tied(caught) { return self }
   shortest = @with_plait(shortest_plait)
   var braid = copy self, left_out = Set<Int>()
   for strand in caught {
@@ -398,10 +399,10 @@ fn Bundle.route(self, strand: Strand) -> List<Point> {
   lead[..lead_steps] + tail
 }
 
-// A strand's tail at the length that it was tied at, which is nothing if that's too short to hold.
-fn Bundle.held_tail(self, strand: Strand) -> List<Point> {
-  length = strand.cut?.when_tied else return @tail_of(strand)
-  if @cut_short(@route(strand), length) is some(kept) { kept[lead_steps..] } else { [] }
+// A strand's tail if the strand is cut to `length`, which is nothing if that's too short to hold.
+fn Bundle.tail_at(self, strand: Strand, length: Length?) -> List<Point> {
+  left = length else return @tail_of(strand)
+  if @cut_short(@route(strand), left) is some(kept) { kept[lead_steps..] } else { [] }
 }
 
 // A strand from the top band to its tip, as if it were uncut.

@@ -1,13 +1,13 @@
 // A visit to the salon, where the tools are used at random and a plain model checks the haircut.
 import random
 import ./charge { Forces }
-import ./geometry { Point, first_crossing, path_length, polar }
+import ./geometry { Point, distance, first_crossing, path_length, polar }
 import ./hair { Hair }
 import ./haircut { cut_along }
 import ./ideas { Idea }
-import ./samples { is_over_face, is_start_of, scribbles }
+import ./samples { count_over_face, features, is_over_face, is_start_of, scribbles }
 import ./strand { Survey }
-import ./style { Mistake, Style }
+import ./style { Mistake, Style, TieKind }
 import ./tools { add_tie, remove_at, without_empty_ties }
 
 // Locks are numbered as they're drawn. `drawn` has the numbers of those that are left.
@@ -44,10 +44,16 @@ fn Visit.cut(edit self, line: [Point]) {
   @style = without_empty_ties(cut_along(@style, line))
   hair = Hair.grow(@style)
   has_lost_tie = hair.bundles.size < was.bundles.size
+  if not has_lost_tie {
+    for number in 0..was.bundles.size { expect_tie_kept(was, hair, number, line) }
+  }
+
   left = List.filled_by(600, root => {
     (before, after) = (was.strands[root], hair.strands[root])
     crossing = first_crossing(before.path, line).map(it => max(it, 12.0))
-    if before.bundle is none and (crossing is not none or not has_lost_tie) {
+
+    // Once a tie has fallen out, a later one can pick up what's left of it, and gather afresh.
+    if before.bundle is none and (after.bundle is none or not has_lost_tie) {
       expect after.bundle is none and is_start_of(after.path, before.path)
       expect path_length(after.path)
         .is_near(min(crossing else 1e9, path_length(before.path)), 0.011)
@@ -65,6 +71,39 @@ fn Visit.cut(edit self, line: [Point]) {
   @cuts.push(PastCut { next_lock: @next_lock, left })
 }
 
+// A tie keeps the hair that's cut far enough down, and stays put unless its plait was cut.
+fn expect_tie_kept(was: Hair, hair: Hair, number: Size, line: [Point]) {
+  bundle = was.bundles[number]
+  var is_just_trimmed = true
+  for root, strand in was.strands {
+    if strand.bundle != number { continue }
+    crossing = first_crossing(strand.path, line) else 1e9
+    if crossing >= path_length(strand.path[..=bundle.end.step]) + 14.0 {
+      expect hair.strands[root].bundle == number
+    } else if bundle.kind == :braid {
+      is_just_trimmed = false
+      is_far = crossing >= path_length(strand.path[..=14]) + 60.0
+      if is_far { expect hair.strands[root].bundle == number }
+    }
+  }
+
+  expect hair.bundles[number].top == bundle.top
+  if not is_just_trimmed { return }
+  expect hair.bundles[number].end == bundle.end
+  for root, strand in hair.strands {
+    if strand.bundle == number { expect is_start_of(strand.path, was.strands[root].path) }
+  }
+}
+
+// A tie that's away from the face leaves it clear, if it was clear as the hair had been cut.
+fn Visit.tie(edit self, at: Point, kind: TieKind) {
+  was_clear = count_over_face(@style) == 0
+  @style = add_tie(@style, at, kind)
+  if was_clear and features.all(it => distance(it, at) >= 61.0) {
+    expect count_over_face(@style) == 0
+  }
+}
+
 // Uses a tool at random, somewhere on the hair.
 fn Visit.try_tool(edit self, edit rng: random.Rng) {
   path = Hair.grow(@style).strands[rng.below(600)].path
@@ -74,8 +113,8 @@ fn Visit.try_tool(edit self, edit rng: random.Rng) {
       reach = polar(rng.float() * 6.3, rng.float() * 200.0)
       @cut([at - reach, at + polar(rng.float() * 6.3, 5.0), at + reach])
     }
-    3 => @style = add_tie(@style, at, :ponytail)
-    4 => @style = add_tie(@style, at, :braid)
+    3 => @tie(at, :ponytail)
+    4 => @tie(at, :braid)
     5 => {
       @style = @style.with_lock(scribbles(u16(rng.below(999))).locks[0])
       @drawn.push(@next_lock)
@@ -97,15 +136,25 @@ fn Visit.try_tool(edit self, edit rng: random.Rng) {
   }
 }
 
-test "cut hair stays cut and tied hair stays tied, whatever is done to it" (seed: u16) {
-  set_time_limit(120s)
+fn pay_visit(seed: u16, steps: Int) {
   base = if seed % 2 == 0 { Idea.all[Int(seed) / 2 % 6].style(:tan) } else { scribbles(seed) }
   drawn = List.filled_by(base.locks.size, i => Int(i))
   var visit = Visit { style: without_empty_ties(base), drawn, next_lock: drawn.size }
   var rng = random.new(seed)
-  for _ in 0..10 {
+  for _ in 0..steps {
     visit.try_tool(edit rng) catch Mistake(_) { continue }
     visit.style = without_empty_ties(visit.style)
     visit.expect_rules_kept()
   }
+}
+
+test "cut hair stays cut and tied hair stays tied, whatever is done to it" (seed: u16) {
+  set_time_limit(120s)
+  pay_visit(seed, 10)
+}
+
+// In these visits, the part that was cut off would have covered the face once it was unplaited.
+test "a braid near the face isn't brushed aside when it's cut" {
+  set_time_limit(120s)
+  pay_visit(each(350, 1985, 3390), 16)
 }
