@@ -66,10 +66,11 @@ It's written in Stet, whose pages are experimental. It has only been tried in Ch
   What's left of a loose strand lies where it did. A dotted lock is shortened in the same way, and
   Remove goes by what's left of it. If nothing would be shortened, the page says why. There's no
   limit on cuts, or on the length of the line.
-- **Cut hair stays cut.** A cut strand is never longer, from root to tip, than the cut left it.
-  Lengths are kept to a hundredth.
+- **Cut hair stays cut.** A cut strand is never longer, from root to tip, than the cut left it, to
+  within a hundredth.
 - A cut doesn't apply to a strand while it follows a lock drawn after the cut at least as much as
-  any other lock. That includes a strand that's lent to such a lock.
+  any other lock. That includes a strand that's lent to such a lock. Dyeing can change which roots
+  are lent, and so which strands those are.
 - **A tie only holds a cut strand that reaches 14 past its last band.** So a cut further down a tail
   just trims it, and a strand that's cut any nearer, or above the top band, drops out and lies
   loose.
@@ -83,6 +84,8 @@ It's written in Stet, whose pages are experimental. It has only been tried in Ch
 - **A tie goes by its hair as it was cut when it was tied.** That decides the way that its tail
   goes, and whether it's brushed off the face. So a tail that was left over the face doesn't swing
   aside when it's trimmed. Nor does a tie pick up hair that a later cut found outside it.
+  But a braid is brushed if its new tuft would cover the face, and a tie that falls out can leave
+  its last few strands to a later one, which then takes a new shape.
 - The cut ends drop and are gone within two seconds. They're only on the stage, and aren't counted.
 
 ## Rules that are proved
@@ -94,14 +97,15 @@ beside the code that they're about.
 | Proved | Where the proof stops, and tests take over |
 |-|-|
 | **A strand never blends across a parting.** Its guides are all neighbors, with no parting between any two. They never include both one that goes left and one that goes right, or both one that sweeps out and one that sweeps forward. | Keeping the face clear, and where the parting's line is drawn. |
-| **An untied strand takes nothing from other guides.** If they had any other shape or color, it would grow just the same, given the same distances and partings. Tied or not, a strand has the color of one of its own guides. | That it does follow its own guides, and that their shares add up to 1. How far off the other guides are can shift those shares. |
+| **An untied strand takes nothing from other guides.** If they had any other shape or color, it would grow just the same, given the same distances, partings and haircut. Tied or not, a strand has the color of one of its own guides. | That it does follow its own guides, and that their shares add up to 1. How far off the other guides are can shift those shares. |
 | **A tie's tail is never an average of opposite ways.** No two of the strands that are averaged for it have guides that go left and right, or that sweep out and forward. The other strands in the tie do go along with them. | That some strand leads, that it's from the lock with the most hair, and that the tail follows their average unless it's brushed. |
 | **Partings are just where the rules above put them.** Each lock's sweep and fall keep to the limits given there. Each root is in the patch of the guide that counts as nearest, two patches touch just if they have roots side by side, and neighbors are parted just if they go opposite ways. | Smoothing a drawn lock, measuring angles, how far a guide counts as being from a root, and which roots are side by side. |
 | **Every strand has one root, and the count never changes.** With any lock drawn there are exactly 600 strands, one starting at each root, under any static or wind. The build checks that the roots are all different, and on the scalp. | That every strand is painted, and which colors and bands show on top. |
 | **Every lock has at least 12 strands of its own,** tied or not. They have its color, and no other guide has a larger share in them. There's always a root to spare for this. A root is only lent to a lock that was short, which ends up with just 12, and every other strand grows as it would have. | That the lent roots are the nearest that can be spared, and that their hair can be seen. |
-| **A tie catches the hair that's near it.** It takes each loose strand that has a point within 52, unless the strand has such a point less than 14 from its tip, and it takes none from further off. Each bundle has at least 20 strands, and no tie is left with 20 loose ones that it could catch. | Measuring along a strand, that earlier ties choose first, what a tap of each tool does, and that an emptied tie is dropped from the style. |
-| **No tail covers the face at rest,** from its top band to its tip, unless its tie is nearer than 60 or some of its hair covered the face when loose. This is checked on every call: the page tries ways to brush a tail until one is clear. A tail that's clear already isn't brushed. | That some way is clear, since the page would panic otherwise. Measuring how near hair or a tie is to the face, the hair on its way to a tie, a brushed tail's side, shape and length, and that those two exceptions lie as they did. |
+| **A tie catches the hair that's near it.** It takes each loose, uncut strand that has a point within 52, unless the strand has such a point less than 14 from its tip. It takes none that lay further off when it was tied, and holds no cut strand that doesn't reach 14 past its last band. Each bundle has at least 20 strands, and no tie is left with 20 loose, uncut ones that it could catch. | That it takes the cut strands that are long enough, that it remembers how its hair lay, how far a braid's last band moves, and that trimming moves nothing. Also measuring along a strand, that earlier ties choose first, what a tap of each tool does, and that an emptied tie is dropped from the style. |
+| **No tail covers the face at rest,** from its top band to its tip, unless its tie is nearer than 60 or some of the hair that it caught covered the face when loose. That goes by the hair as it was cut when it was tied, and by the tail as it's cut now. This is checked on every call: the page tries ways to brush a tail until one is clear. A tail that's clear already isn't brushed. | That some way is clear, since the page would panic otherwise. Measuring how near hair or a tie is to the face, the hair on its way to a tie, a brushed tail's side, shape and length, and that those two exceptions lie as they did. |
 | **Tied hair stays inside its tie.** Each tied strand's own curve passes through each of its bands, with no point moved there afterward. Nothing between its root and its last band moves. | That the curve has no kink on its way in or out, and the shape of a braid. |
+| **Cut hair stays cut.** At rest, tied or not, no strand is longer than the length that's kept for it by the newest of the locks that it follows most. Up to its tip, a loose cut strand has the points that it had uncut, and one with no length kept is just as it grew. A cut changes no lock's shape or color, and never lengthens or forgets a length that's kept. | Finding where the line crosses, that those lengths are the ones that get kept, and that the tip reaches the line. That the other tools keep them, and that a new lock starts with none. That static keeps a strand's length. Dotted locks, and the falling ends. |
 | **A trip or a touch leaves the style as it was.** Neither saves a style, and no handler can while the child is moving or has static. With no static or wind, every strand lies exactly as it was styled. | That portraits and the sound setting are saved apart from the style. Another tab can still change the style at any time. |
 | **Trips add up.** Each adds exactly one, and the railing leaves none, however the time is cut into frames. | That a trip ends, and that static lifts the hair without stretching it. |
 | **A portrait reads in order.** Its first print says "Before" and "the slide", and has no static. Its second says "After", and has the static of the portrait's trips. The painter is given the first for the left and the second for the right, and uses each one's own words and static. | What lands on the canvas, that it's painted afresh for each portrait, that a portrait gets the right style and number of trips, the wording of that number, and the description for screen readers. |
@@ -111,6 +115,8 @@ The claims about handlers and painting rest on Stet's model of a page, which is 
 tests drive the controls in Chromium, and read back the counts, what's saved and some of the pixels.
 They tell a portrait's painted words apart by their widths and a few letters' shapes, and don't read
 its digits. No test looks inside the saved picture or listens to the sounds.
+
+visit.tests uses the tools at random, and checks the haircut against a plain model after each.
 
 The limits of 24 locks, 8 ties and 6 portraits are part of their types, and are checked at run time
 when a save is read.
@@ -133,12 +139,12 @@ It's all in site/src.
 
 | Files | What they do |
 |-|-|
-| style, stroke, tools, ideas | What someone has drawn, and the changes to it |
+| style, stroke, tools, haircut, ideas | What someone has drawn, and the changes to it |
 | scalp, guide, parting, strand, lending, bundle, charge, hair | Growing strands from a style, and moving them |
 | face, brushing | Keeping tied hair off the face |
-| outing, park, figure, camera, scene, portrait | The trip, and what's in view |
+| outing, park, figure, camera, scene, portrait, clipping | The trip, and what's in view |
 | layers, paint/ | What lies over what, and drawing it on a canvas |
-| salon, playground, gallery, sound, keys, stage, panel, app | The state and the views |
+| salon, floor, playground, gallery, sound, keys, stage, panel, app | The state and the views |
 
 It uses Stet's look, icons, dialog, toasts, shortcuts and extra/undo. It leaves out tooltips, since
 children often play by touch, so each tool's hint is shown on the stage.

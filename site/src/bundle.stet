@@ -64,7 +64,7 @@ pub type Bundle {
 
   // The roots of strands that were too short when it was tied. They stay loose if its band moves
   // up.
-  left_out: Set<Int> = Set(),
+  left_out: List<Int> = [],
 }
   claim @top.step == lead_steps and (@top.step < @end.step or identical(@top, @end))
   // The spine goes through the middle of both bands, and on past the last.
@@ -167,6 +167,12 @@ fn Bundle.off_face(tail: [Point], tie: Tie, radius: Radius, caught: [Strand]) ->
 // This bundle, fitted to its hair, if every tail was clear when it was tied and still is. A cut
 // across a plait makes a new tuft, which could come nearer to the face.
 fn Bundle.fit_if(self, caught: [Strand], is_clear: fn([Point]) -> Bool) -> Bundle? {
+  claim if result is some(bundle) {
+    bundle.tie() == @tie()
+      and bundle.lie == @lie
+      and every it in caught { is_clear(bundle.tail_at(it, it.cut?.length)) }
+  }
+
   tied = @fit_to(caught)
   if not caught.all(it => is_clear(tied.tail_at(it, it.cut?.when_tied))) { return none }
   if is_as_tied(caught) { return tied }
@@ -237,12 +243,16 @@ fn Bundle.plaited(self) -> Int { @end.step - @top.step }
 fn Bundle.with_plait(self, plaited: Int) -> Bundle {
   require 0 <= plaited <= @plaited()
 
+  claim result.tie() == @tie() and result.lie == @lie
+
   Bundle.banded(@spine, plaited, @tie(), @top.radius, @lie)
 }
 
 // Plaiting uses up length, which cut hair can't be given. So a braid stops where three quarters of
 // the strands that it could hold at all still have a tuft.
 fn Bundle.fit_to(self, caught: [Strand]) -> Bundle {
+  claim result.tie() == @tie() and result.lie == @lie
+
   if @plaited() <= shortest_plait { return self }
   plaits = caught.filter_map(strand => @longest_plait(strand)).sorted()
   enough = plaits.get(plaits.size / 4) else return self
@@ -260,15 +270,24 @@ fn Bundle.longest_plait(self, strand: Strand) -> Int? {
 // If its plait has been cut since it was tied, a braid's last band moves up just far enough to keep
 // each strand that the shortest braid could. So trimming the new tuft doesn't move it again.
 fn Bundle.after_cuts(self, caught: [Strand]) -> Bundle {
+  claim result.tie() == @tie() and result.lie == @lie
+  claim if is_as_tied(caught) { identical(result, self) }
+
   if @plaited() <= shortest_plait or is_as_tied(caught) { return self }
   shortest = @with_plait(shortest_plait)
-  var braid = copy self, left_out = Set<Int>()
+  var braid = copy self, left_out = List<Int>()
   for strand in caught {
+    invariant braid.tie() == @tie() and braid.lie == @lie
+
     cut = strand.cut else continue
     if cut.when_tied is some(length) and not @can_hold(strand, length) {
-      left_out.add(cut.root)
+      left_out.push(cut.root)
     } else if shortest.can_hold(strand, cut.length) {
-      while not braid.can_hold(strand, cut.length) { braid = @with_plait(braid.plaited() - 1) }
+      while not braid.can_hold(strand, cut.length) {
+        invariant braid.tie() == @tie() and braid.lie == @lie
+
+        braid = @with_plait(braid.plaited() - 1)
+      }
     }
   }
 
@@ -355,6 +374,14 @@ pub fn Bundle.thread(self, strand: Strand, number: Size) -> Strand? {
       and tied.bundle == number
       and tied.pinned == @end.step
       and @holds(tied.path)
+  }
+
+  claim if result is some(tied) {
+    tied.newest == strand.newest and identical(tied.cut, strand.cut)
+  }
+
+  claim if result is some(tied) and strand.cut is some(cut) {
+    path_length(tied.path) <= in_units(cut.length) and path_length(tied.path[@end.step..]) >= 14.0
   }
 
   // It gets there by its own curve, and no point is moved into a band afterward.

@@ -43,6 +43,8 @@ pub fn ease(value: F64, start: F64, end: F64) -> F64 {
 }
 
 pub fn path_length(path: [Point]) -> F64 {
+  claim if path.size <= 1 { result == 0.0 }
+
   var length = 0.0
   for i in 1..path.size { length += distance(path[i - 1], path[i]) }
   length
@@ -72,6 +74,12 @@ pub fn resample(path: [Point], steps: Size) -> List<Point> {
 pub fn shorten(path: [Point], length: F64) -> List<Point> {
   require path.size > 0, length >= 0.0
 
+  claim path_length(result) <= length
+
+  // All but its tip are the path's own points.
+  claim 1 <= result.size <= path.size and identical(result[0], path[0])
+  claim every i in 0..result.size - 1 { identical(result[i], path[i]) }
+
   var kept: List<Point> = [path[0]]
   var walked = 0.0
   for i in 1..path.size {
@@ -82,9 +90,16 @@ pub fn shorten(path: [Point], length: F64) -> List<Point> {
     } else {
       // It stops a whisker early, so that rounding can't make it too long.
       kept.push(path[i - 1].mix(path[i], (length - walked - 1e-9) / step))
-      if not (path_length(kept) <= length) { kept.truncate(i) }
       break
     }
+  }
+
+  // This is only for rounding, and lets the claim be proved.
+  while kept.size > 1 and not (path_length(kept) <= length) {
+    invariant 1 <= kept.size <= path.size and identical(kept[0], path[0])
+    invariant every i in 0..kept.size - 1 { identical(kept[i], path[i]) }
+
+    kept.truncate(kept.size - 1)
   }
 
   kept

@@ -7,7 +7,7 @@ import ./lending { lend_roots, own_count }
 import ./parting { Patches }
 import ./scalp { adjacent_roots, roots }
 import ./strand { Strand, Survey }
-import ./style { Lock, Style, Tie }
+import ./style { Length, Lock, Style, Tie, in_units }
 
 pub type Hair {
   pub readonly guides: List<Guide>,
@@ -17,10 +17,14 @@ pub type Hair {
 
   // Points on the scalp, all along each parting.
   pub readonly parting: List<Point>,
+
+  // The strands as they'd be with no ties, which only the claims need.
+  loose: ProofOnly<List<Strand>> = proof_only([]),
 }
   // Unless the head is bald, each root has exactly one strand, and each strand starts at its root.
   claim @strands.size == if @guides.is_empty() { 0 } else { roots.size }
   claim every i, strand in @strands { identical(strand.path[0], roots[i].at) }
+  claim every i, strand in @strands { strand.is_rooted_at(roots[i].at) }
   // Every lock has at least 12 strands of its own, and is lent no more roots than that takes.
   claim every number in 0..@guides.size { own_count(@strands, number) >= 12 }
   claim every strand in @strands {
@@ -41,32 +45,38 @@ pub type Hair {
   claim every strand in @strands {
     any number in strand.guides { @guides.get(number)?.dye == strand.dye }
   }
-  // A strand is just as it grew, so `other_guides_are_ignored` is true of it, unless a tie has
-  // caught it. A tie leaves no hair loose that it could have caught.
-  claim every i, strand in @strands {
+  // A strand is just as it grew, so `other_guides_are_ignored` is true of it, unless it's been cut
+  // or a tie has caught it.
+  claim @loose.size == @strands.size
+  claim every i, strand in @strands { is_styled_from(@loose[i], strand, @bundles) }
+  claim every i, strand in @loose {
     if not strand.is_lent {
       grown = Strand.grow(roots[i], Survey(roots[i].at, @guides), @guides, @patches)
-      match strand.bundle {
-        none => identical(strand, grown)
-        some(number) => number < @bundles.size
-          and catches(@bundles[number].tie(), grown)
-          and identical(strand, @bundles[number].thread(grown, number))
-      }
+      identical(strand, cut_at(grown, i, strand.cut?.length))
     }
   }
-  claim every i, strand in @strands {
+  claim every i, strand in @loose {
     if strand.is_lent {
-      lent = Strand.lend(roots[i], strand.guides[0], @guides, @patches)
-      match strand.bundle {
-        none => identical(strand, lent)
-        some(number) => number < @bundles.size
-          and catches(@bundles[number].tie(), lent)
-          and identical(strand, @bundles[number].thread(lent, number))
-      }
+      strand.guides is [number]
+        and identical(
+          strand,
+          cut_at(Strand.lend(roots[i], number, @guides, @patches), i, strand.cut?.length),
+        )
     }
   }
+  // A tie leaves no uncut hair loose that it could have caught.
   claim every bundle in @bundles {
-    every strand in @strands { not catches(bundle.tie(), strand) }
+    every strand in @strands { not catches_uncut(bundle.tie(), strand) }
+  }
+  // A cut strand is no longer than it was cut, tied or not, and a tie only holds one that reaches
+  // 14 past its last band.
+  claim every strand in @strands {
+    if strand.cut is some(cut) { path_length(strand.path) <= in_units(cut.length) }
+  }
+  claim every strand in @strands {
+    if strand.cut is not none and strand.bundle is not none {
+      path_length(strand.path[strand.pinned..]) >= 14.0
+    }
   }
   // Each tie has at least 20 strands in it.
   claim every number in 0..@bundles.size { @strands.count(strand => strand.bundle == number) >= 20 }
@@ -114,18 +124,54 @@ pub type Hair {
     }
   }
 
+spec fn cut_at(grown: Strand, root: Int, length: Length?) -> Strand {
+  if length is none { grown } else { grown.cut_to(root, length) }
+}
+
+spec fn is_styled_from(loose: Strand, strand: Strand, bundles: [Bundle]) -> Bool {
+  match strand.bundle {
+    none => identical(strand, loose)
+    some(number) => number < bundles.size and is_tied_from(loose, strand, bundles[number], number)
+  }
+}
+
+spec fn is_tied_from(loose: Strand, tied: Strand, bundle: Bundle, number: Size) -> Bool {
+  opaque
+
+  found = loose.as_found_by(bundle.tie())
+  catches(bundle.tie(), found) and identical(some(tied), bundle.thread(found, number))
+}
+
+spec fn catches_uncut(tie: Tie, strand: Strand) -> Bool {
+  strand.cut is none and catches(tie, strand)
+}
+
+// Each strand has the length that's kept by the newest of the locks that it follows most.
+spec fn is_cut_as_kept(strands: [Strand], locks: [Lock]) -> Bool {
+  every i, strand in strands {
+    locks.get(strand.newest) is some(lock) and strand.cut?.length == lock.length_at(i)
+  }
+}
+
 pub fn Hair.grow(style: Style) -> Hair {
   claim result.strands.size == if style.locks.is_empty() { 0 } else { 600 }
   claim identical(result.guides, style.locks.map(lock => Guide(lock)))
+  claim is_cut_as_kept(result.strands, style.locks)
 
   // Each bundle is for one of the style's ties, and a tie only goes without for want of hair.
   claim every bundle in result.bundles { style.ties.has(bundle.tie()) }
-  claim every tie in style.ties { result.strands.count(strand => catches(tie, strand)) < 20 }
+  claim every tie in style.ties {
+    result.strands.count(strand => catches_uncut(tie, strand)) < 20
+  }
 
   var hair = Hair.grow_loose(style.locks.map(lock => Guide(lock)))
   hair.cut(style.locks)
   for i, tie in style.ties {
-    invariant every done in style.ties[..i] { hair.strands.count(it => catches(done, it)) < 20 }
+    invariant every done in style.ties[..i] {
+      hair.strands.count(it => catches_uncut(done, it)) < 20
+    }
+
+    invariant is_cut_as_kept(hair.strands, style.locks)
 
     hair.gather(tie)
   }
@@ -136,6 +182,7 @@ pub fn Hair.grow(style: Style) -> Hair {
 fn Hair.grow_loose(take guides: List<Guide>) -> Hair {
   claim result.strands.size == if guides.is_empty() { 0 } else { 600 }
   claim identical(result.guides, guides) and result.bundles.is_empty()
+  claim every strand in result.strands { strand.cut is none and 0 <= strand.newest < guides.size }
 
   if guides.is_empty() {
     return Hair {
@@ -167,39 +214,67 @@ fn Hair.grow_loose(take guides: List<Guide>) -> Hair {
   }
 
   parting = trace_partings(patches, strands)
-  Hair { guides, patches, strands, parting }
+  Hair { guides, patches, strands, parting, loose: proof_only(strands) }
 }
 
 // A lock only has the cuts that were made after it was drawn, so a new one grows as it was drawn.
 fn Hair.cut(edit self, locks: [Lock]) {
+  proved require @bundles.is_empty()
+  proved require every strand in @strands { strand.cut is none and 0 <= strand.newest < locks.size }
+
+  claim @strands.size == old @strands.size and identical(@guides, old @guides)
+  claim @bundles.is_empty() and is_cut_as_kept(@strands, locks)
+
   if locks.all(lock => lock.haircut.is_empty()) { return }
+  prove every i, strand in @strands { strand.bundle is none and identical(strand, @loose[i]) }
   @strands = List.filled_by(@strands.size, i => {
     @strands[i].cut_to(i, locks[@strands[i].newest].length_at(i))
   })
+
+  @loose = proof_only(@strands)
+  prove every i, strand in @strands {
+    identical(strand, cut_at((old @strands)[i], i, strand.cut?.length))
+      and strand.is_lent == (old @strands)[i].is_lent
+      and identical(strand.guides, (old @strands)[i].guides)
+      and strand.bundle is none
+  }
+
+  prove every owner: Int { own_count(@strands, owner) == own_count(old @strands, owner) } by {
+    count_grows(old @strands, @strands, it => it.owners.has(owner), it => it.owners.has(owner))
+    count_grows(@strands, old @strands, it => it.owners.has(owner), it => it.owners.has(owner))
+  }
 }
 
 fn Hair.gather(edit self, tie: Tie) {
   claim @strands.size == old @strands.size and identical(@guides, old @guides)
-  claim every other: Tie {
-    @strands.count(it => catches(other, it)) <= (old @strands).count(it => catches(other, it))
-  } by {
-    count_grows(@strands, old @strands, it => catches(other, it), it => catches(other, it))
+  claim every i, strand in @strands {
+    strand.newest == (old @strands)[i].newest
+      and strand.cut?.length == (old @strands)[i].cut?.length
   }
 
-  claim @strands.count(strand => catches(tie, strand)) < 20
+  claim every other: Tie {
+    @strands.count(it => catches_uncut(other, it))
+      <= (old @strands).count(it => catches_uncut(other, it))
+  } by {
+    count_grows(
+      @strands,
+      old @strands,
+      it => catches_uncut(other, it),
+      it => catches_uncut(other, it),
+    )
+  }
+
+  claim @strands.count(strand => catches_uncut(tie, strand)) < 20
   claim every bundle in @bundles {
     bundle.tie() == tie or any earlier in old @bundles { earlier.tie() == bundle.tie() }
   }
 
   found = @strands.map(strand => strand.as_found_by(tie))
+  proof count_grows(@strands, found, it => catches_uncut(tie, it), it => catches(tie, it))
   planned = Bundle.plan(tie, found, @patches) else return
   number = @bundles.size
-  gathered = List.filled_by(found.size, i => if catches(tie, found[i]) {
-    planned.thread(found[i], number) else @strands[i]
-  } else {
-    @strands[i]
-  })
-
+  gathered = @strands.map(strand => offer(strand, tie, planned, number))
+  proof count_grows(@strands, gathered, it => catches_uncut(tie, it), it => it.bundle == number)
   if gathered.count(strand => strand.bundle == number) < fewest_strands { return }
   @bundles.push(planned)
   @strands = gathered
@@ -207,6 +282,8 @@ fn Hair.gather(edit self, tie: Tie) {
   prove every i, strand in @strands {
     strand.is_lent == (old @strands)[i].is_lent
       and identical(strand.guides, (old @strands)[i].guides)
+      and identical(strand.cut?.length, (old @strands)[i].cut?.length)
+      and strand.is_rooted_at(roots[i].at)
   }
 
   prove every owner: Int { own_count(@strands, owner) == own_count(old @strands, owner) } by {
@@ -214,10 +291,35 @@ fn Hair.gather(edit self, tie: Tie) {
     count_grows(@strands, old @strands, it => it.owners.has(owner), it => it.owners.has(owner))
   }
 
-  proof count_grows(old @strands, @strands, it => catches(tie, it), it => it.bundle == number)
   prove every earlier in 0..number { @strands.count(it => it.bundle == earlier) >= 20 } by {
     count_grows(old @strands, @strands, it => it.bundle == earlier, it => it.bundle == earlier)
   }
+}
+
+// A strand once it's been offered to the bundle that was planned for `tie`.
+fn offer(strand: Strand, tie: Tie, bundle: Bundle, number: Size) -> Strand {
+  proved require bundle.tie() == tie
+
+  claim if catches_uncut(tie, strand) { result.bundle == number }
+  claim identical(result, strand)
+    or (strand.bundle is none
+      and result.bundle == number
+      and is_tied_from(strand, result, bundle, number)
+      and bundle.holds(result.path)
+      and result.pinned == bundle.end.step
+      and if result.cut is some(cut) {
+        path_length(result.path) <= in_units(cut.length)
+          and path_length(result.path[result.pinned..]) >= 14.0
+      })
+
+  // Nothing changes but how it lies.
+  claim identical(result.guides, strand.guides) and identical(result.owners, strand.owners)
+  claim result.dye == strand.dye and result.is_lent == strand.is_lent
+  claim result.newest == strand.newest and result.cut?.length == strand.cut?.length
+  claim if strand.is_rooted_at(strand.path[0]) { result.is_rooted_at(strand.path[0]) }
+
+  found = strand.as_found_by(tie)
+  if catches(tie, found) { bundle.thread(found, number) else strand } else { strand }
 }
 
 proof fn count_grows(

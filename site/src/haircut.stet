@@ -9,6 +9,13 @@ import ./strand { Strand }
 import ./style { Found, Length, Lock, Mistake, Style, Tie, in_units, length_left, stubble }
 
 pub fn cut_along(style: Style, line: [Point]) -> Style {
+  // It changes no lock's shape or color, and never lets a strand that was cut before grow back.
+  claim if succeeds {
+    result.skin == style.skin
+      and result.locks.size == style.locks.size
+      and every i, lock in style.locks { is_cut_from(lock, result.locks[i]) }
+  }
+
   hair = Hair.grow(style)
   lengths = hair.strands.map(strand => left_by(line, strand.path))
   locks = style.locks.map(lock => cut_lock(lock, line, lengths))
@@ -29,6 +36,12 @@ pub fn cut_along(style: Style, line: [Point]) -> Style {
   }
 }
 
+spec fn is_cut_from(before: Lock, after: Lock) -> Bool {
+  after.spots == before.spots and after.dye == before.dye and every root in 0..600 {
+    if before.length_at(root) is some(was) { after.length_at(root) is some(now) and now <= was }
+  }
+}
+
 // The ends that a cut takes off this hair.
 pub fn clippings_of(hair: Hair, line: [Point]) -> List<Clipping> {
   hair.strands.filter_map(strand => {
@@ -45,6 +58,13 @@ fn left_by(line: [Point], path: [Point]) -> Length? {
 }
 
 fn cut_lock(lock: Lock, line: [Point], lengths: [Length?]) -> Lock {
+  require lengths.size == 600
+
+  claim is_cut_from(lock, result)
+  claim every root, length in lengths {
+    if length is some(left) { result.length_at(root) is some(now) and now <= left }
+  }
+
   var cut = copy lock
   if left_by(line, dotted_line(lock)) is some(length) { cut.dotted = length }
   if lengths.any(length => length is not none) {

@@ -1,5 +1,5 @@
 // One hair, which takes its shape and its color from the guides near its root.
-import ./geometry { Point, bearing, mix, point, shorten }
+import ./geometry { Point, bearing, mix, path_length, point, shorten }
 import ./guide { Guide, Side, steps }
 import ./parting { Patches }
 import ./scalp { Quirks, Root, brush_off_face }
@@ -27,9 +27,23 @@ pub data Strand {
 // uncut.
 pub data Cut { root: Int, whole: List<Point>, length: Length, when_tied: Length? }
 
+pub spec fn Strand.is_rooted_at(self, root: Point) -> Bool {
+  identical(@path[0], root) and if @cut is some(cut) { identical(cut.whole.first(), some(root)) }
+}
+
 // The same loose strand, ended at `length` if it's any longer.
 pub fn Strand.cut_to(take self, root: Int, length: Length?) -> Strand {
   require @pinned == 0
+
+  claim identical(result, Strand { ..self, path: result.path, cut: result.cut })
+  claim if length is none { identical(result, self) } else { result.cut?.length == length }
+  claim if length is some(left) { path_length(result.path) <= in_units(left) }
+  claim if @cut is none { result.is_rooted_at(@path[0]) }
+
+  // What's left lies just where it did.
+  claim if @cut is none {
+    every i in 0..result.path.size - 1 { identical(result.path[i], @path[i]) }
+  }
 
   left = length else return self
   cut = Cut { root, whole: @cut?.whole else @path, length: left, when_tied: left }
@@ -38,6 +52,11 @@ pub fn Strand.cut_to(take self, root: Int, length: Length?) -> Strand {
 
 // A loose strand as it lay before the cuts that came after this tie.
 pub fn Strand.as_found_by(take self, tie: Tie) -> Strand {
+  claim if @cut is none or @bundle is not none { identical(result, self) }
+  claim identical(result, Strand { ..self, path: result.path, cut: result.cut })
+  claim result.cut?.length == @cut?.length
+  claim if @is_rooted_at(@path[0]) { result.is_rooted_at(@path[0]) }
+
   cut = @cut else return self
   if @bundle is not none { return self }
   match tie.found_at(cut.root) else return self {
@@ -110,7 +129,7 @@ pub fn Strand.grow(root: Root, survey: Survey, guides: [Guide], patches: Patches
   }
 
   claim any number in result.guides { guides.get(number)?.dye == result.dye }
-  claim not result.is_lent
+  claim not result.is_lent and result.cut is none and result.pinned == 0
 
   // It's owned by just the guides that have its color, and that no other has a larger share than.
   spec shares = shares_of(result.guides, survey)
@@ -120,6 +139,15 @@ pub fn Strand.grow(root: Root, survey: Survey, guides: [Guide], patches: Patches
         and guides.get(it)?.dye == result.dye
         and every other in shares { not (other > shares[i]) }
     }
+  }
+
+  // Of all the guides that no other has a larger share than, `newest` was drawn last.
+  claim any i, it in result.guides {
+    it == result.newest and every other in shares { not (other > shares[i]) }
+  }
+
+  claim every i, it in result.guides {
+    if every other in shares { not (other > shares[i]) } { it <= result.newest }
   }
 
   chosen = patches.choose_blend(survey.nearest_first)
@@ -142,6 +170,7 @@ pub fn Strand.lend(root: Root, number: Int, guides: [Guide], patches: Patches) -
   claim result.guides == [number] and result.owners == [number] and result.is_lent
   claim identical(result.path[0], root.at) and result.bundle is none
   claim guides.get(number)?.dye == result.dye
+  claim result.newest == number and result.cut is none and result.pinned == 0
 
   alone = Survey { distances: List.filled(guides.size, 0.0), nearest_first: [number] }
   Strand { ..Strand.grow(root, alone, guides, patches), is_lent: true }
@@ -236,12 +265,22 @@ fn find_owners(chosen: [Int], blend: [Influence], dye: Dye) -> List<Int> {
 }
 
 fn find_newest(chosen: [Int], blend: [Influence]) -> Int {
-  var newest = chosen[0]
-  for i, influence in blend {
-    if not blend.any(it => it.share > influence.share) { newest = max(newest, chosen[i]) }
+  require chosen.size == blend.size
+
+  claim any i, it in chosen {
+    it == result and every other in blend { not (other.share > blend[i].share) }
   }
 
-  newest
+  claim every i, it in chosen {
+    if every other in blend { not (other.share > blend[i].share) } { it <= result }
+  }
+
+  List
+      .filled_by(blend.size, i => Int(i))
+      .filter(i => not blend.any(it => it.share > blend[i].share))
+      .map(i => chosen[i])
+      .max()
+    else panic("some share is the largest")
 }
 
 // Trims a strand a little, and lets its tip stray, so that no two are quite alike.
