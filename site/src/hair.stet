@@ -68,16 +68,8 @@ pub type Hair {
   claim every bundle in @bundles {
     every strand in @strands { not catches_uncut(bundle.tie(), strand) }
   }
-  // A cut strand is no longer than it was cut, tied or not, and a tie only holds one that reaches
-  // 14 past its last band.
-  claim every strand in @strands {
-    if strand.cut is some(cut) { path_length(strand.path) <= in_units(cut.length) }
-  }
-  claim every strand in @strands {
-    if strand.cut is not none and strand.bundle is not none {
-      path_length(strand.path[strand.pinned..]) >= 14.0
-    }
-  }
+  // Cut hair stays cut.
+  claim every strand in @strands { keeps_its_cut(strand) }
   // Each tie has at least 20 strands in it.
   claim every number in 0..@bundles.size { @strands.count(strand => strand.bundle == number) >= 20 }
   // The partings go by the guides' own courses, and by the patches that really touch.
@@ -123,6 +115,17 @@ pub type Hair {
         and strand.pinned == @bundles[number].end.step
     }
   }
+
+// A cut strand is no longer than it was cut, tied or not, and a tie only holds one that reaches 14
+// past its last band.
+spec fn keeps_its_cut(strand: Strand) -> Bool {
+  opaque
+
+  if strand.cut is some(cut) {
+    path_length(strand.path) <= in_units(cut.length)
+      and if strand.bundle is not none { path_length(strand.path[strand.pinned..]) >= 14.0 }
+  }
+}
 
 spec fn cut_at(grown: Strand, root: Int, length: Length?) -> Strand {
   if length is none { grown } else { grown.cut_to(root, length) }
@@ -197,7 +200,9 @@ fn Hair.grow_loose(take guides: List<Guide>) -> Hair {
   nearest = surveys.map(survey => survey.nearest_first[0])
   patches = find_patches(guides, nearest)
   grown = List.filled_by(roots.size, i => Strand.grow(roots[i], surveys[i], guides, patches))
+  prove every strand in grown { is_fresh(strand, guides) }
   strands = lend_roots(grown, guides, patches)
+  prove every strand in strands { is_fresh(strand, guides) }
   prove nearest_guides(guides) == nearest
   prove every strand in strands {
     every a in strand.guides {
@@ -215,6 +220,16 @@ fn Hair.grow_loose(take guides: List<Guide>) -> Hair {
 
   parting = trace_partings(patches, strands)
   Hair { guides, patches, strands, parting, loose: proof_only(strands) }
+}
+
+// What's true of a strand as it comes from its root, whether that's lent or not.
+spec fn is_fresh(strand: Strand, guides: [Guide]) -> Bool {
+  strand.cut is none
+    and strand.bundle is none
+    and 0 <= strand.newest < guides.size
+    and every number in strand.owners {
+      strand.guides.has(number) and guides.get(number)?.dye == strand.dye
+    }
 }
 
 // A lock only has the cuts that were made after it was drawn, so a new one grows as it was drawn.
@@ -306,16 +321,13 @@ fn offer(strand: Strand, tie: Tie, bundle: Bundle, number: Size) -> Strand {
       and result.bundle == number
       and is_tied_from(strand, result, bundle, number)
       and bundle.holds(result.path)
-      and result.pinned == bundle.end.step
-      and if result.cut is some(cut) {
-        path_length(result.path) <= in_units(cut.length)
-          and path_length(result.path[result.pinned..]) >= 14.0
-      })
+      and result.pinned == bundle.end.step)
 
   // Nothing changes but how it lies.
   claim identical(result.guides, strand.guides) and identical(result.owners, strand.owners)
   claim result.dye == strand.dye and result.is_lent == strand.is_lent
   claim result.newest == strand.newest and result.cut?.length == strand.cut?.length
+  claim if keeps_its_cut(strand) { keeps_its_cut(result) }
   claim if strand.is_rooted_at(strand.path[0]) { result.is_rooted_at(strand.path[0]) }
 
   found = strand.as_found_by(tie)

@@ -131,6 +131,12 @@ pub fn Strand.grow(root: Root, survey: Survey, guides: [Guide], patches: Patches
   claim any number in result.guides { guides.get(number)?.dye == result.dye }
   claim not result.is_lent and result.cut is none and result.pinned == 0
 
+  claim every number in result.owners {
+    result.guides.has(number) and guides.get(number)?.dye == result.dye
+  }
+
+  claim 0 <= result.newest < guides.size
+
   // It's owned by just the guides that have its color, and that no other has a larger share than.
   spec shares = shares_of(result.guides, survey)
   claim every number: Int {
@@ -152,6 +158,12 @@ pub fn Strand.grow(root: Root, survey: Survey, guides: [Guide], patches: Patches
 
   chosen = patches.choose_blend(survey.nearest_first)
   blend = weigh(chosen, survey, guides)
+  spec weighed = shares_of(chosen, survey)
+  prove every i in 0..blend.size { identical(blend[i].share, weighed[i]) }
+  prove every i in 0..blend.size {
+    is_largest(blend, i) == every other in weighed { not (other > weighed[i]) }
+  }
+
   var path: List<Point> = [root.at]
   path.extend(shape(blend, root)[1..])
   dye = pick_dye(blend, root.quirks.dye)
@@ -256,28 +268,40 @@ fn pick_dye(blend: [Influence], luck: F64) -> Dye {
   blend[0].guide.dye
 }
 
+fn is_largest(blend: [Influence], i: Int) -> Bool {
+  require 0 <= i < blend.size
+
+  not blend.any(it => it.share > blend[i].share)
+}
+
 // Two locks from the same spot can have equal shares, so a strand may have several owners.
 fn find_owners(chosen: [Int], blend: [Influence], dye: Dye) -> List<Int> {
+  require chosen.size == blend.size
+
+  claim every number: Int {
+    result.has(number) == any i, it in chosen {
+      it == number and blend[i].guide.dye == dye and is_largest(blend, i)
+    }
+  }
+
   List
     .filled_by(blend.size, i => Int(i))
-    .filter(i => blend[i].guide.dye == dye and not blend.any(it => it.share > blend[i].share))
+    .filter(i => blend[i].guide.dye == dye and is_largest(blend, i))
     .map(i => chosen[i])
 }
 
 fn find_newest(chosen: [Int], blend: [Influence]) -> Int {
   require chosen.size == blend.size
 
-  claim any i, it in chosen {
-    it == result and every other in blend { not (other.share > blend[i].share) }
-  }
+  claim any i, it in chosen { it == result and is_largest(blend, i) }
 
   claim every i, it in chosen {
-    if every other in blend { not (other.share > blend[i].share) } { it <= result }
+    if is_largest(blend, i) { it <= result }
   }
 
   List
       .filled_by(blend.size, i => Int(i))
-      .filter(i => not blend.any(it => it.share > blend[i].share))
+      .filter(i => is_largest(blend, i))
       .map(i => chosen[i])
       .max()
     else panic("some share is the largest")
