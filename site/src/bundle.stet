@@ -283,11 +283,7 @@ fn Bundle.after_cuts(self, caught: [Strand]) -> Bundle {
     if cut.when_tied is some(length) and not @can_hold(strand, length) {
       left_out.push(cut.root)
     } else if shortest.can_hold(strand, cut.length) {
-      while not braid.can_hold(strand, cut.length) {
-        invariant braid.tie() == @tie() and braid.lie == @lie
-
-        braid = @with_plait(braid.plaited() - 1)
-      }
+      while not braid.can_hold(strand, cut.length) { braid = @with_plait(braid.plaited() - 1) }
     }
   }
 

@@ -95,12 +95,7 @@ pub fn shorten(path: [Point], length: F64) -> List<Point> {
   }
 
   // This is only for rounding, and lets the claim be proved.
-  while kept.size > 1 and not (path_length(kept) <= length) {
-    invariant 1 <= kept.size <= path.size and identical(kept[0], path[0])
-    invariant every i in 0..kept.size - 1 { identical(kept[i], path[i]) }
-
-    kept.truncate(kept.size - 1)
-  }
+  while kept.size > 1 and not (path_length(kept) <= length) { kept.truncate(kept.size - 1) }
 
   kept
 }

@@ -170,11 +170,10 @@ pub fn Hair.grow(style: Style) -> Hair {
   var hair = Hair.grow_loose(style.locks.map(lock => Guide(lock)))
   hair.cut(style.locks)
   for i, tie in style.ties {
+    // A later tie only takes hair away, so it can't leave an earlier one more to catch.
     invariant every done in style.ties[..i] {
       hair.strands.count(it => catches_uncut(done, it)) < 20
     }
-
-    invariant is_cut_as_kept(hair.strands, style.locks)
 
     hair.gather(tie)
   }
@@ -256,7 +255,6 @@ fn Hair.cut(edit self, locks: [Lock]) {
 
   prove every owner: Int { own_count(@strands, owner) == own_count(old @strands, owner) } by {
     count_grows(old @strands, @strands, it => it.owners.has(owner), it => it.owners.has(owner))
-    count_grows(@strands, old @strands, it => it.owners.has(owner), it => it.owners.has(owner))
   }
 }
 

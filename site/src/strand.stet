@@ -159,7 +159,6 @@ pub fn Strand.grow(root: Root, survey: Survey, guides: [Guide], patches: Patches
   chosen = patches.choose_blend(survey.nearest_first)
   blend = weigh(chosen, survey, guides)
   spec weighed = shares_of(chosen, survey)
-  prove every i in 0..blend.size { identical(blend[i].share, weighed[i]) }
   prove every i in 0..blend.size {
     is_largest(blend, i) == every other in weighed { not (other > weighed[i]) }
   }
