@@ -5,8 +5,8 @@ down a plastic slide, and watch them stand up.
 
 1. **Style the hair.** Drag from the top of the head to draw a lock. Locks that go opposite ways
    make a parting. Drag across the hair with Cut to shorten it. Tap with Tie or Braid to gather
-   hair, and with Remove to take out a tie or a lock. There are six ready-made styles too. Ctrl+Z
-   undoes, and Escape drops a half-drawn line.
+   hair, and with Remove to take out a tie or a lock. Flip turns it all left to right. There are six
+   ready-made styles too. Ctrl+Z undoes, and Escape drops a half-drawn line.
 2. **Go down the slide,** as often as you like. Each trip adds static.
 3. **Touch the railing.** The hair settles, and you get a before-and-after portrait to save.
 
@@ -87,6 +87,19 @@ It's written in Stet, whose pages are experimental. It has only been tried in Ch
   But a braid is brushed if its new tuft would cover the face, and a tie that falls out can leave
   its last few strands to a later one, which then takes a new shape.
 - The cut ends drop and are gone within two seconds. They're only on the stage, and aren't counted.
+
+## Flipping
+
+- **Flip shows the same hair in a mirror.** Every strand, dotted lock, band and cut at (x, y) goes
+  to (-x, y), and flipping twice gives back exactly what was there.
+- Only the hair flips. The child, the playground, the wind, the words and any cut ends that are
+  still falling stay as they are, and so do the chosen tool, color and skin.
+- **Each tool works where the pointer is,** on the hair that's seen there. The result is the mirror
+  image of what the mirrored move would do to the unflipped style. So a tail that could go either
+  way, like one tied on top of Long, goes the other way on a flipped head.
+- A ready-made style comes unflipped. So does a bald head, even if Remove took its last lock.
+- A flip is one step of Undo, and is part of the style, so it's saved, shared by tabs and kept in
+  new portraits. It drops a half-drawn line, is locked by static, and is disabled on a bald head.
 
 ## Rules that are proved
 
