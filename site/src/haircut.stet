@@ -8,7 +8,8 @@ import ./hair { Hair }
 import ./strand { Strand }
 import ./style { Found, Length, Lock, Mistake, Style, Tie, in_units, length_left, stubble }
 
-pub fn cut_along(style: Style, line: [Point]) -> Style {
+// `drawn` is the line as it's seen on the stage.
+pub fn cut_along(style: Style, drawn: [Point]) -> Style {
   // It changes no lock's shape or color, and never lets a strand that was cut before grow back.
   claim if succeeds {
     result.skin == style.skin
@@ -16,6 +17,7 @@ pub fn cut_along(style: Style, line: [Point]) -> Style {
       and every i, lock in style.locks { is_cut_from(lock, result.locks[i]) }
   }
 
+  line = drawn.map(at => style.reflect(at))
   hair = Hair.grow(style)
   lengths = hair.strands.map(strand => left_by(line, strand.path))
   locks = style.locks.map(lock => cut_lock(lock, line, lengths))
@@ -23,8 +25,8 @@ pub fn cut_along(style: Style, line: [Point]) -> Style {
   if hair.bundles.is_empty() { return Style { ..style, locks, ties: [] } }
 
   // A strand that drops out of its tie may lie shorter than it was cut, and has to stay that short.
-  loose = Hair.grow(Style { locks: style.locks })
-  fallen = Hair.grow(Style { locks, ties: ties_after(lengths, hair, loose) })
+  loose = Hair.grow(Style { ..style, ties: [] })
+  fallen = Hair.grow(Style { ..style, locks, ties: ties_after(lengths, hair, loose) })
   left = List.filled_by(lengths.size, root => {
     shorter(try lengths[root], length_left(path_length(fallen.strands[root].path)))
   })
@@ -42,12 +44,14 @@ spec fn is_cut_from(before: Lock, after: Lock) -> Bool {
   }
 }
 
-// The ends that a cut takes off this hair.
-pub fn clippings_of(hair: Hair, line: [Point]) -> List<Clipping> {
+// The ends that a cut takes off this style's hair, as they're seen on the stage.
+pub fn clippings_of(style: Style, hair: Hair, drawn: [Point]) -> List<Clipping> {
+  line = drawn.map(at => style.reflect(at))
   hair.strands.filter_map(strand => {
     kept = shorten(strand.path, in_units(try left_by(line, strand.path)))
     tip = kept.size - 1
-    Clipping { path: [kept[tip]] + strand.path[tip..], dye: strand.dye, quirks: strand.quirks }
+    end = [kept[tip]] + strand.path[tip..]
+    Clipping { path: end.map(at => style.reflect(at)), dye: strand.dye, quirks: strand.quirks }
   })
 }
 

@@ -283,7 +283,7 @@ test "hair that was too short for a braid stays loose when the braid is shortene
 
 test "the cut ends are just what was taken off" {
   line = line_of([(40, 100), (200, 100)])
-  ends = clippings_of(Hair.grow(long), line)
+  ends = clippings_of(long, Hair.grow(long), line)
   (before, after) = (lengths_of(long), lengths_of(cut_along(long, line)))
   expect ends.size == 300
   for i, end in ends {

@@ -75,6 +75,4 @@ fn pair_of_ties(x: Coordinate, y: Coordinate, kind: TieKind) -> List<Tie> {
   [Tie { at: Spot { x: -x, y }, kind }, Tie { at: Spot { x, y }, kind }]
 }
 
-fn on_both_sides(lock: Lock) -> List<Lock> {
-  [Lock { ..lock, spots: lock.spots.map(spot => Spot { x: -spot.x, y: spot.y }) }, lock]
-}
+fn on_both_sides(lock: Lock) -> List<Lock> { [lock.mirrored(), lock] }

@@ -79,7 +79,7 @@ fn styled_by(ended: Gesture) -> Style {
     :draw => @current.with_lock(line.to_lock(@dye))
     :cut => {
       cut = cut_along(@current, ended.trail)
-      floor.scatter(clippings_of(@grown, ended.trail))
+      floor.scatter(clippings_of(@current, @grown, ended.trail))
       cut
     }
     :tie => add_tie(@current, line.tip(), :ponytail)
@@ -103,7 +103,7 @@ pub fn choose_dye(chosen: Dye) {
 pub fn dye_all() { restyle(@current.dyed(@dye)) }
 pub fn choose_skin(skin: Skin) { restyle(Style { ..@current, skin }) }
 pub fn try_idea(idea: Idea) { restyle(idea.style(@current.skin)) }
-pub fn start_over() { restyle(Style { skin: @current.skin }) }
+pub fn start_over() { restyle(Style { skin: @current.skin, is_flipped: false }) }
 
 pub fn go_back() {
   if is_locked() { return }

@@ -70,6 +70,10 @@ pub fn Lock.through(places: [(Coordinate, Coordinate)], dye: Dye = :brown) -> Lo
   Lock { spots: places.map(((x, y)) => Spot { x, y }), dye }
 }
 
+pub fn Lock.mirrored(self) -> Lock {
+  Lock { ..self, spots: @spots.map(spot => Spot { x: -spot.x, y: spot.y }) }
+}
+
 pub type TieKind = ponytail | braid
 
 // How a tie found a strand that has been cut since. One that it didn't catch was `elsewhere`.
@@ -81,8 +85,15 @@ pub data Tie { at: Spot, kind: TieKind, found: List<Found?> = [] }
 
 pub fn Tie.found_at(self, root: Int) -> Found? { try @found.get(root) }
 
-pub data Style { locks: List<Lock> = [], ties: List<Tie> = [], skin: Skin = :tan }
-  where locks.size <= max_locks and ties.size <= max_ties
+// The roots aren't symmetrical, so mirrored locks would grow different hair, with the wrong strands
+// cut. A flipped style therefore keeps its locks and ties as they were, and its hair is mirrored as
+// it's painted.
+pub data Style {
+  locks: List<Lock> = [],
+  ties: List<Tie> = [],
+  skin: Skin = :tan,
+  is_flipped: Bool = false,
+} where locks.size <= max_locks and ties.size <= max_ties
 
 Dye is Json
 Skin is Json
@@ -104,8 +115,17 @@ pub table Mistake   | advice: Str {
   nothing_to_remove | "There's no tie or dotted lock there."
 }
 
-pub fn Style.with_lock(self, lock: Lock) -> Style {
+pub fn Style.flipped(self) -> Style { Style { ..self, is_flipped: not @is_flipped } }
+
+// Turns a place on the stage into the same place in this style and its hair, or back again.
+pub fn Style.reflect(self, at: Point) -> Point {
+  if @is_flipped { point(-at.x, at.y) } else { at }
+}
+
+// `drawn` is the lock as it's seen on the stage.
+pub fn Style.with_lock(self, drawn: Lock) -> Style {
   if @locks.size == max_locks { fail Mistake.too_many_locks }
+  lock = if @is_flipped { drawn.mirrored() } else { drawn }
   Style { ..self, locks: @locks + [lock] }
 }
 

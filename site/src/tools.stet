@@ -1,4 +1,4 @@
-// What each tool does to a style.
+// What each tool does to a style. They're given places on the stage.
 import ./geometry { Point, distance_to }
 import ./guide { dotted_line }
 import ./hair { Hair }
@@ -21,7 +21,8 @@ pub fn add_tie(style: Style, at: Point, kind: TieKind) -> Style {
   // A style that an earlier version saved may have ties that catch nothing now.
   ties = without_empty_ties(style).ties
   if ties.size == max_ties { fail Mistake.too_many_ties }
-  tied = without_empty_ties(Style { ..style, ties: ties + [Tie { at: Spot.near(at), kind }] })
+  tie = Tie { at: Spot.near(style.reflect(at)), kind }
+  tied = without_empty_ties(Style { ..style, ties: ties + [tie] })
   if tied.ties.size <= ties.size { fail Mistake.nothing_to_tie }
   tied
 }
@@ -37,7 +38,8 @@ pub fn without_empty_ties(style: Style) -> Style {
 }
 
 // Takes out the nearest tie, by either of its bands, or else the nearest lock.
-pub fn remove_at(style: Style, at: Point) -> Style {
+pub fn remove_at(style: Style, tapped: Point) -> Style {
+  at = style.reflect(tapped)
   var remaining = without_empty_ties(style)
   to_ties = Hair.grow(remaining).bundles.map(bundle => {
     distance_to([bundle.top.center.to_point(), bundle.end.center.to_point()], at)
@@ -50,6 +52,9 @@ pub fn remove_at(style: Style, at: Point) -> Style {
 
   to_locks = style.locks.map(lock => distance_to(dotted_line(lock), at))
   _ = remaining.locks.remove(closest(to_locks, lock_reach) else fail Mistake.nothing_to_remove)
+
+  // A bald head has nothing to be flipped, so what's drawn on it grows as it would on any other.
+  if remaining.locks.is_empty() { remaining.is_flipped = false }
   remaining
 }
 
