@@ -1,11 +1,10 @@
 // The Cut tool, on the page.
-import json
 import test_tabs { BrowserTab, TestColor, becomes_true, css, wait }
 import ./geometry { point, polar }
 import ./ideas { Idea }
 import ./playing {
-  color_at, draw, in_before_print, in_print, is_ginger, move_to, open_page, pixel, ride, tally,
-  touch_the_railing,
+  color_at, draw, in_before_print, in_print, is_ginger, move_to, open_page, pixel, ride,
+  saved_style, tally, touch_the_railing,
 }
 import ./portrait { Portrait }
 import ./samples { lengths_of }
@@ -22,10 +21,6 @@ fn open_to_cut(idea: Str) -> BrowserTab {
   tab.click(idea)
   tab.click("Cut")
   tab
-}
-
-fn saved_style(tab: BrowserTab) -> Style {
-  json.decode<Style>(tab.stored(:local, "style") else panic("nothing is saved"))
 }
 
 // Whether Long's hair reaches the shoulders, on the left and on the right.

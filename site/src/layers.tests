@@ -1,9 +1,8 @@
-import json
-import test_tabs { BrowserTab, TestColor, css, wait }
+import test_tabs { BrowserTab, TestColor, css }
 import ./geometry { Point, distance_to, point, resample }
 import ./hair { Hair }
 import ./ideas { Idea }
-import ./playing { in_before_print, is_blue, is_pink, open_page, pixel, tan_skin, yellow_band }
+import ./playing { in_before_print, is_blue, is_pink, open_with, pixel, tan_skin, yellow_band }
 import ./portrait { Portrait }
 import ./samples { scribbles, spike }
 import ./style { Dye, Lock, Spot, Style, Tie, TieKind }
@@ -18,20 +17,6 @@ fn parted(tie: Tie) -> Style {
 }
 
 fn on_crown(kind: TieKind) -> Tie { Tie { at: Spot { x: 0, y: -100 }, kind } }
-
-// Opens the page with this style on the stage, and a portrait of it in the gallery.
-fn open_with(style: Style) -> BrowserTab {
-  tab = open_page()
-  tab.store(:local, "style", json.encode(style))
-  tab.store(
-    :local,
-    "portraits",
-    `{"portraits":[` + json.encode(Portrait { style, trips: 1 }) + "]}",
-  )
-  tab.reload()
-  wait(250ms)
-  tab
-}
 
 // Sixty places all over the first tie's tail or tuft, and as many on its plait if it has one.
 fn parts_of(hair: Hair) -> List<List<Point>> {

@@ -1,8 +1,10 @@
 // Steps and questions that the page tests share. Places are measured from the middle of the head.
+import json
 import test_tabs { BrowserTab, TestColor, css, open_tab, wait }
 import ./geometry { Point, point }
 import ./hair { Hair }
 import ./portrait { Portrait, frame_round }
+import ./style { Style }
 
 pub const left_stroke = [(-4, -95), (-70, -85), (-112, -20), (-120, 180)]
 pub const right_stroke = [(4, -95), (70, -85), (112, -20), (120, 180)]
@@ -13,6 +15,24 @@ pub fn open_page() -> BrowserTab {
   tab = open_tab("/")
   tab.set_frame_rate(4)
   tab
+}
+
+// Opens the page with this style on the stage, and a portrait of it in the gallery.
+pub fn open_with(style: Style) -> BrowserTab {
+  tab = open_page()
+  tab.store(:local, "style", json.encode(style))
+  tab.store(
+    :local,
+    "portraits",
+    `{"portraits":[` + json.encode(Portrait { style, trips: 1 }) + "]}",
+  )
+  tab.reload()
+  wait(250ms)
+  tab
+}
+
+pub fn saved_style(tab: BrowserTab) -> Style {
+  json.decode<Style>(tab.stored(:local, "style") else panic("nothing is saved"))
 }
 
 // Where a place is on the canvas, while the hair is at rest.
@@ -36,7 +56,8 @@ pub fn in_before_print(tab: BrowserTab, shown: Portrait, places: [Point]) -> Lis
 pub fn in_print(tab: BrowserTab, shown: Portrait, print: Int, places: [Point]) -> List<TestColor> {
   middle = point(385.0 + F64(print) * 730.0, 385.0)
   hair = Hair.grow(shown.style)
-  camera = frame_round(shown.prints().flat_map(it => hair.pose(it.forces)))
+  var camera = frame_round(shown.prints().flat_map(it => hair.pose(it.forces)))
+  if shown.style.is_flipped { camera.center.x = -camera.center.x }
   scale = tab.bounding_box(css("#portrait")).width / 1500.0
   places.map(at => {
     place = (middle + (at - camera.center) * (690.0 / camera.span)) * scale

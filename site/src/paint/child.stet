@@ -5,9 +5,9 @@ import ../figure { Figure, Mood }
 import ../geometry { Point, point }
 import ../hair { Hair }
 import ../scalp { head_radius }
-import ../style { Skin }
+import ../style { Skin, Style }
 import ./pen { Pen, disc, ink, line, outline, oval }
-import ./strands { paint_hair }
+import ./strands { as_seen, paint_hair }
 
 const sweater = "#17a398"
 const stripe = "#fff3d6"
@@ -20,14 +20,14 @@ pub fn paint_child(
   pen: Pen,
   body: Figure,
   mood: Mood,
-  skin: Skin,
+  style: Style,
   hair: Hair,
   paths: [List<Point>],
 ) {
-  paint_body(pen, body, skin)
-  paint_head(pen, skin)
-  paint_face(pen, mood, skin)
-  paint_hair(pen, hair, paths)
+  paint_body(pen, body, style.skin)
+  paint_head(pen, style.skin)
+  paint_face(pen, mood, style.skin)
+  as_seen(pen, style, () => paint_hair(pen, hair, paths))
 }
 
 fn paint_body(pen: Pen, body: Figure, skin: Skin) {

@@ -13,7 +13,7 @@ import ./marks { paint_marks }
 import ./pen { Pen, oval }
 import ./scenery { paint_scenery }
 import ./sparks { paint_glints, paint_zap }
-import ./strands { paint_clippings }
+import ./strands { as_seen, paint_clippings }
 
 pub fn paint_frame(pen: Pen, scene: Scene, hair: Hair, clippings: [Clipping]) {
   pen.save()
@@ -28,15 +28,18 @@ pub fn paint_frame(pen: Pen, scene: Scene, hair: Hair, clippings: [Clipping]) {
 
 fn paint_rider(pen: Pen, scene: Scene, hair: Hair) {
   body = figure_of(scene.outing)
-  forces = Forces { charge: scene.outing.charge(), wind: body.wind, seconds: scene.seconds }
+
+  // Flipped hair is blown the other way, so that it still streams behind once it's mirrored.
+  wind = if scene.style.is_flipped { -body.wind } else { body.wind }
+  forces = Forces { charge: scene.outing.charge(), wind, seconds: scene.seconds }
   paths = hair.pose(forces)
   oval(pen, body.at.x, ground + 4.0, 104.0, 14.0, "rgb(120 80 20 / 0.16)")
   pen.save()
   pen.translate(body.at.x, body.at.y)
   pen.rotate(body.tilt)
   pen.translate(-hips.x, -hips.y)
-  paint_child(pen, body, mood_of(scene.outing), scene.style.skin, hair, paths)
-  paint_glints(pen, paths, forces)
+  paint_child(pen, body, mood_of(scene.outing), scene.style, hair, paths)
+  as_seen(pen, scene.style, () => paint_glints(pen, paths, forces))
   pen.restore()
 }
 

@@ -5,22 +5,26 @@ import ../guide { dotted_line }
 import ../hair { Hair }
 import ../scalp { ear_bearing, hairline, head_radius }
 import ../scene { Scene }
+import ../style { Style }
 import ./pen { Pen, disc, ink, line, trace_line }
-import ./strands { paint_bands, repaint_tails }
+import ./strands { as_seen, paint_bands, repaint_tails }
 
 pub fn paint_marks(pen: Pen, scene: Scene, hair: Hair) {
   if hair.guides.is_empty() { paint_invitation(pen) }
-  for at in hair.parting { disc(pen, at.x, at.y, 2.8, scene.style.skin.color) }
+  as_seen(pen, scene.style, () => mark_hair(pen, scene.style, hair))
+  line(pen, scene.stroke, 7.0, ink)
+  line(pen, scene.stroke, 4.0, "white")
+}
+
+fn mark_hair(pen: Pen, style: Style, hair: Hair) {
+  for at in hair.parting { disc(pen, at.x, at.y, 2.8, style.skin.color) }
 
   // A tail, a plait or a band may lie across a parting, and belongs on top of it.
   repaint_tails(pen, hair, hair.parting, 5.0)
   paint_bands(pen, hair)
-  for lock in scene.style.locks {
+  for lock in style.locks {
     paint_guide(pen, dotted_line(lock), 1.6, "rgb(255 255 255 / 0.7)")
   }
-
-  line(pen, scene.stroke, 7.0, ink)
-  line(pen, scene.stroke, 4.0, "white")
 }
 
 fn paint_guide(pen: Pen, path: [Point], width: F64, color: Str) {

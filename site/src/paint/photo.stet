@@ -6,11 +6,12 @@ import ../figure { Figure }
 import ../geometry { point, polar }
 import ../hair { Hair }
 import ../portrait { Portrait, Print, frame_round }
-import ../style { Skin }
+import ../style { Style }
 import ./child { paint_child }
 import ./frame { look_through }
 import ./pen { Pen, ink, trace_line, write }
 import ./sparks { paint_glints }
+import ./strands { as_seen }
 
 pub const photo_width = 1500.0
 pub const photo_height = 930.0
@@ -32,22 +33,16 @@ pub fn paint_photo(pen: Pen, portrait: Portrait) {
   prints = portrait.prints()
 
   // Both prints share a camera, so that the head is the same size in each.
-  camera = frame_round(prints.flat_map(print => hair.pose(print.forces)))
+  frame = frame_round(prints.flat_map(print => hair.pose(print.forces)))
+  camera = Camera { ..frame, center: portrait.style.reflect(frame.center) }
   pen.fill_style = "white"
   pen.fill_rect(0, 0, photo_width, photo_height)
   for i, print in prints {
-    paint_print(
-      pen,
-      print,
-      margin + F64(i) * (print_size + margin),
-      camera,
-      hair,
-      portrait.style.skin,
-    )
+    paint_print(pen, print, margin + F64(i) * (print_size + margin), camera, hair, portrait.style)
   }
 }
 
-fn paint_print(pen: Pen, print: Print, left: F64, camera: Camera, hair: Hair, skin: Skin) {
+fn paint_print(pen: Pen, print: Print, left: F64, camera: Camera, hair: Hair, style: Style) {
   // The words are this print's title and caption, and the hair has this print's static.
   claim before write(_, words, _, _, _) { words == print.title or words == print.caption }
   claim write(text: print.title) called and write(text: print.caption) called
@@ -58,7 +53,7 @@ fn paint_print(pen: Pen, print: Print, left: F64, camera: Camera, hair: Hair, sk
   write(pen, print.title, point(print_size / 2.0, print_size + 88.0), 68, ink)
   write(pen, print.caption, point(print_size / 2.0, print_size + 148.0), 38, "#6b5a73")
   paint_backdrop(pen, print.backdrop)
-  paint_sitter(pen, print, camera, hair, skin)
+  paint_sitter(pen, print, camera, hair, style)
   pen.restore()
 }
 
@@ -80,9 +75,9 @@ fn paint_backdrop(pen: Pen, color: Str) {
   pen.fill()
 }
 
-fn paint_sitter(pen: Pen, print: Print, camera: Camera, hair: Hair, skin: Skin) {
+fn paint_sitter(pen: Pen, print: Print, camera: Camera, hair: Hair, style: Style) {
   paths = hair.pose(print.forces)
   look_through(pen, camera, point(print_size, print_size))
-  paint_child(pen, Figure {}, print.mood, skin, hair, paths)
-  paint_glints(pen, paths, print.forces)
+  paint_child(pen, Figure {}, print.mood, style, hair, paths)
+  as_seen(pen, style, () => paint_glints(pen, paths, print.forces))
 }

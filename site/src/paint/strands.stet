@@ -7,10 +7,18 @@ import ../geometry { Bounds, Point, mix }
 import ../hair { Hair }
 import ../layers { is_undercoat, painting_order, plaits_of }
 import ../strand { Strand }
-import ../style { Dye }
+import ../style { Dye, Style }
 import ./pen { Pen, disc, ink, line, trace_line }
 
 const band_colors = ["#ffd23f", "#5ee0d0", "#ff7ab0", "#ffffff"]
+
+// Whatever `paint` draws is mirrored if the style is flipped.
+pub fn as_seen(pen: Pen, style: Style, paint: fn()) {
+  pen.save()
+  if style.is_flipped { pen.scale(-1, 1) }
+  paint()
+  pen.restore()
+}
 
 pub fn paint_hair(pen: Pen, hair: Hair, paths: [List<Point>]) {
   for i in painting_order(hair) { paint_strand(pen, hair.strands[i], paths[i]) }

@@ -1,0 +1,146 @@
+// Flipped hair, on the page.
+import test_tabs { BrowserTab, TestColor, css, wait }
+import ./geometry { point }
+import ./hair { Hair }
+import ./ideas { Idea }
+import ./playing {
+  color_at, draw, in_print, is_blue, is_ginger, is_pink, move_to, open_with, pixel, tally, tan_skin,
+  yellow_band,
+}
+import ./portrait { Portrait }
+import ./style { Lock, Spot, Style }
+import ./tools { add_tie }
+
+with test_tabs
+
+const long = Idea.long.style(:tan)
+const white = TestColor { r: 255, g: 255, b: 255, a: 255 }
+
+const side_parting = Style {
+  locks: [
+    Lock.through([(-45, -82), (-95, -50), (-115, 40), (-115, 150)], dye: :ginger),
+    Lock.through([(-35, -88), (40, -95), (105, -40), (120, 150)], dye: :blue),
+  ],
+}
+
+fn braided() -> Style { add_tie(long, point(122.0, 0.0), :braid) }
+
+// Whether each of that braid's bands shows on the left, and then on the right.
+fn bands_shown(tab: BrowserTab) -> List<Bool> {
+  [(-122, 0), (-141, 195), (122, 0), (141, 195)].map(((x, y)) => color_at(tab, x, y) == yellow_band)
+}
+
+test "flipped hair is painted on the other side, with its parting's line" {
+  set_time_limit(120s)
+  is_flipped = each(false, true)
+  side = if is_flipped { -1 } else { 1 }
+  tab = open_with(Style { ..side_parting, is_flipped })
+  expect is_ginger(color_at(tab, side * -108, 60)) and is_blue(color_at(tab, side * 108, 60))
+  parting = Hair.grow(side_parting).parting.map(at => Spot.near(at))
+  expect parting.count(at => color_at(tab, side * at.x, at.y) == tan_skin) > parting.size / 2
+  expect parting.all(at => is_blue(color_at(tab, side * -at.x, at.y)))
+}
+
+test "the slide, the railing and the child aren't mirrored" {
+  set_time_limit(120s)
+
+  // The last two are the glints in the eyes, which are both right of their pupils' middles.
+  places = [(-260, 280), (260, 280), (280, 165), (-280, 165), (-32, 8), (38, 8)]
+  colors = [long, long.flipped()].map(style => {
+    tab = open_with(style)
+    places.map(((x, y)) => color_at(tab, x, y))
+  })
+
+  expect colors[0] == colors[1] and colors[0][4..] == [white, white]
+}
+
+test "a flipped braid has its bands on the left, on the stage and in both prints" {
+  set_time_limit(120s)
+  shown = Portrait { style: braided().flipped(), trips: 1 }
+  tab = open_with(shown.style)
+  expect bands_shown(tab) == [true, true, false, false]
+  tab.click("Portrait 1: 1 trip down the slide")
+  places = [point(-122.0, 0.0), point(-141.0, 195.0), point(122.0, 0.0), point(141.0, 195.0)]
+  for print in 0..2 {
+    expect in_print(tab, shown, print, places).map(it => it == yellow_band)
+      == [true, true, false, false]
+  }
+}
+
+// The middle of the pink hair from left to right, in pixels, part of the way down the slide.
+fn middle_on_slide(style: Style) -> F64 {
+  tab = open_with(style)
+  tab.click("Go down the slide")
+  wait(3250ms)
+  box = tab.bounding_box(css("#stage"))
+  var found = List<F64>()
+  for column in 0..30 {
+    for row in 0..15 {
+      (x, y) = (box.width * F64(column) / 30.0, box.height * (0.3 + F64(row) / 30.0))
+      if is_pink(tab.color_at(css("#stage"), x, y)) { found.push(x) }
+    }
+  }
+
+  found.sum() / F64(found.size)
+}
+
+test "flipped hair still streams behind on the slide" {
+  set_time_limit(120s)
+  pink = long.dyed(:pink)
+  expect middle_on_slide(pink.flipped()).is_near(middle_on_slide(pink), 10.0)
+}
+
+// Whether any blue shows across the hair at the left shoulder, and at the right.
+fn has_blue(tab: BrowserTab) -> List<Bool> {
+  wait(250ms)
+  [-1, 1].map(side => {
+    List
+      .filled_by(17, i => pixel(tab, side * (100 + i * 4), 140))
+      .any(((x, y)) => is_blue(tab.color_at(css("#stage"), x, y)))
+  })
+}
+
+test "on a flipped head, a lock grows under the pointer and Remove takes the braid that's seen" {
+  set_time_limit(120s)
+  tab = open_with(braided().flipped())
+  tab.click("Blue hair")
+  for i, (x, y) in [(30, -95), (90, -75), (125, -10), (135, 200)] {
+    move_to(tab, x, y)
+    if i == 0 { tab.pointer_down() }
+  }
+
+  // The line itself is white, and the hair grows round it before it's let go.
+  expect color_at(tab, 130, 95) == white and color_at(tab, -130, 95) != white
+  expect has_blue(tab) == [false, true]
+  tab.pointer_up()
+  expect has_blue(tab) == [false, true] and bands_shown(tab)[0]
+  tab.click("Remove")
+  draw(tab, [(-122, 0)])
+  expect tally(tab) == ["3 locks", "600 strands", "parted"]
+}
+
+test "on a flipped head, Cut cuts at its line, and the ends drop from there" {
+  set_time_limit(120s)
+  tab = open_with(long.flipped())
+  tab.set_frame_rate(10)
+  tab.click("Cut")
+  draw(tab, [(40, 100), (200, 100)])
+  wait(800ms)
+  has_ends = [-1, 1].map(side => {
+    List
+      .filled_by(12, i => pixel(tab, side * (115 + i * 4), 290))
+      .any(((x, y)) => is_ginger(tab.color_at(css("#stage"), x, y)))
+  })
+
+  expect has_ends == [false, true]
+  wait(1200ms)
+  expect is_ginger(color_at(tab, -128, 150)) and not is_ginger(color_at(tab, 128, 150))
+}
+
+test "with flipped hair, the railing and the slide are still tapped where they stand" {
+  tab = open_with(long.flipped())
+  draw(tab, [(320, 260)])
+  expect tab.is_visible("No static yet. Go down the slide first!")
+  draw(tab, [(-280, 260)])
+  expect tab.texts(css(".hint")) == ["Off to the ladder…"]
+}
