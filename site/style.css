@@ -59,7 +59,8 @@ aside { display: grid; gap: 0.8rem; align-content: start }
 .swatch[aria-pressed="true"] { box-shadow: 0 0 0 2px white, 0 0 0 4.5px var(--ink) }
 .swatch:focus-visible { outline-offset: 5px }
 .ideas { display: grid; grid-template-columns: repeat(3, 1fr); gap: 0.35rem }
-.edits { display: flex; justify-content: space-between }
+.edits { display: flex; flex-wrap: wrap; justify-content: space-between }
+.edits button { padding-inline: 0.45rem }
 
 .step:disabled { opacity: 0.65 }
 
@@ -105,5 +106,6 @@ aside { display: grid; gap: 0.8rem; align-content: start }
   .playing .big { padding-inline: 0.4rem; font-size: 0.85rem; white-space: normal }
   .static { order: 1; grid-column: 1 / -1 }
   .swatches { max-width: 24rem }
+  .edits button { flex: auto; flex-direction: column; gap: 0.1rem; min-height: 2.75rem }
   .toasts { --toasts-inset: auto 1rem 1rem auto }
 }

@@ -1,19 +1,20 @@
 // Flipped hair, on the page.
-import test_tabs { BrowserTab, TestColor, css, wait }
+import test_tabs { BrowserTab, TestColor, becomes_true, css, wait }
 import ./geometry { point }
 import ./hair { Hair }
 import ./ideas { Idea }
 import ./playing {
-  color_at, draw, in_print, is_blue, is_ginger, is_pink, move_to, open_with, pixel, tally, tan_skin,
-  yellow_band,
+  color_at, draw, in_print, is_blue, is_ginger, is_pink, in_before_print, move_to, open_page,
+  open_with, pixel, ride, saved_style, tally, tan_skin, touch_the_railing, yellow_band,
 }
 import ./portrait { Portrait }
-import ./style { Lock, Spot, Style }
+import ./style { Dye, Lock, Spot, Style }
 import ./tools { add_tie }
 
 with test_tabs
 
 const long = Idea.long.style(:tan)
+const spikes = Idea.spikes.style(:tan)
 const white = TestColor { r: 255, g: 255, b: 255, a: 255 }
 
 const side_parting = Style {
@@ -143,4 +144,160 @@ test "with flipped hair, the railing and the slide are still tapped where they s
   expect tab.is_visible("No static yet. Go down the slide first!")
   draw(tab, [(-280, 260)])
   expect tab.texts(css(".hint")) == ["Off to the ladder…"]
+}
+
+const rainbow: List<Dye?> = [:pink, :ginger, :blond, :green, :blue]
+
+// A place in each of the five spikes, from left to right.
+const on_spikes = [(-150, -95), (-82, -140), (8, -170), (82, -140), (150, -95)]
+
+fn dye_of(color: TestColor) -> Dye? {
+  if is_pink(color) { return Dye.pink }
+  if is_blue(color) { return Dye.blue }
+  if is_ginger(color) { return Dye.ginger }
+  if color.g > color.b > color.r + 40 { return Dye.green }
+  if color.r > color.g > color.b + 40 { Dye.blond } else { none }
+}
+
+fn spike_colors(tab: BrowserTab) -> List<Dye?> {
+  on_spikes[..].map(((x, y)) => dye_of(color_at(tab, x, y)))
+}
+
+test "a flip is one step of Undo and Redo, and a ready-made style comes unflipped" {
+  set_time_limit(120s)
+  tab = open_page()
+  tab.click("Spikes")
+  expect spike_colors(tab) == rainbow
+  tab.click("Flip")
+  expect spike_colors(tab) == rainbow.reversed() and tally(tab) == ["5 locks", "600 strands"]
+  tab.click("Undo")
+  expect spike_colors(tab) == rainbow
+  tab.click("Redo")
+  expect spike_colors(tab) == rainbow.reversed()
+  tab.click("Spikes")
+  expect spike_colors(tab) == rainbow
+  tab.click("Flip")
+  tab.click("Start over")
+  expect saved_style(tab) == Style {}
+}
+
+test "Flip leaves the tool, color and skin, and a second one gives back what was saved" {
+  set_time_limit(120s)
+  tab = open_with(braided())
+  chosen = ["Deep skin", "Green hair", "Cut"]
+  for choice in chosen { tab.click(choice) }
+  draw(tab, [(-40, 100), (-200, 100)])
+  before = saved_style(tab)
+  tab.click("Flip")
+  expect saved_style(tab) == Style { ..before, is_flipped: true }
+  expect chosen.all(choice => tab.attribute(choice, "aria-pressed") == "true")
+  tab.click("Flip")
+  expect saved_style(tab) == before
+}
+
+test "a new skin or color leaves the style flipped" {
+  tab = open_with(spikes.flipped())
+  tab.click("Deep skin")
+  tab.click("Dye it all")
+  expect saved_style(tab) == Style { ..spikes.dyed(:brown), skin: :deep, is_flipped: true }
+}
+
+test "a flipped braid stays on the left through three trips, a portrait and a reload" {
+  set_time_limit(120s)
+  tab = open_page()
+  tab.set_reduced_motion(true)
+  tab.click("Long")
+  tab.click("Braid")
+  draw(tab, [(122, 0)])
+  expect bands_shown(tab) == [false, false, true, true]
+  tab.click("Flip")
+  expect bands_shown(tab) == [true, true, false, false]
+  for _ in 0..3 { ride(tab) }
+  expect tally(tab) == ["2 locks", "600 strands", "300 tied", "parted"]
+  touch_the_railing(tab)
+  shown = Portrait { style: braided().flipped(), trips: 3 }
+  for print in 0..2 {
+    expect in_print(tab, shown, print, [point(-141.0, 195.0)]) == [yellow_band]
+  }
+
+  tab.reload()
+  expect bands_shown(tab) == [true, true, false, false]
+}
+
+test "Flip needs hair with no static, works from the keyboard, and leaves portraits as they were" {
+  set_time_limit(120s)
+  tab = open_page()
+  expect tab.is_disabled("Flip")
+  tab.click("Spikes")
+  expect not tab.is_disabled("Flip")
+  tab.click("Go down the slide")
+  expect tab.is_disabled("Flip")
+  wait(5500ms)
+  expect tab.is_disabled("Flip")
+  tab.click("Touch the railing")
+  wait(1500ms)
+  expect tab.is_disabled("Flip")
+  wait(1500ms)
+  tab.click("Keep playing")
+  tab.focus("Curls")
+  tab.press("tab")
+  tab.press("enter")
+  expect tab.is_focused("Flip") and spike_colors(tab) == rainbow.reversed()
+  tab.click("Portrait 1: 1 trip down the slide")
+  places = on_spikes.map(((x, y)) => point(F64(x), F64(y)))
+  expect in_before_print(tab, Portrait { style: spikes, trips: 1 }, places).map(dye_of) == rainbow
+
+  // The same style the other way round is a different portrait.
+  tab.click("Keep playing")
+  ride(tab)
+  touch_the_railing(tab)
+  expect tab.count(css(".prints button")) == 2
+}
+
+test "Flip drops a half-drawn lock or cut" {
+  tab = open_with(spikes)
+  tab.click(each("Draw", "Cut"))
+  move_to(tab, 20, -120)
+  tab.pointer_down()
+  move_to(tab, 250, -120)
+  expect color_at(tab, 220, -120) == white
+  tab.press_in("Flip", "enter")
+  expect color_at(tab, 220, -120) != white and tally(tab) == ["5 locks", "600 strands"]
+  tab.pointer_up()
+  expect saved_style(tab) == spikes.flipped()
+}
+
+test "a flip shows in another tab, and a lock that's being drawn there stays under its pointer" {
+  set_time_limit(120s)
+  (first, second) = (open_with(braided()), open_page())
+  first.click("Blue hair")
+  for i, (x, y) in [(30, -95), (90, -75), (125, -10), (135, 200)] {
+    move_to(first, x, y)
+    if i == 0 { first.pointer_down() }
+  }
+
+  second.click("Flip")
+  expect becomes_true(5s, () => bands_shown(first)[0])
+  first.pointer_up()
+  expect becomes_true(5s, () => tally(second)[0] == "3 locks")
+  for tab in [first, second] {
+    expect has_blue(tab) == [false, true] and bands_shown(tab) == [true, true, false, false]
+  }
+}
+
+test "Flip, Undo, Redo and Start over fit in one row, and can be pressed, on any screen" {
+  tab = open_page()
+  width = each(320, 390, 1280)
+  tab.resize(width, 800)
+  tab.click("Spikes")
+  expect not tab.overflows_horizontally(css("html"))
+  var edge = 0.0
+  for label in ["Flip", "Undo", "Redo", "Start over"] {
+    tab.click(label)
+    box = tab.bounding_box(label)
+    expect box.y == tab.bounding_box("Flip").y and not tab.overflows_horizontally(label)
+    expect box.x >= edge - 0.1 and box.x + box.width <= F64(width)
+    if width < 400 { expect min(box.width, box.height) >= 44.0 }
+    edge = box.x + box.width
+  }
 }

@@ -141,11 +141,12 @@ fn ink_along(tab: BrowserTab, print: Int, row: F64) -> (Int, Int)? {
 }
 
 // This goes by the shapes that the words have in any font.
-test "the words painted under each print are its own" {
+test "the words painted under each print are its own, whether the hair is flipped or not" {
   set_time_limit(120s)
   tab = open_page()
   tab.set_reduced_motion(true)
   tab.click("Long")
+  if each(false, true) { tab.click("Flip") }
   for _ in 0..3 { ride(tab) }
   touch_the_railing(tab)
   expect hair_across(tab, css("#portrait"), 0) == 0 and hair_across(tab, css("#portrait"), 1) > 0

@@ -16,6 +16,9 @@ pub view Styling() {
     <Skins/>
     <Ideas/>
     <div class="edits">
+      <button class="ghost small" disabled={@is_bald} on.click={salon.flip()}>
+        <Icon name={icons.arrow_left_right}/>"Flip"
+      </button>
       <button
         class="ghost small"
         disabled={not salon.history.can_undo()}

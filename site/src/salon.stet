@@ -105,6 +105,11 @@ pub fn choose_skin(skin: Skin) { restyle(Style { ..@current, skin }) }
 pub fn try_idea(idea: Idea) { restyle(idea.style(@current.skin)) }
 pub fn start_over() { restyle(Style { skin: @current.skin, is_flipped: false }) }
 
+pub fn flip() {
+  cancel_gesture()
+  restyle(@current.flipped())
+}
+
 pub fn go_back() {
   if is_locked() { return }
   cancel_gesture()
