@@ -96,7 +96,8 @@ It's written in Stet, whose pages are experimental. It has only been tried in Ch
   still falling stay as they are, and so do the chosen tool, color and skin.
 - **Each tool works where the pointer is,** on the hair that's seen there. The result is the mirror
   image of what the mirrored move would do to the unflipped style. So a tail that could go either
-  way, like one tied on top of Long, goes the other way on a flipped head.
+  way, like one tied on top of Long, goes the other way on a flipped head. Which loose hair lies on
+  top is mirrored too: a new lock over Long shows best on the right, or on the left once it's flipped.
 - A ready-made style comes unflipped. So does a bald head, even if Remove took its last lock.
 - A flip is one step of Undo, and is part of the style, so it's saved, shared by tabs and kept in
   new portraits. It drops a half-drawn line, is locked by static, and is disabled on a bald head.
@@ -105,7 +106,7 @@ It's written in Stet, whose pages are experimental. It has only been tried in Ch
 
 These hold for every style and every charge, in each call that returns. Nothing proves that a call
 can't panic. Most of the claims are gathered in [hair.stet](site/src/hair.stet), and the rest are
-beside the code that they're about.
+beside the code that they're about. For a flipped style, they're about its hair before it's mirrored.
 
 | Proved | Where the proof stops, and tests take over |
 |-|-|
@@ -119,6 +120,7 @@ beside the code that they're about.
 | **No tail covers the face at rest,** from its top band to its tip, unless its tie is nearer than 60 or some of the hair that it caught covered the face when loose. That goes by the hair as it was cut when it was tied, and by the tail as it's cut now. This is checked on every call: the page tries ways to brush a tail until one is clear. A tail that's clear already isn't brushed. | That some way is clear, since the page would panic otherwise. Measuring how near hair or a tie is to the face, the hair on its way to a tie, a brushed tail's side, shape and length, and that those two exceptions lie as they did. |
 | **Tied hair stays inside its tie.** Each tied strand's own curve passes through each of its bands, with no point moved there afterward. Nothing between its root and its last band moves. | That the curve has no kink on its way in or out, and the shape of a braid. |
 | **Cut hair stays cut.** At rest, tied or not, no strand is longer than the length that's kept for it by the newest of the locks that it follows most. Up to its tip, a loose cut strand has the points that it had uncut, and one with no length kept is just as it grew. A cut changes no lock's shape or color, and never lengthens or forgets a length that's kept. | Finding where the line crosses, that those lengths are the ones that get kept, and that the tip reaches the line. That the other tools keep them, and that a new lock starts with none. That static keeps a strand's length. Dotted locks, and the falling ends. |
+| **A flip loses nothing.** A flipped style grows exactly the same hair, and two flips give back the same style. A new lock or tie is kept at the mirror image of where it was put, just if the style is flipped. Drawing, cutting, tying, dyeing and removing keep the flip, unless the head is left bald. Both prints are given the portrait's own style. | That the hair is painted in a mirror and nothing else is, and the wind. Where Cut and Remove act, what the button does, and that dropping empty ties as a flip is saved changes no hair. |
 | **A trip or a touch leaves the style as it was.** Neither saves a style, and no handler can while the child is moving or has static. With no static or wind, every strand lies exactly as it was styled. | That portraits and the sound setting are saved apart from the style. Another tab can still change the style at any time. |
 | **Trips add up.** Each adds exactly one, and the railing leaves none, however the time is cut into frames. | That a trip ends, and that static lifts the hair without stretching it. |
 | **A portrait reads in order.** Its first print says "Before" and "the slide", and has no static. Its second says "After", and has the static of the portrait's trips. The painter is given the first for the left and the second for the right, and uses each one's own words and static. | What lands on the canvas, that it's painted afresh for each portrait, that a portrait gets the right style and number of trips, the wording of that number, and the description for screen readers. |
@@ -130,6 +132,7 @@ They tell a portrait's painted words apart by their widths and a few letters' sh
 its digits. No test looks inside the saved picture or listens to the sounds.
 
 visit.tests uses the tools at random, and checks the haircut against a plain model after each.
+flip.tests uses them between flips, beside a twin that's never flipped.
 
 The limits of 24 locks, 8 ties and 6 portraits are part of their types, and are checked at run time
 when a save is read.
@@ -140,7 +143,7 @@ when a save is read.
 - The tools are locked while the hair has static, since it isn't lying where it was drawn.
 - A head takes 24 locks and 8 ties. A lock may be drawn from either end, up to about three heads long.
 - A tie needs 20 loose strands, and falls out if a change leaves it fewer.
-- The browser keeps the style with its haircut, and the six newest different portraits, but not the static.
+- The browser keeps the style with its haircut and its flip, and the six newest different portraits, but not the static.
 - Tabs share one style. A change in one shows in the others, even during a trip, and clears their Undo.
 - If the device asks for reduced motion, a trip is over at once and makes no sound, the hair
   doesn't quiver, and cut ends are gone at once.

@@ -98,6 +98,14 @@ test "a flip is saved, and a style that was saved before there were flips has no
   expect json.decode<Style>(saved) == Style { locks: [spike] }
 }
 
+// The page drops empty ties at each save, and a style from an earlier version may have some.
+test "two flips give back the same hair, even if empty ties are dropped on the way" (seed: u16) {
+  set_time_limit(120s)
+  saved = scribbles(seed)
+  back = without_empty_ties(without_empty_ties(saved.flipped()).flipped())
+  expect seen_strands(back) == seen_strands(saved) and seen_bands(back) == seen_bands(saved)
+}
+
 // A tap is at the line's start. A tool that's refused changes nothing.
 fn after_using(tool: Tool, style: Style, line: [Point]) -> Style {
   changed = {

@@ -181,6 +181,14 @@ pub fn Hair.grow(style: Style) -> Hair {
   hair
 }
 
+// A flip moves no strand but by the mirror, so all that's claimed of Hair is true on either side.
+pub proof fn flipping_keeps_the_hair(style: Style) {
+  claim identical(style.flipped().flipped(), style)
+  claim if Hair.grow(style) returns before and Hair.grow(style.flipped()) returns after {
+    identical(after, before)
+  }
+}
+
 fn Hair.grow_loose(take guides: List<Guide>) -> Hair {
   claim result.strands.size == if guides.is_empty() { 0 } else { 600 }
   claim identical(result.guides, guides) and result.bundles.is_empty()

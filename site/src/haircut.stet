@@ -17,6 +17,8 @@ pub fn cut_along(style: Style, drawn: [Point]) -> Style {
       and every i, lock in style.locks { is_cut_from(lock, result.locks[i]) }
   }
 
+  claim if succeeds { result.is_flipped == style.is_flipped }
+
   line = drawn.map(at => style.reflect(at))
   hair = Hair.grow(style)
   lengths = hair.strands.map(strand => left_by(line, strand.path))

@@ -43,6 +43,8 @@ pub fn Spot.near(at: Point) -> Spot {
 
 pub fn Spot.to_point(self) -> Point { point(F64(@x), F64(@y)) }
 
+pub fn Spot.mirrored(self) -> Spot { Spot { x: -@x, y: @y } }
+
 // No cut leaves less than this.
 pub const stubble = 12.0
 
@@ -70,9 +72,7 @@ pub fn Lock.through(places: [(Coordinate, Coordinate)], dye: Dye = :brown) -> Lo
   Lock { spots: places.map(((x, y)) => Spot { x, y }), dye }
 }
 
-pub fn Lock.mirrored(self) -> Lock {
-  Lock { ..self, spots: @spots.map(spot => Spot { x: -spot.x, y: spot.y }) }
-}
+pub fn Lock.mirrored(self) -> Lock { Lock { ..self, spots: @spots.map(spot => spot.mirrored()) } }
 
 pub type TieKind = ponytail | braid
 
@@ -115,20 +115,48 @@ pub table Mistake   | advice: Str {
   nothing_to_remove | "There's no tie or dotted lock there."
 }
 
-pub fn Style.flipped(self) -> Style { Style { ..self, is_flipped: not @is_flipped } }
+pub fn Style.flipped(self) -> Style {
+  claim result.locks == @locks and result.ties == @ties and result.skin == @skin
+
+  // Whatever was seen at (x, y) is now seen at (-x, y).
+  claim every at: Point {
+    identical(result.reflect(at), point(-@reflect(at).x, @reflect(at).y))
+  }
+
+  Style { ..self, is_flipped: not @is_flipped }
+}
 
 // Turns a place on the stage into the same place in this style and its hair, or back again.
 pub fn Style.reflect(self, at: Point) -> Point {
+  claim if not @is_flipped { identical(result, at) }
+
   if @is_flipped { point(-at.x, at.y) } else { at }
+}
+
+pub spec fn is_seen_at(style: Style, kept: Spot, seen: Spot) -> Bool {
+  seen.y == kept.y and seen.x == if style.is_flipped { -kept.x } else { kept.x }
 }
 
 // `drawn` is the lock as it's seen on the stage.
 pub fn Style.with_lock(self, drawn: Lock) -> Style {
+  // The new lock is seen where it was drawn, and the others stay where they were.
+  claim if succeeds {
+    result.is_flipped == @is_flipped
+      and result.locks.size == @locks.size + 1
+      and result.locks[..@locks.size] == @locks
+      and result.locks[@locks.size].spots.size == drawn.spots.size
+      and every i, spot in result.locks[@locks.size].spots {
+        is_seen_at(result, spot, drawn.spots[i])
+      }
+  }
+
   if @locks.size == max_locks { fail Mistake.too_many_locks }
   lock = if @is_flipped { drawn.mirrored() } else { drawn }
   Style { ..self, locks: @locks + [lock] }
 }
 
 pub fn Style.dyed(self, dye: Dye) -> Style {
+  claim result.is_flipped == @is_flipped
+
   Style { ..self, locks: @locks.map(lock => Lock { ..lock, dye }) }
 }

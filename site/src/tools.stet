@@ -2,7 +2,7 @@
 import ./geometry { Point, distance_to }
 import ./guide { dotted_line }
 import ./hair { Hair }
-import ./style { Mistake, Spot, Style, Tie, TieKind, max_ties }
+import ./style { Mistake, Spot, Style, Tie, TieKind, is_seen_at, max_ties }
 
 const tie_reach = 34.0
 const lock_reach = 45.0
@@ -17,11 +17,20 @@ pub table Tool | label: Str | hint: Str {
 
 pub fn add_tie(style: Style, at: Point, kind: TieKind) -> Style {
   claim if succeeds { result.locks == style.locks and result.skin == style.skin }
+  claim if succeeds { result.is_flipped == style.is_flipped }
+
+  // A new tie is seen where the tap was.
+  claim if succeeds {
+    every it in result.ties {
+      style.ties.has(it) or is_seen_at(result, it.at, Spot.near(at))
+    }
+  }
 
   // A style that an earlier version saved may have ties that catch nothing now.
   ties = without_empty_ties(style).ties
   if ties.size == max_ties { fail Mistake.too_many_ties }
-  tie = Tie { at: Spot.near(style.reflect(at)), kind }
+  tapped = Spot.near(at)
+  tie = Tie { at: if style.is_flipped { tapped.mirrored() } else { tapped }, kind }
   tied = without_empty_ties(Style { ..style, ties: ties + [tie] })
   if tied.ties.size <= ties.size { fail Mistake.nothing_to_tie }
   tied
@@ -30,6 +39,7 @@ pub fn add_tie(style: Style, at: Point, kind: TieKind) -> Style {
 // A tie falls out if the locks have changed so that it has too little hair.
 pub fn without_empty_ties(style: Style) -> Style {
   claim result.locks == style.locks and result.skin == style.skin
+  claim result.is_flipped == style.is_flipped
   claim every tie in result.ties { style.ties.has(tie) }
 
   if style.ties.is_empty() { return style }
@@ -39,6 +49,10 @@ pub fn without_empty_ties(style: Style) -> Style {
 
 // Takes out the nearest tie, by either of its bands, or else the nearest lock.
 pub fn remove_at(style: Style, tapped: Point) -> Style {
+  claim if succeeds {
+    result.is_flipped == (style.is_flipped and not result.locks.is_empty())
+  }
+
   at = style.reflect(tapped)
   var remaining = without_empty_ties(style)
   to_ties = Hair.grow(remaining).bundles.map(bundle => {

@@ -27,6 +27,8 @@ pub fn paint_photo(pen: Pen, portrait: Portrait) {
         or (left == 770.0 and identical(print, portrait.prints()[1])))
   }
 
+  // Both are flipped if the portrait's style is.
+  claim before paint_print(_, _, _, _, _, style) { style == portrait.style }
   claim never uses write except [paint_print]
 
   hair = Hair.grow(portrait.style)
@@ -47,6 +49,7 @@ fn paint_print(pen: Pen, print: Print, left: F64, camera: Camera, hair: Hair, st
   claim before write(_, words, _, _, _) { words == print.title or words == print.caption }
   claim write(text: print.title) called and write(text: print.caption) called
   claim before paint_child(_, _, _, _, _, paths) { identical(paths, hair.pose(print.forces)) }
+  claim before paint_child(_, _, _, painted, _, _) { painted == style }
 
   pen.save()
   pen.translate(left, margin)
