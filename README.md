@@ -104,32 +104,38 @@ It's written in Stet, whose pages are experimental. It has only been tried in Ch
 
 ## Rules that are proved
 
-These hold for every style and every charge, in each call that returns. Nothing proves that a call
-can't panic. Most of the claims are gathered in [hair.stet](site/src/hair.stet), and the rest are
-beside the code that they're about. For a flipped style, they're about its hair before it's mirrored.
+These hold for every style and any amount of static. Most of the claims are gathered in
+[hair.stet](site/src/hair.stet), and the rest are beside the code that they're about. They all share
+these limits:
 
-| Proved | Where the proof stops, and tests take over |
+- They're about the hair that the page works out, before it's mirrored for a flip. How it's painted,
+  on the stage or in a portrait, is only tested.
+- Turning a tap or a drag into a place, a lock or a cut's line is only tested. So is measuring
+  lengths, angles and distances.
+- Nothing proves that the page can't stop with a panic.
+- The claims about buttons, saving and portraits rest on Stet's model of a page, which is experimental.
+
+| Proved | Only tested |
 |-|-|
-| **A strand never blends across a parting.** Its guides are all neighbors, with no parting between any two. They never include both one that goes left and one that goes right, or both one that sweeps out and one that sweeps forward. | Keeping the face clear, and where the parting's line is drawn. |
-| **An untied strand takes nothing from other guides.** If they had any other shape or color, it would grow just the same, given the same distances, partings and haircut. Tied or not, a strand has the color of one of its own guides. | That it does follow its own guides, and that their shares add up to 1. How far off the other guides are can shift those shares. |
-| **A tie's tail is never an average of opposite ways.** No two of the strands that are averaged for it have guides that go left and right, or that sweep out and forward. The other strands in the tie do go along with them. | That some strand leads, that it's from the lock with the most hair, and that the tail follows their average unless it's brushed. |
-| **Partings are just where the rules above put them.** Each lock's sweep and fall keep to the limits given there. Each root is in the patch of the guide that counts as nearest, two patches touch just if they have roots side by side, and neighbors are parted just if they go opposite ways. | Smoothing a drawn lock, measuring angles, how far a guide counts as being from a root, and which roots are side by side. |
-| **Every strand has one root, and the count never changes.** With any lock drawn there are exactly 600 strands, one starting at each root, under any static or wind. The build checks that the roots are all different, and on the scalp. | That every strand is painted, and which colors and bands show on top. |
-| **Every lock has at least 12 strands of its own,** tied or not. They have its color, and no other guide has a larger share in them. There's always a root to spare for this. A root is only lent to a lock that was short, which ends up with just 12, and every other strand grows as it would have. | That the lent roots are the nearest that can be spared, and that their hair can be seen. |
-| **A tie catches the hair that's near it.** It takes each loose, uncut strand that has a point within 52, unless the strand has such a point less than 14 from its tip. It takes none that lay further off when it was tied, and holds no cut strand that doesn't reach 14 past its last band. Each bundle has at least 20 strands, and no tie is left with 20 loose, uncut ones that it could catch. | That it takes the cut strands that are long enough, that it remembers how its hair lay, how far a braid's last band moves, and that trimming moves nothing. Also measuring along a strand, that earlier ties choose first, what a tap of each tool does, and that an emptied tie is dropped from the style. |
-| **No tail covers the face at rest,** from its top band to its tip, unless its tie is nearer than 60 or some of the hair that it caught covered the face when loose. That goes by the hair as it was cut when it was tied, and by the tail as it's cut now. This is checked on every call: the page tries ways to brush a tail until one is clear. A tail that's clear already isn't brushed. | That some way is clear, since the page would panic otherwise. Measuring how near hair or a tie is to the face, the hair on its way to a tie, a brushed tail's side, shape and length, and that those two exceptions lie as they did. |
-| **Tied hair stays inside its tie.** Each tied strand's own curve passes through each of its bands, with no point moved there afterward. Nothing between its root and its last band moves. | That the curve has no kink on its way in or out, and the shape of a braid. |
-| **Cut hair stays cut.** At rest, tied or not, no strand is longer than the length that's kept for it by the newest of the locks that it follows most. Up to its tip, a loose cut strand has the points that it had uncut, and one with no length kept is just as it grew. A cut changes no lock's shape or color, and never lengthens or forgets a length that's kept. | Finding where the line crosses, that those lengths are the ones that get kept, and that the tip reaches the line. That the other tools keep them, and that a new lock starts with none. That static keeps a strand's length. Dotted locks, and the falling ends. |
-| **A flip loses nothing.** A flipped style grows exactly the same hair, and two flips give back the same style. A new lock or tie is kept at the mirror image of where it was put, just if the style is flipped. Drawing, cutting, tying, dyeing and removing keep the flip, unless the head is left bald. Both prints are given the portrait's own style. | That the hair is painted in a mirror and nothing else is, and the wind. Where Cut and Remove act, what the button does, and that dropping empty ties as a flip is saved changes no hair. |
-| **A trip or a touch leaves the style as it was.** Neither saves a style, and no handler can while the child is moving or has static. With no static or wind, every strand lies exactly as it was styled. | That portraits and the sound setting are saved apart from the style. Another tab can still change the style at any time. |
-| **Trips add up.** Each adds exactly one, and the railing leaves none, however the time is cut into frames. | That a trip ends, and that static lifts the hair without stretching it. |
-| **A portrait reads in order.** Its first print says "Before" and "the slide", and has no static. Its second says "After", and has the static of the portrait's trips. The painter is given the first for the left and the second for the right, and uses each one's own words and static. | What lands on the canvas, that it's painted afresh for each portrait, that a portrait gets the right style and number of trips, the wording of that number, and the description for screen readers. |
-| **The album keeps the six newest.** A new portrait comes first, and only once, and the rest keep their order. | Saving and showing them. |
+| **A strand never blends across a parting.** The locks that it blends are all neighbors, and no two of them go opposite ways. | Where the parting's line is drawn, and that blended hair stays off the face. |
+| **A loose strand takes no shape or color from a lock that it doesn't blend.** Tied or not, it has the color of a lock that it does blend. Other locks can still change which ones it blends, how much of each, and whether it's lent. | That it does follow the locks that it blends. |
+| **Partings are just where the rules above put them.** Each lock's sweep and fall keep to those limits, each root is in the patch of its nearest lock, and neighbors are parted just if they go opposite ways. | Smoothing a drawn lock, how near a lock counts as being to a root, and which roots are side by side. |
+| **Every strand has one root, and the count never changes.** With any lock drawn there are exactly 600 strands, one at each root, under any static or wind. The build checks that the roots are all different, and on the scalp. | |
+| **Every lock has at least 12 strands of its own,** tied or not. They have its color, and follow no other lock more. Roots are only lent to bring a lock up to 12, and lending changes no other loose strand. | That the lent roots are the nearest that can be spared, and that their hair can be seen. |
+| **A tie holds the hair that's near it, and has at least 20 strands.** It takes each loose, uncut strand that comes within 52, unless it does so less than 14 from its tip. It takes no uncut strand that's further off. This goes by the locks as they are now, so a lock that's drawn later can join a tie. A tie is never left empty with 20 loose, uncut strands that it could take. | Which cut strands it takes, that earlier ties choose first, and that an empty tie is dropped. |
+| **A tail is never an average of hair that goes opposite ways.** The rest of the hair in the tie goes along with it. | That the lock with the most hair leads, and that the tail follows that average unless it's brushed. |
+| **The shape that's chosen for a tail leaves the face clear** at rest, from its top band to its tip. That's unless its tie is nearer than 60, or any of its hair would cover the face if it were loose, and cut as it was when it was tied. This is checked on every call: the page tries ways to brush a tail until one is clear, and panics if none is. A tail that's clear already isn't brushed. | That some way is clear, and that the finished tail is the one that was checked. The hair on its way to a tie, and a brushed tail's side, shape and length. |
+| **Tied hair stays inside its tie.** Each tied strand's own curve passes through each of its bands. Static and wind move nothing between its root and its last band. A cut strand is only held if it reaches 14 past that band. | That the curve has no kink, the shape of a braid, and where its last band goes after a cut. |
+| **A strand is never longer than its saved haircut,** tied or not, while it's at rest. Each lock saves the lengths left by the cuts since it was drawn. A strand goes by the lock that it follows most, or the newer of two that it follows equally. What's left of a loose strand lies where it did. A cut never raises or forgets a saved length, or changes a lock's shape or color. | **The rest of "cut hair stays cut":** that a cut saves a length for each strand that it crosses, and that it ends at the line. That the other tools keep the haircut, that a new lock starts uncut, and that trimming a tail moves nothing. Dotted locks, and the falling ends. |
+| **A flip loses nothing.** A flipped style has exactly the same hair, and two flips give back the same style. A new lock or tie goes on the side where it was put. Drawing, cutting, tying, dyeing and removing keep the flip, unless the head is left bald. | That the hair is shown in a mirror and nothing else is, and the wind. Where Cut and Remove act, what the button does, and that saving a flip changes no hair. |
+| **A trip or a touch of the railing leaves the style as it was.** This tab can't save a style while the child is moving or has static, though another tab can. With no static or wind, every strand lies exactly as it was styled. | That saving a portrait or the sound setting leaves the style alone. |
+| **Trips add up.** Each adds exactly one, and the railing leaves none, at any frame rate. | That a trip ends, and that static lifts the hair without stretching it. |
+| **A portrait reads in order.** The left print is given "Before", "the slide" and no static. The right one is given "After", and the static of the portrait's trips. Both are given the portrait's own style. | That a portrait gets the right style and number of trips, and its own picture. The wording of that number, and the description for screen readers. |
+| **The album keeps the six newest portraits.** A new one comes first, and only once, and the rest keep their order. | Saving and showing them. |
 
-The claims about handlers and painting rest on Stet's model of a page, which is experimental. Page
-tests drive the controls in Chromium, and read back the counts, what's saved and some of the pixels.
-They tell a portrait's painted words apart by their widths and a few letters' shapes, and don't read
-its digits. No test looks inside the saved picture or listens to the sounds.
+Page tests drive the controls in Chromium, and read back the counts, what's saved and some of the
+pixels. They tell a portrait's painted words apart by their widths and a few letters' shapes, and
+don't read its digits. No test looks inside the saved picture or listens to the sounds.
 
 visit.tests uses the tools at random, and checks the haircut against a plain model after each.
 flip.tests uses them between flips, beside a twin that's never flipped.
