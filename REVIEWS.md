@@ -63,3 +63,67 @@ README.md allows each of these, but a child could take it for a fault.
    (-125, -10) and (-135, 200) shows only at the edges of the ginger.
 
 Dyeing can also lengthen cut hair, as README.md warns, but I only ever saw one strand at a time grow.
+
+## 2027-01-08, a second look, at e569112
+
+Three more bugs, each seen in the built page in Chromium. None loses a saved style or portrait. The
+code hasn't changed since the review above, and I didn't try its two bugs again.
+
+### What I tried
+
+- **Hair as a child might draw it:** zigzags, loops, a ring, crossed locks, and locks drawn from the
+  tip. I also counted the strands over the face on about 7,000 heads of side locks, fringes and spikes.
+- **The browser:** Back to a cached page, a frozen tab, blocked storage, a graphics reset, phones on
+  their sides, Ctrl+Z with Caps Lock and on a Russian keyboard, 60 trips, and a cut of 600 moves.
+- **10,000 random sessions,** checking what each tool did to the rest of the hair. Unless a tie fell
+  out, no cut moved a tie that it missed, or dropped a strand that it crossed 60 or more below its top
+  band. No new tie 60 or more from a clear face covered it, and nothing panicked.
+
+### Bugs
+
+**1. A fringe and one long lock grow a cage of hair over the face.**
+
+- Input: on a bald head, draw a lock through (-15, -96), (-66, -95), (-115, -20) and (-142, 232).
+  Then draw a fringe from (9, -84) to (-1, -18). Or choose Braids, and tap (72, -85) with Remove.
+- Right answer: a fringe with long hair down one side, and a clear face. Each lock leaves the face
+  clear by itself, and neither comes within 45 of the eyes, nose, mouth or chin. README.md says, as a
+  tested rule, that blended hair stays off the face.
+- What it did: it drew a ring of hair round the eyes, nose and mouth, with straight bars across it.
+  The ring is in both prints of the portrait too. 59 strands cover the face, or 28 on Braids. Of 2,000
+  random heads with a fringe and one long lock, 1,030 had a strand over the face, and 239 had 20 or
+  more. With a long lock on each side, none had more than one.
+
+**2. After a graphics reset, the page is blank, and Save picture saves an empty picture.**
+
+- Input: choose Long, slide, and touch the railing. With the portrait open, have the browser lose
+  and restore its canvases, as it does when its GPU process restarts. I started Chromium with
+  `--enable-gpu --use-angle=swiftshader --enable-unsafe-swiftshader --ignore-gpu-blocklist
+  --enable-gpu-rasterization`, and sent it the DevTools command `Browser.crashGpuProcess`. Then press
+  Save picture. I forced the reset, so I can't say how often a child would meet one.
+- Right answer: the pictures come back, and the file has the portrait in it, or the page says that
+  it couldn't be saved.
+- What it did: it downloaded a blank PNG, with no warning. The stage had no child or playground until
+  the style was next changed, and the album's picture was blank until a reload. Opening the portrait
+  again did paint it.
+
+**3. Tapping the end of the slide doesn't start a trip.**
+
+- Input: choose Long, and tap the slide's rounded end, at (-212, 255), with Draw.
+- Right answer: a trip, as at (-240, 255). README.md says that tapping the slide works like its button.
+- What it did: it said "Hair grows from the top of the head. Start your line there." The last 25 or
+  so of the slide don't answer, which is about a fifth of what an upright phone shows of it.
+
+### For the owner to decide
+
+1. **Remove on a plait or a tail can take out the lock, and not the tie.** Only the bands count as
+   the tie. On Braids, tap the middle of the right plait, at (128, 115). That side's lock goes, the
+   other braid gets 82 shorter, and bug 1 follows. On Pigtails, tap the right tail at (195, 20). Its
+   band stays, and its hair goes back over the head.
+2. **A tie can shrink hair that was never cut.** Cut Long from (-200, -10) to (-40, -10), and tap
+   (-10, -70) with Tie. Then 142 uncut strands go from about 376 long to about 130. The same tap on
+   Bob more than halves 52 strands.
+3. **A lock that's drawn from its tip grows backward if the tip is near the scalp.** Drawn from
+   (-118, 15) through (-112, -40) and (-70, -88) to (-5, -100), it's combed up from the ear. From
+   (-118, 40), it hangs down. A fringe that's drawn up from (0, -32) to (0, -95) makes spikes.
+4. **Advice piles up over the head on a short screen.** At 932 by 430, three taps on the sky leave
+   three copies of the same advice. They cover the face, and take the taps there until they go.
