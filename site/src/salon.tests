@@ -1,8 +1,10 @@
 import test_tabs { css }
+import ./ideas { Idea }
 import ./playing {
-  color_at, draw, is_blue, is_pink, left_stroke, move_to, open_page, pixel, right_stroke, tally,
-  yellow_band,
+  color_at, draw, is_blue, is_pink, left_stroke, move_to, open_page, pixel, right_stroke,
+  saved_style, tally, yellow_band,
 }
+import ./style { Spot }
 
 with test_tabs
 
@@ -145,4 +147,19 @@ test "a braid has a second band near its tip, and doesn't come back once its hai
   tab.click("Draw")
   draw(tab, right_stroke)
   expect tally(tab) == ["1 lock", "600 strands"]
+}
+
+test "after a long rub, Remove, Tie and Braid act where the pointer is let go" {
+  set_time_limit(120s)
+  label = each("Remove", "Tie", "Braid")
+  tab = open_page()
+  tab.click("Long")
+  tab.click(label)
+  draw(tab, [(120, 0), (120, 150), (-120, 150), (-120, 0), (-120, 150), (120, 150), (120, 0)])
+  if label == "Remove" {
+    expect saved_style(tab).locks == Idea.long.style(:tan).locks[..1]
+  } else {
+    expect saved_style(tab).ties.map(tie => tie.at) == [Spot { x: 120, y: 0 }]
+    expect color_at(tab, 120, 0) == yellow_band
+  }
 }
