@@ -1,3 +1,4 @@
+import random
 import test_tabs { css }
 import ./ideas { Idea }
 import ./playing {
@@ -161,5 +162,25 @@ test "after a long rub, Remove, Tie and Braid act where the pointer is let go" {
   } else {
     expect saved_style(tab).ties.map(tie => tie.at) == [Spot { x: 120, y: 0 }]
     expect color_at(tab, 120, 0) == yellow_band
+  }
+}
+
+test "however the pointer got there, Remove, Tie and Braid do just what a tap would" {
+  set_time_limit(120s)
+  tab = open_page()
+  tab.click("Long")
+  tab.click(each("Remove", "Tie", "Braid"))
+  var rng = random.new(1)
+  for turns in [0, 1, 2, 4, 8, 16] {
+    (x, y) = (rng.between(110, 130) * if rng.chance(0.5) { -1 } else { 1 }, rng.between(-20, 120))
+    draw(tab, [(x, y)])
+    tapped = saved_style(tab)
+    tab.click("Undo")
+
+    // It wanders anywhere, and slows down at the end.
+    wander = List.filled_by(turns, _ => (rng.between(-200, 200), rng.between(-150, 200)))
+    draw(tab, wander + [(x + rng.between(-9, 9), y + rng.between(-9, 9)), (x, y)])
+    expect saved_style(tab) == tapped
+    tab.click("Undo")
   }
 }
