@@ -146,6 +146,7 @@ when a save is read.
 ## Other rules
 
 - Tapping the slide or the railing works like its button, while Draw is in use.
+- Tie, Braid and Remove act where the pointer is let go, however long the drag.
 - The tools are locked while the hair has static, since it isn't lying where it was drawn.
 - A head takes 24 locks and 8 ties. A lock may be drawn from either end, up to about three heads long.
 - A tie needs 20 loose strands, and falls out if a change leaves it fewer.

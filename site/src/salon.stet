@@ -55,9 +55,9 @@ pub fn drag(pointer: Int, to: Point) {
   }
 }
 
-pub fn release(pointer: Int) {
+pub fn release(pointer: Int, at: Point) {
   ended = end_gesture(pointer) else return
-  restyle(styled_by(ended)) catch mistake {
+  restyle(styled_by(ended, at)) catch mistake {
     // Long hair can hang in front of the slide and the railing, so they only get a line that
     // turns out not to be a lock.
     if mistake == :off_scalp and playground.play_with(ended.stroke.path[0]) { return }
@@ -73,18 +73,18 @@ fn end_gesture(pointer: Int) -> Gesture? {
   @gesture.take()
 }
 
-fn styled_by(ended: Gesture) -> Style {
-  line = ended.stroke
+// `at` is where the pointer was let go.
+fn styled_by(ended: Gesture, at: Point) -> Style {
   match @tool {
-    :draw => @current.with_lock(line.to_lock(@dye))
+    :draw => @current.with_lock(ended.stroke.to_lock(@dye))
     :cut => {
       cut = cut_along(@current, ended.trail)
       floor.scatter(clippings_of(@current, @grown, ended.trail))
       cut
     }
-    :tie => add_tie(@current, line.tip(), :ponytail)
-    :braid => add_tie(@current, line.tip(), :braid)
-    :remove => remove_at(@current, line.tip())
+    :tie => add_tie(@current, at, :ponytail)
+    :braid => add_tie(@current, at, :braid)
+    :remove => remove_at(@current, at)
   }
 }
 

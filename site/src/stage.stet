@@ -21,7 +21,7 @@ pub view Stage() {
     on.mount={await animate(element)}
     on.pointerdown={if event.button == 0 { press(event.id, place_of(event)) }}
     on.pointermove={salon.drag(event.id, place_of(event))}
-    on.pointerup={salon.release(event.id)}
+    on.pointerup={salon.release(event.id, place_of(event))}
     on.pointercancel={salon.interrupt(event.id)}
   ></canvas>
 }

@@ -13,7 +13,7 @@ pub type Stroke { pub readonly path: List<Point> } where 1 <= path.size <= max_l
 
 pub fn Stroke.new(start: Point) -> Stroke { Stroke { path: [start] } }
 
-pub fn Stroke.tip(self) -> Point { @path[@path.size - 1] }
+fn Stroke.tip(self) -> Point { @path[@path.size - 1] }
 
 pub fn Stroke.extend(edit self, to: Point) {
   gap = distance(@tip(), to)
