@@ -77,11 +77,15 @@ class Tab:
         return reply["result"].get("value")
 
     def take_portrait(self):
+        """Leaves a portrait open, and returns what each canvas shows."""
         for label in ["Long", "Go down the slide"]:
             self.run(f"press('{label}')")
         wait_for("the trip ends", lambda: self.says("Rubbing on the plastic made static"))
         self.run("press('Touch the railing')")
         wait_for("there are three pictures", lambda: len(self.pictures()) == 3)
+        pictures = self.pictures()
+        assert all(min(picture[3::4]) > 250 for picture in pictures.values()), "a picture starts blank"
+        return pictures
 
     def says(self, words):
         return words in self.run("document.body.textContent")
@@ -136,12 +140,28 @@ def look_alike(one, other):
 
 
 def pictures_come_back(tab, before):
-    tab.reset_graphics()
-    after = tab.pictures()
-    changed = [name for name in before if not look_alike(before[name], after[name])]
-    assert not changed, f"these pictures didn't come back: {changed}"
+    for _ in range(2):
+        tab.reset_graphics()
+        after = tab.pictures()
+        changed = [name for name in before if not look_alike(before[name], after[name])]
+        assert not changed, f"these pictures didn't come back: {changed}"
     tab.run("press('Save picture')")
     assert look_alike(tab.take_download(), before["portrait"]), "the saved picture isn't the portrait"
+
+
+def no_blank_is_saved(tab, before, moment):
+    """Presses Save picture at one moment of a reset, ahead of the page's own listeners."""
+    if moment == "unnoticed":
+        # The page is busy while the GPU goes, so it hasn't been told yet.
+        busy = "for (const end = Date.now() + 1500; Date.now() < end;);"
+        tab.run(f"setTimeout(() => {{ {busy} press('Save picture') }}, 100)")
+        time.sleep(0.3)
+    else:
+        is_portrait = "event.target.id == 'portrait'"
+        tab.run(f"document.addEventListener('{moment}', event => {is_portrait} && press('Save picture'), true)")
+    tab.reset_graphics()
+    saved = tab.take_download()
+    assert saved is None or look_alike(saved, before["portrait"]), f"a blank was saved: {moment}"
 
 
 class QuietHandler(http.server.SimpleHTTPRequestHandler):
@@ -155,11 +175,11 @@ def main():
     handler = functools.partial(QuietHandler, directory=os.environ["SITE"])
     server = http.server.ThreadingHTTPServer(("127.0.0.1", int(os.environ["PORT"])), handler)
     threading.Thread(target=server.serve_forever, daemon=True).start()
+    for moment in ["unnoticed", "contextlost", "contextrestored"]:
+        with open_tab() as tab:
+            no_blank_is_saved(tab, tab.take_portrait(), moment)
     with open_tab() as tab:
-        tab.take_portrait()
-        before = tab.pictures()
-        assert all(min(picture[3::4]) > 250 for picture in before.values()), "a picture starts blank"
-        pictures_come_back(tab, before)
+        pictures_come_back(tab, tab.take_portrait())
 
 
 if __name__ == "__main__":
