@@ -14,6 +14,7 @@ It's written in Stet, whose pages are experimental. It has only been tried in Ch
 
     stet run --watch    # serves the page
     stet test           # needs Node 22.15 or later, and Chromium
+    stet test --scripts # also resets Chromium's graphics, and needs Python 3.10 or later
     stet prove
 
 ## Where the brief was open
@@ -135,7 +136,8 @@ these limits:
 
 Page tests drive the controls in Chromium, and read back the counts, what's saved and some of the
 pixels. They tell a portrait's painted words apart by their widths and a few letters' shapes, and
-don't read its digits. No test looks inside the saved picture or listens to the sounds.
+don't read its digits. No test listens to the sounds. test/graphics_reset.py crashes Chromium's GPU
+process, and compares each canvas and the saved picture with what was shown before.
 
 visit.tests uses the tools at random, and checks the haircut against a plain model after each.
 flip.tests uses them between flips, beside a twin that's never flipped.
@@ -151,6 +153,9 @@ when a save is read.
 - A head takes 24 locks and 8 ties. A lock may be drawn from either end, up to about three heads long.
 - A tie needs 20 loose strands, and falls out if a change leaves it fewer.
 - The browser keeps the style with its haircut and its flip, and the six newest different portraits, but not the static.
+- If the browser resets its graphics, every picture is painted again as soon as it can be.
+- **Save picture never saves a blank picture.** It looks at the file first, and says that it
+  couldn't be saved if that's all one color.
 - Tabs share one style. A change in one shows in the others, even during a trip, and clears their Undo.
 - If the device asks for reduced motion, a trip is over at once and makes no sound, the hair
   doesn't quiver, and cut ends are gone at once.

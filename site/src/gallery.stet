@@ -5,6 +5,7 @@ import storage
 import widgets/dialog
 import widgets/toasts
 import ./paint/photo { paint_photo, photo_height, photo_width }
+import ./paint/pen { notice_wipe }
 import ./portrait { Album, Portrait, album_size }
 import ./salon
 
@@ -55,30 +56,52 @@ view PortraitDialog(sitting: Portrait, on.close) {
   </dialog.Dialog>
 }
 
-// A canvas is painted once, when it appears, so each sitting gets a new one.
+// A canvas is only painted when it appears or the browser has wiped it, so each sitting gets a new
+// one.
 view Photo(sitting: Portrait, scale: F64, ...canvas) {
   fn develop(surface: HTMLCanvasElement) {
     surface.width = (photo_width * scale).round()
     surface.height = (photo_height * scale).round()
     pen = surface.get_context("2d") else return
-    pen.scale(scale, scale)
-    paint_photo(pen, sitting)
+    loop {
+      if notice_wipe(pen) {
+        pen.scale(scale, scale)
+        paint_photo(pen, sitting)
+      }
+
+      _ = await Window.next_frame()
+    }
   }
 
   <canvas
     key={sitting}
     role="img"
     aria-label="Hair settled before the slide, and standing up after {sitting.caption()}"
-    on.mount={develop(element)}
+    on.mount={await develop(element)}
     ...
   ></canvas>
 }
 
+// A canvas can be lost at any moment, even before the page is told, so this goes by the file
+// itself.
 fn save_picture() {
+  claim before Files.download(_) { is_blank returned false }
+
   surface = document.element("canvas#portrait")
-  if await surface.blob("image/png") is some(png) {
+  if await surface.blob("image/png") is some(png) and not await is_blank(png) {
     Files.download(File([png], "hair-after-the-slide.png"))
   } else {
     toasts.show("The picture couldn't be saved.", kind: :error)
   }
+}
+
+// Whether a picture is all one color, or can't be read at all.
+fn is_blank(png: Blob) -> Bool {
+  bitmap = await window.create_image_bitmap(png) catch _ { return true }
+
+  // A canvas that's made for reading isn't on the GPU.
+  pen = OffscreenCanvas(16, 16).get_context("2d", will_read_frequently: true) else return true
+  pen.draw_image(bitmap, 0, 0, 16, 16)
+  pixels = pen.get_image_data(0, 0, 16, 16).data.list()
+  pixels.chunks(4).all(pixel => pixel == pixels[..4])
 }

@@ -5,6 +5,7 @@ import ./camera { Camera }
 import ./floor
 import ./geometry { Point, point }
 import ./paint/frame { paint_frame }
+import ./paint/pen { notice_wipe }
 import ./playground
 import ./salon
 import ./scene { Scene }
@@ -45,7 +46,10 @@ fn animate(canvas: HTMLCanvasElement) {
   var painted: Scene? = none
   loop {
     wanted = current_scene(fit_to_screen(canvas))
-    if painted != wanted { paint_frame(pen, wanted, salon.grown, floor.clippings) }
+    if notice_wipe(pen) or painted != wanted {
+      paint_frame(pen, wanted, salon.grown, floor.clippings)
+    }
+
     painted = wanted
     _ = await Window.next_frame()
   }

@@ -8,6 +8,21 @@ pub type Pen = CanvasRenderingContext2D
 pub const ink = "#3b2a45"
 const font_family = `ui-rounded, "Nunito", "Trebuchet MS", system-ui, sans-serif`
 
+// Any value but the browser's own would do, since no line is mitered.
+const telltale_miter_limit = 11.0
+
+// Returns true once each time that the canvas is empty and ready to be painted: when it's new, and
+// when the browser has reset its graphics. Stet has no `contextrestored` event for a canvas, and a
+// hidden tab could miss the loss itself, so this goes by the pen's settings being reset too.
+pub fn notice_wipe(pen: Pen) -> Bool {
+  if pen.miter_limit == telltale_miter_limit { return false }
+
+  // Some browsers can't be asked.
+  is_lost = pen.is_context_lost() catch _ { false }
+  if not is_lost { pen.miter_limit = telltale_miter_limit }
+  not is_lost
+}
+
 pub fn oval(pen: Pen, x: F64, y: F64, radius_x: F64, radius_y: F64, color: Str) {
   pen.fill_style = color
   pen.begin_path()
