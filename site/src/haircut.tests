@@ -274,6 +274,23 @@ test "trimming a braid's tuft moves nothing, even if it's a tuft that a cut made
   expect_just_trimmed(shortened, cut(shortened, [(70, y), (190, y)]))
 }
 
+test "a second cut doesn't plait a shortened braid down again" {
+  once = cut(braids, [(70, 100), (116, 100)])
+  expect Hair.grow(once).strands.count(strand => strand.bundle == 1) == 221
+  expect Hair.grow(once).bundles[1].end.center.to_point() == point(124.0, 85.0)
+
+  twice = json.decode<Style>(json.encode(without_empty_ties(cut(once, [(70, 40), (116, 40)]))))
+  (was, hair) = (Hair.grow(braids), Hair.grow(twice))
+  braid = hair.bundles[1]
+  expect hair.strands.count(strand => strand.bundle == 1) == 124
+  expect braid.top.center.to_point() == point(116.0, 36.0) and braid.end.center.y <= 85
+  expect hair.bundles[0] == was.bundles[0]
+  for i, path in hair.pose(Forces { charge: 3.0 }) {
+    if was.strands[i].bundle == 0 { expect hair.strands[i] == was.strands[i] }
+    if hair.strands[i].bundle == 1 { expect braid.holds(path) }
+  }
+}
+
 test "hair that was too short for a braid stays loose when the braid is shortened" {
   tied = add_tie(cut(long, [(128, 70), (200, 70)]), point(122.0, 0.0), :braid)
   (was, hair) = (Hair.grow(tied), Hair.grow(cut(tied, [(60, 75), (200, 75)])))
