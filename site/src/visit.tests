@@ -1,5 +1,6 @@
 // A visit to the salon, where the tools are used at random and a plain model checks the haircut.
 import random
+import ./bundle { Bundle }
 import ./charge { Forces }
 import ./geometry { Point, distance, first_crossing, path_length, polar }
 import ./hair { Hair }
@@ -88,11 +89,20 @@ fn expect_tie_kept(was: Hair, hair: Hair, number: Size, line: [Point]) {
   }
 
   expect hair.bundles[number].top == bundle.top
+  expect_no_more_plait(bundle, hair.bundles[number])
   if not is_just_trimmed { return }
   expect hair.bundles[number].end == bundle.end
   for root, strand in hair.strands {
     if strand.bundle == number { expect is_start_of(strand.path, was.strands[root].path) }
   }
+}
+
+// The last band is somewhere on the plait that was there before, unless it's been brushed afresh.
+fn expect_no_more_plait(before: Bundle, after: Bundle) {
+  is_brushed = before.lie == :brushed or after.lie == :brushed
+  if is_brushed and after.spine.last() != before.spine.last() { return }
+  expect after.end.step <= before.end.step
+  expect distance(after.end.center.to_point(), before.spine[after.end.step - after.top.step]) < 1.0
 }
 
 // A tie that's away from the face leaves it clear, if it was clear as the hair had been cut.
@@ -157,4 +167,25 @@ test "cut hair stays cut and tied hair stays tied, whatever is done to it" (seed
 test "a braid near the face isn't brushed aside when it's cut" {
   set_time_limit(120s)
   pay_visit(each(350, 1985, 3390), 16)
+}
+
+// Short cuts into one side of a braid, which each take just some of its strands.
+fn snip_at_braid(seed: u16) {
+  var rng = random.new(seed)
+  base = if seed % 2 == 0 { Idea.all[Int(seed) / 2 % 6].style(:tan) } else { scribbles(seed) }
+  loose = Style { locks: base.locks }
+  at = Hair.grow(loose).strands[rng.below(600)].path[rng.below(16)]
+  var style = add_tie(loose, at, :braid) catch Mistake(_) { return }
+  for _ in 0..6 {
+    before = Hair.grow(style).bundles[0]
+    middle = before.spine[rng.below(before.end.step - before.top.step + 1)]
+    line = [middle, middle + polar(rng.float() * 6.3, 50.0)]
+    style = cut_along(style, line) catch Mistake(_) { continue }
+    expect_no_more_plait(before, Hair.grow(style).bundles.first() else return)
+  }
+}
+
+test "no cut lengthens a plait, however often it's snipped at" (seed: u16) {
+  set_time_limit(120s)
+  snip_at_braid(seed)
 }
