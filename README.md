@@ -80,6 +80,8 @@ It's written in Stet, whose pages are experimental. It has only been tried in Ch
   top band keeps all the strands. A nearer one keeps those that reach 14 past that shortest plait,
   and one within about 25 undoes the braid. Hair hangs lower once it's unplaited, so the new tuft
   can end a little past the line.
+- **A cut never lengthens a plait.** The last band stays, or moves up, or the braid comes undone,
+  even if the strands that it had moved up for are cut out. The two exceptions are given below.
 - A braid of hair that's already cut is made short enough to leave a tuft on three quarters of the
   strands that it could hold at all. Any that don't reach stay loose.
 - **A tie goes by its hair as it was cut when it was tied.** That decides the way that its tail

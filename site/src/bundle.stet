@@ -8,7 +8,7 @@ import ./geometry {
 }
 import ./parting { Patches }
 import ./strand { Strand }
-import ./style { Found, Length, Spot, Tie, TieKind, in_units }
+import ./style { Found, Length, Plaited, Spot, Tie, TieKind, in_units, shortest_plait }
 
 // A tie catches the loose strands that pass this close to it.
 const reach = 52.0
@@ -27,9 +27,6 @@ const tuft_length = 44.0
 
 // A braid of cut hair leaves this much of most strands past its last band.
 const cut_tuft_length = 28.0
-
-// A braid's bands would overlap if they were fewer segments apart than this.
-const shortest_plait = 3
 
 // One turn of a braid's wave. It's a table because a proof can't follow `sin`.
 type Wave = F64 where -1.0 <= it <= 1.0
@@ -61,6 +58,8 @@ pub type Bundle {
   pub readonly spine: List<Point>,
   pub readonly lie: Lie,
   found: List<Found?>,
+  most_plaited: Plaited?,
+  is_cut_back: Bool = false,
 
   // The roots of strands that were too short when it was tied. They stay loose if its band moves
   // up.
@@ -74,7 +73,12 @@ pub type Bundle {
     and identical(@spine[@end.step - @top.step], @end.center.to_point())
 
 // The tie that this bundle was made for.
-pub fn Bundle.tie(self) -> Tie { Tie { at: @top.center, kind: @kind, found: @found } }
+pub fn Bundle.tie(self) -> Tie { Tie { at: @top.center, kind: @kind, found: @found, most_plaited: @most_plaited } }
+
+// How many segments are still plaited, if cuts have moved the last band up.
+pub fn Bundle.cut_back_to(self) -> Plaited? {
+  if @is_cut_back { @plaited() } else { none }
+}
 
 pub fn catches(tie: Tie, strand: Strand) -> Bool {
   // It only catches loose hair that comes within 52 of it.
@@ -224,7 +228,7 @@ fn Bundle.banded(
   spine[0] = tie.at.to_point()
   top = Band { center: tie.at, radius, step: lead_steps, direction: direction_at(spine, 0) }
   if plaited <= 0 {
-    return Bundle { kind: tie.kind, top, end: top, spine, lie, found: tie.found }
+    return Bundle { kind: tie.kind, top, end: top, spine, lie, found: tie.found, most_plaited: tie.most_plaited }
   }
 
   end = Band {
@@ -234,7 +238,7 @@ fn Bundle.banded(
     direction: direction_at(spine, plaited),
   }
 
-  Bundle { kind: tie.kind, top, end, spine, lie, found: tie.found }
+  Bundle { kind: tie.kind, top, end, spine, lie, found: tie.found, most_plaited: tie.most_plaited }
 }
 
 fn Bundle.plaited(self) -> Int { @end.step - @top.step }
@@ -268,14 +272,18 @@ fn Bundle.longest_plait(self, strand: Strand) -> Int? {
 }
 
 // If its plait has been cut since it was tied, a braid's last band moves up just far enough to keep
-// each strand that the shortest braid could. So trimming the new tuft doesn't move it again.
+// each strand that the shortest braid could. So trimming the new tuft doesn't move it again. Nor
+// does it go back down when the strands that it moved up for are cut out of the braid.
 fn Bundle.after_cuts(self, caught: [Strand]) -> Bundle {
   claim result.tie() == @tie() and result.lie == @lie
   claim if is_as_tied(caught) { identical(result, self) }
+  claim result.plaited() <= @plaited()
+  claim if not is_as_tied(caught) and @most_plaited is some(most) { result.plaited() <= most }
 
   if @plaited() <= shortest_plait or is_as_tied(caught) { return self }
   shortest = @with_plait(shortest_plait)
   var braid = copy self, left_out = List<Int>()
+  if @most_plaited is some(most) and most < @plaited() { braid = @with_plait(most) }
   for strand in caught {
     invariant braid.tie() == @tie() and braid.lie == @lie
 
@@ -287,7 +295,7 @@ fn Bundle.after_cuts(self, caught: [Strand]) -> Bundle {
     }
   }
 
-  if braid.end.step == @end.step { self } else { Bundle { ..braid, left_out } }
+  if braid.end.step == @end.step { self } else { Bundle { ..braid, is_cut_back: true, left_out } }
 }
 
 fn Bundle.can_hold(self, strand: Strand, length: Length) -> Bool {

@@ -95,7 +95,8 @@ fn ties_after(lengths: [Length?], hair: Hair, loose: Hair) -> List<Tie> {
       how_found(tie, loose.strands[root], is_taken, loose.strands[root].cut_to(root, length))
     })
 
-    if found.all(it => it is none) { Tie { ..tie, found: [] } } else { Tie { ..tie, found } }
+    noted = Tie { ..tie, found, most_plaited: hair.bundles[number].cut_back_to() }
+    if found.all(it => it is none) { Tie { ..noted, found: [] } } else { noted }
   })
 }
 

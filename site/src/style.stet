@@ -76,12 +76,17 @@ pub fn Lock.mirrored(self) -> Lock { Lock { ..self, spots: @spots.map(spot => sp
 
 pub type TieKind = ponytail | braid
 
+// A braid's bands would overlap if they were fewer segments apart than this.
+pub const shortest_plait = 3
+pub type Plaited = Int where it >= shortest_plait
+
 // How a tie found a strand that has been cut since. One that it didn't catch was `elsewhere`.
 pub type Found = uncut | cut(Length) | elsewhere
 
 // A tail is shaped by the hair as it was when it was tied, so that trimming it moves nothing.
-// `found` has that for each root, wherever a later cut would make a difference.
-pub data Tie { at: Spot, kind: TieKind, found: List<Found?> = [] }
+// `found` has that for each root, wherever a later cut would make a difference. If the latest cut
+// found a braid already cut back, `most_plaited` has how many segments its plait had left.
+pub data Tie { at: Spot, kind: TieKind, found: List<Found?> = [], most_plaited: Plaited? = none }
 
 pub fn Tie.found_at(self, root: Int) -> Found? { try @found.get(root) }
 
