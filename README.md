@@ -38,6 +38,11 @@ It's written in Stet, whose pages are experimental. It has only been tried in Ch
   much as any other lock. One that would be short is lent the roots nearest to its start that the
   others can spare, and older locks choose first. A lent strand follows just that lock. It stays in
   the patch that it was in, so no other strand changes, but a parting's line goes round it.
+- **Locks that each leave the face clear leave it clear together,** while their hair is loose and at
+  rest. That includes a lock that's only clear because it was cut. A strand takes the shape of just
+  the lock that it follows most if its blend would cover the face sooner than that shape does. It
+  also does so if the blend would ring the face, turn more than a right angle to get off it, or lie
+  on the wrong cheek. It keeps its color. A lock that's drawn over the face still covers it.
 - A tie holds hair from the root to its last band. The tail beyond that fans out with static, but
   can't take another tie.
 - One tie may hold both sides of a parting, since a single ponytail needs that. Each strand keeps
@@ -171,7 +176,7 @@ It's all in site/src.
 |-|-|
 | style, stroke, tools, haircut, ideas | What someone has drawn, and the changes to it |
 | scalp, guide, parting, strand, lending, bundle, charge, hair | Growing strands from a style, and moving them |
-| face, brushing | Keeping tied hair off the face |
+| face, combing, brushing | Keeping loose and tied hair off the face |
 | outing, park, figure, camera, scene, portrait, clipping | The trip, and what's in view |
 | layers, paint/ | What lies over what, and drawing it on a canvas |
 | salon, floor, playground, gallery, sound, keys, stage, panel, app | The state and the views |

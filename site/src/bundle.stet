@@ -73,7 +73,9 @@ pub type Bundle {
     and identical(@spine[@end.step - @top.step], @end.center.to_point())
 
 // The tie that this bundle was made for.
-pub fn Bundle.tie(self) -> Tie { Tie { at: @top.center, kind: @kind, found: @found, most_plaited: @most_plaited } }
+pub fn Bundle.tie(self) -> Tie {
+  Tie { at: @top.center, kind: @kind, found: @found, most_plaited: @most_plaited }
+}
 
 // How many segments are still plaited, if cuts have moved the last band up.
 pub fn Bundle.cut_back_to(self) -> Plaited? {
@@ -228,7 +230,15 @@ fn Bundle.banded(
   spine[0] = tie.at.to_point()
   top = Band { center: tie.at, radius, step: lead_steps, direction: direction_at(spine, 0) }
   if plaited <= 0 {
-    return Bundle { kind: tie.kind, top, end: top, spine, lie, found: tie.found, most_plaited: tie.most_plaited }
+    return Bundle {
+      kind: tie.kind,
+      top,
+      end: top,
+      spine,
+      lie,
+      found: tie.found,
+      most_plaited: tie.most_plaited,
+    }
   }
 
   end = Band {

@@ -1,5 +1,5 @@
-// The parts of the face that a tie's hair has to stay off.
-import ./geometry { Point, distance, point }
+// The parts of the face that hair has to stay off.
+import ./geometry { Point, direction_of, distance, point }
 
 const eye = point(35.0, 12.0)
 pub const nose = point(0.0, 36.0)
@@ -51,6 +51,28 @@ pub fn covers_face(path: [Point]) -> Bool {
 }
 
 pub fn leaves_room(path: [Point]) -> Bool { closest_pass(path) is none }
+
+// How much of a path there is before it covers the face, which is infinite if it never does.
+pub fn length_to_face(path: [Point]) -> F64 {
+  var walked = 0.0
+  for i in 1..path.size {
+    (from, to) = (path[i - 1], path[i])
+    if features.filter_map(it => length_to_feature(from, to, it)).min() is some(length) {
+      return walked + length
+    }
+
+    walked += distance(from, to)
+  }
+
+  F64.infinity()
+}
+
+fn length_to_feature(from: Point, to: Point, feature: Point) -> F64? {
+  if distance(from.mix(to, share_nearest(from, to, feature)), feature) > covering { return none }
+  ahead = direction_of(to - from) else return 0.0
+  (along, aside) = ((feature - from).dot(ahead), (feature - from).dot(ahead.perpendicular()))
+  along - max(covering * covering - aside * aside, 0.0).sqrt()
+}
 
 // How far along a stretch it's nearest to `target`, from 0 to 1.
 fn share_nearest(from: Point, to: Point, target: Point) -> F64 {

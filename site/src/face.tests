@@ -61,14 +61,14 @@ test "a fringe and one long lock paint no cage, on the stage or in a portrait" w
   draw(tab, on_side(fringe, side))
   expect tally(tab) == ["2 locks", "600 strands"]
   bare = on_side(List.filled_by(40, i => (i % 10 * 10 - 30, 10 + i / 10 * 20)), side)
-  hairy = on_side([(20, -50), (-115, 60)], side)
+  hairy = [20, -115].map(x => on_side(List.filled_by(4, i => (x + i * 2, -35)), side))
   expect not bare.any(((x, y)) => is_blue(color_at(tab, x, y)))
-  expect hairy.all(((x, y)) => is_blue(color_at(tab, x, y)))
+  expect hairy.all(row => row.any(((x, y)) => is_blue(color_at(tab, x, y))))
   ride(tab)
   touch_the_railing(tab)
   shown = Portrait { style: saved_style(tab), trips: 1 }
   expect not in_before_print(tab, shown, line_of(bare)).any(is_blue)
-  expect in_before_print(tab, shown, line_of(hairy)).all(is_blue)
+  expect hairy.all(row => in_before_print(tab, shown, line_of(row)).any(is_blue))
 }
 
 // Locks as a child draws them: a fringe, a long one down either side, or a spike.

@@ -17,7 +17,7 @@ const sweep_length = 55.0
 const least_drop = 30.0
 const least_width = 50.0
 
-const eye_level = 12.0
+pub const eye_level = 12.0
 const chin = point(0.0, head_radius)
 
 // Hair sets off round the head to the left or the right, out from it, or forward over the face.

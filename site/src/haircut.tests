@@ -60,7 +60,7 @@ test "a line that crosses the hair twice cuts it at the upper crossing" {
 test "a lock over the face can be cut to a fringe" {
   shaggy = long.with_lock(Lock.through([(0, -78), (0, 70)]))
   style = cut(shaggy, [(-60, -15), (60, -15)])
-  expect count_over_face(shaggy) == 132 and count_over_face(style) == 0
+  expect count_over_face(shaggy) == 121 and count_over_face(style) == 0
   expect count_shortened(shaggy, style) == 175
 }
 

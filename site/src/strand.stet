@@ -1,4 +1,6 @@
 // One hair, which takes its shape and its color from the guides near its root.
+import ./combing { is_astray, is_bent }
+import ./face { covers_face, length_to_face }
 import ./geometry { Point, bearing, mix, path_length, point, shorten }
 import ./guide { Guide, Side, steps }
 import ./parting { Patches }
@@ -136,6 +138,7 @@ pub fn Strand.grow(root: Root, survey: Survey, guides: [Guide], patches: Patches
   }
 
   claim 0 <= result.newest < guides.size
+  claim spares_face(result.path, guides[result.newest], root)
 
   // It's owned by just the guides that have its color, and that no other has a larger share than.
   spec shares = shares_of(result.guides, survey)
@@ -163,16 +166,15 @@ pub fn Strand.grow(root: Root, survey: Survey, guides: [Guide], patches: Patches
     is_largest(blend, i) == every other in weighed { not (other > weighed[i]) }
   }
 
-  var path: List<Point> = [root.at]
-  path.extend(shape(blend, root)[1..])
+  newest = find_newest(chosen, blend)
   dye = pick_dye(blend, root.quirks.dye)
   Strand {
-    path,
+    path: shape(blend, guides[newest], root),
     guides: chosen,
     dye,
     quirks: root.quirks,
     owners: find_owners(chosen, blend, dye),
-    newest: find_newest(chosen, blend),
+    newest,
   }
 }
 
@@ -238,11 +240,50 @@ fn shares_of(chosen: [Int], survey: Survey) -> List<F64> {
 
 fn closeness(distance: F64) -> F64 { 1.0 / (distance + 4.0) }
 
+// Halfway between two locks that go round the face can be right through it. A strand that can't be
+// pushed neatly aside follows just `leader`, which is the guide that it follows most.
+fn shape(blend: [Influence], leader: Guide, root: Root) -> List<Point> {
+  claim result.size > 0 and identical(result[0], root.at)
+  claim spares_face(result, leader, root)
+
+  free = ruffle(blend_paths(blend, root.at), root.quirks)
+  path = push_aside(free, root, blend.sum(it => it.guide.clearance * it.share))
+  side = blend.filter_map(it => it.guide.course.side()).first()
+  if not (covers_face(path) or is_bent(free, path, side) or is_astray(path, side)) { return path }
+
+  // A lock may have been drawn over the face on purpose.
+  alone = shape_alone(leader, root)
+  if not covers_no_sooner(path, alone) { return alone }
+  if covers_face(alone) and not covers_face(path) { return path }
+  is_neater = is_bent(free, path, side) or (is_astray(path, side) and not is_astray(alone, side))
+  if is_neater { alone } else { path }
+}
+
+// The strand that would grow if this were the only lock.
+fn shape_alone(guide: Guide, root: Root) -> List<Point> {
+  push_aside(ruffle(guide.follow_from(root.at), root.quirks), root, guide.clearance)
+}
+
+pub spec fn spares_face(path: [Point], leader: Guide, root: Root) -> Bool {
+  opaque
+
+  if covers_face(path) {
+    alone = shape_alone(leader, root)
+    covers_face(alone) and not (length_to_face(path) < length_to_face(alone))
+  }
+}
+
+// If so, any haircut that would keep `other` off the face keeps `path` off it too.
+fn covers_no_sooner(path: [Point], other: [Point]) -> Bool {
+  not covers_face(path) or (covers_face(other) and length_to_face(path) >= length_to_face(other))
+}
+
 // A blend of a fringe and a side lock would hang in the eyes, so a strand goes no further over the
 // face than its guides do.
-fn shape(blend: [Influence], root: Root) -> List<Point> {
-  clearance = blend.sum(influence => influence.guide.clearance * influence.share)
-  ruffle(blend_paths(blend, root.at), root.quirks).map(at => brush_off_face(at, clearance))
+fn push_aside(free: [Point], root: Root, clearance: F64) -> List<Point> {
+  claim result.size > 0 and identical(result[0], root.at)
+
+  [root.at] + free[1..].map(at => brush_off_face(at, clearance))
 }
 
 fn blend_paths(blend: [Influence], root: Point) -> List<Point> {
