@@ -1,5 +1,6 @@
 import test_tabs { BrowserTab, TestColor, css }
 import ./geometry { Point, distance_to, point, resample }
+import ./guide { dotted_line }
 import ./hair { Hair }
 import ./ideas { Idea }
 import ./playing { in_before_print, is_blue, is_pink, open_with, pixel, tan_skin, yellow_band }
@@ -115,6 +116,19 @@ test "a lock's lent hair can be seen, beside other hair, on top of it or in its 
   blue = Hair.grow(style).strands.filter(strand => strand.dye == :blue)
   places = blue.flat_map(strand => [strand.path[8], strand.path[16], strand.path[24]])
   expect blue.size == 12 and on_stage(open_with(style), places).count(is_blue) >= 18
+}
+
+test "a blue streak on Long shows from its start to its tip, on either side, flipped or not"
+    with test_tabs {
+  set_time_limit(120s)
+  streak = Lock.through([(30, -95), (90, -75), (125, -10), (135, 200)], dye: :blue)
+  drawn = each(streak, streak.mirrored())
+  tab = open_with(Style { ..Idea.long.style(:tan), is_flipped: each(false, true) }.with_lock(drawn))
+  for stretch in dotted_line(drawn)[..30].chunks(6) {
+    // These are beside the dotted line, which is white.
+    places = stretch.flat_map(at => [at + point(-3.0, 3.0), at + point(3.0, 3.0)])
+    expect on_stage(tab, places).count(is_blue) >= 8
+  }
 }
 
 test "no stripe of scalp crosses a band on Long's parting" with test_tabs {
