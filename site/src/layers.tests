@@ -1,3 +1,4 @@
+import random
 import test_tabs { BrowserTab, TestColor, css }
 import ./geometry { Point, distance_to, point, resample }
 import ./guide { dotted_line }
@@ -128,6 +129,29 @@ test "a blue streak on Long shows from its start to its tip, on either side, fli
     // These are beside the dotted line, which is white.
     places = stretch.flat_map(at => [at + point(-3.0, 3.0), at + point(3.0, 3.0)])
     expect on_stage(tab, places).count(is_blue) >= 8
+  }
+}
+
+test "any lock that's drawn over loose hair shows all the way along, on either side"
+    with test_tabs {
+  set_time_limit(120s)
+  base = each(Idea.long, Idea.curls, Idea.pigtails)
+  var rng = random.new(Int(base))
+  for _ in 0..2 {
+    start = (rng.between(15, 70), rng.between(-95, -70))
+    tip = (rng.between(110, 160), rng.between(40, 240))
+    streak = Lock.through([start, (rng.between(105, 135), -30), tip], dye: :blue)
+    for drawn in [streak, streak.mirrored()] {
+      style = Style { locks: base.style(:tan).locks }.with_lock(drawn)
+      blue = Hair.grow(style).strands.filter(strand => strand.dye == :blue)
+      tab = open_with(style)
+      for step in [3, 16, 30] {
+        places = List.filled_by(12, i => blue[i * blue.size / 12].path[step])
+        expect on_stage(tab, places).count(is_blue) >= 6
+      }
+
+      tab.close()
+    }
   }
 }
 
