@@ -60,6 +60,8 @@ It's written in Stet, whose pages are experimental. It has only been tried in Ch
   - Hair that would be pulled over the face on its way to a tie goes round it.
   - A tail stays as it lies if it's clear already, if its tie is less than 60 from any of the five
     places, or if any of the hair in it covered the face when it was loose.
+- **A newer lock's loose hair lies over an older one's,** on either side. For this, a strand belongs
+  to the nearest lock that it blends and has the color of. The darkest strands lie under all the rest.
 - **A color that's a third or more of a tie's hair shows in its plait and its tail.** Each color
   lies on top in a stripe as wide as its share, so one with a third fills a plait. Lent strands lie
   over other loose hair, and over a tie's stripes while they're at most a tenth of it. Tied hair
@@ -104,8 +106,7 @@ It's written in Stet, whose pages are experimental. It has only been tried in Ch
   still falling stay as they are, and so do the chosen tool, color and skin.
 - **Each tool works where the pointer is,** on the hair that's seen there. The result is the mirror
   image of what the mirrored move would do to the unflipped style. So a tail that could go either
-  way, like one tied on top of Long, goes the other way on a flipped head. Which loose hair lies on
-  top is mirrored too: a new lock over Long shows best on the right, or on the left once it's flipped.
+  way, like one tied on top of Long, goes the other way on a flipped head.
 - A ready-made style comes unflipped. So does a bald head, even if Remove took its last lock.
 - A flip is one step of Undo, and is part of the style, so it's saved, shared by tabs and kept in
   new portraits. It drops a half-drawn line, is locked by static, and is disabled on a bald head.
