@@ -75,7 +75,7 @@ It's written in Stet, whose pages are experimental. It has only been tried in Ch
   Remove goes by what's left of it. If nothing would be shortened, the page says why. There's no
   limit on cuts, or on the length of the line.
 - **Cut hair stays cut.** A cut strand is never longer, from root to tip, than the cut left it, to
-  within a hundredth.
+  within a hundredth. A strand that no cut crossed can still grow if its lock is removed.
 - A cut doesn't apply to a strand while it follows a lock drawn after the cut at least as much as
   any other lock. That includes a strand that's lent to such a lock. Dyeing can change which roots
   are lent, and so which strands those are.
@@ -86,7 +86,7 @@ It's written in Stet, whose pages are experimental. It has only been tried in Ch
   nearer to the top band than a quarter of a turn, which is about 21. So a cut 60 or more below the
   top band keeps all the strands. A nearer one keeps those that reach 14 past that shortest plait,
   and one within about 25 undoes the braid. Hair hangs lower once it's unplaited, so the new tuft
-  can end a little past the line.
+  can end past the line: a little on straight hair, and by 50 or so on curls.
 - **A cut never lengthens a plait.** The last band stays, or moves up, or the braid comes undone,
   even if the strands that it had moved up for are cut out. The two exceptions are given below.
 - A braid of hair that's already cut is made short enough to leave a tuft on three quarters of the
@@ -126,7 +126,8 @@ these limits:
 
 | Proved | Only tested |
 |-|-|
-| **A strand never blends across a parting.** The locks that it blends are all neighbors, and no two of them go opposite ways. | Where the parting's line is drawn, and that blended hair stays off the face. |
+| **A strand never blends across a parting.** The locks that it blends are all neighbors, and no two of them go opposite ways. | Where the parting's line is drawn. |
+| **Blending puts no hair over the face.** Before it's cut or tied, a strand only covers the face if the shape that its main lock alone gives it does too, and no further from the root. This is checked on every call: a blend that fails is swapped for that shape. | That this is the very strand that the lock grows when it's the only one, and so that locks that are each clear are clear together, cut or not. What counts as covering the face, and that the hair looks combed. |
 | **A loose strand takes no shape or color from a lock that it doesn't blend.** Tied or not, it has the color of a lock that it does blend. Other locks can still change which ones it blends, how much of each, and whether it's lent. | That it does follow the locks that it blends. |
 | **Partings are just where the rules above put them.** Each lock's sweep and fall keep to those limits, each root is in the patch of its nearest lock, and neighbors are parted just if they go opposite ways. | Smoothing a drawn lock, how near a lock counts as being to a root, and which roots are side by side. |
 | **Every strand has one root, and the count never changes.** With any lock drawn there are exactly 600 strands, one at each root, under any static or wind. The build checks that the roots are all different, and on the scalp. | |
@@ -136,10 +137,12 @@ these limits:
 | **The shape that's chosen for a tail leaves the face clear** at rest, from its top band to its tip. That's unless its tie is nearer than 60, or any of its hair would cover the face if it were loose, and cut as it was when it was tied. This is checked on every call: the page tries ways to brush a tail until one is clear, and panics if none is. A tail that's clear already isn't brushed. | That some way is clear, and that the finished tail is the one that was checked. The hair on its way to a tie, and a brushed tail's side, shape and length. |
 | **Tied hair stays inside its tie.** Each tied strand's own curve passes through each of its bands. Static and wind move nothing between its root and its last band. A cut strand is only held if it reaches 14 past that band. | That the curve has no kink, the shape of a braid, and where its last band goes after a cut. |
 | **A strand is never longer than its saved haircut,** tied or not, while it's at rest. Each lock saves the lengths left by the cuts since it was drawn. A strand goes by the lock that it follows most, or the newer of two that it follows equally. What's left of a loose strand lies where it did. A cut never raises or forgets a saved length, or changes a lock's shape or color. | **The rest of "cut hair stays cut":** that a cut saves a length for each strand that it crosses, and that it ends at the line. That the other tools keep the haircut, that a new lock starts uncut, and that trimming a tail moves nothing. Dotted locks, and the falling ends. |
+| **A braid whose hair has been cut since it was tied is plaited no further than its saved limit,** or than it was when it was tied. That's the step that places the last band. | **The rest of "a cut never lengthens a plait":** that each cut saves the limit, and that the braid keeps its course. |
 | **A flip loses nothing.** A flipped style has exactly the same hair, and two flips give back the same style. A new lock or tie goes on the side where it was put. Drawing, cutting, tying, dyeing and removing keep the flip, unless the head is left bald. | That the hair is shown in a mirror and nothing else is, and the wind. Where Cut and Remove act, what the button does, and that saving a flip changes no hair. |
 | **A trip or a touch of the railing leaves the style as it was.** This tab can't save a style while the child is moving or has static, though another tab can. With no static or wind, every strand lies exactly as it was styled. | That saving a portrait or the sound setting leaves the style alone. |
 | **Trips add up.** Each adds exactly one, and the railing leaves none, at any frame rate. | That a trip ends, and that static lifts the hair without stretching it. |
 | **A portrait reads in order.** The left print is given "Before", "the slide" and no static. The right one is given "After", and the static of the portrait's trips. Both are given the portrait's own style. | That a portrait gets the right style and number of trips, and its own picture. The wording of that number, and the description for screen readers. |
+| **Save picture only downloads once its check for a blank picture has passed.** | That the check is of the file that's saved, and finds a blank one. That the pictures come back after a graphics reset. |
 | **The album keeps the six newest portraits.** A new one comes first, and only once, and the rest keep their order. | Saving and showing them. |
 
 Page tests drive the controls in Chromium, and read back the counts, what's saved and some of the
@@ -155,16 +158,20 @@ when a save is read.
 
 ## Other rules
 
-- Tapping the slide or the railing works like its button, while Draw is in use.
+- Tapping the slide or the railing works like its button, while Draw is in use. The limit is the
+  slide's rounded end: its last 25 or so don't answer.
 - Tie, Braid and Remove act where the pointer is let go, however long the drag.
 - The tools are locked while the hair has static, since it isn't lying where it was drawn.
 - A head takes 24 locks and 8 ties. A lock may be drawn from either end, up to about three heads long.
+  If both ends are within 24 of the scalp, it grows from the one that was drawn first.
+- Remove takes out a tie by either of its bands. On a plait or a tail, it may take the lock instead.
 - A tie needs 20 loose strands, and falls out if a change leaves it fewer.
 - The browser keeps the style with its haircut and its flip, and the six newest different portraits, but not the static.
 - If the browser resets its graphics, every picture is painted again as soon as it can be.
 - **Save picture never saves a blank picture.** It looks at the file first, and says that it
   couldn't be saved if that's all one color.
 - Tabs share one style. A change in one shows in the others, even during a trip, and clears their Undo.
+  A portrait is of the style as it is when the railing is touched.
 - If the device asks for reduced motion, a trip is over at once and makes no sound, the hair
   doesn't quiver, and cut ends are gone at once.
 - Draw, Cut, Tie, Braid and Remove need a pointer. Everything else also works from the keyboard.
