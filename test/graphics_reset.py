@@ -47,9 +47,9 @@ HELPERS = """
 
 
 class Tab:
-    def __init__(self, chromium, downloads):
+    def __init__(self, chromium, url, downloads):
         self.chromium, self.downloads, self.sent, self.session = chromium, downloads, 0, None
-        target = self.send("Target.createTarget", url=os.environ["URL"])
+        target = self.send("Target.createTarget", url=url)
         self.session = self.send("Target.attachToTarget", flatten=True, **target)
         self.send("Browser.setDownloadBehavior", behavior="allow", downloadPath=str(downloads))
         wait_for("the page loads", lambda: self.run("!!document.querySelector('#stage')"))
@@ -111,7 +111,7 @@ class Tab:
 
 
 @contextlib.contextmanager
-def open_tab():
+def open_tab(url):
     names = [os.environ.get("CHROME_PATH"), os.environ.get("CHROME"), "chromium", "google-chrome"]
     program = next(name for name in names if name and shutil.which(name))
     with tempfile.TemporaryDirectory(ignore_cleanup_errors=True) as folder:
@@ -121,7 +121,7 @@ def open_tab():
             command + [f"--user-data-dir={folder}/profile"], stdin=subprocess.PIPE, stdout=subprocess.PIPE
         )
         try:
-            yield Tab(chromium, pathlib.Path(folder))
+            yield Tab(chromium, url, pathlib.Path(folder))
         finally:
             chromium.terminate()
             chromium.wait()
@@ -173,12 +173,13 @@ def main():
     signal.signal(signal.SIGALRM, lambda *_: sys.exit("Chromium has hung"))
     signal.alarm(300)
     handler = functools.partial(QuietHandler, directory=os.environ["SITE"])
-    server = http.server.ThreadingHTTPServer(("127.0.0.1", int(os.environ["PORT"])), handler)
+    server = http.server.ThreadingHTTPServer(("127.0.0.1", 0), handler)
     threading.Thread(target=server.serve_forever, daemon=True).start()
+    url = f"http://127.0.0.1:{server.server_port}"
     for moment in ["unnoticed", "contextlost", "contextrestored"]:
-        with open_tab() as tab:
+        with open_tab(url) as tab:
             no_blank_is_saved(tab, tab.take_portrait(), moment)
-    with open_tab() as tab:
+    with open_tab(url) as tab:
         pictures_come_back(tab, tab.take_portrait())
 
 
