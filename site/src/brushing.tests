@@ -9,21 +9,16 @@ import ./playing {
 }
 import ./portrait { Portrait }
 import ./samples {
-  count_over_face, features, fingerprint, has_clear_face, is_over_face, left_lock, scribbles,
-  tip_of,
+  bob, count_over_face, features, fingerprint, has_clear_face, is_over_face, left_lock, long,
+  scribbles, tip_of, top_band_step, with_tie,
 }
 import ./style { Coordinate, Lock, Spot, Style, Tie, TieKind }
 
-const long = Idea.long.style(:tan)
 const fringed = Style { ..long, locks: long.locks + [Lock.through([(0, -78), (0, -22)])] }
 
-fn tied(style: Style, x: Coordinate, y: Coordinate, kind: TieKind = :ponytail) -> Style {
-  Style { ..style, ties: style.ties + [Tie { at: Spot { x, y }, kind }] }
-}
-
 test "a tie above a fringe leaves the face clear, and holds its hair through three trips" {
-  expect count_over_face(fringed) == 0 and count_over_face(tied(fringed, 25, -65)) == 0
-  hair = Hair.grow(tied(fringed, 25, -65))
+  expect count_over_face(fringed) == 0 and count_over_face(with_tie(fringed, 25, -65)) == 0
+  hair = Hair.grow(with_tie(fringed, 25, -65))
   band = hair.bundles[0].top
   expect band.center == Spot { x: 25, y: -65 } and hair.tied_count() == 331
   for i, path in hair.pose(Forces { charge: 3.0 }) {
@@ -34,15 +29,15 @@ test "a tie above a fringe leaves the face clear, and holds its hair through thr
 }
 
 test "a braid on Bob's forehead, and a tie on Long's, leave the face clear" {
-  style = each(tied(Idea.bob.style(:tan), 25, -70, kind: :braid), tied(long, 0, -55))
+  style = each(with_tie(bob, 25, -70, kind: :braid), with_tie(long, 0, -55))
   expect count_over_face(style) == 0
 }
 
 test "a tail that's clear, a tie near an eye, and hair drawn over the face are left as they lie" {
-  expect fingerprint(tied(long, 0, -100)) == 2361202773
-  expect fingerprint(tied(long, 50, 0)) == 3650607594
+  expect fingerprint(with_tie(long, 0, -100)) == 2361202773
+  expect fingerprint(with_tie(long, 50, 0)) == 3650607594
   over_face = Style { locks: [Lock.through([(20, -70), (20, 200)])] }
-  expect fingerprint(tied(over_face, 20, -70)) == 1489662128
+  expect fingerprint(with_tie(over_face, 20, -70)) == 1489662128
 }
 
 // A style with no ties: ready-made, scribbled, or with a lock that skirts an eye and the chin.
@@ -96,30 +91,30 @@ fn sharpest_turn(path: [Point]) -> F64 {
 
 fn mean_tail_length(style: Style) -> F64 {
   held = Hair.grow(style).strands.filter(strand => strand.bundle == 0)
-  held.sum(strand => path_length(strand.path[14..])) / F64(held.size)
+  held.sum(strand => path_length(strand.path[top_band_step..])) / F64(held.size)
 }
 
 // The lengths are those of the same tails when they lay over the face.
 test "a brushed tail's strands are about as long as they were" {
   (style, before) = each(
-    (tied(fringed, 25, -65), 116.7),
-    (tied(Idea.bob.style(:tan), 25, -70, kind: :braid), 90.6),
-    (tied(long, 0, -55), 333.9),
+    (with_tie(fringed, 25, -65), 116.7),
+    (with_tie(bob, 25, -70, kind: :braid), 90.6),
+    (with_tie(long, 0, -55), 333.9),
   )
   expect mean_tail_length(style).is_near(before, before / 10.0)
 }
 
 test "a brushed tail hangs on its tie's side, in one smooth piece that stays out from the chin" {
   set_time_limit(120s)
-  (base, y) = (each(long, fringed, Idea.bob.style(:tan)), each(-50, -65, -80))
+  (base, y) = (each(long, fringed, bob), each(-50, -65, -80))
   for x in [-50, -25, 0, 25, 50] {
-    hair = Hair.grow(tied(base, x, y))
+    hair = Hair.grow(with_tie(base, x, y))
     bundle = hair.bundles[0]
     if bundle.lie != :brushed { continue }
     side = bundle.spine[20].x.sign()
     expect F64(x) * side >= 0.0 and sharpest_turn(bundle.spine) < 15.0
     for strand in hair.strands.filter(it => it.bundle == 0) {
-      tail = strand.path[14..]
+      tail = strand.path[top_band_step..]
       expect sharpest_turn(tail) < 45.0 and tail.all(at => at.y < 12.0 or at.x * side > 50.0)
       expect tail.all(at => distance_to(bundle.spine, at) < 3.5 * F64(bundle.top.radius))
     }
@@ -128,7 +123,7 @@ test "a brushed tail hangs on its tie's side, in one smooth piece that stays out
 
 test "a tail is brushed even if other hair was drawn over the face" {
   over_eye = Lock.through([(-75, -45), (-30, 20)])
-  hair = Hair.grow(tied(Style { ..fringed, locks: fringed.locks + [over_eye] }, 45, -60))
+  hair = Hair.grow(with_tie(Style { ..fringed, locks: fringed.locks + [over_eye] }, 45, -60))
   expect not has_clear_face(hair) and hair.bundles[0].lie == :brushed
   expect not hair.strands.any(strand => strand.bundle == 0 and is_over_face(strand.path))
 }
@@ -136,10 +131,10 @@ test "a tail is brushed even if other hair was drawn over the face" {
 test "hair that a tie would pull across the face on its way there goes smoothly round it" {
   (seed, x, y) = each((134, -78, 110), (962, -64, 128), (2669, -61, 89))
   style = untied(u16(seed))
-  (loose, hair) = (Hair.grow(style), Hair.grow(tied(style, x, y)))
+  (loose, hair) = (Hair.grow(style), Hair.grow(with_tie(style, x, y)))
   expect has_clear_face(loose) and has_clear_face(hair) and hair.bundles[0].lie == :clear
   expect hair.strands.all(
-    strand => strand.bundle is none or sharpest_turn(strand.path[..=14]) < 90.0
+    strand => strand.bundle is none or sharpest_turn(strand.path[..=top_band_step]) < 90.0
   )
 }
 
@@ -159,7 +154,7 @@ test "a tie above a fringe leaves the face clear on the stage and in the portrai
   expect bare.all(((x, y)) => color_at(tab, x, y) == tan_skin)
   for _ in 0..3 { ride(tab) }
   touch_the_railing(tab)
-  shown = Portrait { style: tied(fringed, 25, -65), trips: 3 }
+  shown = Portrait { style: with_tie(fringed, 25, -65), trips: 3 }
   places = bare.map(((x, y)) => point(F64(x), F64(y)))
   expect in_before_print(tab, shown, places).all(color => color == tan_skin)
 }

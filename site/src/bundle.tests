@@ -2,34 +2,37 @@ import ./geometry { polar }
 import ./guide { Guide }
 import ./hair { Hair }
 import ./ideas { Idea }
-import ./samples { features, is_over_face, left_lock, left_tie, right_braid, right_lock, scribbles }
+import ./samples {
+  features, half_head_band, is_over_face, left_lock, left_tie, right_braid, right_lock, scribbles,
+  top_band_step,
+}
 import ./scalp { Quirks, roots }
 import ./strand { Cut }
 import ./style { Style, length_left }
 
-fn tied(ties: [Tie]) -> Hair { Hair.grow(Style { locks: [left_lock, right_lock], ties }) }
+fn parted_hair(ties: [Tie]) -> Hair { Hair.grow(Style { locks: [left_lock, right_lock], ties }) }
 
 test "a tie gathers the hair on its own side, and leaves the rest as it was" {
-  (loose, hair) = (tied([]), tied([left_tie]))
+  (loose, hair) = (parted_hair([]), parted_hair([left_tie]))
   expect hair.strands.size == 600 and hair.tied_count() == 300
   for i, strand in hair.strands {
     if strand.path[0].x > 0.0 {
       expect strand == loose.strands[i]
     } else {
-      expect distance_to(strand.path, point(-118.0, 30.0)) <= 14.0
+      expect distance_to(strand.path, point(-118.0, 30.0)) <= half_head_band
     }
   }
 }
 
 test "a tie in the air, or on hair that's already tied, makes no bundle" {
-  expect tied([Tie { at: Spot { x: 300, y: 0 }, kind: :braid }]).bundles.is_empty()
-  expect tied([left_tie, left_tie]).bundles.size == 1
+  expect parted_hair([Tie { at: Spot { x: 300, y: 0 }, kind: :braid }]).bundles.is_empty()
+  expect parted_hair([left_tie, left_tie]).bundles.size == 1
 }
 
 test "of two ties on the same hair, the earlier one gets it" {
   lower = Tie { at: Spot { x: -118, y: 60 }, kind: :braid }
-  expect tied([left_tie, lower]).bundles.map(it => it.tie()) == [left_tie]
-  expect tied([lower, left_tie]).bundles.map(it => it.tie()) == [lower]
+  expect parted_hair([left_tie, lower]).bundles.map(it => it.tie()) == [left_tie]
+  expect parted_hair([lower, left_tie]).bundles.map(it => it.tie()) == [lower]
 }
 
 // A loose strand that hangs straight down from (x, 0), with a point at each whole number.
@@ -47,28 +50,28 @@ test "a tie catches hair that passes within 52 of it, and goes on for 14 more" {
 
 test "a tie needs 20 strands, not counting those out of its reach" {
   far = List.filled(30, hanging(60.0, 200))
-  patches = tied([]).patches
+  patches = parted_hair([]).patches
   expect Bundle.plan(tie_at_100, far + List.filled(19, hanging(0.0, 200)), patches) is none
   expect Bundle.plan(tie_at_100, far + List.filled(20, hanging(0.0, 200)), patches) is not none
 }
 
 test "a braid has three plaits that cross its middle, and a second band near its tip" {
-  hair = tied([right_braid])
+  hair = parted_hair([right_braid])
   braid = hair.bundles[0]
   expect 110 < braid.end.center.y < 150
   for plait in 0..3 {
     strand = hair.strands.first_where(it => it.bundle == 0 and plait_of(it) == plait)
       else panic("an empty plait")
     offsets = List.filled_by(
-      braid.end.step - lead_steps,
-      i => strand.path[lead_steps + i].x - braid.spine[i].x,
+      braid.end.step - top_band_step,
+      i => strand.path[top_band_step + i].x - braid.spine[i].x,
     )
     expect offsets.any(x => x < 0.0) and offsets.any(x => x > 0.0)
   }
 }
 
 test "the curves pass through the bands by themselves, so no strand has a kink" {
-  loose = tied([])
+  loose = parted_hair([])
   for tie in [left_tie, right_braid] {
     planned = Bundle.plan(tie, loose.strands, loose.patches) else panic("nothing was caught")
     expect loose.strands.all(strand => planned.holds(planned.route(strand)))
@@ -86,8 +89,8 @@ fn expect_no_kinks(style: Style) -> Size {
 
     // On its way in, it swerves hardly more than it did when it was loose.
     own = loose.strands[i].path
-    lead = resample(own[..=nearest(own, bundle.top.center.to_point())], 14)
-    for step in 2..=14 { expect swerve(strand.path, step) <= swerve(lead, step) + 1.0 }
+    lead = resample(own[..=nearest(own, bundle.top.center.to_point())], top_band_step)
+    for step in 2..=top_band_step { expect swerve(strand.path, step) <= swerve(lead, step) + 1.0 }
 
     // It keeps to its own lane in both bands. A step away, it's still within a band's width of the
     // spine, which a braid's short tuft comes close to.
@@ -95,8 +98,9 @@ fn expect_no_kinks(style: Style) -> Size {
     for band in [bundle.top, bundle.end] {
       across = band.direction.perpendicular() * lane * F64(band.radius)
       expect distance(strand.path[band.step], band.center.to_point() + across) < 1e-6
-      for step in [band.step - 1, band.step + 1].filter(it => it >= 14) {
-        expect distance(strand.path[step], bundle.spine[step - 14]) <= 2.0 * F64(band.radius)
+      for step in [band.step - 1, band.step + 1].filter(it => it >= top_band_step) {
+        expect distance(strand.path[step], bundle.spine[step - top_band_step])
+          <= 2.0 * F64(band.radius)
       }
     }
   }
@@ -187,8 +191,9 @@ test "any tail that's brushed starts at its tie, and keeps its length to within 
   drawn = resample(Guide(scribbles(seed).locks[0]).path, 20)
   tie = Tie { at: Spot { x: Int(seed % 81) - 40, y: -50 }, kind }
   tail = drawn.map(at => at - drawn[0] + tie.at.to_point())
-  bundle = Bundle.off_face(tail, tie, 14, extremes())
+  radius: Radius = 14
+  bundle = Bundle.off_face(tail, tie, radius, extremes())
   if bundle.lie != :brushed { return }
-  before = path_length(Bundle.along(tail, tie, 14, :clear).spine)
+  before = path_length(Bundle.along(tail, tie, radius, :clear).spine)
   expect bundle.spine[0] == tail[0] and path_length(bundle.spine).is_near(before, before / 10.0)
 }

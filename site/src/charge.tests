@@ -1,7 +1,7 @@
 import ./geometry { distance, distance_to, path_length, point }
 import ./hair { Hair }
 import ./ideas { Idea }
-import ./samples { left_lock, left_tie, right_braid, right_lock }
+import ./samples { half_head_band, left_lock, left_tie, right_braid, right_lock, top_band_step }
 import ./style { Style }
 
 // The average distance between the tips of strands that are next to each other in the list.
@@ -35,7 +35,7 @@ test "static and wind never stretch a strand" {
 test "a million trips don't pull a strand out of a tie, or unpick a braid" {
   hair = Hair.grow(Style { locks: [left_lock, right_lock], ties: [left_tie, right_braid] })
   for i, path in hair.pose(Forces { charge: 1e6 }) {
-    expect distance(path[14], point(path[0].x.sign() * 118.0, 30.0)) <= 14.0
+    expect distance(path[top_band_step], point(path[0].x.sign() * 118.0, 30.0)) <= half_head_band
     expect path.last() != hair.strands[i].path.last()
     if path[0].x > 0.0 { expect path[..26] == hair.strands[i].path[..26] }
   }

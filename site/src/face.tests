@@ -3,12 +3,11 @@ import random
 import test_tabs
 import ./geometry { bearing, polar }
 import ./hair { Hair }
-import ./ideas { Idea }
 import ./playing {
   color_at, draw, in_before_print, is_blue, open_page, ride, saved_style, tally, touch_the_railing,
 }
 import ./portrait { Portrait }
-import ./samples { count_over_face, cut, line_of, scribbles, tip_of }
+import ./samples { braids, count_over_face, cut, line_of, scribbles, tip_of }
 import ./scalp { roots }
 import ./style { Lock, Spot, Style }
 import ./tools { remove_at, without_empty_ties }
@@ -40,7 +39,7 @@ test "a fringe and one long lock leave the face clear" {
 }
 
 test "taking one side's lock out of Braids leaves the face clear" {
-  style = without_empty_ties(remove_at(Idea.braids.style(:tan), point(72.0, -85.0)))
+  style = without_empty_ties(remove_at(braids, point(72.0, -85.0)))
   expect style.locks.size == 2 and style.ties.map(tie => tie.at) == [Spot { x: -116, y: 36 }]
   expect count_over_face(style) == 0 and count_on_cheek(style, 1) == 0
 }

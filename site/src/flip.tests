@@ -5,16 +5,17 @@ import ./geometry { Point, distance, first_crossing, path_length, point, polar }
 import ./hair { Hair }
 import ./haircut { clippings_of, cut_along }
 import ./ideas { Idea }
-import ./samples { count_over_face, cut, is_start_of, line_of, scribbles, spike, tip_of }
+import ./samples {
+  blue_streak, count_over_face, cut, is_start_of, line_of, long, scribbles, side_parting, spike,
+  tip_of,
+}
 import ./strand { Strand }
 import ./style { Dye, Lock, Mistake, Spot, Style }
 import ./tools { Tool, add_tie, remove_at, without_empty_ties }
 
-const long = Idea.long.style(:tan)
-
 fn opposite(at: Point) -> Point { point(-at.x, at.y) }
 
-// Where a place in the hair is seen. flipping.tests checks that the page paints it there.
+// Where a place in the hair is seen. flip_page.tests checks that the page paints it there.
 fn seen_at(style: Style, at: Point) -> Point {
   if style.is_flipped { opposite(at) } else { at }
 }
@@ -36,19 +37,13 @@ fn count_sides(style: Style, dye: Dye) -> (Size, Size) {
 }
 
 test "a side parting changes sides, and flipping again brings back every strand" {
-  parted = Style {
-    locks: [
-      Lock.through([(-45, -82), (-95, -50), (-115, 40), (-115, 150)], dye: :ginger),
-      Lock.through([(-35, -88), (40, -95), (105, -40), (120, 150)], dye: :blue),
-    ],
-  }
-
-  flipped = parted.flipped()
-  expect count_sides(parted, :ginger) == (178, 0) and count_sides(flipped, :ginger) == (0, 178)
+  flipped = side_parting.flipped()
+  expect count_sides(side_parting, :ginger) == (178, 0)
+    and count_sides(flipped, :ginger) == (0, 178)
   hair = Hair.grow(flipped)
   expect not hair.parting.is_empty() and hair.parting.all(at => seen_at(flipped, at).x > 0.0)
   expect hair.guides.size == 2 and hair.strands.size == 600 and count_over_face(flipped) == 0
-  expect seen_strands(flipped.flipped()) == seen_strands(parted)
+  expect seen_strands(flipped.flipped()) == seen_strands(side_parting)
 }
 
 test "a braid changes sides with all of its strands, and the other side hangs loose" {
@@ -61,8 +56,7 @@ test "a braid changes sides with all of its strands, and the other side hangs lo
 }
 
 test "a lock is drawn, and a braid removed, where they're seen" {
-  blue = Lock.through([(30, -95), (90, -75), (125, -10), (135, 200)], dye: :blue)
-  style = add_tie(long, point(122.0, 0.0), :braid).flipped().with_lock(blue)
+  style = add_tie(long, point(122.0, 0.0), :braid).flipped().with_lock(blue_streak)
   (left, right) = count_sides(style, :blue)
   expect left == 0 and right > 100
   expect remove_at(style, point(-122.0, 0.0)) == Style { ..style, ties: [] }

@@ -1,7 +1,7 @@
 import ./geometry { bearing, distance, distance_to, nearest, point, polar }
-import ./ideas { Idea }
 import ./samples {
-  has_clear_face, left_arch, left_lock, right_arch, right_lock, scribbles, spike, tip_of,
+  has_clear_face, left_arch, left_lock, long, right_arch, right_lock, scribbles, spike, tip_of,
+  with_tie,
 }
 import ./style { Dye, Lock, Spot, TieKind }
 
@@ -24,8 +24,8 @@ test "locks that sweep apart make a parting, which no strand or color crosses" {
 
 test "strands between a short spike and a long one blend their lengths and colors" {
   short = Lock.through([(-40, -75), (-64, -120)], dye: :pink)
-  long = Lock.through([(40, -75), (160, -300)], dye: :blue)
-  hair = Hair.grow(Style { locks: [short, long] })
+  tall = Lock.through([(40, -75), (160, -300)], dye: :blue)
+  hair = Hair.grow(Style { locks: [short, tall] })
   between = hair.strands.filter(strand => strand.path[0].x.abs() < 5.0)
   expect hair.parting.is_empty()
   expect between.all(strand => strand.guides.size == 2 and 80.0 < path_length(strand.path) < 210.0)
@@ -186,16 +186,15 @@ fn Arch.falling_right(self, from: Int) -> Lock {
   )
 }
 
-fn mirrored(lock: Lock) -> Lock {
-  Lock { spots: lock.spots.map(spot => Spot { ..spot, x: -spot.x }), dye: :pink }
-}
+// The same lock on the other side of the head, in a color that tells the two apart.
+fn pink_twin(lock: Lock) -> Lock { Lock { ..lock.mirrored(), dye: :pink } }
 
 test "any locks that fall to opposite sides are parted, and leave the face clear" (
   left: Arch,
   right: Arch,
 ) {
   set_time_limit(120s)
-  locks = [mirrored(left.falling_right(left.start)), right.falling_right(right.start)]
+  locks = [pink_twin(left.falling_right(left.start)), right.falling_right(right.start)]
   hair = Hair.grow(Style { locks })
   expect not hair.parting.is_empty()
   for strand in hair.strands {
@@ -228,7 +227,7 @@ test "each side of the head follows its own lock, wherever on the crown they sta
   right_start: Crown,
 ) {
   set_time_limit(120s)
-  locks = [mirrored(left.falling_right_from(left_start)), right.falling_right_from(right_start)]
+  locks = [pink_twin(left.falling_right_from(left_start)), right.falling_right_from(right_start)]
   hair = Hair.grow(Style { locks })
   sides = hair.strands.filter(strand => strand.path[0].x.abs() > 50.0)
   expect sides.count(strand => (tip_of(strand).x < 0.0) != (strand.path[0].x < 0.0)) == 0
@@ -236,8 +235,7 @@ test "each side of the head follows its own lock, wherever on the crown they sta
 }
 
 test "a tie on the parting sends its tail down one side, and not over the face" {
-  tie = Tie { at: Spot { x: 0, y: -100 }, kind: each(TieKind.ponytail, TieKind.braid) }
-  hair = Hair.grow(Style { ..Idea.long.style(:tan), ties: [tie] })
+  hair = Hair.grow(with_tie(long, 0, -100, kind: each(TieKind.ponytail, TieKind.braid)))
   expect hair.strands.any(it => it.bundle == 0 and it.guides == [0])
   expect hair.strands.any(it => it.bundle == 0 and it.guides == [1])
   expect has_clear_face(hair)
@@ -246,7 +244,7 @@ test "a tie on the parting sends its tail down one side, and not over the face" 
 test "a tie between locks that stick out both ways doesn't shrink them to a stub" {
   right = Lock.through([(4, -95), (100, -110), (280, -110)])
   tie = Tie { at: Spot { x: 0, y: -100 }, kind: :ponytail }
-  hair = Hair.grow(Style { locks: [mirrored(right), right], ties: [tie] })
+  hair = Hair.grow(Style { locks: [pink_twin(right), right], ties: [tie] })
   expect path_length(hair.bundles[0].spine) > 200.0
 }
 
@@ -257,7 +255,7 @@ test "a tie on any parting has a tail that falls to a side, no shorter than all 
   kind: TieKind,
 ) {
   set_time_limit(120s)
-  locks = [mirrored(left.falling_right(left.start)), right.falling_right(right.start)]
+  locks = [pink_twin(left.falling_right(left.start)), right.falling_right(right.start)]
   tie = Tie { at: Spot { x: at.x, y: at.y }, kind }
   spine = Hair.grow(Style { locks, ties: [tie] }).bundles[0].spine
   expect spine[spine.size - 1].x.abs() >= 50.0
@@ -277,7 +275,7 @@ test "a tie that catches both sides of a parting goes the way of the side that i
 
 test "locks drawn straight down from the temples leave the face clear" {
   right = Lock.through([(80, -50), (80, each(58, 200))])
-  expect has_clear_face(Hair.grow(Style { locks: [mirrored(right), right] }))
+  expect has_clear_face(Hair.grow(Style { locks: [pink_twin(right), right] }))
 }
 
 // A lock that's drawn down from the scalp, and may bend at the height of the eyes.
@@ -290,7 +288,7 @@ fn Hanging.lock(self) -> Lock {
   // The last 100 roots are the ones beside the right temple.
   start = Spot.near(roots[599 - Int(@root % 100)].at)
   lock = Lock.through([(start.x, start.y), (@bend, 10), (@end, @tip)])
-  if @is_left { mirrored(lock) } else { lock }
+  if @is_left { pink_twin(lock) } else { lock }
 }
 
 test "any locks that hang beside the face leave it clear" (drawn: Hangings) {
@@ -307,7 +305,7 @@ test "hair that's combed to one ear goes over the crown, and not under the chin"
 
 test "a short lock from an ear to the cheek leaves the face clear" {
   right = Lock.through(each([(102, 15), (92, 39)], [(116, 22), (71, 49)]))
-  expect has_clear_face(Hair.grow(Style { locks: each([right], [mirrored(right), right]) }))
+  expect has_clear_face(Hair.grow(Style { locks: each([right], [pink_twin(right), right]) }))
 }
 
 fn stays_off_face(lock: Lock) -> Bool {

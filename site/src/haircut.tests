@@ -1,16 +1,11 @@
 import json
 import ./charge { Forces }
 import ./geometry { distance, point }
-import ./ideas { Idea }
 import ./samples {
-  count_over_face, cut, is_start_of, lengths_of, line_of, scribbles, spike, tip_of,
+  blue_streak, braids, count_over_face, cut, is_start_of, least_past_band, lengths_of, line_of,
+  long, pigtails, scribbles, spike, tip_of, top_band_step,
 }
 import ./tools { add_tie, remove_at, without_empty_ties }
-
-const long = Idea.long.style(:tan)
-const pigtails = Idea.pigtails.style(:tan)
-const braids = Idea.braids.style(:tan)
-const blue_lock = Lock.through([(30, -95), (90, -75), (125, -10), (135, 200)], dye: :blue)
 
 fn count_shortened(before: Style, after: Style) -> Size {
   (was, now) = (lengths_of(before), lengths_of(after))
@@ -66,7 +61,7 @@ test "a lock over the face can be cut to a fringe" {
 
 test "a new lock grows as it was drawn, and the cut applies again once it's removed" {
   bobbed = cut(long, [(-200, 100), (200, 100)])
-  style = bobbed.with_lock(blue_lock)
+  style = bobbed.with_lock(blue_streak)
   (left, hair) = (lengths_of(bobbed), Hair.grow(style))
   expect hair.strands.count(strand => tip_of(strand).y > 150.0) == 226
   for i, strand in hair.strands {
@@ -84,7 +79,7 @@ test "a new lock grows as it was drawn, and the cut applies again once it's remo
 test "a later cut shortens a new lock, and each cut holds once that lock is removed" {
   bobbed = cut(long, [(-200, 100), (200, 100)])
   y = each(50, 140)
-  style = cut(bobbed.with_lock(blue_lock), [(40, y), (200, y)])
+  style = cut(bobbed.with_lock(blue_streak), [(40, y), (200, y)])
   expect Hair.grow(style).strands.all(it => it.guides[0] != 2 or tip_of(it).y < F64(y) + 0.01)
   (first, second) = (lengths_of(bobbed), lengths_of(style))
   for i, length in lengths_of(Style { ..style, locks: style.locks[..2] }) {
@@ -160,7 +155,9 @@ test "a tie leaves loose the hair that's too short for it, and isn't made if too
   expect 20 < hair.tied_count() < 280
   for i, strand in hair.strands {
     if strand.bundle is none { expect strand == loose.strands[i] }
-    if strand.bundle == 0 { expect path_length(strand.path[14..]) >= 14.0 }
+    if strand.bundle == 0 {
+      expect path_length(strand.path[top_band_step..]) >= least_past_band
+    }
   }
 
   cropped = cut(long, [(40, 25), (200, 25)])
@@ -199,8 +196,9 @@ test "a tie holds the strands that are cut 14 or more past it, and lets the othe
   hair = Hair.grow(cut_along(pigtails, line))
   expect 320 < hair.tied_count() < 580 and hair.bundles[1].top == was.bundles[1].top
   for i in 300..600 {
-    past = first_crossing(was.strands[i].path[14..], line) else panic("a strand was missed")
-    expect (hair.strands[i].bundle == 1) == (past >= 13.99)
+    past =
+      first_crossing(was.strands[i].path[top_band_step..], line) else panic("a strand was missed")
+    expect (hair.strands[i].bundle == 1) == (past >= least_past_band - 0.01)
   }
 }
 

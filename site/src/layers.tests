@@ -6,7 +6,7 @@ import ./hair { Hair }
 import ./ideas { Idea }
 import ./playing { in_before_print, is_blue, is_pink, open_with, pixel, tan_skin, yellow_band }
 import ./portrait { Portrait }
-import ./samples { scribbles, spike }
+import ./samples { blue_streak, long, pigtails, scribbles, spike, top_band_step, with_tie }
 import ./style { Dye, Lock, Spot, Style, Tie, TieKind }
 
 fn parted(tie: Tie) -> Style {
@@ -107,7 +107,6 @@ test "a color that's a third of a braid has a plait of its own" (seed: u16) {
 test "a lock's lent hair can be seen, beside other hair, on top of it or in its tie"
     with test_tabs {
   set_time_limit(120s)
-  (long, pigtails) = (Idea.long.style(:tan), Idea.pigtails.style(:tan))
   (base, lock) = each(
     (long, Lock.through([(20, -112), (90, -100), (140, -40), (165, 120)])),
     (long, long.locks[1]),
@@ -122,9 +121,8 @@ test "a lock's lent hair can be seen, beside other hair, on top of it or in its 
 test "a blue streak on Long shows from its start to its tip, on either side, flipped or not"
     with test_tabs {
   set_time_limit(120s)
-  streak = Lock.through([(30, -95), (90, -75), (125, -10), (135, 200)], dye: :blue)
-  drawn = each(streak, streak.mirrored())
-  tab = open_with(Style { ..Idea.long.style(:tan), is_flipped: each(false, true) }.with_lock(drawn))
+  drawn = each(blue_streak, blue_streak.mirrored())
+  tab = open_with(Style { ..long, is_flipped: each(false, true) }.with_lock(drawn))
   for stretch in dotted_line(drawn)[..30].chunks(6) {
     // These are beside the dotted line, which is white.
     places = stretch.flat_map(at => [at + point(-3.0, 3.0), at + point(3.0, 3.0)])
@@ -156,8 +154,7 @@ test "any lock that's drawn over loose hair shows all the way along, on either s
 }
 
 test "no stripe of scalp crosses a band on Long's parting" with test_tabs {
-  tie = Tie { at: Spot { x: 0, y: -55 }, kind: :ponytail }
-  tab = open_with(Style { ..Idea.long.style(:tan), ties: [tie] })
+  tab = open_with(with_tie(long, 0, -55))
   colors = on_stage(tab, [-55.0, -58.0, -60.0, -69.0].map(y => point(0.0, y)))
   expect colors.all(color => color == yellow_band)
 }
@@ -184,7 +181,9 @@ test "every band is on top of the partings and of other ties' hair" with test_ta
 
 // The places on a parting's line that have at least this many strands of a tail or a plait on them.
 fn parting_under_tail(hair: Hair, fewest: Int) -> List<Point> {
-  tails = hair.strands.filter(it => it.bundle is not none).map(it => resample(it.path[14..], 400))
+  tails = hair.strands
+    .filter(it => it.bundle is not none)
+    .map(it => resample(it.path[top_band_step..], 400))
   hair.parting.filter(at => tails.count(tail => distance_to(tail, at) < 1.5) >= fewest)
 }
 

@@ -1,12 +1,10 @@
 import ./geometry { distance_to, point, polar }
 import ./hair { Hair }
-import ./ideas { Idea }
-import ./samples { fingerprint, has_clear_face, left_lock, right_lock, tip_of }
+import ./samples { fingerprint, has_clear_face, left_lock, long, right_lock, tip_of }
 import ./strand { Survey }
 import ./style { Dye, Lock, Spot, Style }
 import ./tools { remove_at }
 
-const long = Idea.long.style(:tan)
 const top_spike = Lock.through([(0, -100), (0, -200)], dye: :blue)
 
 // The locks whose own this strand is: it has their color, and blends none that's nearer.

@@ -1,10 +1,10 @@
 import random
 import test_tabs { css }
-import ./ideas { Idea }
 import ./playing {
   color_at, draw, is_blue, is_pink, left_stroke, move_to, open_page, pixel, right_stroke,
   saved_style, tally, yellow_band,
 }
+import ./samples { long }
 import ./style { Spot }
 
 with test_tabs
@@ -158,7 +158,7 @@ test "after a long rub, Remove, Tie and Braid act where the pointer is let go" {
   tab.click(label)
   draw(tab, [(120, 0), (120, 150), (-120, 150), (-120, 0), (-120, 150), (120, 150), (120, 0)])
   if label == "Remove" {
-    expect saved_style(tab).locks == Idea.long.style(:tan).locks[..1]
+    expect saved_style(tab).locks == long.locks[..1]
   } else {
     expect saved_style(tab).ties.map(tie => tie.at) == [Spot { x: 120, y: 0 }]
     expect color_at(tab, 120, 0) == yellow_band

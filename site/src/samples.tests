@@ -1,15 +1,33 @@
-// Locks, ties and measures that the tests share. The first two locks mirror each other, and part
-// down the middle.
+// Styles, locks, ties and measures that the tests share. playing.tests has the steps for a page.
 import random
 import ./geometry { Point, distance, path_length, point, polar }
 import ./hair { Hair }
 import ./haircut { cut_along }
+import ./ideas { Idea }
 import ./scalp { roots }
 import ./strand { Strand }
-import ./style { Dye, Lock, Spot, Style, Tie, TieKind }
+import ./style { Coordinate, Dye, Lock, Spot, Style, Tie, TieKind }
 
+pub const long = Idea.long.style(:tan)
+pub const bob = Idea.bob.style(:tan)
+pub const spikes = Idea.spikes.style(:tan)
+pub const pigtails = Idea.pigtails.style(:tan)
+pub const braids = Idea.braids.style(:tan)
+
+pub const side_parting = Style {
+  locks: [
+    Lock.through([(-45, -82), (-95, -50), (-115, 40), (-115, 150)], dye: :ginger),
+    Lock.through([(-35, -88), (40, -95), (105, -40), (120, 150)], dye: :blue),
+  ],
+}
+
+// These two mirror each other, and part down the middle.
 pub const left_lock = Lock.through([(-4, -95), (-70, -85), (-112, -20), (-120, 180)], dye: :pink)
 pub const right_lock = Lock.through([(4, -95), (70, -85), (112, -20), (120, 180)], dye: :blue)
+
+// This lies over the right side of Long.
+pub const blue_streak = Lock.through([(30, -95), (90, -75), (125, -10), (135, 200)], dye: :blue)
+
 pub const spike = Lock.through([(0, -90), (0, -200)], dye: :green)
 
 pub const left_arch =
@@ -20,6 +38,23 @@ pub const right_arch =
 
 pub const left_tie = Tie { at: Spot { x: -118, y: 30 }, kind: :ponytail }
 pub const right_braid = Tie { at: Spot { x: 118, y: 30 }, kind: :braid }
+
+// The number of a tied strand's point that's in its top band.
+pub const top_band_step = 14
+
+// How far a strand has to go on past a tie's last band to be held.
+pub const least_past_band = 14.0
+
+// The radius of a band round half of the hair.
+pub const half_head_band = 14.0
+
+// Hair that comes this close to a feature is over the face.
+const face_margin = 14.0
+
+// Unlike the Tie tool, this keeps a tie that has no hair in it.
+pub fn with_tie(style: Style, x: Coordinate, y: Coordinate, kind: TieKind = :ponytail) -> Style {
+  Style { ..style, ties: style.ties + [Tie { at: Spot { x, y }, kind }] }
+}
 
 // A child's scribbles: a few crooked locks from anywhere on the scalp, with ties dotted along them.
 pub fn scribbles(seed: u16) -> Style {
@@ -91,7 +126,9 @@ pub const features = [
 
 pub fn is_over_face(path: [Point]) -> Bool {
   for i in 1..path.size {
-    if features.any(it => distance_to_stretch(path[i - 1], path[i], it) <= 14.0) { return true }
+    if features.any(it => distance_to_stretch(path[i - 1], path[i], it) <= face_margin) {
+      return true
+    }
   }
 
   false

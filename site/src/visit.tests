@@ -6,7 +6,9 @@ import ./geometry { Point, distance, first_crossing, path_length, polar }
 import ./hair { Hair }
 import ./haircut { cut_along }
 import ./ideas { Idea }
-import ./samples { count_over_face, features, is_over_face, is_start_of, scribbles }
+import ./samples {
+  count_over_face, features, is_over_face, is_start_of, least_past_band, scribbles, top_band_step,
+}
 import ./strand { Survey }
 import ./style { Mistake, Style, TieKind }
 import ./tools { add_tie, remove_at, without_empty_ties }
@@ -34,8 +36,11 @@ fn Visit.expect_rules_kept(self) {
 
     bundle = hair.bundles[strand.bundle else continue]
     expect bundle.holds(path)
-    if strand.cut is not none { expect path_length(path[bundle.end.step..]) >= 13.999 }
-    if bundle.lie != :on_purpose { expect not is_over_face(strand.path[14..]) }
+    if strand.cut is not none {
+      expect path_length(path[bundle.end.step..]) >= least_past_band - 0.001
+    }
+
+    if bundle.lie != :on_purpose { expect not is_over_face(strand.path[top_band_step..]) }
   }
 }
 
@@ -62,7 +67,7 @@ fn Visit.cut(edit self, line: [Point]) {
 
     if try crossing > path_length(before.path) - 0.01 { return none }
     expect path_length(after.path) <= try crossing + 0.011
-    if before.bundle is some(number) and try crossing < path_length(before.path[..=14]) {
+    if before.bundle is some(number) and try crossing < path_length(before.path[..=top_band_step]) {
       expect after.bundle is none
     }
 
@@ -79,11 +84,11 @@ fn expect_tie_kept(was: Hair, hair: Hair, number: Size, line: [Point]) {
   for root, strand in was.strands {
     if strand.bundle != number { continue }
     crossing = first_crossing(strand.path, line) else 1e9
-    if crossing >= path_length(strand.path[..=bundle.end.step]) + 14.0 {
+    if crossing >= path_length(strand.path[..=bundle.end.step]) + least_past_band {
       expect hair.strands[root].bundle == number
     } else if bundle.kind == :braid {
       is_just_trimmed = false
-      is_far = crossing >= path_length(strand.path[..=14]) + 60.0
+      is_far = crossing >= path_length(strand.path[..=top_band_step]) + 60.0
       if is_far { expect hair.strands[root].bundle == number }
     }
   }

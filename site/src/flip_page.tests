@@ -8,21 +8,13 @@ import ./playing {
   open_with, pixel, ride, saved_style, tally, tan_skin, touch_the_railing, yellow_band,
 }
 import ./portrait { Portrait }
+import ./samples { long, side_parting, spikes }
 import ./style { Dye, Lock, Spot, Style }
 import ./tools { add_tie }
 
 with test_tabs
 
-const long = Idea.long.style(:tan)
-const spikes = Idea.spikes.style(:tan)
 const white = TestColor { r: 255, g: 255, b: 255, a: 255 }
-
-const side_parting = Style {
-  locks: [
-    Lock.through([(-45, -82), (-95, -50), (-115, 40), (-115, 150)], dye: :ginger),
-    Lock.through([(-35, -88), (40, -95), (105, -40), (120, 150)], dye: :blue),
-  ],
-}
 
 fn braided() -> Style { add_tie(long, point(122.0, 0.0), :braid) }
 

@@ -7,7 +7,7 @@ import ./playing {
   saved_style, tally, touch_the_railing,
 }
 import ./portrait { Portrait }
-import ./samples { lengths_of }
+import ./samples { lengths_of, long, pigtails }
 import ./style { Style }
 
 with test_tabs
@@ -61,7 +61,7 @@ test "the line shows while it's dragged, cuts nothing until it's let go, and Esc
   tab.press("escape")
   expect color_at(tab, 180, 100) != white
   tab.pointer_up()
-  expect saved_style(tab) == Idea.long.style(:tan) and tab.count(css(".toast")) == 0
+  expect saved_style(tab) == long and tab.count(css(".toast")) == 0
 }
 
 test "a cut's line can be curved, and longer than any lock" {
@@ -80,7 +80,7 @@ test "a cut that meets no hair says so, and isn't a step of Undo" {
   draw(tab, [(20, -130), (20, -40)])
   expect tab.is_visible("That hair is already as short as it can be.") and saved_style(tab) == shorn
   tab.click("Undo")
-  expect saved_style(tab) == Idea.long.style(:tan)
+  expect saved_style(tab) == long
   tab.click("Redo")
   expect saved_style(tab) == shorn
 }
@@ -91,7 +91,7 @@ test "one Undo brings back both the hair and a tie that was cut off" {
   expect tally(tab) == ["2 locks", "600 strands", "300 tied", "parted"]
   expect saved_style(tab).ties.size == 1
   tab.click("Undo")
-  expect tally(tab)[2] == "600 tied" and saved_style(tab) == Idea.pigtails.style(:tan)
+  expect tally(tab)[2] == "600 tied" and saved_style(tab) == pigtails
 }
 
 test "a ready-made style begins uncut, and so does starting over" {
