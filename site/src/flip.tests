@@ -6,8 +6,8 @@ import ./hair { Hair }
 import ./haircut { clippings_of, cut_along }
 import ./ideas { Idea }
 import ./samples {
-  blue_streak, count_over_face, cut, is_start_of, line_of, long, scribbles, side_parting, spike,
-  tip_of,
+  after_using, blue_streak, count_over_face, cut, is_start_of, line_of, long, scribbles,
+  side_parting, spike, tip_of,
 }
 import ./strand { Strand }
 import ./style { Dye, Lock, Mistake, Spot, Style }
@@ -100,23 +100,6 @@ test "two flips give back the same hair, even if empty ties are dropped on the w
   expect seen_strands(back) == seen_strands(saved) and seen_bands(back) == seen_bands(saved)
 }
 
-// A tap is at the line's start. A tool that's refused changes nothing.
-fn after_using(tool: Tool, style: Style, line: [Point]) -> Style {
-  changed = {
-    match tool {
-      :draw => style.with_lock(Lock { spots: line.map(at => Spot.near(at)), dye: :purple })
-      :cut => cut_along(style, line)
-      :tie => add_tie(style, line[0], :ponytail)
-      :braid => add_tie(style, line[0], :braid)
-      :remove => remove_at(style, line[0])
-    }
-  } catch Mistake(_) {
-    return style
-  }
-
-  without_empty_ties(changed)
-}
-
 fn expect_done_at_pointer(tool: Tool, before: Style, after: Style, line: [Point]) {
   if after.locks.size > before.locks.size {
     start = Hair.grow(after).guides[before.locks.size].path[0]
@@ -143,11 +126,12 @@ test "between flips, the tools work at the pointer and as they would in a mirror
     path = seen_strands(style)[rng.below(600)].path
     at = path[if tool == :draw { 0 } else { rng.below(path.size) }] + polar(rng.float() * 6.3, 9.0)
     line = [at, at + polar(rng.float() * 6.3, 30.0 + rng.float() * 200.0)]
-    changed = after_using(tool, style, line)
+    changed = without_empty_ties(after_using(tool, style, line).style else style)
     if changed.locks.is_empty() { break }
     expect_done_at_pointer(tool, style, changed, line)
     style = changed
-    twin = after_using(tool, twin, if is_mirrored { line.map(opposite) } else { line[..] })
+    twin_line = if is_mirrored { line.map(opposite) } else { line[..] }
+    twin = without_empty_ties(after_using(tool, twin, twin_line).style else twin)
     expect style == Style { ..twin, is_flipped: is_mirrored }
     if rng.chance(0.3) {
       style = style.flipped()

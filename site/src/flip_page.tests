@@ -4,8 +4,9 @@ import ./geometry { point }
 import ./hair { Hair }
 import ./ideas { Idea }
 import ./playing {
-  color_at, draw, in_print, is_blue, is_ginger, is_pink, in_before_print, move_to, open_page,
-  open_with, pixel, ride, saved_style, tally, tan_skin, touch_the_railing, yellow_band,
+  color_at, draw, dye_of, has_falling_ends, in_before_print, in_print, is_blue, is_ginger, is_pink,
+  move_to, on_stage, open_page, open_with, pixel, ride, row_from, saved_style, start_drawing,
+  streak_stroke, tally, tan_skin, touch_the_railing, white, yellow_band,
 }
 import ./portrait { Portrait }
 import ./samples { long, side_parting, spikes }
@@ -13,8 +14,6 @@ import ./style { Dye, Lock, Spot, Style }
 import ./tools { add_tie }
 
 with test_tabs
-
-const white = TestColor { r: 255, g: 255, b: 255, a: 255 }
 
 fn braided() -> Style { add_tie(long, point(122.0, 0.0), :braid) }
 
@@ -86,21 +85,14 @@ test "flipped hair still streams behind on the slide" {
 // Whether any blue shows across the hair at the left shoulder, and at the right.
 fn has_blue(tab: BrowserTab) -> List<Bool> {
   wait(250ms)
-  [-1, 1].map(side => {
-    List
-      .filled_by(17, i => pixel(tab, side * (100 + i * 4), 140))
-      .any(((x, y)) => is_blue(tab.color_at(css("#stage"), x, y)))
-  })
+  [-1, 1].map(side => on_stage(tab, row_from(100, 140, side, 17)).any(is_blue))
 }
 
 test "on a flipped head, a lock grows under the pointer and Remove takes the braid that's seen" {
   set_time_limit(120s)
   tab = open_with(braided().flipped())
   tab.click("Blue hair")
-  for i, (x, y) in [(30, -95), (90, -75), (125, -10), (135, 200)] {
-    move_to(tab, x, y)
-    if i == 0 { tab.pointer_down() }
-  }
+  start_drawing(tab, streak_stroke)
 
   // The line itself is white, and the hair grows round it before it's let go.
   expect color_at(tab, 130, 95) == white and color_at(tab, -130, 95) != white
@@ -119,13 +111,7 @@ test "on a flipped head, Cut cuts at its line, and the ends drop from there" {
   tab.click("Cut")
   draw(tab, [(40, 100), (200, 100)])
   wait(800ms)
-  has_ends = [-1, 1].map(side => {
-    List
-      .filled_by(12, i => pixel(tab, side * (115 + i * 4), 290))
-      .any(((x, y)) => is_ginger(tab.color_at(css("#stage"), x, y)))
-  })
-
-  expect has_ends == [false, true]
+  expect [-1, 1].map(side => has_falling_ends(tab, side)) == [false, true]
   wait(1200ms)
   expect is_ginger(color_at(tab, -128, 150)) and not is_ginger(color_at(tab, 128, 150))
 }
@@ -142,14 +128,6 @@ const rainbow: List<Dye?> = [:pink, :ginger, :blond, :green, :blue]
 
 // A place in each of the five spikes, from left to right.
 const on_spikes = [(-150, -95), (-82, -140), (8, -170), (82, -140), (150, -95)]
-
-fn dye_of(color: TestColor) -> Dye? {
-  if is_pink(color) { return Dye.pink }
-  if is_blue(color) { return Dye.blue }
-  if is_ginger(color) { return Dye.ginger }
-  if color.g > color.b > color.r + 40 { return Dye.green }
-  if color.r > color.g > color.b + 40 { Dye.blond } else { none }
-}
 
 fn spike_colors(tab: BrowserTab) -> List<Dye?> {
   on_spikes[..].map(((x, y)) => dye_of(color_at(tab, x, y)))
@@ -263,11 +241,7 @@ test "a flip shows in another tab, and a lock that's being drawn there stays und
   set_time_limit(120s)
   (first, second) = (open_with(braided()), open_page())
   first.click("Blue hair")
-  for i, (x, y) in [(30, -95), (90, -75), (125, -10), (135, 200)] {
-    move_to(first, x, y)
-    if i == 0 { first.pointer_down() }
-  }
-
+  start_drawing(first, streak_stroke)
   second.click("Flip")
   expect becomes_true(5s, () => bands_shown(first)[0])
   first.pointer_up()

@@ -3,8 +3,8 @@ import test_tabs { BrowserTab, TestColor, becomes_true, css, wait }
 import ./geometry { point, polar }
 import ./ideas { Idea }
 import ./playing {
-  color_at, draw, in_before_print, in_print, is_ginger, move_to, open_page, pixel, ride,
-  saved_style, tally, touch_the_railing,
+  color_at, draw, has_falling_ends, in_before_print, in_print, is_ginger, move_to, open_page, pixel,
+  ride, saved_style, tally, touch_the_railing, white,
 }
 import ./portrait { Portrait }
 import ./samples { lengths_of, long, pigtails }
@@ -13,7 +13,6 @@ import ./style { Style }
 with test_tabs
 
 const right_side = [(40, 100), (200, 100)]
-const white = TestColor { r: 255, g: 255, b: 255, a: 255 }
 
 fn open_to_cut(idea: Str) -> BrowserTab {
   tab = open_page()
@@ -135,13 +134,6 @@ test "two tabs cut the same head at once, and neither loses the other's cut" {
   expect is_long(first) == [false, false] and is_long(second) == [false, false]
 }
 
-// How many of some places below Long's right side have a cut end in front of them.
-fn falling_ends(tab: BrowserTab) -> Size {
-  List
-    .filled_by(12, i => pixel(tab, 115 + i * 4, 290))
-    .count(((x, y)) => { is_ginger(tab.color_at(css("#stage"), x, y)) })
-}
-
 test "the cut ends drop uncounted and are gone in two seconds, or at once with reduced motion" {
   set_time_limit(120s)
   is_reduced = each(false, true)
@@ -149,10 +141,10 @@ test "the cut ends drop uncounted and are gone in two seconds, or at once with r
   tab.set_reduced_motion(is_reduced)
   tab.set_frame_rate(10)
   wait(250ms)
-  expect falling_ends(tab) == 0
+  expect not has_falling_ends(tab, 1)
   draw(tab, right_side)
   wait(800ms)
-  expect (falling_ends(tab) > 0) == not is_reduced and tally(tab)[1] == "600 strands"
+  expect has_falling_ends(tab, 1) == not is_reduced and tally(tab)[1] == "600 strands"
   wait(1200ms)
-  expect falling_ends(tab) == 0 and is_long(tab) == [true, false]
+  expect not has_falling_ends(tab, 1) and is_long(tab) == [true, false]
 }

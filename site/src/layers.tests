@@ -4,7 +4,9 @@ import ./geometry { Point, distance_to, point, resample }
 import ./guide { dotted_line }
 import ./hair { Hair }
 import ./ideas { Idea }
-import ./playing { in_before_print, is_blue, is_pink, open_with, pixel, tan_skin, yellow_band }
+import ./playing {
+  dye_of, in_before_print, is_blue, is_pink, on_stage, open_with, pixel, tan_skin, yellow_band,
+}
 import ./portrait { Portrait }
 import ./samples { blue_streak, long, pigtails, scribbles, spike, top_band_step, with_tie }
 import ./style { Dye, Lock, Spot, Style, Tie, TieKind }
@@ -30,23 +32,9 @@ fn parts_of(hair: Hair) -> List<List<Point>> {
   })
 }
 
-fn on_stage(tab: BrowserTab, places: [Point]) -> List<TestColor> {
-  (origin, unit) = (pixel(tab, 0, 0), pixel(tab, 1, 0).0 - pixel(tab, 0, 0).0)
-  places.map(at => tab.color_at(css("#stage"), origin.0 + at.x * unit, origin.1 + at.y * unit))
-}
-
 // A color shows plainly if it's at a sixth of the places.
 fn shows(colors: [TestColor], dye: Dye) -> Bool {
-  colors.count(color => looks_like(color, dye)) * 6 >= colors.size
-}
-
-fn looks_like(color: TestColor, dye: Dye) -> Bool {
-  match dye {
-    :pink => is_pink(color)
-    :blue => is_blue(color)
-    :green => color.g > color.r + 50 and color.g > color.b + 15
-    else => panic("these tests have no {dye.name} hair")
-  }
+  colors.count(color => dye_of(color) == dye) * 6 >= colors.size
 }
 
 test "a braid or a tie on a pink and blue parting shows both, on the stage and in a portrait"

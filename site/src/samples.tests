@@ -6,7 +6,8 @@ import ./haircut { cut_along }
 import ./ideas { Idea }
 import ./scalp { roots }
 import ./strand { Strand }
-import ./style { Coordinate, Dye, Lock, Spot, Style, Tie, TieKind }
+import ./style { Coordinate, Dye, Lock, Mistake, Spot, Style, Tie, TieKind }
+import ./tools { Tool, add_tie, remove_at }
 
 pub const long = Idea.long.style(:tan)
 pub const bob = Idea.bob.style(:tan)
@@ -100,6 +101,26 @@ pub fn line_of(places: [(Int, Int)]) -> List<Point> {
 }
 
 pub fn cut(style: Style, places: [(Int, Int)]) -> Style { cut_along(style, line_of(places)) }
+
+// The style that a tool makes, or else why it refuses.
+pub data Outcome { style: Style? = none, mistake: Mistake? = none }
+
+// A tap is at the line's start.
+pub fn after_using(tool: Tool, style: Style, line: [Point]) -> Outcome {
+  changed = {
+    match tool {
+      :draw => style.with_lock(Lock { spots: line.map(at => Spot.near(at)), dye: :purple })
+      :cut => cut_along(style, line)
+      :tie => add_tie(style, line[0], :ponytail)
+      :braid => add_tie(style, line[0], :braid)
+      :remove => remove_at(style, line[0])
+    }
+  } catch mistake {
+    return Outcome { mistake }
+  }
+
+  Outcome { style: changed }
+}
 
 pub fn lengths_of(style: Style) -> List<F64> {
   Hair.grow(style).strands.map(strand => path_length(strand.path))

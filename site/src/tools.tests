@@ -1,6 +1,6 @@
 import ./geometry { point, polar }
 import ./ideas { Idea }
-import ./samples { left_lock, left_tie, right_braid, right_lock, scribbles }
+import ./samples { after_using, left_lock, left_tie, right_braid, right_lock, scribbles }
 import ./style { Lock }
 
 const both = Style { locks: [left_lock, right_lock], ties: [left_tie, right_braid] }
@@ -76,20 +76,6 @@ test "a tap changes just one thing, and every tie that's left has hair in it" (
   }
 }
 
-fn after_tap(style: Style, tool: Tool, at: Point) -> (Style?, Mistake?) {
-  changed = {
-    if tool == :remove {
-      remove_at(style, at)
-    } else {
-      add_tie(style, at, if tool == :braid { :braid } else { :ponytail })
-    }
-  } catch mistake {
-    return (none, mistake)
-  }
-
-  (changed, none)
-}
-
 test "ties with no hair in them make no difference to any tap" (seed: u16, tap: Tap, extra: u8) {
   set_time_limit(120s)
   style = without_empty_ties(scribbles(seed))
@@ -97,6 +83,7 @@ test "ties with no hair in them make no difference to any tap" (seed: u16, tap: 
   empties = List.filled(Int(extra) % (9 - style.ties.size), far_off)
   path = Hair.grow(style).strands[tap.strand % 600].path
   at = path[Int(tap.step) % path.size]
-  expect after_tap(Style { ..style, ties: empties + style.ties }, tap.tool, at)
-    == after_tap(style, tap.tool, at)
+  tool = if tap.tool is :draw | :cut { Tool.tie } else { tap.tool }
+  expect after_using(tool, Style { ..style, ties: empties + style.ties }, [at])
+    == after_using(tool, style, [at])
 }
