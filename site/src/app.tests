@@ -1,6 +1,6 @@
 import test_tabs { TestColor, becomes_true, css, wait }
 import ./playing {
-  color_at, draw, is_ginger, left_stroke, move_to, open_page, ride, tally, tan_skin,
+  color_at, draw, is_ginger, left_stroke, move_to, open_page, pixel, ride, tally, tan_skin,
   touch_the_railing,
 }
 
@@ -121,6 +121,25 @@ test "advice doesn't cover the railing's button on a short screen" {
   tab.resize(1366, 650)
   tab.click("Go down the slide")
   expect not tab.bounding_box(css(".toast")).overlaps(tab.bounding_box("Touch the railing"))
+}
+
+test "repeated advice piles up, and takes the taps on what it covers" {
+  tab = open_page()
+  tab.resize(932, 430)
+  for _ in 0..3 { draw(tab, [(-300, -250)]) }
+  expect tab.count(css(".toast")) == 3
+
+  // A fringe can't be drawn up from between the eyes until the advice has gone from there.
+  (stage, pile) = (tab.bounding_box(css("#stage")), tab.bounding_box(css(".toasts")))
+  (x, y) = pixel(tab, 0, 10)
+  tab.point_at(css(".toasts"), stage.x + x - pile.x, stage.y + y - pile.y)
+  tab.pointer_down()
+  move_to(tab, 0, -95)
+  tab.pointer_up()
+  expect tally(tab)[0] == "0 locks"
+  wait(10s)
+  draw(tab, [(0, 10), (0, -95)])
+  expect tally(tab)[0] == "1 lock"
 }
 
 test "a style, a trip and a portrait need only the keyboard" {

@@ -1,5 +1,7 @@
+import json
 import test_tabs { BrowserTab, becomes_true, css, wait }
 import ./playing { is_ginger, open_page, ride, touch_the_railing }
+import ./style { Style }
 
 with test_tabs
 
@@ -93,6 +95,20 @@ test "a new portrait takes the place of one that was opened while the hair settl
   expect tab.attribute(css("#portrait"), "aria-label")
     == "Hair settled before the slide, and standing up after 2 trips down the slide"
   expect hair_across(tab, css("#portrait"), 1) > 0
+}
+
+test "a portrait is of the style as it is once the hair has settled, whichever tab changed it" {
+  set_time_limit(120s)
+  (tab, other) = (open_page(), open_page())
+  tab.click("Long")
+  ride(tab)
+  tab.click("Touch the railing")
+  wait(1s)
+  other.click("Start over")
+  wait(2s)
+  kept = json.decode<Album>(tab.stored(:local, "portraits") else panic("nothing is saved"))
+  expect kept.portraits == [Portrait { style: Style {}, trips: 1 }]
+  expect [0, 1].all(print => hair_across(tab, css("#portrait"), print, down: 0.32) == 0)
 }
 
 // Here only portraits of two trips are ginger, so a picture can be checked against its description.

@@ -2,7 +2,7 @@ import json
 import ./charge { Forces }
 import ./geometry { distance, point }
 import ./samples {
-  blue_streak, braids, count_over_face, cut, is_start_of, least_past_band, lengths_of, line_of,
+  blue_streak, bob, braids, count_over_face, cut, is_start_of, least_past_band, lengths_of, line_of,
   long, pigtails, scribbles, spike, tip_of, top_band_step,
 }
 import ./tools { add_tie, remove_at, without_empty_ties }
@@ -10,6 +10,11 @@ import ./tools { add_tie, remove_at, without_empty_ties }
 fn count_shortened(before: Style, after: Style) -> Size {
   (was, now) = (lengths_of(before), lengths_of(after))
   List.filled_by(600, i => now[i] < was[i]).count(it => it)
+}
+
+// How far down each strand reaches.
+fn lowest_of(style: Style) -> List<F64> {
+  Hair.grow(style).strands.filter_map(strand => strand.path.map(at => at.y).max())
 }
 
 test "a cut across one side of Long ends that side on the line, and static keeps its lengths" {
@@ -107,6 +112,27 @@ test "hair stays cut when its own lock is removed, and it comes to follow an old
   for i, length in lengths_of(remove_at(style, point(128.0, 30.0)))[300..] {
     expect length <= left[300 + i] + 1e-6
   }
+}
+
+test "strands that no cut crossed grow long when their fringe is removed" {
+  cropped = cut(bob, [(-200, 0), (200, 0)])
+  expect lowest_of(cropped).all(y => y <= 6.0)
+  style = remove_at(remove_at(cropped, point(28.0, -25.0)), point(-28.0, -25.0))
+  expect style.locks.size == 2 and lowest_of(style).count(y => y > 30.0) == 298
+  expect lowest_of(style).max() is some(y) and y.is_near(126.0, 0.5)
+}
+
+test "a tail that follows cut hair shortens the uncut strands in it, until it's untied" {
+  lopsided = cut(long, [(-200, -10), (-40, -10)])
+  style = add_tie(lopsided, point(-10.0, -70.0), :ponytail)
+  (was, hair) = (Hair.grow(lopsided), Hair.grow(style))
+  halved = List.filled_by(600, i => i).count(i => {
+    was.strands[i].cut is none
+      and path_length(hair.strands[i].path) < path_length(was.strands[i].path) / 2.0
+  })
+
+  expect hair.tied_count() == 341 and halved == 142
+  expect Hair.grow(remove_at(style, point(-10.0, -70.0))).strands == was.strands
 }
 
 test "a dotted lock stops at the cut, and Remove goes by what's left" {

@@ -1,6 +1,7 @@
 // The Cut tool, on the page.
 import test_tabs { BrowserTab, TestColor, becomes_true, css, wait }
 import ./geometry { point, polar }
+import ./hair { Hair }
 import ./ideas { Idea }
 import ./playing {
   color_at, draw, has_falling_ends, in_before_print, in_print, is_ginger, move_to, open_page, pixel,
@@ -8,7 +9,7 @@ import ./playing {
 }
 import ./portrait { Portrait }
 import ./samples { lengths_of, long, pigtails }
-import ./style { Style }
+import ./style { Spot, Style }
 
 with test_tabs
 
@@ -147,4 +148,32 @@ test "the cut ends drop uncounted and are gone in two seconds, or at once with r
   expect has_falling_ends(tab, 1) == not is_reduced and tally(tab)[1] == "600 strands"
   wait(1200ms)
   expect not has_falling_ends(tab, 1) and is_long(tab) == [true, false]
+}
+
+// An earlier version of the page saved this. It's Braids, cut from (70, 100) to (116, 100) and from
+// (70, 40) to (116, 40), and then flipped.
+const cut_braids: [u8] = embed "cut_braids.json"
+
+const turquoise_band = TestColor { r: 94, g: 224, b: 208, a: 255 }
+
+// Where each tie's two bands are seen on a flipped head.
+fn bands_of(hair: Hair) -> List<(Spot, Spot)> {
+  hair.bundles.map(it => (it.top.center.mirrored(), it.end.center.mirrored()))
+}
+
+test "a braid that was saved after two cuts and a flip opens as it was, and can be trimmed" {
+  set_time_limit(120s)
+  tab = open_page()
+  tab.store(:local, "style", cut_braids.utf8_lossy())
+  tab.reload()
+  before = saved_style(tab)
+  was = Hair.grow(before)
+  expect tally(tab)[2] == "344 tied" and was.strands.count(it => it.bundle == 1) == 124
+  expect before.is_flipped
+    and bands_of(was)[1] == (Spot { x: -116, y: 36 }, Spot { x: -124, y: 85 })
+  expect [(-116, 36), (-124, 85)].all(((x, y)) => color_at(tab, x, y) == turquoise_band)
+  tab.click("Cut")
+  draw(tab, [(-100, 200), (-190, 200)])
+  expect lengths_of(saved_style(tab)).sum() < lengths_of(before).sum()
+  expect tally(tab)[2] == "344 tied" and bands_of(Hair.grow(saved_style(tab))) == bands_of(was)
 }

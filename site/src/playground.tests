@@ -6,6 +6,8 @@ import ./playing {
 
 with test_tabs
 
+const trip_hint = "Off to the ladder…"
+
 fn static_of(tab: BrowserTab) -> List<Text> { tab.texts(css(".static output")) }
 
 // The sky shows between lifted strands, so this tries twelve places beside the head.
@@ -47,7 +49,7 @@ test "tapping the slide twice makes one trip, and charged hair can't be restyled
   tab.click("Spikes")
   draw(tab, [(-280, 260)])
   draw(tab, [(-280, 260)])
-  expect tab.texts(css(".hint")) == ["Off to the ladder…"]
+  expect tab.texts(css(".hint")) == [trip_hint]
   wait(6s)
   expect static_of(tab) == ["1 slide"] and tab.is_disabled("Bob") and tab.is_disabled("Undo")
   draw(tab, left_stroke)
@@ -132,7 +134,7 @@ test "a lock that's half drawn when a trip begins is dropped" {
   tab.press_in("Go down the slide", "enter")
   expect tally(tab) == ["5 locks", "600 strands"]
   tab.pointer_up()
-  expect tab.texts(css(".hint")) == ["Off to the ladder…"] and tab.stored(:local, "style") == saved
+  expect tab.texts(css(".hint")) == [trip_hint] and tab.stored(:local, "style") == saved
 }
 
 test "a style from another tab shows during a trip, and the trip's end doesn't undo it" {
@@ -159,4 +161,35 @@ test "charged hair quivers, unless the device asks for reduced motion" {
   ride(tab)
   colors = List.filled_by(8, _ => color_at(tab, 160, 60))
   expect colors.all(color => color == colors[0]) == is_reduced
+}
+
+test "with Draw, a line that begins on the slide starts a trip, wherever it ends" {
+  tab = open_page()
+  tab.click("Long")
+  draw(tab, each([(-240, 255)][..], [(-280, 260), (-280, 50)][..]))
+  expect tab.texts(css(".hint")) == [trip_hint] and tab.count(css(".toast")) == 0
+}
+
+test "a line that only ends on the slide starts no trip, and nor does a tap on its rounded end" {
+  tab = open_page()
+  tab.click("Long")
+  draw(tab, each([(-280, 50), (-280, 260)][..], [(-212, 255)][..]))
+  expect tab.is_visible("Hair grows from the top of the head. Start your line there.")
+  expect tab.texts(css(".hint")) == ["Drag from the top of the head to draw a lock."]
+}
+
+test "with another tool, a tap on the slide only starts a trip once the hair has static" {
+  set_time_limit(120s)
+  tab = open_page()
+  tab.click("Long")
+  tab.click("Tie")
+  draw(tab, [(-280, 260)])
+  expect tab.is_visible("There's no loose hair to gather there.")
+  expect tab.texts(css(".hint")) == ["Tap loose hair to put a tie round it."]
+  ride(tab)
+  expect static_of(tab) == ["1 slide"] and tab.attribute("Tie", "aria-pressed") == "true"
+  draw(tab, [(-280, 260)])
+  expect tab.texts(css(".hint")) == [trip_hint]
+  wait(5500ms)
+  expect static_of(tab) == ["2 slides"]
 }

@@ -1,11 +1,12 @@
 import random
 import test_tabs { css }
+import ./guide { Course }
 import ./playing {
   color_at, draw, is_blue, is_pink, left_stroke, move_to, open_page, pixel, right_stroke,
   saved_style, tally, yellow_band,
 }
-import ./samples { long }
-import ./style { Spot }
+import ./samples { braids, long, pigtails, tip_of }
+import ./style { Lock, Spot }
 
 with test_tabs
 
@@ -183,4 +184,40 @@ test "however the pointer got there, Remove, Tie and Braid do just what a tap wo
     expect saved_style(tab) == tapped
     tab.click("Undo")
   }
+}
+
+test "Remove takes a braid out by its band, and on its plait takes the lock instead" {
+  set_time_limit(120s)
+  tab = open_page()
+  tab.click("Braids")
+  tab.click("Remove")
+  draw(tab, [(128, 115)])
+  expect tally(tab)[..3] == ["2 locks", "600 strands", "299 tied"]
+  expect saved_style(tab).locks == [braids.locks[0], braids.locks[2]]
+  expect Hair.grow(saved_style(tab)).bundles.map(it => it.end.center) == [Spot { x: -130, y: 141 }]
+  tab.click("Undo")
+  draw(tab, [(141, 198)])
+  expect tally(tab)[..3] == ["3 locks", "600 strands", "220 tied"]
+  expect saved_style(tab) == Style { ..braids, ties: braids.ties[..1] }
+}
+
+test "Remove on a pigtail takes its lock, and both ties share the hair that's left" {
+  tab = open_page()
+  tab.click("Pigtails")
+  tab.click("Remove")
+  draw(tab, [(195, 20)])
+  expect saved_style(tab) == Style { ..pigtails, locks: pigtails.locks[..1] }
+  strands = Hair.grow(saved_style(tab)).strands
+  expect [0, 1].map(number => strands.count(it => it.bundle == number)) == [497, 93]
+}
+
+test "a lock grows from the end that was drawn first, unless that's too far from the scalp" {
+  tab = open_page()
+  draw(tab, [(0, -32), (0, -95)])
+  expect saved_style(tab).locks == [Lock.through([(0, -32), (0, -95)])]
+  expect Hair.grow(saved_style(tab)).strands.all(it => tip_of(it).y < it.path[0].y)
+  tab.click("Undo")
+  draw(tab, [(0, -20), (0, -95)])
+  expect saved_style(tab).locks == [Lock.through([(0, -95), (0, -20)])]
+  expect Hair.grow(saved_style(tab)).guides[0].course == Course { sweep: :forward }
 }
