@@ -91,6 +91,8 @@ It's written in Stet, whose pages are experimental. It has only been tried in Ch
   even if the strands that it had moved up for are cut out. The two exceptions are given below.
 - A braid of hair that's already cut is made short enough to leave a tuft on three quarters of the
   strands that it could hold at all. Any that don't reach stay loose.
+- A tail is shaped by the hair that it follows, and every strand in it runs down that one tail. So
+  tying cut hair can more than halve strands that were never cut, until the tie is removed.
 - **A tie goes by its hair as it was cut when it was tied.** That decides the way that its tail
   goes, and whether it's brushed off the face. So a tail that was left over the face doesn't swing
   aside when it's trimmed. Nor does a tie pick up hair that a later cut found outside it.
@@ -158,8 +160,11 @@ when a save is read.
 
 ## Other rules
 
-- Tapping the slide or the railing works like its button, while Draw is in use. The limit is the
-  slide's rounded end: its last 25 or so don't answer.
+- With Draw, a tap or a line that begins on the slide or the railing works like its button, unless
+  it makes a lock. One that only ends there doesn't. While the child stands with static, a press on
+  either works with any tool. The slide's rounded end, its last 25 or so, never answers.
+- Repeated advice piles up, and takes the taps on whatever it covers. On a short screen, that can
+  be the face.
 - Tie, Braid and Remove act where the pointer is let go, however long the drag.
 - The tools are locked while the hair has static, since it isn't lying where it was drawn.
 - A head takes 24 locks and 8 ties. A lock may be drawn from either end, up to about three heads long.
@@ -171,7 +176,7 @@ when a save is read.
 - **Save picture never saves a blank picture.** It looks at the file first, and says that it
   couldn't be saved if that's all one color.
 - Tabs share one style. A change in one shows in the others, even during a trip, and clears their Undo.
-  A portrait is of the style as it is when the railing is touched.
+  A portrait is of the style as it is once the hair has settled, about two seconds after the touch.
 - If the device asks for reduced motion, a trip is over at once and makes no sound, the hair
   doesn't quiver, and cut ends are gone at once.
 - Draw, Cut, Tie, Braid and Remove need a pointer. Everything else also works from the keyboard.
