@@ -52,30 +52,27 @@ pub type Lie = clear | brushed | on_purpose
 // `spine` is the middle of the hair from the top band onward. A braid is plaited from `top` to
 // `end`, and a ponytail has just one band, which is both.
 pub type Bundle {
-  pub readonly kind: TieKind,
+  pub readonly tie: Tie,
   pub readonly top: Band,
   pub readonly end: Band,
   pub readonly spine: List<Point>,
   pub readonly lie: Lie,
-  found: List<Found?>,
-  most_plaited: Plaited?,
   is_cut_back: Bool = false,
 
   // The roots of strands that were too short when it was tied. They stay loose if its band moves
   // up.
   left_out: List<Int> = [],
 }
+  claim @top.center == @tie.at
   claim @top.step == lead_steps and (@top.step < @end.step or identical(@top, @end))
   // The spine goes through the middle of both bands, and on past the last.
-  claim @end.step - @top.step < @spine.size - 1
+  claim @plaited() < @spine.size - 1
     and @spine.size <= 101
     and identical(@spine[0], @top.center.to_point())
-    and identical(@spine[@end.step - @top.step], @end.center.to_point())
+    and identical(@spine[@plaited()], @end.center.to_point())
 
-// The tie that this bundle was made for.
-pub fn Bundle.tie(self) -> Tie {
-  Tie { at: @top.center, kind: @kind, found: @found, most_plaited: @most_plaited }
-}
+// How many of the spine's segments are between the bands.
+fn Bundle.plaited(self) -> Int { @end.step - @top.step }
 
 // How many segments are still plaited, if cuts have moved the last band up.
 pub fn Bundle.cut_back_to(self) -> Plaited? {
@@ -109,7 +106,7 @@ pub fn catches(tie: Tie, strand: Strand) -> Bool {
 // Returns none if there's too little loose hair for the tie to catch.
 pub fn Bundle.plan(tie: Tie, strands: [Strand], patches: Patches) -> Bundle? {
   claim (result is none) == (strands.count(strand => catches(tie, strand)) < 20)
-  claim if result is some(bundle) { bundle.tie() == tie }
+  claim if result is some(bundle) { bundle.tie == tie }
 
   // The tail is never an average of hair from both sides of a parting.
   claim before average_tail(followed, _) { go_one_way(followed, patches) }
@@ -141,7 +138,7 @@ pub fn Bundle.plan(tie: Tie, strands: [Strand], patches: Patches) -> Bundle? {
 fn Bundle.off_face(tail: [Point], tie: Tie, radius: Radius, caught: [Strand]) -> Bundle {
   require tail.size == tail_steps + 1
 
-  claim result.tie() == tie and result.lie != :on_purpose
+  claim result.tie == tie and result.lie != :on_purpose
   claim every strand in caught { not covers_face(result.tail_at(strand, strand.cut?.length)) }
 
   // A tail that's clear already stays as it is.
@@ -174,7 +171,7 @@ fn Bundle.off_face(tail: [Point], tie: Tie, radius: Radius, caught: [Strand]) ->
 // across a plait makes a new tuft, which could come nearer to the face.
 fn Bundle.fit_if(self, caught: [Strand], is_clear: fn([Point]) -> Bool) -> Bundle? {
   claim if result is some(bundle) {
-    bundle.tie() == @tie()
+    bundle.tie == @tie
       and bundle.lie == @lie
       and every it in caught { is_clear(bundle.tail_at(it, it.cut?.length)) }
   }
@@ -202,7 +199,7 @@ table widest(kind: TieKind) -> F64 {
 fn Bundle.along(tail: [Point], tie: Tie, radius: Radius, lie: Lie) -> Bundle {
   require tail.size == tail_steps + 1
 
-  claim result.tie() == tie and result.lie == lie
+  claim result.tie == tie and result.lie == lie
 
   (spine, plaited) = match tie.kind {
     :ponytail => (tail, 0)
@@ -222,25 +219,14 @@ fn Bundle.banded(
 ) -> Bundle {
   require 0 <= plaited < spine.size - 1, spine.size <= 101
 
-  claim result.tie() == tie and result.lie == lie
+  claim result.tie == tie and result.lie == lie
 
   // A band is at a whole number, so the spine moves a little to go through the middle of it.
   end_center = Spot.near(spine[plaited])
   spine[plaited] = end_center.to_point()
   spine[0] = tie.at.to_point()
   top = Band { center: tie.at, radius, step: lead_steps, direction: direction_at(spine, 0) }
-  if plaited <= 0 {
-    return Bundle {
-      kind: tie.kind,
-      top,
-      end: top,
-      spine,
-      lie,
-      found: tie.found,
-      most_plaited: tie.most_plaited,
-    }
-  }
-
+  if plaited <= 0 { return Bundle { tie, top, end: top, spine, lie } }
   end = Band {
     center: end_center,
     radius: radius - radius / 4,
@@ -248,24 +234,22 @@ fn Bundle.banded(
     direction: direction_at(spine, plaited),
   }
 
-  Bundle { kind: tie.kind, top, end, spine, lie, found: tie.found, most_plaited: tie.most_plaited }
+  Bundle { tie, top, end, spine, lie }
 }
-
-fn Bundle.plaited(self) -> Int { @end.step - @top.step }
 
 // The same braid, with its last band moved up.
 fn Bundle.with_plait(self, plaited: Int) -> Bundle {
   require 0 <= plaited <= @plaited()
 
-  claim result.tie() == @tie() and result.lie == @lie
+  claim result.tie == @tie and result.lie == @lie
 
-  Bundle.banded(@spine, plaited, @tie(), @top.radius, @lie)
+  Bundle.banded(@spine, plaited, @tie, @top.radius, @lie)
 }
 
 // Plaiting uses up length, which cut hair can't be given. So a braid stops where three quarters of
 // the strands that it could hold at all still have a tuft.
 fn Bundle.fit_to(self, caught: [Strand]) -> Bundle {
-  claim result.tie() == @tie() and result.lie == @lie
+  claim result.tie == @tie and result.lie == @lie
 
   if @plaited() <= shortest_plait { return self }
   plaits = caught.filter_map(strand => @longest_plait(strand)).sorted()
@@ -285,17 +269,17 @@ fn Bundle.longest_plait(self, strand: Strand) -> Int? {
 // each strand that the shortest braid could. So trimming the new tuft doesn't move it again. Nor
 // does it go back down when the strands that it moved up for are cut out of the braid.
 fn Bundle.after_cuts(self, caught: [Strand]) -> Bundle {
-  claim result.tie() == @tie() and result.lie == @lie
+  claim result.tie == @tie and result.lie == @lie
   claim if is_as_tied(caught) { identical(result, self) }
   claim result.plaited() <= @plaited()
-  claim if not is_as_tied(caught) and @most_plaited is some(most) { result.plaited() <= most }
+  claim if not is_as_tied(caught) and @tie.most_plaited is some(most) { result.plaited() <= most }
 
   if @plaited() <= shortest_plait or is_as_tied(caught) { return self }
   shortest = @with_plait(shortest_plait)
   var braid = copy self, left_out = List<Int>()
-  if @most_plaited is some(most) and most < @plaited() { braid = @with_plait(most) }
+  if @tie.most_plaited is some(most) and most < @plaited() { braid = @with_plait(most) }
   for strand in caught {
-    invariant braid.tie() == @tie() and braid.lie == @lie
+    invariant braid.tie == @tie and braid.lie == @lie
 
     cut = strand.cut else continue
     if cut.when_tied is some(length) and not @can_hold(strand, length) {
@@ -453,9 +437,9 @@ fn Bundle.tail_of(self, strand: Strand) -> List<Point> {
 
 fn Bundle.beside_spine(self, strand: Strand, i: Int) -> Point {
   claim if i == 0 { @top.holds(result) }
-  claim if i == @end.step - @top.step { @end.holds(result) }
+  claim if i == @plaited() { @end.holds(result) }
 
-  plaited = @end.step - @top.step
+  plaited = @plaited()
   lane = (strand.quirks.stray * 2.0 - 1.0) * 0.8
   if i < plaited { return @in_plait(plait_of(strand), lane, i) }
 
@@ -476,7 +460,7 @@ fn Bundle.beside_spine(self, strand: Strand, i: Int) -> Point {
 // On a bend, a sudden swell would make a corner. So a brushed tail opens gently, and less if it's
 // short.
 fn Bundle.sleek_opening(self, along: F64, body: F64) -> F64 {
-  free = distance(@spine[@end.step - @top.step], @spine[@spine.size - 1])
+  free = distance(@spine[@plaited()], @spine[@spine.size - 1])
   room = free / (body * F64(@end.radius) * 1.2)
   ease(along, -0.1, 0.45) * if 0.0 <= room < 1.0 { room } else { 1.0 }
 }
@@ -484,9 +468,7 @@ fn Bundle.sleek_opening(self, along: F64, body: F64) -> F64 {
 // The point that's this far to one side of the spine's point number `i`.
 fn Bundle.off_spine(self, i: Int, offset: F64) -> Point {
   claim if i == 0 and offset.abs() <= 0.9 * F64(@top.radius) { @top.holds(result) }
-  claim if i == @end.step - @top.step and offset.abs() <= 0.9 * F64(@end.radius) {
-    @end.holds(result)
-  }
+  claim if i == @plaited() and offset.abs() <= 0.9 * F64(@end.radius) { @end.holds(result) }
 
   @spine[i] + direction_at(@spine, i).perpendicular() * offset
 }
@@ -497,7 +479,7 @@ fn Bundle.in_plait(self, plait: Int, lane: F64, i: Int) -> Point {
   claim if i == 0 and lane.abs() <= 0.8 { @top.holds(result) }
 
   wave = plait_wave[phase_of(plait, i) % turn_steps]
-  fullness = ease(F64(min(i, @end.step - @top.step - i)), 0.0, 3.0)
+  fullness = ease(F64(min(i, @plaited() - i)), 0.0, 3.0)
   offset = mix(lane, wave * 1.1 + lane * 0.75, fullness) * F64(@top.radius)
   prove if i == 0 { fullness == 0.0 }
   prove if i == 0 and lane.abs() <= 0.8 { offset.abs() <= 0.9 * F64(@top.radius) }
@@ -513,7 +495,7 @@ pub data Crossing { plait: Int, from: Int, to: Int, middle: List<Point> }
 pub fn Bundle.crossings(self) -> List<Crossing> {
   quarter = turn_steps / 4
   var found = List<Crossing>()
-  for i in 0..@end.step - @top.step - quarter {
+  for i in 0..@plaited() - quarter {
     for plait in 0..3 {
       if phase_of(plait, i) % (quarter * 2) != quarter { continue }
       middle = List.filled_by(quarter + 1, step => @in_plait(plait, 0.0, i + step))

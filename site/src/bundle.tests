@@ -31,8 +31,8 @@ test "a tie in the air, or on hair that's already tied, makes no bundle" {
 
 test "of two ties on the same hair, the earlier one gets it" {
   lower = Tie { at: Spot { x: -118, y: 60 }, kind: :braid }
-  expect parted_hair([left_tie, lower]).bundles.map(it => it.tie()) == [left_tie]
-  expect parted_hair([lower, left_tie]).bundles.map(it => it.tie()) == [lower]
+  expect parted_hair([left_tie, lower]).bundles.map(it => it.tie) == [left_tie]
+  expect parted_hair([lower, left_tie]).bundles.map(it => it.tie) == [lower]
 }
 
 // A loose strand that hangs straight down from (x, 0), with a point at each whole number.

@@ -66,7 +66,7 @@ pub type Hair {
   }
   // A tie leaves no uncut hair loose that it could have caught.
   claim every bundle in @bundles {
-    every strand in @strands { not catches_uncut(bundle.tie(), strand) }
+    every strand in @strands { not catches_uncut(bundle.tie, strand) }
   }
   // Cut hair stays cut.
   claim every strand in @strands { keeps_its_cut(strand) }
@@ -141,8 +141,8 @@ spec fn is_styled_from(loose: Strand, strand: Strand, bundles: [Bundle]) -> Bool
 spec fn is_tied_from(loose: Strand, tied: Strand, bundle: Bundle, number: Size) -> Bool {
   opaque
 
-  found = loose.as_found_by(bundle.tie())
-  catches(bundle.tie(), found) and identical(some(tied), bundle.thread(found, number))
+  found = loose.as_found_by(bundle.tie)
+  catches(bundle.tie, found) and identical(some(tied), bundle.thread(found, number))
 }
 
 spec fn catches_uncut(tie: Tie, strand: Strand) -> Bool {
@@ -162,7 +162,7 @@ pub fn Hair.grow(style: Style) -> Hair {
   claim is_cut_as_kept(result.strands, style.locks)
 
   // Each bundle is for one of the style's ties, and a tie only goes without for want of hair.
-  claim every bundle in result.bundles { style.ties.has(bundle.tie()) }
+  claim every bundle in result.bundles { style.ties.has(bundle.tie) }
   claim every tie in style.ties {
     result.strands.count(strand => catches_uncut(tie, strand)) < 20
   }
@@ -287,7 +287,7 @@ fn Hair.gather(edit self, tie: Tie) {
 
   claim @strands.count(strand => catches_uncut(tie, strand)) < 20
   claim every bundle in @bundles {
-    bundle.tie() == tie or any earlier in old @bundles { earlier.tie() == bundle.tie() }
+    bundle.tie == tie or any earlier in old @bundles { earlier.tie == bundle.tie }
   }
 
   found = @strands.map(strand => strand.as_found_by(tie))
@@ -319,7 +319,7 @@ fn Hair.gather(edit self, tie: Tie) {
 
 // A strand once it's been offered to the bundle that was planned for `tie`.
 fn offer(strand: Strand, tie: Tie, bundle: Bundle, number: Size) -> Strand {
-  proved require bundle.tie() == tie
+  proved require bundle.tie == tie
 
   claim if catches_uncut(tie, strand) { result.bundle == number }
   claim identical(result, strand)

@@ -88,7 +88,7 @@ fn shorter(one: Length?, other: Length?) -> Length? {
 // and the same shape afterward. `loose` is the same hair with no ties.
 fn ties_after(lengths: [Length?], hair: Hair, loose: Hair) -> List<Tie> {
   List.filled_by(hair.bundles.size, number => {
-    tie = hair.bundles[number].tie()
+    tie = hair.bundles[number].tie
     found = List.filled_by(lengths.size, root => {
       length = lengths[root] else return tie.found_at(root)
       is_taken = hair.strands[root].bundle is some(other) and other < number

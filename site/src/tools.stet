@@ -43,7 +43,7 @@ pub fn without_empty_ties(style: Style) -> Style {
   claim every tie in result.ties { style.ties.has(tie) }
 
   if style.ties.is_empty() { return style }
-  ties = Hair.grow(style).bundles.map(bundle => bundle.tie())
+  ties = Hair.grow(style).bundles.map(bundle => bundle.tie)
   Style { ..style, ties }
 }
 

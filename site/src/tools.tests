@@ -72,7 +72,7 @@ test "a tap changes just one thing, and every tie that's left has hair in it" (
       style = tied
     }
 
-    expect Hair.grow(style).bundles.map(bundle => bundle.tie()) == style.ties
+    expect Hair.grow(style).bundles.map(bundle => bundle.tie) == style.ties
   }
 }
 

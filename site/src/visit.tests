@@ -25,7 +25,7 @@ fn followed_most(hair: Hair, root: Int) -> List<Int> {
 
 fn Visit.expect_rules_kept(self) {
   hair = Hair.grow(@style)
-  expect hair.strands.size == 600 and hair.bundles.map(it => it.tie()) == @style.ties
+  expect hair.strands.size == 600 and hair.bundles.map(it => it.tie) == @style.ties
   for root, path in hair.pose(Forces { charge: 3.0, wind: 0.5 }) {
     strand = hair.strands[root]
     for past in @cuts {
@@ -86,7 +86,7 @@ fn expect_tie_kept(was: Hair, hair: Hair, number: Size, line: [Point]) {
     crossing = first_crossing(strand.path, line) else 1e9
     if crossing >= path_length(strand.path[..=bundle.end.step]) + least_past_band {
       expect hair.strands[root].bundle == number
-    } else if bundle.kind == :braid {
+    } else if bundle.tie.kind == :braid {
       is_just_trimmed = false
       is_far = crossing >= path_length(strand.path[..=top_band_step]) + 60.0
       if is_far { expect hair.strands[root].bundle == number }

@@ -93,7 +93,7 @@ fn paint_strand(pen: Pen, strand: Strand, path: [Point], from: Size = 0) {
 // of its strands are painted again, on a shadow.
 fn paint_crossings(pen: Pen, hair: Hair, number: Size) {
   braid = hair.bundles[number]
-  if braid.kind != :braid { return }
+  if braid.tie.kind != :braid { return }
   plaits = plaits_of(hair, number)
   for crossing in braid.crossings() {
     plait = plaits[crossing.plait]
