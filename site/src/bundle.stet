@@ -1,38 +1,26 @@
 // Ties and braids, which gather loose strands and pass them through bands.
-import math { tau }
 import ./brushing { brush, brushing_angles, steer }
+import ./catching { catches, fewest_strands, shortest_tail }
 import ./face { covers_face, is_away_from_face, leaves_room }
 import ./geometry {
   Point, direction_of, distance, distance_to, ease, is_unit, mix, nearest, path_length, point,
   resample, shorten,
 }
 import ./parting { Patches }
+import ./routing { can_hold, route, tail_at, tail_of }
 import ./strand { Strand }
 import ./style { Found, Length, Plaited, Spot, Tie, TieKind, in_units, shortest_plait }
 
-// A tie catches the loose strands that pass this close to it.
-const reach = 52.0
-
-// A tie would slip off a thinner wisp than this.
-pub const fewest_strands = 20
-
 // How many segments a tied strand has before its tie, after it, and in one turn of a braid.
-const lead_steps = 14
+pub const lead_steps = 14
 const tail_steps = 20
-const turn_steps = 12
+pub const turn_steps = 12
 
 const turn_length = 84.0
-const shortest_tail = 14.0
 const tuft_length = 44.0
 
 // A braid of cut hair leaves this much of most strands past its last band.
 const cut_tuft_length = 28.0
-
-// One turn of a braid's wave. It's a table because a proof can't follow `sin`.
-type Wave = F64 where -1.0 <= it <= 1.0
-
-const plait_wave: List<Wave> =
-  List.filled_by(turn_steps, i => (tau * F64(i) / F64(turn_steps)).sin())
 
 // The widest band is a fifth as wide as the head.
 pub type Radius = u8 where 5 <= it <= 20
@@ -61,7 +49,7 @@ pub type Bundle {
 
   // The roots of strands that were too short when it was tied. They stay loose if its band moves
   // up.
-  left_out: List<Int> = [],
+  pub readonly left_out: List<Int> = [],
 }
   claim @top.center == @tie.at
   claim @top.step == lead_steps and (@top.step < @end.step or identical(@top, @end))
@@ -72,35 +60,15 @@ pub type Bundle {
     and identical(@spine[@plaited()], @end.center.to_point())
 
 // How many of the spine's segments are between the bands.
-fn Bundle.plaited(self) -> Int { @end.step - @top.step }
+pub fn Bundle.plaited(self) -> Int { @end.step - @top.step }
+
+pub fn Bundle.holds(self, path: [Point]) -> Bool {
+  @end.step < path.size and @top.holds(path[@top.step]) and @end.holds(path[@end.step])
+}
 
 // How many segments are still plaited, if cuts have moved the last band up.
 pub fn Bundle.cut_back_to(self) -> Plaited? {
   if @is_cut_back { @plaited() } else { none }
-}
-
-pub fn catches(tie: Tie, strand: Strand) -> Bool {
-  // It only catches loose hair that comes within 52 of it.
-  claim if result {
-    strand.bundle is none and any here in strand.path { distance(here, tie.at.to_point()) <= 52.0 }
-  }
-
-  // It catches all such hair, unless that comes within reach too near its tip to be held.
-  claim if strand.bundle is none
-      and any here in strand.path { (here - tie.at.to_point()).length_squared() <= 52.0 * 52.0 } {
-    result or any i, here in strand.path {
-      distance(here, tie.at.to_point()) <= 52.0 and not (path_length(strand.path[i..]) >= 14.0)
-    }
-  } by {
-    closest = strand.path[nearest(strand.path, tie.at.to_point())]
-    prove (closest - tie.at.to_point()).length_squared() <= 52.0 * 52.0
-    prove distance(closest, tie.at.to_point()) <= 52.0
-  }
-
-  at = tie.at.to_point()
-  strand.bundle is none
-    and distance_to(strand.path, at) <= reach
-    and path_length(strand.path[nearest(strand.path, at)..]) >= shortest_tail
 }
 
 // Returns none if there's too little loose hair for the tie to catch.
@@ -120,7 +88,7 @@ pub fn Bundle.plan(tie: Tie, strands: [Strand], patches: Patches) -> Bundle? {
 
   claim if result is some(bundle) and bundle.lie != :on_purpose {
     every strand in strands {
-      not (catches(tie, strand) and covers_face(bundle.tail_at(strand, strand.cut?.length)))
+      not (catches(tie, strand) and covers_face(tail_at(bundle, strand, strand.cut?.length)))
     }
   }
 
@@ -139,14 +107,14 @@ fn Bundle.off_face(tail: [Point], tie: Tie, radius: Radius, caught: [Strand]) ->
   require tail.size == tail_steps + 1
 
   claim result.tie == tie and result.lie != :on_purpose
-  claim every strand in caught { not covers_face(result.tail_at(strand, strand.cut?.length)) }
+  claim every strand in caught { not covers_face(tail_at(result, strand, strand.cut?.length)) }
 
   // A tail that's clear already stays as it is.
   claim if Bundle.along(tail, tie, radius, :clear).fit_to(caught) returns tied
       and tied.after_cuts(caught) returns plain
       and every strand in caught {
-        not covers_face(tied.tail_at(strand, strand.cut?.when_tied))
-          and not covers_face(plain.tail_at(strand, strand.cut?.length))
+        not covers_face(tail_at(tied, strand, strand.cut?.when_tied))
+          and not covers_face(tail_at(plain, strand, strand.cut?.length))
       } {
     identical(result, plain)
   }
@@ -173,21 +141,21 @@ fn Bundle.fit_if(self, caught: [Strand], is_clear: fn([Point]) -> Bool) -> Bundl
   claim if result is some(bundle) {
     bundle.tie == @tie
       and bundle.lie == @lie
-      and every it in caught { is_clear(bundle.tail_at(it, it.cut?.length)) }
+      and every it in caught { is_clear(tail_at(bundle, it, it.cut?.length)) }
   }
 
   tied = @fit_to(caught)
-  if not caught.all(it => is_clear(tied.tail_at(it, it.cut?.when_tied))) { return none }
+  if not caught.all(it => is_clear(tail_at(tied, it, it.cut?.when_tied))) { return none }
   if is_as_tied(caught) { return tied }
   cut = tied.after_cuts(caught)
-  if caught.all(it => is_clear(cut.tail_at(it, it.cut?.length))) { cut } else { none }
+  if caught.all(it => is_clear(tail_at(cut, it, it.cut?.length))) { cut } else { none }
 }
 
 // Whether none of this hair has been cut since it was tied.
 fn is_as_tied(caught: [Strand]) -> Bool { caught.all(it => it.cut?.when_tied == it.cut?.length) }
 
 fn Bundle.hair_length(self, strands: [Strand]) -> F64 {
-  strands.sum(strand => path_length(@tail_of(strand)))
+  strands.sum(strand => path_length(tail_of(self, strand)))
 }
 
 // About how far a tail reaches to either side of its spine, in radii of its band.
@@ -260,7 +228,7 @@ fn Bundle.fit_to(self, caught: [Strand]) -> Bundle {
 // How many segments of a strand can be plaited, or none if it's too short for any braid.
 fn Bundle.longest_plait(self, strand: Strand) -> Int? {
   length = in_units(strand.cut?.when_tied else return @plaited())
-  path = @route(strand)
+  path = route(self, strand)
   if path_length(path[..=lead_steps + shortest_plait]) + shortest_tail > length { return none }
   Int(shorten(path, max(length - cut_tuft_length, 0.0)).size) - 2 - lead_steps
 }
@@ -282,18 +250,14 @@ fn Bundle.after_cuts(self, caught: [Strand]) -> Bundle {
     invariant braid.tie == @tie and braid.lie == @lie
 
     cut = strand.cut else continue
-    if cut.when_tied is some(length) and not @can_hold(strand, length) {
+    if cut.when_tied is some(length) and not can_hold(self, strand, length) {
       left_out.push(cut.root)
-    } else if shortest.can_hold(strand, cut.length) {
-      while not braid.can_hold(strand, cut.length) { braid = @with_plait(braid.plaited() - 1) }
+    } else if can_hold(shortest, strand, cut.length) {
+      while not can_hold(braid, strand, cut.length) { braid = @with_plait(braid.plaited() - 1) }
     }
   }
 
   if braid.end.step == @end.step { self } else { Bundle { ..braid, is_cut_back: true, left_out } }
-}
-
-fn Bundle.can_hold(self, strand: Strand, length: Length) -> Bool {
-  @cut_short(@route(strand), length) is not none
 }
 
 // The strands that a tail follows. Hair from both sides of a parting would average out to a stub,
@@ -353,158 +317,8 @@ fn divide_braid(tail: [Point]) -> (List<Point>, Int) {
   (resample(tail, count), count - tuft)
 }
 
-fn direction_at(path: [Point], i: Int) -> Point {
+pub fn direction_at(path: [Point], i: Int) -> Point {
   claim is_unit(result)
 
   direction_of(path[min(i + 1, path.size - 1)] - path[max(i - 1, 0)]) else point(0.0, 1.0)
 }
-
-// Passes a strand through the bands of this bundle, which is the hair's bundle `number`. Returns
-// none if it's been cut too short to be held.
-pub fn Bundle.thread(self, strand: Strand, number: Size) -> Strand? {
-  claim if strand.cut is none { result is not none }
-  claim if result is some(tied) {
-    identical(tied.path[0], strand.path[0])
-      and tied.guides == strand.guides
-      and tied.dye == strand.dye
-      and tied.owners == strand.owners
-      and tied.is_lent == strand.is_lent
-      and tied.bundle == number
-      and tied.pinned == @end.step
-      and @holds(tied.path)
-  }
-
-  claim if result is some(tied) {
-    tied.newest == strand.newest and identical(tied.cut, strand.cut)
-  }
-
-  claim if result is some(tied) and strand.cut is some(cut) {
-    path_length(tied.path) <= in_units(cut.length) and path_length(tied.path[@end.step..]) >= 14.0
-  }
-
-  // It gets there by its own curve, and no point is moved into a band afterward.
-  claim if result is some(tied) {
-    if strand.cut is none {
-      identical(tied.path[1..], @route(strand)[1..])
-    } else {
-      every i in 1..tied.path.size - 1 { identical(tied.path[i], @route(strand)[i]) }
-    }
-  }
-
-  var path: List<Point> = [strand.path[0]]
-  path.extend(@route(strand)[1..])
-  if strand.cut is some(cut) {
-    if @left_out.has(cut.root) { return none }
-    path = try @cut_short(path, cut.length)
-  }
-
-  Strand { ..strand, path, pinned: @end.step, bundle: number }
-}
-
-// A tied strand's path, ended at `length`, or none if it wouldn't reach 14 past the last band.
-fn Bundle.cut_short(self, path: [Point], length: Length) -> List<Point>? {
-  kept = shorten(path, in_units(length))
-  if kept.size <= @end.step + 1 { return none }
-  if path_length(kept[@end.step..]) >= shortest_tail { kept } else { none }
-}
-
-pub fn Bundle.holds(self, path: [Point]) -> Bool {
-  @end.step < path.size and @top.holds(path[@top.step]) and @end.holds(path[@end.step])
-}
-
-// A strand bends off its own course to meet the top band, and then runs beside the spine.
-fn Bundle.route(self, strand: Strand) -> List<Point> {
-  claim @holds(result) and identical(result[lead_steps..], @tail_of(strand))
-
-  tail = @tail_of(strand)
-  own = resample(strand.path[..=nearest(strand.path, @spine[0])], lead_steps)
-  pull = tail[0] - own[lead_steps]
-  var lead = List.filled_by(lead_steps + 1, i => own[i] + pull * (F64(i) / F64(lead_steps)).powi(2))
-  if @lie != :on_purpose and covers_face(lead) { lead = steer(own, lead) }
-  lead[..lead_steps] + tail
-}
-
-// A strand's tail if the strand is cut to `length`, which is nothing if that's too short to hold.
-fn Bundle.tail_at(self, strand: Strand, length: Length?) -> List<Point> {
-  left = length else return @tail_of(strand)
-  if @cut_short(@route(strand), left) is some(kept) { kept[lead_steps..] } else { [] }
-}
-
-// A strand from the top band to its tip, as if it were uncut.
-fn Bundle.tail_of(self, strand: Strand) -> List<Point> {
-  List.filled_by(@spine.size, i => @beside_spine(strand, i))
-}
-
-fn Bundle.beside_spine(self, strand: Strand, i: Int) -> Point {
-  claim if i == 0 { @top.holds(result) }
-  claim if i == @plaited() { @end.holds(result) }
-
-  plaited = @plaited()
-  lane = (strand.quirks.stray * 2.0 - 1.0) * 0.8
-  if i < plaited { return @in_plait(plait_of(strand), lane, i) }
-
-  // Past the last band, the hair swells and then tapers to a ragged tip.
-  along = F64(i - plaited) / F64(@spine.size - 1 - plaited)
-  body = if plaited > 0 { 3.0 } else { 6.5 }
-  opening = if @lie == :brushed { @sleek_opening(along, body) } else { min(along * 4.0, 1.0) }
-  swell = 1.0 + body * along.sqrt() * (1.0 - along * 0.9) * opening
-  trim = (@spine[i] - @spine[plaited]) * strand.quirks.length * along * 0.2
-  prove if i == plaited { along == 0.0 }
-  prove if i == plaited { swell == 1.0 }
-  prove if i == plaited { trim.x == 0.0 and trim.y == 0.0 }
-  offset = lane * swell * F64(@end.radius)
-  prove if i == plaited { offset.abs() <= 0.9 * F64(@end.radius) }
-  @off_spine(i, offset) - trim
-}
-
-// On a bend, a sudden swell would make a corner. So a brushed tail opens gently, and less if it's
-// short.
-fn Bundle.sleek_opening(self, along: F64, body: F64) -> F64 {
-  free = distance(@spine[@plaited()], @spine[@spine.size - 1])
-  room = free / (body * F64(@end.radius) * 1.2)
-  ease(along, -0.1, 0.45) * if 0.0 <= room < 1.0 { room } else { 1.0 }
-}
-
-// The point that's this far to one side of the spine's point number `i`.
-fn Bundle.off_spine(self, i: Int, offset: F64) -> Point {
-  claim if i == 0 and offset.abs() <= 0.9 * F64(@top.radius) { @top.holds(result) }
-  claim if i == @plaited() and offset.abs() <= 0.9 * F64(@end.radius) { @end.holds(result) }
-
-  @spine[i] + direction_at(@spine, i).perpendicular() * offset
-}
-
-// The three plaits are the same wave, a third of a turn apart. `lane` is a place across one of
-// them.
-fn Bundle.in_plait(self, plait: Int, lane: F64, i: Int) -> Point {
-  claim if i == 0 and lane.abs() <= 0.8 { @top.holds(result) }
-
-  wave = plait_wave[phase_of(plait, i) % turn_steps]
-  fullness = ease(F64(min(i, @plaited() - i)), 0.0, 3.0)
-  offset = mix(lane, wave * 1.1 + lane * 0.75, fullness) * F64(@top.radius)
-  prove if i == 0 { fullness == 0.0 }
-  prove if i == 0 and lane.abs() <= 0.8 { offset.abs() <= 0.9 * F64(@top.radius) }
-  @off_spine(i, offset)
-}
-
-fn phase_of(plait: Int, i: Int) -> Int { i + plait * turn_steps / 3 }
-
-// A stretch where one plait lies over the others, between two of its strands' points.
-pub data Crossing { plait: Int, from: Int, to: Int, middle: List<Point> }
-
-// A plait is on top from each edge of the braid to its middle.
-pub fn Bundle.crossings(self) -> List<Crossing> {
-  quarter = turn_steps / 4
-  var found = List<Crossing>()
-  for i in 0..@plaited() - quarter {
-    for plait in 0..3 {
-      if phase_of(plait, i) % (quarter * 2) != quarter { continue }
-      middle = List.filled_by(quarter + 1, step => @in_plait(plait, 0.0, i + step))
-      found.push(Crossing { plait, from: @top.step + i - 1, to: @top.step + i + quarter, middle })
-    }
-  }
-
-  found
-}
-
-// Which of a braid's three plaits a strand joins.
-pub fn plait_of(strand: Strand) -> Int { (strand.quirks.weight * 3.0).floor().to_int_clamped(0, 2) }

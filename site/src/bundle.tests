@@ -1,7 +1,8 @@
-import ./geometry { polar }
+import ./geometry { distance, distance_to, polar }
 import ./guide { Guide }
 import ./hair { Hair }
 import ./ideas { Idea }
+import ./routing { plait_of }
 import ./samples {
   features, half_head_band, is_over_face, left_lock, left_tie, right_braid, right_lock, scribbles,
   top_band_step,
@@ -74,7 +75,7 @@ test "the curves pass through the bands by themselves, so no strand has a kink" 
   loose = parted_hair([])
   for tie in [left_tie, right_braid] {
     planned = Bundle.plan(tie, loose.strands, loose.patches) else panic("nothing was caught")
-    expect loose.strands.all(strand => planned.holds(planned.route(strand)))
+    expect loose.strands.all(strand => planned.holds(route(planned, strand)))
   }
 }
 
@@ -161,7 +162,7 @@ test "a tail of any length can be brushed off the face, from all round it" {
     at = nearest_tie(degrees)
     for length in [1.0, 14.0, 30.0, 60.0, 100.0, 150.0, 220.0, 400.0, 620.0] {
       bundle = Bundle.off_face(aimed_at_nose(at, length), Tie { at, kind }, 18, strands)
-      expect not strands.any(strand => is_over_face(bundle.tail_of(strand)))
+      expect not strands.any(strand => is_over_face(tail_of(bundle, strand)))
     }
   }
 }
@@ -179,7 +180,7 @@ test "a braid can be kept off the face wherever its plait is cut, from all round
       strands[0].cut = Cut { root: 0, whole: [], length: length_left(left), when_tied: none }
       bundle = Bundle.off_face(aimed_at_nose(at, length), Tie { at, kind: :braid }, 18, strands)
       expect F64(bundle.plaited()) * 7.0 < left
-      expect not strands.any(strand => is_over_face(bundle.tail_of(strand)))
+      expect not strands.any(strand => is_over_face(tail_of(bundle, strand)))
     }
   }
 }

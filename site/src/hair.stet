@@ -1,10 +1,12 @@
 // A full head of hair. The page's rules are claims on this type, so no Hair can break them.
-import ./bundle { Bundle, catches, fewest_strands }
+import ./bundle { Bundle }
+import ./catching { catches, fewest_strands }
 import ./charge { Forces, pose }
 import ./geometry { Point, path_length }
 import ./guide { Guide }
 import ./lending { lend_roots, own_count }
 import ./parting { Patches }
+import ./routing { thread }
 import ./scalp { adjacent_roots, roots }
 import ./strand { Strand, Survey }
 import ./style { Length, Lock, Style, Tie, in_units }
@@ -142,7 +144,7 @@ spec fn is_tied_from(loose: Strand, tied: Strand, bundle: Bundle, number: Size) 
   opaque
 
   found = loose.as_found_by(bundle.tie)
-  catches(bundle.tie, found) and identical(some(tied), bundle.thread(found, number))
+  catches(bundle.tie, found) and identical(some(tied), thread(bundle, found, number))
 }
 
 spec fn catches_uncut(tie: Tie, strand: Strand) -> Bool {
@@ -337,7 +339,7 @@ fn offer(strand: Strand, tie: Tie, bundle: Bundle, number: Size) -> Strand {
   claim if strand.is_rooted_at(strand.path[0]) { result.is_rooted_at(strand.path[0]) }
 
   found = strand.as_found_by(tie)
-  if catches(tie, found) { bundle.thread(found, number) else strand } else { strand }
+  if catches(tie, found) { thread(bundle, found, number) else strand } else { strand }
 }
 
 proof fn count_grows(

@@ -1,4 +1,5 @@
 import ./geometry { bearing, distance, distance_to, nearest, point, polar }
+import ./layers { crossings_of }
 import ./samples {
   has_clear_face, left_arch, left_lock, long, right_arch, right_lock, scribbles, spike, tip_of,
   with_tie,
@@ -72,7 +73,7 @@ test "any scribbles grow real strands, each colored by a guide that it blends" {
     paths = hair.pose(Forces { charge: F64(seed % 7), wind: -0.5 })
     expect paths.size == 600 and paths.all(path => path.all(at => at.length() < 1500.0))
     expect hair.strands.all(strand => strand.guides.any(i => hair.guides[i].dye == strand.dye))
-    expect hair.bundles.all(it => it.crossings().all(over => over.to <= it.end.step))
+    expect hair.bundles.all(it => crossings_of(it).all(over => over.to <= it.end.step))
   }
 }
 

@@ -1,6 +1,6 @@
 // Cutting along a line. A style keeps the lengths that were left and not the line, so hair stays
 // cut wherever it's moved to, and any number of cuts take no more room than one.
-import ./bundle { catches }
+import ./catching { catches }
 import ./clipping { Clipping }
 import ./geometry { Point, first_crossing, path_length, shorten }
 import ./guide { dotted_line }

@@ -1,7 +1,9 @@
 // Which strands lie over which. Only the top few in a tie can be seen, so its colors take turns:
 // each lies on top in a stripe that's as wide as its share of the hair.
-import ./bundle { plait_of }
+import ./bundle { Bundle, turn_steps }
+import ./geometry { Point }
 import ./hair { Hair }
+import ./routing { in_plait, phase_of, plait_of }
 import ./strand { Strand }
 import ./style { Dye }
 
@@ -81,4 +83,27 @@ pub fn plaits_of(hair: Hair, number: Size) -> List<Plait> {
       strands: members[max(members.size - strands_on_plait, 0)..],
     }
   })
+}
+
+// A stretch where one plait lies over the others, between two of its strands' points.
+pub data Crossing { plait: Int, from: Int, to: Int, middle: List<Point> }
+
+// A plait is on top from each edge of the braid to its middle.
+pub fn crossings_of(braid: Bundle) -> List<Crossing> {
+  quarter = turn_steps / 4
+  var found = List<Crossing>()
+  for i in 0..braid.plaited() - quarter {
+    for plait in 0..3 {
+      if phase_of(plait, i) % (quarter * 2) != quarter { continue }
+      middle = List.filled_by(quarter + 1, step => in_plait(braid, plait, 0.0, i + step))
+      found.push(Crossing {
+        plait,
+        from: braid.top.step + i - 1,
+        to: braid.top.step + i + quarter,
+        middle,
+      })
+    }
+  }
+
+  found
 }

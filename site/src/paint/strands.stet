@@ -5,7 +5,7 @@ import ../bundle { Band }
 import ../clipping { Clipping }
 import ../geometry { Bounds, Point, mix }
 import ../hair { Hair }
-import ../layers { is_undercoat, painting_order, plaits_of }
+import ../layers { crossings_of, is_undercoat, painting_order, plaits_of }
 import ../strand { Strand }
 import ../style { Dye, Style }
 import ./pen { Pen, disc, ink, line, trace_line }
@@ -95,7 +95,7 @@ fn paint_crossings(pen: Pen, hair: Hair, number: Size) {
   braid = hair.bundles[number]
   if braid.tie.kind != :braid { return }
   plaits = plaits_of(hair, number)
-  for crossing in braid.crossings() {
+  for crossing in crossings_of(braid) {
     plait = plaits[crossing.plait]
     paint_shadow(pen, crossing.middle, F64(braid.top.radius) * 1.5, plait.shadow)
     for i in plait.strands {
