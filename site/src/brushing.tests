@@ -1,7 +1,10 @@
 import random
 import test_tabs
 import ./charge { Forces }
-import ./geometry { bearing, distance, distance_to, path_length, polar, turn_between }
+import ./geometry {
+  bearing, direction_of, distance, distance_to, path_length, polar, resample, turn_between,
+}
+import ./guide { Guide }
 import ./hair { Hair }
 import ./ideas { Idea }
 import ./playing {
@@ -9,10 +12,12 @@ import ./playing {
 }
 import ./portrait { Portrait }
 import ./samples {
-  bob, count_over_face, features, fingerprint, has_clear_face, is_over_face, left_lock, long,
-  scribbles, tip_of, top_band_step, with_tie,
+  bob, count_over_face, features, fingerprint, hanging, has_clear_face, is_over_face, left_lock,
+  long, scribbles, tip_of, top_band_step, with_tie,
 }
-import ./style { Coordinate, Lock, Spot, Style, Tie, TieKind }
+import ./scalp { Quirks, roots }
+import ./strand { Cut }
+import ./style { Lock, Spot, Style, Tie, TieKind, length_left }
 
 const fringed = Style { ..long, locks: long.locks + [Lock.through([(0, -78), (0, -22)])] }
 
@@ -136,6 +141,75 @@ test "hair that a tie would pull across the face on its way there goes smoothly 
   expect hair.strands.all(
     strand => strand.bundle is none or sharpest_turn(strand.path[..=top_band_step]) < 90.0
   )
+}
+
+// Strands from both edges and the middle of a tail and of each plait, trimmed most and least.
+fn extremes() -> List<Strand> {
+  List.filled_by(18, i => {
+    (stray, weight) = ([0.0, 0.5, 1.0][i % 3], [0.0, 0.5, 1.0][i / 3 % 3])
+    quirks = Quirks { ..roots[0].quirks, stray, weight, length: [0.0, 1.0][i / 9] }
+    Strand { ..hanging(0.0, 1), quirks }
+  })
+}
+
+// The nearest place that's 60 from all of the face, in this direction from the nose.
+fn nearest_tie(degrees: Int) -> Spot {
+  outward = List.filled_by(
+    140,
+    far => Spot.near(point(0.0, 36.0) + polar(F64(degrees).to_radians(), F64(far))),
+  )
+  outward.first_where(spot => features.all(it => distance(it, spot.to_point()) >= 60.0))
+    else panic("no place for a tie")
+}
+
+fn aimed_at_nose(at: Spot, length: F64) -> List<Point> {
+  aim = direction_of(point(0.0, 36.0) - at.to_point()) else panic("a tie on the nose")
+  List.filled_by(21, i => at.to_point() + aim * (length * F64(i) / 20.0))
+}
+
+// These are the hardest tails to brush: the thickest, from the nearest ties, aimed at the nose.
+test "a tail of any length can be brushed off the face, from all round it" {
+  set_time_limit(120s)
+  (kind, strands) = (each(TieKind.ponytail, TieKind.braid), extremes())
+  for degrees in 0..360 by 3 {
+    at = nearest_tie(degrees)
+    for length in [1.0, 14.0, 30.0, 60.0, 100.0, 150.0, 220.0, 400.0, 620.0] {
+      bundle = keep_off_face(aimed_at_nose(at, length), Tie { at, kind }, 18, strands)
+      expect not strands.any(strand => is_over_face(tail_of(bundle, strand)))
+    }
+  }
+}
+
+test "a braid can be kept off the face wherever its plait is cut, from all round it" {
+  set_time_limit(120s)
+  for degrees in 0..360 by 6 {
+    at = nearest_tie(degrees)
+    for (length, left) in [
+      (100.0, 60.0), (220.0, 60.0), (220.0, 120.0), (620.0, 60.0), (620.0, 300.0),
+    ] {
+      // Only one strand is cut, so the others make the longest tuft that there can be.
+      var strands = extremes()
+      strands[0].path = [at.to_point(), at.to_point()]
+      strands[0].cut = Cut { root: 0, whole: [], length: length_left(left), when_tied: none }
+      bundle = keep_off_face(aimed_at_nose(at, length), Tie { at, kind: :braid }, 18, strands)
+      expect F64(bundle.plaited()) * 7.0 < left
+      expect not strands.any(strand => is_over_face(tail_of(bundle, strand)))
+    }
+  }
+}
+
+test "any tail that's brushed starts at its tie, and keeps its length to within a tenth" (
+  seed: u16,
+  kind: TieKind,
+) {
+  drawn = resample(Guide(scribbles(seed).locks[0]).path, 20)
+  tie = Tie { at: Spot { x: Int(seed % 81) - 40, y: -50 }, kind }
+  tail = drawn.map(at => at - drawn[0] + tie.at.to_point())
+  radius: Radius = 14
+  bundle = keep_off_face(tail, tie, radius, extremes())
+  if bundle.lie != :brushed { return }
+  before = path_length(Bundle.along(tail, tie, radius, :clear).spine)
+  expect bundle.spine[0] == tail[0] and path_length(bundle.spine).is_near(before, before / 10.0)
 }
 
 test "a tie above a fringe leaves the face clear on the stage and in the portrait" with test_tabs {

@@ -1,15 +1,13 @@
-import ./geometry { distance, distance_to, polar }
-import ./guide { Guide }
+import ./catching { catches }
+import ./geometry { distance, distance_to, nearest }
 import ./hair { Hair }
 import ./ideas { Idea }
-import ./routing { plait_of }
+import ./routing { plait_of, route }
 import ./samples {
-  features, half_head_band, is_over_face, left_lock, left_tie, right_braid, right_lock, scribbles,
-  top_band_step,
+  half_head_band, hanging, left_lock, left_tie, right_braid, right_lock, scribbles, top_band_step,
 }
-import ./scalp { Quirks, roots }
-import ./strand { Cut }
-import ./style { Style, length_left }
+import ./style { Style, TieKind }
+import ./tail { plan_bundle }
 
 fn parted_hair(ties: [Tie]) -> Hair { Hair.grow(Style { locks: [left_lock, right_lock], ties }) }
 
@@ -36,12 +34,6 @@ test "of two ties on the same hair, the earlier one gets it" {
   expect parted_hair([lower, left_tie]).bundles.map(it => it.tie) == [lower]
 }
 
-// A loose strand that hangs straight down from (x, 0), with a point at each whole number.
-fn hanging(x: F64, length: Size) -> Strand {
-  path = List.filled_by(length + 1, y => point(x, F64(y)))
-  Strand { path, guides: [0], dye: :brown, quirks: roots[0].quirks }
-}
-
 const tie_at_100 = Tie { at: Spot { x: 0, y: 100 }, kind: :ponytail }
 
 test "a tie catches hair that passes within 52 of it, and goes on for 14 more" {
@@ -52,8 +44,8 @@ test "a tie catches hair that passes within 52 of it, and goes on for 14 more" {
 test "a tie needs 20 strands, not counting those out of its reach" {
   far = List.filled(30, hanging(60.0, 200))
   patches = parted_hair([]).patches
-  expect Bundle.plan(tie_at_100, far + List.filled(19, hanging(0.0, 200)), patches) is none
-  expect Bundle.plan(tie_at_100, far + List.filled(20, hanging(0.0, 200)), patches) is not none
+  expect plan_bundle(tie_at_100, far + List.filled(19, hanging(0.0, 200)), patches) is none
+  expect plan_bundle(tie_at_100, far + List.filled(20, hanging(0.0, 200)), patches) is not none
 }
 
 test "a braid has three plaits that cross its middle, and a second band near its tip" {
@@ -74,7 +66,7 @@ test "a braid has three plaits that cross its middle, and a second band near its
 test "the curves pass through the bands by themselves, so no strand has a kink" {
   loose = parted_hair([])
   for tie in [left_tie, right_braid] {
-    planned = Bundle.plan(tie, loose.strands, loose.patches) else panic("nothing was caught")
+    planned = plan_bundle(tie, loose.strands, loose.patches) else panic("nothing was caught")
     expect loose.strands.all(strand => planned.holds(route(planned, strand)))
   }
 }
@@ -128,73 +120,4 @@ test "no strand has a kink at a band, wherever a tie or a braid is put" (
 test "a band holds what's within its radius" {
   band = Band { center: Spot { x: 10, y: 20 }, radius: 5, step: 1, direction: point(0.0, 1.0) }
   expect band.holds(point(13.0, 24.0)) and not band.holds(point(13.0, 24.1))
-}
-
-// Strands from both edges and the middle of a tail and of each plait, trimmed most and least.
-fn extremes() -> List<Strand> {
-  List.filled_by(18, i => {
-    (stray, weight) = ([0.0, 0.5, 1.0][i % 3], [0.0, 0.5, 1.0][i / 3 % 3])
-    quirks = Quirks { ..roots[0].quirks, stray, weight, length: [0.0, 1.0][i / 9] }
-    Strand { ..hanging(0.0, 1), quirks }
-  })
-}
-
-// The nearest place that's 60 from all of the face, in this direction from the nose.
-fn nearest_tie(degrees: Int) -> Spot {
-  outward = List.filled_by(
-    140,
-    far => Spot.near(point(0.0, 36.0) + polar(F64(degrees).to_radians(), F64(far))),
-  )
-  outward.first_where(spot => features.all(it => distance(it, spot.to_point()) >= 60.0))
-    else panic("no place for a tie")
-}
-
-fn aimed_at_nose(at: Spot, length: F64) -> List<Point> {
-  aim = direction_of(point(0.0, 36.0) - at.to_point()) else panic("a tie on the nose")
-  List.filled_by(21, i => at.to_point() + aim * (length * F64(i) / 20.0))
-}
-
-// These are the hardest tails to brush: the thickest, from the nearest ties, aimed at the nose.
-test "a tail of any length can be brushed off the face, from all round it" {
-  set_time_limit(120s)
-  (kind, strands) = (each(TieKind.ponytail, TieKind.braid), extremes())
-  for degrees in 0..360 by 3 {
-    at = nearest_tie(degrees)
-    for length in [1.0, 14.0, 30.0, 60.0, 100.0, 150.0, 220.0, 400.0, 620.0] {
-      bundle = Bundle.off_face(aimed_at_nose(at, length), Tie { at, kind }, 18, strands)
-      expect not strands.any(strand => is_over_face(tail_of(bundle, strand)))
-    }
-  }
-}
-
-test "a braid can be kept off the face wherever its plait is cut, from all round it" {
-  set_time_limit(120s)
-  for degrees in 0..360 by 6 {
-    at = nearest_tie(degrees)
-    for (length, left) in [
-      (100.0, 60.0), (220.0, 60.0), (220.0, 120.0), (620.0, 60.0), (620.0, 300.0),
-    ] {
-      // Only one strand is cut, so the others make the longest tuft that there can be.
-      var strands = extremes()
-      strands[0].path = [at.to_point(), at.to_point()]
-      strands[0].cut = Cut { root: 0, whole: [], length: length_left(left), when_tied: none }
-      bundle = Bundle.off_face(aimed_at_nose(at, length), Tie { at, kind: :braid }, 18, strands)
-      expect F64(bundle.plaited()) * 7.0 < left
-      expect not strands.any(strand => is_over_face(tail_of(bundle, strand)))
-    }
-  }
-}
-
-test "any tail that's brushed starts at its tie, and keeps its length to within a tenth" (
-  seed: u16,
-  kind: TieKind,
-) {
-  drawn = resample(Guide(scribbles(seed).locks[0]).path, 20)
-  tie = Tie { at: Spot { x: Int(seed % 81) - 40, y: -50 }, kind }
-  tail = drawn.map(at => at - drawn[0] + tie.at.to_point())
-  radius: Radius = 14
-  bundle = Bundle.off_face(tail, tie, radius, extremes())
-  if bundle.lie != :brushed { return }
-  before = path_length(Bundle.along(tail, tie, radius, :clear).spine)
-  expect bundle.spine[0] == tail[0] and path_length(bundle.spine).is_near(before, before / 10.0)
 }

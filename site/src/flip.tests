@@ -3,14 +3,13 @@ import json
 import random
 import ./geometry { Point, distance, first_crossing, path_length, point, polar }
 import ./hair { Hair }
-import ./haircut { clippings_of, cut_along }
-import ./ideas { Idea }
+import ./haircut { clippings_of }
 import ./samples {
   after_using, blue_streak, count_over_face, cut, is_start_of, line_of, long, scribbles,
   side_parting, spike, tip_of,
 }
 import ./strand { Strand }
-import ./style { Dye, Lock, Mistake, Spot, Style }
+import ./style { Dye, Mistake, Style }
 import ./tools { Tool, add_tie, remove_at, without_empty_ties }
 
 fn opposite(at: Point) -> Point { point(-at.x, at.y) }

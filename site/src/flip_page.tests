@@ -1,16 +1,15 @@
 // Flipped hair, on the page.
-import test_tabs { BrowserTab, TestColor, becomes_true, css, wait }
+import test_tabs { BrowserTab, becomes_true, css, wait }
 import ./geometry { point }
 import ./hair { Hair }
-import ./ideas { Idea }
 import ./playing {
   color_at, draw, dye_of, has_falling_ends, in_before_print, in_print, is_blue, is_ginger, is_pink,
-  move_to, on_stage, open_page, open_with, pixel, ride, row_from, saved_style, start_drawing,
+  move_to, on_stage, open_page, open_with, ride, row_from, saved_style, start_drawing,
   streak_stroke, tally, tan_skin, touch_the_railing, white, yellow_band,
 }
 import ./portrait { Portrait }
 import ./samples { long, side_parting, spikes }
-import ./style { Dye, Lock, Spot, Style }
+import ./style { Dye, Spot, Style }
 import ./tools { add_tie }
 
 with test_tabs

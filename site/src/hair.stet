@@ -10,6 +10,7 @@ import ./routing { thread }
 import ./scalp { adjacent_roots, roots }
 import ./strand { Strand, Survey }
 import ./style { Length, Lock, Style, Tie, in_units }
+import ./tail { plan_bundle }
 
 pub type Hair {
   pub readonly guides: List<Guide>,
@@ -294,7 +295,7 @@ fn Hair.gather(edit self, tie: Tie) {
 
   found = @strands.map(strand => strand.as_found_by(tie))
   proof count_grows(@strands, found, it => catches_uncut(tie, it), it => catches(tie, it))
-  planned = Bundle.plan(tie, found, @patches) else return
+  planned = plan_bundle(tie, found, @patches) else return
   number = @bundles.size
   gathered = @strands.map(strand => offer(strand, tie, planned, number))
   proof count_grows(@strands, gathered, it => catches_uncut(tie, it), it => it.bundle == number)

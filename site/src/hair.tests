@@ -1,4 +1,4 @@
-import ./geometry { bearing, distance, distance_to, nearest, point, polar }
+import ./geometry { bearing, distance_to, nearest, point, polar }
 import ./layers { crossings_of }
 import ./samples {
   has_clear_face, left_arch, left_lock, long, right_arch, right_lock, scribbles, spike, tip_of,

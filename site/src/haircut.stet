@@ -5,6 +5,7 @@ import ./clipping { Clipping }
 import ./geometry { Point, first_crossing, path_length, shorten }
 import ./guide { dotted_line }
 import ./hair { Hair }
+import ./plait_length { limit_for_next_cut }
 import ./strand { Strand }
 import ./style { Found, Length, Lock, Mistake, Style, Tie, in_units, length_left, stubble }
 
@@ -95,7 +96,7 @@ fn ties_after(lengths: [Length?], hair: Hair, loose: Hair) -> List<Tie> {
       how_found(tie, loose.strands[root], is_taken, loose.strands[root].cut_to(root, length))
     })
 
-    noted = Tie { ..tie, found, most_plaited: hair.bundles[number].cut_back_to() }
+    noted = Tie { ..tie, found, most_plaited: limit_for_next_cut(hair.bundles[number]) }
     if found.all(it => it is none) { Tie { ..noted, found: [] } } else { noted }
   })
 }

@@ -3,7 +3,7 @@ import ./charge { Forces }
 import ./geometry { distance, point }
 import ./samples {
   blue_streak, bob, braids, count_over_face, cut, is_start_of, least_past_band, lengths_of, line_of,
-  long, pigtails, scribbles, spike, tip_of, top_band_step,
+  long, pigtails, spike, tip_of, top_band_step,
 }
 import ./tools { add_tie, remove_at, without_empty_ties }
 

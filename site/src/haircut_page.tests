@@ -2,10 +2,9 @@
 import test_tabs { BrowserTab, TestColor, becomes_true, css, wait }
 import ./geometry { point, polar }
 import ./hair { Hair }
-import ./ideas { Idea }
 import ./playing {
-  color_at, draw, has_falling_ends, in_before_print, in_print, is_ginger, move_to, open_page, pixel,
-  ride, saved_style, tally, touch_the_railing, white,
+  color_at, draw, has_falling_ends, in_before_print, in_print, is_ginger, move_to, open_page, ride,
+  saved_style, tally, touch_the_railing, white,
 }
 import ./portrait { Portrait }
 import ./samples { lengths_of, long, pigtails }

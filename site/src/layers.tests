@@ -1,11 +1,11 @@
 import random
-import test_tabs { BrowserTab, TestColor, css }
+import test_tabs { TestColor }
 import ./geometry { Point, distance_to, point, resample }
 import ./guide { dotted_line }
 import ./hair { Hair }
 import ./ideas { Idea }
 import ./playing {
-  dye_of, in_before_print, is_blue, is_pink, on_stage, open_with, pixel, tan_skin, yellow_band,
+  dye_of, in_before_print, is_blue, is_pink, on_stage, open_with, tan_skin, yellow_band,
 }
 import ./portrait { Portrait }
 import ./samples { blue_streak, long, pigtails, scribbles, spike, top_band_step, with_tie }

@@ -1,11 +1,12 @@
 // The way that each strand takes through a bundle: from its root to the top band, down any plait,
 // and out into the tail.
 import math { tau }
-import ./brushing { steer }
 import ./bundle { Bundle, direction_at, lead_steps, turn_steps }
 import ./catching { shortest_tail }
-import ./face { covers_face }
-import ./geometry { Point, distance, ease, mix, nearest, path_length, resample, shorten }
+import ./face { closest_pass, covering, covers_face }
+import ./geometry {
+  Point, direction_of, distance, ease, mix, nearest, path_length, point, resample, shorten,
+}
 import ./strand { Strand }
 import ./style { Length, in_units }
 
@@ -79,6 +80,28 @@ pub fn route(bundle: Bundle, strand: Strand) -> List<Point> {
   var lead = List.filled_by(lead_steps + 1, i => own[i] + pull * (F64(i) / F64(lead_steps)).powi(2))
   if bundle.lie != :on_purpose and covers_face(lead) { lead = steer(own, lead) }
   lead[..lead_steps] + tail
+}
+
+// Pulls a strand from its `own` course to a `pulled` one a little at a time, and bows it round any
+// feature that it meets, so that it stays on the side of it where it was.
+fn steer(own: [Point], pulled: [Point]) -> List<Point> {
+  require own.size == pulled.size
+
+  var path = List.filled_by(own.size, i => own[i])
+  for _ in 0..12 {
+    for i in 0..path.size { path[i] += (pulled[i] - own[i]) / 12.0 }
+    for _ in 0..40 {
+      pass = closest_pass(path) else break
+      if pass.gap > covering + 1.0 { break }
+      away = direction_of(pass.offset) else point(1.0, 0.0)
+      for i in 1..path.size - 1 {
+        nearness = (-((F64(i) - pass.along) / 3.0).powi(2)).exp()
+        path[i] += away * nearness * min(F64(min(i, path.size - 1 - i)) / 2.0, 1.0)
+      }
+    }
+  }
+
+  path
 }
 
 // A strand's tail if the strand is cut to `length`, which is nothing if that's too short to hold.

@@ -96,6 +96,12 @@ pub fn fingerprint(style: Style) -> u32 {
 
 pub fn tip_of(strand: Strand) -> Point { strand.path[strand.path.size - 1] }
 
+// A loose strand that hangs straight down from (x, 0), with a point at each whole number.
+pub fn hanging(x: F64, length: Size) -> Strand {
+  path = List.filled_by(length + 1, y => point(x, F64(y)))
+  Strand { path, guides: [0], dye: :brown, quirks: roots[0].quirks }
+}
+
 pub fn line_of(places: [(Int, Int)]) -> List<Point> {
   places.map(((x, y)) => point(F64(x), F64(y)))
 }
