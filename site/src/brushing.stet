@@ -2,8 +2,9 @@
 import math { pi }
 import ./bundle { Bundle, Radius, tail_steps }
 import ./face { covers_face, leaves_room, nose }
+import ./found { is_as_tied, length_when_tied }
 import ./geometry { Point, nearest, path_length, point }
-import ./plait_length { is_as_tied, shorten_after_cuts, shorten_when_tied }
+import ./plait_length { shorten_after_cuts, shorten_when_tied }
 import ./routing { tail_at, tail_of }
 import ./strand { Strand }
 import ./style { Tie, TieKind }
@@ -26,7 +27,7 @@ pub fn keep_off_face(tail: [Point], tie: Tie, radius: Radius, caught: [Strand]) 
   claim if shorten_when_tied(Bundle.along(tail, tie, radius, :clear), caught) returns tied
       and shorten_after_cuts(tied, caught) returns plain
       and every strand in caught {
-        not covers_face(tail_at(tied, strand, strand.cut?.when_tied))
+        not covers_face(tail_at(tied, strand, length_when_tied(tie, strand)))
           and not covers_face(tail_at(plain, strand, strand.cut?.length))
       } {
     identical(result, plain)
@@ -63,8 +64,11 @@ fn shortened_if_clear(bundle: Bundle, caught: [Strand], is_clear: fn([Point]) ->
   }
 
   tied = shorten_when_tied(bundle, caught)
-  if not caught.all(it => is_clear(tail_at(tied, it, it.cut?.when_tied))) { return none }
-  if is_as_tied(caught) { return tied }
+  if not caught.all(it => is_clear(tail_at(tied, it, length_when_tied(tied.tie, it)))) {
+    return none
+  }
+
+  if is_as_tied(tied.tie, caught) { return tied }
   cut = shorten_after_cuts(tied, caught)
   if caught.all(it => is_clear(tail_at(cut, it, it.cut?.length))) { cut } else { none }
 }

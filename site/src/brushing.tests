@@ -17,7 +17,7 @@ import ./samples {
 }
 import ./scalp { Quirks, roots }
 import ./strand { Cut }
-import ./style { Lock, Spot, Style, Tie, TieKind, length_left }
+import ./style { Found, Lock, Spot, Style, Tie, TieKind, length_left }
 
 const fringed = Style { ..long, locks: long.locks + [Lock.through([(0, -78), (0, -22)])] }
 
@@ -190,8 +190,9 @@ test "a braid can be kept off the face wherever its plait is cut, from all round
       // Only one strand is cut, so the others make the longest tuft that there can be.
       var strands = extremes()
       strands[0].path = [at.to_point(), at.to_point()]
-      strands[0].cut = Cut { root: 0, whole: [], length: length_left(left), when_tied: none }
-      bundle = keep_off_face(aimed_at_nose(at, length), Tie { at, kind: :braid }, 18, strands)
+      strands[0].cut = Cut { root: 0, whole: [], length: length_left(left) }
+      tie = Tie { at, kind: :braid, found: [Found.uncut] }
+      bundle = keep_off_face(aimed_at_nose(at, length), tie, 18, strands)
       expect F64(bundle.plaited()) * 7.0 < left
       expect not strands.any(strand => is_over_face(tail_of(bundle, strand)))
     }

@@ -2,6 +2,7 @@
 import ./bundle { Bundle }
 import ./catching { catches, fewest_strands }
 import ./charge { Forces, pose }
+import ./found { as_found }
 import ./geometry { Point, path_length }
 import ./guide { Guide }
 import ./lending { lend_roots, own_count }
@@ -144,8 +145,9 @@ spec fn is_styled_from(loose: Strand, strand: Strand, bundles: [Bundle]) -> Bool
 spec fn is_tied_from(loose: Strand, tied: Strand, bundle: Bundle, number: Size) -> Bool {
   opaque
 
-  found = loose.as_found_by(bundle.tie)
-  catches(bundle.tie, found) and identical(some(tied), thread(bundle, found, number))
+  as_found(bundle.tie, loose) is some(found)
+    and catches(bundle.tie, found)
+    and identical(some(tied), thread(bundle, found, number))
 }
 
 spec fn catches_uncut(tie: Tie, strand: Strand) -> Bool {
@@ -293,8 +295,8 @@ fn Hair.gather(edit self, tie: Tie) {
     bundle.tie == tie or any earlier in old @bundles { earlier.tie == bundle.tie }
   }
 
-  found = @strands.map(strand => strand.as_found_by(tie))
-  proof count_grows(@strands, found, it => catches_uncut(tie, it), it => catches(tie, it))
+  found = @strands.filter_map(strand => as_found(tie, strand))
+  proof uncut_hair_is_found(@strands, tie)
   planned = plan_bundle(tie, found, @patches) else return
   number = @bundles.size
   gathered = @strands.map(strand => offer(strand, tie, planned, number))
@@ -339,8 +341,15 @@ fn offer(strand: Strand, tie: Tie, bundle: Bundle, number: Size) -> Strand {
   claim if keeps_its_cut(strand) { keeps_its_cut(result) }
   claim if strand.is_rooted_at(strand.path[0]) { result.is_rooted_at(strand.path[0]) }
 
-  found = strand.as_found_by(tie)
+  found = as_found(tie, strand) else return strand
   if catches(tie, found) { thread(bundle, found, number) else strand } else { strand }
+}
+
+proof fn uncut_hair_is_found(strands: [Strand], tie: Tie) {
+  claim strands.count(it => catches_uncut(tie, it))
+    <= strands.filter_map(it => as_found(tie, it)).count(it => catches(tie, it))
+
+  if strands.size > 0 { uncut_hair_is_found(strands[1..], tie) }
 }
 
 proof fn count_grows(

@@ -1,13 +1,12 @@
 // Cutting along a line. A style keeps the lengths that were left and not the line, so hair stays
 // cut wherever it's moved to, and any number of cuts take no more room than one.
-import ./catching { catches }
 import ./clipping { Clipping }
+import ./found { note_of_cut }
 import ./geometry { Point, first_crossing, path_length, shorten }
 import ./guide { dotted_line }
 import ./hair { Hair }
 import ./plait_length { limit_for_next_cut }
-import ./strand { Strand }
-import ./style { Found, Length, Lock, Mistake, Style, Tie, in_units, length_left, stubble }
+import ./style { Length, Lock, Mistake, Style, Tie, in_units, length_left, stubble }
 
 // `drawn` is the line as it's seen on the stage.
 pub fn cut_along(style: Style, drawn: [Point]) -> Style {
@@ -85,30 +84,20 @@ fn shorter(one: Length?, other: Length?) -> Length? {
   if (one, other) is (some(a), some(b)) { min(a, b) } else if one is none { other } else { one }
 }
 
-// Each tie notes how it found the strands that are about to be cut, so that it takes the same ones
-// and the same shape afterward. `loose` is the same hair with no ties.
+// Each tie notes how it found the strands that are about to be cut, as found.stet explains. `loose`
+// is the same hair with no ties.
 fn ties_after(lengths: [Length?], hair: Hair, loose: Hair) -> List<Tie> {
   List.filled_by(hair.bundles.size, number => {
     tie = hair.bundles[number].tie
     found = List.filled_by(lengths.size, root => {
       length = lengths[root] else return tie.found_at(root)
       is_taken = hair.strands[root].bundle is some(other) and other < number
-      how_found(tie, loose.strands[root], is_taken, loose.strands[root].cut_to(root, length))
+      note_of_cut(tie, loose.strands[root], loose.strands[root].cut_to(root, length), is_taken)
     })
 
     noted = Tie { ..tie, found, most_plaited: limit_for_next_cut(hair.bundles[number]) }
     if found.all(it => it is none) { Tie { ..noted, found: [] } } else { noted }
   })
-}
-
-// `is_taken` says that an earlier tie has the strand.
-fn how_found(tie: Tie, before: Strand, is_taken: Bool, after: Strand) -> Found? {
-  found = before.as_found_by(tie)
-  if not is_taken and catches(tie, found) {
-    return if found.cut?.when_tied is some(length) { Found.cut(length) } else { Found.uncut }
-  }
-
-  if catches(tie, after) { Found.elsewhere } else { none }
 }
 
 fn why_not(hair: Hair, line: [Point]) -> Mistake {

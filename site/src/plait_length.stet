@@ -8,6 +8,7 @@
 // The next cut saves `limit_for_next_cut` in the tie. A ponytail goes through each step unchanged.
 import ./bundle { Bundle, lead_steps }
 import ./catching { shortest_tail }
+import ./found { is_as_tied, length_when_tied }
 import ./geometry { path_length, shorten }
 import ./routing { can_hold, route }
 import ./strand { Strand }
@@ -33,7 +34,7 @@ pub fn shorten_when_tied(bundle: Bundle, caught: [Strand]) -> Bundle {
 
 // How many segments of a strand can be plaited, or none if it's too short for any braid.
 fn most_with_tuft(bundle: Bundle, strand: Strand) -> Int? {
-  length = in_units(strand.cut?.when_tied else return bundle.plaited())
+  length = in_units(length_when_tied(bundle.tie, strand) else return bundle.plaited())
   path = route(bundle, strand)
   if path_length(path[..=lead_steps + shortest_plait]) + shortest_tail > length { return none }
   Int(shorten(path, max(length - cut_tuft_length, 0.0)).size) - 2 - lead_steps
@@ -44,13 +45,13 @@ fn most_with_tuft(bundle: Bundle, strand: Strand) -> Int? {
 // does it go back down when the strands that it moved up for are cut out of the braid.
 pub fn shorten_after_cuts(bundle: Bundle, caught: [Strand]) -> Bundle {
   claim result.tie == bundle.tie and result.lie == bundle.lie
-  claim if is_as_tied(caught) { identical(result, bundle) }
+  claim if is_as_tied(bundle.tie, caught) { identical(result, bundle) }
   claim result.plaited() <= bundle.plaited()
-  claim if not is_as_tied(caught) and bundle.tie.most_plaited is some(most) {
+  claim if not is_as_tied(bundle.tie, caught) and bundle.tie.most_plaited is some(most) {
     result.plaited() <= most
   }
 
-  if bundle.plaited() <= shortest_plait or is_as_tied(caught) { return bundle }
+  if bundle.plaited() <= shortest_plait or is_as_tied(bundle.tie, caught) { return bundle }
   shortest = bundle.with_last_band_at(shortest_plait)
   var braid = copy bundle, left_out = List<Int>()
   if bundle.tie.most_plaited is some(most) and most < bundle.plaited() {
@@ -61,7 +62,8 @@ pub fn shorten_after_cuts(bundle: Bundle, caught: [Strand]) -> Bundle {
     invariant braid.tie == bundle.tie and braid.lie == bundle.lie
 
     cut = strand.cut else continue
-    if cut.when_tied is some(length) and not can_hold(bundle, strand, length) {
+    if length_when_tied(bundle.tie, strand) is some(length)
+        and not can_hold(bundle, strand, length) {
       left_out.push(cut.root)
     } else if can_hold(shortest, strand, cut.length) {
       while not can_hold(braid, strand, cut.length) {
@@ -71,11 +73,6 @@ pub fn shorten_after_cuts(bundle: Bundle, caught: [Strand]) -> Bundle {
   }
 
   if braid.end.step == bundle.end.step { bundle } else { braid.marked_cut_back(left_out) }
-}
-
-// Whether none of this hair has been cut since it was tied.
-pub fn is_as_tied(caught: [Strand]) -> Bool {
-  caught.all(it => it.cut?.when_tied == it.cut?.length)
 }
 
 // How many segments are still plaited, if cuts have moved the last band up.

@@ -5,7 +5,7 @@ import ./geometry { Point, bearing, mix, path_length, point, shorten }
 import ./guide { Guide, Side, steps }
 import ./parting { Patches }
 import ./scalp { Quirks, Root, brush_off_face }
-import ./style { Dye, Length, Tie, in_units }
+import ./style { Dye, Length, in_units }
 
 // `path` is how the strand lies at rest, from its root to its tip. Only the part after point
 // number `pinned` can move. That's the root of a loose strand, and the last band of a tied one.
@@ -25,9 +25,8 @@ pub data Strand {
 } where pinned < path.size
 
 // What's been cut off the strand at root number `root`, which would lie along `whole` if it were
-// loose and uncut. `when_tied` is the length that its tie found it at, or none if it was still
-// uncut.
-pub data Cut { root: Int, whole: List<Point>, length: Length, when_tied: Length? }
+// loose and uncut.
+pub data Cut { root: Int, whole: List<Point>, length: Length }
 
 pub spec fn Strand.is_rooted_at(self, root: Point) -> Bool {
   identical(@path[0], root) and if @cut is some(cut) { identical(cut.whole.first(), some(root)) }
@@ -48,32 +47,8 @@ pub fn Strand.cut_to(take self, root: Int, length: Length?) -> Strand {
   }
 
   left = length else return self
-  cut = Cut { root, whole: @cut?.whole else @path, length: left, when_tied: left }
+  cut = Cut { root, whole: @cut?.whole else @path, length: left }
   Strand { ..self, path: shorten(cut.whole, in_units(left)), cut }
-}
-
-// A loose strand as it lay before the cuts that came after this tie.
-pub fn Strand.as_found_by(take self, tie: Tie) -> Strand {
-  claim if @cut is none or @bundle is not none { identical(result, self) }
-  claim identical(result, Strand { ..self, path: result.path, cut: result.cut })
-  claim result.cut?.length == @cut?.length
-  claim if @is_rooted_at(@path[0]) { result.is_rooted_at(@path[0]) }
-
-  cut = @cut else return self
-  if @bundle is not none { return self }
-  match tie.found_at(cut.root) else return self {
-    :uncut => Strand { ..self, path: cut.whole, cut: Cut { ..cut, when_tied: none } }
-    :cut(length) => {
-      // Removing a lock can lift a cut, and leave it longer than the tie found it.
-      when_tied = max(length, cut.length)
-      Strand {
-        ..self,
-        path: shorten(cut.whole, in_units(when_tied)),
-        cut: Cut { ..cut, when_tied },
-      }
-    }
-    :elsewhere => Strand { ..self, path: [@path[0]] }  // No tie can catch a bare root.
-  }
 }
 
 // How far each guide counts as being from one root.

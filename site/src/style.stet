@@ -45,11 +45,12 @@ pub fn Spot.to_point(self) -> Point { point(F64(@x), F64(@y)) }
 
 pub fn Spot.mirrored(self) -> Spot { Spot { x: -@x, y: @y } }
 
-// No cut leaves less than this.
-pub const stubble = 12.0
-
 // What a cut left of a strand or a dotted lock, in hundredths, which are whole like a Spot.
-pub type Length = Int where it >= 1200
+pub type Length = Int where it >= stubble_in_hundredths
+
+// No cut leaves less than this.
+const stubble_in_hundredths = 1200
+pub const stubble = in_units(stubble_in_hundredths)
 
 // It rounds up, so that the same cut again finds nothing more to take.
 pub fn length_left(crossing: F64) -> Length {
@@ -83,9 +84,8 @@ pub type Plaited = Int where it >= shortest_plait
 // How a tie found a strand that has been cut since. One that it didn't catch was `elsewhere`.
 pub type Found = uncut | cut(Length) | elsewhere
 
-// A tail is shaped by the hair as it was when it was tied, so that trimming it moves nothing.
-// `found` has that for each root, wherever a later cut would make a difference. If the latest cut
-// found a braid already cut back, `most_plaited` has how many segments its plait had left.
+// `found` has a note for each root, and found.stet says what they're for. If the latest cut found a
+// braid already cut back, `most_plaited` has how many segments its plait had left.
 pub data Tie { at: Spot, kind: TieKind, found: List<Found?> = [], most_plaited: Plaited? = none }
 
 pub fn Tie.found_at(self, root: Int) -> Found? { try @found.get(root) }
