@@ -172,18 +172,7 @@ pub fn Hair.grow(style: Style) -> Hair {
     result.strands.count(strand => catches_uncut(tie, strand)) < 20
   }
 
-  var hair = Hair.grow_loose(style.locks.map(lock => Guide(lock)))
-  hair.cut(style.locks)
-  for i, tie in style.ties {
-    // A later tie only takes hair away, so it can't leave an earlier one more to catch.
-    invariant every done in style.ties[..i] {
-      hair.strands.count(it => catches_uncut(done, it)) < 20
-    }
-
-    hair.gather(tie)
-  }
-
-  hair
+  Hair.grow_uncut(style.locks).cut(style.locks).tied(style.ties)
 }
 
 // A flip moves no strand but by the mirror, so all that's claimed of Hair is true on either side.
@@ -194,11 +183,13 @@ pub proof fn flipping_keeps_the_hair(style: Style) {
   }
 }
 
-fn Hair.grow_loose(take guides: List<Guide>) -> Hair {
-  claim result.strands.size == if guides.is_empty() { 0 } else { 600 }
-  claim identical(result.guides, guides) and result.bundles.is_empty()
-  claim every strand in result.strands { strand.cut is none and 0 <= strand.newest < guides.size }
+// The hair that these locks grow, before it's cut or tied.
+pub fn Hair.grow_uncut(locks: [Lock]) -> Hair {
+  claim result.strands.size == if locks.is_empty() { 0 } else { 600 }
+  claim identical(result.guides, locks.map(lock => Guide(lock))) and result.bundles.is_empty()
+  claim every strand in result.strands { strand.cut is none and 0 <= strand.newest < locks.size }
 
+  guides = locks.map(lock => Guide(lock))
   if guides.is_empty() {
     return Hair {
       guides,
@@ -245,30 +236,56 @@ spec fn is_fresh(strand: Strand, guides: [Guide]) -> Bool {
 }
 
 // A lock only has the cuts that were made after it was drawn, so a new one grows as it was drawn.
-fn Hair.cut(edit self, locks: [Lock]) {
+pub fn Hair.cut(take self, locks: [Lock]) -> Hair {
   proved require @bundles.is_empty()
   proved require every strand in @strands { strand.cut is none and 0 <= strand.newest < locks.size }
 
-  claim @strands.size == old @strands.size and identical(@guides, old @guides)
-  claim @bundles.is_empty() and is_cut_as_kept(@strands, locks)
+  claim result.strands.size == @strands.size and identical(result.guides, @guides)
+  claim result.bundles.is_empty() and is_cut_as_kept(result.strands, locks)
 
-  if locks.all(lock => lock.haircut.is_empty()) { return }
+  if locks.all(lock => lock.haircut.is_empty()) { return self }
   prove every i, strand in @strands { strand.bundle is none and identical(strand, @loose[i]) }
-  @strands = List.filled_by(@strands.size, i => {
+  strands = List.filled_by(@strands.size, i => {
     @strands[i].cut_to(i, locks[@strands[i].newest].length_at(i))
   })
 
-  @loose = proof_only(@strands)
-  prove every i, strand in @strands {
-    identical(strand, cut_at((old @strands)[i], i, strand.cut?.length))
-      and strand.is_lent == (old @strands)[i].is_lent
-      and identical(strand.guides, (old @strands)[i].guides)
+  prove every i, strand in strands {
+    identical(strand, cut_at(@strands[i], i, strand.cut?.length))
+      and strand.is_lent == @strands[i].is_lent
+      and identical(strand.guides, @strands[i].guides)
       and strand.bundle is none
   }
 
-  prove every owner: Int { own_count(@strands, owner) == own_count(old @strands, owner) } by {
-    count_grows(old @strands, @strands, it => it.owners.has(owner), it => it.owners.has(owner))
+  prove every owner: Int { own_count(strands, owner) == own_count(@strands, owner) } by {
+    count_grows(@strands, strands, it => it.owners.has(owner), it => it.owners.has(owner))
   }
+
+  Hair { ..self, strands, loose: proof_only(strands) }
+}
+
+// Earlier ties choose first.
+pub fn Hair.tied(take self, ties: [Tie]) -> Hair {
+  proved require @bundles.is_empty()
+
+  claim result.strands.size == @strands.size and identical(result.guides, @guides)
+  claim every i, strand in result.strands {
+    strand.newest == @strands[i].newest and strand.cut?.length == @strands[i].cut?.length
+  }
+
+  claim every bundle in result.bundles { ties.has(bundle.tie) }
+  claim every tie in ties {
+    result.strands.count(strand => catches_uncut(tie, strand)) < 20
+  }
+
+  var hair = self
+  for i, tie in ties {
+    // A later tie only takes hair away, so it can't leave an earlier one more to catch.
+    invariant every done in ties[..i] { hair.strands.count(it => catches_uncut(done, it)) < 20 }
+
+    hair.gather(tie)
+  }
+
+  hair
 }
 
 fn Hair.gather(edit self, tie: Tie) {

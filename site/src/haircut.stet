@@ -20,23 +20,31 @@ pub fn cut_along(style: Style, drawn: [Point]) -> Style {
   claim if succeeds { result.is_flipped == style.is_flipped }
 
   line = drawn.map(at => style.reflect(at))
-  hair = Hair.grow(style)
+  uncut = Hair.grow_uncut(style.locks)
+  loose = uncut.cut(style.locks)
+  hair = loose.tied(style.ties)
   lengths = hair.strands.map(strand => left_by(line, strand.path))
-  locks = style.locks.map(lock => cut_lock(lock, line, lengths))
-  if locks == style.locks { fail why_not(hair, line) }
-  if hair.bundles.is_empty() { return Style { ..style, locks, ties: [] } }
+  trimmed = save_cut(style, line, lengths, hair, loose)
+  if trimmed.locks == style.locks { fail why_not(hair, line) }
+  if hair.bundles.is_empty() { return trimmed }
 
   // A strand that drops out of its tie may lie shorter than it was cut, and has to stay that short.
-  loose = Hair.grow(Style { ..style, ties: [] })
-  fallen = Hair.grow(Style { ..style, locks, ties: ties_after(lengths, hair, loose) })
+  // Only tying the trimmed hair shows which do, so the cut is saved again with their lengths.
+  fallen = uncut.cut(trimmed.locks).tied(trimmed.ties)
   left = List.filled_by(lengths.size, root => {
     shorter(try lengths[root], length_left(path_length(fallen.strands[root].path)))
   })
 
+  save_cut(style, line, left, hair, loose)
+}
+
+// The style with its strands cut to `lengths`. `hair` is how it grew, and `loose` is that with no
+// ties.
+fn save_cut(style: Style, line: [Point], lengths: [Length?], hair: Hair, loose: Hair) -> Style {
   Style {
     ..style,
-    locks: style.locks.map(lock => cut_lock(lock, line, left)),
-    ties: ties_after(left, hair, loose),
+    locks: style.locks.map(lock => cut_lock(lock, line, lengths)),
+    ties: ties_after(lengths, hair, loose),
   }
 }
 
@@ -84,8 +92,7 @@ fn shorter(one: Length?, other: Length?) -> Length? {
   if (one, other) is (some(a), some(b)) { min(a, b) } else if one is none { other } else { one }
 }
 
-// Each tie notes how it found the strands that are about to be cut, as found.stet explains. `loose`
-// is the same hair with no ties.
+// Each tie notes how it found the strands that are about to be cut, as found.stet explains.
 fn ties_after(lengths: [Length?], hair: Hair, loose: Hair) -> List<Tie> {
   List.filled_by(hair.bundles.size, number => {
     tie = hair.bundles[number].tie
