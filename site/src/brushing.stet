@@ -1,7 +1,7 @@
 // Brushing a tail or a braid aside, where it would cover the face.
 import math { pi }
 import ./bundle { Bundle, Radius, tail_steps }
-import ./face { covers_face, leaves_room, nose }
+import ./face { brushed_tail_edge, covers_face, leaves_room, nose }
 import ./found { is_as_tied, length_when_tied }
 import ./geometry { Point, nearest, path_length, point }
 import ./plait_length { shorten_after_cuts, shorten_when_tied }
@@ -11,9 +11,6 @@ import ./style { Tie, TieKind }
 
 // A tail turns more gently than it's wide, so its inner edge has no corner.
 const bend_radius = 90.0
-
-// How far from the middle the inner edge of a brushed tail should hang.
-const cheek = 72.0
 
 // The bundle along `tail` if that leaves the face clear, or else along the first brushed curve that
 // does.
@@ -89,7 +86,7 @@ fn brushing_angles(tail: [Point], half_width: F64) -> List<F64> {
   // Near the middle of the forehead, the nearer side also goes by where the tail passes the nose.
   lean = if tail[0].y < 0.0 { tail[nearest(tail, nose)].x.clamp(-24.0, 24.0) } else { 0.0 }
   side = if tail[0].x + lean < 0.0 { -1.0 } else { 1.0 }
-  sideways = max(cheek + half_width - tail[0].x * side, 0.0)
+  sideways = max(brushed_tail_edge + half_width - tail[0].x * side, 0.0)
   best = (1.0 - sideways / bend_radius).acos()
   others = List.filled_by(19, i => pi * F64(i) / 18.0).sorted_by(angle => (angle - best).abs())
   ([best] + others).map(angle => angle * side)

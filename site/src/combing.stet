@@ -1,7 +1,8 @@
 // Whether a blended strand looks combed where it passes the face. These limits are about as tight
 // as they can be, while Bob and Braids keep their shapes.
+import ./face { cheek_edge, eye_level }
 import ./geometry { Point, distance }
-import ./guide { Side, eye_level }
+import ./guide { Side }
 import ./scalp { head_radius }
 
 // Hair that's pushed any further off the face traces its outline.
@@ -9,9 +10,6 @@ const longest_push = 31.0
 
 // Hair that crosses the forehead has further to go round, so it traces more of it.
 const longest_push_across = 8.0
-
-// Below the eyes, hair keeps this far from the middle of the face.
-const least_width = 48.0
 
 // Whether pushing a strand off the face, from `free` to `pushed`, made a ring or a sharp corner.
 pub fn is_bent(free: [Point], pushed: [Point], side: Side?) -> Bool {
@@ -31,7 +29,7 @@ pub fn is_bent(free: [Point], pushed: [Point], side: Side?) -> Bool {
 
 // Whether a strand lies on the face below the eyes, other than down the side that its locks go to.
 pub fn is_astray(path: [Point], side: Side?) -> Bool {
-  path.any(at => at.y > eye_level and outward(at, side) < least_width and at.length() < head_radius)
+  path.any(at => at.y > eye_level and outward(at, side) < cheek_edge and at.length() < head_radius)
 }
 
 // How far a point is from the middle toward this side, or else toward its own.

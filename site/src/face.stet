@@ -1,11 +1,27 @@
-// The parts of the face that hair has to stay off.
+// The face that hair has to stay off: its features, the oval round them, and its width.
 import ./geometry { Point, direction_of, distance, point }
+import ./scalp { head_radius }
 
-const eye = point(35.0, 12.0)
+pub const eye_level = 12.0
+const eye = point(35.0, eye_level)
 pub const nose = point(0.0, 36.0)
+const mouth = point(0.0, 65.0)
+pub const chin = point(0.0, head_radius)
+const features = [point(-eye.x, eye.y), eye, nose, mouth, chin]
 
-// The eyes, the nose, the mouth and the chin.
-const features = [point(-eye.x, eye.y), eye, nose, point(0.0, 65.0), point(0.0, 100.0)]
+// Loose hair is pushed out of this oval, which goes round the eyes, the nose and the mouth.
+const oval_center = point(0.0, 26.0)
+const oval_radii = point(84.0, 70.0)
+
+// These three are measured sideways from the middle of the face. Below the eyes, a blended strand
+// that's any nearer than this is on a cheek.
+pub const cheek_edge = 48.0
+
+// A lock that comes down this far out has fallen beside the face.
+pub const beside_face = 50.0
+
+// The inner edge of a brushed tail should hang here.
+pub const brushed_tail_edge = 72.0
 
 // Hair covers a feature if it comes this close.
 pub const covering = 14.0
@@ -18,6 +34,17 @@ const least_tie_distance = 60.0
 
 pub fn is_away_from_face(tie: Point) -> Bool {
   features.all(feature => distance(feature, tie) >= least_tie_distance)
+}
+
+// How far a point is from the middle of the face, where 1 is the edge of the oval.
+pub fn face_clearance(at: Point) -> F64 {
+  (at - oval_center).over(oval_radii).length_squared().sqrt()
+}
+
+// Moves a point away from the middle of the face, until it has the given clearance.
+pub fn push_off_face(at: Point, clearance: F64) -> Point {
+  now = face_clearance(at)
+  if 0.0 < now < clearance { oval_center + (at - oval_center) * (clearance / now) } else { at }
 }
 
 // Where a path passes a feature. `along` is counted in its points, and `offset` is from the

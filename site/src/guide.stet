@@ -1,9 +1,10 @@
 // A guide is a drawn lock, tidied up so that the strands around it can follow it.
+import ./face { beside_face, chin, eye_level, face_clearance }
 import ./geometry {
   Point, bearing, distance, ease, mix, path_length, point, polar, resample, shorten, smooth,
   turn_between,
 }
-import ./scalp { face_clearance, hairline, head_radius }
+import ./scalp { hairline, head_radius }
 import ./style { Dye, Lock, in_units }
 
 // How many segments a guide or a loose strand has.
@@ -12,13 +13,8 @@ pub const steps = 32
 // How much of a lock decides which way it sweeps.
 const sweep_length = 55.0
 
-// A lock has fallen once it's this far below its peak, or below the eyes, and this far to one side
-// of the middle.
+// A lock that's beside the face has fallen once it's this far below its peak, or below the eyes.
 const least_drop = 30.0
-const least_width = 50.0
-
-pub const eye_level = 12.0
-const chin = point(0.0, head_radius)
 
 // Hair sets off round the head to the left or the right, out from it, or forward over the face.
 pub type Sweep = left | right | out | forward
@@ -115,7 +111,7 @@ fn fall_of(path: [Point]) -> Side? {
     peak = min(peak, here.y)
     has_drooped = here.length() > head_radius and here.y - peak >= least_drop
     is_down_past_eyes = here.y > eye_level and here.y > peak
-    if here.x.abs() >= least_width and (has_drooped or is_down_past_eyes) { fall = side_of(here.x) }
+    if here.x.abs() >= beside_face and (has_drooped or is_down_past_eyes) { fall = side_of(here.x) }
     if here.y > chin.y { break }
   }
 

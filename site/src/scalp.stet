@@ -1,7 +1,7 @@
 // Where hair grows. The head is seen from the front, as a circle round the origin, and the scalp is
 // the crescent between its outline and the hairline.
 import random
-import ./geometry { Point, bearing, mix, point, polar }
+import ./geometry { Point, bearing, mix, polar }
 
 pub const head_radius = 100.0
 
@@ -11,9 +11,6 @@ const rows = 12
 pub const root_count = columns * rows
 
 pub const ear_bearing = 1.52
-
-const face_center = point(0.0, 26.0)
-const face_radii = point(84.0, 70.0)
 
 // Small hands miss, so a stroke may begin this far from the scalp.
 const slack = 24.0
@@ -47,18 +44,6 @@ pub fn is_near_scalp(at: Point) -> Bool {
   angle = bearing(at)
   angle.abs() <= ear_bearing + slack / head_radius
     and hairline(angle) - slack <= at.length() <= head_radius + slack
-}
-
-// How far a point is from the middle of the face, where 1 is the edge of an oval round the
-// features.
-pub fn face_clearance(at: Point) -> F64 {
-  (at - face_center).over(face_radii).length_squared().sqrt()
-}
-
-// Moves a point away from the middle of the face, until it has the given clearance.
-pub fn brush_off_face(at: Point, clearance: F64) -> Point {
-  now = face_clearance(at)
-  if 0.0 < now < clearance { face_center + (at - face_center) * (clearance / now) } else { at }
 }
 
 fn make_root(index: Int) -> Root {

@@ -1,3 +1,5 @@
+import ./geometry { point }
+
 test "every root is on the head, above the eyes, and in a place of its own" {
   expect roots.size == 600
   expect roots.all(root => 55.0 <= root.at.length() <= 100.0 and root.at.y < 0.0)

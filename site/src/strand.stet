@@ -1,10 +1,10 @@
 // One hair, which takes its shape and its color from the guides near its root.
 import ./combing { is_astray, is_bent }
-import ./face { covers_face, length_to_face }
+import ./face { covers_face, length_to_face, push_off_face }
 import ./geometry { Point, bearing, mix, path_length, point, shorten }
 import ./guide { Guide, Side, steps }
 import ./parting { Patches }
-import ./scalp { Quirks, Root, brush_off_face }
+import ./scalp { Quirks, Root }
 import ./style { Dye, Length, in_units }
 
 // `path` is how the strand lies at rest, from its root to its tip. Only the part after point
@@ -258,7 +258,7 @@ fn covers_no_sooner(path: [Point], other: [Point]) -> Bool {
 fn push_aside(free: [Point], root: Root, clearance: F64) -> List<Point> {
   claim result.size > 0 and identical(result[0], root.at)
 
-  [root.at] + free[1..].map(at => brush_off_face(at, clearance))
+  [root.at] + free[1..].map(at => push_off_face(at, clearance))
 }
 
 fn blend_paths(blend: [Influence], root: Point) -> List<Point> {
