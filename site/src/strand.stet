@@ -224,14 +224,21 @@ fn shape(blend: [Influence], leader: Guide, root: Root) -> List<Point> {
   free = ruffle(blend_paths(blend, root.at), root.quirks)
   path = push_aside(free, root, blend.sum(it => it.guide.clearance * it.share))
   side = blend.filter_map(it => it.guide.course.side()).first()
-  if not (covers_face(path) or is_bent(free, path, side) or is_astray(path, side)) { return path }
+  (covers, bent, astray) = (covers_face(path), is_bent(free, path, side), is_astray(path, side))
+  if not (covers or bent or astray) { return path }
 
-  // A lock may have been drawn over the face on purpose.
+  // The face comes first, and then neatness. A lock may have been drawn over the face on purpose.
   alone = shape_alone(leader, root)
-  if not covers_no_sooner(path, alone) { return alone }
-  if covers_face(alone) and not covers_face(path) { return path }
-  is_neater = is_bent(free, path, side) or (is_astray(path, side) and not is_astray(alone, side))
-  if is_neater { alone } else { path }
+  is_alone_better = match (covers, covers_face(alone)) {
+    (true, false) => true
+    (false, true) => false
+
+    // Otherwise a haircut that kept the lock off the face might leave the blend on it.
+    (true, true) if length_to_face(path) < length_to_face(alone) => true
+    else => bent or (astray and not is_astray(alone, side))
+  }
+
+  if is_alone_better { alone } else { path }
 }
 
 // The strand that would grow if this were the only lock.
@@ -246,11 +253,6 @@ pub spec fn spares_face(path: [Point], leader: Guide, root: Root) -> Bool {
     alone = shape_alone(leader, root)
     covers_face(alone) and not (length_to_face(path) < length_to_face(alone))
   }
-}
-
-// If so, any haircut that would keep `other` off the face keeps `path` off it too.
-fn covers_no_sooner(path: [Point], other: [Point]) -> Bool {
-  not covers_face(path) or (covers_face(other) and length_to_face(path) >= length_to_face(other))
 }
 
 // A blend of a fringe and a side lock would hang in the eyes, so a strand goes no further over the
