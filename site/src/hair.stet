@@ -6,9 +6,9 @@ import ./found { as_found }
 import ./geometry { Point, path_length }
 import ./guide { Guide }
 import ./lending { lend_roots, own_count }
-import ./parting { Patches }
+import ./parting { Patches, touch_as_listed }
 import ./routing { thread }
-import ./scalp { adjacent_roots, roots }
+import ./scalp { roots }
 import ./strand { Strand, Survey }
 import ./style { Length, Lock, Style, Tie, in_units }
 import ./tail { plan_bundle }
@@ -154,10 +154,10 @@ spec fn catches_uncut(tie: Tie, strand: Strand) -> Bool {
   strand.cut is none and catches(tie, strand)
 }
 
-// Each strand has the length that's kept by the newest of the locks that it follows most.
+// Each strand has the length that's kept by its main guide's lock.
 spec fn is_cut_as_kept(strands: [Strand], locks: [Lock]) -> Bool {
   every i, strand in strands {
-    locks.get(strand.newest) is some(lock) and strand.cut?.length == lock.length_at(i)
+    locks.get(strand.main_guide) is some(lock) and strand.cut?.length == lock.length_at(i)
   }
 }
 
@@ -187,7 +187,9 @@ pub proof fn flipping_keeps_the_hair(style: Style) {
 pub fn Hair.grow_uncut(locks: [Lock]) -> Hair {
   claim result.strands.size == if locks.is_empty() { 0 } else { 600 }
   claim identical(result.guides, locks.map(lock => Guide(lock))) and result.bundles.is_empty()
-  claim every strand in result.strands { strand.cut is none and 0 <= strand.newest < locks.size }
+  claim every strand in result.strands {
+    strand.cut is none and 0 <= strand.main_guide < locks.size
+  }
 
   guides = locks.map(lock => Guide(lock))
   if guides.is_empty() {
@@ -201,7 +203,7 @@ pub fn Hair.grow_uncut(locks: [Lock]) -> Hair {
 
   surveys = roots.map(root => Survey(root.at, guides))
   nearest = surveys.map(survey => survey.nearest_first[0])
-  patches = find_patches(guides, nearest)
+  patches = Patches(guides, nearest)
   grown = List.filled_by(roots.size, i => Strand.grow(roots[i], surveys[i], guides, patches))
   prove every strand in grown { is_fresh(strand, guides) }
   strands = lend_roots(grown, guides, patches)
@@ -221,7 +223,7 @@ pub fn Hair.grow_uncut(locks: [Lock]) -> Hair {
     }
   }
 
-  parting = trace_partings(patches, strands)
+  parting = patches.trace_partings(strands.map(strand => strand.nearest_guide()))
   Hair { guides, patches, strands, parting, loose: proof_only(strands) }
 }
 
@@ -229,7 +231,7 @@ pub fn Hair.grow_uncut(locks: [Lock]) -> Hair {
 spec fn is_fresh(strand: Strand, guides: [Guide]) -> Bool {
   strand.cut is none
     and strand.bundle is none
-    and 0 <= strand.newest < guides.size
+    and 0 <= strand.main_guide < guides.size
     and every number in strand.owners {
       strand.guides.has(number) and guides.get(number)?.dye == strand.dye
     }
@@ -238,7 +240,9 @@ spec fn is_fresh(strand: Strand, guides: [Guide]) -> Bool {
 // A lock only has the cuts that were made after it was drawn, so a new one grows as it was drawn.
 pub fn Hair.cut(take self, locks: [Lock]) -> Hair {
   proved require @bundles.is_empty()
-  proved require every strand in @strands { strand.cut is none and 0 <= strand.newest < locks.size }
+  proved require every strand in @strands {
+    strand.cut is none and 0 <= strand.main_guide < locks.size
+  }
 
   claim result.strands.size == @strands.size and identical(result.guides, @guides)
   claim result.bundles.is_empty() and is_cut_as_kept(result.strands, locks)
@@ -246,7 +250,7 @@ pub fn Hair.cut(take self, locks: [Lock]) -> Hair {
   if locks.all(lock => lock.haircut.is_empty()) { return self }
   prove every i, strand in @strands { strand.bundle is none and identical(strand, @loose[i]) }
   strands = List.filled_by(@strands.size, i => {
-    @strands[i].cut_to(i, locks[@strands[i].newest].length_at(i))
+    @strands[i].cut_to(i, locks[@strands[i].main_guide].length_at(i))
   })
 
   prove every i, strand in strands {
@@ -269,7 +273,7 @@ pub fn Hair.tied(take self, ties: [Tie]) -> Hair {
 
   claim result.strands.size == @strands.size and identical(result.guides, @guides)
   claim every i, strand in result.strands {
-    strand.newest == @strands[i].newest and strand.cut?.length == @strands[i].cut?.length
+    strand.main_guide == @strands[i].main_guide and strand.cut?.length == @strands[i].cut?.length
   }
 
   claim every bundle in result.bundles { ties.has(bundle.tie) }
@@ -291,7 +295,7 @@ pub fn Hair.tied(take self, ties: [Tie]) -> Hair {
 fn Hair.gather(edit self, tie: Tie) {
   claim @strands.size == old @strands.size and identical(@guides, old @guides)
   claim every i, strand in @strands {
-    strand.newest == (old @strands)[i].newest
+    strand.main_guide == (old @strands)[i].main_guide
       and strand.cut?.length == (old @strands)[i].cut?.length
   }
 
@@ -354,7 +358,7 @@ fn offer(strand: Strand, tie: Tie, bundle: Bundle, number: Size) -> Strand {
   // Nothing changes but how it lies.
   claim identical(result.guides, strand.guides) and identical(result.owners, strand.owners)
   claim result.dye == strand.dye and result.is_lent == strand.is_lent
-  claim result.newest == strand.newest and result.cut?.length == strand.cut?.length
+  claim result.main_guide == strand.main_guide and result.cut?.length == strand.cut?.length
   claim if keeps_its_cut(strand) { keeps_its_cut(result) }
   claim if strand.is_rooted_at(strand.path[0]) { result.is_rooted_at(strand.path[0]) }
 
@@ -387,38 +391,8 @@ proof fn count_grows(
 
 pub fn Hair.tied_count(self) -> Size { @strands.count(strand => strand.bundle is not none) }
 
-// `nearest` has the number of each root's nearest guide.
-fn find_patches(guides: [Guide], nearest: [Int]) -> Patches {
-  claim result.courses == guides.map(guide => guide.course) and touch_as_listed(result, nearest)
-
-  Patches {
-    courses: guides.map(guide => guide.course),
-    touching: Set.of(adjacent_roots.map(((a, b)) => (nearest[a], nearest[b]))),
-  }
-}
-
 spec fn nearest_guides(guides: [Guide]) -> [Int] {
   roots.map(root => Survey(root.at, guides).nearest_first.first() else -1)
-}
-
-// Two patches are listed as touching just if they have roots side by side.
-spec fn touch_as_listed(patches: Patches, nearest: [Int]) -> Bool {
-  opaque
-
-  every one: Int {
-    every other: Int {
-      patches.touching.has((one, other)) == any pair in adjacent_roots {
-        nearest.get(pair.0) == one and nearest.get(pair.1) == other
-      }
-    }
-  }
-}
-
-// The line goes by the strands and not the patches, so that it goes round lent roots.
-fn trace_partings(patches: Patches, strands: [Strand]) -> List<Point> {
-  adjacent_roots
-    .filter(((a, b)) => patches.are_opposed(strands[a].guides[0], strands[b].guides[0]))
-    .map(((a, b)) => (roots[a].at + roots[b].at) / 2.0)
 }
 
 // How far from the middle of the head a tip could get.

@@ -33,12 +33,6 @@ fn Stripes.height(self, strand: Strand, across: F64) -> Int {
   if strand.dye == @dye_at(across) { 1 } else { 0 }
 }
 
-// The nearest lock that a strand blends and has the color of. Locks are numbered as they're drawn.
-fn dyed_by(strand: Strand, hair: Hair) -> Int {
-  strand.guides.first_where(number => hair.guides[number].dye == strand.dye)
-    else panic("a strand has the color of a lock that it blends")
-}
-
 // The numbers of the strands, from the bottom up. A newer lock's loose hair lies over an older
 // one's, lent hair over that, tied hair over it all, and a thin tail over a thick one.
 pub fn painting_order(hair: Hair) -> List<Int> {
@@ -46,7 +40,7 @@ pub fn painting_order(hair: Hair) -> List<Int> {
 
   stripes = List.filled_by(hair.bundles.size, number => Stripes(hair, number))
   depths = hair.strands.map(strand => match strand.bundle {
-    none => (Int(strand.is_lent), 0, not is_undercoat(strand), dyed_by(strand, hair))
+    none => (Int(strand.is_lent), 0, not is_undercoat(strand), strand.dye_guide(hair.guides))
     some(number) => (
       2,
       -Int(hair.bundles[number].top.radius),

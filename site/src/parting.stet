@@ -2,7 +2,9 @@
 //
 // Each root has a nearest guide, and the roots that share one make up its patch. Two guides are
 // neighbors if their patches touch, and a parting runs between neighbors that go opposite ways.
-import ./guide { Course }
+import ./geometry { Point }
+import ./guide { Course, Guide }
+import ./scalp { adjacent_roots, roots }
 
 fn are_opposite(a: Course, b: Course) -> Bool {
   (a.side(), b.side()) is (some(:left), some(:right)) | (some(:right), some(:left))
@@ -24,6 +26,29 @@ spec fn pull_apart(a: Course, b: Course) -> Bool {
 
 // `touching` has each pair of guides whose patches touch, in either order.
 pub data Patches { courses: List<Course>, touching: Set<(Int, Int)> }
+
+// `nearest` has the number of each root's nearest guide.
+pub fn Patches.new(guides: [Guide], nearest: [Int]) -> Patches {
+  claim result.courses == guides.map(guide => guide.course) and touch_as_listed(result, nearest)
+
+  Patches {
+    courses: guides.map(guide => guide.course),
+    touching: Set.of(adjacent_roots.map(((a, b)) => (nearest[a], nearest[b]))),
+  }
+}
+
+// Two patches are listed as touching just if they have roots side by side.
+pub spec fn touch_as_listed(patches: Patches, nearest: [Int]) -> Bool {
+  opaque
+
+  every one: Int {
+    every other: Int {
+      patches.touching.has((one, other)) == any pair in adjacent_roots {
+        nearest.get(pair.0) == one and nearest.get(pair.1) == other
+      }
+    }
+  }
+}
 
 pub fn Patches.are_neighbors(self, a: Int, b: Int) -> Bool {
   claim result
@@ -71,6 +96,14 @@ pub fn Patches.are_opposed(self, a: Int, b: Int) -> Bool {
   claim if @are_parted(a, b) { result }
 
   @courses.get(a) is some(one) and @courses.get(b) is some(other) and are_opposite(one, other)
+}
+
+// Points all along each parting. `nearest` has each strand's nearest guide, rather than each root's
+// patch, so that the line goes round lent roots.
+pub fn Patches.trace_partings(self, nearest: [Int]) -> List<Point> {
+  adjacent_roots
+    .filter(((a, b)) => @are_opposed(nearest[a], nearest[b]))
+    .map(((a, b)) => (roots[a].at + roots[b].at) / 2.0)
 }
 
 // Guides that aren't neighbors never mix, since there could be a parting somewhere between them.

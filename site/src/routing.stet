@@ -32,7 +32,7 @@ pub fn thread(bundle: Bundle, strand: Strand, number: Size) -> Strand? {
   }
 
   claim if result is some(tied) {
-    tied.newest == strand.newest and identical(tied.cut, strand.cut)
+    tied.main_guide == strand.main_guide and identical(tied.cut, strand.cut)
   }
 
   claim if result is some(tied) and strand.cut is some(cut) {

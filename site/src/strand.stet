@@ -9,15 +9,22 @@ import ./style { Dye, Length, in_units }
 
 // `path` is how the strand lies at rest, from its root to its tip. Only the part after point
 // number `pinned` can move. That's the root of a loose strand, and the last band of a tied one.
-// `owners` has the guides of its own color that it follows at least as much as any other, and
-// `newest` is the last to be drawn of those that it follows that much, whatever their color.
+//
+// `guides` has the numbers of those that it blends, nearest first. Four jobs each go by one of
+// them. That's often the same one, but not where two have equal shares or differ in color.
+//
+// - `main_guide` is the one that it follows most, or the newest of several. It keeps the strand's
+//   haircut, and gives it its shape where a blend won't do.
+// - `owners` are all that it follows most and has the color of. It counts toward their 12 strands.
+// - `nearest_guide()` says which side of a parting it's on, and which way it pulls a tail.
+// - `dye_guide(…)` is the nearest that has its color, and says what it's painted over.
 pub data Strand {
   path: List<Point>,
   guides: List<Int>,
   dye: Dye,
   quirks: Quirks,
   owners: List<Int> = [],
-  newest: Int = 0,
+  main_guide: Int = 0,
   is_lent: Bool = false,
   cut: Cut? = none,
   pinned: Size = 0,
@@ -27,6 +34,13 @@ pub data Strand {
 // What's been cut off the strand at root number `root`, which would lie along `whole` if it were
 // loose and uncut.
 pub data Cut { root: Int, whole: List<Point>, length: Length }
+
+pub fn Strand.nearest_guide(self) -> Int { @guides[0] }
+
+pub fn Strand.dye_guide(self, guides: [Guide]) -> Int {
+  @guides.first_where(number => guides[number].dye == @dye)
+    else panic("a strand has the color of a lock that it blends")
+}
 
 pub spec fn Strand.is_rooted_at(self, root: Point) -> Bool {
   identical(@path[0], root) and if @cut is some(cut) { identical(cut.whole.first(), some(root)) }
@@ -112,8 +126,8 @@ pub fn Strand.grow(root: Root, survey: Survey, guides: [Guide], patches: Patches
     result.guides.has(number) and guides.get(number)?.dye == result.dye
   }
 
-  claim 0 <= result.newest < guides.size
-  claim spares_face(result.path, guides[result.newest], root)
+  claim 0 <= result.main_guide < guides.size
+  claim spares_face(result.path, guides[result.main_guide], root)
 
   // It's owned by just the guides that have its color, and that no other has a larger share than.
   spec shares = shares_of(result.guides, survey)
@@ -125,13 +139,13 @@ pub fn Strand.grow(root: Root, survey: Survey, guides: [Guide], patches: Patches
     }
   }
 
-  // Of all the guides that no other has a larger share than, `newest` was drawn last.
+  // Of all the guides that no other has a larger share than, `main_guide` was drawn last.
   claim any i, it in result.guides {
-    it == result.newest and every other in shares { not (other > shares[i]) }
+    it == result.main_guide and every other in shares { not (other > shares[i]) }
   }
 
   claim every i, it in result.guides {
-    if every other in shares { not (other > shares[i]) } { it <= result.newest }
+    if every other in shares { not (other > shares[i]) } { it <= result.main_guide }
   }
 
   chosen = patches.choose_blend(survey.nearest_first)
@@ -141,15 +155,15 @@ pub fn Strand.grow(root: Root, survey: Survey, guides: [Guide], patches: Patches
     is_largest(blend, i) == every other in weighed { not (other > weighed[i]) }
   }
 
-  newest = find_newest(chosen, blend)
+  main_guide = find_main_guide(chosen, blend)
   dye = pick_dye(blend, root.quirks.dye)
   Strand {
-    path: shape(blend, guides[newest], root),
+    path: shape(blend, guides[main_guide], root),
     guides: chosen,
     dye,
     quirks: root.quirks,
     owners: find_owners(chosen, blend, dye),
-    newest,
+    main_guide,
   }
 }
 
@@ -158,7 +172,7 @@ pub fn Strand.lend(root: Root, number: Int, guides: [Guide], patches: Patches) -
   claim result.guides == [number] and result.owners == [number] and result.is_lent
   claim identical(result.path[0], root.at) and result.bundle is none
   claim guides.get(number)?.dye == result.dye
-  claim result.newest == number and result.cut is none and result.pinned == 0
+  claim result.main_guide == number and result.cut is none and result.pinned == 0
 
   alone = Survey { distances: List.filled(guides.size, 0.0), nearest_first: [number] }
   Strand { ..Strand.grow(root, alone, guides, patches), is_lent: true }
@@ -216,10 +230,10 @@ fn shares_of(chosen: [Int], survey: Survey) -> List<F64> {
 fn closeness(distance: F64) -> F64 { 1.0 / (distance + 4.0) }
 
 // Halfway between two locks that go round the face can be right through it. A strand that can't be
-// pushed neatly aside follows just `leader`, which is the guide that it follows most.
-fn shape(blend: [Influence], leader: Guide, root: Root) -> List<Point> {
+// pushed neatly aside follows just its main guide.
+fn shape(blend: [Influence], main_guide: Guide, root: Root) -> List<Point> {
   claim result.size > 0 and identical(result[0], root.at)
-  claim spares_face(result, leader, root)
+  claim spares_face(result, main_guide, root)
 
   free = ruffle(blend_paths(blend, root.at), root.quirks)
   path = push_aside(free, root, blend.sum(it => it.guide.clearance * it.share))
@@ -228,7 +242,7 @@ fn shape(blend: [Influence], leader: Guide, root: Root) -> List<Point> {
   if not (covers or bent or astray) { return path }
 
   // The face comes first, and then neatness. A lock may have been drawn over the face on purpose.
-  alone = shape_alone(leader, root)
+  alone = shape_alone(main_guide, root)
   is_alone_better = match (covers, covers_face(alone)) {
     (true, false) => true
     (false, true) => false
@@ -246,11 +260,11 @@ fn shape_alone(guide: Guide, root: Root) -> List<Point> {
   push_aside(ruffle(guide.follow_from(root.at), root.quirks), root, guide.clearance)
 }
 
-pub spec fn spares_face(path: [Point], leader: Guide, root: Root) -> Bool {
+pub spec fn spares_face(path: [Point], main_guide: Guide, root: Root) -> Bool {
   opaque
 
   if covers_face(path) {
-    alone = shape_alone(leader, root)
+    alone = shape_alone(main_guide, root)
     covers_face(alone) and not (length_to_face(path) < length_to_face(alone))
   }
 }
@@ -307,7 +321,7 @@ fn find_owners(chosen: [Int], blend: [Influence], dye: Dye) -> List<Int> {
     .map(i => chosen[i])
 }
 
-fn find_newest(chosen: [Int], blend: [Influence]) -> Int {
+fn find_main_guide(chosen: [Int], blend: [Influence]) -> Int {
   require chosen.size == blend.size
 
   claim any i, it in chosen { it == result and is_largest(blend, i) }

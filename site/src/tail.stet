@@ -34,7 +34,7 @@ pub fn plan_bundle(tie: Tie, strands: [Strand], patches: Patches) -> Bundle? {
   caught = strands.filter(strand => catches(tie, strand))
   if caught.size < fewest_strands { return none }
   radius = u8((6.0 + F64(caught.size).sqrt() * 0.5).to_int_clamped(6, 20))
-  tail = average_tail(choose_leaders(caught, patches), tie.at.to_point())
+  tail = average_tail(choose_followed(caught, patches), tie.at.to_point())
   if not is_away_from_face(tie.at.to_point()) or caught.any(strand => covers_face(strand.path)) {
     tied = shorten_when_tied(Bundle.along(tail, tie, radius, :on_purpose), caught)
     return shorten_after_cuts(tied, caught)
@@ -45,30 +45,30 @@ pub fn plan_bundle(tie: Tie, strands: [Strand], patches: Patches) -> Bundle? {
 
 // The strands that a tail follows. Hair from both sides of a parting would average out to a stub,
 // or hang over the face. So the patch with the most hair in the tie leads, with all that agrees.
-fn choose_leaders(caught: [Strand], patches: Patches) -> List<Strand> {
+fn choose_followed(caught: [Strand], patches: Patches) -> List<Strand> {
   claim go_one_way(result, patches)
 
   var counts = Map<Int, Int>()
-  for strand in caught { counts.get_or_insert(strand.guides[0], 0) += 1 }
+  for strand in caught { counts.get_or_insert(strand.nearest_guide(), 0) += 1 }
 
-  var leaders = List<Strand>(), followed = Set<Int>()
-  for strand in caught.sorted_by(it => -counts[it.guides[0]]) {
-    invariant every leader in leaders {
-      every a in leader.guides { followed.has(a) }
+  var followed = List<Strand>(), their_guides = Set<Int>()
+  for strand in caught.sorted_by(it => -counts[it.nearest_guide()]) {
+    invariant every it in followed {
+      every a in it.guides { their_guides.has(a) }
     }
 
-    invariant every a in followed {
-      every b in followed { not patches.are_opposed(a, b) }
+    invariant every a in their_guides {
+      every b in their_guides { not patches.are_opposed(a, b) }
     }
 
-    var widened = copy followed
+    var widened = copy their_guides
     for number in strand.guides { widened.add(number) }
     if widened.any(a => widened.any(b => patches.are_opposed(a, b))) { continue }
-    followed = widened
-    leaders.push(strand)
+    their_guides = widened
+    followed.push(strand)
   }
 
-  leaders
+  followed
 }
 
 spec fn go_one_way(strands: [Strand], patches: Patches) -> Bool {
