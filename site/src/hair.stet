@@ -5,12 +5,17 @@ import ./charge { Forces, pose }
 import ./found { as_found }
 import ./geometry { Point, path_length }
 import ./guide { Guide }
+import ./hair_rules {
+  are_patches_of, are_shared_out, catches_uncut, cut_at, goes_by_its_patch, has_its_guides_color,
+  hold_their_hair, is_as_grown, is_cut_as_kept, is_pulled_one_way, is_styled_from, is_tied_from,
+  keeps_its_cut, nearest_guides,
+}
 import ./lending { lend_roots, own_count }
-import ./parting { Patches, touch_as_listed }
+import ./parting { Patches }
 import ./routing { thread }
 import ./scalp { roots }
 import ./strand { Strand, Survey }
-import ./style { Length, Lock, Style, Tie, in_units }
+import ./style { Lock, Style, Tie }
 import ./tail { plan_bundle }
 
 pub type Hair {
@@ -25,61 +30,7 @@ pub type Hair {
   // The strands as they'd be with no ties, which only the claims need.
   loose: ProofOnly<List<Strand>> = proof_only([]),
 }
-  // Unless the head is bald, each root has exactly one strand, and each strand starts at its root.
-  claim @strands.size == if @guides.is_empty() { 0 } else { roots.size }
-  claim every i, strand in @strands { identical(strand.path[0], roots[i].at) }
-  claim every i, strand in @strands { strand.is_rooted_at(roots[i].at) }
-  // Every lock has at least 12 strands of its own, and is lent no more roots than that takes.
-  claim every number in 0..@guides.size { own_count(@strands, number) >= 12 }
-  claim every strand in @strands {
-    if strand.is_lent {
-      strand.guides.size == 1 and own_count(@strands, strand.guides[0]) == 12
-    }
-  }
-  claim every strand in @strands {
-    every number in strand.owners {
-      strand.guides.has(number) and @guides.get(number)?.dye == strand.dye
-    }
-  }
-  // Unless its root is lent, a strand's first guide is its nearest, whose patch the root is in.
-  claim every i, strand in @strands {
-    strand.is_lent or strand.guides.first() == Survey(roots[i].at, @guides).nearest_first.first()
-  }
-  // A strand has the color of a guide that it blends, whether it's tied or not.
-  claim every strand in @strands {
-    any number in strand.guides { @guides.get(number)?.dye == strand.dye }
-  }
-  // A strand is just as it grew, so `other_guides_are_ignored` is true of it, unless it's been cut
-  // or a tie has caught it.
-  claim @loose.size == @strands.size
-  claim every i, strand in @strands { is_styled_from(@loose[i], strand, @bundles) }
-  claim every i, strand in @loose {
-    if not strand.is_lent {
-      grown = Strand.grow(roots[i], Survey(roots[i].at, @guides), @guides, @patches)
-      identical(strand, cut_at(grown, i, strand.cut?.length))
-    }
-  }
-  claim every i, strand in @loose {
-    if strand.is_lent {
-      strand.guides is [number]
-        and identical(
-          strand,
-          cut_at(Strand.lend(roots[i], number, @guides, @patches), i, strand.cut?.length),
-        )
-    }
-  }
-  // A tie leaves no uncut hair loose that it could have caught.
-  claim every bundle in @bundles {
-    every strand in @strands { not catches_uncut(bundle.tie, strand) }
-  }
-  // Cut hair stays cut.
-  claim every strand in @strands { keeps_its_cut(strand) }
-  // Each tie has at least 20 strands in it.
-  claim every number in 0..@bundles.size { @strands.count(strand => strand.bundle == number) >= 20 }
-  // The partings go by the guides' own courses, and by the patches that really touch.
-  claim @patches.courses == @guides.map(guide => guide.course)
-  claim @guides.is_empty() or touch_as_listed(@patches, nearest_guides(@guides))
-  // The guides that a strand blends are all neighbors, with no parting between any two.
+  // The brief's first rule: a strand never blends guides from opposite sides of a parting.
   claim every strand in @strands {
     every a in strand.guides {
       every b in strand.guides {
@@ -87,31 +38,10 @@ pub type Hair {
       }
     }
   }
-  // Wherever the partings were found, no strand is pulled both left and right.
-  claim every strand in @strands {
-    every a in strand.guides {
-      every b in strand.guides {
-        not (@guides.get(a)?.course.side() == :left and @guides.get(b)?.course.side() == :right)
-      }
-    }
-  }
-  // Nor does one blend locks that fall to opposite sides, however they set off.
-  claim every strand in @strands {
-    every a in strand.guides {
-      every b in strand.guides {
-        not (@guides.get(a)?.course.fall == :left and @guides.get(b)?.course.fall == :right)
-      }
-    }
-  }
-  // Nor a lock that stands out from the head with one that hangs over the face.
-  claim every strand in @strands {
-    every a in strand.guides {
-      every b in strand.guides {
-        not (@guides.get(a)?.course.sweep == :out and @guides.get(b)?.course.sweep == :forward)
-      }
-    }
-  }
-  // A tied strand passes through its bundle's bands, and is pinned as far as the last of them.
+  // Its second: unless the head is bald, each root has exactly one strand, which starts there.
+  claim @strands.size == if @guides.is_empty() { 0 } else { roots.size }
+  claim every i, strand in @strands { strand.is_rooted_at(roots[i].at) }
+  // Its third: a tied strand passes through its bands, and is pinned as far as the last of them.
   claim every strand in @strands {
     if strand.bundle is some(number) {
       number < @bundles.size
@@ -119,46 +49,45 @@ pub type Hair {
         and strand.pinned == @bundles[number].end.step
     }
   }
+  // The other rules, which hair_rules.stet spells out.
+  claim are_patches_of(@patches, @guides)
+  claim every strand in @strands { is_pulled_one_way(strand, @guides) }
+  claim every i, strand in @strands { goes_by_its_patch(strand, roots[i].at, @guides) }
+  claim every strand in @strands { has_its_guides_color(strand, @guides) }
+  claim are_shared_out(@strands, @guides)
+  claim every strand in @strands { keeps_its_cut(strand) }
+  claim hold_their_hair(@bundles, @strands)
+  // A strand is just as it grew, so `other_guides_are_ignored` is true of it, unless it's been cut
+  // or a tie has caught it.
+  claim @loose.size == @strands.size
+  claim every i, strand in @loose { is_as_grown(strand, i, @guides, @patches) }
+  claim every i, strand in @strands { is_styled_from(@loose[i], strand, @bundles) }
 
-// A cut strand is no longer than it was cut, tied or not, and a tie only holds one that reaches 14
-// past its last band.
-spec fn keeps_its_cut(strand: Strand) -> Bool {
-  opaque
+// Where each strand is under these forces. The painter draws these paths, so its claims
+// carry the brief's second and third rules through any number of trips.
+pub fn Hair.pose(self, forces: Forces) -> List<List<Point>> {
+  // No strand is lost, gained or uprooted.
+  claim result.size == @strands.size
+  claim every i, path in result { identical(path[0], roots[i].at) }
 
-  if strand.cut is some(cut) {
-    path_length(strand.path) <= in_units(cut.length)
-      and if strand.bundle is not none { path_length(strand.path[strand.pinned..]) >= 14.0 }
+  // Tied hair stays inside its tie, however charged it gets.
+  claim every i, strand in @strands {
+    if strand.bundle is some(number) { @bundles[number].holds(result[i]) }
   }
-}
 
-spec fn cut_at(grown: Strand, root: Int, length: Length?) -> Strand {
-  if length is none { grown } else { grown.cut_to(root, length) }
-}
-
-spec fn is_styled_from(loose: Strand, strand: Strand, bundles: [Bundle]) -> Bool {
-  match strand.bundle {
-    none => identical(strand, loose)
-    some(number) => number < bundles.size and is_tied_from(loose, strand, bundles[number], number)
+  // Nor does anything above its last band move, so a braid can't come undone.
+  claim every i, strand in @strands {
+    if strand.bundle is some(number) {
+      every step in 0..=@bundles[number].end.step { identical(result[i][step], strand.path[step]) }
+    }
   }
-}
 
-spec fn is_tied_from(loose: Strand, tied: Strand, bundle: Bundle, number: Size) -> Bool {
-  opaque
-
-  as_found(bundle.tie, loose) is some(found)
-    and catches(bundle.tie, found)
-    and identical(some(tied), thread(bundle, found, number))
-}
-
-spec fn catches_uncut(tie: Tie, strand: Strand) -> Bool {
-  strand.cut is none and catches(tie, strand)
-}
-
-// Each strand has the length that's kept by its main guide's lock.
-spec fn is_cut_as_kept(strands: [Strand], locks: [Lock]) -> Bool {
-  every i, strand in strands {
-    locks.get(strand.main_guide) is some(lock) and strand.cut?.length == lock.length_at(i)
+  // Once the static has gone, the style is just as it was made.
+  claim if forces.charge == 0.0 and forces.wind == 0.0 {
+    every i, strand in @strands { identical(result[i], strand.path) }
   }
+
+  @strands.map(strand => pose(strand, forces))
 }
 
 pub fn Hair.grow(style: Style) -> Hair {
@@ -391,10 +320,6 @@ proof fn count_grows(
 
 pub fn Hair.tied_count(self) -> Size { @strands.count(strand => strand.bundle is not none) }
 
-spec fn nearest_guides(guides: [Guide]) -> [Int] {
-  roots.map(root => Survey(root.at, guides).nearest_first.first() else -1)
-}
-
 // How far from the middle of the head a tip could get.
 pub fn Hair.reach(self) -> F64 {
   @strands
@@ -403,30 +328,4 @@ pub fn Hair.reach(self) -> F64 {
       )
       .max()
     else 0.0
-}
-
-// Where each strand is under these forces. The painter draws these paths.
-pub fn Hair.pose(self, forces: Forces) -> List<List<Point>> {
-  // No strand is lost, gained or uprooted.
-  claim result.size == @strands.size
-  claim every i, path in result { identical(path[0], roots[i].at) }
-
-  // Tied hair stays inside its tie, however charged it gets.
-  claim every i, strand in @strands {
-    if strand.bundle is some(number) { @bundles[number].holds(result[i]) }
-  }
-
-  // Nor does anything above its last band move, so a braid can't come undone.
-  claim every i, strand in @strands {
-    if strand.bundle is some(number) {
-      every step in 0..=@bundles[number].end.step { identical(result[i][step], strand.path[step]) }
-    }
-  }
-
-  // Once the static has gone, the style is just as it was made.
-  claim if forces.charge == 0.0 and forces.wind == 0.0 {
-    every i, strand in @strands { identical(result[i], strand.path) }
-  }
-
-  @strands.map(strand => pose(strand, forces))
 }
