@@ -9,13 +9,15 @@ import ./haircut { clippings_of, cut_along }
 import ./ideas { Idea }
 import ./playground
 import ./stroke { Stroke }
-import ./style { Dye, Mistake, Skin, Style }
+import ./style { Dye, Mistake, Skin, Style, TieKind }
 import ./tools { Tool, add_tie, remove_at, without_empty_ties }
 
-// A stroke that's under way, and the pointer that's drawing it. Other pointers are ignored. A cut
-// goes by `trail`, which has every place that the pointer has been, and has no limit as a lock
-// does.
-data Gesture { pointer: Int, stroke: Stroke, trail: List<Point> }
+// What a gesture will do when it ends. A cut has every place that the pointer has been, with no
+// limit such as a lock has. The other tools only go by where it's let go.
+type Work = draw(Stroke) | cut(List<Point>) | tie(TieKind) | remove
+
+// A gesture that's under way, and the pointer that's making it. Other pointers are ignored.
+data Gesture { pointer: Int, work: Work }
 
 // Undo starts afresh when another tab changes the style, so that it can't erase that tab's work.
 live saved = storage.slot("style", Style {}, on.outside_change: @history.clear())
@@ -26,12 +28,12 @@ pub var dye = Dye.brown
 var gesture: Gesture? = none
 pub var history = undo.History<Style>.new()
 
-live drawing: Stroke? = if @tool == :draw { @gesture?.stroke } else { none }
+live drawing: Stroke? = if @gesture?.work is some(:draw(stroke)) { stroke } else { none }
 
-pub live line_under_way: List<Point> = match @tool {
-  :draw => @drawing?.path else []
-  :cut => @gesture?.trail else []
-  :tie | :braid | :remove => []
+pub live line_under_way: List<Point> = match @gesture?.work {
+  some(:draw(stroke)) => stroke.path
+  some(:cut(line)) => line
+  some(:tie(_) | :remove) | none => []
 }
 
 // The style with the lock that's being drawn, so that the hair grows under the pointer.
@@ -45,24 +47,30 @@ fn preview(base: Style, under_way: Stroke?, color: Dye) -> Style {
 
 pub fn press(pointer: Int, at: Point) {
   if @gesture is some(gesture) and gesture.pointer != pointer { return }
-  @gesture = Gesture { pointer, stroke: Stroke(at), trail: [at] }
+  work: Work = match @tool {
+    :draw => :draw(Stroke(at))
+    :cut => :cut([at])
+    :tie => :tie(:ponytail)
+    :braid => :tie(:braid)
+    :remove => :remove
+  }
+
+  @gesture = Gesture { pointer, work }
 }
 
 pub fn drag(pointer: Int, to: Point) {
   if edit @gesture is some(gesture) and gesture.pointer == pointer {
-    gesture.stroke.extend(to)
-    gesture.trail.push(to)
+    match edit gesture.work {
+      :draw(stroke) => stroke.extend(to)
+      :cut(line) => line.push(to)
+      :tie(_) | :remove => {}
+    }
   }
 }
 
 pub fn release(pointer: Int, at: Point) {
   ended = end_gesture(pointer) else return
-  restyle(styled_by(ended, at)) catch mistake {
-    // Long hair can hang in front of the slide and the railing, so they only get a line that
-    // turns out not to be a lock.
-    if mistake == :off_scalp and playground.play_with(ended.stroke.path[0]) { return }
-    explain(mistake)
-  }
+  finish(ended.work, at) catch mistake { explain(mistake) }
 }
 
 // The browser has taken a pointer back, as it does a palm that rests on the screen.
@@ -74,18 +82,30 @@ fn end_gesture(pointer: Int) -> Gesture? {
 }
 
 // `at` is where the pointer was let go.
-fn styled_by(ended: Gesture, at: Point) -> Style {
-  match @tool {
-    :draw => @current.with_lock(ended.stroke.to_lock(@dye))
-    :cut => {
-      cut = cut_along(@current, ended.trail)
-      floor.scatter(clippings_of(@current, @grown, ended.trail))
-      cut
-    }
-    :tie => add_tie(@current, at, :ponytail)
-    :braid => add_tie(@current, at, :braid)
-    :remove => remove_at(@current, at)
+fn finish(work: Work, at: Point) {
+  match work {
+    :draw(stroke) => add_lock(stroke)
+    :cut(line) => cut_hair(line)
+    :tie(kind) => restyle(add_tie(@current, at, kind))
+    :remove => restyle(remove_at(@current, at))
   }
+}
+
+fn add_lock(stroke: Stroke) {
+  lock = stroke.to_lock(@dye) catch mistake {
+    // Long hair can hang in front of the slide and the railing, so they only get a line that
+    // turns out not to be a lock.
+    if mistake == :off_scalp and playground.play_with(stroke.path[0]) { return }
+    fail mistake
+  }
+
+  restyle(@current.with_lock(lock))
+}
+
+fn cut_hair(line: [Point]) {
+  shorn = cut_along(@current, line)
+  floor.scatter(clippings_of(@current, @grown, line))
+  restyle(shorn)
 }
 
 pub fn cancel_gesture() { @gesture = none }
@@ -110,18 +130,21 @@ pub fn flip() {
   restyle(@current.flipped())
 }
 
-pub fn go_back() {
-  if is_locked() { return }
-  cancel_gesture()
-  var restored = copy @current
-  if @history.undo(edit restored) { save(restored) }
-}
+pub fn go_back() { retrace(:back) }
+pub fn go_forward() { retrace(:forward) }
 
-pub fn go_forward() {
+type Direction = back | forward
+
+fn retrace(direction: Direction) {
   if is_locked() { return }
   cancel_gesture()
   var restored = copy @current
-  if @history.redo(edit restored) { save(restored) }
+  has_moved = match direction {
+    :back => @history.undo(edit restored)
+    :forward => @history.redo(edit restored)
+  }
+
+  if has_moved { save(restored) }
 }
 
 fn restyle(changed: Style) {
