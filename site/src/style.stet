@@ -138,6 +138,12 @@ pub fn Style.reflect(self, at: Point) -> Point {
   if @is_flipped { point(-at.x, at.y) } else { at }
 }
 
+pub fn Style.reflect_spot(self, seen: Spot) -> Spot {
+  claim is_seen_at(self, result, seen)
+
+  Spot.near(@reflect(seen.to_point()))
+}
+
 pub spec fn is_seen_at(style: Style, kept: Spot, seen: Spot) -> Bool {
   seen.y == kept.y and seen.x == if style.is_flipped { -kept.x } else { kept.x }
 }
@@ -156,8 +162,8 @@ pub fn Style.with_lock(self, drawn: Lock) -> Style {
   }
 
   if @locks.size == max_locks { fail Mistake.too_many_locks }
-  lock = if @is_flipped { drawn.mirrored() } else { drawn }
-  Style { ..self, locks: @locks + [lock] }
+  spots = drawn.spots.map(spot => @reflect_spot(spot))
+  Style { ..self, locks: @locks + [Lock { ..drawn, spots }] }
 }
 
 pub fn Style.dyed(self, dye: Dye) -> Style {

@@ -29,8 +29,7 @@ pub fn add_tie(style: Style, at: Point, kind: TieKind) -> Style {
   // A style that an earlier version saved may have ties that catch nothing now.
   ties = without_empty_ties(style).ties
   if ties.size == max_ties { fail Mistake.too_many_ties }
-  tapped = Spot.near(at)
-  tie = Tie { at: if style.is_flipped { tapped.mirrored() } else { tapped }, kind }
+  tie = Tie { at: style.reflect_spot(Spot.near(at)), kind }
   tied = without_empty_ties(Style { ..style, ties: ties + [tie] })
   if tied.ties.size <= ties.size { fail Mistake.nothing_to_tie }
   tied
