@@ -6,9 +6,9 @@ import ./found { as_found }
 import ./geometry { Point, path_length }
 import ./guide { Guide }
 import ./hair_rules {
-  are_patches_of, are_shared_out, catches_uncut, cut_at, goes_by_its_patch, has_its_guides_color,
-  hold_their_hair, is_as_grown, is_cut_as_kept, is_pulled_one_way, is_styled_from, is_tied_from,
-  keeps_its_cut, nearest_guides,
+  are_patches_of, catches_uncut, cut_at, each_has_its_own, goes_by_its_patch, has_its_guides_color,
+  hold_their_hair, is_as_grown, is_as_lent, is_cut_as_kept, is_lent_for_need, is_pulled_one_way,
+  is_styled_from, is_tied_from, keeps_its_cut, nearest_guides,
 }
 import ./lending { lend_roots, own_count }
 import ./parting { Patches }
@@ -54,13 +54,19 @@ pub type Hair {
   claim every strand in @strands { is_pulled_one_way(strand, @guides) }
   claim every i, strand in @strands { goes_by_its_patch(strand, roots[i].at, @guides) }
   claim every strand in @strands { has_its_guides_color(strand, @guides) }
-  claim are_shared_out(@strands, @guides)
+  claim each_has_its_own(@guides, @strands)
+  claim every strand in @strands { is_lent_for_need(strand, @strands) }
   claim every strand in @strands { keeps_its_cut(strand) }
   claim hold_their_hair(@bundles, @strands)
   // A strand is just as it grew, so `other_guides_are_ignored` is true of it, unless it's been cut
   // or a tie has caught it.
   claim @loose.size == @strands.size
-  claim every i, strand in @loose { is_as_grown(strand, i, @guides, @patches) }
+  claim every i, strand in @loose {
+    strand.is_lent or is_as_grown(strand, roots[i], i, @guides, @patches)
+  }
+  claim every i, strand in @loose {
+    not strand.is_lent or is_as_lent(strand, roots[i], i, @guides, @patches)
+  }
   claim every i, strand in @strands { is_styled_from(@loose[i], strand, @bundles) }
 
 // Where each strand is under these forces. The painter draws these paths, so its claims

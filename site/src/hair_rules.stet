@@ -7,7 +7,7 @@ import ./guide { Guide }
 import ./lending { own_count }
 import ./parting { Patches, touch_as_listed }
 import ./routing { thread }
-import ./scalp { roots }
+import ./scalp { Root, roots }
 import ./strand { Strand, Survey }
 import ./style { Length, Lock, Tie, in_units }
 
@@ -47,12 +47,16 @@ pub spec fn has_its_guides_color(strand: Strand, guides: [Guide]) -> Bool {
     }
 }
 
-// Every lock has at least 12 strands of its own, and is lent no more roots than that takes.
-pub spec fn are_shared_out(strands: [Strand], guides: [Guide]) -> Bool {
-  (every number in 0..guides.size { own_count(strands, number) >= 12 })
-    and every strand in strands {
-      if strand.is_lent { strand.guides.size == 1 and own_count(strands, strand.guides[0]) == 12 }
-    }
+// Every lock has at least 12 strands of its own.
+pub spec fn each_has_its_own(guides: [Guide], strands: [Strand]) -> Bool {
+  every number in 0..guides.size { own_count(strands, number) >= 12 }
+}
+
+// A lock is lent no more roots than it takes to have 12.
+pub spec fn is_lent_for_need(strand: Strand, strands: [Strand]) -> Bool {
+  if strand.is_lent {
+    strand.guides.size == 1 and own_count(strands, strand.guides[0]) == 12
+  }
 }
 
 // A cut strand is no longer than it was cut, tied or not, and a tie only holds one that reaches 14
@@ -85,20 +89,28 @@ pub spec fn catches_uncut(tie: Tie, strand: Strand) -> Bool {
   strand.cut is none and catches(tie, strand)
 }
 
-// A loose strand is what grows at root number `root`, lent or not, and then ended by any cut.
-pub spec fn is_as_grown(strand: Strand, root: Int, guides: [Guide], patches: Patches) -> Bool {
-  require 0 <= root < roots.size
+// A loose strand is what grows at `root`, which is root number `i`, ended by any cut.
+pub spec fn is_as_grown(
+  strand: Strand,
+  root: Root,
+  i: Int,
+  guides: [Guide],
+  patches: Patches,
+) -> Bool {
+  grown = Strand.grow(root, Survey(root.at, guides), guides, patches)
+  identical(strand, cut_at(grown, i, strand.cut?.length))
+}
 
-  if strand.is_lent {
-    strand.guides is [number]
-      and identical(
-        strand,
-        cut_at(Strand.lend(roots[root], number, guides, patches), root, strand.cut?.length),
-      )
-  } else {
-    grown = Strand.grow(roots[root], Survey(roots[root].at, guides), guides, patches)
-    identical(strand, cut_at(grown, root, strand.cut?.length))
-  }
+// The same, for a root that's lent.
+pub spec fn is_as_lent(
+  strand: Strand,
+  root: Root,
+  i: Int,
+  guides: [Guide],
+  patches: Patches,
+) -> Bool {
+  strand.guides is [number]
+    and identical(strand, cut_at(Strand.lend(root, number, guides, patches), i, strand.cut?.length))
 }
 
 pub spec fn cut_at(grown: Strand, root: Int, length: Length?) -> Strand {
