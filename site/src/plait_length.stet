@@ -59,8 +59,6 @@ pub fn shorten_after_cuts(bundle: Bundle, caught: [Strand]) -> Bundle {
   }
 
   for strand in caught {
-    invariant braid.tie == bundle.tie and braid.lie == bundle.lie
-
     cut = strand.cut else continue
     if length_when_tied(bundle.tie, strand) is some(length)
         and not can_hold(bundle, strand, length) {
