@@ -69,8 +69,8 @@ pub type Hair {
   }
   claim every i, strand in @strands { is_styled_from(@loose[i], strand, @bundles) }
 
-// Where each strand is under these forces. The painter draws these paths, so its claims
-// carry the brief's second and third rules through any number of trips.
+// Where each strand is under these forces. The painter draws these paths, and these claims carry
+// the brief's second and third rules through any number of trips.
 pub fn Hair.pose(self, forces: Forces) -> List<List<Point>> {
   // No strand is lost, gained or uprooted.
   claim result.size == @strands.size

@@ -8,8 +8,8 @@ import ./hair { Hair }
 import ./plait_length { limit_for_next_cut }
 import ./style { Length, Lock, Mistake, Style, Tie, in_units, length_left, stubble }
 
-// `drawn` is the line as it's seen on the stage.
-pub fn cut_along(style: Style, drawn: [Point]) -> Style {
+// `hair` is what this style grows, and `drawn` is the line as it's seen on the stage.
+pub fn cut_along(style: Style, hair: Hair, drawn: [Point]) -> Style {
   // It changes no lock's shape or color, and never lets a strand that was cut before grow back.
   claim if succeeds {
     result.skin == style.skin
@@ -20,32 +20,28 @@ pub fn cut_along(style: Style, drawn: [Point]) -> Style {
   claim if succeeds { result.is_flipped == style.is_flipped }
 
   line = drawn.map(at => style.reflect(at))
+  lengths = hair.strands.map(strand => left_by(line, strand.path))
+  if hair.bundles.is_empty() { return with_cut(style, line, lengths, hair, hair) }
+
   uncut = Hair.grow_uncut(style.locks)
   loose = uncut.cut(style.locks)
-  hair = loose.tied(style.ties)
-  lengths = hair.strands.map(strand => left_by(line, strand.path))
-  trimmed = save_cut(style, line, lengths, hair, loose)
-  if trimmed.locks == style.locks { fail why_not(hair, line) }
-  if hair.bundles.is_empty() { return trimmed }
+  trimmed = with_cut(style, line, lengths, hair, loose)
 
   // A strand that drops out of its tie may lie shorter than it was cut, and has to stay that short.
-  // Only tying the trimmed hair shows which do, so the cut is saved again with their lengths.
+  // Only tying the trimmed hair shows which do, so the cut is made again with their lengths.
   fallen = uncut.cut(trimmed.locks).tied(trimmed.ties)
   left = List.filled_by(lengths.size, root => {
     shorter(try lengths[root], length_left(path_length(fallen.strands[root].path)))
   })
 
-  save_cut(style, line, left, hair, loose)
+  with_cut(style, line, left, hair, loose)
 }
 
-// The style with its strands cut to `lengths`. `hair` is how it grew, and `loose` is that with no
-// ties.
-fn save_cut(style: Style, line: [Point], lengths: [Length?], hair: Hair, loose: Hair) -> Style {
-  Style {
-    ..style,
-    locks: style.locks.map(lock => cut_lock(lock, line, lengths)),
-    ties: ties_after(lengths, hair, loose),
-  }
+// The style with its strands cut to `lengths`. `loose` is its hair with no ties.
+fn with_cut(style: Style, line: [Point], lengths: [Length?], hair: Hair, loose: Hair) -> Style {
+  locks = style.locks.map(lock => cut_lock(lock, line, lengths))
+  if locks == style.locks { fail why_not(hair, line) }
+  Style { ..style, locks, ties: ties_after(lengths, hair, loose) }
 }
 
 spec fn is_cut_from(before: Lock, after: Lock) -> Bool {

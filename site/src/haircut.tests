@@ -219,7 +219,7 @@ test "a cut between the head and a band lets that tie fall out" {
 
 test "a tie holds the strands that are cut 14 or more past it, and lets the others drop" {
   (was, line) = (Hair.grow(pigtails), line_of([(123, -110), (123, -10)]))
-  hair = Hair.grow(cut_along(pigtails, line))
+  hair = Hair.grow(cut_along(pigtails, was, line))
   expect 320 < hair.tied_count() < 580 and hair.bundles[1].top == was.bundles[1].top
   for i in 300..600 {
     past =
@@ -325,7 +325,7 @@ test "hair that was too short for a braid stays loose when the braid is shortene
 test "the cut ends are just what was taken off" {
   line = line_of([(40, 100), (200, 100)])
   ends = clippings_of(long, Hair.grow(long), line)
-  (before, after) = (lengths_of(long), lengths_of(cut_along(long, line)))
+  (before, after) = (lengths_of(long), lengths_of(cut_along(long, Hair.grow(long), line)))
   expect ends.size == 300
   for i, end in ends {
     expect end.path[0].y.is_near(100.0, 0.01) and end.fallen() == end.path

@@ -103,7 +103,7 @@ fn add_lock(stroke: Stroke) {
 }
 
 fn cut_hair(line: [Point]) {
-  shorn = cut_along(@current, line)
+  shorn = cut_along(@current, @grown, line)
   floor.scatter(clippings_of(@current, @grown, line))
   restyle(shorn)
 }

@@ -106,7 +106,7 @@ pub fn line_of(places: [(Int, Int)]) -> List<Point> {
   places.map(((x, y)) => point(F64(x), F64(y)))
 }
 
-pub fn cut(style: Style, places: [(Int, Int)]) -> Style { cut_along(style, line_of(places)) }
+pub fn cut(style: Style, places: [(Int, Int)]) -> Style { cut_along(style, Hair.grow(style), line_of(places)) }
 
 // The style that a tool makes, or else why it refuses.
 pub data Outcome { style: Style? = none, mistake: Mistake? = none }
@@ -116,7 +116,7 @@ pub fn after_using(tool: Tool, style: Style, line: [Point]) -> Outcome {
   changed = {
     match tool {
       :draw => style.with_lock(Lock { spots: line.map(at => Spot.near(at)), dye: :purple })
-      :cut => cut_along(style, line)
+      :cut => cut_along(style, Hair.grow(style), line)
       :tie => add_tie(style, line[0], :ponytail)
       :braid => add_tie(style, line[0], :braid)
       :remove => remove_at(style, line[0])

@@ -47,7 +47,7 @@ fn Visit.expect_rules_kept(self) {
 // Checks what a cut did to each strand, and notes the lengths that it left.
 fn Visit.cut(edit self, line: [Point]) {
   was = Hair.grow(@style)
-  @style = without_empty_ties(cut_along(@style, line))
+  @style = without_empty_ties(cut_along(@style, was, line))
   hair = Hair.grow(@style)
   has_lost_tie = hair.bundles.size < was.bundles.size
   if not has_lost_tie {
@@ -182,10 +182,11 @@ fn snip_at_braid(seed: u16) {
   at = Hair.grow(loose).strands[rng.below(600)].path[rng.below(16)]
   var style = add_tie(loose, at, :braid) catch Mistake(_) { return }
   for _ in 0..6 {
-    before = Hair.grow(style).bundles[0]
+    hair = Hair.grow(style)
+    before = hair.bundles[0]
     middle = before.spine[rng.below(before.end.step - before.top.step + 1)]
     line = [middle, middle + polar(rng.float() * 6.3, 50.0)]
-    style = cut_along(style, line) catch Mistake(_) { continue }
+    style = cut_along(style, hair, line) catch Mistake(_) { continue }
     expect_no_more_plait(before, Hair.grow(style).bundles.first() else return)
   }
 }
