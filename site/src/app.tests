@@ -1,8 +1,10 @@
 import test_tabs { TestColor, becomes_true, css, wait }
 import ./playing {
-  color_at, draw, is_ginger, left_stroke, move_to, open_page, pixel, ride, tally, tan_skin,
-  touch_the_railing,
+  color_at, draw, in_print, is_blue, is_ginger, is_pink, left_stroke, move_to, open_page, pixel,
+  ride, row_from, saved_style, tally, tan_skin, touch_the_railing, yellow_band,
 }
+import ./portrait { Portrait }
+import ./samples { line_of }
 
 with test_tabs
 
@@ -14,6 +16,31 @@ test "the head starts bald, and an idea gives it hair that leaves the face clear
   tab.click("Long")
   expect is_ginger(color_at(tab, 50, -60))
   expect color_at(tab, 0, -20) == tan_skin
+}
+
+test "README.md's example goes from a bald head to a saved portrait" {
+  set_time_limit(120s)
+  tab = open_page()
+  tab.set_reduced_motion(true)
+  arrow = [(12, -88), (70, -80), (115, -40), (135, 30), (140, 120)]
+  tab.click("Pink hair")
+  draw(tab, arrow.map(((x, y)) => (-x, y)))
+  expect tally(tab) == ["1 lock", "600 strands"] and is_pink(color_at(tab, 40, -75))
+  tab.click("Blue hair")
+  draw(tab, arrow)
+  expect tally(tab) == ["2 locks", "600 strands", "parted"]
+  tab.click("Tie")
+  draw(tab, [(-125, 45)])
+  expect tally(tab) == ["2 locks", "600 strands", "300 tied", "parted"]
+  for _ in 0..2 { ride(tab) }
+  touch_the_railing(tab)
+  expect tab.is_visible("Portrait 1: 2 trips down the slide")
+  shown = Portrait { style: saved_style(tab), trips: 2 }
+  expect in_print(tab, shown, 1, line_of([(-125, 45)])) == [yellow_band]
+  expect in_print(tab, shown, 1, row_from(100, -150, 1, 20)).any(is_blue)
+  tab.click("Save picture")
+  expect becomes_true(10s, () => tab.downloads().size == 1)
+  expect tab.downloads()[0].name == "hair-after-the-slide.png"
 }
 
 test "the child stands between the slide and the railing" {
