@@ -106,7 +106,9 @@ pub fn line_of(places: [(Int, Int)]) -> List<Point> {
   places.map(((x, y)) => point(F64(x), F64(y)))
 }
 
-pub fn cut(style: Style, places: [(Int, Int)]) -> Style { cut_along(style, Hair.grow(style), line_of(places)) }
+pub fn cut(style: Style, places: [(Int, Int)]) -> Style {
+  cut_along(style, Hair.grow(style), line_of(places))
+}
 
 // The style that a tool makes, or else why it refuses.
 pub data Outcome { style: Style? = none, mistake: Mistake? = none }
